@@ -1,0 +1,95 @@
+// The words that can be part of a date. The team's setup gives the months, and adds to the rest.
+import unicode
+import ./calendar { Calendar, Month, Weekday }
+
+pub data NamedMonth { calendar: Calendar, month: Month }
+
+pub type Meaning =
+  | months(List<NamedMonth>)  // One spelling may stand for several, as Ash for Ashadh and Ashwin.
+  | weekday(Weekday)
+  | era(Calendar)
+  | day_word   // follows a day, as in 15th or १५ गते
+  | year_word  // follows a year, as in २०८१ साल
+  | filler     // as in "the 15th of April"
+  | range      // as in "12 to 15 April"
+  | that_is    // stands between two names for one day
+  | unit       // shows that a number is a measurement or a time of day
+  | label      // may come before an entry's date, as in "Date: 15 April"
+
+const built_in: List<(Meaning, Text)> = [
+  (:weekday(:sunday), "Sunday, Sun, Aaitabar, Aitabar, आइतबार, आइतवार, आईतबार, आईतवार"),
+  (:weekday(:monday), "Monday, Mon, Sombar, सोमबार, सोमवार"),
+  (:weekday(:tuesday), "Tuesday, Tue, Tues, Mangalbar, मंगलबार, मंगलवार, मङ्गलबार, मङ्गलवार"),
+  (:weekday(:wednesday), "Wednesday, Wed, Budhabar, Budhbar, बुधबार, बुधवार"),
+  (:weekday(:thursday), "Thursday, Thu, Thur, Thurs, Bihibar, बिहीबार, बिहिबार, बिहीवार, बिहिवार"),
+  (:weekday(:friday), "Friday, Fri, Shukrabar, Sukrabar, शुक्रबार, शुक्रवार"),
+  (:weekday(:saturday), "Saturday, Sat, Shanibar, Sanibar, शनिबार, शनिवार"),
+  (:era(:bs), "BS, B.S., वि.सं., बि.सं., विसं"),
+  (:era(:ad), "AD, A.D., CE, ई.सं., सन्, इस्वी, ईस्वी"),
+  (:day_word, "st, nd, rd, th, गते, तारिख, तारिक"),
+  (:year_word, "saal, साल"),
+  (:filler, "of, the"),
+  (:range, "to, and, देखि, र"),
+  (:that_is, "i.e., or, अर्थात्, तदनुसार"),
+  (:unit, "m, masl, km, cm, mm, ft, kg, h, hr, hrs, hours, am, pm, a.m., p.m., baje, बजे, मिटर"),
+  (:label, "Date, Day, Entry, On, Miti, मिति, दिन"),
+]
+
+// Nepali joins these to the word before them, as in बैशाखमा and गतेदेखि.
+const postpositions: List<Text> = ["मा", "को", "का", "की", "देखि", "सम्म", "बाट", "तिर"]
+
+// A spelling may have several words, as वि.सं. does. Its key is their keys, with a space between
+// each two, and `beginnings` has the keys that more words could make into a spelling.
+pub type Names { meanings: Map<Text, Meaning> = Map(), beginnings: Set<Text> = Set() }
+
+pub type SpellingError = not_a_word | taken
+
+pub fn Names.new() -> Names {
+  var names = Names {}
+  for (meaning, spellings) in built_in {
+    for spelling in spellings.split(',') {
+      names.add(spelling, meaning) catch _ { panic("the built-in spellings are distinct words") }
+    }
+  }
+
+  names
+}
+
+// Devanagari's vowel signs and joiners aren't letters, but they're part of a word.
+pub fn is_word_char(c: Char) -> Bool {
+  unicode.is_letter(c)
+    or unicode.category(c) is :nonspacing_mark | :spacing_mark
+    or c is '\u{200c}' | '\u{200d}'
+}
+
+// Words are compared without their case or their invisible joiners.
+pub fn word_key(word: Str) -> Text {
+  if word.is_ascii() { return word.lower_ascii() }
+  unicode.name_key(word.replace("\u{200c}", "").replace("\u{200d}", ""))
+}
+
+pub fn Names.add(edit self, spelling: Str, meaning: Meaning) {
+  words = spelling.replace(".", " ").words().map(word_key)
+  if words.is_empty() or not words.all(word => word.chars.all(is_word_char)) {
+    fail SpellingError.not_a_word
+  }
+
+  for count in 1..words.size { @beginnings.add(words[..count].join(" ")) }
+  edit known = @meanings.get_or_insert(words.join(" "), meaning)
+  if meaning is :months(more) and edit known is :months(months) {
+    for month in more { months.push_unique(month) }
+  } else if known != meaning {
+    fail SpellingError.taken
+  }
+}
+
+pub fn Names.meaning(self, key: Str) -> Meaning? {
+  if @meanings.get(key) is some(meaning) { return meaning }
+  for postposition in postpositions {
+    if key.strip_suffix(postposition) is some(stem) { return try @meanings.get(stem) }
+  }
+
+  none
+}
+
+pub fn Names.may_continue(self, key: Str) -> Bool { @beginnings.has(key) }
