@@ -21,3 +21,19 @@ pub fn digit_value(c: Char) -> Digit? {
 }
 
 pub fn is_digit(c: Char) -> Bool { digit_value(c) is not none }
+
+// Reads a number in either set of digits. Returns none for anything else, or if it's too large.
+pub fn parse_number(text: [Char]) -> Int? {
+  if text.is_empty() { return none }
+  var number = 0
+  for c in text {
+    number = try (try number.checked_mul(10)).checked_add(try digit_value(c))
+  }
+
+  number
+}
+
+test "numbers are read in either set of digits" {
+  expect parse_number(each("2081", "२०८१", "0२0८1").char_list()) == 2081
+  expect parse_number(each("", "-1", "1a", "99999999999999999999").char_list()) is none
+}
