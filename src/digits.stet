@@ -3,6 +3,10 @@
 pub type Digit = Int where 0 <= it <= 9
 pub type Digits = western | devanagari
 
+pub fn Digits.of(digit: Char) -> Digits {
+  if digit is '०'..='९' { :devanagari } else { :western }
+}
+
 pub fn Digits.write(self, digit: Digit) -> Char {
   claim digit_value(result) == digit
 

@@ -11,28 +11,33 @@ pub type Meaning =
   | day_word   // follows a day, as in 15th or १५ गते
   | year_word  // follows a year, as in २०८१ साल
   | filler     // as in "the 15th of April"
+  | within     // as in "in April"
   | range      // as in "12 to 15 April"
   | that_is    // stands between two names for one day
   | unit       // shows that a number is a measurement or a time of day
   | label      // may come before an entry's date, as in "Date: 15 April"
 
 const built_in: List<(Meaning, Text)> = [
-  (:weekday(:sunday), "Sunday, Sun, Aaitabar, Aitabar, आइतबार, आइतवार, आईतबार, आईतवार"),
-  (:weekday(:monday), "Monday, Mon, Sombar, सोमबार, सोमवार"),
-  (:weekday(:tuesday), "Tuesday, Tue, Tues, Mangalbar, मंगलबार, मंगलवार, मङ्गलबार, मङ्गलवार"),
-  (:weekday(:wednesday), "Wednesday, Wed, Budhabar, Budhbar, बुधबार, बुधवार"),
-  (:weekday(:thursday), "Thursday, Thu, Thur, Thurs, Bihibar, बिहीबार, बिहिबार, बिहीवार, बिहिवार"),
-  (:weekday(:friday), "Friday, Fri, Shukrabar, Sukrabar, शुक्रबार, शुक्रवार"),
-  (:weekday(:saturday), "Saturday, Sat, Shanibar, Sanibar, शनिबार, शनिवार"),
+  (:weekday(:sunday), "Sunday, Sun., Aaitabar, Aitabar, आइतबार, आइतवार, आईतबार, आईतवार"),
+  (:weekday(:monday), "Monday, Mon., Sombar, सोमबार, सोमवार"),
+  (:weekday(:tuesday), "Tuesday, Tue., Tues., Mangalbar, मंगलबार, मंगलवार, मङ्गलबार, मङ्गलवार"),
+  (:weekday(:wednesday), "Wednesday, Wed., Budhabar, Budhbar, बुधबार, बुधवार"),
+  (
+    :weekday(:thursday),
+    "Thursday, Thu., Thur., Thurs., Bihibar, बिहीबार, बिहिबार, बिहीवार, बिहिवार",
+  ),
+  (:weekday(:friday), "Friday, Fri., Shukrabar, Sukrabar, शुक्रबार, शुक्रवार"),
+  (:weekday(:saturday), "Saturday, Sat., Shanibar, Sanibar, शनिबार, शनिवार"),
   (:era(:bs), "BS, B.S., वि.सं., बि.सं., विसं"),
   (:era(:ad), "AD, A.D., CE, ई.सं., सन्, इस्वी, ईस्वी"),
   (:day_word, "st, nd, rd, th, गते, तारिख, तारिक"),
   (:year_word, "saal, साल"),
   (:filler, "of, the"),
+  (:within, "in, during"),
   (:range, "to, and, देखि, र"),
   (:that_is, "i.e., or, अर्थात्, तदनुसार"),
   (:unit, "m, masl, km, cm, mm, ft, kg, h, hr, hrs, hours, am, pm, a.m., p.m., baje, बजे, मिटर"),
-  (:label, "Date, Day, Entry, On, Miti, मिति, दिन"),
+  (:label, "Date, Day, Entry, Miti, मिति, दिन"),
 ]
 
 // Nepali joins these to the word before them, as in बैशाखमा and गतेदेखि.
@@ -40,7 +45,11 @@ const postpositions: List<Text> = ["मा", "को", "का", "की", "द�
 
 // A spelling may have several words, as वि.सं. does. Its key is their keys, with a space between
 // each two, and `beginnings` has the keys that more words could make into a spelling.
-pub type Names { meanings: Map<Text, Meaning> = Map(), beginnings: Set<Text> = Set() }
+pub type Names {
+  meanings: Map<Text, Meaning> = Map(),
+  beginnings: Set<Text> = Set(),
+  abbreviations: Set<Text> = Set(),  // the keys of the spellings that end in a dot
+}
 
 pub type SpellingError = not_a_word | taken
 
@@ -75,7 +84,10 @@ pub fn Names.add(edit self, spelling: Str, meaning: Meaning) {
   }
 
   for count in 1..words.size { @beginnings.add(words[..count].join(" ")) }
-  edit known = @meanings.get_or_insert(words.join(" "), meaning)
+  key = words.join(" ")
+  if spelling.trim().ends_with(".") { @abbreviations.add(key) }
+
+  edit known = @meanings.get_or_insert(key, meaning)
   if meaning is :months(more) and edit known is :months(months) {
     for month in more { months.push_unique(month) }
   } else if known != meaning {
@@ -92,4 +104,6 @@ pub fn Names.meaning(self, key: Str) -> Meaning? {
   none
 }
 
+pub fn Names.has(self, key: Str) -> Bool { @meanings.has(key) }
 pub fn Names.may_continue(self, key: Str) -> Bool { @beginnings.has(key) }
+pub fn Names.is_abbreviation(self, key: Str) -> Bool { @abbreviations.has(key) }
