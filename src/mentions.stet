@@ -1,0 +1,212 @@
+// Finds the dates in notes, and keeps what each says by itself. It doesn't choose among readings.
+part named_dates
+
+import ./calendar { Calendar, Day, Month, Weekday, Year }
+import ./digits { Digits, is_digit }
+import ./names { Meaning, NamedMonth }
+import ./setup { Setup }
+import ./tokens { Number, Token }
+
+// A short year is its last two digits.
+pub type WrittenYear = full(Year) | short(Int) | omitted
+
+// One way to take the parts of a date.
+pub data Shape { calendar: Calendar, year: WrittenYear, month: Month, day: Day }
+
+// Why it's unclear which parts make up a date.
+pub type Doubt = stray_number | range
+
+// A period, such as "April 2024", gets no counterpart. It only tells its neighbors the year.
+pub type Role = day | period | unclear(Doubt)
+
+pub data Mention {
+  line: Int,  // The line and the column count from 1.
+  column: Int,
+  start: Int,  // These two count characters from the start of the notes.
+  end: Int,
+  role: Role,
+  shapes: List<Shape>,
+  weekday: Weekday?,
+  digits: Digits,
+  is_entry: Bool,  // It dates an entry, and isn't just spoken of in one.
+}
+
+// The tokens of a line. Those before `used` belong to earlier dates.
+type Line { tokens: List<Token>, used: Int = 0 }
+
+// A date that's made of the tokens `first..next`.
+data Phrase {
+  first: Int,
+  next: Int,
+  role: Role,
+  shapes: List<Shape> = [],
+  digits: Digits = :western,
+}
+
+pub fn find(text: [Char], setup: Setup) -> List<Mention> {
+  var found = List<Mention>(), offset = 0, line_number = 1
+  while offset < text.size {
+    rest = text[offset..]
+    chars = rest[..rest.find('\n') else rest.size]
+    if chars.any(is_digit) {
+      var line = Line { tokens: tokens.split(chars, setup.names) }
+      found.append(line.mentions(line_number, offset))
+    }
+
+    offset += chars.size + 1
+    line_number += 1
+  }
+
+  found
+}
+
+fn Line.mentions(edit self, line_number: Int, offset: Int) -> List<Mention> {
+  var found = List<Mention>()
+  for at in 0..@tokens.size {
+    core = @phrase_at(at) else continue
+    phrase = @with_era(core)
+    if @is_in_file_name(phrase) { continue }
+
+    start = @tokens[phrase.first].start
+    leading = @weekday_before(phrase.first)
+    trailing = if leading is none { @weekday_after(phrase.next) } else { none }
+    found.push(Mention {
+      line: line_number,
+      column: start + 1,
+      start: offset + start,
+      end: offset + @tokens[phrase.next - 1].end,
+      role: phrase.role,
+      shapes: phrase.shapes,
+      weekday: if trailing is some(place) { @weekday(place) } else { leading },
+      digits: phrase.digits,
+      is_entry: @opens_entry(phrase.first),
+    })
+
+    @used = if trailing is some(place) { place + 1 } else { phrase.next }
+  }
+
+  found
+}
+
+fn Line.phrase_at(self, at: Int) -> Phrase? {
+  match (try @token(at)).kind {
+    :name(:months(months)) => @named_date(at, months)
+    else => none
+  }
+}
+
+fn Line.token(self, at: Int) -> read Token? {
+  if at < @used { none } else { @tokens.get(at) }
+}
+
+fn Line.means(self, at: Int, meaning: Meaning) -> Bool {
+  @token(at)?.kind is some(:name(found)) and found == meaning
+}
+
+fn Line.is_word(self, at: Int) -> Bool { @token(at)?.kind is some(:word) }
+fn Line.is_month(self, at: Int) -> Bool { @token(at)?.kind is some(:name(:months(_))) }
+fn Line.is_numeric(self, at: Int) -> Bool { @token(at)?.kind is some(:number(_) | :figures(_, _)) }
+
+fn Line.is_symbol(self, at: Int, symbols: Str) -> Bool {
+  @token(at)?.kind is some(:symbol(symbol)) and symbols.chars.has(symbol)
+}
+
+fn Line.number(self, at: Int) -> Number? {
+  if @token(at)?.kind is some(:number(number)) { number } else { none }
+}
+
+fn Line.weekday(self, at: Int) -> Weekday? {
+  if @token(at)?.kind is some(:name(:weekday(day))) and not @is_everyday_use(at) {
+    day
+  } else {
+    none
+  }
+}
+
+fn Line.era(self, at: Int) -> Calendar? {
+  if @token(at)?.kind is some(:name(:era(era))) and not @is_everyday_use(at) { era } else { none }
+}
+
+// As in "these 3 may be ill" and "13 April, sun all day".
+fn Line.is_everyday_use(self, at: Int) -> Bool {
+  @token(at)?.form is some(:everyday)
+    and @token(at + 1)?.kind is some(:word | :name(:filler | :within | :range))
+}
+
+// There's no space between this token and the one before it.
+fn Line.touches(self, at: Int) -> Bool {
+  0 < at < @tokens.size and @tokens[at - 1].end == @tokens[at].start
+}
+
+fn Line.joins(self, at: Int, symbols: Str = "-/.") -> Bool {
+  @is_symbol(at, symbols) and @touches(at) and @touches(at + 1)
+}
+
+// Takes in a BS or an AD on either side, and keeps the shapes that agree with it.
+fn Line.with_era(self, take phrase: Phrase) -> Phrase {
+  if @era(phrase.first - 1) is not none {
+    phrase.first -= 1
+  } else if @era(phrase.next) is some(era) {
+    // In "13 April 2024 BS 2081 Baisakh 1", the era is the second date's.
+    if phrase.shapes.any(shape => shape.calendar == era) or not @is_numeric(phrase.next + 1) {
+      phrase.next += 1
+    }
+  }
+
+  for at in phrase.first..phrase.next {
+    if @era(at) is some(era) { phrase.shapes.retain(shape => shape.calendar == era) }
+  }
+
+  phrase
+}
+
+// A counterpart would break a file name, a link or a sample's code, such as IMG_13Apr2024.jpg.
+fn Line.is_in_file_name(self, phrase: Phrase) -> Bool {
+  (first, next) = (phrase.first, phrase.next)
+  for at in first + 1..next {
+    if not @touches(at) { return false }
+  }
+
+  links = `-/._=\`
+  (@is_word(first - 1) and @touches(first))
+    or (@is_word(next) and @touches(next))
+    or (@is_word(first - 2) and @joins(first - 1, links))
+    or (@is_word(next + 1) and @joins(next, links))
+}
+
+fn Line.weekday_before(self, first: Int) -> Weekday? {
+  var at = first - 1
+  if @means(at, :filler) { at -= 1 }
+  if @is_symbol(at, ",:-–—)|") { at -= 1 }
+  @weekday(at)
+}
+
+// Returns the position of the weekday.
+fn Line.weekday_after(self, next: Int) -> Int? {
+  at = if @is_symbol(next, ",:-–—([|") { next + 1 } else { next }
+  _ = try @weekday(at)
+
+  // In "12 April, Sat 13 April", the weekday is the second date's.
+  second = if @is_symbol(at + 1, ",") and at > next { at + 2 } else { at + 1 }
+  if @begins_date(second) { none } else { at }
+}
+
+fn Line.begins_date(self, first: Int) -> Bool {
+  // A month is at most three tokens into its date, as in "13th of April".
+  for at in first..=first + 3 {
+    if @phrase_at(at)?.first == first { return true }
+  }
+
+  false
+}
+
+// An entry's date is the first on its line. The line is a heading, or has no prose before the date.
+fn Line.opens_entry(self, first: Int) -> Bool {
+  @used == 0 and (@is_heading() or not @tokens[..first].any(is_prose))
+}
+
+fn Line.is_heading(self) -> Bool {
+  @is_symbol(if @is_symbol(0, "\u{feff}") { 1 } else { 0 }, "#")
+}
+
+fn is_prose(token: Token) -> Bool { token.kind is :word | :name(:within | :range | :that_is) }

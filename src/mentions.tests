@@ -1,0 +1,124 @@
+import ./sample { team }
+
+fn found_in(text: Str) -> List<Mention> { find(text.char_list(), team()) }
+
+fn Shape.described(self) -> Text {
+  year = match @year {
+    :full(full) => "{full}"
+    :short(short) => "'{short}"
+    :omitted => "?"
+  }
+
+  "{@calendar.era} {year}-{@month}-{@day}"
+}
+
+// Each date's own text, and then its shapes and its weekday.
+fn described(text: Str) -> Text {
+  found_in(text)
+    .map(mention => {
+      meaning = match mention.role {
+        :day => mention.shapes.map(shape => shape.described()).join(" or ")
+        :period => "period"
+        :unclear(doubt) => "{doubt.name}"
+      }
+
+      weekday = if mention.weekday is some(day) { " {day.name}" } else { "" }
+      "{Text.from_chars(text.char_list()[mention.start..mention.end])}: {meaning}{weekday}"
+    })
+    .join("; ")
+}
+
+test "a Gregorian date with a month's name" {
+  date = each(
+    "15 April 2024",
+    "15th of April, 2024",
+    "Apr. 15th, 2024",
+    "15-Apr-2024",
+    "15APR2024",
+    "2024 April 15",
+    "15 April 2024 A.D.",
+    "15 April (2024)",
+    "15 April in 2024",
+    "सन् २०२४ अप्रिल १५",
+  )
+  expect described("Left on {date} at noon") == "{date}: AD 2024-4-15"
+}
+
+test "a Nepali date with a month's name" {
+  date = each(
+    "15 Baisakh 2081 BS",
+    "१५ बैशाख 2081",
+    "वि.सं. २०८१ साल बैशाख १५ गते",
+    "२०८१ सालको वैशाख १५ गतेदेखि",
+    "२०८१ साल १५ बैशाखमा",
+  )
+  expect described("हामी {date} गयौं।") == "{date}: BS 2081-1-15"
+}
+
+test "a year may be short or left out" {
+  expect described("15 Baisakh, April 16") == "15 Baisakh: BS ?-1-15; April 16: AD ?-4-16"
+  expect described("12 April-15 May 20 June")
+    == "12 April: AD ?-4-12; 15 May: AD ?-5-15; 20 June: AD ?-6-20"
+  date = each("15 Baisakh '81", "15-Baisakh-81", "१५ बैशाख ०८१")
+  expect described(date) == "{date}: BS '81-1-15"
+}
+
+test "a weekday may be on either side" {
+  text = each("Sat 13 April", "Saturday, the 13 April", "13 April (Sat.)", "13 April, शनिबार")
+  expect described(text) == "13 April: AD ?-4-13 saturday"
+}
+
+test "a weekday between two dates goes to one of them" {
+  expect described("12 April, Sat 13 April") == "12 April: AD ?-4-12; 13 April: AD ?-4-13 saturday"
+  expect described("12 April Fri, 13 April") == "12 April: AD ?-4-12 friday; 13 April: AD ?-4-13"
+}
+
+test "times, measurements and counts aren't years or weekdays" {
+  rest = each(
+    " 10:30",
+    " 0900",
+    " 2080 m",
+    " 7 am",
+    " 24°C",
+    ". 24 goats",
+    ", 24 goats",
+    " 200 goats",
+    " sun all day",
+  )
+  expect described("15 April{rest}") == "15 April: AD ?-4-15"
+}
+
+test "prose and file names aren't dates" {
+  text = each(
+    "these 3 may be ill",
+    "In April 20 goats died",
+    "it was April. 20 goats died",
+    "बैशाखमा २० जना",
+    "A15 April",
+    "IMG_13Apr2024.jpg",
+    "2.5 April",
+    "April 3500",
+  )
+  expect described(text) == ""
+}
+
+test "a date whose parts are unclear says so" {
+  stray = each("3 April 15", "15 April 2nd", "April 15 24", "15 April 1430", "15 Saun 2080/81")
+  expect described("Plot {stray} was wet") == "{stray}: stray_number"
+  range = each("12-15 April", "April 12–15", "April 12, 13 and 15, 2023")
+  expect described(range) == "{range}: range"
+}
+
+expect described("Day 3 April 15, 2024") == "April 15, 2024: AD 2024-4-15"
+expect described("## Baisakh 2081") == "Baisakh 2081: period"
+expect described("45 April, 15 April 2081 BS") == "45 April: ; 15 April 2081 BS: "
+
+test "an entry's date has no prose before it, unless it's in a heading" {
+  lead = each("", "- **", "Day 3: Sat, ", "मिति: ", "## Jumla, ", "\u{feff}# Jumla ", "| 7 | ")
+  expect found_in("{lead}13 April, 14 April\nBack on 15 April").map(mention => mention.is_entry)
+    == [true, false, false]
+}
+
+test "lines and columns count characters" {
+  expect found_in("एक\r\n\r\nदुई १५ बैशाख").map(mention => (mention.line, mention.column)) == [(3, 5)]
+}

@@ -1,0 +1,190 @@
+// Dates with a month's name: 15 Baisakh, April 15th, 2024, and २०८१ साल बैशाख १५ गते.
+part of mentions
+
+// A day or a year, with the tokens `first..next` that it takes up.
+data DayPart { first: Int, next: Int, number: Number }
+data YearPart { first: Int, next: Int, year: WrittenYear }
+
+const middle_of_month = 15
+
+fn Line.named_date(self, month: Int, months: [NamedMonth]) -> Phrase? {
+  match (@day_before(month), @day_after(month)) {
+    (some(before), some(after)) => @between_numbers(before, month, after, months)
+    (some(day), none) => @day_first(day, month, months)
+    (none, some(day)) => @month_first(month, day, months)
+    (none, none) => @without_day(month, months)
+  }
+}
+
+fn Line.day_first(self, day: DayPart, month: Int, months: [NamedMonth]) -> Phrase? {
+  is_plainly_date =
+    day.next > day.first + 1 or @weekday_before(day.first) is not none or @opens_entry(day.first)
+  if @is_everyday_use(month) and not is_plainly_date { return none }
+  @dated(
+    day.first,
+    month + 1,
+    day.number,
+    months,
+    @year_after(month + 1) else @year_before(day.first),
+  )
+}
+
+fn Line.month_first(self, month: Int, day: DayPart, months: [NamedMonth]) -> Phrase? {
+  (leading, trailing) = (@year_before(month), @year_after(day.next))
+  year = if @is_symbol(month - 1, ",") { trailing else leading } else { leading else trailing }
+  if year is none {
+    // "In April 20 goats died" has a count, and no day.
+    if @means(month - 1, :within) { return none }
+    if @shared_year(day.next) is some(last) { return unclear(month, last.next, :range) }
+    if @day_at(day.next) is some(stray) and stray.number.width == 2 {
+      return unclear(month, stray.next, :stray_number)
+    }
+  }
+
+  @dated(month, day.next, day.number, months, year)
+}
+
+// "Plot 3 April 15" may be April 3 or April 15, and "3 April 24 goats" may have a year or a count.
+fn Line.between_numbers(
+  self,
+  before: DayPart,
+  month: Int,
+  after: DayPart,
+  months: [NamedMonth],
+) -> Phrase? {
+  if @year_after(month + 1) is not none or @is_month(after.next) {
+    @day_first(before, month, months)
+  } else if @year_after(after.next) is not none {
+    @month_first(month, after, months)
+  } else {
+    unclear(before.first, after.next, :stray_number)
+  }
+}
+
+fn Line.without_day(self, month: Int, months: [NamedMonth]) -> Phrase? {
+  if @is_everyday_use(month) { return none }
+  if @is_day_range(month - 1) { return unclear(month - 1, month + 1, :range) }
+  if @is_day_range(month + 1) { return unclear(month, month + 2, :range) }
+
+  part = try (@year_after(month + 1) else @year_before(month))
+  if not (part.year is :full(year) and is_likely_year(year)) { return none }
+  shapes = shapes_of(months, part.year, middle_of_month)
+  Phrase { first: min(month, part.first), next: max(month + 1, part.next), role: :period, shapes }
+}
+
+// Joins the day and month in the tokens `first..next` to their year.
+fn Line.dated(
+  self,
+  first: Int,
+  next: Int,
+  day: Number,
+  months: [NamedMonth],
+  written: YearPart?,
+) -> Phrase {
+  // As in "15 Saun 2080/81", where the year is a fiscal one.
+  if written is none and @token(next)?.kind is some(:figures([start, _], _)) and start.width == 4 {
+    return unclear(first, next + 1, :stray_number)
+  }
+
+  part = written else YearPart { first, next, year: :omitted }
+  (from, to) = (min(first, part.first), max(next, part.next))
+  if part.year is :full(year) and not is_likely_year(year) {
+    return unclear(from, to, :stray_number)
+  }
+
+  Phrase {
+    first: from,
+    next: to,
+    role: :day,
+    shapes: shapes_of(months, part.year, day.value),
+    digits: day.digits,
+  }
+}
+
+fn unclear(first: Int, next: Int, doubt: Doubt) -> Phrase {
+  Phrase { first, next, role: :unclear(doubt) }
+}
+
+fn shapes_of(months: [NamedMonth], year: WrittenYear, number: Int) -> List<Shape> {
+  day = Day.of(number) else return []
+  months.map(named => Shape { calendar: named.calendar, year, month: named.month, day })
+}
+
+// Any other four digits could as well be a time, a height or a count.
+fn is_likely_year(year: Int) -> Bool { 1800 <= year <= 2299 }
+
+fn Line.is_day_range(self, at: Int) -> Bool {
+  @token(at)?.kind is some(:figures([from, to], '-' | '–' | '/'))
+    and from.width <= 2
+    and to.width <= 2
+}
+
+fn Line.day_at(self, at: Int) -> DayPart? {
+  number = try @number(at)
+  is_in_code = (@is_word(at - 1) and @touches(at)) or (@is_word(at + 1) and @touches(at + 1))
+  if number.width > 2 or is_in_code or @is_measured(at) { return none }
+  DayPart { first: at, next: if @means(at + 1, :day_word) { at + 2 } else { at + 1 }, number }
+}
+
+fn Line.is_measured(self, at: Int) -> Bool { @means(at + 1, :unit) or @is_symbol(at + 1, "%°") }
+
+fn Line.day_before(self, month: Int) -> DayPart? {
+  var at = month - 1
+  if @means(at, :filler) or @joins(at) { at -= 1 }
+  if @means(at, :day_word) { at -= 1 }
+  @day_at(at)
+}
+
+fn Line.day_after(self, month: Int) -> DayPart? {
+  // "बैशाखमा २० जना" is 20 people in Baisakh.
+  if @tokens[month].form == :inflected { return none }
+  @day_at(if @joins(month + 1) { month + 2 } else { month + 1 })
+}
+
+// Reads 2081, or ०८१ as Nepali shortens it.
+fn Line.year_at(self, at: Int) -> YearPart? {
+  number = try @number(at)
+  if @is_measured(at) { return none }
+  year: WrittenYear = match (number.width, number.value) {
+    (4, 1000..=9999) => :full(number.value)
+    (3, 0..=99) => :short(number.value)
+    else => return none
+  }
+
+  YearPart { first: at, next: if @means(at + 1, :year_word) { at + 2 } else { at + 1 }, year }
+}
+
+fn Line.year_before(self, first: Int) -> YearPart? {
+  var at = first - 1
+  if @is_symbol(at, ",") or @joins(at) { at -= 1 }
+  if @means(at, :year_word) or @era(at) is not none { at -= 1 }
+  @year_at(at)
+}
+
+fn Line.year_after(self, next: Int) -> YearPart? {
+  // Two digits are only a year in "15 April '24" and "15-Apr-24".
+  if @is_symbol(next, "'’") or (@joins(next) and @joins(next - 2)) {
+    if @number(next + 1) is some(number) and number.width == 2 {
+      return YearPart { first: next, next: next + 2, year: :short(number.value) }
+    }
+  }
+
+  if @is_symbol(next, "(") and @is_symbol(next + 2, ")") {
+    return YearPart { ..try @year_at(next + 1), next: next + 3 }
+  }
+
+  var at = next
+  if @is_symbol(at, ",") or @joins(at) or @means(at, :filler) or @means(at, :within) { at += 1 }
+  if @era(at) is not none { at += 1 }
+  @year_at(at)
+}
+
+// Finds the year after more days, as in "April 12, 13 and 15, 2023".
+fn Line.shared_year(self, next: Int) -> YearPart? {
+  var at = next
+  while (@is_symbol(at, ",-–&") or @means(at, :range)) and @day_at(at + 1) is some(day) {
+    at = day.next
+  }
+
+  @year_after(at)
+}
