@@ -1,7 +1,7 @@
 // Finds the dates in notes, and keeps what each says by itself. It doesn't choose among readings.
 part named_dates
 
-import ./calendar { Calendar, Day, Month, Weekday, Year }
+import ./calendar { Calendar, Date, Day, Month, Weekday, Year }
 import ./digits { Digits, is_digit }
 import ./names { Meaning, NamedMonth }
 import ./setup { Setup }
@@ -10,18 +10,35 @@ import ./tokens { Number, Token }
 // A short year is its last two digits.
 pub type WrittenYear = full(Year) | short(Int) | omitted
 
+// Four digits outside this range could as well be a time, a height or a count.
+pub const first_likely_year = 1800
+pub const last_likely_year = 2299
+
 // One way to take the parts of a date.
 pub data Shape { calendar: Calendar, year: WrittenYear, month: Month, day: Day }
 
+// Returns none if the writer gave another year.
+pub fn Shape.in_year(self, year: Int) -> Date? {
+  is_allowed = match @year {
+    :full(written) => year == written
+    :short(written) => year % 100 == written
+    :omitted => true
+  }
+
+  if is_allowed { Date.of(@calendar, year, @month, @day) } else { none }
+}
+
 // Why it's unclear which parts make up a date.
-pub type Doubt = stray_number | range
+pub table Doubt | message: Str {
+  stray_number  | "unclear which numbers are part of the date; set the others off with a colon"
+  range         | "a range of days; write each date in full"
+}
 
 // A period, such as "April 2024", gets no counterpart. It only tells its neighbors the year.
 pub type Role = day | period | unclear(Doubt)
 
 pub data Mention {
-  line: Int,  // The line and the column count from 1.
-  column: Int,
+  line: Int,
   start: Int,  // These two count characters from the start of the notes.
   end: Int,
   role: Role,
@@ -30,6 +47,8 @@ pub data Mention {
   digits: Digits,
   is_entry: Bool,  // It dates an entry, and isn't just spoken of in one.
 }
+
+pub fn Mention.has_year(self) -> Bool { @shapes.any(shape => shape.year != :omitted) }
 
 // The tokens of a line. Those before `used` belong to earlier dates.
 type Line { tokens: List<Token>, used: Int = 0 }
@@ -67,13 +86,11 @@ fn Line.mentions(edit self, line_number: Int, offset: Int) -> List<Mention> {
     phrase = @with_era(core)
     if @is_in_file_name(phrase) { continue }
 
-    start = @tokens[phrase.first].start
     leading = @weekday_before(phrase.first)
     trailing = if leading is none { @weekday_after(phrase.next) } else { none }
     found.push(Mention {
       line: line_number,
-      column: start + 1,
-      start: offset + start,
+      start: offset + @tokens[phrase.first].start,
       end: offset + @tokens[phrase.next - 1].end,
       role: phrase.role,
       shapes: phrase.shapes,

@@ -119,6 +119,6 @@ test "an entry's date has no prose before it, unless it's in a heading" {
     == [true, false, false]
 }
 
-test "lines and columns count characters" {
-  expect found_in("एक\r\n\r\nदुई १५ बैशाख").map(mention => (mention.line, mention.column)) == [(3, 5)]
+test "lines count from 1, and positions count characters" {
+  expect found_in("एक\r\n\r\nदुई १५ बैशाख").map(mention => (mention.line, mention.start)) == [(3, 10)]
 }

@@ -110,8 +110,7 @@ fn shapes_of(months: [NamedMonth], year: WrittenYear, number: Int) -> List<Shape
   months.map(named => Shape { calendar: named.calendar, year, month: named.month, day })
 }
 
-// Any other four digits could as well be a time, a height or a count.
-fn is_likely_year(year: Int) -> Bool { 1800 <= year <= 2299 }
+fn is_likely_year(year: Int) -> Bool { first_likely_year <= year <= last_likely_year }
 
 fn Line.is_day_range(self, at: Int) -> Bool {
   @token(at)?.kind is some(:figures([from, to], '-' | '–' | '/'))

@@ -1,0 +1,56 @@
+import ./sample { team }
+
+fn paired(notes: Str) -> Text { pair(notes, team()).text }
+
+fn flags(notes: Str) -> List<Text> {
+  pair(notes, team()).notices.map(notice => notice.flag.message())
+}
+
+test "a counterpart follows its date, in the same digits" {
+  expect paired("\u{feff}Sat 13 April 2024, rain\r\n२०८१ साल जेठ १ गते।")
+    == "\u{feff}Sat 13 April 2024 [BS=2081-01-01], rain\r\n२०८१ साल जेठ १ गते [AD=२०२४-०५-१४]।"
+  expect paired("1 Baisakh '81") == "1 Baisakh '81 [AD=2024-04-13]"
+}
+
+test "a month with no day is neither paired nor flagged" {
+  notes = each("April 2024", "April 1990")
+  expect pair(notes, team()) == Paired { text: notes, notices: [] }
+}
+
+test "a counterpart is corrected when its date changes" {
+  expect paired("14 April 2024 [BS=2081-01-01]") == "14 April 2024 [BS=2081-01-02]"
+  expect paired("2 Baisakh 2081 [BS=2081-01-01]") == "2 Baisakh 2081 [AD=2024-04-14]"
+  expect paired("14 April [BS=2081-01-02] 2023") == "14 April 2023 [BS=2080-01-01]"
+}
+
+test "a counterpart goes when its date is deleted or can't be converted" {
+  expect paired("left [BS=2081-01-01] early") == "left early"
+  expect paired("13 April 2042 [BS=2081-01-01]") == "13 April 2042"
+}
+
+test "a date keeps just one counterpart" {
+  expect paired("13 April 2024[BS=2081-01-01] [BS=2081-01-01]") == "13 April 2024 [BS=2081-01-01]"
+  expect paired("13 April 2024\n[BS=2081-01-01] rain") == "13 April 2024 [BS=2081-01-01]\n rain"
+}
+
+test "a date that can't be converted is flagged and left alone" {
+  (notes, message) = each(
+    ("13 April 2021", "outside the table"),
+    ("14 April 2027", "outside the table"),
+    ("32 Chait 2077", "outside the table"),
+    ("1 Baisakh 2084", "outside the table"),
+    ("32 Baisakh 2081", "there's no such day"),
+    ("29 Feb 2023", "there's no such day"),
+    ("45 April 2024", "there's no such day"),
+    ("13 April", "no entry is near enough to tell the year"),
+    ("Sunday 13 April 2024", "the weekday doesn't fit: 2024-04-13 AD is a Saturday"),
+    ("12-15 April 2024", "a range of days; write each date in full"),
+  )
+  expect paired(notes) == notes and flags(notes) == [message]
+}
+
+test "a spelling that two months share has two readings" {
+  result = pair("1 Ash 2081", team("bs 3 = Ash\nbs 6 = Ash"))
+  expect result.text == "1 Ash 2081"
+  expect result.notices[0].flag.message() == "could be 2081-03-01 BS or 2081-06-01 BS"
+}

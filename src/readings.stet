@@ -1,0 +1,68 @@
+// A reading is a whole date that a mention may stand for.
+import ./calendar { Calendar, Date, Table, Weekday, months_since, weekday_of }
+import ./mentions { Mention, Shape, first_likely_year, last_likely_year }
+
+// Dates outside the table, and even ones like 31 April, are readings too, with an estimated `day`.
+// Otherwise a date that the writer meant would lose to some other year's that happens to convert.
+pub data Reading { date: Date, day: Int, standing: Standing }
+pub type Standing = exact | beyond_table | nonexistent
+
+// The days from `first` to `last`, including both.
+pub data Span { first: Int, last: Int }
+
+pub fn Span.has(self, day: Int) -> Bool { @first <= day <= @last }
+
+pub fn span_of_table(months: Table) -> Span {
+  Span { first: months.first_day(), last: months.last_day() }
+}
+
+// The average month is 30.438 days, in both calendars.
+const days_per_1000_months = 30_438
+
+pub fn Reading.of(date: Date, months: Table) -> Reading {
+  if months.day_of(date) is some(day) { return Reading { date, day, standing: :exact } }
+  if months.day_of(Date { ..date, day: 1 }) is some(start) {
+    return Reading { date, day: start + date.day - 1, standing: :nonexistent }
+  }
+
+  month = months_since(months.first_year, date)
+  edge = if month < 0 { 0 } else { months.month_count() }
+  estimate = months.starts[edge] + (month - edge) * days_per_1000_months / 1000
+  Reading { date, day: estimate + date.day - 1, standing: :beyond_table }
+}
+
+// Beyond the table, nothing can be ruled out.
+pub fn Reading.fits(self, weekday: Weekday?) -> Bool {
+  match @standing {
+    :exact => weekday is none or weekday == weekday_of(@day)
+    :beyond_table => true
+    :nonexistent => false
+  }
+}
+
+// Lists the readings that fall in `span`.
+pub fn within(span: Span, mention: Mention, months: Table) -> List<Reading> {
+  var found = List<Reading>()
+  for shape in mention.shapes {
+    first_year = max(rough_year(span.first, shape.calendar, months) - 1, first_likely_year)
+    last_year = min(rough_year(span.last, shape.calendar, months) + 1, last_likely_year)
+    for year in first_year..=last_year {
+      date = shape.in_year(year) else continue
+      reading = Reading.of(date, months)
+      if span.has(reading.day) { found.push(reading) }
+    }
+  }
+
+  found
+}
+
+// The year that `day` is in, or one beside it.
+fn rough_year(day: Int, calendar: Calendar, months: Table) -> Int {
+  if calendar == :ad {
+    return 1970 + (day * 1000 / days_per_1000_months).floor_div(12)
+  }
+
+  nearest = max(months.starts.partition_point(start => start <= day) - 1, 0)
+  month = nearest + (day - months.starts[nearest]) * 1000 / days_per_1000_months
+  months.first_year + month.floor_div(12)
+}

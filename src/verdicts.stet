@@ -1,0 +1,70 @@
+// Decides whether a date is converted or flagged, given its plausible readings.
+import ./calendar { Date, Table, Weekday, weekday_of }
+import ./mentions { Doubt }
+import ./readings { Reading }
+
+pub type Verdict = paired(date: Date, counterpart: Date) | flagged(Flag)
+
+pub type Flag =
+  | several(List<Date>)
+  | outside_table
+  | no_year
+  | no_such_day
+  | wrong_weekday(List<Reading>)
+  | unclear(Doubt)
+
+pub fn decide(plausible: [Reading], weekday: Weekday?, months: Table) -> Verdict {
+  claim if result is :paired(date, counterpart) { months.is_pair(date, counterpart) }
+
+  // It never picks one reading when another fits too, or makes one up.
+  claim if result is :paired(date, _) {
+    plausible.any(reading => reading.fits(weekday)) and every reading in plausible {
+      if reading.fits(weekday) { reading.date == date }
+    }
+  }
+
+  // A date is converted if just one reading fits, and the table covers it.
+  claim if plausible.filter(reading => reading.fits(weekday)) is [only] {
+    if months.day_of(only.date) is some(day) and months.covers(day) { result is :paired(_, _) }
+  }
+
+  fitting = plausible.filter(reading => reading.fits(weekday))
+  if fitting is [only] and months.counterpart(only.date) is some(counterpart) {
+    return :paired(only.date, counterpart)
+  }
+
+  existing = plausible.filter(reading => reading.standing != :nonexistent)
+  if existing.is_empty() {
+    :flagged(:no_such_day)
+  } else if fitting.is_empty() {
+    :flagged(:wrong_weekday(existing))
+  } else if fitting.all(reading => months.counterpart(reading.date) is none) {
+    :flagged(:outside_table)
+  } else {
+    :flagged(:several(fitting.map(reading => reading.date)))
+  }
+}
+
+pub fn Flag.message(self) -> Text {
+  match self {
+    :several(dates) => "could be " + shortened(dates.map(date => date.text()), " or ")
+    :outside_table => "outside the table"
+    :no_year => "no entry is near enough to tell the year"
+    :no_such_day => "there's no such day"
+    :wrong_weekday(readings) =>
+      "the weekday doesn't fit: " + shortened(readings.map(with_weekday), " and ")
+    :unclear(doubt) => doubt.message
+  }
+}
+
+fn with_weekday(reading: Reading) -> Text {
+  name = "{weekday_of(reading.day).name}"
+  "{reading.date} is a {name[..1].upper_ascii()}{name[1..]}"
+}
+
+const max_listed = 4
+
+fn shortened(items: [Text], separator: Str) -> Text {
+  listed = items.first_items(max_listed).join(separator)
+  if items.size > max_listed { "{listed} ({items.size} readings in all)" } else { listed }
+}
