@@ -1,20 +1,83 @@
-// Works out which readings of each date are plausible, and so what its verdict is.
-import ./calendar { Table }
+// Finds each date's neighbors, and so its verdict. An entry goes by the entries on either side. A
+// date in prose goes by its own entry, and doesn't sway the entries, since it may be a birthday.
+import ./context { Context, Neighbor }
 import ./mentions { Mention }
-import ./readings { span_of_table }
+import ./readings { Span }
 import ./setup { Setup }
 import ./verdicts { Verdict }
 
 pub fn judge_all(found: [Mention], setup: Setup) -> List<Verdict> {
-  found.map(mention => judge(mention, setup.months))
+  claim every verdict in result {
+    if verdict is :paired(date, counterpart) { setup.months.is_pair(date, counterpart) }
+  }
+
+  contexts = contexts_of(found, setup)
+  List.filled_by(found.size, at => judge(found[at], contexts[at], setup))
 }
 
-fn judge(mention: Mention, months: Table) -> Verdict {
+fn judge(mention: Mention, context: Context, setup: Setup) -> Verdict {
+  claim if result is :paired(date, counterpart) { setup.months.is_pair(date, counterpart) }
+
   if mention.role is :unclear(doubt) { return :flagged(:unclear(doubt)) }
   if mention.shapes.is_empty() { return :flagged(:no_such_day) }
-  if not mention.has_year() { return :flagged(:no_year) }
 
-  plausible = readings.within(span_of_table(months), mention, months)
-  if plausible.is_empty() { return :flagged(:outside_table) }
-  verdicts.decide(plausible, mention.weekday, months)
+  plausible = context.plausible(mention, setup)
+  if plausible.is_empty() {
+    return :flagged(if mention.has_year() { :outside_table } else { :no_year })
+  }
+
+  verdicts.decide(plausible, mention.weekday, setup.months)
+}
+
+// Years are carried back from later entries, and then forward from earlier ones. Where the two
+// disagree, the entries in between have a reading in each year, and are flagged.
+fn contexts_of(found: [Mention], setup: Setup) -> List<Context> {
+  is_undated = not found.any(mention => mention.has_year())
+  has_dated_entry = found.any(mention => mention.is_entry and mention.has_year())
+  background = if has_dated_entry { none } else { prose_neighbor(none, found, setup) }
+  var contexts = List.filled(found.size, Context { is_undated })
+
+  var after = background
+  for at, mention in reverse found {
+    if not mention.is_entry { continue }
+    contexts[at].after = after
+    after = pass_entry(after, mention, contexts[at], setup)
+  }
+
+  var before = background, start = 0
+  for run in found.chunks_by(mention => mention.is_entry) {
+    if run[0].is_entry {
+      for at in start..start + run.size {
+        contexts[at].before = before
+        before = pass_entry(before, found[at], contexts[at], setup)
+      }
+    } else {
+      // Prose above the first entry goes by that entry.
+      neighbor = prose_neighbor(if start == 0 { after } else { before }, run, setup)
+      for at in start..start + run.size { contexts[at].before = neighbor }
+    }
+
+    start += run.size
+  }
+
+  contexts
+}
+
+// Returns the neighbor of the entry beyond `entry`.
+fn pass_entry(previous: Neighbor?, entry: Mention, context: Context, setup: Setup) -> Neighbor? {
+  days = context.place(entry, setup) else return Neighbor { ..try previous, bond: :distant }
+  Neighbor { days, bond: if entry.role is :period(_) { :heading } else { :adjacent } }
+}
+
+// A date in prose may share its year with its entry, or with any full date in the same prose.
+fn prose_neighbor(entry: Neighbor?, prose: [Mention], setup: Setup) -> Neighbor? {
+  var days = entry?.days
+  for mention in prose {
+    if Context {}.place(mention, setup) is some(span) { days = span.joined(days) }
+  }
+
+  Neighbor {
+    days: try days,
+    bond: if entry?.bond is some(:distant) { :distant } else { :adjacent },
+  }
 }

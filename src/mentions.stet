@@ -35,7 +35,7 @@ pub table Doubt | message: Str {
 }
 
 // A period, such as "April 2024", gets no counterpart. It only tells its neighbors the year.
-pub type Role = day | period | unclear(Doubt)
+pub type Role = day | period(days: Int) | unclear(Doubt)
 
 pub data Mention {
   line: Int,
@@ -96,7 +96,7 @@ fn Line.mentions(edit self, line_number: Int, offset: Int) -> List<Mention> {
       shapes: phrase.shapes,
       weekday: if trailing is some(place) { @weekday(place) } else { leading },
       digits: phrase.digits,
-      is_entry: @opens_entry(phrase.first),
+      is_entry: @dates_entry(phrase),
     })
 
     @used = if trailing is some(place) { place + 1 } else { phrase.next }
@@ -215,6 +215,13 @@ fn Line.begins_date(self, first: Int) -> Bool {
   }
 
   false
+}
+
+fn Line.dates_entry(self, phrase: Phrase) -> Bool {
+  if not @opens_entry(phrase.first) { return false }
+
+  // "March 2022 was dry" is prose.
+  phrase.role is not :period(_) or @is_heading() or not @tokens[phrase.next..].any(is_prose)
 }
 
 // An entry's date is the first on its line. The line is a heading, or has no prose before the date.

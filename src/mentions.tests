@@ -18,7 +18,7 @@ fn described(text: Str) -> Text {
     .map(mention => {
       meaning = match mention.role {
         :day => mention.shapes.map(shape => shape.described()).join(" or ")
-        :period => "period"
+        :period(_) => "period"
         :unclear(doubt) => "{doubt.name}"
       }
 

@@ -5,8 +5,6 @@ part of mentions
 data DayPart { first: Int, next: Int, number: Number }
 data YearPart { first: Int, next: Int, year: WrittenYear }
 
-const middle_of_month = 15
-
 fn Line.named_date(self, month: Int, months: [NamedMonth]) -> Phrase? {
   match (@day_before(month), @day_after(month)) {
     (some(before), some(after)) => @between_numbers(before, month, after, months)
@@ -68,8 +66,13 @@ fn Line.without_day(self, month: Int, months: [NamedMonth]) -> Phrase? {
 
   part = try (@year_after(month + 1) else @year_before(month))
   if not (part.year is :full(year) and is_likely_year(year)) { return none }
-  shapes = shapes_of(months, part.year, middle_of_month)
-  Phrase { first: min(month, part.first), next: max(month + 1, part.next), role: :period, shapes }
+  shapes = shapes_of(months, part.year, 1)
+  Phrase {
+    first: min(month, part.first),
+    next: max(month + 1, part.next),
+    role: :period(31),
+    shapes,
+  }
 }
 
 // Joins the day and month in the tokens `first..next` to their year.

@@ -30,7 +30,7 @@ fn plan_for(text: [Char], setup: Setup) -> Plan {
   var plan = Plan {}
   for at, verdict in inference.judge_all(found, setup) {
     mention = found[at]
-    if mention.role == :period { continue }
+    if mention.role is :period(_) { continue }
     match verdict {
       :paired(_, date) => plan.counterparts[mention.end - 1] = Counterpart {
         date,

@@ -12,6 +12,13 @@ pub data Span { first: Int, last: Int }
 
 pub fn Span.has(self, day: Int) -> Bool { @first <= day <= @last }
 
+pub fn Span.widened(self, days: Int) -> Span { Span { first: @first - days, last: @last + days } }
+
+pub fn Span.joined(self, other: Span?) -> Span {
+  more = other else return self
+  Span { first: min(@first, more.first), last: max(@last, more.last) }
+}
+
 pub fn span_of_table(months: Table) -> Span {
   Span { first: months.first_day(), last: months.last_day() }
 }

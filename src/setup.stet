@@ -4,7 +4,11 @@ import ./calendar { Calendar, Date, Month, MonthLength, Table, Weekday, Year }
 import ./digits
 import ./names { Meaning, NamedMonth, Names }
 
-pub data Setup { months: Table, names: Names, warnings: List<Problem> }
+// How many days from its neighbor a date may be, and still take its year. Beyond half a year, two
+// years would be in reach.
+pub type Reach = Int where 1 <= it <= 180
+
+pub data Setup { months: Table, names: Names, reach: Reach, warnings: List<Problem> }
 
 // `line` is none if the problem is with the file as a whole.
 pub data Problem { line: Int?, message: Text }
@@ -17,6 +21,7 @@ type Draft {
   years: Map<Year, List<MonthLength>> = Map(),
   known: Match? = none,
   names: Names,
+  reach: Reach = 90,
   warnings: List<Problem> = [],
 }
 
@@ -28,7 +33,12 @@ pub fn parse(text: Str) -> Setup {
     if not setting.is_blank() { draft.read_setting(setting) }
   }
 
-  Setup { months: draft.build_table(), names: draft.names, warnings: draft.warnings }
+  Setup {
+    months: draft.build_table(),
+    names: draft.names,
+    reach: draft.reach,
+    warnings: draft.warnings,
+  }
 }
 
 fn Draft.problem(self, message: Str) -> Problem { Problem { line: @line, message } }
@@ -46,6 +56,7 @@ fn Draft.read_setting(edit self, setting: Str) {
     ["era", era] if Calendar.from_name(era) is some(calendar) =>
       @read_spellings(:era(calendar), value)
     ["label"] => @read_spellings(:label, value)
+    ["reach"] => @reach = parse_reach(value) else fail @problem("the reach is from 1 to 180 days")
     else => fail @problem("there's no setting called \"{name.trim()}\"")
   }
 }
@@ -74,6 +85,7 @@ fn Draft.read_year(edit self, name: Str, value: Str) {
 }
 
 fn parse_year(text: Str) -> Year? { Year.of(try number(text)) }
+fn parse_reach(text: Str) -> Reach? { Reach.of(try number(text)) }
 fn parse_month(text: Str) -> Month? { Month.of(try number(text)) }
 fn parse_length(text: Str) -> MonthLength? { MonthLength.of(try number(text)) }
 

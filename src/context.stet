@@ -1,0 +1,91 @@
+// Works out which readings of one date are plausible, given its neighbors.
+import ./mentions { Mention }
+import ./readings { Reading, Span, span_of_table }
+import ./setup { Setup }
+
+// The nearest entry on one side that could be placed in time.
+pub data Neighbor { days: Span, bond: Bond }
+
+pub type Bond =
+  | heading  // It's a period, such as "April 2024".
+  | adjacent
+  | distant  // An entry in between couldn't be placed, so any amount of time may have passed.
+
+pub data Context {
+  before: Neighbor? = none,
+  after: Neighbor? = none,
+  is_undated: Bool = false,  // No date in the file has a year.
+}
+
+// An entry may be written up this many days late, and so be out of order.
+const days_out_of_order = 7
+
+const year = 366
+
+// One year number names times that are 57 years apart in the two calendars. A reading that misses
+// the table by less than this is still a rival to one that's in it.
+const table_margin = 20 * year
+
+pub fn Context.plausible(self, mention: Mention, setup: Setup) -> List<Reading> {
+  for span in @spans_to_search(mention, setup) {
+    found = readings.within(span, mention, setup.months)
+    if not found.is_empty() { return found }
+  }
+
+  // With nothing else to go by, a weekday chooses among the table's years.
+  if not @is_undated or mention.weekday is none { return [] }
+  readings.within(span_of_table(setup.months), mention, setup.months)
+    .filter(reading => reading.fits(mention.weekday))
+}
+
+// Lists where the date may be, likeliest first. It takes more evidence to look further away.
+fn Context.spans_to_search(self, mention: Mention, setup: Setup) -> List<Span> {
+  var spans = List<Span>()
+  if @between() is some(span) { spans.push(span) }
+  if @around() is some(span) {
+    if @is_close() { spans.push(span.widened(setup.reach)) }
+    if mention.has_year() or mention.weekday is not none { spans.push(span.widened(year)) }
+  }
+
+  if mention.has_year() {
+    spans.push(span_of_table(setup.months).joined(@around()).widened(table_margin))
+  }
+
+  spans
+}
+
+// The days that the order of the entries leaves for this one.
+fn Context.between(self) -> Span? {
+  before = try @before
+  if before.bond == :heading { return before.days }
+  after = try @after
+  if before.days.first > after.days.last { return none }
+  before.days.joined(after.days).widened(days_out_of_order)
+}
+
+fn Context.around(self) -> Span? {
+  if @before is some(before) { before.days.joined(@after?.days) } else { @after?.days }
+}
+
+fn Context.is_close(self) -> Bool {
+  match (@before, @after) {
+    (some(_), some(_)) => true
+    (some(before), none) => before.bond != :distant
+    (none, some(after)) => after.bond == :adjacent
+    (none, none) => false
+  }
+}
+
+// Returns the days that the date may be on, if they're few enough to place its neighbors by. A date
+// that's flagged may do that too, as when it's outside the table or has the wrong weekday.
+pub fn Context.place(self, mention: Mention, setup: Setup) -> Span? {
+  var likely = @plausible(mention, setup)
+  if likely.any(reading => reading.fits(mention.weekday)) {
+    likely.retain(reading => reading.fits(mention.weekday))
+  }
+
+  days = likely.map(reading => reading.day)
+  (first, last) = (try days.min(), try days.max())
+  if last - first > setup.reach { return none }
+  Span { first, last: if mention.role is :period(length) { last + length - 1 } else { last } }
+}

@@ -1,0 +1,133 @@
+import time
+import ./calendar { Date, weekday_of }
+import ./sample { team }
+
+fn verdicts_on(notes: Str, more_setup: Str = "") -> List<Verdict> {
+  known = team(more_setup)
+  judge_all(mentions.find(notes.char_list(), known), known)
+}
+
+// How each date was read, or why it was flagged. A semicolon in `notes` ends a line.
+fn read_as(notes: Str, more_setup: Str = "") -> Text {
+  verdicts_on(notes.replace(";", "\n"), more_setup).map(summary).join("; ")
+}
+
+fn summary(verdict: Verdict) -> Text {
+  match verdict {
+    :paired(date, _) => "{date.year}-{date.month}-{date.day}"
+    :flagged(:several(_)) => "several"
+    :flagged(:wrong_weekday(_)) => "weekday"
+    :flagged(:outside_table) => "outside"
+    :flagged(:no_year) => "no year"
+    :flagged(:no_such_day) => "no day"
+    :flagged(flag) => flag.message()
+  }
+}
+
+test "a year carries both ways, across calendars and new years" {
+  expect read_as("30 Dec 2023; 2 Jan; 20 Poush") == "2023-12-30; 2024-1-2; 2080-9-20"
+  expect read_as("29 Chait; 12 April; 2 Baisakh 2081") == "2080-12-29; 2024-4-12; 2081-1-2"
+  expect read_as("2 Jan 2024; 30 Dec; 28 Dec 2023") == "2024-1-2; 2023-12-30; 2023-12-28"
+}
+
+test "entries between two others may be far from both" {
+  expect read_as("10 Jan 2024; 5 June; 6 June; 20 Nov 2024")
+    == "2024-1-10; 2024-6-5; 2024-6-6; 2024-11-20"
+  expect read_as("1 Jan 2024; 5 Feb; 20 Dec 2024") == "2024-1-1; 2024-2-5; 2024-12-20"
+}
+
+test "neighbors that disagree leave the year open" {
+  expect read_as("1 Apr 2023; 5 Apr; 9 Apr; 12 Apr 2024") == "2023-4-1; several; several; 2024-4-12"
+  expect read_as("12 Apr 2024; 9 Apr; 5 Apr; 1 Apr 2023") == "2024-4-12; several; several; 2023-4-1"
+  expect read_as("10 Apr 2023; 9 Apr; 1 Dec 2024") == "2023-4-10; several; 2024-12-1"
+}
+
+test "a year isn't carried over a long gap, or to what follows it" {
+  expect read_as("10 Apr 2024; 15 Nov; 20 Feb") == "2024-4-10; no year; no year"
+  expect read_as("10 Apr 2024; 9 July") == "2024-4-10; 2024-7-9"
+  expect read_as("10 Apr 2024; 10 July") == "2024-4-10; no year"
+  expect read_as("10 Apr 2024; 10 July", "reach = 91") == "2024-4-10; 2024-7-10"
+}
+
+test "a weekday chooses among the plausible years" {
+  expect read_as("1 Apr 2022; Fri 5 Apr; 9 Apr; 12 Apr 2024")
+    == "2022-4-1; 2024-4-5; 2024-4-9; 2024-4-12"
+  expect read_as("10 Apr 2024; Fri 15 Nov; 20 Jan") == "2024-4-10; 2024-11-15; 2025-1-20"
+}
+
+test "a slip in a weekday or a day doesn't move a date to another year" {
+  expect read_as("12 Apr 2024; Sun 13 Apr; 14 Apr") == "2024-4-12; weekday; 2024-4-14"
+  expect read_as("28 Feb 2023; 29 Feb; 2 March") == "2023-2-28; no day; 2023-3-2"
+  expect read_as("31 Jeth 2082; Friday 32 Jeth") == "2082-2-31; no day"
+}
+
+test "notes with no year at all need a weekday that fits one year of the table" {
+  expect read_as("30 Chait; शनिबार १ बैशाख; 14 April") == "2080-12-30; 2081-1-1; 2024-4-14"
+  expect read_as("Sunday 1 Baisakh") == "no year"
+  expect read_as("29 Feb") == "no year"
+}
+
+test "dates that run off the table aren't pulled back into it" {
+  expect read_as("29 Chait 2083; 2 Baisakh; 20 April") == "2083-12-29; outside; outside"
+  expect read_as("28 Chait; 2 Baisakh 2078") == "outside; 2078-1-2"
+  expect read_as("30 Chait 2094; Saturday 1 Baisakh") == "outside; outside"
+}
+
+test "a date in prose goes by its entry, and doesn't sway the next" {
+  expect read_as("Due 1 May; 12 Apr 2024: back on 20 Baisakh") == "2024-5-1; 2024-4-12; 2081-1-20"
+  expect read_as("12 Apr 2024; Dug 3 Mar 2022, lined 9 Mar; 14 Apr")
+    == "2024-4-12; 2022-3-3; several; 2024-4-14"
+  expect read_as("12 Apr 2024; March 2022 was dry; 14 Apr").ends_with("2024-4-14")
+}
+
+test "prose gives the year if no entry does" {
+  expect read_as("We came on 12 Apr 2024 and left on 14 Apr") == "2024-4-12; 2024-4-14"
+  expect read_as("Begun 12 Apr 2024; 14 Apr; 1 July; 1 Sep")
+    == "2024-4-12; 2024-4-14; 2024-7-1; 2024-9-1"
+  expect read_as("Begun 12 Apr 2024, dug 3 Mar 2022; 14 Apr") == "2024-4-12; 2022-3-3; several"
+}
+
+test "a month's heading gives its year to the entries below" {
+  expect read_as("## April 2024; 2 April; ## May 2025; 3 May")
+    == "2024-4-1; 2024-4-2; 2025-5-1; 2025-5-3"
+}
+
+type Gap = Int where 0 <= it <= 90
+data Entry { gap: Gap, is_nepali: Bool, has_year: Bool, has_weekday: Bool }
+
+const nepali_months = "Baisakh Jeth Asar Saun Bhadau Asoj Kartik Mangsir Poush Magh Phagun Chait"
+
+fn Entry.written(self, date: Date, day: Int) -> Text {
+  month = if @is_nepali {
+    nepali_months.words().list()[date.month - 1]
+  } else {
+    time.month_names[date.month - 1]
+  }
+
+  weekday = if @has_weekday { "{weekday_of(day).name} " } else { "" }
+  year = if @has_year { " {date.year}" } else { "" }
+  "{weekday}{date.day} {month}{year}: rain\n"
+}
+
+test "a diary with any one year written is read as it was meant" (
+  start: u16,
+  entries: List<Entry>,
+) {
+  months = team().months
+  var day = months.first_day() + Int(start) % 2000, notes = "", meant = List<Date>()
+  for entry in entries {
+    day += entry.gap
+    today = time.Date.from_day_number(day)
+    gregorian = Date { calendar: :ad, year: today.year, month: today.month, day: today.day }
+    nepali = months.counterpart(gregorian) else break
+    date = if entry.is_nepali { nepali } else { gregorian }
+    notes += entry.written(date, day)
+    meant.push(date)
+  }
+
+  if entries[..meant.size].any(entry => entry.has_year) {
+    expect verdicts_on(notes)
+        .filter_map(verdict => if verdict is :paired(date, _) { some(date) } else { none })
+      == meant
+  }
+}
