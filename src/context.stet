@@ -27,9 +27,15 @@ const year = 366
 const table_margin = 20 * year
 
 pub fn Context.plausible(self, mention: Mention, setup: Setup) -> List<Reading> {
-  for span in @spans_to_search(mention, setup) {
+  if @between() is some(span) {
     found = readings.within(span, mention, setup.months)
     if not found.is_empty() { return found }
+  }
+
+  // Being near a neighbor settles the calendar and the year, but not which number is the month.
+  for span in @spans_to_search(mention, setup) {
+    found = readings.within(span, mention, setup.months)
+    if not found.is_empty() { return readings.with_rivals(found, mention, setup.months) }
   }
 
   // With nothing else to go by, a weekday chooses among the table's years.
@@ -41,7 +47,6 @@ pub fn Context.plausible(self, mention: Mention, setup: Setup) -> List<Reading> 
 // Lists where the date may be, likeliest first. It takes more evidence to look further away.
 fn Context.spans_to_search(self, mention: Mention, setup: Setup) -> List<Span> {
   var spans = List<Span>()
-  if @between() is some(span) { spans.push(span) }
   if @around() is some(span) {
     if @is_close() { spans.push(span.widened(setup.reach)) }
     if mention.has_year() or mention.weekday is not none { spans.push(span.widened(year)) }

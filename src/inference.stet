@@ -37,6 +37,22 @@ fn contexts_of(found: [Mention], setup: Setup) -> List<Context> {
   background = if has_dated_entry { none } else { prose_neighbor(none, found, setup) }
   var contexts = List.filled(found.size, Context { is_undated })
 
+  // The second round lets an entry that the first one settled help those before it.
+  for _ in 0..2 {
+    first_entry = carry_back(edit contexts, background, found, setup)
+    carry_forward(edit contexts, background, first_entry, found, setup)
+  }
+
+  contexts
+}
+
+// Gives each entry its later neighbor. Returns the neighbor of any prose above the first entry.
+fn carry_back(
+  edit contexts: [Context],
+  background: Neighbor?,
+  found: [Mention],
+  setup: Setup,
+) -> Neighbor? {
   var after = background
   for at, mention in reverse found {
     if not mention.is_entry { continue }
@@ -44,6 +60,17 @@ fn contexts_of(found: [Mention], setup: Setup) -> List<Context> {
     after = pass_entry(after, mention, contexts[at], setup)
   }
 
+  after
+}
+
+// Gives each entry its earlier neighbor, and each date in prose its only one.
+fn carry_forward(
+  edit contexts: [Context],
+  background: Neighbor?,
+  first_entry: Neighbor?,
+  found: [Mention],
+  setup: Setup,
+) {
   var before = background, start = 0
   for run in found.chunks_by(mention => mention.is_entry) {
     if run[0].is_entry {
@@ -52,15 +79,12 @@ fn contexts_of(found: [Mention], setup: Setup) -> List<Context> {
         before = pass_entry(before, found[at], contexts[at], setup)
       }
     } else {
-      // Prose above the first entry goes by that entry.
-      neighbor = prose_neighbor(if start == 0 { after } else { before }, run, setup)
+      neighbor = prose_neighbor(if start == 0 { first_entry } else { before }, run, setup)
       for at in start..start + run.size { contexts[at].before = neighbor }
     }
 
     start += run.size
   }
-
-  contexts
 }
 
 // Returns the neighbor of the entry beyond `entry`.

@@ -52,6 +52,7 @@ test "a year isn't carried over a long gap, or to what follows it" {
 test "a weekday chooses among the plausible years" {
   expect read_as("1 Apr 2022; Fri 5 Apr; 9 Apr; 12 Apr 2024")
     == "2022-4-1; 2024-4-5; 2024-4-9; 2024-4-12"
+  expect read_as("10 Apr 2024; 15 Nov; Sat 16 Nov") == "2024-4-10; 2024-11-15; 2024-11-16"
   expect read_as("10 Apr 2024; Fri 15 Nov; 20 Jan") == "2024-4-10; 2024-11-15; 2025-1-20"
 }
 
@@ -90,6 +91,49 @@ test "prose gives the year if no entry does" {
 test "a month's heading gives its year to the entries below" {
   expect read_as("## April 2024; 2 April; ## May 2025; 3 May")
     == "2024-4-1; 2024-4-2; 2025-5-1; 2025-5-3"
+}
+
+test "a year in figures tells its calendar, if only one is near the table" {
+  expect read_as("2081-01-15; 27/04/2024; २०८१।१।१६; 17/01/81")
+    == "2081-1-15; 2024-4-27; 2081-1-16; 2081-1-17"
+  expect read_as(each("1990-03-03", "2090-01-01")) == "outside"
+  expect read_as(each("2081-01-32", "2024-13-01")) == "no day"
+}
+
+// With these, the table has a year 2024 in each calendar.
+fn years_from_2000() -> Text {
+  List.filled_by(78, n => "year {2000 + n} = 31 31 32 31 31 31 30 29 30 29 30 30\n").join("")
+}
+
+test "neighbors, an era or a weekday tell the calendar when the year can't" {
+  long = years_from_2000()
+  expect read_as("2024-04-13", long) == "several"
+  expect read_as("2030-04-13", long) == "several"
+  expect read_as("Sat 2024-04-13", long) == "several"  // It's a Saturday in both.
+  expect read_as("Mon 2024-05-13", long) == "2024-5-13"
+  expect verdicts_on("2024-04-12 AD\n2024-04-13", long)[1] is :paired(Date { calendar: :ad, .. }, _)
+  expect verdicts_on("12 Saun 2024\n2024-04-13", long)[1] is :paired(Date { calendar: :bs, .. }, _)
+}
+
+test "neighbors tell both the year and the calendar" {
+  expect read_as("12 Apr 2024; 15/4; 15/1") == "2024-4-12; 2024-4-15; 2081-1-15"
+  expect read_as("10 Apr 2024; 20/3") == "2024-4-10; several"
+}
+
+test "which number is the month takes more than nearness" {
+  expect read_as("10 Apr 2024: due 03/09/2024") == "2024-4-10; several"
+  expect read_as("10 Apr 2024: dug 24/04/13") == "2024-4-10; several"
+  expect read_as("03/05/2021") == "several"
+  expect read_as("04/04/2024") == "2024-4-4"
+  expect read_as("Wed 03/04/2024") == "2024-4-3"
+  expect read_as("2 Apr 2024; 03/04/2024; 5 Apr") == "2024-4-2; 2024-4-3; 2024-4-5"
+  expect read_as("03/04/2024; 81/01/15", "order = day-first") == "2024-4-3; 2081-1-15"
+  expect read_as("03/04/2024", "order = month-first") == "2024-3-4"
+}
+
+test "a year's heading gives its year to the entries below" {
+  expect read_as("10 Apr 2023;# 2024; 12 Apr").ends_with("2024-4-12")
+  expect read_as("# २०८१ साल; 20 Chait").ends_with("2081-12-20")
 }
 
 type Gap = Int where 0 <= it <= 90

@@ -1,10 +1,10 @@
 // Finds the dates in notes, and keeps what each says by itself. It doesn't choose among readings.
-part named_dates
+part named_dates, numeric_dates
 
 import ./calendar { Calendar, Date, Day, Month, Weekday, Year }
 import ./digits { Digits, is_digit }
 import ./names { Meaning, NamedMonth }
-import ./setup { Setup }
+import ./setup { Order, Setup }
 import ./tokens { Number, Token }
 
 // A short year is its last two digits.
@@ -32,6 +32,7 @@ pub fn Shape.in_year(self, year: Int) -> Date? {
 pub table Doubt | message: Str {
   stray_number  | "unclear which numbers are part of the date; set the others off with a colon"
   range         | "a range of days; write each date in full"
+  fraction      | "could be a date or a fraction; put a colon after a date"
 }
 
 // A period, such as "April 2024", gets no counterpart. It only tells its neighbors the year.
@@ -51,7 +52,7 @@ pub data Mention {
 pub fn Mention.has_year(self) -> Bool { @shapes.any(shape => shape.year != :omitted) }
 
 // The tokens of a line. Those before `used` belong to earlier dates.
-type Line { tokens: List<Token>, used: Int = 0 }
+type Line { tokens: List<Token>, order: Order?, used: Int = 0 }
 
 // A date that's made of the tokens `first..next`.
 data Phrase {
@@ -68,7 +69,7 @@ pub fn find(text: [Char], setup: Setup) -> List<Mention> {
     rest = text[offset..]
     chars = rest[..rest.find('\n') else rest.size]
     if chars.any(is_digit) {
-      var line = Line { tokens: tokens.split(chars, setup.names) }
+      var line = Line { tokens: tokens.split(chars, setup.names), order: setup.order }
       found.append(line.mentions(line_number, offset))
     }
 
@@ -108,6 +109,8 @@ fn Line.mentions(edit self, line_number: Int, offset: Int) -> List<Mention> {
 fn Line.phrase_at(self, at: Int) -> Phrase? {
   match (try @token(at)).kind {
     :name(:months(months)) => @named_date(at, months)
+    :figures(parts, separator) => @numeric_date(at, parts, separator)
+    :number(_) => @year_heading(at)
     else => none
   }
 }
@@ -146,8 +149,11 @@ fn Line.era(self, at: Int) -> Calendar? {
 
 // As in "these 3 may be ill" and "13 April, sun all day".
 fn Line.is_everyday_use(self, at: Int) -> Bool {
-  @token(at)?.form is some(:everyday)
-    and @token(at + 1)?.kind is some(:word | :name(:filler | :within | :range))
+  @token(at)?.form is some(:everyday) and @is_before_words(at)
+}
+
+fn Line.is_before_words(self, at: Int) -> Bool {
+  @token(at + 1)?.kind is some(:word | :name(:filler | :within | :range))
 }
 
 // There's no space between this token and the one before it.
@@ -218,7 +224,7 @@ fn Line.begins_date(self, first: Int) -> Bool {
 }
 
 fn Line.dates_entry(self, phrase: Phrase) -> Bool {
-  if not @opens_entry(phrase.first) { return false }
+  if not @opens_entry(phrase.first) or phrase.role == :unclear(:fraction) { return false }
 
   // "March 2022 was dry" is prose.
   phrase.role is not :period(_) or @is_heading() or not @tokens[phrase.next..].any(is_prose)

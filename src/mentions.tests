@@ -122,3 +122,32 @@ test "an entry's date has no prose before it, unless it's in a heading" {
 test "lines count from 1, and positions count characters" {
   expect found_in("एक\r\n\r\nदुई १५ बैशाख").map(mention => (mention.line, mention.start)) == [(3, 10)]
 }
+
+test "a date in figures has a shape for each calendar and order" {
+  date = each("2081-01-15", "2081/1/15", "२०८१।०१।१५ गते", "15.01.2081", "01/15/2081")
+  expect described("Left on {date}.") == "{date}: BS 2081-1-15 or AD 2081-1-15"
+  expect described("03/04/2024 AD") == "03/04/2024 AD: AD 2024-4-3 or AD 2024-3-4"
+  expect described("वि.सं.०८१/१/१५") == "वि.सं.०८१/१/१५: BS '81-1-15"
+  expect described("Left Mon 15/4") == "15/4: BS ?-4-15 or AD ?-4-15 monday"
+}
+
+test "other figures aren't dates" {
+  text = each(
+    "used 20-10-10",
+    "1.2.24",
+    "ate 1/2",
+    "1/2 kg",
+    "10:12:14",
+    "10.1.1.12",
+    "2.5",
+    "9841-10-12",
+    "50/60/70",
+    "see photos/2024-04-13",
+    "2024-04-13.jpg",
+    "S-2024-04-13",
+    "2024-04-13T10:00",
+  )
+  expect described(text) == ""
+}
+
+expect described("3/4 of the plots") == "3/4: fraction"

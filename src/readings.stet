@@ -63,6 +63,25 @@ pub fn within(span: Span, mention: Mention, months: Table) -> List<Reading> {
   found
 }
 
+// Adds the other ways to take the same parts, in the same calendar: 9 March for 3 September.
+pub fn with_rivals(found: [Reading], mention: Mention, months: Table) -> List<Reading> {
+  var dates = Set<Date>()
+  for reading in found {
+    for shape in mention.shapes {
+      if shape.calendar != reading.date.calendar { continue }
+      year = match shape.year {
+        :full(written) => written
+        :short(written) => reading.date.year / 100 * 100 + written
+        :omitted => reading.date.year
+      }
+
+      dates.add(Date { calendar: shape.calendar, year, month: shape.month, day: shape.day })
+    }
+  }
+
+  dates.map(date => Reading.of(date, months))
+}
+
 // The year that `day` is in, or one beside it.
 fn rough_year(day: Int, calendar: Calendar, months: Table) -> Int {
   if calendar == :ad {

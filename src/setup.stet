@@ -8,7 +8,10 @@ import ./names { Meaning, NamedMonth, Names }
 // years would be in reach.
 pub type Reach = Int where 1 <= it <= 180
 
-pub data Setup { months: Table, names: Names, reach: Reach, warnings: List<Problem> }
+// Which part of a date in figures comes first.
+pub type Order = day_first | month_first | year_first
+
+pub data Setup { months: Table, names: Names, reach: Reach, order: Order?, warnings: List<Problem> }
 
 // `line` is none if the problem is with the file as a whole.
 pub data Problem { line: Int?, message: Text }
@@ -22,6 +25,7 @@ type Draft {
   known: Match? = none,
   names: Names,
   reach: Reach = 90,
+  order: Order? = none,
   warnings: List<Problem> = [],
 }
 
@@ -37,6 +41,7 @@ pub fn parse(text: Str) -> Setup {
     months: draft.build_table(),
     names: draft.names,
     reach: draft.reach,
+    order: draft.order,
     warnings: draft.warnings,
   }
 }
@@ -56,6 +61,7 @@ fn Draft.read_setting(edit self, setting: Str) {
     ["era", era] if Calendar.from_name(era) is some(calendar) =>
       @read_spellings(:era(calendar), value)
     ["label"] => @read_spellings(:label, value)
+    ["order"] => @read_order(value)
     ["reach"] => @reach = parse_reach(value) else fail @problem("the reach is from 1 to 180 days")
     else => fail @problem("there's no setting called \"{name.trim()}\"")
   }
@@ -106,6 +112,13 @@ fn Draft.read_match(edit self, left: Str, right: Str) {
   gregorian = time.Date.of(dates[ad].year, dates[ad].month, dates[ad].day)
     else fail @problem("there's no such day as {dates[ad]}")
   @known = Match { line: @line, date: dates[bs], day: gregorian.day_number() }
+}
+
+fn Draft.read_order(edit self, value: Str) {
+  @order = Order.from_name(value.trim().lower_ascii().replace("-", "_"))
+  if @order is none {
+    fail @problem("the order is day-first, month-first or year-first")
+  }
 }
 
 fn Draft.read_month(edit self, calendar: Calendar, name: Str, value: Str) {

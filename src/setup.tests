@@ -62,6 +62,7 @@ test "any other mistake is refused" {
   expect problem_with("Baisakh") == "1: expected a setting with an = in it"
   expect problem_with("weekday 8 = x") == "1: there's no setting called \"weekday 8\""
   expect problem_with("reach = 181") == "1: the reach is from 1 to 180 days"
+  expect problem_with("order = dmy") == "1: the order is day-first, month-first or year-first"
   expect problem_with("bs 13 = x") == "1: a month's number is from 1 to 12"
   expect problem_with("bs 1 = a, B1") == "1: \"B1\" has to be made of letters, dots and spaces"
   expect problem_with("bs 1 = Sun") == "1: \"Sun\" already means something else"
