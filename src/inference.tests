@@ -15,6 +15,7 @@ fn read_as(notes: Str, more_setup: Str = "") -> Text {
 fn summary(verdict: Verdict) -> Text {
   match verdict {
     :paired(date, _) => "{date.year}-{date.month}-{date.day}"
+    :already_paired => "already paired"
     :flagged(:several(_)) => "several"
     :flagged(:wrong_weekday(_)) => "weekday"
     :flagged(:outside_table) => "outside"

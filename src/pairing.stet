@@ -2,7 +2,8 @@
 // mark can't go stale or be doubled, and is never taken as evidence.
 import ./inference
 import ./marks { Counterpart, writing }
-import ./mentions
+import ./mentions { Mention }
+import ./own_pairs
 import ./setup { Setup }
 import ./verdicts { Flag }
 
@@ -26,24 +27,34 @@ pub fn pair(notes: Str, setup: Setup) -> Paired {
 }
 
 fn plan_for(text: [Char], setup: Setup) -> Plan {
-  found = mentions.find(text, setup)
+  var found = mentions.find(text, setup)
+  links = own_pairs.links(text, found, setup.names)
+  own_pairs.share_entries(edit found, links)
+  var judged = inference.judge_all(found, setup)
+  own_pairs.overrule(edit judged, found, links)
+
   var plan = Plan {}
-  for at, verdict in inference.judge_all(found, setup) {
+  for at, verdict in judged {
     mention = found[at]
     if mention.role is :period(_) { continue }
     match verdict {
+      :already_paired => {}
+      :paired(_, _) if marks.starts_like_mark(text[mention.end..]) =>
+        plan.flag(text, mention, :damaged_mark)
       :paired(_, date) => plan.counterparts[mention.end - 1] = Counterpart {
         date,
         digits: mention.digits,
       }
-      :flagged(flag) => {
-        quote = Text.from_chars(text[mention.start..mention.end])
-        plan.notices.push(Notice { line: mention.line, quote, flag })
-      }
+      :flagged(flag) => plan.flag(text, mention, flag)
     }
   }
 
   plan
+}
+
+fn Plan.flag(edit self, text: [Char], mention: Mention, flag: Flag) {
+  quote = Text.from_chars(text[mention.start..mention.end])
+  @notices.push(Notice { line: mention.line, quote, flag })
 }
 
 // Whatever marks the notes had, right, stale or doubled, the result is the same.

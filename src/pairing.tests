@@ -54,3 +54,46 @@ test "a spelling that two months share has two readings" {
   expect result.text == "1 Ash 2081"
   expect result.notices[0].flag.message() == "could be 2081-03-01 BS or 2081-06-01 BS"
 }
+
+test "a pair that the writer made gains nothing" {
+  notes = each(
+    "1 Baisakh 2081 (13 April 2024)",
+    "१ बैशाख [13 April 2024]",
+    "2024-04-13/2081-01-01",
+    "13 April 2024, Saturday (1 Baisakh)",
+    "| 13 April 2024 | 1 Baisakh |",
+    "03/04/2024 = 21 Chait 2080",
+    "२०८१ बैशाख १ गते तदनुसार 13 April",
+    "1 Baisakh 2081\n(13 April 2024)",
+    "13 April 2024 [BS=2081-1-1]",
+    `13 April 2024 \[BS=2081-01-01\]`,
+  )
+  expect pair(notes, team()) == Paired { text: notes, notices: [] }
+}
+
+test "a counterpart goes when the writer adds their own" {
+  expect paired("13 April 2024 [BS=2081-01-01] (1 Baisakh)") == "13 April 2024 (1 Baisakh)"
+}
+
+test "a writer's pair that's wrong is flagged and left alone" {
+  notes =
+    "1 Baisakh 2081 " + each("(14 April 2024)", "/ 13 April 2042", "[AD=2024-4-14]", "(45 April)")
+  expect paired(notes) == notes
+  expect flags(notes) == ["the date beside it is another day: 2081-01-01 BS is 2024-04-13 AD"]
+}
+
+test "dates that only stand side by side each get a counterpart" {
+  expect paired("2024-04-13/2024-04-14") == "2024-04-13 [BS=2081-01-01]/2024-04-14 [BS=2081-01-02]"
+  expect paired("13 April 2024 (Sat), 2 Baisakh")
+    == "13 April 2024 [BS=2081-01-01] (Sat), 2 Baisakh [AD=2024-04-14]"
+}
+
+test "either date of a writer's pair gives the entry its year" {
+  expect paired("12 April 2023\n1 Baisakh (13 April 2024)\n2 Baisakh").ends_with("[AD=2024-04-14]")
+}
+
+test "a damaged counterpart doesn't get another beside it" {
+  notes = "13 April 2024 " + each("[BS=2081-01-]", "[BS=")
+  expect paired(notes) == notes
+  expect flags(notes) == ["its counterpart is damaged; delete that to get a new one"]
+}

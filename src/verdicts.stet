@@ -3,7 +3,7 @@ import ./calendar { Date, Table, Weekday, weekday_of }
 import ./mentions { Doubt }
 import ./readings { Reading }
 
-pub type Verdict = paired(date: Date, counterpart: Date) | flagged(Flag)
+pub type Verdict = paired(date: Date, counterpart: Date) | already_paired | flagged(Flag)
 
 pub type Flag =
   | several(List<Date>)
@@ -12,6 +12,8 @@ pub type Flag =
   | no_such_day
   | wrong_weekday(List<Reading>)
   | unclear(Doubt)
+  | mismatch(date: Date, counterpart: Date)
+  | damaged_mark
 
 pub fn decide(plausible: [Reading], weekday: Weekday?, months: Table) -> Verdict {
   claim if result is :paired(date, counterpart) { months.is_pair(date, counterpart) }
@@ -54,6 +56,8 @@ pub fn Flag.message(self) -> Text {
     :wrong_weekday(readings) =>
       "the weekday doesn't fit: " + shortened(readings.map(with_weekday), " and ")
     :unclear(doubt) => doubt.message
+    :mismatch(date, counterpart) => "the date beside it is another day: {date} is {counterpart}"
+    :damaged_mark => "its counterpart is damaged; delete that to get a new one"
   }
 }
 
