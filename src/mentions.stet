@@ -33,6 +33,7 @@ pub table Doubt | message: Str {
   stray_number  | "unclear which numbers are part of the date; set the others off with a colon"
   range         | "a range of days; write each date in full"
   fraction      | "could be a date or a fraction; put a colon after a date"
+  split_year    | "its year may be on another line; put the whole date on one"
 }
 
 // A period, such as "April 2024", gets no counterpart. It only tells its neighbors the year.
@@ -51,8 +52,8 @@ pub data Mention {
 
 pub fn Mention.has_year(self) -> Bool { @shapes.any(shape => shape.year != :omitted) }
 
-// The tokens of a line. Those before `used` belong to earlier dates.
-type Line { tokens: List<Token>, order: Order?, used: Int = 0 }
+// The tokens of a line. Those before `used` belong to earlier dates, which begin at `first_date`.
+type Line { tokens: List<Token>, order: Order?, used: Int = 0, first_date: Int? = none }
 
 // A date that's made of the tokens `first..next`.
 data Phrase {
@@ -64,13 +65,22 @@ data Phrase {
 }
 
 pub fn find(text: [Char], setup: Setup) -> List<Mention> {
-  var found = List<Mention>(), offset = 0, line_number = 1
+  var found = List<Mention>(), offset = 0, line_number = 1, previous: Line? = none
   while offset < text.size {
     rest = text[offset..]
     chars = rest[..rest.find('\n') else rest.size]
     if chars.any(is_digit) {
       var line = Line { tokens: tokens.split(chars, setup.names), order: setup.order }
-      found.append(line.mentions(line_number, offset))
+      var here = line.mentions(line_number, offset)
+      if previous is some(above) {
+        if above.ends_with_date() and line.starts_with_year() { found[found.size - 1].doubt_year() }
+        if above.ends_with_year() and line.first_date == 0 { here[0].doubt_year() }
+      }
+
+      found.append(here)
+      previous = line
+    } else {
+      previous = none
     }
 
     offset += chars.size + 1
@@ -78,6 +88,26 @@ pub fn find(text: [Char], setup: Setup) -> List<Mention> {
   }
 
   found
+}
+
+// Wrapping may have parted a date from its year, and then inferring one would overrule the writer.
+fn Mention.doubt_year(edit self) {
+  if @role != :day or @has_year() { return }
+  @role = :unclear(:split_year)
+  @shapes.clear()
+}
+
+fn Line.ends_with_date(self) -> Bool {
+  @used > 0 and @tokens[@used..].all(token => token.kind == :symbol(','))
+}
+
+fn Line.starts_with_year(self) -> Bool {
+  opening = Line { tokens: @tokens.first_items(2), order: none }
+  @first_date != 0 and opening.year_at(0)?.year is some(:full(year)) and is_likely_year(year)
+}
+
+fn Line.ends_with_year(self) -> Bool {
+  @year_before(@tokens.size)?.year is some(:full(year)) and is_likely_year(year)
 }
 
 fn Line.mentions(edit self, line_number: Int, offset: Int) -> List<Mention> {
@@ -100,6 +130,7 @@ fn Line.mentions(edit self, line_number: Int, offset: Int) -> List<Mention> {
       is_entry: @dates_entry(phrase),
     })
 
+    @first_date = @first_date else phrase.first
     @used = if trailing is some(place) { place + 1 } else { phrase.next }
   }
 

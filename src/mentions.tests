@@ -151,3 +151,11 @@ test "other figures aren't dates" {
 }
 
 expect described("3/4 of the plots") == "3/4: fraction"
+
+test "a year across a line break is neither taken nor ignored" {
+  expect described("dug on March 3,\r\n2022 by hand") == "March 3: split_year"
+  expect described("खनेको २०७९ साल\nबैशाख १५ गते") == "बैशाख १५ गते: split_year"
+  expect described("3 March\n2022 March 4\nMarch 5")
+    == "3 March: AD ?-3-3; 2022 March 4: AD 2022-3-4; March 5: AD ?-3-5"
+  expect described("3 March\n" + each("\n2022 seeds", "2022 m up")) == "3 March: AD ?-3-3"
+}
