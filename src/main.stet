@@ -1,4 +1,5 @@
 // datepair --setup FILE [NOTES]
+// datepair --setup FILE --write NOTES...
 import cli
 import io
 import ./pairing { Notice }
@@ -7,31 +8,72 @@ import ./setup { Problem, Setup }
 // Adds the matching Nepali or Gregorian date beside each date in field notes.
 data Options {
   setup: cli.File,  // the month lengths, the matching day and the spellings
-  notes: cli.File?,
+  write: Bool,      // change the files in place, and print only the flags
+  notes: List<cli.File>,
 }
+  where write or notes.size <= 1, "several files need --write",
+    not write or notes.size >= 1, "--write needs a file"
 
-Options is cli.Cli { setup as "-s --setup FILE", notes as "NOTES" }
+Options is cli.Cli {
+  setup as "-s --setup FILE", write as "-w --write", notes as "NOTES"
+}
 
 const all_paired: u8 = 0
 const some_flagged: u8 = 1
 const failed: u8 = 2
 
+// A file is only ever replaced whole, by a call that takes turns with other runs.
+claim never uses files except [files.read, io.update]
+
 fn main() -> u8 {
   options = cli.read<Options>("datepair") catch e { return cli.report(e) }
   run(options) catch e {
     match e {
-      Problem(problem) => report_problem(options.setup.text(), problem)
       io.Error(error) => report_error(error)
+      Problem(problem) => {
+        report_problem(options.setup.text(), problem)
+        failed
+      }
     }
-
-    failed
   }
 }
 
 fn run(options: Options) -> u8 {
+  claim if not options.write { io.update never called }
+
   team = setup.parse(io.read_text(options.setup.path()))
   for warning in team.warnings { report_problem(options.setup.text(), warning) }
-  print_paired(options.notes, team)
+  if not options.write { return print_paired(options.notes.first(), team) }
+
+  var status = all_paired
+  for file in options.notes {
+    outcome = rewrite(file, options.setup, team) catch e { report_error(e) }
+    status = max(status, outcome)
+  }
+
+  status
+}
+
+type NotText {}
+
+fn rewrite(file: cli.File, setup_file: cli.File, team: Setup) -> u8 {
+  // A pattern such as *.txt may well take in the setup.
+  if io.is_same_file(file.path(), setup_file.path()) {
+    io.print_error("datepair: {file.text()}: skipped, since it's the setup")
+    return all_paired
+  }
+
+  var notices = List<Notice>()
+  io.update(file.path(), saved => {
+    contents = saved else fail io.error(file.path(), :missing)
+    paired = pairing.pair(as_text(contents) else fail NotText {}, team)
+    notices = paired.notices
+    paired.text.into_bytes()
+  }) catch NotText(_) {
+    return report_not_text(file.text())
+  }
+
+  report_notices(file.text(), notices)
 }
 
 fn print_paired(file: cli.File?, team: Setup) -> u8 {
@@ -66,4 +108,7 @@ fn report_problem(name: Str, problem: Problem) {
   io.print_error("datepair: {place}: {problem.message}")
 }
 
-fn report_error(error: io.Error) { io.print_error("datepair: {error.unquoted()}") }
+fn report_error(error: io.Error) -> u8 {
+  io.print_error("datepair: {error.unquoted()}")
+  failed
+}

@@ -1,5 +1,8 @@
 // These tests run the real main on a simulated machine.
-import server/scenarios { CommandResult, read_file, run_command, write_file }
+import server/scenarios {
+  CommandResult, check_all_or_nothing, check_concurrent, read_file, read_file_bytes, run_command,
+  write_file,
+}
 import ./sample { setup_file }
 
 const notes = "13 April 2024: set out\n"
@@ -53,4 +56,52 @@ test "a warning about the table doesn't stop the work" with scenarios {
       stderr: "datepair: team:4: warning: the year 2078 has 364 days, so check its months\n",
     }
   })
+}
+
+test "--write pairs each file by itself, and corrects it after an edit" with scenarios {
+  with_tool(() => {
+    write_file("more", "14 April")
+    expect run_command("-s team --write notes more") == CommandResult {
+      exit_code: 1,
+      stderr: "more:1: \"14 April\": no entry is near enough to tell the year\n",
+    }
+
+    expect read_file("notes") == paired_notes and read_file("more") == "14 April"
+
+    write_file("notes", paired_notes.replace("13", "15"))
+    expect run_command("-s team -w notes") == CommandResult {}
+    expect read_file("notes") == "15 April 2024 [BS=2081-01-03]: set out\n"
+  })
+}
+
+test "--write leaves alone what it can't use, and goes on" with scenarios {
+  with_tool(() => {
+    write_file("photo", [0xff, 0xd8])
+    expect run_command("-s team -w missing photo team notes") == refusal("""
+      missing: no such file or folder
+      datepair: photo: isn't UTF-8 text
+      datepair: team: skipped, since it's the setup
+      """)
+    expect read_file("missing") is none and read_file("notes") == paired_notes
+    expect read_file_bytes("photo") is some([0xff, 0xd8])
+    expect read_file("team") == setup_file.utf8_lossy()
+  })
+}
+
+test "the files have to suit the mode" with scenarios {
+  with_tool(() => {
+    (arguments, message) =
+      each(("-w", "--write needs a file"), ("a b", "several files need --write"))
+    result = run_command("-s team {arguments}")
+    expect result.exit_code == 2 and result.stderr.contains(message)
+  })
+}
+
+test "whatever fails, the notes are the old ones or the new ones" with scenarios {
+  with_tool(() => check_all_or_nothing("-s team -w notes"))
+}
+
+test "two runs at once act as if one ran after the other" with scenarios {
+  second = each("-s team -w notes", "-s team notes")
+  with_tool(() => check_concurrent("-s team -w notes", second))
 }

@@ -40,3 +40,14 @@ expect_text err 'no such file or folder'
 
 expect_exit 0 "$PROGRAM" --help
 expect_text out usage
+
+# Notes in another folder are changed in place, and keep their permissions.
+mkdir trip
+cp notes trip/notes
+chmod 600 trip/notes
+for run in first second; do
+  expect_exit 0 "$PROGRAM" --setup team --write trip/notes
+  diff expected trip/notes
+done
+ls -l trip/notes > out
+expect_text out -rw-------
