@@ -26,6 +26,8 @@ const year = 366
 // the table by less than this is still a rival to one that's in it.
 const table_margin = 20 * year
 
+const all_time = Span { first: -20_000 * year, last: 20_000 * year }
+
 pub fn Context.plausible(self, mention: Mention, setup: Setup) -> List<Reading> {
   if @between() is some(span) {
     found = readings.within(span, mention, setup.months)
@@ -54,6 +56,7 @@ fn Context.spans_to_search(self, mention: Mention, setup: Setup) -> List<Span> {
 
   if mention.has_year() {
     spans.push(span_of_table(setup.months).joined(@around()).widened(table_margin))
+    spans.push(all_time)
   }
 
   spans

@@ -22,9 +22,7 @@ fn judge(mention: Mention, context: Context, setup: Setup) -> Verdict {
   if mention.shapes.is_empty() { return :flagged(:no_such_day) }
 
   plausible = context.plausible(mention, setup)
-  if plausible.is_empty() {
-    return :flagged(if mention.has_year() { :outside_table } else { :no_year })
-  }
+  if plausible.is_empty() { return :flagged(:no_year) }
 
   verdicts.decide(plausible, mention.weekday, setup.months)
 }

@@ -72,6 +72,8 @@ test "notes with no year at all need a weekday that fits one year of the table" 
 test "dates that run off the table aren't pulled back into it" {
   expect read_as("29 Chait 2083; 2 Baisakh; 20 April") == "2083-12-29; outside; outside"
   expect read_as("28 Chait; 2 Baisakh 2078") == "outside; 2078-1-2"
+  expect read_as("12 Apr 2024; 3 Mar 1960; 4 Mar; 14 Apr 2024")
+    == "2024-4-12; outside; several; 2024-4-14"
   expect read_as("30 Chait 2094; Saturday 1 Baisakh") == "outside; outside"
 }
 

@@ -34,6 +34,7 @@ pub table Doubt | message: Str {
   range         | "a range of days; write each date in full"
   fraction      | "could be a date or a fraction; put a colon after a date"
   split_year    | "its year may be on another line; put the whole date on one"
+  other_year    | "its year is given in words; write it in figures"
 }
 
 // A period, such as "April 2024", gets no counterpart. It only tells its neighbors the year.
@@ -270,4 +271,6 @@ fn Line.is_heading(self) -> Bool {
   @is_symbol(if @is_symbol(0, "\u{feff}") { 1 } else { 0 }, "#")
 }
 
-fn is_prose(token: Token) -> Bool { token.kind is :word | :name(:within | :range | :that_is) }
+fn is_prose(token: Token) -> Bool {
+  token.kind is :word | :name(:within | :other_year | :range | :that_is)
+}

@@ -109,6 +109,11 @@ test "a date whose parts are unclear says so" {
   expect described(range) == "{range}: range"
 }
 
+test "a year that's given in words isn't inferred" {
+  text = each("7 June last year", "Next year on 7 June", "गत वर्षको 7 June")
+  expect described(text) == "7 June: other_year"
+}
+
 expect described("Day 3 April 15, 2024") == "April 15, 2024: AD 2024-4-15"
 expect described("## Baisakh 2081") == "Baisakh 2081: period"
 expect described("45 April, 15 April 2081 BS") == "45 April: ; 15 April 2081 BS: "

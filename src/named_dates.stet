@@ -89,6 +89,8 @@ fn Line.dated(
     return unclear(first, next + 1, :stray_number)
   }
 
+  if written is none and @is_in_other_year(first, next) { return unclear(first, next, :other_year) }
+
   part = written else YearPart { first, next, year: :omitted }
   (from, to) = (min(first, part.first), max(next, part.next))
   if part.year is :full(year) and not is_likely_year(year) {
@@ -102,6 +104,11 @@ fn Line.dated(
     shapes: shapes_of(months, part.year, day.value),
     digits: day.digits,
   }
+}
+
+fn Line.is_in_other_year(self, first: Int, next: Int) -> Bool {
+  // One token may come between, as in "last year on 15 April".
+  [first - 2, first - 1, next, next + 1].any(at => @means(at, :other_year))
 }
 
 fn unclear(first: Int, next: Int, doubt: Doubt) -> Phrase {

@@ -8,14 +8,15 @@ pub type Meaning =
   | months(List<NamedMonth>)  // One spelling may stand for several, as Ash for Ashadh and Ashwin.
   | weekday(Weekday)
   | era(Calendar)
-  | day_word   // follows a day, as in 15th or १५ गते
-  | year_word  // follows a year, as in २०८१ साल
-  | filler     // as in "the 15th of April"
-  | within     // as in "in April"
-  | range      // as in "12 to 15 April"
-  | that_is    // stands between two names for one day
-  | unit       // shows that a number is a measurement or a time of day
-  | label      // may come before an entry's date, as in "Date: 15 April"
+  | day_word    // follows a day, as in 15th or १५ गते
+  | year_word   // follows a year, as in २०८१ साल
+  | filler      // as in "the 15th of April"
+  | within      // as in "in April"
+  | other_year  // as in "15 April last year"
+  | range       // as in "12 to 15 April"
+  | that_is     // stands between two names for one day
+  | unit        // shows that a number is a measurement or a time of day
+  | label       // may come before an entry's date, as in "Date: 15 April"
 
 const built_in: List<(Meaning, Text)> = [
   (:weekday(:sunday), "Sunday, Sun., Aaitabar, Aitabar, आइतबार, आइतवार, आईतबार, आईतवार"),
@@ -34,6 +35,8 @@ const built_in: List<(Meaning, Text)> = [
   (:year_word, "saal, साल"),
   (:filler, "of, the"),
   (:within, "in, during"),
+  (:other_year, "last year, next year, that year, every year, each year"),
+  (:other_year, "पोहोर, पोहोर साल, गत साल, गत वर्ष, अर्को साल, अर्को वर्ष, आगामी वर्ष, हरेक वर्ष"),
   (:range, "to, and, देखि, र"),
   (:that_is, "i.e., or, अर्थात्, तदनुसार"),
   (:unit, "m, masl, km, cm, mm, ft, kg, h, hr, hrs, hours, am, pm, a.m., p.m., baje, बजे, मिटर"),
