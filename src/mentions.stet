@@ -241,6 +241,9 @@ fn Line.weekday_after(self, next: Int) -> Int? {
   at = if @is_symbol(next, ",:-–—([|") { next + 1 } else { next }
   _ = try @weekday(at)
 
+  // In "16 April: Sun all day", the entry's text has begun.
+  if @is_symbol(next, ":-–—") and @is_before_words(at) { return none }
+
   // In "12 April, Sat 13 April", the weekday is the second date's.
   second = if @is_symbol(at + 1, ",") and at > next { at + 2 } else { at + 1 }
   if @begins_date(second) { none } else { at }

@@ -34,6 +34,7 @@ test "a Gregorian date with a month's name" {
     "15th of April, 2024",
     "Apr. 15th, 2024",
     "15-Apr-2024",
+    "April the 15th, 2024",
     "15APR2024",
     "2024 April 15",
     "15 April 2024 A.D.",
@@ -48,6 +49,7 @@ test "a Nepali date with a month's name" {
   date = each(
     "15 Baisakh 2081 BS",
     "१५ बैशाख 2081",
+    "२०८१ साल बैशाख महिनाको १५ गते",
     "वि.सं. २०८१ साल बैशाख १५ गते",
     "२०८१ सालको वैशाख १५ गतेदेखि",
     "२०८१ साल १५ बैशाखमा",
@@ -84,6 +86,7 @@ test "times, measurements and counts aren't years or weekdays" {
     ", 24 goats",
     " 200 goats",
     " sun all day",
+    ": Sun all day",
   )
   expect described("15 April{rest}") == "15 April: AD ?-4-15"
 }
@@ -114,6 +117,8 @@ test "a year that's given in words isn't inferred" {
   expect described(text) == "7 June: other_year"
 }
 
+expect described("left 7 may and came back") == "7 may: AD ?-5-7"
+expect described("1 Jeth 2081/14 May") == "1 Jeth 2081: BS 2081-2-1; 14 May: AD ?-5-14"
 expect described("Day 3 April 15, 2024") == "April 15, 2024: AD 2024-4-15"
 expect described("## Baisakh 2081") == "Baisakh 2081: period"
 expect described("45 April, 15 April 2081 BS") == "45 April: ; 15 April 2081 BS: "

@@ -17,7 +17,7 @@ fn Line.named_date(self, month: Int, months: [NamedMonth]) -> Phrase? {
 fn Line.day_first(self, day: DayPart, month: Int, months: [NamedMonth]) -> Phrase? {
   is_plainly_date =
     day.next > day.first + 1 or @weekday_before(day.first) is not none or @opens_entry(day.first)
-  if @is_everyday_use(month) and not is_plainly_date { return none }
+  if @is_everyday_use(month) and @is_word(month + 1) and not is_plainly_date { return none }
   @dated(
     day.first,
     month + 1,
@@ -147,6 +147,7 @@ fn Line.day_before(self, month: Int) -> DayPart? {
 fn Line.day_after(self, month: Int) -> DayPart? {
   // "बैशाखमा २० जना" is 20 people in Baisakh.
   if @tokens[month].form == :inflected { return none }
+  if @means(month + 1, :filler) and @means(month + 3, :day_word) { return @day_at(month + 2) }
   @day_at(if @joins(month + 1) { month + 2 } else { month + 1 })
 }
 

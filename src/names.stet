@@ -33,7 +33,7 @@ const built_in: List<(Meaning, Text)> = [
   (:era(:ad), "AD, A.D., CE, ई.सं., सन्, इस्वी, ईस्वी"),
   (:day_word, "st, nd, rd, th, गते, तारिख, तारिक"),
   (:year_word, "saal, साल"),
-  (:filler, "of, the"),
+  (:filler, "of, the, महिना"),
   (:within, "in, during"),
   (:other_year, "last year, next year, that year, every year, each year"),
   (:other_year, "पोहोर, पोहोर साल, गत साल, गत वर्ष, अर्को साल, अर्को वर्ष, आगामी वर्ष, हरेक वर्ष"),

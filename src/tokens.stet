@@ -31,10 +31,24 @@ pub fn split(line: [Char], names: Names) -> List<Token> {
     }
 
     at = skip(line, token.end, c => c.is_space())
+    if token.kind is :name(:months(_)) { part_year_from_day(edit tokens) }
     tokens.push(token)
   }
 
   tokens
+}
+
+// In "1 Baisakh 2081/13 April", the figures before the month belong to two dates.
+fn part_year_from_day(edit tokens: List<Token>) {
+  last = tokens.last() else return
+  :figures([year, day], separator) = last.kind else return
+  if year.width != 4 { return }
+
+  middle = last.start + year.width
+  tokens.truncate(tokens.size - 1)
+  tokens.push(Token { start: last.start, end: middle, kind: :number(year) })
+  tokens.push(Token { start: middle, end: middle + 1, kind: :symbol(separator) })
+  tokens.push(Token { start: middle + 1, end: last.end, kind: :number(day) })
 }
 
 fn skip(line: [Char], start: Int, is_skipped: fn(Char) -> Bool) -> Int {
