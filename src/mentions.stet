@@ -53,8 +53,18 @@ pub data Mention {
 
 pub fn Mention.has_year(self) -> Bool { @shapes.any(shape => shape.year != :omitted) }
 
-// The tokens of a line. Those before `used` belong to earlier dates, which begin at `first_date`.
-type Line { tokens: List<Token>, order: Order?, used: Int = 0, first_date: Int? = none }
+// The tokens of a line, and some positions among them.
+type Line {
+  tokens: List<Token>,
+  order: Order?,
+  first_prose: Int,
+  first_date: Int? = none,
+  used: Int = 0,  // The tokens before this belong to earlier dates.
+}
+
+fn Line.new(take all: List<Token>, order: Order?) -> Line {
+  Line { first_prose: all.find_where(is_prose) else all.size, tokens: all, order }
+}
 
 // A date that's made of the tokens `first..next`.
 data Phrase {
@@ -71,7 +81,7 @@ pub fn find(text: [Char], setup: Setup) -> List<Mention> {
     rest = text[offset..]
     chars = rest[..rest.find('\n') else rest.size]
     if chars.any(is_digit) {
-      var line = Line { tokens: tokens.split(chars, setup.names), order: setup.order }
+      var line = Line(tokens.split(chars, setup.names), setup.order)
       var here = line.mentions(line_number, offset)
       if previous is some(above) {
         if above.ends_with_date() and line.starts_with_year() { found[found.size - 1].doubt_year() }
@@ -103,7 +113,7 @@ fn Line.ends_with_date(self) -> Bool {
 }
 
 fn Line.starts_with_year(self) -> Bool {
-  opening = Line { tokens: @tokens.first_items(2), order: none }
+  opening = Line(@tokens.first_items(2), @order)  // A later date may have used these up.
   @first_date != 0 and opening.year_at(0)?.year is some(:full(year)) and is_likely_year(year)
 }
 
@@ -267,7 +277,7 @@ fn Line.dates_entry(self, phrase: Phrase) -> Bool {
 
 // An entry's date is the first on its line. The line is a heading, or has no prose before the date.
 fn Line.opens_entry(self, first: Int) -> Bool {
-  @used == 0 and (@is_heading() or not @tokens[..first].any(is_prose))
+  @used == 0 and (@is_heading() or first <= @first_prose)
 }
 
 fn Line.is_heading(self) -> Bool {

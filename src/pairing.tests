@@ -97,3 +97,20 @@ test "a damaged counterpart doesn't get another beside it" {
   expect paired(notes) == notes
   expect flags(notes) == ["its counterpart is damaged; delete that to get a new one"]
 }
+
+const scraps = "13|4|१५|32|0|24|०८१|2024|2081|1960|9999|April|Apr.|may|बैशाख|जेठमा|Sat|BS|A.D.|th|गते"
+  + "|साल|of|in|to|m|rain|last year|2081-01-01|03/04/24|15/4|13 April|1 Baisakh 2081|April 2024"
+  + "|,|.|-|/|'|(|)|[|]|=|#|\n|\n|[BS=2081-01-01]|[AD="
+
+test "any jumble of the parts of dates keeps its text, and is stable" (picks: List<(u8, Bool)>) {
+  choices = scraps.split('|').list()
+  var notes = ""
+  for (pick, is_spaced) in picks {
+    notes += choices[Int(pick) % choices.size]
+    if is_spaced { notes += " " }
+  }
+
+  once = paired(notes)
+  expect marks.remove_marks(once.char_list()) == marks.remove_marks(notes.char_list())
+  expect paired(once) == once
+}

@@ -1,0 +1,27 @@
+#!/bin/sh
+# Runs the built program, $PROGRAM, on far more notes than a team writes.
+set -eu
+
+cat > team <<END
+year 2081 = 31 32 31 32 31 30 30 30 29 30 29 31
+match 2081-01-01 BS = 2024-04-13 AD
+ad 4 = April
+END
+
+# 200,000 entries, which all take their year from the first.
+awk 'BEGIN {
+  for (i = 0; i < 200000; i++) {
+    day = int(i / 12000)
+    printf "%d April%s [BS=2081-01-%02d]: counted 14 goats\n", 13 + day, i ? "" : " 2024", 1 + day
+  }
+}' > expected
+sed 's/ \[.*\]//' expected > notes
+for run in first second; do
+  "$PROGRAM" --setup team --write notes
+  cmp expected notes
+done
+
+# One line of a million measurements, and then a date.
+awk 'BEGIN { for (i = 0; i < 1000000; i++) printf "1.2 "; print "13 April 2024" }' > notes
+"$PROGRAM" --setup team notes > out
+[ "$(tail -c 16 out)" = "[BS=2081-01-01]" ]
