@@ -29,6 +29,8 @@ const table_margin = 20 * year
 const all_time = Span { first: -20_000 * year, last: 20_000 * year }
 
 pub fn Context.plausible(self, mention: Mention, setup: Setup) -> List<Reading> {
+  claim every reading in result { reading.is_of(mention, setup.months) }
+
   if @between() is some(span) {
     found = readings.within(span, mention, setup.months)
     if not found.is_empty() { return found }

@@ -1,5 +1,6 @@
 // Finds each date's neighbors, and so its verdict. An entry goes by the entries on either side. A
 // date in prose goes by its own entry, and doesn't sway the entries, since it may be a birthday.
+import ./calendar { Table, weekday_of }
 import ./context { Context, Neighbor }
 import ./mentions { Mention }
 import ./readings { Span }
@@ -7,16 +8,24 @@ import ./setup { Setup }
 import ./verdicts { Verdict }
 
 pub fn judge_all(found: [Mention], setup: Setup) -> List<Verdict> {
-  claim every verdict in result {
-    if verdict is :paired(date, counterpart) { setup.months.is_pair(date, counterpart) }
-  }
+  claim result.size == found.size
+  claim every at, verdict in result { is_faithful(verdict, found[at], setup.months) }
 
   contexts = contexts_of(found, setup)
   List.filled_by(found.size, at => judge(found[at], contexts[at], setup))
 }
 
+// Inference only fills in what the writer left out, and a counterpart is the same day.
+spec fn is_faithful(verdict: Verdict, mention: Mention, months: Table) -> Bool {
+  :paired(date, counterpart) = verdict else return true
+  mention.allows(date)
+    and months.is_pair(date, counterpart)
+    and months.day_of(date) is some(day)
+    and (mention.weekday is none or mention.weekday == weekday_of(day))
+}
+
 fn judge(mention: Mention, context: Context, setup: Setup) -> Verdict {
-  claim if result is :paired(date, counterpart) { setup.months.is_pair(date, counterpart) }
+  claim is_faithful(result, mention, setup.months)
 
   if mention.role is :unclear(doubt) { return :flagged(:unclear(doubt)) }
   if mention.shapes.is_empty() { return :flagged(:no_such_day) }

@@ -8,7 +8,8 @@ import ./setup { Order, Setup }
 import ./tokens { Number, Token }
 
 // A short year is its last two digits.
-pub type WrittenYear = full(Year) | short(Int) | omitted
+pub type WrittenYear = full(Year) | short(ShortYear) | omitted
+pub type ShortYear = Int where 0 <= it <= 99
 
 // Four digits outside this range could as well be a time, a height or a count.
 pub const first_likely_year = 1800
@@ -52,6 +53,15 @@ pub data Mention {
 }
 
 pub fn Mention.has_year(self) -> Bool { @shapes.any(shape => shape.year != :omitted) }
+
+// `date` contradicts nothing that the writer wrote.
+pub spec fn Mention.allows(self, date: Date) -> Bool {
+  any shape in @shapes {
+    (shape.calendar, shape.month, shape.day) == (date.calendar, date.month, date.day)
+      and (if shape.year is :full(year) { year == date.year })
+      and (if shape.year is :short(year) { year == date.year % 100 })
+  }
+}
 
 // The tokens of a line, and some positions among them.
 type Line {

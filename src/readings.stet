@@ -47,8 +47,15 @@ pub fn Reading.fits(self, weekday: Weekday?) -> Bool {
   }
 }
 
+pub spec fn Reading.is_of(self, mention: Mention, months: Table) -> Bool {
+  mention.allows(@date)
+    and (if months.day_of(@date) is some(day) { @standing == :exact and @day == day })
+}
+
 // Lists the readings that fall in `span`.
 pub fn within(span: Span, mention: Mention, months: Table) -> List<Reading> {
+  claim every reading in result { reading.is_of(mention, months) }
+
   var found = List<Reading>()
   for shape in mention.shapes {
     first_year = max(rough_year(span.first, shape.calendar, months) - 1, first_likely_year)
@@ -65,6 +72,8 @@ pub fn within(span: Span, mention: Mention, months: Table) -> List<Reading> {
 
 // Adds the other ways to take the same parts, in the same calendar: 9 March for 3 September.
 pub fn with_rivals(found: [Reading], mention: Mention, months: Table) -> List<Reading> {
+  claim every reading in result { reading.is_of(mention, months) }
+
   var dates = Set<Date>()
   for reading in found {
     for shape in mention.shapes {
