@@ -1,5 +1,11 @@
 # Notes
 
+## Open questions about the spec
+- **How near is a nearby entry?** A year carries 90 days either way, unless the setup says otherwise. So an entry with no year or weekday that follows a break of more than nine months can take the old year, if no later entry has a year.
+- **May a weekday alone give the year?** It does if no date in the file has a year, and just one year of the table fits. That trusts the weekday, and that the table covers the notes.
+- **Should flags go in the notes?** They go to standard error, with exit code 1, so the notes only ever gain counterparts.
+- **Whose table is right?** Published tables differ for recent years. The sample wasn't checked against an almanac, and the command has none built in.
+
 ## Rules that must always hold
 1. Nothing that I wrote is ever altered. Only the command's own brackets come and go.
 2. Both dates in a pair name the same day.
@@ -7,3 +13,14 @@
 4. No date ever gains a second counterpart, however often I run the command, and even if I wrote the first one myself.
 5. When I change a date, its old counterpart is corrected, or removed if the date can't be converted any more.
 6. A crash or a full disk never leaves my notes half written.
+
+## Other rules
+- A bracket of exactly the command's form counts as the command's, whoever typed it. A date beside a damaged one gets no new one.
+- Each file is read by itself. With `--write`, a file that fails doesn't stop the others, and the setup file is skipped.
+- A month has 29 to 32 days. A year that doesn't add up to 365 or 366 gets a warning, and is used.
+- A spelling that's listed for two months gives a date two readings. One that's listed for two other things is refused.
+- A year is from 1800 to 2299. Other numbers from 1000 to 9999 beside a date get it flagged, unless a unit follows, as in "2400 m".
+- These are flagged too: a day that doesn't exist, a weekday that doesn't fit, a range ("12-15 April"), a number that may or may not belong to the date ("15 April 24 goats"), a year in words ("last year") or across a line break, and a possible fraction at the start of a line ("3/4 of the taps").
+- After an entry that can't be placed in time, the next needs a year, a weekday or a later entry to go by.
+- "15/4" and "15-01-81" are only dates where they begin an entry, or have a weekday, an era or गते. "15.01.81" always needs one of those three.
+- These aren't dates: part of a file name, a link, a code or a timestamp ("2024-04-13T10:00"), a count after a month ("in April 20 goats died"), and a lower-case "may" or "march" before an ordinary word in prose.
