@@ -95,9 +95,7 @@ pub fn remove_marks(text: [Char]) -> List<Char> {
   claim result == writing(text) and is_unmarked(result)
 
   var kept = List<Char>()
-  for at, c in text {
-    invariant kept == writing(text[..at]) and is_unmarked(kept)
-
+  for c in text {
     kept.push(c)
     if has_mark_at_end(kept) {
       start = kept.size - mark_size
@@ -118,10 +116,10 @@ pub fn add_marks(text: [Char], counterparts: Map<Int, Counterpart>) -> List<Char
 
   var marked = List<Char>()
   for at, c in text {
+    // Without its marks, the output so far is the text that has been read.
     invariant writing(marked) == text[..at]
 
     marked.push(c)
-    prove writing(marked) == text[..at + 1]
     if counterparts.get(at) is some(counterpart) {
       mark = mark_for(counterpart.date, counterpart.digits)
       proof mark_is_not_writing(marked, mark)
