@@ -4,7 +4,7 @@ import ./calendar { Date }
 import ./mentions { Mention }
 import ./names { Names }
 import ./tokens
-import ./verdicts { Verdict }
+import ./verdicts { Flag, Verdict }
 
 // How a date is joined to the next one.
 pub type Link =
@@ -14,22 +14,29 @@ pub type Link =
 
 // Returns the link from each date to the next.
 pub fn links(text: [Char], found: [Mention], names: Names) -> List<Link> {
-  List.filled_by(found.size, at => {
-    next = found.get(at + 1) else return Link.apart
-    if found[at].role is :period(_) or next.role is :period(_) { return :apart }
-    link_of(text[found[at].end..next.start], names)
-  })
+  var all = List.filled(found.size, Link.apart)
+  for at in 1..found.size {
+    (first, second) = (found[at - 1], found[at])
+    if first.role is :period(_) or second.role is :period(_) { continue }
+    follows_pair = all.get(at - 2) is some(:declared)
+    all[at - 1] = link_of(text[first.end..second.start], follows_pair, names)
+  }
+
+  all
 }
 
-fn link_of(gap: [Char], names: Names) -> Link {
+fn link_of(gap: [Char], follows_pair: Bool, names: Names) -> Link {
   line_breaks = gap.count(c => c == '\n')
   if line_breaks > 1 { return :apart }
   has_no_prose = tokens.split(gap, names)
     .all(token => token.kind is :symbol(_) | :name(:weekday(_) | :era(_) | :that_is))
   if not has_no_prose { return :apart }
 
-  opens_bracket = gap.count(c => c is '(' | '[') > gap.count(c => c is ')' | ']')
-  if opens_bracket or (line_breaks == 0 and gap.any(c => c is '/' | '=')) { return :declared }
+  depth = gap.count(c => c is '(' | '[') - gap.count(c => c is ')' | ']')
+
+  // In "1 Baisakh (13 April) / 2 Baisakh", the slash only parts the items of a list.
+  has_sign = gap.has('=') or (gap.has('/') and not (follows_pair and depth < 0))
+  if depth > 0 or (line_breaks == 0 and has_sign) { return :declared }
   if line_breaks == 0 { :loose } else { :apart }
 }
 
@@ -43,34 +50,55 @@ pub fn share_entries(edit found: [Mention], links: [Link]) {
 }
 
 // Replaces the verdicts on the dates that are already paired.
-pub fn overrule(edit verdicts: [Verdict], found: [Mention], links: [Link]) {
-  for at, link in links {
-    if link == :apart or verdicts[at] == :already_paired { continue }
-    forward = compare(verdicts[at], found[at + 1])
-    backward = compare(verdicts[at + 1], found[at])
-    if forward == :same_day or backward == :same_day {
-      for edit verdict in verdicts[at..at + 2] {
-        if verdict is not :flagged(:wrong_weekday(_)) { verdict = :already_paired }
-      }
-    } else if link == :declared and not in_one_calendar(verdicts[at], verdicts[at + 1]) {
-      if (forward, backward) is (:differs(date, counterpart), _)
-          | (_, :differs(date, counterpart)) {
-        verdicts[at] = :flagged(:mismatch(date, counterpart))
-        verdicts[at + 1] = :already_paired
-      }
-    }
-  }
+pub fn overrule(judged: [Verdict], found: [Mention], links: [Link]) -> List<Verdict> {
+  dates = Dates { judged, found, links }
+  List.filled_by(judged.size, at => dates.verdict(at))
 }
 
-type Comparison = same_day | differs(date: Date, counterpart: Date) | unrelated
+// A date may be in two pairs, so every pair is checked against the verdicts as they first were.
+data Dates { judged: [Verdict], found: [Mention], links: [Link] }
 
-// Compares what the writer put beside a date with its true counterpart.
-fn compare(verdict: Verdict, beside: Mention) -> Comparison {
-  :paired(date, counterpart) = verdict else return :unrelated
-  if beside.shapes.any(shape => shape.in_year(counterpart.year) == counterpart) { return :same_day }
+fn Dates.verdict(self, at: Int) -> Verdict {
+  if @mismatch(at) is some(flag) { return :flagged(flag) }
+  if @has_partner(at) {
+    return if @judged[at] is :flagged(:wrong_weekday(_)) { @judged[at] } else { :already_paired }
+  }
+
+  // A wrong pair has one flag, which is on its first date.
+  if at > 0 and @mismatch(at - 1) is not none { :already_paired } else { @judged[at] }
+}
+
+fn Dates.has_partner(self, at: Int) -> Bool {
+  (at > 0 and @is_right_pair(at - 1)) or @is_right_pair(at)
+}
+
+fn Dates.is_right_pair(self, first: Int) -> Bool {
+  @links[first] != :apart
+    and (is_counterpart(@judged[first], @found[first + 1])
+      or is_counterpart(@judged[first + 1], @found[first]))
+}
+
+// Returns a flag if the writer says that this date and the next are one day, and they aren't.
+fn Dates.mismatch(self, first: Int) -> Flag? {
+  second = first + 1
+  if @links[first] != :declared or in_one_calendar(@judged[first], @judged[second]) { return none }
+
+  // Their partners may be other dates, as in "1 Baisakh / 13 April / 2 Baisakh / 14 April".
+  if @has_partner(first) and @has_partner(second) { return none }
+  correction(@judged[first], @found[second]) else correction(@judged[second], @found[first])
+}
+
+fn is_counterpart(verdict: Verdict, beside: Mention) -> Bool {
+  verdict is :paired(_, counterpart)
+    and beside.shapes.any(shape => shape.in_year(counterpart.year) == counterpart)
+}
+
+// Gives a date's true counterpart, if what's beside it may have been meant as that.
+fn correction(verdict: Verdict, beside: Mention) -> Flag? {
+  :paired(date, counterpart) = verdict else return none
   may_be_counterpart =
     beside.shapes.is_empty() or beside.shapes.any(shape => shape.calendar != date.calendar)
-  if may_be_counterpart { :differs(date, counterpart) } else { :unrelated }
+  if may_be_counterpart { :mismatch(date, counterpart) } else { none }
 }
 
 fn in_one_calendar(one: Verdict, other: Verdict) -> Bool {

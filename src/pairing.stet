@@ -30,8 +30,7 @@ fn plan_for(text: [Char], setup: Setup) -> Plan {
   var found = mentions.find(text, setup)
   links = own_pairs.links(text, found, setup.names)
   own_pairs.share_entries(edit found, links)
-  var judged = inference.judge_all(found, setup)
-  own_pairs.overrule(edit judged, found, links)
+  judged = own_pairs.overrule(inference.judge_all(found, setup), found, links)
 
   var plan = Plan {}
   for at, verdict in judged {

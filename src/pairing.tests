@@ -82,6 +82,32 @@ test "a writer's pair that's wrong is flagged and left alone" {
   expect flags(notes) == ["the date beside it is another day: 2081-01-01 BS is 2024-04-13 AD"]
 }
 
+test "a date may be in two of the writer's pairs" {
+  notes = each(
+    "13 April 2024, 1 Baisakh 2081 (13 April 2024)",
+    "1 Baisakh 2081 = 13 April 2024 = 2081-01-01",
+  )
+  expect pair(notes, team()) == Paired { text: notes, notices: [] }
+}
+
+test "a right pair doesn't hide a wrong one that shares its date" {
+  notes = each(
+    "13 April 2024, 1 Baisakh 2081 (14 April 2024)",
+    "1 Baisakh 2081 (14 April 2024), 2 Baisakh 2081",
+  )
+  expect paired(notes) == notes
+  expect flags(notes) == ["the date beside it is another day: 2081-01-01 BS is 2024-04-13 AD"]
+}
+
+test "a list of the writer's pairs isn't taken for a wrong pair" {
+  notes = each(
+    "1 Baisakh 2081 / 13 April / 2 Baisakh / 14 April",
+    "1 Baisakh 2081 (13 April) / 2 Baisakh (14 April)",
+    "1 Baisakh 2081 (13 April) / 2 Baisakh [AD=2024-04-14]",
+  )
+  expect pair(notes, team()) == Paired { text: notes, notices: [] }
+}
+
 test "dates that only stand side by side each get a counterpart" {
   expect paired("2024-04-13/2024-04-14") == "2024-04-13 [BS=2081-01-01]/2024-04-14 [BS=2081-01-02]"
   expect paired("13 April 2024 (Sat), 2 Baisakh")
