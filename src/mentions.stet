@@ -295,5 +295,5 @@ fn Line.is_heading(self) -> Bool {
 }
 
 fn is_prose(token: Token) -> Bool {
-  token.kind is :word | :name(:within | :other_year | :range | :that_is)
+  token.kind is :word | :name(:within | :other_year | :range | :that_is | :choice)
 }

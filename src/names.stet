@@ -15,6 +15,7 @@ pub type Meaning =
   | other_year  // as in "15 April last year"
   | range       // as in "12 to 15 April"
   | that_is     // stands between two names for one day
+  | choice      // may do that too, or stand between two days
   | unit        // shows that a number is a measurement or a time of day
   | label       // may come before an entry's date, as in "Date: 15 April"
 
@@ -38,7 +39,8 @@ const built_in: List<(Meaning, Text)> = [
   (:other_year, "last year, next year, that year, every year, each year"),
   (:other_year, "पोहोर, पोहोर साल, गत साल, गत वर्ष, अर्को साल, अर्को वर्ष, आगामी वर्ष, हरेक वर्ष"),
   (:range, "to, and, देखि, र"),
-  (:that_is, "i.e., or, अर्थात्, तदनुसार"),
+  (:that_is, "i.e., ie, that is, which is, corresponding to, tadanusar, अर्थात्, अर्थात, तदनुसार"),
+  (:choice, "or, वा, अथवा"),
   (:unit, "m, masl, km, cm, mm, ft, kg, h, hr, hrs, hours, am, pm, a.m., p.m., baje, बजे, मिटर"),
   (:label, "Date, Day, Entry, Miti, मिति, दिन"),
 ]

@@ -1,44 +1,8 @@
 // Finds the pairs that the writer made, such as "1 Baisakh 2081 (13 April 2024)". Neither date gets
 // another counterpart, and they're flagged if they aren't the same day.
-import ./calendar { Date }
+import ./gaps { Link }
 import ./mentions { Mention }
-import ./names { Names }
-import ./tokens
 import ./verdicts { Flag, Verdict }
-
-// How a date is joined to the next one.
-pub type Link =
-  | declared  // A bracket, a slash or an equals sign says that they're the same day.
-  | loose     // They're side by side, so they're a pair if they are the same day.
-  | apart
-
-// Returns the link from each date to the next.
-pub fn links(text: [Char], found: [Mention], names: Names) -> List<Link> {
-  var all = List.filled(found.size, Link.apart)
-  for at in 1..found.size {
-    (first, second) = (found[at - 1], found[at])
-    if first.role is :period(_) or second.role is :period(_) { continue }
-    follows_pair = all.get(at - 2) is some(:declared)
-    all[at - 1] = link_of(text[first.end..second.start], follows_pair, names)
-  }
-
-  all
-}
-
-fn link_of(gap: [Char], follows_pair: Bool, names: Names) -> Link {
-  line_breaks = gap.count(c => c == '\n')
-  if line_breaks > 1 { return :apart }
-  has_no_prose = tokens.split(gap, names)
-    .all(token => token.kind is :symbol(_) | :name(:weekday(_) | :era(_) | :that_is))
-  if not has_no_prose { return :apart }
-
-  depth = gap.count(c => c is '(' | '[') - gap.count(c => c is ')' | ']')
-
-  // In "1 Baisakh (13 April) / 2 Baisakh", the slash only parts the items of a list.
-  has_sign = gap.has('=') or (gap.has('/') and not (follows_pair and depth < 0))
-  if depth > 0 or (line_breaks == 0 and has_sign) { return :declared }
-  if line_breaks == 0 { :loose } else { :apart }
-}
 
 // In "1 Baisakh (13 April 2024)", it's the second date that gives the entry its year.
 pub fn share_entries(edit found: [Mention], links: [Link]) {

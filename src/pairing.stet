@@ -1,5 +1,6 @@
 // Pairs the dates in one file of notes. It takes out every earlier mark and starts afresh, so a
 // mark can't go stale or be doubled, and is never taken as evidence.
+import ./gaps
 import ./inference
 import ./marks { Counterpart, writing }
 import ./mentions { Mention }
@@ -28,7 +29,7 @@ pub fn pair(notes: Str, setup: Setup) -> Paired {
 
 fn plan_for(text: [Char], setup: Setup) -> Plan {
   var found = mentions.find(text, setup)
-  links = own_pairs.links(text, found, setup.names)
+  links = gaps.links(text, found, setup.names)
   own_pairs.share_entries(edit found, links)
   judged = own_pairs.overrule(inference.judge_all(found, setup), found, links)
 

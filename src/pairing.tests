@@ -64,6 +64,7 @@ test "a pair that the writer made gains nothing" {
     "| 13 April 2024 | 1 Baisakh |",
     "03/04/2024 = 21 Chait 2080",
     "२०८१ बैशाख १ गते तदनुसार 13 April",
+    "1 Baisakh 2081 or 13 April",
     "1 Baisakh 2081\n(13 April 2024)",
     "13 April 2024 [BS=2081-1-1]",
     `13 April 2024 \[BS=2081-01-01\]`,
@@ -80,6 +81,26 @@ test "a writer's pair that's wrong is flagged and left alone" {
     "1 Baisakh 2081 " + each("(14 April 2024)", "/ 13 April 2042", "[AD=2024-4-14]", "(45 April)")
   expect paired(notes) == notes
   expect flags(notes) == ["the date beside it is another day: 2081-01-01 BS is 2024-04-13 AD"]
+}
+
+test "words that say two dates are one day make them a pair, right or wrong" {
+  words = each(", i.e. ", " ie ", ", that is, ", " corresponding to ", " अर्थात ", " i.e.\n", " =\n")
+  (right, wrong) = ("1 Baisakh 2081{words}13 April 2024", "1 Baisakh 2081{words}14 April 2024")
+  expect pair(right, team()) == Paired { text: right, notices: [] }
+  expect paired(wrong) == wrong
+  expect flags(wrong) == ["the date beside it is another day: 2081-01-01 BS is 2024-04-13 AD"]
+}
+
+test "a wrong pair in a Nepali sentence is flagged and left alone" {
+  notes = "२०८१ बैशाख ३ गते तदनुसार 17 April 2024"
+  expect paired(notes) == notes
+  expect flags(notes) == ["the date beside it is another day: 2081-01-03 BS is 2024-04-15 AD"]
+}
+
+test "a choice of two days, or a ruled line between them, isn't a wrong pair" {
+  gap = each(" or ", " वा ", " ==\n== ")
+  expect paired("1 Baisakh 2081{gap}14 April")
+    == "1 Baisakh 2081 [AD=2024-04-13]{gap}14 April [BS=2081-01-02]"
 }
 
 test "a date may be in two of the writer's pairs" {
