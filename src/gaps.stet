@@ -1,7 +1,7 @@
 // Reads the text between two dates, to tell whether the writer meant them as a pair.
 import ./mentions { Mention }
-import ./names { Names }
-import ./tokens
+import ./names { Names, word_key }
+import ./tokens { Token }
 
 // How a date is joined to the next one.
 pub type Link =
@@ -22,21 +22,75 @@ pub fn links(text: [Char], found: [Mention], names: Names) -> List<Link> {
   all
 }
 
+// A bracket may be this many words from its date, as in "13 April at first light (1 Baisakh)".
+const max_words_before_bracket = 3
+
 fn link_of(gap: [Char], follows_pair: Bool, names: Names) -> Link {
   line_breaks = gap.count(c => c == '\n')
   if line_breaks > 1 { return :apart }
-  parts = tokens.split(gap, names)
-  has_no_prose =
-    parts.all(part => part.kind is :symbol(_) | :name(:weekday(_) | :era(_) | :that_is | :choice))
-  if not has_no_prose { return :apart }
 
-  depth = gap.count(c => c is '(' | '[' | '{') - gap.count(c => c is ')' | ']' | '}')
+  last_line = gap.find('\n') else 0
+  var depth = 0, words_outside = 0, is_stated = false, is_vague = false
+  for part in tokens.split(gap, names) {
+    match wording(part, gap) {
+      :opening => depth += 1
+      :closing => depth -= 1
+      :same_day => is_stated = true
+      :calendar => if part.start >= last_line { is_stated = true }
+      :neutral => {}
+      :vague => is_vague = true
+      :prose => {
+        is_vague = true
+        if depth <= 0 { words_outside += 1 }
+        if words_outside > max_words_before_bracket { return :apart }
+      }
+    }
+  }
+
+  if words_outside > 0 and depth <= 0 { return :apart }
 
   // In "1 Baisakh (13 April) / 2 Baisakh", the slash only parts the items of a list.
   signs = gap.count(c => c == '=' or (c == '/' and not (follows_pair and depth < 0)))
 
   // A row of signs at a line's end is a rule, or part of a heading.
   has_sign = if line_breaks == 0 { signs > 0 } else { signs == 1 }
-  if depth > 0 or has_sign or parts.any(part => part.kind == :name(:that_is)) { return :declared }
+  if depth > 0 or has_sign or is_stated {
+    return if is_vague { :loose } else { :declared }
+  }
+
   if line_breaks == 0 { :loose } else { :apart }
+}
+
+// What one word or symbol says about the dates on either side.
+type Wording =
+  | opening
+  | closing
+  | same_day
+  | calendar  // as in "1 Baisakh, English date 13 April"
+  | neutral
+  | vague  // as in "1 Baisakh (was 14 April)", where a plan may have changed
+  | prose
+
+// These aren't built-in names, since a team may have made them labels.
+const calendar_words: List<Text> = [
+  "english", "gregorian", "nepali", "bikram", "sambat", "अंग्रेजी", "अङ्ग्रेजी", "नेपाली",
+]
+
+const vague_words: List<Text> = ["is", "was", "falls", "fell", "on", "same", "as", "also"]
+
+fn wording(part: Token, gap: [Char]) -> Wording {
+  match part.kind {
+    :symbol('(' | '[' | '{') => :opening
+    :symbol(')' | ']' | '}') => :closing
+    :symbol(_) | :figures(_, ':') => :neutral
+    :name(:that_is) => :same_day
+    :name(:weekday(_) | :era(_) | :choice | :filler | :within | :unit) => :neutral
+    :word | :name(:label) => {
+      key = word_key(Text.from_chars(gap[part.start..part.end]))
+      if calendar_words.has(key) { return :calendar }
+      if vague_words.has(key) { return :vague }
+      if key == "calendar" or part.kind != :word { :neutral } else { :prose }
+    }
+    else => :prose
+  }
 }

@@ -97,6 +97,50 @@ test "a wrong pair in a Nepali sentence is flagged and left alone" {
   expect flags(notes) == ["the date beside it is another day: 2081-01-03 BS is 2024-04-15 AD"]
 }
 
+test "a date that's labeled with its calendar makes a pair, right or wrong" {
+  (opening, closing) = each(
+    (" (English date ", ")"),
+    (" (in the Gregorian calendar: ", ")"),
+    (" (अंग्रेजी मिति ", ")"),
+    (", English date: ", ""),
+    ("\nEnglish date: ", ""),
+    (" 10:30 am (the ", ")"),
+  )
+  known = team(each("", "label = English"))
+  right = "4 Baisakh 2081{opening}16 April 2024{closing}"
+  expect pair(right, known) == Paired { text: right, notices: [] }
+
+  wrong = right.replace("16", "17")
+  result = pair(wrong, known)
+  expect result.text == wrong and result.notices is [Notice { flag: :mismatch(_, _), .. }]
+}
+
+test "a date in a remark is a counterpart only if it's the same day" {
+  (opening, closing) = each(
+    (" (by my watch ", ")"),
+    (" at first light (", ")"),
+    (" (market day) = ", ""),
+    (" (was ", ")"),
+    (" falls on ", ""),
+  )
+  same = "4 Baisakh 2081{opening}16 April{closing}"
+  expect pair(same, team()) == Paired { text: same, notices: [] }
+  expect paired(same.replace("16", "17"))
+    == "4 Baisakh 2081 [AD=2024-04-16]{opening}17 April [BS=2081-01-05]{closing}"
+}
+
+test "a day that comes up again further on isn't a pair" {
+  gap = each(
+    ": we saw the fair of ",
+    " was wet from dawn until dusk (as on ",
+    "\n",
+    " (wet)\n",
+    ": Nepali\n",
+  )
+  expect paired("13 April 2024{gap}1 Baisakh")
+    == "13 April 2024 [BS=2081-01-01]{gap}1 Baisakh [AD=2024-04-13]"
+}
+
 test "a choice of two days, or a ruled line between them, isn't a wrong pair" {
   gap = each(" or ", " वा ", " ==\n== ")
   expect paired("1 Baisakh 2081{gap}14 April")
