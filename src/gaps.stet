@@ -1,6 +1,6 @@
 // Reads the text between two dates, to tell whether the writer meant them as a pair.
 import ./mentions { Mention }
-import ./names { Names, word_key }
+import ./names { Names, is_word_char, word_key }
 import ./tokens { Token }
 
 // How a date is joined to the next one.
@@ -16,10 +16,19 @@ pub fn links(text: [Char], found: [Mention], names: Names) -> List<Link> {
     (first, second) = (found[at - 1], found[at])
     if first.role is :period(_) or second.role is :period(_) { continue }
     follows_pair = all.get(at - 2) is some(:declared)
-    all[at - 1] = link_of(text[first.end..second.start], follows_pair, names)
+    link = link_of(text[first.end..second.start], follows_pair, names)
+
+    // Neither "sprouted 12/20 (13 April)" nor "13 April (20-10-10 applied)" is a wrong pair.
+    may_be_amount = first.role == :bare_figures
+      or (second.role == :bare_figures and starts_with_word(text[second.end..]))
+    all[at - 1] = if link == :declared and may_be_amount { :loose } else { link }
   }
 
   all
+}
+
+fn starts_with_word(text: [Char]) -> Bool {
+  text.first_where(c => c != ' ') is some(first) and is_word_char(first)
 }
 
 // A bracket may be this many words from its date, as in "13 April at first light (1 Baisakh)".

@@ -28,6 +28,7 @@ fn judge(mention: Mention, context: Context, setup: Setup) -> Verdict {
   claim is_faithful(result, mention, setup.months)
 
   if mention.role is :unclear(doubt) { return :flagged(:unclear(doubt)) }
+  if mention.role == :bare_figures { return :flagged(:unclear(:fraction)) }
   if mention.shapes.is_empty() { return :flagged(:no_such_day) }
 
   plausible = context.plausible(mention, setup)

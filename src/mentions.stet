@@ -38,8 +38,11 @@ pub table Doubt | message: Str {
   other_year    | "its year is given in words; write it in figures"
 }
 
-// A period, such as "April 2024", gets no counterpart. It only tells its neighbors the year.
-pub type Role = day | period(days: Int) | unclear(Doubt)
+pub type Role =
+  | day
+  | unclear(Doubt)
+  | period(days: Int)  // "April 2024" only tells its neighbors the year.
+  | bare_figures       // "18/4" in prose only counts as the counterpart of a date beside it.
 
 pub data Mention {
   line: Int,
@@ -52,7 +55,11 @@ pub data Mention {
   is_entry: Bool,  // It dates an entry, and isn't just spoken of in one.
 }
 
-pub fn Mention.has_year(self) -> Bool { @shapes.any(shape => shape.year != :omitted) }
+pub fn Mention.needs_counterpart(self) -> Bool { @role is :day | :unclear(_) }
+
+pub fn Mention.has_year(self) -> Bool {
+  @role != :bare_figures and @shapes.any(shape => shape.year != :omitted)
+}
 
 // `date` contradicts nothing that the writer wrote.
 pub spec fn Mention.allows(self, date: Date) -> Bool {
@@ -134,7 +141,11 @@ fn Line.ends_with_year(self) -> Bool {
 fn Line.mentions(edit self, line_number: Int, offset: Int) -> List<Mention> {
   var found = List<Mention>()
   for at in 0..@tokens.size {
-    core = @phrase_at(at) else continue
+    core = @phrase_at(at) else {
+      if @bare_figures(at, line_number, offset) is some(figures) { found.push(figures) }
+      continue
+    }
+
     phrase = @with_era(core)
     if @is_in_file_name(phrase) { continue }
 

@@ -15,9 +15,10 @@ fn Shape.described(self) -> Text {
 // Each date's own text, and then its shapes and its weekday.
 fn described(text: Str) -> Text {
   found_in(text)
+    .filter(mention => mention.role != :bare_figures)
     .map(mention => {
       meaning = match mention.role {
-        :day => mention.shapes.map(shape => shape.described()).join(" or ")
+        :day | :bare_figures => mention.shapes.map(shape => shape.described()).join(" or ")
         :period(_) => "period"
         :unclear(doubt) => "{doubt.name}"
       }

@@ -36,6 +36,28 @@ fn Line.numeric_date(self, at: Int, parts: [Number], separator: Char) -> Phrase?
   }
 }
 
+// Reads figures that `numeric_date` passed over, in case they're the counterpart of another date.
+fn Line.bare_figures(self, at: Int, line_number: Int, offset: Int) -> Mention? {
+  token = try @token(at)
+  :figures(parts, separator) = token.kind else return none
+  if separator == ':' or (parts.size == 2 and separator is not '/' | '।') { return none }
+  if @is_measured(at) or @is_month(at + 1) { return none }
+  if may_be_fraction(parts) and @is_before_words(at) { return none }
+
+  shapes = numeric_shapes(arrange(parts), @order)
+  if shapes.is_empty() { return none }
+  Mention {
+    line: line_number,
+    start: offset + token.start,
+    end: offset + token.end,
+    role: :bare_figures,
+    shapes,
+    weekday: none,
+    digits: parts[0].digits,
+    is_entry: false,
+  }
+}
+
 // A weekday, an era or गते shows that figures are a date.
 fn Line.has_cue(self, at: Int) -> Bool {
   @weekday_before(at) is not none

@@ -1,5 +1,6 @@
 // Finds the pairs that the writer made, such as "1 Baisakh 2081 (13 April 2024)". Neither date gets
 // another counterpart, and they're flagged if they aren't the same day.
+import ./calendar { Date }
 import ./gaps { Link }
 import ./mentions { Mention }
 import ./verdicts { Flag, Verdict }
@@ -53,13 +54,19 @@ fn Dates.mismatch(self, first: Int) -> Flag? {
 }
 
 fn is_counterpart(verdict: Verdict, beside: Mention) -> Bool {
-  verdict is :paired(_, counterpart)
-    and beside.shapes.any(shape => shape.in_year(counterpart.year) == counterpart)
+  verdict is :paired(_, counterpart) and may_be(beside, counterpart)
+}
+
+fn may_be(mention: Mention, date: Date) -> Bool {
+  mention.shapes.any(shape => shape.in_year(date.year) == date)
 }
 
 // Gives a date's true counterpart, if what's beside it may have been meant as that.
 fn correction(verdict: Verdict, beside: Mention) -> Flag? {
   :paired(date, counterpart) = verdict else return none
+
+  // "18 April (18/4)" only says one date twice.
+  if beside.role == :bare_figures and may_be(beside, date) { return none }
   may_be_counterpart =
     beside.shapes.is_empty() or beside.shapes.any(shape => shape.calendar != date.calendar)
   if may_be_counterpart { :mismatch(date, counterpart) } else { none }

@@ -36,7 +36,7 @@ fn plan_for(text: [Char], setup: Setup) -> Plan {
   var plan = Plan {}
   for at, verdict in judged {
     mention = found[at]
-    if mention.role is :period(_) { continue }
+    if not mention.needs_counterpart() { continue }
     match verdict {
       :already_paired => {}
       :paired(_, _) if marks.starts_like_mark(text[mention.end..]) =>

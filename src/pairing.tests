@@ -141,6 +141,45 @@ test "a day that comes up again further on isn't a pair" {
     == "13 April 2024 [BS=2081-01-01]{gap}1 Baisakh [AD=2024-04-13]"
 }
 
+test "a writer's counterpart may be in figures that wouldn't be a date by themselves" {
+  notes = each(
+    "6 Baisakh 2081 (18/4)",
+    "6 Baisakh 2081 (4/18)",
+    "6 Baisakh 2081 (18/4 in English)",
+    "6 Baisakh 2081 = 18-04-24",
+    "6 Baisakh 2081 [18.04.24]",
+    "| 6 Baisakh 2081 | 18/4 |",
+    "18 April 2024 (१।६)",
+    "We left 18/4 (6 Baisakh 2081)",
+    "We left 18/4\n(6 Baisakh 2081)",
+  )
+  expect pair(notes, team()) == Paired { text: notes, notices: [] }
+}
+
+test "such figures are flagged if they're another day" {
+  notes = "6 Baisakh 2081 " + each("(19/4)", "= 18-04-23", "(18.05.24) was wet")
+  expect paired(notes) == notes
+  expect flags(notes) == ["the date beside it is another day: 2081-01-06 BS is 2024-04-18 AD"]
+}
+
+test "an amount beside a date isn't its counterpart" {
+  (before, after) = each(
+    ("", " (1/6 of the taps)"),
+    ("", " (1/6 kg)"),
+    ("", " (6.1)"),
+    ("", " (20-10-10 applied)"),
+    ("", " (18/4)"),
+    ("", ": 12/20"),
+    ("Sprouted 12/20 (", ")"),
+  )
+  expect pair("{before}18 April 2024{after}", team())
+    == Paired { text: "{before}18 April 2024 [BS=2081-01-06]{after}", notices: [] }
+}
+
+test "figures that may be an amount give no date its year" {
+  expect flags("13 April: used 24-04-24") == ["no entry is near enough to tell the year"]
+}
+
 test "a choice of two days, or a ruled line between them, isn't a wrong pair" {
   gap = each(" or ", " वा ", " ==\n== ")
   expect paired("1 Baisakh 2081{gap}14 April")
