@@ -22,6 +22,9 @@ pub fn links(text: [Char], found: [Mention], names: Names) -> List<Link> {
     may_be_amount = first.role == :bare_figures
       or (second.role == :bare_figures and starts_with_word(text[second.end..]))
     all[at - 1] = if link == :declared and may_be_amount { :loose } else { link }
+
+    // "1 Baisakh / 13 April / 2 Baisakh / 14 April" is two pairs, and not three.
+    if all[..at] is [.., :declared, :declared, :declared] { all[at - 2] = :loose }
   }
 
   all
@@ -92,6 +95,7 @@ fn wording(part: Token, gap: [Char]) -> Wording {
     :symbol('(' | '[' | '{') => :opening
     :symbol(')' | ']' | '}') => :closing
     :symbol(_) | :figures(_, ':') => :neutral
+    :name(:range) => :vague
     :name(:that_is) => :same_day
     :name(:weekday(_) | :era(_) | :choice | :filler | :within | :unit) => :neutral
     :word | :name(:label) => {

@@ -25,7 +25,7 @@ data Dates { judged: [Verdict], found: [Mention], links: [Link] }
 
 fn Dates.verdict(self, at: Int) -> Verdict {
   if @mismatch(at) is some(flag) { return :flagged(flag) }
-  if @has_partner(at) {
+  if @has_earlier_partner(at) or @has_later_partner(at) {
     return if @judged[at] is :flagged(:wrong_weekday(_)) { @judged[at] } else { :already_paired }
   }
 
@@ -33,14 +33,30 @@ fn Dates.verdict(self, at: Int) -> Verdict {
   if at > 0 and @mismatch(at - 1) is not none { :already_paired } else { @judged[at] }
 }
 
-fn Dates.has_partner(self, at: Int) -> Bool {
-  (at > 0 and @is_right_pair(at - 1)) or @is_right_pair(at)
+// In "1 Baisakh to 3 Baisakh (13 April to 15 April)", each date is two places from its partner.
+// The limit keeps a long list of dates from taking quadratic time.
+const max_partner_distance = 7
+
+fn Dates.has_earlier_partner(self, at: Int) -> Bool {
+  for other in reverse max(at - max_partner_distance, 0)..at {
+    if @links[other] == :apart { return false }
+    if @is_right_pair(other, at) { return true }
+  }
+
+  false
 }
 
-fn Dates.is_right_pair(self, first: Int) -> Bool {
-  @links[first] != :apart
-    and (is_counterpart(@judged[first], @found[first + 1])
-      or is_counterpart(@judged[first + 1], @found[first]))
+fn Dates.has_later_partner(self, at: Int) -> Bool {
+  for other in at + 1..min(at + 1 + max_partner_distance, @found.size) {
+    if @links[other - 1] == :apart { return false }
+    if @is_right_pair(at, other) { return true }
+  }
+
+  false
+}
+
+fn Dates.is_right_pair(self, first: Int, second: Int) -> Bool {
+  is_counterpart(@judged[first], @found[second]) or is_counterpart(@judged[second], @found[first])
 }
 
 // Returns a flag if the writer says that this date and the next are one day, and they aren't.
@@ -48,8 +64,8 @@ fn Dates.mismatch(self, first: Int) -> Flag? {
   second = first + 1
   if @links[first] != :declared or in_one_calendar(@judged[first], @judged[second]) { return none }
 
-  // Their partners may be other dates, as in "1 Baisakh / 13 April / 2 Baisakh / 14 April".
-  if @has_partner(first) and @has_partner(second) { return none }
+  // Either they're each other's partners, or one ends a list and the other begins its twin.
+  if @has_later_partner(first) and @has_earlier_partner(second) { return none }
   correction(@judged[first], @found[second]) else correction(@judged[second], @found[first])
 }
 

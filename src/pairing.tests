@@ -198,6 +198,8 @@ test "a right pair doesn't hide a wrong one that shares its date" {
   notes = each(
     "13 April 2024, 1 Baisakh 2081 (14 April 2024)",
     "1 Baisakh 2081 (14 April 2024), 2 Baisakh 2081",
+    "1 Baisakh 2081 (13 April), 1 Baisakh (14 April), 2 Baisakh (14 April)",
+    "1 Baisakh 2081 / 13 April / 1 Baisakh / 14 April / 2 Baisakh / 14 April",
   )
   expect paired(notes) == notes
   expect flags(notes) == ["the date beside it is another day: 2081-01-01 BS is 2024-04-13 AD"]
@@ -210,6 +212,23 @@ test "a list of the writer's pairs isn't taken for a wrong pair" {
     "1 Baisakh 2081 (13 April) / 2 Baisakh [AD=2024-04-14]",
   )
   expect pair(notes, team()) == Paired { text: notes, notices: [] }
+}
+
+test "a writer's counterpart may be further along a list of dates" {
+  notes = each(
+    "1 Baisakh to 3 Baisakh 2081 (13 April to 15 April 2024)",
+    "1 Baisakh, 2 Baisakh and 5 Baisakh 2081, i.e. 13 April, 14 April and 17 April",
+    "4 Baisakh 2081 (16 April 2024, 2024-04-16)",
+    "4 Baisakh 2081 (sheet 1/2, 16 April 2024)",
+  )
+  expect pair(notes, team()) == Paired { text: notes, notices: [] }
+}
+
+test "two pairs whose counterparts were swapped are both flagged" {
+  expect flags("1 Baisakh 2081 (14 April), 2 Baisakh (13 April)") == [
+    "the date beside it is another day: 2081-01-01 BS is 2024-04-13 AD",
+    "the date beside it is another day: 2081-01-02 BS is 2024-04-14 AD",
+  ]
 }
 
 test "dates that only stand side by side each get a counterpart" {
