@@ -72,12 +72,6 @@ fn has_mark_at_end(text: [Char]) -> Bool {
     and [y1, y2, y3, y4, m1, m2, d1, d2].all(is_digit)
 }
 
-// In text whose marks have been removed, this finds one that someone has edited out of shape.
-pub fn starts_like_mark(text: [Char]) -> Bool {
-  start = text.find_where(c => not c.is_space()) else return false
-  text[start..] is ['[', 'A', 'D', '=', ..] | ['[', 'B', 'S', '=', ..]
-}
-
 // What the writer wrote: all of `text` but its marks, and one space before each.
 pub spec fn writing(text: [Char]) -> [Char] {
   last = text.last() else return []

@@ -1,5 +1,6 @@
 // Pairs the dates in one file of notes. It takes out every earlier mark and starts afresh, so a
 // mark can't go stale or be doubled, and is never taken as evidence.
+import ./damage
 import ./gaps
 import ./inference
 import ./marks { Counterpart, writing }
@@ -39,8 +40,8 @@ fn plan_for(text: [Char], setup: Setup) -> Plan {
     if not mention.needs_counterpart() { continue }
     match verdict {
       :already_paired => {}
-      :paired(_, _) if marks.starts_like_mark(text[mention.end..]) =>
-        plan.flag(text, mention, :damaged_mark)
+      :paired(_, _) if damage.flag_for(text, found, at) is some(flag) =>
+        plan.flag(text, mention, flag)
       :paired(_, date) => plan.counterparts[mention.end - 1] = Counterpart {
         date,
         digits: mention.digits,

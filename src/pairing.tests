@@ -247,6 +247,45 @@ test "a damaged counterpart doesn't get another beside it" {
   expect flags(notes) == ["its counterpart is damaged; delete that to get a new one"]
 }
 
+test "a damaged counterpart is found anywhere before the next date or line" {
+  notes = "15 April 2024"
+    + each(", Monday ", "** ", " at 10:30, with 1/2 ", " (as in May 2023) ", ", Monday\r\n  ")
+    + each("[BS=2081-01-]", "[bs = 2081-01-]", `\[BS=2081-01-\]`)
+  expect paired(notes) == notes
+  expect flags(notes) == ["its counterpart is damaged; delete that to get a new one"]
+}
+
+test "a damaged counterpart doesn't hold up another date" {
+  notes = each(
+    "14 April 2024 [BS=2081-01-02], 15 April [BS=2081-01-]",
+    "14 April 2024 [BS=2081-01-02]\nrain [BS=2081-01-]",
+    "14 April 2024 [BS=\n15 April [BS=2081-01-03]",
+    "14 April 2024 [BS=] 15 April [BS=2081-01-03]",
+    "14 April 2024 [BS=2081-01-02] [D=24]",
+  )
+  expect paired(notes) == notes
+}
+
+test "a date inside a damaged counterpart doesn't get one of its own" {
+  notes = "13 April 2024 [AD=2024-4-14]"
+  expect paired(notes) == notes
+  expect flags(notes) == [
+    "its counterpart is damaged; delete that to get a new one",
+    "it's inside a damaged counterpart; delete that",
+  ]
+}
+
+test "whichever character a counterpart loses, no other is added" {
+  known = team()
+  (date, mark) = each(("15 April 2024", "[BS=2081-01-03]"), ("२०८१ बैशाख ३ गते", "[AD=२०२४-०४-१५]"))
+  lead = date + each(" ", ", Monday ", " was the day that we all set out ")
+  whole = mark.char_list()
+  for lost in 0..whole.size {
+    notes = lead + Text.from_chars(whole[..lost]) + Text.from_chars(whole[lost + 1..])
+    expect pair(notes, known).text == notes
+  }
+}
+
 const scraps = "13|4|१५|32|0|24|०८१|2024|2081|1960|9999|April|Apr.|may|बैशाख|जेठमा|Sat|BS|A.D.|th|गते"
   + "|साल|of|in|to|m|rain|last year|2081-01-01|03/04/24|15/4|13 April|1 Baisakh 2081|April 2024"
   + "|,|.|-|/|'|(|)|[|]|=|#|\n|\n|[BS=2081-01-01]|[AD="

@@ -14,6 +14,7 @@ pub type Flag =
   | unclear(Doubt)
   | mismatch(date: Date, counterpart: Date)
   | damaged_mark
+  | in_damaged_mark
 
 pub fn decide(plausible: [Reading], weekday: Weekday?, months: Table) -> Verdict {
   claim if result is :paired(date, counterpart) { months.is_pair(date, counterpart) }
@@ -58,6 +59,7 @@ pub fn Flag.message(self) -> Text {
     :unclear(doubt) => doubt.message
     :mismatch(date, counterpart) => "the date beside it is another day: {date} is {counterpart}"
     :damaged_mark => "its counterpart is damaged; delete that to get a new one"
+    :in_damaged_mark => "it's inside a damaged counterpart; delete that"
   }
 }
 
