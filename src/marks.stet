@@ -11,7 +11,7 @@ type Mark = [Char; mark_size]
 
 fn mark_for(date: Date, digits: Digits) -> Mark {
   claim ends_in_mark(result) and result[..mark_size - 1].all(c => c != ']')
-  claim shows(result, date)
+  claim date_shown(result) == date
 
   [
     '[',
@@ -32,12 +32,16 @@ fn mark_for(date: Date, digits: Digits) -> Mark {
   ]
 }
 
-// A person who reads `mark` sees `date`.
-spec fn shows(mark: Mark, date: Date) -> Bool {
-  (mark[1] == 'B') == (date.calendar == :bs)
-    and two_digits(mark[4], mark[5]) * 100 + two_digits(mark[6], mark[7]) == date.year
-    and two_digits(mark[9], mark[10]) == date.month
-    and two_digits(mark[12], mark[13]) == date.day
+// The date that a person reads in the mark at the end of `text`.
+spec fn date_shown(text: [Char]) -> Date? {
+  at = text.size - mark_size
+  if at < 0 { return none }
+  Date.of(
+    if text[at + 1] == 'B' { :bs } else { :ad },
+    two_digits(text[at + 4], text[at + 5]) * 100 + two_digits(text[at + 6], text[at + 7]),
+    two_digits(text[at + 9], text[at + 10]),
+    two_digits(text[at + 12], text[at + 13]),
+  )
 }
 
 spec fn two_digits(tens: Char, ones: Char) -> Int {
@@ -81,6 +85,18 @@ pub spec fn writing(text: [Char]) -> [Char] {
   if start > 0 and kept[start - 1] == ' ' { kept[..start - 1] } else { kept[..start] }
 }
 
+// What's shown by each mark that comes just after the first `position` characters of the writing.
+pub spec fn marks_at(text: [Char], position: Int) -> [Date?] {
+  last = text.last() else return []
+  earlier = marks_at(text[..text.size - 1], position)
+  kept = writing(text[..text.size - 1]) + [last]
+  if ends_in_mark(kept) and writing(text).size == position {
+    earlier + [date_shown(kept)]
+  } else {
+    earlier
+  }
+}
+
 pub spec fn is_unmarked(text: [Char]) -> Bool {
   every end in 0..=text.size { not ends_in_mark(text[..end]) }
 }
@@ -102,17 +118,31 @@ pub fn remove_marks(text: [Char]) -> List<Char> {
 
 pub data Counterpart { date: Date, digits: Digits }
 
+// What `marks_at` should find, once `size` characters have been given their counterparts.
+pub spec fn marks_due(counterparts: Map<Int, Counterpart>, size: Size, position: Int) -> [Date?] {
+  if not (0 < position <= size) { return [] }
+  if counterparts.get(position - 1) is some(counterpart) { [some(counterpart.date)] } else { [] }
+}
+
 // Puts a space and a mark after each character whose position is a key of `counterparts`.
 pub fn add_marks(text: [Char], counterparts: Map<Int, Counterpart>) -> List<Char> {
   proved require is_unmarked(text)
 
   claim writing(result) == text
+  claim every position: Int {
+    marks_at(result, position) == marks_due(counterparts, text.size, position)
+  }
 
   var marked = List<Char>()
   for at, c in text {
     // Without its marks, the output so far is the text that has been read.
     invariant writing(marked) == text[..at]
+    invariant every position: Int {
+      marks_at(marked, position) == marks_due(counterparts, at, position)
+    }
 
+    prove writing(marked) + [c] == text[..at + 1]
+    proof character_is_writing(marked, c)
     marked.push(c)
     if counterparts.get(at) is some(counterpart) {
       mark = mark_for(counterpart.date, counterpart.digits)
@@ -125,19 +155,38 @@ pub fn add_marks(text: [Char], counterparts: Map<Int, Counterpart>) -> List<Char
   marked
 }
 
+proof fn character_is_writing(text: [Char], c: Char) {
+  require not ends_in_mark(writing(text) + [c])
+
+  claim writing(text + [c]) == writing(text) + [c]
+  claim every position: Int { marks_at(text + [c], position) == marks_at(text, position) }
+}
+
 proof fn mark_is_not_writing(text: [Char], mark: [Char]) {
   require mark.size == mark_size and ends_in_mark(mark)
   require mark[..mark_size - 1].all(c => c != ']')
 
   claim writing(text + [' '] + mark) == writing(text)
+  claim every position: Int {
+    marks_at(text + [' '] + mark, position)
+      == marks_at(text, position)
+        + if position == writing(text).size { [date_shown(mark)] } else { [] }
+  }
 
   unclosed_text_is_writing(text, [' '] + mark[..mark_size - 1])
+  whole = text + [' '] + mark
+  prove whole[..whole.size - 1] == text + ([' '] + mark[..mark_size - 1])
+  kept = writing(whole[..whole.size - 1]) + [']']
+  prove kept == writing(text) + [' '] + mark
+  prove ends_in_mark(kept)
+  prove date_shown(kept) == date_shown(mark)
 }
 
 proof fn unclosed_text_is_writing(text: [Char], more: [Char]) {
   require more.all(c => c != ']')
 
   claim writing(text + more) == writing(text) + more
+  claim every position: Int { marks_at(text + more, position) == marks_at(text, position) }
 
   if more.size > 0 { unclosed_text_is_writing(text, more[..more.size - 1]) }
 }
