@@ -92,9 +92,20 @@ data Phrase {
   digits: Digits = :western,
 }
 
+// Each date ends after the one before, so no two of them share the place for a counterpart.
+pub spec fn are_in_order(found: [Mention], from: Int, to: Int) -> Bool {
+  every i in 0..found.size {
+    from < found[i].end <= to and every j in 0..i { found[j].end < found[i].end }
+  }
+}
+
 pub fn find(text: [Char], setup: Setup) -> List<Mention> {
+  claim are_in_order(result, 0, text.size)
+
   var found = List<Mention>(), offset = 0, line_number = 1, previous: Line? = none
   while offset < text.size {
+    invariant offset >= 0 and are_in_order(found, 0, min(offset, text.size))
+
     rest = text[offset..]
     chars = rest[..rest.find('\n') else rest.size]
     if chars.any(is_digit) {
@@ -138,9 +149,21 @@ fn Line.ends_with_year(self) -> Bool {
   @year_before(@tokens.size)?.year is some(:full(year)) and is_likely_year(year)
 }
 
+spec fn Line.end(self) -> Int { @tokens.last()?.end else 0 }
+
 fn Line.mentions(edit self, line_number: Int, offset: Int) -> List<Mention> {
+  proved require tokens.are_in_order(@tokens, @end())
+
+  claim are_in_order(result, offset, offset + @end())
+
   var found = List<Mention>()
   for at in 0..@tokens.size {
+    invariant identical(@tokens, old @tokens)
+    invariant are_in_order(found, offset, offset + @end())
+    invariant every mention in found {
+      every unread in max(at, @used)..@tokens.size { mention.end < offset + @tokens[unread].end }
+    }
+
     core = @phrase_at(at) else {
       if @bare_figures(at, line_number, offset) is some(figures) { found.push(figures) }
       continue
@@ -170,6 +193,8 @@ fn Line.mentions(edit self, line_number: Int, offset: Int) -> List<Mention> {
 }
 
 fn Line.phrase_at(self, at: Int) -> Phrase? {
+  claim if result is some(phrase) { @used <= at < phrase.next }
+
   match (try @token(at)).kind {
     :name(:months(months)) => @named_date(at, months)
     :figures(parts, separator) => @numeric_date(at, parts, separator)
@@ -230,6 +255,8 @@ fn Line.joins(self, at: Int, symbols: Str = "-/.") -> Bool {
 
 // Takes in a BS or an AD on either side, and keeps the shapes that agree with it.
 fn Line.with_era(self, take phrase: Phrase) -> Phrase {
+  claim result.next >= old phrase.next
+
   if @era(phrase.first - 1) is not none {
     phrase.first -= 1
   } else if @era(phrase.next) is some(era) {

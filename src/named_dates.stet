@@ -6,6 +6,8 @@ data DayPart { first: Int, next: Int, number: Number }
 data YearPart { first: Int, next: Int, year: WrittenYear }
 
 fn Line.named_date(self, month: Int, months: [NamedMonth]) -> Phrase? {
+  claim if result is some(phrase) { month < phrase.next }
+
   match (@day_before(month), @day_after(month)) {
     (some(before), some(after)) => @between_numbers(before, month, after, months)
     (some(day), none) => @day_first(day, month, months)
@@ -84,6 +86,8 @@ fn Line.dated(
   months: [NamedMonth],
   written: YearPart?,
 ) -> Phrase {
+  claim result.next >= next
+
   // As in "15 Saun 2080/81", where the year is a fiscal one.
   if written is none and @token(next)?.kind is some(:figures([start, _], _)) and start.width == 4 {
     return unclear(first, next + 1, :stray_number)
@@ -191,8 +195,12 @@ fn Line.year_after(self, next: Int) -> YearPart? {
 
 // Finds the year after more days, as in "April 12, 13 and 15, 2023".
 fn Line.shared_year(self, next: Int) -> YearPart? {
+  claim if result is some(year) { year.next >= next }
+
   var at = next
   while (@is_symbol(at, ",-–&") or @means(at, :range)) and @day_at(at + 1) is some(day) {
+    invariant at >= next
+
     at = day.next
   }
 

@@ -19,9 +19,30 @@ pub data Token { start: Int, end: Int, kind: Kind, form: Form = :bare }
 
 const everyday_words: List<Text> = ["may", "march", "mar", "sun", "sat", "wed", "ad"]
 
+// Each token ends after the one before, and within the first `size` characters.
+pub spec fn are_in_order(tokens: [Token], size: Int) -> Bool {
+  every i in 0..tokens.size {
+    0 < tokens[i].end <= size and every j in 0..i { tokens[j].end < tokens[i].end }
+  }
+}
+
+// Figures have room for a separator and a digit after their first number.
+spec fn Token.can_be_parted(self) -> Bool {
+  if @kind is :figures([first, _], _) { 0 < first.width and @start + first.width + 1 < @end }
+}
+
 pub fn split(line: [Char], names: Names) -> List<Token> {
+  claim are_in_order(result, line.size)
+
   var tokens = List<Token>(), at = skip(line, 0, c => c.is_space())
   while line.get(at) is some(first) {
+    invariant 0 <= at <= line.size and are_in_order(tokens, at)
+    invariant if tokens.last() is some(last) {
+      last.can_be_parted()
+        and last.start >= 0
+        and are_in_order(tokens[..tokens.size - 1], last.start)
+    }
+
     token = if is_digit(first) {
       read_figures(line, at)
     } else if is_word_char(first) {
@@ -52,6 +73,9 @@ fn part_year_from_day(edit tokens: List<Token>) {
 }
 
 fn skip(line: [Char], start: Int, is_skipped: fn(Char) -> Bool) -> Int {
+  claim start <= result <= max(start, line.size)
+  claim if line.get(start) is some(c) and is_skipped(c) { start < result }
+
   var at = start
   while line.get(at) is some(c) and is_skipped(c) { at += 1 }
   at
@@ -59,10 +83,17 @@ fn skip(line: [Char], start: Int, is_skipped: fn(Char) -> Bool) -> Int {
 
 // Reads a number, and any more that one kind of separator joins to it.
 fn read_figures(line: [Char], start: Int) -> Token {
+  proved require line.get(start) is some(c) and is_digit(c)
+
+  claim result.start == start and start < result.end <= line.size and result.can_be_parted()
+
   separator = line.get(skip(line, start, is_digit)) else ' '
   is_separator = separator is '-' | '–' | '/' | '.' | ':' | '।'
   var parts = List<Number>(), at = start
   loop {
+    invariant start <= at and line.get(at) is some(digit) and is_digit(digit)
+    invariant if parts.first() is some(first) { 0 < first.width and start + first.width < at }
+
     end = skip(line, at, is_digit)
     value = parse_number(line[at..end]) else return Token { start, end, kind: :word }
     parts.push(Number { value, width: end - at, digits: Digits.of(line[at]) })
@@ -81,9 +112,20 @@ fn read_figures(line: [Char], start: Int) -> Token {
 
 // Reads the longest name that begins here, or else one word.
 fn read_word(line: [Char], start: Int, names: Names) -> Token {
+  proved require line.get(start) is some(c) and is_word_char(c)
+
+  claim result.start == start
+    and start < result.end <= line.size
+    and result.kind is :word | :name(_)
+
   var token = Token { start, end: skip(line, start, is_word_char), kind: :word }
   var key = "", at = start
   while line.get(at) is some(first) and is_word_char(first) {
+    invariant start <= at
+      and token.start == start
+      and start < token.end <= line.size
+      and token.kind is :word | :name(_)
+
     end = skip(line, at, is_word_char)
     word = Text.from_chars(line[at..end])
     key.add(word_key(word))
