@@ -1,22 +1,25 @@
 // Finds each date's neighbors, and so its verdict. An entry goes by the entries on either side. A
 // date in prose goes by its own entry, and doesn't sway the entries, since it may be a birthday.
-import ./calendar { Table, weekday_of }
+import ./calendar { Date, Table, Weekday, weekday_of }
 import ./context { Context, Neighbor }
 import ./mentions { Mention }
-import ./readings { Span }
+import ./readings { Reading, Span }
 import ./setup { Setup }
 import ./verdicts { Verdict }
 
 pub fn judge_all(found: [Mention], setup: Setup) -> List<Verdict> {
   claim result.size == found.size
   claim every at, verdict in result { is_faithful(verdict, found[at], setup.months) }
+  claim every at, verdict in result {
+    follows_readings(verdict, found[at], plausible_readings(found, at, setup), setup.months)
+  }
 
   contexts = contexts_of(found, setup)
   List.filled_by(found.size, at => judge(found[at], contexts[at], setup))
 }
 
 // Inference only fills in what the writer left out, and a counterpart is the same day.
-spec fn is_faithful(verdict: Verdict, mention: Mention, months: Table) -> Bool {
+pub spec fn is_faithful(verdict: Verdict, mention: Mention, months: Table) -> Bool {
   :paired(date, counterpart) = verdict else return true
   mention.allows(date)
     and months.is_pair(date, counterpart)
@@ -24,8 +27,69 @@ spec fn is_faithful(verdict: Verdict, mention: Mention, months: Table) -> Bool {
     and (mention.weekday is none or mention.weekday == weekday_of(day))
 }
 
+// The readings that its neighbors leave for the date `found[at]`.
+pub spec fn plausible_readings(found: [Mention], at: Size, setup: Setup) -> [Reading] {
+  if contexts_of(found, setup) returns contexts {
+    if contexts.get(at) is some(context) and found.get(at) is some(mention) {
+      return readings_in(context, mention, setup)
+    }
+  }
+
+  []
+}
+
+spec fn readings_in(context: Context, mention: Mention, setup: Setup) -> [Reading] {
+  if context.plausible(mention, setup) returns plausible { return plausible }
+  []
+}
+
+// A date is converted only if it has one reading left, and then it is if the table covers it.
+pub spec fn follows_readings(
+  verdict: Verdict,
+  mention: Mention,
+  plausible: [Reading],
+  months: Table,
+) -> Bool {
+  match verdict {
+    :paired(date, _) =>
+      mention.role is :day | :period(_) and is_only_reading(date, mention, plausible, months)
+    :flagged(_) => not is_clear(mention, plausible, months)
+    :already_paired => false
+  }
+}
+
+pub spec fn is_only_reading(
+  date: Date,
+  mention: Mention,
+  plausible: [Reading],
+  months: Table,
+) -> Bool {
+  (any reading in plausible { reading.date == date }) and every reading in plausible {
+    reading.date == date or is_ruled_out(reading.date, mention.weekday, months)
+  }
+}
+
+pub spec fn is_clear(mention: Mention, plausible: [Reading], months: Table) -> Bool {
+  mention.role == :day
+    and plausible.filter(reading => not is_ruled_out(reading.date, mention.weekday, months))
+      is [only]
+    and months.day_of(only.date) is some(day)
+    and months.covers(day)
+}
+
+// It's on another weekday, or its month is known to be too short. Being outside the table isn't
+// enough.
+spec fn is_ruled_out(date: Date, weekday: Weekday?, months: Table) -> Bool {
+  if months.day_of(date) is some(day) {
+    weekday is not none and weekday != weekday_of(day)
+  } else {
+    months.day_of(Date { ..date, day: 1 }) is not none
+  }
+}
+
 fn judge(mention: Mention, context: Context, setup: Setup) -> Verdict {
   claim is_faithful(result, mention, setup.months)
+  claim follows_readings(result, mention, readings_in(context, mention, setup), setup.months)
 
   if mention.role is :unclear(doubt) { return :flagged(:unclear(doubt)) }
   if mention.role == :bare_figures { return :flagged(:unclear(:fraction)) }
@@ -34,6 +98,12 @@ fn judge(mention: Mention, context: Context, setup: Setup) -> Verdict {
   plausible = context.plausible(mention, setup)
   if plausible.is_empty() { return :flagged(:no_year) }
 
+  prove every reading in plausible {
+    reading.fits(mention.weekday) == not is_ruled_out(reading.date, mention.weekday, setup.months)
+  }
+
+  prove plausible.filter(reading => reading.fits(mention.weekday))
+    == plausible.filter(reading => not is_ruled_out(reading.date, mention.weekday, setup.months))
   verdicts.decide(plausible, mention.weekday, setup.months)
 }
 

@@ -49,7 +49,13 @@ pub fn Reading.fits(self, weekday: Weekday?) -> Bool {
 
 pub spec fn Reading.is_of(self, mention: Mention, months: Table) -> Bool {
   mention.allows(@date)
-    and (if months.day_of(@date) is some(day) { @standing == :exact and @day == day })
+    and if months.day_of(@date) is some(day) {
+      @standing == :exact and @day == day
+    } else if months.day_of(Date { ..@date, day: 1 }) is none {
+      @standing == :beyond_table
+    } else {
+      @standing == :nonexistent
+    }
 }
 
 // Lists the readings that fall in `span`.
