@@ -14,16 +14,68 @@ pub fn share_entries(edit found: [Mention], links: [Link]) {
   }
 }
 
-// Replaces the verdicts on the dates that are already paired.
-pub fn overrule(judged: [Verdict], found: [Mention], links: [Link]) -> List<Verdict> {
-  dates = Dates { judged, found, links }
-  List.filled_by(judged.size, at => dates.verdict(at))
+// The dates in some notes, each with the verdict on it alone and its link to the next.
+pub data Dates { found: List<Mention>, judged: List<Verdict>, links: List<Link> }
+  where judged.size == found.size and links.size == found.size
+
+// The date is near its counterpart, with nothing between them that would part a pair.
+pub spec fn Dates.is_in_right_pair(self, at: Int) -> Bool {
+  @begins_right_pair(at) or @ends_right_pair(at)
 }
 
-// A date may be in two pairs, so every pair is checked against the verdicts as they first were.
-data Dates { judged: [Verdict], found: [Mention], links: [Link] }
+pub spec fn Dates.begins_right_pair(self, first: Int) -> Bool {
+  any second in 0..@found.size { @are_partners(first, second) }
+}
 
-fn Dates.verdict(self, at: Int) -> Verdict {
+pub spec fn Dates.ends_right_pair(self, second: Int) -> Bool {
+  any first in 0..@found.size { @are_partners(first, second) }
+}
+
+spec fn Dates.are_partners(self, first: Int, second: Int) -> Bool {
+  0 <= first < second < @found.size
+    and second - first <= 7
+    and (every between in first..second { @links[between] != :apart })
+    and ((@judged[first] is :paired(_, later) and @found[second].allows(later))
+      or (@judged[second] is :paired(_, earlier) and @found[first].allows(earlier)))
+}
+
+// The writer says that this date and the next are one day in the two calendars.
+pub spec fn Dates.begins_declared_pair(self, first: Int) -> Bool {
+  0 <= first < @found.size - 1
+    and @links[first] == :declared
+    and (crosses_calendars(@judged[first], @judged[first + 1], @found[first + 1])
+      or crosses_calendars(@judged[first + 1], @judged[first], @found[first]))
+}
+
+pub spec fn Dates.begins_wrong_pair(self, first: Int) -> Bool {
+  @begins_declared_pair(first) and not (@begins_right_pair(first) and @ends_right_pair(first + 1))
+}
+
+pub spec fn Dates.is_in_own_pair(self, at: Int) -> Bool {
+  @is_in_right_pair(at) or @begins_declared_pair(at) or @begins_declared_pair(at - 1)
+}
+
+// One date converts, and the one beside it is in the other calendar, or may be.
+spec fn crosses_calendars(one: Verdict, other: Verdict, beside: Mention) -> Bool {
+  :paired(date, _) = one else return false
+  if other is :paired(second, _) and second.calendar == date.calendar { return false }
+  if beside.role == :bare_figures and beside.allows(date) { return false }
+  beside.shapes.size == 0 or any shape in beside.shapes { shape.calendar != date.calendar }
+}
+
+// Overrules the verdict on a date that the writer has paired. A date may be in two pairs, so this
+// goes by the others' verdicts as they first were.
+pub fn Dates.verdict(self, at: Int) -> Verdict {
+  require 0 <= at < @found.size
+
+  // A date in a pair is never converted, and any other date keeps its verdict.
+  claim if @is_in_own_pair(at) { result is not :paired(_, _) } else { result == @judged[at] }
+
+  claim if @begins_wrong_pair(at) { result is :flagged(:mismatch(_, _)) }
+  claim if result == :already_paired and result != @judged[at] {
+    @is_in_right_pair(at) or @begins_wrong_pair(at - 1)
+  }
+
   if @mismatch(at) is some(flag) { return :flagged(flag) }
   if @has_earlier_partner(at) or @has_later_partner(at) {
     return if @judged[at] is :flagged(:wrong_weekday(_)) { @judged[at] } else { :already_paired }
@@ -38,8 +90,17 @@ fn Dates.verdict(self, at: Int) -> Verdict {
 const max_partner_distance = 7
 
 fn Dates.has_earlier_partner(self, at: Int) -> Bool {
+  require 0 <= at < @found.size
+
+  claim result == @ends_right_pair(at)
+
   for other in reverse max(at - max_partner_distance, 0)..at {
+    invariant every passed in other..at {
+      @links[passed] != :apart and not @are_partners(passed, at)
+    }
+
     if @links[other] == :apart { return false }
+    prove @is_right_pair(other, at) == @are_partners(other, at)
     if @is_right_pair(other, at) { return true }
   }
 
@@ -47,8 +108,16 @@ fn Dates.has_earlier_partner(self, at: Int) -> Bool {
 }
 
 fn Dates.has_later_partner(self, at: Int) -> Bool {
+  require 0 <= at < @found.size
+
+  claim result == @begins_right_pair(at)
+
   for other in at + 1..min(at + 1 + max_partner_distance, @found.size) {
+    invariant every passed in at..other - 1 { @links[passed] != :apart }
+    invariant every passed in 0..other { not @are_partners(at, passed) }
+
     if @links[other - 1] == :apart { return false }
+    prove @is_right_pair(at, other) == @are_partners(at, other)
     if @is_right_pair(at, other) { return true }
   }
 
@@ -61,6 +130,11 @@ fn Dates.is_right_pair(self, first: Int, second: Int) -> Bool {
 
 // Returns a flag if the writer says that this date and the next are one day, and they aren't.
 fn Dates.mismatch(self, first: Int) -> Flag? {
+  require 0 <= first < @found.size
+
+  claim (result is not none) == @begins_wrong_pair(first)
+  claim result is none | some(:mismatch(_, _))
+
   second = first + 1
   if @links[first] != :declared or in_one_calendar(@judged[first], @judged[second]) { return none }
 
@@ -74,6 +148,8 @@ fn is_counterpart(verdict: Verdict, beside: Mention) -> Bool {
 }
 
 fn may_be(mention: Mention, date: Date) -> Bool {
+  claim result == mention.allows(date)
+
   mention.shapes.any(shape => shape.in_year(date.year) == date)
 }
 

@@ -5,7 +5,7 @@ import ./gaps
 import ./inference
 import ./marks { Counterpart, writing }
 import ./mentions { Mention }
-import ./own_pairs
+import ./own_pairs { Dates }
 import ./setup { Setup }
 import ./verdicts { Flag }
 
@@ -32,15 +32,14 @@ fn plan_for(text: [Char], setup: Setup) -> Plan {
   var found = mentions.find(text, setup)
   links = gaps.links(text, found, setup.names)
   own_pairs.share_entries(edit found, links)
-  judged = own_pairs.overrule(inference.judge_all(found, setup), found, links)
+  dates = Dates { judged: inference.judge_all(found, setup), found, links }
 
   var plan = Plan {}
-  for at, verdict in judged {
-    mention = found[at]
+  for at, mention in dates.found {
     if not mention.needs_counterpart() { continue }
-    match verdict {
+    match dates.verdict(at) {
       :already_paired => {}
-      :paired(_, _) if damage.flag_for(text, found, at) is some(flag) =>
+      :paired(_, _) if damage.flag_for(text, dates.found, at) is some(flag) =>
         plan.flag(text, mention, flag)
       :paired(_, date) => plan.counterparts[mention.end - 1] = Counterpart {
         date,
