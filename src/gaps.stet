@@ -11,6 +11,11 @@ pub type Link =
 
 // Returns the link from each date to the next.
 pub fn links(text: [Char], found: [Mention], names: Names) -> List<Link> {
+  claim result.size == found.size
+  claim every at, link in result {
+    if link == :declared { found[at].needs_counterpart() }
+  }
+
   var all = List.filled(found.size, Link.apart)
   for at in 1..found.size {
     (first, second) = (found[at - 1], found[at])

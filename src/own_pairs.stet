@@ -7,6 +7,10 @@ import ./verdicts { Flag, Verdict }
 
 // In "1 Baisakh (13 April 2024)", it's the second date that gives the entry its year.
 pub fn share_entries(edit found: [Mention], links: [Link]) {
+  claim every at, mention in found {
+    mention == Mention { ..(old found)[at], is_entry: mention.is_entry }
+  }
+
   for at, link in links {
     if link == :declared and found[at].is_entry and not found[at].has_year() {
       found[at + 1].is_entry = true

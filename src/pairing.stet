@@ -2,8 +2,8 @@
 // mark can't go stale or be doubled, and is never taken as evidence.
 import ./damage
 import ./gaps
-import ./inference
-import ./marks { Counterpart, writing }
+import ./inference { follows_readings, is_clear, is_faithful, is_only_reading, plausible_readings }
+import ./marks { Counterpart, marks_at, writing }
 import ./mentions { Mention }
 import ./own_pairs { Dates }
 import ./setup { Setup }
@@ -18,24 +18,121 @@ pub data Notice { line: Int, quote: Text, flag: Flag }
 data Plan { counterparts: Map<Int, Counterpart> = Map(), notices: List<Notice> = [] }
 
 pub fn pair(notes: Str, setup: Setup) -> Paired {
-  claim writing(result.text.char_list()) == writing(notes.char_list())
+  spec output = result.text.char_list()
+  spec text = marks.remove_marks(notes.char_list())
+  spec dates = dates_in(text, setup)
+
+  // Only marks come and go.
+  claim writing(output) == writing(notes.char_list())
+
+  // Every mark comes just after a date.
+  claim every position: Int {
+    marks_at(output, position).size == 0
+      or any mention in dates.found { mention.role == :day and mention.end == position }
+  }
+
+  // A date has one mark at most, which shows the same day as the date's only reading.
+  claim every at, mention in dates.found {
+    marks_at(output, mention.end).size == 0
+      or (marks_at(output, mention.end) is [some(shown)]
+        and dates.judged[at] is :paired(date, _)
+        and is_faithful(:paired(date, shown), mention, setup.months)
+        and is_only_reading(
+          date,
+          mention,
+          plausible_readings(dates.found, at, setup),
+          setup.months,
+        ))
+  }
+
+  // It has none if it already has a counterpart, whether right, wrong or damaged.
+  claim every at, mention in dates.found {
+    if dates.is_in_own_pair(at) or damage.flag_for(text, dates.found, at) is not none {
+      marks_at(output, mention.end).size == 0
+    } else if is_clear(mention, plausible_readings(dates.found, at, setup), setup.months) {
+      marks_at(output, mention.end).size == 1
+    }
+  }
+
+  // No date is passed over in silence. A wrong pair's flag is on its first date.
+  claim every at, mention in dates.found {
+    if mention.needs_counterpart() and marks_at(output, mention.end).size == 0 {
+      is_flagged(mention, text, result.notices)
+        or dates.is_in_right_pair(at)
+        or dates.begins_wrong_pair(at - 1)
+    }
+  }
+
+  claim every at, mention in dates.found {
+    if dates.begins_wrong_pair(at) { is_flagged(mention, text, result.notices) }
+  }
 
   own_text = marks.remove_marks(notes.char_list())
-  plan = plan_for(own_text, setup)
+  plan = plan_for(own_text, dates_in(own_text, setup))
   Paired {
     text: Text.from_chars(marks.add_marks(own_text, plan.counterparts)),
     notices: plan.notices,
   }
 }
 
-fn plan_for(text: [Char], setup: Setup) -> Plan {
+spec fn is_flagged(mention: Mention, text: [Char], notices: [Notice]) -> Bool {
+  0 <= mention.start <= mention.end <= text.size and any notice in notices {
+    notice.line == mention.line and notice.quote.char_list() == text[mention.start..mention.end]
+  }
+}
+
+fn dates_in(text: [Char], setup: Setup) -> Dates {
+  claim mentions.are_in_order(result.found, 0, text.size)
+  claim every at, mention in result.found {
+    is_faithful(result.judged[at], mention, setup.months)
+      and follows_readings(
+        result.judged[at],
+        mention,
+        plausible_readings(result.found, at, setup),
+        setup.months,
+      )
+      and if result.links[at] == :declared { mention.needs_counterpart() }
+  }
+
   var found = mentions.find(text, setup)
   links = gaps.links(text, found, setup.names)
   own_pairs.share_entries(edit found, links)
-  dates = Dates { judged: inference.judge_all(found, setup), found, links }
+  Dates { judged: inference.judge_all(found, setup), found, links }
+}
+
+// The plan does what's due to the date `dates.found[at]`.
+spec fn Plan.deals_with(self, text: [Char], dates: Dates, at: Int) -> Bool {
+  mention = dates.found.get(at) else return false
+  if mention.end <= 0 { return false }
+  counterpart = @counterparts.get(mention.end - 1)
+  if not mention.needs_counterpart() { return counterpart is none }
+  if dates.judged[at] is :paired(_, due)
+      and not dates.is_in_own_pair(at)
+      and damage.flag_for(text, dates.found, at) is none {
+    return counterpart?.date == due
+  }
+
+  needs_flag = dates.begins_wrong_pair(at)
+    or not (dates.is_in_right_pair(at) or dates.begins_wrong_pair(at - 1))
+  counterpart is none and if needs_flag { is_flagged(mention, text, @notices) }
+}
+
+fn plan_for(text: [Char], dates: Dates) -> Plan {
+  proved require mentions.are_in_order(dates.found, 0, text.size)
+  proved require every verdict in dates.judged { verdict != :already_paired }
+
+  claim every at in 0..dates.found.size { result.deals_with(text, dates, at) }
+  claim every last, _ in result.counterparts {
+    any mention in dates.found { mention.end == last + 1 }
+  }
 
   var plan = Plan {}
   for at, mention in dates.found {
+    invariant every done in 0..at { plan.deals_with(text, dates, done) }
+    invariant every last, _ in plan.counterparts {
+      any done in 0..at { dates.found[done].end == last + 1 }
+    }
+
     if not mention.needs_counterpart() { continue }
     match dates.verdict(at) {
       :already_paired => {}
