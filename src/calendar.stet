@@ -37,6 +37,7 @@ pub type Table { pub readonly first_year: Year, pub readonly starts: List<time.D
   claim every i in 0..@starts.size {
     every j in 0..i { @starts[j] < @starts[i] }
   }
+  claim every i in 1..@starts.size { 29 <= @starts[i] - @starts[i - 1] <= 32 }
 
 pub type TableError = match_not_in_table | years_out_of_range
 
@@ -127,6 +128,7 @@ pub spec fn Table.is_pair(self, one: Date, other: Date) -> Bool {
 
 // Returns the same day in the other calendar.
 pub fn Table.counterpart(self, date: Date) -> Date? {
+  claim never panics
   claim if result is some(other) { @is_pair(date, other) }
   claim (result is not none) == (@day_of(date) is some(day) and @covers(day))
 

@@ -98,13 +98,15 @@ fn judge(mention: Mention, context: Context, setup: Setup) -> Verdict {
   plausible = context.plausible(mention, setup)
   if plausible.is_empty() { return :flagged(:no_year) }
 
-  prove every reading in plausible {
-    reading.fits(mention.weekday) == not is_ruled_out(reading.date, mention.weekday, setup.months)
-  }
-
-  prove plausible.filter(reading => reading.fits(mention.weekday))
-    == plausible.filter(reading => not is_ruled_out(reading.date, mention.weekday, setup.months))
+  proof fits_unless_ruled_out(plausible, mention, setup.months)
   verdicts.decide(plausible, mention.weekday, setup.months)
+}
+
+proof fn fits_unless_ruled_out(plausible: [Reading], mention: Mention, months: Table) {
+  require every reading in plausible { reading.is_of(mention, months) }
+
+  claim plausible.filter(reading => reading.fits(mention.weekday))
+    == plausible.filter(reading => not is_ruled_out(reading.date, mention.weekday, months))
 }
 
 // Years are carried back from later entries, and then forward from earlier ones. Where the two

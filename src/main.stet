@@ -57,6 +57,10 @@ fn run(options: Options) -> u8 {
 type NotText {}
 
 fn rewrite(file: cli.File, setup_file: cli.File, team: Setup) -> u8 {
+  claim before report_notices(_, reported) {
+    last pairing.pair returned paired and reported == paired.notices
+  }
+
   // A pattern such as *.txt may well take in the setup.
   if io.is_same_file(file.path(), setup_file.path()) {
     io.print_error("datepair: {file.text()}: skipped, since it's the setup")
@@ -65,6 +69,12 @@ fn rewrite(file: cli.File, setup_file: cli.File, team: Setup) -> u8 {
 
   var notices = List<Notice>()
   io.update(file.path(), saved => {
+    claim if succeeds {
+      saved is some(bytes)
+        and bytes.utf8() is some(notes)
+        and result == pairing.pair(notes, team).text.bytes
+    }
+
     contents = saved else fail io.error(file.path(), :missing)
     paired = pairing.pair(as_text(contents) else fail NotText {}, team)
     notices = paired.notices
@@ -77,6 +87,18 @@ fn rewrite(file: cli.File, setup_file: cli.File, team: Setup) -> u8 {
 }
 
 fn print_paired(file: cli.File?, team: Setup) -> u8 {
+  // It prints the paired text and nothing else, and reports that text's flags.
+  claim before io.write_stdout(printed) {
+    last pairing.pair returned paired and printed == paired.text.bytes
+  }
+
+  claim if succeeds and result != failed {
+    io.write_stdout.calls.size == 1
+      and last pairing.pair returned paired
+      and io.print_error.calls.size == paired.notices.size
+      and (result == all_paired) == paired.notices.is_empty()
+  }
+
   name = file?.text() else "standard input"
   contents = io.reader_or_stdin(file?.path()).read_all()
   notes = as_text(contents) else return report_not_text(name)
@@ -96,6 +118,9 @@ fn report_not_text(name: Str) -> u8 {
 }
 
 fn report_notices(name: Str, notices: [Notice]) -> u8 {
+  claim io.print_error.calls.size == notices.size
+  claim result == if notices.is_empty() { 0 } else { 1 }
+
   for notice in notices {
     io.print_error("{name}:{notice.line}: \"{notice.quote}\": {notice.flag.message()}")
   }
