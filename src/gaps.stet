@@ -21,11 +21,12 @@ pub fn links(text: [Char], found: [Mention], names: Names) -> List<Link> {
     (first, second) = (found[at - 1], found[at])
     if first.role is :period(_) or second.role is :period(_) { continue }
     follows_pair = all.get(at - 2) is some(:declared)
-    link = link_of(text[first.end..second.start], follows_pair, names)
+    next_char = text[second.end..].first_where(c => c != ' ') else ' '
+    link = link_of(text[first.end..second.start], follows_pair, next_char, names)
 
     // Neither "sprouted 12/20 (13 April)" nor "13 April (20-10-10 applied)" is a wrong pair.
-    may_be_amount = first.role == :bare_figures
-      or (second.role == :bare_figures and starts_with_word(text[second.end..]))
+    may_be_amount =
+      first.role == :bare_figures or (second.role == :bare_figures and is_word_char(next_char))
     all[at - 1] = if link == :declared and may_be_amount { :loose } else { link }
 
     // "1 Baisakh / 13 April / 2 Baisakh / 14 April" is two pairs, and not three.
@@ -35,14 +36,10 @@ pub fn links(text: [Char], found: [Mention], names: Names) -> List<Link> {
   all
 }
 
-fn starts_with_word(text: [Char]) -> Bool {
-  text.first_where(c => c != ' ') is some(first) and is_word_char(first)
-}
-
 // A bracket may be this many words from its date, as in "13 April at first light (1 Baisakh)".
 const max_words_before_bracket = 3
 
-fn link_of(gap: [Char], follows_pair: Bool, names: Names) -> Link {
+fn link_of(gap: [Char], follows_pair: Bool, next_char: Char, names: Names) -> Link {
   line_breaks = gap.count(c => c == '\n')
   if line_breaks > 1 { return :apart }
 
@@ -65,6 +62,9 @@ fn link_of(gap: [Char], follows_pair: Bool, names: Names) -> Link {
   }
 
   if words_outside > 0 and depth <= 0 { return :apart }
+
+  // A remark whose bracket was never closed doesn't run on into the next entry.
+  if is_vague and line_breaks > 0 and next_char is not ')' | ']' | '}' { return :apart }
 
   // In "1 Baisakh (13 April) / 2 Baisakh", the slash only parts the items of a list.
   signs = gap.count(c => c == '=' or (c == '/' and not (follows_pair and depth < 0)))

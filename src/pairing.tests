@@ -1,3 +1,4 @@
+import time
 import ./sample { team }
 
 fn paired(notes: Str) -> Text { pair(notes, team()).text }
@@ -118,6 +119,7 @@ test "a date that's labeled with its calendar makes a pair, right or wrong" {
 test "a date in a remark is a counterpart only if it's the same day" {
   (opening, closing) = each(
     (" (by my watch ", ")"),
+    (" (by my watch\n", ")"),
     (" at first light (", ")"),
     (" (market day) = ", ""),
     (" (was ", ")"),
@@ -135,6 +137,7 @@ test "a day that comes up again further on isn't a pair" {
     " was wet from dawn until dusk (as on ",
     "\n",
     " (wet)\n",
+    " (wet\n## ",
     ": Nepali\n",
   )
   expect paired("13 April 2024{gap}1 Baisakh")
@@ -288,6 +291,7 @@ test "whichever character a counterpart loses, no other is added" {
 
 const scraps = "13|4|१५|32|0|24|०८१|2024|2081|1960|9999|April|Apr.|may|बैशाख|जेठमा|Sat|BS|A.D.|th|गते"
   + "|साल|of|in|to|m|rain|last year|2081-01-01|03/04/24|15/4|13 April|1 Baisakh 2081|April 2024"
+  + "|i.e.|or|English|date|was|18.04.24|[BS=2081-01-]"
   + "|,|.|-|/|'|(|)|[|]|=|#|\n|\n|[BS=2081-01-01]|[AD="
 
 test "any jumble of the parts of dates keeps its text, and is stable" (picks: List<(u8, Bool)>) {
@@ -301,4 +305,123 @@ test "any jumble of the parts of dates keeps its text, and is stable" (picks: Li
   once = paired(notes)
   expect marks.remove_marks(once.char_list()) == marks.remove_marks(notes.char_list())
   expect paired(once) == once
+}
+
+// The tests below work out their own calendar, from this copy of the sample's table.
+const month_lengths = [
+  [31, 31, 31, 32, 31, 31, 30, 29, 30, 29, 30, 30],
+  [31, 31, 32, 31, 31, 31, 30, 29, 30, 29, 30, 30],
+  [31, 32, 31, 32, 31, 30, 30, 30, 29, 29, 30, 30],
+  [31, 32, 31, 32, 31, 30, 30, 30, 29, 30, 29, 31],
+  [31, 31, 32, 31, 31, 31, 30, 29, 30, 29, 30, 30],
+  [31, 31, 32, 31, 31, 31, 30, 29, 30, 29, 30, 30],
+]
+
+const days_in_table = 2191
+const april_14_2021 = 18_731
+const nepali_months = "बैशाख Jeth असार Saun भदौ Asoj कात्तिक Mangsir पुस Magh फागुन Chait"
+
+// Returns the year, month and day that come `offset` days into the table.
+fn date_parts(offset: Int, is_nepali: Bool) -> (Int, Int, Int) {
+  if not is_nepali {
+    date = time.Date.from_day_number(april_14_2021 + offset)
+    return (date.year, date.month, date.day)
+  }
+
+  var left = offset
+  for year, lengths in month_lengths {
+    for month, length in lengths {
+      if left < length { return (2078 + year, month + 1, left + 1) }
+      left -= length
+    }
+  }
+
+  panic("the day is beyond the table")
+}
+
+type Layout = day_first | month_first | year_first | figures
+data Style { is_nepali: Bool, is_devanagari: Bool, layout: Layout }
+
+fn Style.in_digits(self, text: Str) -> Text {
+  devanagari = "०१२३४५६७८९".char_list()
+  Text.from_chars(text.char_list().map(c => {
+    if @is_devanagari and c.to_digit(10) is some(digit) { devanagari[digit] } else { c }
+  }))
+}
+
+fn Style.date(self, offset: Int) -> Text {
+  (year, month, day) = date_parts(offset, @is_nepali)
+  name = if @is_nepali {
+    nepali_months.words().list()[month - 1]
+  } else {
+    time.month_names[month - 1]
+  }
+
+  @in_digits(match @layout {
+    :day_first => "{day} {name} {year}"
+    :month_first => "{name} {day}, {year}"
+    :year_first => "{year} साल {name} {day} गते"
+    :figures => "{year}/{month}/{day}"
+  })
+}
+
+fn Style.mark(self, offset: Int) -> Text {
+  (year, month, day) = date_parts(offset, not @is_nepali)
+  era = if @is_nepali { "AD" } else { "BS" }
+  @in_digits(" [{era}={year}-{month.zero_pad(2)}-{day.zero_pad(2)}]")
+}
+
+test "every day of the table gets its counterpart" {
+  style = Style { is_nepali: each(true, false), is_devanagari: false, layout: :day_first }
+  known = team()
+  for offset in 0..days_in_table {
+    date = style.date(offset)
+    expect pair(date, known) == Paired { text: date + style.mark(offset), notices: [] }
+  }
+}
+
+table Joiner | opening: Str     | closing: Str {
+  bracket    | " ("             | ")"
+  wrapped    | "\n["            | "]"
+  slash      | " / "            | ""
+  equals     | " = "            | ""
+  that_is    | ", i.e. "        | ""
+  tadanusar  | " तदनुसार "       | ""
+  label      | " 10:30 (date: " | ")"
+}
+
+// What a date already has beside it.
+type Beside = nothing | stale_mark | damaged_mark | own(Joiner, Layout, is_right: Bool)
+data Entry { day: u16, style: Style, is_in_prose: Bool, beside: Beside }
+
+test "whatever its neighbors, a full date ends up with one counterpart or a flag" (
+  entries: List<Entry>,
+) {
+  var notes = "", expected = "", flagged = List<(Int, Text)>()
+  for entry in entries {
+    offset = Int(entry.day) % (days_in_table - 1)
+    date = entry.style.date(offset)
+    rest = match entry.beside {
+      :nothing => ""
+      :stale_mark => entry.style.mark(offset + 1)
+      :damaged_mark => " at dawn [BS=20"
+      :own(joiner, layout, is_right) => {
+        other = Style { ..entry.style, is_nepali: not entry.style.is_nepali, layout }
+        joiner.opening + other.date(if is_right { offset } else { offset + 1 }) + joiner.closing
+      }
+    }
+
+    if entry.beside is :damaged_mark | :own(_, _, false) {
+      flagged.push((notes.count("\n") + 1, date))
+    }
+
+    lead = if entry.is_in_prose { "We left on " } else { "## " }
+    new_rest = if entry.beside is :nothing | :stale_mark { entry.style.mark(offset) } else { rest }
+    notes += "{lead}{date}{rest}: rain\n"
+    expected += "{lead}{date}{new_rest}: rain\n"
+  }
+
+  result = pair(notes, team())
+  expect result.text == expected
+  expect result.notices.map(notice => (notice.line, notice.quote)) == flagged
 }
