@@ -20,6 +20,10 @@ pub fn links(text: [Char], found: [Mention], names: Names) -> List<Link> {
   for at in 1..found.size {
     (first, second) = (found[at - 1], found[at])
     if first.role is :period(_) or second.role is :period(_) { continue }
+
+    // In a row of ratios, one would match the date by chance too often.
+    if first.role == :bare_figures and second.role == :bare_figures { continue }
+
     follows_pair = all.get(at - 2) is some(:declared)
     next_char = text[second.end..].first_where(c => c != ' ') else ' '
     link = link_of(text[first.end..second.start], follows_pair, next_char, names)
@@ -43,6 +47,7 @@ fn link_of(gap: [Char], follows_pair: Bool, next_char: Char, names: Names) -> Li
   line_breaks = gap.count(c => c == '\n')
   if line_breaks > 1 { return :apart }
 
+  max_words_outside = if gap.any(c => c is '(' | '[' | '{') { max_words_before_bracket } else { 0 }
   last_line = gap.find('\n') else 0
   var depth = 0, words_outside = 0, is_stated = false, is_vague = false
   for part in tokens.split(gap, names) {
@@ -56,7 +61,7 @@ fn link_of(gap: [Char], follows_pair: Bool, next_char: Char, names: Names) -> Li
       :prose => {
         is_vague = true
         if depth <= 0 { words_outside += 1 }
-        if words_outside > max_words_before_bracket { return :apart }
+        if words_outside > max_words_outside { return :apart }
       }
     }
   }

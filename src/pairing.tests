@@ -173,6 +173,7 @@ test "an amount beside a date isn't its counterpart" {
     ("", " (20-10-10 applied)"),
     ("", " (18/4)"),
     ("", ": 12/20"),
+    ("", ": 12/20, 3/5, 1/6"),
     ("Sprouted 12/20 (", ")"),
   )
   expect pair("{before}18 April 2024{after}", team())

@@ -25,3 +25,9 @@ done
 awk 'BEGIN { for (i = 0; i < 1000000; i++) printf "1.2 "; print "13 April 2024" }' > notes
 "$PROGRAM" --setup team notes > out
 [ "$(tail -c 16 out)" = "[BS=2081-01-01]" ]
+
+# One line of 100,000 dates, each of which looks along it for a partner and a damaged bracket.
+awk 'BEGIN { for (i = 0; i < 100000; i++) printf "13 April 2024 [BS=2081-01-01]; 12/20; " }' > expected
+sed 's/ \[[^]]*\]//g' expected > notes
+"$PROGRAM" --setup team notes > out
+cmp expected out
