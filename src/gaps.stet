@@ -49,18 +49,30 @@ fn link_of(gap: [Char], follows_pair: Bool, next_char: Char, names: Names) -> Li
 
   max_words_outside = if gap.any(c => c is '(' | '[' | '{') { max_words_before_bracket } else { 0 }
   last_line = gap.find('\n') else 0
-  var depth = 0, words_outside = 0, is_stated = false, is_vague = false
+  var depth = 0, signs = 0, words_outside = 0, is_stated = false
+  var is_vague = false, is_in_remark = false
   for part in tokens.split(gap, names) {
     match wording(part, gap) {
       :opening => depth += 1
-      :closing => depth -= 1
+      :closing => {
+        depth -= 1
+        if depth <= 0 { is_in_remark = false }
+      }
+
+      // A remark that has been closed has no say, as in "1 Baisakh (Nepali new year), 14 April".
+      :vague | :prose if depth > 0 => is_in_remark = true
+      _ if depth > 0 => {}
+
+      // In "1 Baisakh (13 April) / 2 Baisakh", the slash only parts the items of a list.
+      :slash if follows_pair and depth < 0 => {}
+      :slash | :equals => signs += 1
       :same_day => is_stated = true
       :calendar => if part.start >= last_line { is_stated = true }
       :neutral => {}
       :vague => is_vague = true
       :prose => {
         is_vague = true
-        if depth <= 0 { words_outside += 1 }
+        words_outside += 1
         if words_outside > max_words_outside { return :apart }
       }
     }
@@ -69,17 +81,17 @@ fn link_of(gap: [Char], follows_pair: Bool, next_char: Char, names: Names) -> Li
   if words_outside > 0 and depth <= 0 { return :apart }
 
   // A remark whose bracket was never closed doesn't run on into the next entry.
-  if is_vague and line_breaks > 0 and next_char is not ')' | ']' | '}' { return :apart }
-
-  // In "1 Baisakh (13 April) / 2 Baisakh", the slash only parts the items of a list.
-  signs = gap.count(c => c == '=' or (c == '/' and not (follows_pair and depth < 0)))
+  if is_vague or is_in_remark {
+    return if line_breaks == 0 or (depth > 0 and next_char is ')' | ']' | '}') {
+      :loose
+    } else {
+      :apart
+    }
+  }
 
   // A row of signs at a line's end is a rule, or part of a heading.
   has_sign = if line_breaks == 0 { signs > 0 } else { signs == 1 }
-  if depth > 0 or has_sign or is_stated {
-    return if is_vague { :loose } else { :declared }
-  }
-
+  if depth > 0 or has_sign or is_stated { return :declared }
   if line_breaks == 0 { :loose } else { :apart }
 }
 
@@ -87,6 +99,8 @@ fn link_of(gap: [Char], follows_pair: Bool, next_char: Char, names: Names) -> Li
 type Wording =
   | opening
   | closing
+  | slash
+  | equals
   | same_day
   | calendar  // as in "1 Baisakh, English date 13 April"
   | neutral
@@ -104,6 +118,8 @@ fn wording(part: Token, gap: [Char]) -> Wording {
   match part.kind {
     :symbol('(' | '[' | '{') => :opening
     :symbol(')' | ']' | '}') => :closing
+    :symbol('/') => :slash
+    :symbol('=') => :equals
     :symbol(_) | :figures(_, ':') => :neutral
     :name(:range) => :vague
     :name(:that_is) => :same_day

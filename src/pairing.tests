@@ -85,7 +85,17 @@ test "a writer's pair that's wrong is flagged and left alone" {
 }
 
 test "words that say two dates are one day make them a pair, right or wrong" {
-  words = each(", i.e. ", " ie ", ", that is, ", " corresponding to ", " अर्थात ", " i.e.\n", " =\n")
+  words = each(
+    ", i.e. ",
+    " ie ",
+    ", that is, ",
+    " corresponding to ",
+    " अर्थात ",
+    " i.e.\n",
+    " =\n",
+    " (market day) = ",
+    " (new year), i.e. ",
+  )
   (right, wrong) = ("1 Baisakh 2081{words}13 April 2024", "1 Baisakh 2081{words}14 April 2024")
   expect pair(right, team()) == Paired { text: right, notices: [] }
   expect paired(wrong) == wrong
@@ -121,7 +131,7 @@ test "a date in a remark is a counterpart only if it's the same day" {
     (" (by my watch ", ")"),
     (" (by my watch\n", ")"),
     (" at first light (", ")"),
-    (" (market day) = ", ""),
+    (" (Nepali market, n=3), ", ""),
     (" (was ", ")"),
     (" falls on ", ""),
   )
