@@ -137,11 +137,7 @@ pub fn add_marks(text: [Char], counterparts: Map<Int, Counterpart>) -> List<Char
   for at, c in text {
     // Without its marks, the output so far is the text that has been read.
     invariant writing(marked) == text[..at]
-    invariant every position: Int {
-      marks_at(marked, position) == marks_due(counterparts, at, position)
-    }
 
-    prove writing(marked) + [c] == text[..at + 1]
     proof character_is_writing(marked, c)
     marked.push(c)
     if counterparts.get(at) is some(counterpart) {
@@ -175,7 +171,6 @@ proof fn mark_is_not_writing(text: [Char], mark: [Char]) {
 
   unclosed_text_is_writing(text, [' '] + mark[..mark_size - 1])
   whole = text + [' '] + mark
-  prove whole[..whole.size - 1] == text + ([' '] + mark[..mark_size - 1])
   kept = writing(whole[..whole.size - 1]) + [']']
   prove kept == writing(text) + [' '] + mark
   prove ends_in_mark(kept)

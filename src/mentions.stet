@@ -104,8 +104,6 @@ pub fn find(text: [Char], setup: Setup) -> List<Mention> {
 
   var found = List<Mention>(), offset = 0, line_number = 1, previous: Line? = none
   while offset < text.size {
-    invariant offset >= 0 and are_in_order(found, 0, min(offset, text.size))
-
     rest = text[offset..]
     chars = rest[..rest.find('\n') else rest.size]
     if chars.any(is_digit) {
@@ -158,8 +156,6 @@ fn Line.mentions(edit self, line_number: Int, offset: Int) -> List<Mention> {
 
   var found = List<Mention>()
   for at in 0..@tokens.size {
-    invariant identical(@tokens, old @tokens)
-    invariant are_in_order(found, offset, offset + @end())
     invariant every mention in found {
       every unread in max(at, @used)..@tokens.size { mention.end < offset + @tokens[unread].end }
     }

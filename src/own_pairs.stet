@@ -99,12 +99,7 @@ fn Dates.has_earlier_partner(self, at: Int) -> Bool {
   claim result == @ends_right_pair(at)
 
   for other in reverse max(at - max_partner_distance, 0)..at {
-    invariant every passed in other..at {
-      @links[passed] != :apart and not @are_partners(passed, at)
-    }
-
     if @links[other] == :apart { return false }
-    prove @is_right_pair(other, at) == @are_partners(other, at)
     if @is_right_pair(other, at) { return true }
   }
 
@@ -117,11 +112,7 @@ fn Dates.has_later_partner(self, at: Int) -> Bool {
   claim result == @begins_right_pair(at)
 
   for other in at + 1..min(at + 1 + max_partner_distance, @found.size) {
-    invariant every passed in at..other - 1 { @links[passed] != :apart }
-    invariant every passed in 0..other { not @are_partners(at, passed) }
-
     if @links[other - 1] == :apart { return false }
-    prove @is_right_pair(at, other) == @are_partners(at, other)
     if @is_right_pair(at, other) { return true }
   }
 

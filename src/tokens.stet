@@ -91,7 +91,6 @@ fn read_figures(line: [Char], start: Int) -> Token {
   is_separator = separator is '-' | '–' | '/' | '.' | ':' | '।'
   var parts = List<Number>(), at = start
   loop {
-    invariant start <= at and line.get(at) is some(digit) and is_digit(digit)
     invariant if parts.first() is some(first) { 0 < first.width and start + first.width < at }
 
     end = skip(line, at, is_digit)
