@@ -13,7 +13,7 @@ pub fn flag_for(text: [Char], found: [Mention], at: Int) -> Flag? {
   next_date = found[at + 1..].first_where(other => other.needs_counterpart())?.start else text.size
   var line_has_ended = false
   for place in mention.end..next_date {
-    if starts_like_mark(text[place..]) { return :damaged_mark }
+    if text[place] is '[' | 'A' | 'B' and starts_like_mark(text[place..]) { return :damaged_mark }
     if line_has_ended and not (text[place].is_space() or text[place] == '\\') { break }
     if text[place] == '\n' { line_has_ended = true }
   }
