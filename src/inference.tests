@@ -139,6 +139,24 @@ test "a year's heading gives its year to the entries below" {
   expect read_as("# २०८१ साल; 20 Chait").ends_with("2081-12-20")
 }
 
+test "an entry may be a week out of order, and no more" {
+  expect read_as("10 Apr 2023; 3 Apr; 1 Dec 2024") == "2023-4-10; several; 2024-12-1"
+  expect read_as("10 Apr 2023; 2 Apr; 1 Dec 2024") == "2023-4-10; 2024-4-2; 2024-12-1"
+}
+
+test "a weekday doesn't carry a date more than a year from its neighbors" {
+  expect read_as("10 Apr 2024; Sat 15 Nov") == "2024-4-10; weekday"  // It would fit 2025.
+}
+
+test "a reading is a rival up to 20 years beyond the table" {
+  expect read_as("2046-04-13", years_from_2000()) == "several"
+  expect read_as("2048-04-13", years_from_2000()) == "2048-4-13"
+}
+
+test "an entry whose readings are far apart doesn't place the next" {
+  expect read_as("03/09/2024; 5 June") == "several; no year"
+}
+
 type Gap = Int where 0 <= it <= 90
 data Entry { gap: Gap, is_nepali: Bool, has_year: Bool, has_weekday: Bool }
 

@@ -73,6 +73,7 @@ test "a weekday may be on either side" {
 
 test "a weekday between two dates goes to one of them" {
   expect described("12 April, Sat 13 April") == "12 April: AD ?-4-12; 13 April: AD ?-4-13 saturday"
+  expect described("12 April, Sat, 13 April") == "12 April: AD ?-4-12; 13 April: AD ?-4-13 saturday"
   expect described("12 April Fri, 13 April") == "12 April: AD ?-4-12 friday; 13 April: AD ?-4-13"
 }
 
@@ -121,6 +122,7 @@ test "a year that's given in words isn't inferred" {
 expect described("left 7 may and came back") == "7 may: AD ?-5-7"
 expect described("1 Jeth 2081/14 May") == "1 Jeth 2081: BS 2081-2-1; 14 May: AD ?-5-14"
 expect described("Day 3 April 15, 2024") == "April 15, 2024: AD 2024-4-15"
+expect described("As in 2019, April 15, 2024") == "April 15, 2024: AD 2024-4-15"
 expect described("## Baisakh 2081") == "Baisakh 2081: period"
 expect described("45 April, 15 April 2081 BS") == "45 April: ; 15 April 2081 BS: "
 

@@ -146,6 +146,8 @@ test "a day that comes up again further on isn't a pair" {
     ": we saw the fair of ",
     " was wet from dawn until dusk (as on ",
     "\n",
+    " wet, cold, dull, gray (",
+    "\n\n(",
     " (wet)\n",
     " (wet\n## ",
     ": Nepali\n",
@@ -253,6 +255,16 @@ test "dates that only stand side by side each get a counterpart" {
 
 test "either date of a writer's pair gives the entry its year" {
   expect paired("12 April 2023\n1 Baisakh (13 April 2024)\n2 Baisakh").ends_with("[AD=2024-04-14]")
+}
+
+test "a wrong counterpart doesn't give its year to the next entry" {
+  expect paired("1 Baisakh 2081 (13 April 2023)\n2 Baisakh").ends_with("[AD=2024-04-14]")
+}
+
+test "a wrong weekday is flagged even in a right pair" {
+  notes = "1 Baisakh 2081 (Sunday 13 April 2024)"
+  expect paired(notes) == notes
+  expect flags(notes) == ["the weekday doesn't fit: 2024-04-13 AD is a Saturday"]
 }
 
 test "a damaged counterpart doesn't get another beside it" {
