@@ -57,6 +57,14 @@ fn run(options: Options) -> u8 {
 type NotText {}
 
 fn rewrite(file: cli.File, setup_file: cli.File, team: Setup) -> u8 {
+  // Unless the file is skipped, each of its flags is reported.
+  claim if succeeds and result != failed {
+    not pairing.pair called
+      or (last pairing.pair returned paired
+        and io.print_error.calls.size == paired.notices.size
+        and (result == all_paired) == paired.notices.is_empty())
+  }
+
   claim before report_notices(_, reported) {
     last pairing.pair returned paired and reported == paired.notices
   }
@@ -87,7 +95,11 @@ fn rewrite(file: cli.File, setup_file: cli.File, team: Setup) -> u8 {
 }
 
 fn print_paired(file: cli.File?, team: Setup) -> u8 {
-  // It prints the paired text and nothing else, and reports that text's flags.
+  // It pairs all that it read, prints that and nothing else, and reports each flag.
+  claim before pairing.pair(given, _) {
+    last io.Reader.read_all returned input and given.bytes == input
+  }
+
   claim before io.write_stdout(printed) {
     last pairing.pair returned paired and printed == paired.text.bytes
   }

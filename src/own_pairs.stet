@@ -35,6 +35,7 @@ pub spec fn Dates.ends_right_pair(self, second: Int) -> Bool {
   any first in 0..@found.size { @are_partners(first, second) }
 }
 
+// The distance is written out, so that a slip in the code's limit can't change the claims too.
 spec fn Dates.are_partners(self, first: Int, second: Int) -> Bool {
   0 <= first < second < @found.size
     and second - first <= 7
