@@ -3,6 +3,8 @@
 ## Open questions about the spec
 - **How near is a nearby entry?** A year carries 90 days either way, unless the setup says otherwise. So an entry with no year or weekday that follows a break of more than nine months can take the old year, if no later entry has a year.
 - **May a weekday alone give the year?** It does if no date in the file has a year, and just one year of the table fits. That trusts the weekday, and that the table covers the notes.
+- **Are figures alone in a bracket after a date its counterpart?** They're taken to be, so "6 Baisakh (19/4)" is flagged as a wrong pair. So is "6 Baisakh (1/2)", until it has a word, as in "(page 1/2)".
+- **Is "1 Baisakh, 14 April" a wrong pair?** It's taken for two days, and each gets its bracket. So is "1 Baisakh (by my watch 14 April)".
 - **Should flags go in the notes?** They go to standard error, with exit code 1, so the notes only ever gain counterparts.
 - **Whose table is right?** Published tables differ for recent years. The sample wasn't checked against an almanac, and the command has none built in.
 
@@ -15,12 +17,14 @@
 6. A crash or a full disk never leaves my notes half written.
 
 ## Other rules
-- A bracket of exactly the command's form counts as the command's, whoever typed it. A date beside a damaged one gets no new one.
+- A bracket of exactly the command's form counts as the command's, whoever typed it.
+- A damaged bracket still opens with "[AD=" or "[BS=", in any case or spacing, or has lost just one character. It belongs to the last date before it, on its line or, if it begins a line, above. That date is flagged, unless the bracket still reads as its right counterpart.
+- My own counterpart may be up to seven dates along a list, as in "1 Baisakh to 3 Baisakh (13 April to 15 April)", or in a bracket up to three words after its date. The same day further on in the prose, or in the next entry, gets its own bracket.
 - Each file is read by itself. With `--write`, a file that fails doesn't stop the others, and the setup file is skipped.
 - A month has 29 to 32 days. A year that doesn't add up to 365 or 366 gets a warning, and is used.
 - A spelling that's listed for two months gives a date two readings. One that's listed for two other things is refused.
 - A year is from 1800 to 2299. Other numbers from 1000 to 9999 beside a date get it flagged, unless a unit follows, as in "2400 m".
 - These are flagged too: a day that doesn't exist, a weekday that doesn't fit, a range ("12-15 April"), a number that may or may not belong to the date ("15 April 24 goats"), a year in words ("last year") or across a line break, and a possible fraction at the start of a line ("3/4 of the taps").
 - After an entry that can't be placed in time, the next needs a year, a weekday or a later entry to go by.
-- "15/4" and "15-01-81" are only dates where they begin an entry, or have a weekday, an era or गते. "15.01.81" always needs one of those three.
-- These aren't dates: part of a file name, a link, a code or a timestamp ("2024-04-13T10:00"), a count after a month ("in April 20 goats died"), and a lower-case "may" or "march" before an ordinary word in prose.
+- "15/4" and "15-01-81" are only dates where they begin an entry, or have a weekday, an era or गते. "15.01.81" always needs one of those three. Elsewhere they can only be my own counterpart of a date beside them.
+- These aren't dates, or counterparts: a day with no month or a misspelled one, part of a file name, a link, a code or a timestamp ("2024-04-13T10:00"), a count after a month ("in April 20 goats died"), and a lower-case "may" or "march" before an ordinary word in prose.
