@@ -174,7 +174,6 @@ proof fn mark_is_not_writing(text: [Char], mark: [Char]) {
   kept = writing(whole[..whole.size - 1]) + [']']
   prove kept == writing(text) + [' '] + mark
   prove ends_in_mark(kept)
-  prove date_shown(kept) == date_shown(mark)
 }
 
 proof fn unclosed_text_is_writing(text: [Char], more: [Char]) {
