@@ -196,3 +196,15 @@ test "a diary with any one year written is read as it was meant" (
       == meant
   }
 }
+
+test "a heading's year holds beyond the first entry below it" {
+  expect read_as("# 2024; 5 Jan; 20 Dec").ends_with("2024-12-20")
+  expect read_as("# 2081; 5 Baisakh; 20 Chait").ends_with("2081-12-20")
+  expect read_as("# 2024; 5 Jan; 5 March;# 2025") == "2024-1-1; 2024-1-5; 2024-3-5; 2025-1-1"
+  expect read_as("# April 2024; 2 Apr; 3 Apr;# April 2025").contains("2024-4-3")
+}
+
+test "a heading covers the last day of a long year or month" {
+  expect read_as("# 2024; 31 Dec").ends_with("2024-12-31")
+  expect read_as("# Jeth 2080; 32 Jeth;# Jeth 2081").contains("2080-2-32")
+}
