@@ -162,16 +162,27 @@ data Entry { gap: Gap, is_nepali: Bool, has_year: Bool, has_weekday: Bool }
 
 const nepali_months = "Baisakh Jeth Asar Saun Bhadau Asoj Kartik Mangsir Poush Magh Phagun Chait"
 
-fn Entry.written(self, date: Date, day: Int) -> Text {
-  month = if @is_nepali {
+fn date_on(day: Int, is_nepali: Bool) -> Date {
+  today = time.Date.from_day_number(day)
+  gregorian = Date { calendar: :ad, year: today.year, month: today.month, day: today.day }
+  if not is_nepali { return gregorian }
+  team().months.counterpart(gregorian) else panic("the day is in the table")
+}
+
+fn day_and_month(date: Date) -> Text {
+  month = if date.calendar == :bs {
     nepali_months.words().list()[date.month - 1]
   } else {
     time.month_names[date.month - 1]
   }
 
+  "{date.day} {month}"
+}
+
+fn Entry.written(self, date: Date, day: Int) -> Text {
   weekday = if @has_weekday { "{weekday_of(day).name} " } else { "" }
   year = if @has_year { " {date.year}" } else { "" }
-  "{weekday}{date.day} {month}{year}: rain\n"
+  "{weekday}{day_and_month(date)}{year}: rain\n"
 }
 
 test "a diary with any one year written is read as it was meant" (
@@ -182,10 +193,8 @@ test "a diary with any one year written is read as it was meant" (
   var day = months.first_day() + Int(start) % 2000, notes = "", meant = List<Date>()
   for entry in entries {
     day += entry.gap
-    today = time.Date.from_day_number(day)
-    gregorian = Date { calendar: :ad, year: today.year, month: today.month, day: today.day }
-    nepali = months.counterpart(gregorian) else break
-    date = if entry.is_nepali { nepali } else { gregorian }
+    if not months.covers(day) { break }
+    date = date_on(day, entry.is_nepali)
     notes += entry.written(date, day)
     meant.push(date)
   }
@@ -207,4 +216,29 @@ test "a heading's year holds beyond the first entry below it" {
 test "a heading covers the last day of a long year or month" {
   expect read_as("# 2024; 31 Dec").ends_with("2024-12-31")
   expect read_as("# Jeth 2080; 32 Jeth;# Jeth 2081").contains("2080-2-32")
+}
+
+test "an entry is never converted outside its year's heading, and is converted if it's in order" (
+  offsets: List<u16>,
+  is_nepali: Bool,
+  is_in_order: Bool,
+) {
+  months = team().months
+  var dates = offsets.map(offset => date_on(months.first_day() + Int(offset) % 2191, is_nepali))
+  dates.sort_by(date => (date.year, if is_in_order { date.month * 32 + date.day } else { 0 }))
+
+  var notes = "", meant = List<Date?>()
+  for section in dates.chunks_by(date => date.year) {
+    notes += "# {section[0].year}\n"
+    meant.push(none)
+    for date in section {
+      notes += "{day_and_month(date)}: rain\n"
+      meant.push(date)
+    }
+  }
+
+  for at, verdict in verdicts_on(notes) {
+    date = meant[at] else continue
+    expect if verdict is :paired(read, _) { read == date } else { not is_in_order }
+  }
 }
