@@ -4,7 +4,11 @@ import ./readings { Reading, Span, span_of_table }
 import ./setup { Setup }
 
 // The nearest entry on one side that could be placed in time.
-pub data Neighbor { days: Span, bond: Bond }
+pub data Neighbor {
+  days: Span,
+  bond: Bond,
+  heading: Span? = none,  // the period that it's under, until an entry falls outside that
+}
 
 pub type Bond =
   | heading  // It's a period, such as "April 2024".
@@ -29,6 +33,37 @@ const table_margin = 20 * year
 const all_time = Span { first: -20_000 * year, last: 20_000 * year }
 
 pub fn Context.plausible(self, mention: Mention, setup: Setup) -> List<Reading> {
+  claim every reading in result { reading.is_of(mention, setup.months) }
+
+  @under_heading(@near_neighbors(mention, setup), mention, setup)
+}
+
+// A heading's year is always plausible, and is the only one if it keeps the entries in order.
+fn Context.under_heading(self, near: [Reading], mention: Mention, setup: Setup) -> List<Reading> {
+  proved require every reading in near { reading.is_of(mention, setup.months) }
+
+  claim every reading in result { reading.is_of(mention, setup.months) }
+
+  before = @before else return near
+  heading = before.heading else return near
+  inside = readings.within(heading, mention, setup.months)
+  in_order = inside.filter(reading => before.bond != :distant and before.precedes(reading))
+  if near.is_empty() { return in_order }
+
+  outside = near.filter(reading => not heading.has(reading.day))
+  inside.filter(reading => near.has(reading) or has_anniversary(outside, reading))
+    + outside.filter(reading => not has_anniversary(in_order, reading))
+}
+
+fn has_anniversary(among: [Reading], reading: Reading) -> Bool {
+  among.any(other => other.is_anniversary_of(reading))
+}
+
+fn Neighbor.precedes(self, reading: Reading) -> Bool {
+  reading.day >= @days.first - days_out_of_order
+}
+
+fn Context.near_neighbors(self, mention: Mention, setup: Setup) -> List<Reading> {
   claim every reading in result { reading.is_of(mention, setup.months) }
 
   if @between() is some(span) {
@@ -94,8 +129,9 @@ pub fn Context.place(self, mention: Mention, setup: Setup) -> Span? {
     likely.retain(reading => reading.fits(mention.weekday))
   }
 
-  days = likely.map(reading => reading.day)
-  (first, last) = (try days.min(), try days.max())
-  if last - first > setup.reach { return none }
-  Span { first, last: if mention.role is :period(length) { last + length - 1 } else { last } }
+  first = try likely.min_by(reading => reading.day)
+  last = try likely.max_by(reading => reading.day)
+  if last.day - first.day > setup.reach { return none }
+  days = Span { first: first.day, last: last.day }
+  if mention.role is :period(count) { days.joined(last.period(count, setup.months)) } else { days }
 }

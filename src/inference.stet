@@ -170,7 +170,11 @@ fn carry_forward(
 // Returns the neighbor of the entry beyond `entry`.
 fn pass_entry(previous: Neighbor?, entry: Mention, context: Context, setup: Setup) -> Neighbor? {
   days = context.place(entry, setup) else return Neighbor { ..try previous, bond: :distant }
-  Neighbor { days, bond: if entry.role is :period(_) { :heading } else { :adjacent } }
+  if entry.role is :period(_) { return Neighbor { days, bond: :heading, heading: days } }
+
+  var next = Neighbor { days, bond: :adjacent }
+  if previous?.heading is some(heading) and heading.has(days.first) { next.heading = heading }
+  next
 }
 
 // A date in prose may share its year with its entry, or with any full date in the same prose.

@@ -41,8 +41,8 @@ pub table Doubt | message: Str {
 pub type Role =
   | day
   | unclear(Doubt)
-  | period(days: Int)  // "April 2024" only tells its neighbors the year.
-  | bare_figures       // "18/4" in prose only counts as the counterpart of a date beside it.
+  | period(months: Int)  // "April 2024" only tells its neighbors the year.
+  | bare_figures         // "18/4" in prose only counts as the counterpart of a date beside it.
 
 pub data Mention {
   line: Int,

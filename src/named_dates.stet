@@ -72,7 +72,7 @@ fn Line.without_day(self, month: Int, months: [NamedMonth]) -> Phrase? {
   Phrase {
     first: min(month, part.first),
     next: max(month + 1, part.next),
-    role: :period(31),
+    role: :period(1),
     shapes,
   }
 }

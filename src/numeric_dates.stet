@@ -126,5 +126,5 @@ fn Line.year_heading(self, at: Int) -> Phrase? {
   if end < @tokens.size or not (part.year is :full(year) and is_likely_year(year)) { return none }
 
   shapes = Calendar.all.map(calendar => Shape { calendar, year: part.year, month: 1, day: 1 })
-  Phrase { first: at, next: part.next, role: :period(365), shapes }
+  Phrase { first: at, next: part.next, role: :period(12), shapes }
 }

@@ -38,6 +38,17 @@ pub fn Reading.of(date: Date, months: Table) -> Reading {
   Reading { date, day: estimate + date.day - 1, standing: :beyond_table }
 }
 
+// The days of the `count` months that begin with this reading.
+pub fn Reading.period(self, count: Int, months: Table) -> Span {
+  end = @date.month - 1 + count
+  next = Date { ..@date, year: @date.year + end / 12, month: end % 12 + 1 }
+  Span { first: @day, last: Reading.of(next, months).day - 1 }
+}
+
+pub fn Reading.is_anniversary_of(self, other: Reading) -> Bool {
+  @date == Date { ..other.date, year: @date.year }
+}
+
 // Beyond the table, nothing can be ruled out.
 pub fn Reading.fits(self, weekday: Weekday?) -> Bool {
   match @standing {
