@@ -242,3 +242,10 @@ test "an entry is never converted outside its year's heading, and is converted i
     expect if verdict is :paired(read, _) { read == date } else { not is_in_order }
   }
 }
+
+test "a date that only happens to begin a line doesn't move the next entries to its year" {
+  expect read_as("10 Apr 2024: history;- 3 March 2022: well dug; 11 Apr")
+    == "2024-4-10; 2022-3-3; several"
+  expect read_as("10 Apr 2024: the permit runs until; 3 March 2025.; 11 Apr")
+    == "2024-4-10; 2025-3-3; several"
+}
