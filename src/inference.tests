@@ -249,3 +249,23 @@ test "a date that only happens to begin a line doesn't move the next entries to 
   expect read_as("10 Apr 2024: the permit runs until; 3 March 2025.; 11 Apr")
     == "2024-4-10; 2025-3-3; several"
 }
+
+test "wherever an entry speaks of another day, the next isn't converted as the wrong one" (
+  start: u16,
+  other: u16,
+  gap: Gap,
+  is_nepali: Bool,
+) {
+  first_day = team().months.first_day()
+  (day, other_day) = (first_day + Int(start) % 2100, first_day + Int(other) % 2191)
+  [entry, spoken, next] = [day, other_day, day + gap].map(it => date_on(it, is_nepali))
+    else panic("three days have three dates")
+  lead = each(" on ", " on\n", " until\r\n  ", " since\n> ", ":\n- ", ".\n\n")
+
+  // A later day that begins a line of its own is an entry.
+  if other_day > day and lead is ":\n- " | ".\n\n" { return }
+
+  notes = "{day_and_month(entry)} {entry.year}: told of it{lead}"
+    + "{day_and_month(spoken)} {spoken.year}\n{day_and_month(next)}: rain"
+  if verdicts_on(notes)[2] is :paired(read, _) { expect read == next }
+}
