@@ -1,13 +1,14 @@
 // Works out which readings of one date are plausible, given its neighbors.
 import ./mentions { Mention }
-import ./readings { Reading, Span, span_of_table }
+import ./readings { Reading, Span, has_anniversary, span_of_table }
 import ./setup { Setup }
 
 // The nearest entry on one side that could be placed in time.
 pub data Neighbor {
   days: Span,
   bond: Bond,
-  heading: Span? = none,  // the period that it's under, until an entry falls outside that
+  heading: Span? = none,      // the period that it's under, until an entry falls outside that
+  interrupted: Span? = none,  // where the entries would go on, if a jump away was only an aside
 }
 
 pub type Bond =
@@ -35,7 +36,12 @@ const all_time = Span { first: -20_000 * year, last: 20_000 * year }
 pub fn Context.plausible(self, mention: Mention, setup: Setup) -> List<Reading> {
   claim every reading in result { reading.is_of(mention, setup.months) }
 
-  @under_heading(@near_neighbors(mention, setup), mention, setup)
+  var found = @under_heading(@near_neighbors(mention, setup), mention, setup)
+  if @before?.interrupted is some(span) {
+    found = readings.with_anniversaries(found, span, mention, setup.months)
+  }
+
+  found
 }
 
 // A heading's year is always plausible, and is the only one if it keeps the entries in order.
@@ -55,12 +61,13 @@ fn Context.under_heading(self, near: [Reading], mention: Mention, setup: Setup) 
     + outside.filter(reading => not has_anniversary(in_order, reading))
 }
 
-fn has_anniversary(among: [Reading], reading: Reading) -> Bool {
-  among.any(other => other.is_anniversary_of(reading))
-}
-
 fn Neighbor.precedes(self, reading: Reading) -> Bool {
   reading.day >= @days.first - days_out_of_order
+}
+
+// The days that the next entry may be on, if it's in order and within reach.
+pub fn Neighbor.days_ahead(self, reach: Int) -> Span {
+  Span { first: @days.first - days_out_of_order, last: @days.last + reach }
 }
 
 fn Context.near_neighbors(self, mention: Mention, setup: Setup) -> List<Reading> {

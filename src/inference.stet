@@ -173,8 +173,23 @@ fn pass_entry(previous: Neighbor?, entry: Mention, context: Context, setup: Setu
   if entry.role is :period(_) { return Neighbor { days, bond: :heading, heading: days } }
 
   var next = Neighbor { days, bond: :adjacent }
-  if previous?.heading is some(heading) and heading.has(days.first) { next.heading = heading }
+  last = previous else return next
+  if last.heading is some(heading) and heading.has(days.first) { next.heading = heading }
+  next.interrupted = interruption(last, entry, days, setup.reach)
   next
+}
+
+// A jump back in time, or one at a wrapped line, may be a date that's only spoken of. The doubt
+// lasts until the entries are back where they were, or one is placed in that season of another
+// year.
+fn interruption(last: Neighbor, entry: Mention, days: Span, reach: Int) -> Span? {
+  is_jump = days.last < last.days.first - reach
+    or (entry.may_be_wrapped and days.first > last.days.last + reach)
+  if is_jump { return last.interrupted else last.days_ahead(reach) }
+
+  span = try last.interrupted
+  is_settled = days.first >= span.first or span.has_time_of_year(days.first)
+  if is_settled and not entry.may_be_wrapped { none } else { span }
 }
 
 // A date in prose may share its year with its entry, or with any full date in the same prose.

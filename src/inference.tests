@@ -269,3 +269,13 @@ test "wherever an entry speaks of another day, the next isn't converted as the w
     + "{day_and_month(spoken)} {spoken.year}\n{day_and_month(next)}: rain"
   if verdicts_on(notes)[2] is :paired(read, _) { expect read == next }
 }
+
+test "the doubt about a jump lasts until a weekday or a second year settles it" {
+  jump = "10 Apr 2024; 3 March 2022"
+  expect read_as("{jump}; 9 March; 11 Apr").ends_with("2022-3-9; several")
+  expect read_as("{jump}; 5 May 2021; 11 Apr").ends_with("several")
+  expect read_as("{jump}; Thu 11 Apr; 12 Apr").ends_with("2024-4-11; 2024-4-12")
+  expect read_as("{jump}; 11 Apr 2022; 12 Apr").ends_with("2022-4-11; 2022-4-12")
+  expect read_as("{jump}; 1 Feb 2025; 12 Apr").ends_with("2025-4-12")
+  expect read_as("10 Apr 2024: moved on;; 3 March 2025; 11 Apr").ends_with("2025-4-11")
+}

@@ -52,7 +52,8 @@ pub data Mention {
   shapes: List<Shape>,
   weekday: Weekday?,
   digits: Digits,
-  is_entry: Bool,  // It dates an entry, and isn't just spoken of in one.
+  is_entry: Bool,                // It dates an entry, and isn't just spoken of in one.
+  may_be_wrapped: Bool = false,  // The line above broke off at a word such as "on".
 }
 
 pub fn Mention.needs_counterpart(self) -> Bool { @role is :day | :unclear(_) }
@@ -114,6 +115,7 @@ pub fn find(text: [Char], setup: Setup) -> List<Mention> {
         if above.ends_with_year() and line.first_date == 0 { here[0].doubt_year() }
       }
 
+      if not here.is_empty() { here[0].may_be_wrapped = breaks_off(text[..offset]) }
       found.append(here)
       previous = line
     } else {
@@ -125,6 +127,19 @@ pub fn find(text: [Char], setup: Setup) -> List<Mention> {
   }
 
   found
+}
+
+const words_before_dates: List<Text> = [
+  "on", "of", "by", "to", "from", "for", "since", "until", "till", "before", "after", "the", "and",
+  "is", "was", "due", "dated",
+]
+
+// The last of these whole lines ends in a word that a date may follow.
+fn breaks_off(lines: [Char]) -> Bool {
+  last = lines.find_last_where(c => not c.is_space()) else return false
+  if lines[last..].count(c => c == '\n') > 1 { return false }
+  first = (lines[..last].find_last_where(c => c.is_space()) else -1) + 1
+  words_before_dates.has(Text.from_chars(lines[first..=last]).lower_ascii())
 }
 
 // Wrapping may have parted a date from its year, and then inferring one would overrule the writer.

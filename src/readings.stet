@@ -12,6 +12,11 @@ pub data Span { first: Int, last: Int }
 
 pub fn Span.has(self, day: Int) -> Bool { @first <= day <= @last }
 
+// It has `day`, or about the same day of another year.
+pub fn Span.has_time_of_year(self, day: Int) -> Bool {
+  (day - @first).floor_mod(365) <= @last - @first
+}
+
 pub fn Span.widened(self, days: Int) -> Span { Span { first: @first - days, last: @last + days } }
 
 pub fn Span.joined(self, other: Span?) -> Span {
@@ -45,8 +50,8 @@ pub fn Reading.period(self, count: Int, months: Table) -> Span {
   Span { first: @day, last: Reading.of(next, months).day - 1 }
 }
 
-pub fn Reading.is_anniversary_of(self, other: Reading) -> Bool {
-  @date == Date { ..other.date, year: @date.year }
+pub fn has_anniversary(among: [Reading], reading: Reading) -> Bool {
+  among.any(other => other.date == Date { ..reading.date, year: other.date.year })
 }
 
 // Beyond the table, nothing can be ruled out.
@@ -106,6 +111,21 @@ pub fn with_rivals(found: [Reading], mention: Mention, months: Table) -> List<Re
   }
 
   dates.map(date => Reading.of(date, months))
+}
+
+// Adds the readings in `span` that differ from one of those found only in their year.
+pub fn with_anniversaries(
+  found: [Reading],
+  span: Span,
+  mention: Mention,
+  months: Table,
+) -> List<Reading> {
+  proved require every reading in found { reading.is_of(mention, months) }
+
+  claim every reading in result { reading.is_of(mention, months) }
+
+  found + within(span, mention, months)
+    .filter(reading => has_anniversary(found, reading) and not found.has(reading))
 }
 
 // The year that `day` is in, or one beside it.
