@@ -172,3 +172,9 @@ test "a year across a line break is neither taken nor ignored" {
     == "3 March: AD ?-3-3; 2022 March 4: AD 2022-3-4; March 5: AD ?-3-5"
   expect described("3 March\n" + each("\n2022 seeds", "2022 m up")) == "3 March: AD ?-3-3"
 }
+
+test "an initial or a half of the day doesn't make a measurement of a date" {
+  expect described("13 April 2023 M. Gurung") == "13 April 2023: AD 2023-4-13"
+  expect described("13 April 2023 AM: rain") == "13 April 2023: AD 2023-4-13"
+  expect described("2024-04-13 pm: rain") == "2024-04-13: BS 2024-4-13 or AD 2024-4-13"
+}
