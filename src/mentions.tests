@@ -178,3 +178,14 @@ test "an initial or a half of the day doesn't make a measurement of a date" {
   expect described("13 April 2023 AM: rain") == "13 April 2023: AD 2023-4-13"
   expect described("2024-04-13 pm: rain") == "2024-04-13: BS 2024-4-13 or AD 2024-4-13"
 }
+
+test "a date is read the same whatever initial or half of the day follows it" {
+  known = team()
+  date = each("5 April 2023", "April 5", "April 25", "2023-04-05", "5/4/23", "25/4", "५ जेठ ०८१")
+  alone = find(date.char_list(), known)
+  for word in "ABCDEFGHIJKLMNOPQRSTUVWXYZ".char_list().map(c => "{c}") + ["AM", "pm", "p.m."] {
+    for rest in ["", ". Rai", ": rain"] {
+      expect find("{date} {word}{rest}".char_list(), known) == alone
+    }
+  }
+}
