@@ -123,7 +123,7 @@ fn wording(part: Token, gap: [Char]) -> Wording {
     :symbol(_) | :figures(_, ':') => :neutral
     :name(:range) => :vague
     :name(:that_is) => :same_day
-    :name(:weekday(_) | :era(_) | :choice | :filler | :within | :unit) => :neutral
+    :name(:weekday(_) | :era(_) | :choice | :filler | :within | :unit | :half_day) => :neutral
     :word | :name(:label) => {
       key = word_key(Text.from_chars(gap[part.start..part.end]))
       if calendar_words.has(key) { return :calendar }

@@ -189,3 +189,5 @@ test "a date is read the same whatever initial or half of the day follows it" {
     }
   }
 }
+
+expect described("12-15 April 7 am") == "12-15 April: range"

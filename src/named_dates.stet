@@ -139,13 +139,27 @@ fn Line.day_at(self, at: Int) -> DayPart? {
   DayPart { first: at, next: if @means(at + 1, :day_word) { at + 2 } else { at + 1 }, number }
 }
 
-fn Line.is_measured(self, at: Int) -> Bool { @means(at + 1, :unit) or @is_symbol(at + 1, "%°") }
+fn Line.is_measured(self, at: Int) -> Bool {
+  @means(at + 1, :unit) or @is_symbol(at + 1, "%°") or @is_hour(at)
+}
 
-fn Line.day_before(self, month: Int) -> DayPart? {
+// The 7 is an hour in "15 April 7 am", but a day in "April 7 am".
+fn Line.is_hour(self, at: Int) -> Bool {
+  if not @means(at + 1, :half_day) { return false }
+  number = @number(at) else return false
+  day = @place_of_day_before(at - 1)
+  follows_day = @number(day)?.width is some(1 | 2) or @is_day_range(day)
+  is_year = is_likely_year(number.value) or (number.width == 3 and number.value < 100)
+  not is_year and (follows_day or not @is_month(at - 1))
+}
+
+fn Line.day_before(self, month: Int) -> DayPart? { @day_at(@place_of_day_before(month)) }
+
+fn Line.place_of_day_before(self, month: Int) -> Int {
   var at = month - 1
   if @means(at, :filler) or @joins(at) { at -= 1 }
   if @means(at, :day_word) { at -= 1 }
-  @day_at(at)
+  at
 }
 
 fn Line.day_after(self, month: Int) -> DayPart? {

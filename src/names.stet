@@ -17,6 +17,7 @@ pub type Meaning =
   | that_is     // stands between two names for one day
   | choice      // may do that too, or stand between two days
   | unit        // shows that a number is a measurement or a time of day
+  | half_day    // may do that too, or only say when an entry was written
   | label       // may come before an entry's date, as in "Date: 15 April"
 
 const built_in: List<(Meaning, Text)> = [
@@ -41,7 +42,8 @@ const built_in: List<(Meaning, Text)> = [
   (:range, "to, and, देखि, र"),
   (:that_is, "i.e., ie, that is, which is, corresponding to, tadanusar, अर्थात्, अर्थात, तदनुसार"),
   (:choice, "or, वा, अथवा"),
-  (:unit, "m, masl, km, cm, mm, ft, kg, h, hr, hrs, hours, am, pm, a.m., p.m., baje, बजे, मिटर"),
+  (:unit, "m, masl, km, cm, mm, ft, kg, h, hr, hrs, hours, baje, बजे, मिटर"),
+  (:half_day, "am, pm, a.m., p.m."),
   (:label, "Date, Day, Entry, Miti, मिति, दिन"),
 ]
 

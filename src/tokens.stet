@@ -129,7 +129,7 @@ fn read_word(line: [Char], start: Int, names: Names) -> Token {
     word = Text.from_chars(line[at..end])
     key.add(word_key(word))
     past_dot = if line.get(end) == '.' { end + 1 } else { end }
-    if names.meaning(key) is some(meaning) {
+    if names.meaning(key) is some(meaning) and not (meaning == :unit and is_initial(word)) {
       form: Form = if everyday_words.has(word) {
         :everyday
       } else if names.has(key) {
@@ -153,3 +153,6 @@ fn read_word(line: [Char], start: Int, names: Names) -> Token {
 
   token
 }
+
+// As in "M. Gurung".
+fn is_initial(word: Str) -> Bool { word.bytes is ['A'..='Z'] }
