@@ -448,3 +448,18 @@ test "whatever its neighbors, a full date ends up with one counterpart or a flag
   expect result.text == expected
   expect result.notices.map(notice => (notice.line, notice.quote)) == flagged
 }
+
+test "a year that's near its date isn't overruled by the entries" {
+  line = each(
+    "**12 April** 2022",
+    "12 April, '22",
+    "12 April to 15 April 2022",
+    "In 2022 the flood came on 12 April.",
+    "२०७२ सालको भूकम्प बैशाख १२ गते आयो",
+    "It was dug on 12 April last\nyear.",
+    "# 2025 field season\n\n12 April",
+  )
+  expect paired("10 April 2024\n{line}").replace("2022 [BS=2079-01-02]", "2022")
+    == "10 April 2024 [BS=2080-12-28]\n{line}"
+  expect flags("10 April 2024\n{line}").size == 1
+}
