@@ -463,3 +463,57 @@ test "a year that's near its date isn't overruled by the entries" {
     == "10 April 2024 [BS=2080-12-28]\n{line}"
   expect flags("10 April 2024\n{line}").size == 1
 }
+
+// In these, @ stands for a day and its month, and ! for their year.
+const ways_to_give_a_year: List<Text> = [
+  "@ - !",
+  "@ — !: rain",
+  "@. !",
+  "@ [!]",
+  "@ (!)",
+  "@ / !",
+  "@, !",
+  "**@** !",
+  "_@_, !",
+  "@ 10:30:00 !",
+  "@ gate !",
+  "@, year !",
+  "@ of the year !",
+  "@ or 28, !",
+  "@ through 28, !",
+  "!: @",
+  "! - @",
+  "! sal @",
+  "| ! | @ |",
+  "**!** @",
+  "!\n\n@",
+  "**!**\n@",
+  "# Season ! in Jumla\n\nWe flew in.\n\n@",
+  "In ! the flood came on @.",
+  "The flood came on @, back in !.",
+  "The flood of ! began on @.",
+  "It came in !, on\n@.",
+  "It came on @ of\n!.",
+  "> It came on @\r\n> ! at dawn",
+]
+
+test "however a date's year is given, it's never converted in another" {
+  known = team()
+  (date, years, mark) = each(
+    ("12 April", "2022|'22|‘22|2022 AD|२०२२", " [BS=2078-12-29]"),
+    ("April 12", "2022|’22|AD 2022", " [BS=2078-12-29]"),
+    ("बैशाख १२ गते", "२०७९|२०७९ साल|७९ साल|०७९|वि.सं. २०७९", " [AD=२०२२-०४-२५]"),
+  )
+  for way in ways_to_give_a_year {
+    for year in years.split('|') {
+      line = way.replace("@", date).replace("!", year)
+      other = pair("10 April 2024: rain.\n\n{line}", known)
+      expect other.text.contains(mark) or (other.text.ends_with(line) and other.notices.size == 1)
+
+      // If the entry agrees, there's no doubt, unless the year is across a line break.
+      same = pair("10 April 2022: rain.\n\n{line}", known)
+      expect same.text.contains(mark)
+        or same.notices is [Notice { flag: :unclear(:split_year), .. }]
+    }
+  }
+}
