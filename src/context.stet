@@ -1,5 +1,6 @@
 // Works out which readings of one date are plausible, given its neighbors.
-import ./mentions { Mention }
+import ./calendar { Calendar }
+import ./mentions { Hint, Mention, Shape }
 import ./readings { Reading, Span, has_anniversary, span_of_table }
 import ./setup { Setup }
 
@@ -37,11 +38,35 @@ pub fn Context.plausible(self, mention: Mention, setup: Setup) -> List<Reading> 
   claim every reading in result { reading.is_of(mention, setup.months) }
 
   var found = @under_heading(@near_neighbors(mention, setup), mention, setup)
-  if @before?.interrupted is some(span) {
+  for span in @rival_spans(found, mention, setup) {
     found = readings.with_anniversaries(found, span, mention, setup.months)
   }
 
   found
+}
+
+// The other times that the date may be in, besides those of the readings that were found.
+fn Context.rival_spans(self, found: [Reading], mention: Mention, setup: Setup) -> List<Span> {
+  var spans = mention.hints.flat_map(hint => hinted_spans(hint, mention, setup))
+  if spans.any(span => found.any(reading => span.has(reading.day))) { spans.clear() }
+  if @before?.interrupted is some(span) { spans.push(span) }
+  spans
+}
+
+fn hinted_spans(hint: Hint, mention: Mention, setup: Setup) -> List<Span> {
+  shapes = match hint {
+    :year(written) => mentions.new_years_days(written)
+    :range_end(end) => end
+  }
+
+  Context {}.near_neighbors(Mention { ..mention, shapes, hints: [] }, setup)
+    .map(reading => match hint {
+      :year(_) => reading.period(12, setup.months)
+      :range_end(_) => Span {
+        first: reading.day + setup.reach - year,
+        last: reading.day + setup.reach,
+      }
+    })
 }
 
 // A heading's year is always plausible, and is the only one if it keeps the entries in order.

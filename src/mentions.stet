@@ -1,9 +1,9 @@
 // Finds the dates in notes, and keeps what each says by itself. It doesn't choose among readings.
-part named_dates, numeric_dates
+part hints, named_dates, numeric_dates
 
 import ./calendar { Calendar, Date, Day, Month, Weekday, Year }
 import ./digits { Digits, is_digit }
-import ./names { Meaning, NamedMonth }
+import ./names { Meaning, NamedMonth, Names }
 import ./setup { Order, Setup }
 import ./tokens { Number, Token }
 
@@ -54,6 +54,7 @@ pub data Mention {
   digits: Digits,
   is_entry: Bool,                // It dates an entry, and isn't just spoken of in one.
   may_be_wrapped: Bool = false,  // The line above broke off at a word such as "on".
+  hints: List<Hint> = [],
 }
 
 pub fn Mention.needs_counterpart(self) -> Bool { @role is :day | :unclear(_) }
@@ -111,8 +112,11 @@ pub fn find(text: [Char], setup: Setup) -> List<Mention> {
       var line = Line(tokens.split(chars, setup.names), setup.order)
       var here = line.mentions(line_number, offset)
       if previous is some(above) {
-        if above.ends_with_date() and line.starts_with_year() { found[found.size - 1].doubt_year() }
-        if above.ends_with_year() and line.first_date == 0 { here[0].doubt_year() }
+        if above.ends_with_date() and line.starts_with_year() {
+          found[found.size - 1].doubt_year(:split_year)
+        }
+
+        if above.ends_with_year() and line.first_date == 0 { here[0].doubt_year(:split_year) }
       }
 
       if not here.is_empty() { here[0].may_be_wrapped = breaks_off(text[..offset]) }
@@ -126,6 +130,7 @@ pub fn find(text: [Char], setup: Setup) -> List<Mention> {
     line_number += 1
   }
 
+  add_hints(edit found, text, setup.names)
   found
 }
 
@@ -142,10 +147,10 @@ fn breaks_off(lines: [Char]) -> Bool {
   words_before_dates.has(Text.from_chars(lines[first..=last]).lower_ascii())
 }
 
-// Wrapping may have parted a date from its year, and then inferring one would overrule the writer.
-fn Mention.doubt_year(edit self) {
+// The writer may have given a year that wasn't read, and then inferring one would overrule them.
+fn Mention.doubt_year(edit self, doubt: Doubt) {
   if @role != :day or @has_year() { return }
-  @role = :unclear(:split_year)
+  @role = :unclear(doubt)
   @shapes.clear()
 }
 

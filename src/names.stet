@@ -38,6 +38,8 @@ const built_in: List<(Meaning, Text)> = [
   (:filler, "of, the, महिना"),
   (:within, "in, during"),
   (:other_year, "last year, next year, that year, every year, each year"),
+  (:other_year, "year ago, years ago, previous year, year before, following year"),
+  (:other_year, "वर्ष अघि, वर्षअघि, वर्ष पहिले"),
   (:other_year, "पोहोर, पोहोर साल, गत साल, गत वर्ष, अर्को साल, अर्को वर्ष, आगामी वर्ष, हरेक वर्ष"),
   (:range, "to, and, देखि, र"),
   (:that_is, "i.e., ie, that is, which is, corresponding to, tadanusar, अर्थात्, अर्थात, तदनुसार"),

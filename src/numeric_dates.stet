@@ -125,6 +125,9 @@ fn Line.year_heading(self, at: Int) -> Phrase? {
   end = if @era(part.next) is none { part.next } else { part.next + 1 }
   if end < @tokens.size or not (part.year is :full(year) and is_likely_year(year)) { return none }
 
-  shapes = Calendar.all.map(calendar => Shape { calendar, year: part.year, month: 1, day: 1 })
-  Phrase { first: at, next: part.next, role: :period(12), shapes }
+  Phrase { first: at, next: part.next, role: :period(12), shapes: new_years_days(part.year) }
+}
+
+pub fn new_years_days(year: WrittenYear) -> List<Shape> {
+  Calendar.all.map(calendar => Shape { calendar, year, month: 1, day: 1 })
 }

@@ -517,3 +517,26 @@ test "however a date's year is given, it's never converted in another" {
     }
   }
 }
+
+test "a count, or a year that's about something else, doesn't hold up a date" {
+  line = each(
+    "@: the well was dug in 2019",
+    "@ - in 2019 the well was dug",
+    "@. In 2019 the well was dug",
+    "@ - 2000 seedlings",
+    "@ (2050 m)",
+    "@\nLast year was dry",
+    "| 012 | @ | 2150 |",
+    "## Camp 2, 2050 m\n\n@",
+    "We planted 2000 seedlings on @ for Rs 1900.",
+    "It was dug in 2019. We saw it on @.",
+    "Back by @\nWell dug in 2019",
+    "He was 5'11 on @ in plot '12'.",
+  )
+  expect pair("10 April 2024\n" + line.replace("@", "12 April"), team()) == Paired {
+    text: "10 April 2024 [BS=2080-12-28]\n" + line.replace("@", "12 April [BS=2080-12-30]"),
+    notices: [],
+  }
+}
+
+expect flags("28 Dec 2024\n30 Dec to 2 Jan 2025\n3 Jan to 1 Sep 2025").is_empty()

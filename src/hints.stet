@@ -1,0 +1,165 @@
+// Finds the years that aren't part of any date, but may be meant for one that has none, as in "In
+// 2022 the flood came on 12 April". A hint may be a count or a height, so it only ever adds a
+// rival.
+part of mentions
+
+pub type Hint =
+  | year(WrittenYear)
+  | range_end(List<Shape>)  // as in "12 April to 15 April 2022"
+
+// How many characters of its sentence are searched on each side of a date.
+const max_hint_distance = 100
+
+fn add_hints(edit found: [Mention], text: [Char], names: Names) {
+  claim every at, mention in found { mention.end == (old found)[at].end }
+
+  var last_entry_end = 0
+  for at in 0..found.size {
+    if found[at].role == :day and not found[at].has_year() {
+      clues = clues_for(found[at], last_entry_end, Notes { text, found, names })
+      found[at].hints = clues.hints
+      if clues.is_in_words { found[at].doubt_year(:other_year) }
+    }
+
+    if found[at].is_entry { last_entry_end = found[at].end }
+  }
+}
+
+type Notes { text: [Char], found: [Mention], names: read Names }
+type Clues { hints: List<Hint> = [], is_in_words: Bool = false }
+type Side = before | after
+
+fn clues_for(date: Mention, last_entry_end: Int, notes: Notes) -> Clues {
+  var clues = Clues {}
+  for side in Side.all { clues.search_sentence(date, side, notes) }
+  if date.is_entry { clues.search_titles(last_entry_end, date.start, notes) }
+  clues
+}
+
+// Returns the date that `place` is in, if it has a year of its own.
+fn Notes.full_date_at(self, place: Int) -> read Mention? {
+  date = try @found.get(@found.partition_point(other => other.end <= place))
+  if date.start <= place and date.has_year() { date } else { none }
+}
+
+// Goes outward from the date, a token at a time.
+fn Clues.search_sentence(edit self, date: Mention, side: Side, notes: Notes) {
+  is_in_prose = not date.is_entry or date.may_be_wrapped
+  (start, end) = notes.stretch_beside(date, side, is_in_prose)
+  chars = notes.text[start..end]
+  line = Line(tokens.split(chars, notes.names), none)
+  var is_beside = true
+  for step in 0..line.tokens.size {
+    at = if side == :after { step } else { line.tokens.size - 1 - step }
+    token = line.tokens[at]
+    passed = if side == :after { chars[..token.start] } else { chars[token.end..] }
+    if passed.count(c => c == '\n') > (if is_beside { 1 } else { 0 }) { return }
+    if line.ends_sentence(at, side) { return }
+
+    // A date in prose already goes by the full dates in its entry.
+    if notes.full_date_at(start + token.start) is some(other) {
+      if date.is_entry and side == :after { @hints.push(:range_end(other.shapes)) }
+      return
+    }
+
+    if line.means(at, :other_year) { @is_in_words = true }
+    if line.loose_year(at) is some(year) {
+      is_count = side == :after and line.is_symbol(at - 1, "-–—.([") and line.is_word(at + 1)
+      if line.is_called_year(at) or (is_beside and not is_count) { @hints.push(:year(year)) }
+    }
+
+    // What an entry goes on to say isn't about its own date.
+    is_beside = is_beside and not parts_date_from_year(token, chars)
+    if side == :after and not is_in_prose and (line.means(at, :within) or not is_beside) { return }
+  }
+}
+
+fn Notes.stretch_beside(self, date: Mention, side: Side, may_wrap: Bool) -> (Int, Int) {
+  match side {
+    :before => {
+      near = @text[..date.start].last_items(max_hint_distance)
+      skipped = if not may_wrap and near.find_last_where(c => c == '\n') is some(at) {
+        at
+      } else {
+        0
+      }
+
+      (date.start - near.size + skipped, date.start)
+    }
+    :after => {
+      near = @text[date.end..].first_items(max_hint_distance)
+      size = if not may_wrap and near.find('\n') is some(at) { at } else { near.size }
+      (date.end, date.end + size)
+    }
+  }
+}
+
+fn Line.ends_sentence(self, at: Int, side: Side) -> Bool {
+  match side {
+    :before => @is_symbol(at, ".।!?;")
+    // In "12 April. 2022", the dot may be a slip for a comma.
+    :after if at == 0 and @is_symbol(at, ".") => @first_prose == 1
+    :after => @is_symbol(at, ".।!?;:|")
+  }
+}
+
+const words_within_dates: List<Text> = ["gate", "sal", "year", "on", "through", "till", "until"]
+
+fn parts_date_from_year(token: Token, chars: [Char]) -> Bool {
+  token.kind == :word
+    and not words_within_dates.has(Text.from_chars(chars[token.start..token.end]).lower_ascii())
+}
+
+// Looks through the whole lines in `from..to` for a heading with a year, or a year by itself.
+fn Clues.search_titles(edit self, from: Int, to: Int, notes: Notes) {
+  var start = from
+  while start < to and notes.text[start..to].find('\n') is some(size) {
+    chars = notes.text[start..start + size]
+    if (start > from or from == 0) and chars.any(is_digit) {
+      line = Line(tokens.split(chars, notes.names), none)
+      is_title = line.is_heading()
+        or line.tokens.count(token => token.kind is not :symbol(_) | :name(:era(_) | :year_word))
+          == 1
+      for at, token in line.tokens {
+        if is_title
+            and line.loose_year(at) is some(year)
+            and notes.full_date_at(start + token.start) is none {
+          @hints.push_unique(:year(year))
+        }
+      }
+    }
+
+    start += size + 1
+  }
+}
+
+// Reads 2022, 2080/81, '22, ७९ साल or ०७९.
+fn Line.loose_year(self, at: Int) -> WrittenYear? {
+  number = match (try @token(at)).kind {
+    :number(only) => only
+    :figures(parts, separator) if separator != '.' => parts[0]
+    else => return none
+  }
+
+  if @is_measured(at) { return none }
+  match (number.width, number.value) {
+    (4, year) if is_likely_year(year) => :full(year)
+    (3, 0..=99) if number.digits == :devanagari => :short(number.value)
+    (2, 0..=99) if @has_apostrophe(at) or @means(at + 1, :year_word) => :short(number.value)
+    else => none
+  }
+}
+
+// Neither 5'11 nor '12' has one.
+fn Line.has_apostrophe(self, at: Int) -> Bool {
+  @is_symbol(at - 1, "'‘’")
+    and @touches(at)
+    and not (@is_numeric(at - 2) and @touches(at - 1))
+    and not @is_symbol(at + 1, "'’")
+}
+
+fn Line.is_called_year(self, at: Int) -> Bool {
+  @token(at - 1)?.kind is some(:name(:within | :filler | :era(_)))
+    or @token(at + 1)?.kind is some(:name(:year_word | :era(_)))
+    or @loose_year(at) is some(:short(_))
+}
