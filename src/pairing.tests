@@ -540,3 +540,15 @@ test "a count, or a year that's about something else, doesn't hold up a date" {
 }
 
 expect flags("28 Dec 2024\n30 Dec to 2 Jan 2025\n3 Jan to 1 Sep 2025").is_empty()
+
+test "a writer's counterpart that can't be read doesn't get another beside it" {
+  notes = each(
+    "1 Baisakh 2081 (13 Aprl 2024)",
+    "6 Baisakh 2081 (18.4)",
+    "1 Baisakh 2081 (13\nApril 2024)",
+    "1 Baisakh 2081, 13 April 24",
+    "13 April 2024 (१ गते)",
+    "13 April 2024 [BS 2081-01-]",
+  )
+  expect paired(notes) == notes and not flags(notes).is_empty()
+}
