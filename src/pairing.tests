@@ -372,14 +372,13 @@ fn Style.in_digits(self, text: Str) -> Text {
   }))
 }
 
+fn month_name(month: Int, is_nepali: Bool) -> Text {
+  if is_nepali { nepali_months.words().list()[month - 1] } else { time.month_names[month - 1] }
+}
+
 fn Style.date(self, offset: Int) -> Text {
   (year, month, day) = date_parts(offset, @is_nepali)
-  name = if @is_nepali {
-    nepali_months.words().list()[month - 1]
-  } else {
-    time.month_names[month - 1]
-  }
-
+  name = month_name(month, @is_nepali)
   @in_digits(match @layout {
     :day_first => "{day} {name} {year}"
     :month_first => "{name} {day}, {year}"
@@ -551,4 +550,39 @@ test "a writer's counterpart that can't be read doesn't get another beside it" {
     "13 April 2024 [BS 2081-01-]",
   )
   expect paired(notes) == notes and not flags(notes).is_empty()
+}
+
+test "however a counterpart is garbled, its date is flagged and gets no other" (
+  day: u16,
+  style: Style,
+  joiner: Joiner,
+  slip: u8,
+) {
+  known = team()
+  offset = Int(day) % days_in_table
+  (year, month, number) = date_parts(offset, not style.is_nepali)
+  name = month_name(month, not style.is_nepali)
+  var letters = name.char_list()
+  letters[Int(slip) % letters.size] = 'x'
+  misspelled = Text.from_chars(letters)
+
+  date = style.date(offset)
+  for garbled in [
+    "{number} {misspelled} {year}",
+    "{number % 28 + 1} {misspelled} {year}",
+    "{misspelled} {number}",
+    "{number}th of {misspelled}",
+    "{number}\n{name} {year}",
+    "{number}. {name} {year}",
+    "{number} / {month} / {year}",
+    "{number}.{month}",
+    "{year}-{month}-",
+    "{year}-{month}-{number}T10:00",
+  ] {
+    for (first, second) in [(date, garbled), (garbled, date)] {
+      notes = "{first}{joiner.opening}{second}{joiner.closing}"
+      result = pair(notes, known)
+      expect result.text == notes and not result.notices.is_empty()
+    }
+  }
 }
