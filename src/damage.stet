@@ -1,11 +1,15 @@
 // Finds the marks that someone has edited out of shape, in text whose whole marks have been
 // removed. One of those is now the writer's text, so it stays, and its date mustn't get another.
+import ./calendar { Date }
 import ./digits { is_digit }
+import ./garbled
 import ./mentions { Mention }
+import ./names { Names }
 import ./verdicts { Flag }
 
-// Returns a flag if the date `found[at]` has a damaged mark, or is what's left of one.
-pub fn flag_for(text: [Char], found: [Mention], at: Int) -> Flag? {
+// Returns a flag if the date `found[at]` has a damaged mark or a garbled counterpart in place of
+// `due`, or is what's left of a mark.
+pub fn flag_for(text: [Char], found: [Mention], at: Int, due: Date, names: Names) -> Flag? {
   mention = found[at]
   if is_in_mark(text, mention.start) { return :in_damaged_mark }
 
@@ -18,7 +22,7 @@ pub fn flag_for(text: [Char], found: [Mention], at: Int) -> Flag? {
     if text[place] == '\n' { line_has_ended = true }
   }
 
-  none
+  if garbled.is_beside(text, found, at, due, names) { :garbled(due) } else { none }
 }
 
 // A mark's opening is "[BS=", and this leaves room for stray spaces.

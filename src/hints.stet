@@ -27,7 +27,13 @@ fn add_hints(edit found: [Mention], text: [Char], names: Names) {
 
 type Notes { text: [Char], found: [Mention], names: read Names }
 type Clues { hints: List<Hint> = [], is_in_words: Bool = false }
-type Side = before | after
+pub type Side = before | after
+
+// Counts those between a date and `token`, which is in the `chars` on this side of it.
+pub fn Side.line_breaks(self, token: Token, chars: [Char]) -> Int {
+  passed = if self == :after { chars[..token.start] } else { chars[token.end..] }
+  passed.count(c => c == '\n')
+}
 
 fn clues_for(date: Mention, last_entry_end: Int, notes: Notes) -> Clues {
   var clues = Clues {}
@@ -52,8 +58,7 @@ fn Clues.search_sentence(edit self, date: Mention, side: Side, notes: Notes) {
   for step in 0..line.tokens.size {
     at = if side == :after { step } else { line.tokens.size - 1 - step }
     token = line.tokens[at]
-    passed = if side == :after { chars[..token.start] } else { chars[token.end..] }
-    if passed.count(c => c == '\n') > (if is_beside { 1 } else { 0 }) { return }
+    if side.line_breaks(token, chars) > (if is_beside { 1 } else { 0 }) { return }
     if line.ends_sentence(at, side) { return }
 
     // A date in prose already goes by the full dates in its entry.

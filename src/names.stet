@@ -116,3 +116,22 @@ pub fn Names.meaning(self, key: Str) -> Meaning? {
 pub fn Names.has(self, key: Str) -> Bool { @meanings.has(key) }
 pub fn Names.may_continue(self, key: Str) -> Bool { @beginnings.has(key) }
 pub fn Names.is_abbreviation(self, key: Str) -> Bool { @abbreviations.has(key) }
+
+// `key` is a spelling of `month`, or is one slip of the pen from one.
+pub fn Names.resembles(self, key: Str, month: NamedMonth) -> Bool {
+  written = key.char_list()
+  @meanings.any((spelling, meaning) => {
+    meaning is :months(months) and months.has(month) and is_one_slip(written, spelling.char_list())
+  })
+}
+
+// They differ at most by a letter that's lost, added or changed, or by two that are swapped.
+fn is_one_slip(written: [Char], meant: [Char]) -> Bool {
+  var left = written, right = meant
+  while left.size > 0 and left.first() == right.first() { (left, right) = (left[1..], right[1..]) }
+  while left.size > 0 and left.last() == right.last() {
+    (left, right) = (left[..left.size - 1], right[..right.size - 1])
+  }
+
+  max(left.size, right.size) <= 1 or (left is [a, b] and right == [b, a])
+}

@@ -21,3 +21,11 @@ test "a spelling may name two months, but not two kinds of thing" {
 test "a spelling may have several words" {
   expect Names().may_continue("वि") and Names().meaning("वि सं") == :era(:bs)
 }
+
+test "a word resembles a month if it's one slip from a spelling" {
+  var names = Names()
+  names.add("Ashadh", :months([asar]))
+  expect names.resembles(each("ashadh", "asadh", "aashadh", "ashedh", "ashahd"), asar)
+  expect not names.resembles(each("", "asad", "ashore"), asar)
+    and not names.resembles("ashadh", asoj)
+}

@@ -5,6 +5,7 @@ import ./gaps
 import ./inference { follows_readings, is_clear, is_faithful, is_only_reading, plausible_readings }
 import ./marks { Counterpart, marks_at, writing }
 import ./mentions { Mention }
+import ./names { Names }
 import ./own_pairs { Dates }
 import ./setup { Setup }
 import ./verdicts { Flag }
@@ -47,7 +48,9 @@ pub fn pair(notes: Str, setup: Setup) -> Paired {
 
   // It has none if it already has a counterpart, whether right, wrong or damaged.
   claim every at, mention in dates.found {
-    if dates.is_in_own_pair(at) or damage.flag_for(text, dates.found, at) is not none {
+    if dates.is_in_own_pair(at)
+        or (dates.judged[at] is :paired(_, due)
+          and damage.flag_for(text, dates.found, at, due, setup.names) is not none) {
       marks_at(output, mention.end).size == 0
     } else if is_clear(mention, plausible_readings(dates.found, at, setup), setup.months) {
       marks_at(output, mention.end).size == 1
@@ -68,7 +71,7 @@ pub fn pair(notes: Str, setup: Setup) -> Paired {
   }
 
   own_text = marks.remove_marks(notes.char_list())
-  plan = plan_for(own_text, dates_in(own_text, setup))
+  plan = plan_for(own_text, dates_in(own_text, setup), setup.names)
   Paired {
     text: Text.from_chars(marks.add_marks(own_text, plan.counterparts)),
     notices: plan.notices,
@@ -101,14 +104,14 @@ fn dates_in(text: [Char], setup: Setup) -> Dates {
 }
 
 // The plan does what's due to the date `dates.found[at]`.
-spec fn Plan.deals_with(self, text: [Char], dates: Dates, at: Int) -> Bool {
+spec fn Plan.deals_with(self, text: [Char], dates: Dates, at: Int, names: Names) -> Bool {
   mention = dates.found.get(at) else return false
   if mention.end <= 0 { return false }
   counterpart = @counterparts.get(mention.end - 1)
   if not mention.needs_counterpart() { return counterpart is none }
   if dates.judged[at] is :paired(_, due)
       and not dates.is_in_own_pair(at)
-      and damage.flag_for(text, dates.found, at) is none {
+      and damage.flag_for(text, dates.found, at, due, names) is none {
     return counterpart?.date == due
   }
 
@@ -117,18 +120,18 @@ spec fn Plan.deals_with(self, text: [Char], dates: Dates, at: Int) -> Bool {
   counterpart is none and if needs_flag { is_flagged(mention, text, @notices) }
 }
 
-fn plan_for(text: [Char], dates: Dates) -> Plan {
+fn plan_for(text: [Char], dates: Dates, names: Names) -> Plan {
   proved require mentions.are_in_order(dates.found, 0, text.size)
   proved require every verdict in dates.judged { verdict != :already_paired }
 
-  claim every at in 0..dates.found.size { result.deals_with(text, dates, at) }
+  claim every at in 0..dates.found.size { result.deals_with(text, dates, at, names) }
   claim every last, _ in result.counterparts {
     any mention in dates.found { mention.end == last + 1 }
   }
 
   var plan = Plan {}
   for at, mention in dates.found {
-    invariant every done in 0..at { plan.deals_with(text, dates, done) }
+    invariant every done in 0..at { plan.deals_with(text, dates, done, names) }
     invariant every last, _ in plan.counterparts {
       any done in 0..at { dates.found[done].end == last + 1 }
     }
@@ -136,7 +139,7 @@ fn plan_for(text: [Char], dates: Dates) -> Plan {
     if not mention.needs_counterpart() { continue }
     match dates.verdict(at) {
       :already_paired => {}
-      :paired(_, _) if damage.flag_for(text, dates.found, at) is some(flag) =>
+      :paired(_, due) if damage.flag_for(text, dates.found, at, due, names) is some(flag) =>
         plan.flag(text, mention, flag)
       :paired(_, date) => plan.counterparts[mention.end - 1] = Counterpart {
         date,

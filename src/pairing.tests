@@ -181,7 +181,13 @@ test "an amount beside a date isn't its counterpart" {
   (before, after) = each(
     ("", " (1/6 of the taps)"),
     ("", " (1/6 kg)"),
-    ("", " (6.1)"),
+    ("", " (6.2)"),
+    ("", " (6.1 °C)"),
+    ("", " | 6.1 |"),
+    ("", " (6 goats)"),
+    ("", " (6th visit)"),
+    ("", " (camp 3, 2081 m)"),
+    ("", "\n6.1"),
     ("", " (20-10-10 applied)"),
     ("", " (18/4)"),
     ("", ": 12/20"),

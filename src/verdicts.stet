@@ -15,6 +15,7 @@ pub type Flag =
   | mismatch(date: Date, counterpart: Date)
   | damaged_mark
   | in_damaged_mark
+  | garbled(counterpart: Date)
 
 pub fn decide(plausible: [Reading], weekday: Weekday?, months: Table) -> Verdict {
   claim if result is :paired(date, counterpart) { months.is_pair(date, counterpart) }
@@ -60,6 +61,8 @@ pub fn Flag.message(self) -> Text {
     :mismatch(date, counterpart) => "the date beside it is another day: {date} is {counterpart}"
     :damaged_mark => "its counterpart is damaged; delete that to get a new one"
     :in_damaged_mark => "it's inside a damaged counterpart; delete that"
+    :garbled(counterpart) =>
+      "what's beside it may be its counterpart, {counterpart}; correct or reword that"
   }
 }
 

@@ -1,0 +1,80 @@
+// Finds a writer's counterpart that can't be read as a date, as in "1 Baisakh (13 Aprl)". Its form
+// doesn't tell it from a count, so this looks for the parts of the counterpart that's due.
+import ./calendar { Date }
+import ./digits { is_digit }
+import ./mentions { Mention, Side }
+import ./names { NamedMonth, Names, word_key }
+import ./tokens
+
+const max_distance = 48
+
+pub fn is_beside(text: [Char], found: [Mention], at: Int, due: Date, names: Names) -> Bool {
+  from = found[..at].last_where(other => other.role == :day)?.end else 0
+  to = found[at + 1..].first_where(other => other.role == :day)?.start else text.size
+  before = text[from..found[at].start].last_items(max_distance)
+  after = text[found[at].end..to].first_items(max_distance)
+  Scrap.of(before, :before, names).may_be(due, names)
+    or Scrap.of(after, :after, names).may_be(due, names)
+}
+
+// The numbers and words on one side of a date, nearest first.
+type Scrap {
+  parts: List<Part> = [],
+  is_declared: Bool = false,  // A bracket, a slash, an equals sign or "i.e." joins them to it.
+  has_day_word: Bool = false,
+}
+
+type Part = number(Int) | word(Text)
+
+fn Scrap.of(chars: [Char], side: Side, names: Names) -> Scrap {
+  var scrap = Scrap {}
+  if not chars.any(is_digit) { return scrap }
+
+  var all = tokens.split(chars, names)
+  if side == :before { all.reverse() }
+  for token in all {
+    if scrap.parts.is_empty()
+        and token.kind is :symbol('(' | '[' | '{' | '/' | '=') | :name(:that_is) {
+      scrap.is_declared = true
+    }
+
+    if side.line_breaks(token, chars) > (if scrap.is_declared { 2 } else { 0 }) { break }
+    match token.kind {
+      :name(:unit) | :symbol('%' | '°') => {
+        if side == :after { _ = scrap.parts.pop() }
+        break
+      }
+      _ if scrap.parts.size >= 3 => break
+      :symbol(')' | ']' | '}') => if scrap.parts.is_empty() {
+        scrap.is_declared = false
+      } else {
+        break
+      }
+      :number(number) => scrap.parts.push(:number(number.value))
+      :figures(numbers, separator) if separator != ':' => for number in numbers {
+        scrap.parts.push(:number(number.value))
+      }
+      :word | :name(:months(_)) =>
+        scrap.parts.push(:word(word_key(Text.from_chars(chars[token.start..token.end]))))
+      :name(:day_word) => scrap.has_day_word = true
+      else => {}
+    }
+  }
+
+  scrap
+}
+
+fn Scrap.may_be(self, due: Date, names: Names) -> Bool {
+  (day, month) = (Part.number(due.day), Part.number(due.month))
+  nearest = @parts.first_items(2)
+  named = NamedMonth { calendar: due.calendar, month: due.month }
+  if nearest.has(day) and nearest.any(part => part is :word(key) and names.resembles(key, named)) {
+    return true
+  }
+
+  has_year = @parts.any(part => part is :number(year) and due.year - 1 <= year <= due.year + 1)
+  if not @is_declared { return has_year and @parts.has(day) and @parts.has(month) }
+  if has_year { return @parts.any(part => part is :number(1..=32)) }
+  if @parts.any(part => part is :word(_)) { return false }
+  nearest == [day, month] or nearest == [month, day] or (nearest == [day] and @has_day_word)
+}
