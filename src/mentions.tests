@@ -191,3 +191,7 @@ test "a date is read the same whatever initial or half of the day follows it" {
 }
 
 expect described("12-15 April 7 am") == "12-15 April: range"
+
+test "a numbered file's name or a wiki link isn't a date" {
+  expect described(each("2024-04-13_001.jpg", "IMG_001_2024-04-13_10.jpg", "[[2024-04-13]]")) == ""
+}
