@@ -195,3 +195,16 @@ expect described("12-15 April 7 am") == "12-15 April: range"
 test "a numbered file's name or a wiki link isn't a date" {
   expect described(each("2024-04-13_001.jpg", "IMG_001_2024-04-13_10.jpg", "[[2024-04-13]]")) == ""
 }
+
+test "whatever else a file's name is made of, its date isn't one" (
+  picks: [u8; 4],
+  count: u8,
+  place: u8,
+) {
+  choices = "001|7|IMG|day|April|Sat|m|v2|जुम्ला".split('|').list()
+  var pieces: List<Text> =
+    picks[..Int(count) % 5].map(pick => "{choices[Int(pick) % choices.size]}")
+  pieces.insert(Int(place) % (pieces.size + 1), each("2024-04-13", "13Apr2024", "13-Apr-24"))
+  name = pieces.join(each("_", "-", "/", "__"))
+  expect not found_in("see ![](" + name + ".jpg)").any(mention => mention.needs_counterpart())
+}
