@@ -208,3 +208,8 @@ test "whatever else a file's name is made of, its date isn't one" (
   name = pieces.join(each("_", "-", "/", "__"))
   expect not found_in("see ![](" + name + ".jpg)").any(mention => mention.needs_counterpart())
 }
+
+test "punctuation or emphasis doesn't make a file's name of a date" {
+  text = each("_@_ rain", "__@__: rain", "@--rain", "@...rain", "@,rain", "date=@", "[@] rain")
+  expect described(text.replace("@", "13-Apr-24")) == "13-Apr-24: AD '24-4-13"
+}
