@@ -213,3 +213,5 @@ test "punctuation or emphasis doesn't make a file's name of a date" {
   text = each("_@_ rain", "__@__: rain", "@--rain", "@...rain", "@,rain", "date=@", "[@] rain")
   expect described(text.replace("@", "13-Apr-24")) == "13-Apr-24: AD '24-4-13"
 }
+
+expect described("२०७९ बैशाखको १२ गते") == "२०७९ बैशाखको १२ गते: BS 2079-1-12"
