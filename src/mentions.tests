@@ -215,3 +215,9 @@ test "punctuation or emphasis doesn't make a file's name of a date" {
 }
 
 expect described("२०७९ बैशाखको १२ गते") == "२०७९ बैशाखको १२ गते: BS 2079-1-12"
+
+test "a number with गते is its month's day, whatever their endings" {
+  year = each("२०८१ ", "२०८१ सालको ")
+  date = "{year}बैशाख" + each("", "को", "का", "मा", " महिनाको") + " १५ गते" + each("", "मा", "सम्म")
+  expect described("हामी {date} गयौं।") == "{date}: BS 2081-1-15"
+}
