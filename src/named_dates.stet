@@ -163,8 +163,8 @@ fn Line.place_of_day_before(self, month: Int) -> Int {
 }
 
 fn Line.day_after(self, month: Int) -> DayPart? {
-  // "बैशाखमा २० जना" is 20 people in Baisakh.
-  if @tokens[month].form == :inflected { return none }
+  // "बैशाखमा २० जना" is 20 people in Baisakh, but "बैशाखको २० गते" is a date.
+  if @tokens[month].form == :inflected and not @means(month + 2, :day_word) { return none }
   if @means(month + 1, :filler) and @means(month + 3, :day_word) { return @day_at(month + 2) }
   @day_at(if @joins(month + 1) { month + 2 } else { month + 1 })
 }
