@@ -592,3 +592,6 @@ test "however a counterpart is garbled, its date is flagged and gets no other" (
     }
   }
 }
+
+expect flags("**13 April 2024**, Sunday")
+  == ["the weekday doesn't fit: 2024-04-13 AD is a Saturday"]
