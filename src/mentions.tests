@@ -221,3 +221,10 @@ test "a number with गते is its month's day, whatever their endings" {
   date = "{year}बैशाख" + each("", "को", "का", "मा", " महिनाको") + " १५ गते" + each("", "मा", "सम्म")
   expect described("हामी {date} गयौं।") == "{date}: BS 2081-1-15"
 }
+
+test "emphasis doesn't part a date from its weekday" {
+  layout = each("! @", "!, @", "!: @", "(!) @", "@ !", "@, !", "@ - !", "@ (!)", "| @ | ! |")
+  (one, other) = (each("", "*", "**", "__"), each("", "_", "**"))
+  text = layout.replace("@", "{one}13 April{one}").replace("!", "{other}Sat{other}")
+  expect described(text) == "13 April: AD ?-4-13 saturday"
+}
