@@ -323,16 +323,26 @@ fn Line.is_tied_to_word(self, from: Int, step: Int) -> Bool {
   false
 }
 
+// Skips Markdown's stars and underscores, from the token `from` in the direction of `step`.
+fn Line.past_emphasis(self, from: Int, step: Int) -> Int {
+  claim if step == 1 { result >= from }
+
+  var at = from
+  while @is_symbol(at, "*_") { at += step }
+  at
+}
+
 fn Line.weekday_before(self, first: Int) -> Weekday? {
-  var at = first - 1
-  if @means(at, :filler) { at -= 1 }
-  if @is_symbol(at, ",:-–—)|") { at -= 1 }
+  var at = @past_emphasis(first - 1, -1)
+  if @means(at, :filler) { at = @past_emphasis(at - 1, -1) }
+  if @is_symbol(at, ",:-–—)|") { at = @past_emphasis(at - 1, -1) }
   @weekday(at)
 }
 
 // Returns the position of the weekday.
-fn Line.weekday_after(self, next: Int) -> Int? {
-  at = if @is_symbol(next, ",:-–—([|") { next + 1 } else { next }
+fn Line.weekday_after(self, from: Int) -> Int? {
+  next = @past_emphasis(from, 1)
+  at = if @is_symbol(next, ",:-–—([|") { @past_emphasis(next + 1, 1) } else { next }
   _ = try @weekday(at)
 
   // In "16 April: Sun all day", the entry's text has begun.
@@ -340,7 +350,7 @@ fn Line.weekday_after(self, next: Int) -> Int? {
 
   // In "12 April, Sat 13 April", the weekday is the second date's.
   second = if @is_symbol(at + 1, ",") and at > next { at + 2 } else { at + 1 }
-  if @begins_date(second) { none } else { at }
+  if @begins_date(@past_emphasis(second, 1)) { none } else { at }
 }
 
 fn Line.begins_date(self, first: Int) -> Bool {

@@ -228,3 +228,5 @@ test "emphasis doesn't part a date from its weekday" {
   text = layout.replace("@", "{one}13 April{one}").replace("!", "{other}Sat{other}")
   expect described(text) == "13 April: AD ?-4-13 saturday"
 }
+
+expect described("**12 April**, Sat **13 April**") == described("12 April, Sat 13 April")
