@@ -595,3 +595,10 @@ test "however a counterpart is garbled, its date is flagged and gets no other" (
 
 expect flags("**13 April 2024**, Sunday")
   == ["the weekday doesn't fit: 2024-04-13 AD is a Saturday"]
+
+test "a counterpart that's only unclear isn't called another day" {
+  notes = "1 Baisakh 2081 " + each("(13 Apr 24)", "(13 April\n2024)")
+  expect paired(notes) == notes
+  expect flags(notes)
+    == ["what's beside it may be its counterpart, 2024-04-13 AD; correct or reword that"]
+}
