@@ -151,6 +151,9 @@ fn may_be(mention: Mention, date: Date) -> Bool {
 
 // Gives a date's true counterpart, if what's beside it may have been meant as that.
 fn correction(verdict: Verdict, beside: Mention) -> Flag? {
+  // A date is called another day only if its parts could be read.
+  claim if result is some(flag) { (flag is :mismatch(_, _)) == (beside.role is not :unclear(_)) }
+
   :paired(date, counterpart) = verdict else return none
 
   // "18 April (18/4)" only says one date twice.
