@@ -76,7 +76,7 @@ pub fn Dates.verdict(self, at: Int) -> Verdict {
   // A date in a pair is never converted, and any other date keeps its verdict.
   claim if @is_in_own_pair(at) { result is not :paired(_, _) } else { result == @judged[at] }
 
-  claim if @begins_wrong_pair(at) { result is :flagged(:mismatch(_, _)) }
+  claim if @begins_wrong_pair(at) { result is :flagged(:mismatch(_, _) | :garbled(_)) }
   claim if result == :already_paired and result != @judged[at] {
     @is_in_right_pair(at) or @begins_wrong_pair(at - 1)
   }
@@ -129,7 +129,7 @@ fn Dates.mismatch(self, first: Int) -> Flag? {
   require 0 <= first < @found.size
 
   claim (result is not none) == @begins_wrong_pair(first)
-  claim result is none | some(:mismatch(_, _))
+  claim result is none | some(:mismatch(_, _) | :garbled(_))
 
   second = first + 1
   if @links[first] != :declared or in_one_calendar(@judged[first], @judged[second]) { return none }
@@ -152,7 +152,9 @@ fn may_be(mention: Mention, date: Date) -> Bool {
 // Gives a date's true counterpart, if what's beside it may have been meant as that.
 fn correction(verdict: Verdict, beside: Mention) -> Flag? {
   // A date is called another day only if its parts could be read.
-  claim if result is some(flag) { (flag is :mismatch(_, _)) == (beside.role is not :unclear(_)) }
+  claim if result is some(flag) {
+    (flag is :mismatch(_, _)) == (beside.role is not :unclear(_))
+  }
 
   :paired(date, counterpart) = verdict else return none
 
@@ -160,7 +162,8 @@ fn correction(verdict: Verdict, beside: Mention) -> Flag? {
   if beside.role == :bare_figures and may_be(beside, date) { return none }
   may_be_counterpart =
     beside.shapes.is_empty() or beside.shapes.any(shape => shape.calendar != date.calendar)
-  if may_be_counterpart { :mismatch(date, counterpart) } else { none }
+  if not may_be_counterpart { return none }
+  if beside.role is :unclear(_) { :garbled(counterpart) } else { :mismatch(date, counterpart) }
 }
 
 fn in_one_calendar(one: Verdict, other: Verdict) -> Bool {
