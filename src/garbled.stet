@@ -39,6 +39,7 @@ fn Scrap.of(chars: [Char], side: Side, names: Names) -> Scrap {
     }
 
     if side.line_breaks(token, chars) > (if scrap.is_declared { 2 } else { 0 }) { break }
+    if token.kind is not :name(_) | :symbol(_) and is_in_file_name(token.start, chars) { break }
     match token.kind {
       :name(:unit) | :symbol('%' | '°') => {
         if side == :after { _ = scrap.parts.pop() }
@@ -51,8 +52,10 @@ fn Scrap.of(chars: [Char], side: Side, names: Names) -> Scrap {
         break
       }
       :number(number) => scrap.parts.push(:number(number.value))
-      :figures(numbers, separator) if separator != ':' => for number in numbers {
-        scrap.parts.push(:number(number.value))
+      :figures(numbers, separator) if separator != ':' => {
+        var more = numbers.map(number => Part.number(number.value))
+        if side == :before { more.reverse() }
+        scrap.parts.append(more)
       }
       :word | :name(:months(_)) =>
         scrap.parts.push(:word(word_key(Text.from_chars(chars[token.start..token.end]))))
@@ -64,6 +67,17 @@ fn Scrap.of(chars: [Char], side: Side, names: Names) -> Scrap {
   scrap
 }
 
+// A photo is often named for its entry's day.
+fn is_in_file_name(at: Int, chars: [Char]) -> Bool {
+  start = (chars[..at].find_last_where(c => c.is_space()) else -1) + 1
+  run = chars[start..]
+  name =
+    Text.from_chars(run[..run.find_where(c => c.is_space()) else run.size]).trim_chars(surroundings)
+  name.has('_') or (name.cut_last('.').1 is some(ending) and ending.bytes[0].is_letter())
+}
+
+const surroundings = ascii_set("()[]_*.,:;")
+
 fn Scrap.may_be(self, due: Date, names: Names) -> Bool {
   (day, month) = (Part.number(due.day), Part.number(due.month))
   nearest = @parts.first_items(2)
@@ -74,6 +88,9 @@ fn Scrap.may_be(self, due: Date, names: Names) -> Bool {
 
   has_year = @parts.any(part => part is :number(year) and due.year - 1 <= year <= due.year + 1)
   if not @is_declared { return has_year and @parts.has(day) and @parts.has(month) }
+
+  // "(Rai 2024: 12)" cites a page.
+  if @parts is [:word(_), :number(year), ..] and year > 32 { return false }
   if has_year { return @parts.any(part => part is :number(1..=32)) }
   if @parts.any(part => part is :word(_)) { return false }
   nearest == [day, month] or nearest == [month, day] or (nearest == [day] and @has_day_word)

@@ -602,3 +602,13 @@ test "a counterpart that's only unclear isn't called another day" {
   expect flags(notes)
     == ["what's beside it may be its counterpart, 2024-04-13 AD; correct or reword that"]
 }
+
+test "a file's name or a citation isn't a garbled counterpart" {
+  rest = each(
+    " (IMG_2024-04-13.jpg)",
+    ": ![](2024-04-13_001.jpg)",
+    " (2024-04-13.md)",
+    " (Rai 2024: 12)",
+  )
+  expect paired("1 Baisakh 2081{rest}") == "1 Baisakh 2081 [AD=2024-04-13]{rest}"
+}
