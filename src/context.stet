@@ -55,13 +55,13 @@ fn Context.rival_spans(self, found: [Reading], mention: Mention, setup: Setup) -
 
 fn hinted_spans(hint: Hint, mention: Mention, setup: Setup) -> List<Span> {
   shapes = match hint {
-    :year(written) => mentions.new_years_days(written)
+    :years(written, _) => mentions.new_years_days(written)
     :range_end(end) => end
   }
 
   Context {}.near_neighbors(Mention { ..mention, shapes, hints: [] }, setup)
     .map(reading => match hint {
-      :year(_) => reading.period(12, setup.months)
+      :years(_, count) => reading.period(12 * count, setup.months)
       :range_end(_) => Span {
         first: reading.day + setup.reach - year,
         last: reading.day + setup.reach,

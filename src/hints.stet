@@ -4,7 +4,7 @@
 part of mentions
 
 pub type Hint =
-  | year(WrittenYear)
+  | years(first: WrittenYear, count: Int)
   | range_end(List<Shape>)  // as in "12 April to 15 April 2022"
 
 // How many characters of its sentence are searched on each side of a date.
@@ -70,7 +70,7 @@ fn Clues.search_sentence(edit self, date: Mention, side: Side, notes: Notes) {
     if line.means(at, :other_year) { @is_in_words = true }
     if line.loose_year(at) is some(year) {
       is_count = side == :after and line.is_symbol(at - 1, "-–—.([") and line.is_word(at + 1)
-      if line.is_called_year(at) or (is_beside and not is_count) { @hints.push(:year(year)) }
+      if line.is_called_year(at) or (is_beside and not is_count) { @hints.push(year) }
     }
 
     // What an entry goes on to say isn't about its own date.
@@ -129,7 +129,7 @@ fn Clues.search_titles(edit self, from: Int, to: Int, notes: Notes) {
         if is_title
             and line.loose_year(at) is some(year)
             and notes.full_date_at(start + token.start) is none {
-          @hints.push_unique(:year(year))
+          @hints.push_unique(year)
         }
       }
     }
@@ -139,7 +139,17 @@ fn Clues.search_titles(edit self, from: Int, to: Int, notes: Notes) {
 }
 
 // Reads 2022, 2080/81, '22, ७९ साल or ०७९.
-fn Line.loose_year(self, at: Int) -> WrittenYear? {
+fn Line.loose_year(self, at: Int) -> Hint? {
+  // Other spans, such as 1900-2100, are likelier to be hours or heights.
+  if @token(at)?.kind is some(:figures([first, second], '-' | '–' | '/')) {
+    if (first.value % 100 + 1) % 100 != second.value % 100 { return none }
+    return :years(try @opening_year(at), 2)
+  }
+
+  :years(try @opening_year(at), 1)
+}
+
+fn Line.opening_year(self, at: Int) -> WrittenYear? {
   number = match (try @token(at)).kind {
     :number(only) => only
     :figures(parts, separator) if separator != '.' => parts[0]
@@ -166,5 +176,5 @@ fn Line.has_apostrophe(self, at: Int) -> Bool {
 fn Line.is_called_year(self, at: Int) -> Bool {
   @token(at - 1)?.kind is some(:name(:within | :filler | :era(_)))
     or @token(at + 1)?.kind is some(:name(:year_word | :era(_)))
-    or @loose_year(at) is some(:short(_))
+    or @opening_year(at) is some(:short(_))
 }

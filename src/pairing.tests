@@ -530,6 +530,9 @@ test "a count, or a year that's about something else, doesn't hold up a date" {
     "@. In 2019 the well was dug",
     "@ - 2000 seedlings",
     "@ (2050 m)",
+    "@, 1900-2100: bat count",
+    "# Survey 2023-24\n\n@",
+    "In 2079/80 the grant came on @.",
     "@\nLast year was dry",
     "| 012 | @ | 2150 |",
     "## Camp 2, 2050 m\n\n@",
