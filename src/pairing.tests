@@ -615,3 +615,12 @@ test "a file's name or a citation isn't a garbled counterpart" {
   )
   expect paired("1 Baisakh 2081{rest}") == "1 Baisakh 2081 [AD=2024-04-13]{rest}"
 }
+
+test "a wrong date in a paired list is flagged, and gets no other counterpart" {
+  notes = "1 Baisakh, 2 Baisakh and 5 Baisakh 2081 (13 April, 15 April and 17 April)"
+  expect paired(notes) == notes
+  expect flags(notes) == [
+    "the date beside it is another day: 2081-01-02 BS is 2024-04-14 AD",
+    "the date beside it is another day: 2024-04-15 AD is 2081-01-03 BS",
+  ]
+}
