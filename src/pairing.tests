@@ -624,3 +624,25 @@ test "a wrong date in a paired list is flagged, and gets no other counterpart" {
     "the date beside it is another day: 2024-04-15 AD is 2081-01-03 BS",
   ]
 }
+
+type Slips = List<Bool> where 1 <= it.size <= 7
+
+test "a paired list gains nothing, and is flagged just if a date in it is wrong" (
+  day: u16,
+  style: Style,
+  joiner: Joiner,
+  slips: Slips,
+) {
+  other = Style { ..style, is_nepali: not style.is_nepali }
+  var dates = List<Text>(), counterparts = List<Text>()
+  for at, is_wrong in slips {
+    offset = Int(day) % 2000 + at * 3
+    dates.push(style.date(offset))
+    counterparts.push(other.date(if is_wrong { offset + 1 } else { offset }))
+  }
+
+  between = each(", ", " and ", " to ")
+  notes = dates.join(between) + joiner.opening + counterparts.join(between) + joiner.closing
+  result = pair(notes, team())
+  expect result.text == notes and result.notices.is_empty() != slips.has(true)
+}
