@@ -57,7 +57,10 @@ pub spec fn Dates.begins_wrong_pair(self, first: Int) -> Bool {
 }
 
 pub spec fn Dates.is_in_own_pair(self, at: Int) -> Bool {
-  @is_in_right_pair(at) or @begins_declared_pair(at) or @begins_declared_pair(at - 1)
+  @is_in_right_pair(at)
+    or @begins_declared_pair(at)
+    or @begins_declared_pair(at - 1)
+    or @is_in_paired_list(at)
 }
 
 // One date converts, and the one beside it is in the other calendar, or may be.
@@ -87,7 +90,38 @@ pub fn Dates.verdict(self, at: Int) -> Verdict {
   }
 
   // A wrong pair has one flag, which is on its first date.
-  if at > 0 and @mismatch(at - 1) is not none { :already_paired } else { @judged[at] }
+  if at > 0 and @mismatch(at - 1) is not none { return :already_paired }
+  if @judged[at] is :paired(date, counterpart) and @is_in_paired_list(at) {
+    return :flagged(:mismatch(date, counterpart))
+  }
+
+  @judged[at]
+}
+
+// The date is in one of two lists, as long as each other, that the writer says are the same days.
+fn Dates.is_in_paired_list(self, at: Int) -> Bool {
+  if not (0 <= at < @found.size) { return false }
+  for last in max(at - max_partner_distance, 0)..min(at + max_partner_distance, @found.size - 1) {
+    if @links[last] != :declared or in_one_calendar(@judged[last], @judged[last + 1]) { continue }
+    size = @list_size(last, -1)
+    if size > 1 and last - size < at <= last + size and size == @list_size(last + 1, 1) {
+      return true
+    }
+  }
+
+  false
+}
+
+// Counts the dates in one calendar that are side by side, from `from` in the direction of `step`.
+fn Dates.list_size(self, from: Int, step: Int) -> Int {
+  for size in 1..max_partner_distance {
+    at = from + size * step
+    if @links.get(min(at, at - step)) is not some(:loose) { return size }
+    has_own_pair = @links.get(min(at, at + step)) is some(:declared)
+    if has_own_pair or not in_one_calendar(@judged[from], @judged[at]) { return size }
+  }
+
+  max_partner_distance
 }
 
 // In "1 Baisakh to 3 Baisakh (13 April to 15 April)", each date is two places from its partner.

@@ -646,3 +646,6 @@ test "a paired list gains nothing, and is flagged just if a date in it is wrong"
   result = pair(notes, team())
   expect result.text == notes and result.notices.is_empty() != slips.has(true)
 }
+
+expect paired("1 Baisakh 2081 (13 April), 14 April (2 Baisakh), 3 Baisakh")
+  .ends_with("[AD=2024-04-15]")
