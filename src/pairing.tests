@@ -320,7 +320,7 @@ test "whichever character a counterpart loses, no other is added" {
 
 const scraps = "13|4|१५|32|0|24|०८१|2024|2081|1960|9999|April|Apr.|may|बैशाख|जेठमा|Sat|BS|A.D.|th|गते"
   + "|साल|of|in|to|m|rain|last year|2081-01-01|03/04/24|15/4|13 April|1 Baisakh 2081|April 2024"
-  + "|i.e.|or|English|date|was|18.04.24|[BS=2081-01-]"
+  + "|i.e.|or|English|date|was|18.04.24|[BS=2081-01-]|Aprl|AM|on|jpg|*|_|:"
   + "|,|.|-|/|'|(|)|[|]|=|#|\n|\n|[BS=2081-01-01]|[AD="
 
 test "any jumble of the parts of dates keeps its text, and is stable" (picks: List<(u8, Bool)>) {

@@ -31,3 +31,12 @@ awk 'BEGIN { for (i = 0; i < 100000; i++) printf "13 April 2024 [BS=2081-01-01];
 sed 's/ \[[^]]*\]//g' expected > notes
 "$PROGRAM" --setup team notes > out
 cmp expected out
+
+# One line of 100,000 dates, each of which looks along it for a year.
+awk 'BEGIN {
+  printf "13 April 2024 [BS=2081-01-01]"
+  for (i = 0; i < 100000; i++) printf ", 14 April [BS=2081-01-02]"
+}' > expected
+sed 's/ \[[^]]*\]//g' expected > notes
+"$PROGRAM" --setup team notes > out
+cmp expected out
