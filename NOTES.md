@@ -1,7 +1,10 @@
 # Notes
 
 ## Open questions about the spec
-- **How near is a nearby entry?** A year carries 90 days either way, unless the setup says otherwise. So an entry with no year or weekday that follows a break of more than nine months can take the old year, if no later entry has a year.
+- **How near is a nearby entry?** A year carries 90 days either way, unless the setup says otherwise. So an entry with no year or weekday that follows a break of more than nine months can take the old year, if no later entry or heading has a year: after "10 March 2024", "15 December" is taken for 2023. Flagging every step back of more than a week would stop that, but would also flag notes that are kept newest first.
+- **Is a later date at the start of a line an entry?** It is, unless the line above broke off at an English word such as "on" or "until". So "the permit expires", wrapped before "3 March 2025", still moves the next entries to 2025. The alternative is to ask that entries be headings, or follow a blank line.
+- **Should a number near a date hold it up?** It does if it may be the date's year, so "a total of 2000 seedlings came on 12 April" is flagged. Ignoring it would misdate "the flood of 2022 began on 12 April".
+- **Is the 12 in "12 to 15 April" a date?** It isn't, so only 15 April gets a bracket, with no flag. "12-15 April" is flagged.
 - **May a weekday alone give the year?** It does if no date in the file has a year, and just one year of the table fits. That trusts the weekday, and that the table covers the notes.
 - **Are figures alone in a bracket after a date its counterpart?** They're taken to be, so "6 Baisakh (19/4)" is flagged as a wrong pair. So is "6 Baisakh (1/2)", until it has a word, as in "(page 1/2)".
 - **Is "1 Baisakh, 14 April" a wrong pair?** It's taken for two days, and each gets its bracket. So is "1 Baisakh (by my watch 14 April)".
@@ -20,11 +23,13 @@
 - A bracket of exactly the command's form counts as the command's, whoever typed it.
 - A damaged bracket still opens with "[AD=" or "[BS=", in any case or spacing, or has lost just one character. It belongs to the last date before it, on its line or, if it begins a line, above. That date is flagged, unless the bracket still reads as its right counterpart.
 - My own counterpart may be up to seven dates along a list, as in "1 Baisakh to 3 Baisakh (13 April to 15 April)", or in a bracket up to three words after its date. The same day further on in the prose, or in the next entry, gets its own bracket.
+- In two such lists of one length, a date that has no partner is flagged.
+- A counterpart that can't be read gets its date flagged, if it has the right day and a month that's one slip from right, or all three numbers. After a bracket, a slash, an equals sign or "i.e.", less will do: about the right year with a day or month, the right "18.4", or the right "१ गते". One that's both wrong and unreadable, such as "1 Baisakh (14 Aprl)", isn't seen.
 - Each file is read by itself. With `--write`, a file that fails doesn't stop the others, and the setup file is skipped.
 - A month has 29 to 32 days. A year that doesn't add up to 365 or 366 gets a warning, and is used.
 - A spelling that's listed for two months gives a date two readings. One that's listed for two other things is refused.
-- A year is from 1800 to 2299. Other numbers from 1000 to 9999 beside a date get it flagged, unless a unit follows, as in "2400 m".
+- A year is from 1800 to 2299. Other numbers from 1000 to 9999 beside a date get it flagged, unless a unit follows, as in "2400 m". A lone capital is an initial, and "am" or "pm" only makes a time of what can't be the date's year or only day.
 - These are flagged too: a day that doesn't exist, a weekday that doesn't fit, a range ("12-15 April"), a number that may or may not belong to the date ("15 April 24 goats"), a year in words ("last year") or across a line break, and a possible fraction at the start of a line ("3/4 of the taps").
 - After an entry that can't be placed in time, the next needs a year, a weekday or a later entry to go by.
 - "15/4" and "15-01-81" are only dates where they begin an entry, or have a weekday, an era or गते. "15.01.81" always needs one of those three. Elsewhere they can only be my own counterpart of a date beside them.
-- These aren't dates, or counterparts: a day with no month or a misspelled one, part of a file name, a link, a code or a timestamp ("2024-04-13T10:00"), a count after a month ("in April 20 goats died"), and a lower-case "may" or "march" before an ordinary word in prose.
+- These aren't dates: a day with no month or a misspelled one, "12. April", "12 / 4 / 2024", part of a file name, a link ("[[13 April 2024]]" too), a code or a timestamp ("2024-04-13T10:00"), a count after a month ("in April 20 goats died"), and a lower-case "may" or "march" before an ordinary word in prose.
