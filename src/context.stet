@@ -1,6 +1,5 @@
 // Works out which readings of one date are plausible, given its neighbors.
-import ./calendar { Calendar }
-import ./mentions { Hint, Mention, Shape }
+import ./mentions { Hint, Mention }
 import ./readings { Reading, Span, has_anniversary, span_of_table }
 import ./setup { Setup }
 

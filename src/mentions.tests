@@ -230,3 +230,4 @@ test "emphasis doesn't part a date from its weekday" {
 }
 
 expect described("**12 April**, Sat **13 April**") == described("12 April, Sat 13 April")
+expect described("Left **15/4**, Mon") == "15/4: BS ?-4-15 or AD ?-4-15 monday"

@@ -60,8 +60,9 @@ fn Line.bare_figures(self, at: Int, line_number: Int, offset: Int) -> Mention? {
 
 // A weekday, an era or गते shows that figures are a date.
 fn Line.has_cue(self, at: Int) -> Bool {
+  next = @past_emphasis(at + 1, 1)
   @weekday_before(at) is not none
-    or @weekday(if @is_symbol(at + 1, ",(") { at + 2 } else { at + 1 }) is not none
+    or @weekday(if @is_symbol(next, ",(") { @past_emphasis(next + 1, 1) } else { next }) is not none
     or (@era(at - 1) else @era(at + 1)) is not none
     or @means(at + 1, :day_word)
 }
