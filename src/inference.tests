@@ -279,3 +279,9 @@ test "the doubt about a jump lasts until a weekday or a second year settles it" 
   expect read_as("{jump}; 1 Feb 2025; 12 Apr").ends_with("2025-4-12")
   expect read_as("10 Apr 2024: moved on;; 3 March 2025; 11 Apr").ends_with("2025-4-11")
 }
+
+test "next year's visit doesn't get last year's dates" {
+  expect read_as("10 Apr 2024; 11 Apr; 15 March; 16 March")
+    == "2024-4-10; 2024-4-11; several; several"
+  expect read_as("10 Apr; 15 March 2025") == "several; 2025-3-15"
+}
