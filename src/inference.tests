@@ -285,3 +285,51 @@ test "next year's visit doesn't get last year's dates" {
     == "2024-4-10; 2024-4-11; several; several"
   expect read_as("10 Apr; 15 March 2025") == "several; 2025-3-15"
 }
+
+// A visit that comes this many days short of a year looks like a step back.
+type DaysEarly = Int where 10 <= it <= 88
+type Pause = short(Gap) | until_next_year(DaysEarly)
+data Visit { pause: Pause, is_nepali: Bool, has_weekday: Bool }
+type Visits = List<Visit> where 2 <= it.size <= 6
+
+// On its way from the entry `dated`, the year is lost at a long pause and found again at a weekday.
+fn is_year_known(visits: [Visit], dated: Int, at: Int) -> Bool {
+  if at == dated or visits[at].has_weekday { return true }
+  nearer = if at > dated { at - 1 } else { at + 1 }
+  visits[max(at, nearer)].pause is :short(_) and is_year_known(visits, dated, nearer)
+}
+
+test "in a diary of yearly visits, a date is read as it was meant, or flagged if it can't be told" (
+  start: u8,
+  visits: Visits,
+  choice: u8,
+) {
+  dated = Int(choice) % visits.size
+  var day = team().months.first_day() + Int(start), notes = "", meant = List<Date>()
+  for at, visit in visits {
+    if at > 0 {
+      day += match visit.pause {
+        :short(gap) => gap
+        :until_next_year(early) => 365 - early
+      }
+    }
+
+    // A weekday can't rule out a Nepali date that's beyond the table.
+    date = date_on(day, visit.is_nepali and not visit.has_weekday)
+    weekday = if visit.has_weekday { "{weekday_of(day).name} " } else { "" }
+    year = if at == dated { " {date.year}" } else { "" }
+    notes += "## {weekday}{day_and_month(date)}{year}\nIt rained on {day_and_month(date)}.\n"
+    meant.push(date)
+  }
+
+  judged = verdicts_on(notes)
+  for at, date in meant {
+    for verdict in judged[2 * at..2 * at + 2] {
+      if is_year_known(visits, dated, at) {
+        expect verdict is :paired(read, _) and read == date
+      } else {
+        expect verdict is :flagged(:several(dates)) and dates.has(date)
+      }
+    }
+  }
+}
