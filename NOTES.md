@@ -1,7 +1,6 @@
 # Notes
 
 ## Open questions about the spec
-- **How near is a nearby entry?** A year carries 90 days either way, unless the setup says otherwise. So an entry with no year or weekday that follows a break of more than nine months can take the old year, if no later entry or heading has a year: after "10 March 2024", "15 December" is taken for 2023. Flagging every step back of more than a week would stop that, but would also flag notes that are kept newest first.
 - **Is a later date at the start of a line an entry?** It is, unless the line above broke off at an English word such as "on" or "until". So "the permit expires", wrapped before "3 March 2025", still moves the next entries to 2025. The alternative is to ask that entries be headings, or follow a blank line.
 - **Should a number near a date hold it up?** It does if it may be the date's year, so "a total of 2000 seedlings came on 12 April" is flagged. Ignoring it would misdate "the flood of 2022 began on 12 April".
 - **Is the 12 in "12 to 15 April" a date?** It isn't, so only 15 April gets a bracket, with no flag. "12-15 April" is flagged.
@@ -30,6 +29,9 @@
 - A spelling that's listed for two months gives a date two readings. One that's listed for two other things is refused.
 - A year is from 1800 to 2299. Other numbers from 1000 to 9999 beside a date get it flagged, unless a unit follows, as in "2400 m". A lone capital is an initial, and "am" or "pm" only makes a time of what can't be the date's year or only day.
 - These are flagged too: a day that doesn't exist, a weekday that doesn't fit, a range ("12-15 April"), a number that may or may not belong to the date ("15 April 24 goats"), a year in words ("last year") or across a line break, and a possible fraction at the start of a line ("3/4 of the taps").
+- Each step back that isn't settled adds one more rival year. A weekday settles nothing between itself and the written year, and can't rule out a Nepali date that's beyond the table.
+- A step back is also settled by a day that only one of the years has ("29 February"), or by a nearby year that agrees with the one carried ("**15 March** 2024"). Figures that can be read in order make no step back, and nor does my own counterpart.
+- If no entry has a year, steps back are counted from the entries whose prose has one, or else from the last that a weekday alone places.
 - After an entry that can't be placed in time, the next needs a year, a weekday or a later entry to go by.
 - "15/4" and "15-01-81" are only dates where they begin an entry, or have a weekday, an era or गते. "15.01.81" always needs one of those three. Elsewhere they can only be my own counterpart of a date beside them.
 - These aren't dates: a day with no month or a misspelled one, "12. April", "12 / 4 / 2024", part of a file name, a link ("[[13 April 2024]]" too), a code or a timestamp ("2024-04-13T10:00"), a count after a month ("in April 20 goats died"), and a lower-case "may" or "march" before an ordinary word in prose.

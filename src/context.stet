@@ -1,6 +1,8 @@
 // Works out which readings of one date are plausible, given its neighbors.
-import ./mentions { Hint, Mention }
-import ./readings { Reading, Span, has_anniversary, span_of_table }
+part steps
+
+import ./mentions { Hint, Mention, Side }
+import ./readings { Reading, Span, has_anniversary, span_of, span_of_table }
 import ./setup { Setup }
 
 // The nearest entry on one side that could be placed in time.
@@ -9,6 +11,7 @@ pub data Neighbor {
   bond: Bond,
   heading: Span? = none,      // the period that it's under, until an entry falls outside that
   interrupted: Span? = none,  // where the entries would go on, if a jump away was only an aside
+  trail: Trail? = none,       // This is none if the year only comes from prose.
 }
 
 pub type Bond =
@@ -20,6 +23,9 @@ pub data Context {
   before: Neighbor? = none,
   after: Neighbor? = none,
   is_undated: Bool = false,  // No date in the file has a year.
+  year_from: Side? = none,  // where the written years are, if they're all on one side of this entry
+  is_past_step: Bool = false,  // Its year came across a step back.
+  is_second_date: Bool = false,  // It shares its entry with the date before it.
 }
 
 // An entry may be written up this many days late, and so be out of order.
@@ -36,20 +42,42 @@ const all_time = Span { first: -20_000 * year, last: 20_000 * year }
 pub fn Context.plausible(self, mention: Mention, setup: Setup) -> List<Reading> {
   claim every reading in result { reading.is_of(mention, setup.months) }
 
-  var found = @under_heading(@near_neighbors(mention, setup), mention, setup)
-  for span in @rival_spans(found, mention, setup) {
+  @with_other_years(@near(mention, setup), mention, setup)
+}
+
+fn Context.near(self, mention: Mention, setup: Setup) -> List<Reading> {
+  claim every reading in result { reading.is_of(mention, setup.months) }
+
+  @under_heading(@near_neighbors(mention, setup), mention, setup)
+}
+
+// Adds the other years that the date may be in, besides those of the readings that are near.
+fn Context.with_other_years(
+  self,
+  take near: List<Reading>,
+  mention: Mention,
+  setup: Setup,
+) -> List<Reading> {
+  proved require every reading in near { reading.is_of(mention, setup.months) }
+
+  claim every reading in result { reading.is_of(mention, setup.months) }
+
+  var spans = mention.hints.flat_map(hint => hinted_spans(hint, mention, setup))
+  var in_order = @years_in_order(near, mention, setup)
+
+  // A hint that agrees settles the year, as in "**15 March** 2024".
+  if spans.any(span => near.any(reading => span.has(reading.day))) {
+    in_order.retain(rival => spans.any(span => span.has(rival.day)))
+    spans.clear()
+  }
+
+  var found = near + in_order
+  if @before?.interrupted is some(span) { spans.push(span) }
+  for span in spans {
     found = readings.with_anniversaries(found, span, mention, setup.months)
   }
 
   found
-}
-
-// The other times that the date may be in, besides those of the readings that were found.
-fn Context.rival_spans(self, found: [Reading], mention: Mention, setup: Setup) -> List<Span> {
-  var spans = mention.hints.flat_map(hint => hinted_spans(hint, mention, setup))
-  if spans.any(span => found.any(reading => span.has(reading.day))) { spans.clear() }
-  if @before?.interrupted is some(span) { spans.push(span) }
-  spans
 }
 
 fn hinted_spans(hint: Hint, mention: Mention, setup: Setup) -> List<Span> {
@@ -118,7 +146,7 @@ fn Context.near_neighbors(self, mention: Mention, setup: Setup) -> List<Reading>
 fn Context.spans_to_search(self, mention: Mention, setup: Setup) -> List<Span> {
   var spans = List<Span>()
   if @around() is some(span) {
-    if @is_close() { spans.push(span.widened(setup.reach)) }
+    if @is_close() { spans.push(span.widened(setup.reach + @drift())) }
     if mention.has_year() or mention.weekday is not none { spans.push(span.widened(year)) }
   }
 
@@ -152,17 +180,25 @@ fn Context.is_close(self) -> Bool {
   }
 }
 
+pub data Place { days: Span, trail: Trail, is_past_step: Bool }
+
 // Returns the days that the date may be on, if they're few enough to place its neighbors by. A date
-// that's flagged may do that too, as when it's outside the table or has the wrong weekday.
-pub fn Context.place(self, mention: Mention, setup: Setup) -> Span? {
-  var likely = @plausible(mention, setup)
+// that's flagged may do that too, as when it's outside the table, has the wrong weekday, or has
+// rival years from a step back, which it then passes on.
+pub fn Context.place(self, mention: Mention, setup: Setup) -> Place? {
+  near = @near(mention, setup)
+  is_past_step = @inherited_years() != 0 or @steps_back(near, mention, setup)
+  var likely = @with_other_years(near, mention, setup)
   if likely.any(reading => reading.fits(mention.weekday)) {
     likely.retain(reading => reading.fits(mention.weekday))
   }
 
-  first = try likely.min_by(reading => reading.day)
-  last = try likely.max_by(reading => reading.day)
-  if last.day - first.day > setup.reach { return none }
-  days = Span { first: first.day, last: last.day }
-  if mention.role is :period(count) { days.joined(last.period(count, setup.months)) } else { days }
+  rival_years = if is_past_step { @take_rival_years(edit likely) } else { 0 }
+  var days = try span_of(likely)
+  if days.last - days.first > setup.reach or rival_years.abs() > max_rival_years { return none }
+  if mention.role is :period(count) {
+    for reading in likely { days = days.joined(reading.period(count, setup.months)) }
+  }
+
+  Place { days, trail: try @trail(likely, rival_years, setup), is_past_step }
 }

@@ -1,7 +1,7 @@
 // Finds each date's neighbors, and so its verdict. An entry goes by the entries on either side. A
 // date in prose goes by its own entry, and doesn't sway the entries, since it may be a birthday.
 import ./calendar { Date, Table, Weekday, weekday_of }
-import ./context { Context, Neighbor }
+import ./context { Context, Neighbor, Place }
 import ./mentions { Mention }
 import ./readings { Reading, Span }
 import ./setup { Setup }
@@ -115,7 +115,13 @@ fn contexts_of(found: [Mention], setup: Setup) -> List<Context> {
   is_undated = not found.any(mention => mention.has_year())
   has_dated_entry = found.any(mention => mention.is_entry and mention.has_year())
   background = if has_dated_entry { none } else { prose_neighbor(none, found, setup) }
+  (first, last) = anchors(found, setup)
   var contexts = List.filled(found.size, Context { is_undated })
+  for at, mention in found {
+    if not mention.is_entry or first <= at <= last { continue }
+    contexts[at].year_from = if at < first { :after } else { :before }
+    contexts[at].is_second_date = found.get(at - 1)?.line == mention.line
+  }
 
   // The second round lets an entry that the first one settled help those before it.
   for _ in 0..2 {
@@ -124,6 +130,31 @@ fn contexts_of(found: [Mention], setup: Setup) -> List<Context> {
   }
 
   contexts
+}
+
+// Returns the positions of the first and last entries that the others take their years from. If no
+// entry has a year, those are the ones whose prose has, or else the last that a weekday places.
+fn anchors(found: [Mention], setup: Setup) -> (Int, Int) {
+  entries_with(found, mention => mention.is_entry and mention.has_year())
+    else entries_with(found, mention => mention.has_year()) else {
+      last = found.find_last_where(mention => {
+        mention.is_entry and Context { is_undated: true }.place(mention, setup) is not none
+      }) else -1
+
+      (last, last)
+    }
+}
+
+// Finds the first and last entries that have such a date. It's -1 for prose above them all.
+fn entries_with(found: [Mention], is_wanted: fn(Mention) -> Bool) -> (Int, Int)? {
+  (
+    entry_of(found, try found.find_where(is_wanted)),
+    entry_of(found, try found.find_last_where(is_wanted)),
+  )
+}
+
+fn entry_of(found: [Mention], at: Int) -> Int {
+  found[..=at].find_last_where(mention => mention.is_entry) else -1
 }
 
 // Gives each entry its later neighbor. Returns the neighbor of any prose above the first entry.
@@ -136,8 +167,13 @@ fn carry_back(
   var after = background
   for at, mention in reverse found {
     if not mention.is_entry { continue }
-    contexts[at].after = after
-    after = pass_entry(after, mention, contexts[at], setup)
+    edit context = contexts[at]
+    context.after = if context.carries_from(:after) { after } else { none }
+    after = if context.carries_from(:after) {
+      pass_entry(after, mention, edit context, setup)
+    } else {
+      none
+    }
   }
 
   after
@@ -151,15 +187,17 @@ fn carry_forward(
   found: [Mention],
   setup: Setup,
 ) {
-  var before = background, start = 0
+  var before = background, entry = first_entry, start = 0
   for run in found.chunks_by(mention => mention.is_entry) {
     if run[0].is_entry {
       for at in start..start + run.size {
-        contexts[at].before = before
-        before = pass_entry(before, found[at], contexts[at], setup)
+        edit context = contexts[at]
+        context.before = if context.carries_from(:before) { before } else { none }
+        entry = pass_entry(before, found[at], edit context, setup)
+        before = if context.carries_from(:before) { entry } else { none }
       }
     } else {
-      neighbor = prose_neighbor(if start == 0 { first_entry } else { before }, run, setup)
+      neighbor = prose_neighbor(entry, run, setup)
       for at in start..start + run.size { contexts[at].before = neighbor }
     }
 
@@ -168,12 +206,29 @@ fn carry_forward(
 }
 
 // Returns the neighbor of the entry beyond `entry`.
-fn pass_entry(previous: Neighbor?, entry: Mention, context: Context, setup: Setup) -> Neighbor? {
-  days = context.place(entry, setup) else return Neighbor { ..try previous, bond: :distant }
-  if entry.role is :period(_) { return Neighbor { days, bond: :heading, heading: days } }
+fn pass_entry(
+  previous: Neighbor?,
+  entry: Mention,
+  edit context: Context,
+  setup: Setup,
+) -> Neighbor? {
+  Place { days, trail, is_past_step } = context.place(entry, setup)
+    else return Neighbor { ..try previous, bond: :distant }
+  if is_past_step { context.is_past_step = true }
+  if entry.role is :period(_) {
+    return Neighbor { days, bond: :heading, heading: days, trail }
+  }
 
-  var next = Neighbor { days, bond: :adjacent }
+  var next = Neighbor { days, bond: :adjacent, trail }
   last = previous else return next
+
+  // A writer's own counterpart may settle a step back, but a wrong one doesn't make one.
+  if context.is_second_date
+      and last.trail is some(own)
+      and own.rival_years.abs() <= trail.rival_years.abs() {
+    next.trail = own
+  }
+
   if last.heading is some(heading) and heading.has(days.first) { next.heading = heading }
   next.interrupted = interruption(last, entry, days, setup.reach)
   next
@@ -196,11 +251,12 @@ fn interruption(last: Neighbor, entry: Mention, days: Span, reach: Int) -> Span?
 fn prose_neighbor(entry: Neighbor?, prose: [Mention], setup: Setup) -> Neighbor? {
   var days = entry?.days
   for mention in prose {
-    if Context {}.place(mention, setup) is some(span) { days = span.joined(days) }
+    if Context {}.place(mention, setup) is some(place) { days = place.days.joined(days) }
   }
 
   Neighbor {
     days: try days,
     bond: if entry?.bond is some(:distant) { :distant } else { :adjacent },
+    trail: entry?.trail,
   }
 }

@@ -292,12 +292,21 @@ type Pause = short(Gap) | until_next_year(DaysEarly)
 data Visit { pause: Pause, is_nepali: Bool, has_weekday: Bool }
 type Visits = List<Visit> where 2 <= it.size <= 6
 
-// On its way from the entry `dated`, the year is lost at a long pause and found again at a weekday.
-fn is_year_known(visits: [Visit], dated: Int, at: Int) -> Bool {
-  if at == dated or visits[at].has_weekday { return true }
-  nearer = if at > dated { at - 1 } else { at + 1 }
-  visits[max(at, nearer)].pause is :short(_) and is_year_known(visits, dated, nearer)
+// Counts the rival years of the entry `at`. On the way from the entry `dated`, each long pause adds
+// one, and a weekday rules them all out. A year that has no such day isn't a rival.
+fn rival_count(visits: [Visit], meant: [Date], dated: Int, at: Int) -> Int {
+  if at == dated or visits[at].has_weekday { return 0 }
+  inward = (dated - at).sign()
+  var count = rival_count(visits, meant, dated, at + inward)
+  if visits[max(at, at + inward)].pause is :until_next_year(_) { count += 1 }
+  while count > 0 and is_missing(Date { ..meant[at], year: meant[at].year + inward * count }) {
+    count -= 1
+  }
+
+  count
 }
+
+fn is_missing(date: Date) -> Bool { Reading.of(date, team().months).standing == :nonexistent }
 
 test "in a diary of yearly visits, a date is read as it was meant, or flagged if it can't be told" (
   start: u8,
@@ -325,11 +334,81 @@ test "in a diary of yearly visits, a date is read as it was meant, or flagged if
   judged = verdicts_on(notes)
   for at, date in meant {
     for verdict in judged[2 * at..2 * at + 2] {
-      if is_year_known(visits, dated, at) {
+      if rival_count(visits, meant, dated, at) == 0 {
         expect verdict is :paired(read, _) and read == date
       } else {
         expect verdict is :flagged(:several(dates)) and dates.has(date)
       }
     }
   }
+}
+
+test "a step back of a week has no rival, and one of eight days has" {
+  expect read_as("10 Apr 2024; 3 Apr; 27 March") == "2024-4-10; 2024-4-3; 2024-3-27"
+  expect read_as("10 Apr 2024; 2 Apr; 11 Apr") == "2024-4-10; several; several"
+  expect read_as("10 Apr; 3 Apr 2024") == "2024-4-10; 2024-4-3"
+  expect read_as("1 Apr; 10 Apr; 2 Apr 2024") == "several; several; 2024-4-2"
+}
+
+test "a weekday settles a step back for its entry and those beyond, and for no others" {
+  expect read_as("10 Apr 2024; 15 March; Sat 16 March; 17 March")
+    == "2024-4-10; several; 2024-3-16; 2024-3-17"
+  expect read_as("10 Apr 2024; 11 Apr; 15 March; 10 Feb; Tue 17 March; 18 March")
+    == "2024-4-10; 2024-4-11; several; several; 2026-3-17; 2026-3-18"
+  expect read_as("9 Apr; Wed 10 Apr; 11 Apr; 14 March; 15 March 2025")
+    == "2024-4-9; 2024-4-10; several; 2025-3-14; 2025-3-15"
+  expect read_as("20 Feb 2024; 4 March; Tue 25 Feb") == "2024-2-20; 2024-3-4; 2025-2-25"
+}
+
+test "a day that only one of the years has settles a step back" {
+  expect read_as("30 Poush; 4 Jan 2024") == "2079-9-30; 2024-1-4"
+  expect read_as("10 March 2024; 29 Feb") == "2024-3-10; 2024-2-29"
+}
+
+test "rival years carry over a gap that's only within reach in one of them" {
+  expect read_as("14 Apr; 29 Asar; 3 July; 23 June 2023") == "several; several; several; 2023-6-23"
+}
+
+test "a step back counts if it's more than a week in the year that keeps the order" {
+  expect read_as("14 Apr 2021; 14 Feb; 29 Mangsir; Tue 5 Dec").ends_with("2023-12-5")
+}
+
+test "a weekday that fits neither year settles nothing" {
+  expect read_as("10 Apr 2024; 15 March; Thu 20 Apr; 21 Apr")  // It would fit 2023.
+    == "2024-4-10; several; weekday; several"
+}
+
+test "a step back has no rival between written years, within a heading, or in prose" {
+  expect read_as("10 Apr 2024; 15 March; 1 Feb 2024") == "2024-4-10; 2024-3-15; 2024-2-1"
+  expect read_as(each("# 2024", "# April 2024") + "; 25 Apr; 2 Apr").ends_with("2024-4-2")
+  expect read_as("# April 2024; 25 Apr; 15 March").ends_with("several")
+  expect read_as("10 Apr 2024: closed on 15 March; 11 Apr") == "2024-4-10; 2024-3-15; 2024-4-11"
+}
+
+test "prose shares its entry's rival years, above the first entry too" {
+  expect read_as("10 Apr 2024; 15 March: left on 20 Feb, back Sun 16 March; 17 March")
+    == "2024-4-10; several; several; 2025-3-16; several"
+  expect read_as("Due 1 May; 10 Apr; 15 March 2025") == "several; several; 2025-3-15"
+}
+
+test "a year near an entry settles a step back if it agrees" {
+  expect read_as("10 Apr 2024; **15 March** 2024: rain; 16 March").ends_with("2024-3-15; 2024-3-16")
+  expect read_as("10 Apr 2024;# Survey 2024-25; 15 March").ends_with("several")
+}
+
+test "a step back has a rival when the year comes from prose or a weekday" {
+  expect read_as("Begun 12 Apr 2024; 14 Apr; 15 March") == "2024-4-12; 2024-4-14; several"
+  expect read_as("14 Apr: begun 12 Apr 2024; 15 March") == "2024-4-14; 2024-4-12; several"
+  expect read_as("Sat 13 Apr; 14 Apr; 15 March") == "2024-4-13; 2024-4-14; several"
+  expect read_as("Typed 20 May 2024; 10 Apr; 1 June") == "2024-5-20; 2024-4-10; 2024-6-1"
+}
+
+test "figures that may be in order make no step back, and hide none" {
+  expect read_as("20 Apr 2024; 4/5; 6 May").ends_with("2024-5-6")
+  expect read_as("20 Apr 2024; 4/5; 6 Apr").ends_with("several")
+}
+
+test "however many steps back there are, no entry beyond them is converted" {
+  judged = verdicts_on("10 Apr 2024\n" + "15 March\n10 Apr\n".repeat(40))
+  expect judged[1..].all(verdict => verdict is :flagged(_))
 }

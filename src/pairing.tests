@@ -649,3 +649,42 @@ test "a paired list gains nothing, and is flagged just if a date in it is wrong"
 
 expect paired("1 Baisakh 2081 (13 April), 14 April (2 Baisakh), 3 Baisakh")
   .ends_with("[AD=2024-04-15]")
+
+test "dates beyond a step back lose their counterparts, and the flag names both years" {
+  notes = "## 10 April 2024 [BS=2080-12-28]\nThe road closed on 15 March [BS=2080-12-02].\n"
+    + "## 11 April [BS=2080-12-29]\n## 4 April [BS=2080-12-22]\n"
+    + "## 27 March\nWe leave on 30 March.\n## 28 March\n"
+  expect paired(notes.replace("27 March", "27 March [BS=2080-12-14]")) == notes
+  expect flags(notes) == [27, 30, 28].map(day => "could be 2024-03-{day} AD or 2025-03-{day} AD")
+}
+
+test "entries above the first written year are flagged across a step back" {
+  notes = "## 10 April\n## 11 April\n## 15 March 2025 [BS=2081-12-02]\n"
+    + "## 20 February [BS=2081-11-08]\n## 5 January 2025 [BS=2081-09-21]\n"
+  expect paired(notes) == notes
+  expect flags(notes) == [10, 11].map(day => "could be 2025-04-{day} AD or 2024-04-{day} AD")
+}
+
+test "a weekday gives next year's visit its counterparts" {
+  notes = "## 10 April 2024 [BS=2080-12-28]\n## 11 April [BS=2080-12-29]\n"
+    + "## Saturday 15 March [BS=2081-12-02]\n## चैत ३ गते [AD=२०२५-०३-१६]\n"
+  expect pair(notes, team()) == Paired { text: notes, notices: [] }
+}
+
+test "a writer's wrong counterpart makes no step back" {
+  entry = "1 Baisakh (13 {each("March", "May")})"
+  notes = each(
+    "12 April 2024 [BS=2080-12-30]\n{entry}\n14 April [BS=2081-01-02]",
+    "12 April [BS=2080-12-30]\n{entry}\n14 April 2024 [BS=2081-01-02]",
+  )
+  expect paired(notes) == notes
+  expect flags(notes) == ["the date beside it is another day: 2081-01-01 BS is 2024-04-13 AD"]
+}
+
+test "a weekday on a writer's counterpart settles a step back" {
+  notes = each(
+    "10 April 2024 [BS=2080-12-28]\n2 Chait (Sat 15 March)\n16 March [BS=2081-12-03]",
+    "9 April [BS=2080-12-27]\n28 Chait (Wed 10 April)\n15 March 2025 [BS=2081-12-02]",
+  )
+  expect pair(notes, team()) == Paired { text: notes, notices: [] }
+}

@@ -24,6 +24,13 @@ pub fn Span.joined(self, other: Span?) -> Span {
   Span { first: min(@first, more.first), last: max(@last, more.last) }
 }
 
+pub fn span_of(found: [Reading]) -> Span? {
+  Span {
+    first: (try found.min_by(reading => reading.day)).day,
+    last: (try found.max_by(reading => reading.day)).day,
+  }
+}
+
 pub fn span_of_table(months: Table) -> Span {
   Span { first: months.first_day(), last: months.last_day() }
 }
@@ -48,6 +55,14 @@ pub fn Reading.period(self, count: Int, months: Table) -> Span {
   end = @date.month - 1 + count
   next = Date { ..@date, year: @date.year + end / 12, month: end % 12 + 1 }
   Span { first: @day, last: Reading.of(next, months).day - 1 }
+}
+
+pub fn Reading.years_later(self, count: Int, months: Table) -> Reading {
+  if count == 0 {
+    self
+  } else {
+    Reading.of(Date { ..@date, year: @date.year + count }, months)
+  }
 }
 
 pub fn has_anniversary(among: [Reading], reading: Reading) -> Bool {
