@@ -688,3 +688,17 @@ test "a weekday on a writer's counterpart settles a step back" {
   )
   expect pair(notes, team()) == Paired { text: notes, notices: [] }
 }
+
+test "a deadline keeps its counterpart, and doesn't move the rest of the diary" {
+  notes = "## 10 April 2024 [BS=2080-12-28]\nDeadlines:\n\n"
+    + "- 3 March 2025 [BS=2081-11-19]: permit expires\n\n## 11 April\nRain.\n\n## 12 April\n"
+  expect paired(notes) == notes
+  expect flags(notes)[0] == "could be 2025-04-11 AD or 2024-04-11 AD"
+}
+
+test "a weekday brings the diary back from a deadline on a wrapped line" {
+  notes = "10 April 2024 [BS=2080-12-28]\nThe warden said that the permit expires\n"
+    + "3 March 2025 [BS=2081-11-19] unless we renew it.\n\n"
+    + "Thursday 11 April [BS=2080-12-29]\nRain.\n\n12 April [BS=2080-12-30]\n"
+  expect pair(notes, team()) == Paired { text: notes, notices: [] }
+}
