@@ -412,3 +412,39 @@ test "however many steps back there are, no entry beyond them is converted" {
   judged = verdicts_on("10 Apr 2024\n" + "15 March\n10 Apr\n".repeat(40))
   expect judged[1..].all(verdict => verdict is :flagged(_))
 }
+
+// How an entry begins, what comes before its first deadline, and what comes before any others.
+table Deadlines         | mark: Str    | first: Str               | more: Str {
+  bullets_in_section    | "## "        | "\n- "                   | "\n- "
+  paragraphs_in_section | "\u{feff}# " | "\r\n\r\n"               | "\r\n\r\n"
+  list_under_prose      | ""           | "\nDeadlines:\n* "       | "\n* "
+  wrapped_prose         | ""           | "\nThe permit expires\n" | "\nand visa 2 expires\n"
+}
+
+data Deadline { days_ahead: u16, is_nepali: Bool }
+type FewDeadlines = List<Deadline> where 1 <= it.size <= 4
+
+test "whatever deadlines an entry lists, no date after them is converted as the wrong one" (
+  start: u16,
+  layout: Deadlines,
+  deadlines: FewDeadlines,
+  next: Entry,
+) {
+  day = team().months.first_day() + Int(start) % 700
+  today = date_on(day, false)
+  var notes = "{layout.mark}{day_and_month(today)} {today.year}"
+  for at, deadline in deadlines {
+    due = date_on(day + 91 + Int(deadline.days_ahead) % 1000, deadline.is_nepali)
+    notes += "{if at == 0 { layout.first } else { layout.more }}{day_and_month(due)} {due.year}."
+  }
+
+  meant = date_on(day + next.gap, next.is_nepali)
+  notes += "\nWe leave on {day_and_month(meant)}.\n\n"
+    + "{layout.mark}{next.written(meant, day + next.gap)}{layout.mark}{day_and_month(meant)}"
+  [.., in_prose, first, second] = verdicts_on(notes) else panic("the notes end in three dates")
+  for verdict in [in_prose, first, second] {
+    if verdict is :paired(read, _) { expect read == meant }
+  }
+
+  if next.has_year { expect second is :paired(_, _) }
+}
