@@ -1,7 +1,8 @@
 # Notes
 
 ## Open questions about the spec
-- **Is a later date at the start of a line an entry?** It is, unless the line above broke off at an English word such as "on" or "until". So "the permit expires", wrapped before "3 March 2025", still moves the next entries to 2025. The alternative is to ask that entries be headings, or follow a blank line.
+- **Should a year that's only in prose go to both ends of a long diary?** It does, so under "Begun 12 April 2024", a diary that runs on to the next February can end in 2024, with no flag. Mending that would change the years of entries that are in order. A year on any entry avoids it.
+- **Should a deadline give its year to the entries above it?** It does if it's the first written year and they're in order: "## 10 April" above "- 3 May 2025: permit expires" is taken for 2025, with no flag.
 - **Should a number near a date hold it up?** It does if it may be the date's year, so "a total of 2000 seedlings came on 12 April" is flagged. Ignoring it would misdate "the flood of 2022 began on 12 April".
 - **Is the 12 in "12 to 15 April" a date?** It isn't, so only 15 April gets a bracket, with no flag. "12-15 April" is flagged.
 - **May a weekday alone give the year?** It does if no date in the file has a year, and just one year of the table fits. That trusts the weekday, and that the table covers the notes.
@@ -32,6 +33,8 @@
 - Each step back that isn't settled adds one more rival year. A weekday settles nothing between itself and the written year, and can't rule out a Nepali date that's beyond the table.
 - A step back is also settled by a day that only one of the years has ("29 February"), or by a nearby year that agrees with the one carried ("**15 March** 2024"). Figures that can be read in order make no step back, and nor does my own counterpart.
 - If no entry has a year, steps back are counted from the entries whose prose has one, or else from the last that a weekday alone places.
+- A jump ahead that may be a deadline is settled by an entry that's back among the earlier ones, or by a later one with a year or a fitting weekday. Another possible deadline doesn't settle it, and nor does a later item of the same list, but a weekday with no year directly under prose does. Dates in the prose below the deadline have the rival year too.
+- A month and year alone on a line ("March 2025") may be a deadline, like a day.
 - After an entry that can't be placed in time, the next needs a year, a weekday or a later entry to go by.
 - "15/4" and "15-01-81" are only dates where they begin an entry, or have a weekday, an era or गते. "15.01.81" always needs one of those three. Elsewhere they can only be my own counterpart of a date beside them.
 - These aren't dates: a day with no month or a misspelled one, "12. April", "12 / 4 / 2024", part of a file name, a link ("[[13 April 2024]]" too), a code or a timestamp ("2024-04-13T10:00"), a count after a month ("in April 20 goats died"), and a lower-case "may" or "march" before an ordinary word in prose.

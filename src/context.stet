@@ -9,9 +9,8 @@ import ./setup { Setup }
 pub data Neighbor {
   days: Span,
   bond: Bond,
-  heading: Span? = none,      // the period that it's under, until an entry falls outside that
-  interrupted: Span? = none,  // where the entries would go on, if a jump away was only an aside
-  trail: Trail? = none,       // This is none if the year only comes from prose.
+  heading: Span? = none,  // the period that it's under, until an entry falls outside that
+  trail: Trail? = none,   // This is none if the year only comes from prose.
 }
 
 pub type Bond =
@@ -26,10 +25,11 @@ pub data Context {
   year_from: Side? = none,  // where the written years are, if they're all on one side of this entry
   is_past_step: Bool = false,  // Its year came across a step back.
   is_second_date: Bool = false,  // It shares its entry with the date before it.
+  interrupted: List<Span> = [],  // where the entries would go on, if a jump was only an aside
 }
 
 // An entry may be written up this many days late, and so be out of order.
-const days_out_of_order = 7
+pub const days_out_of_order = 7
 
 const year = 366
 
@@ -72,7 +72,7 @@ fn Context.with_other_years(
   }
 
   var found = near + in_order
-  if @before?.interrupted is some(span) { spans.push(span) }
+  spans.extend(@interrupted)
   for span in spans {
     found = readings.with_anniversaries(found, span, mention, setup.months)
   }
@@ -115,11 +115,6 @@ fn Context.under_heading(self, near: [Reading], mention: Mention, setup: Setup) 
 
 fn Neighbor.precedes(self, reading: Reading) -> Bool {
   reading.day >= @days.first - days_out_of_order
-}
-
-// The days that the next entry may be on, if it's in order and within reach.
-pub fn Neighbor.days_ahead(self, reach: Int) -> Span {
-  Span { first: @days.first - days_out_of_order, last: @days.last + reach }
 }
 
 fn Context.near_neighbors(self, mention: Mention, setup: Setup) -> List<Reading> {

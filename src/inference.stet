@@ -2,6 +2,7 @@
 // date in prose goes by its own entry, and doesn't sway the entries, since it may be a birthday.
 import ./calendar { Date, Table, Weekday, weekday_of }
 import ./context { Context, Neighbor, Place }
+import ./jumps { Jumps }
 import ./mentions { Mention }
 import ./readings { Reading, Span }
 import ./setup { Setup }
@@ -135,14 +136,15 @@ fn contexts_of(found: [Mention], setup: Setup) -> List<Context> {
 // Returns the positions of the first and last entries that the others take their years from. If no
 // entry has a year, those are the ones whose prose has, or else the last that a weekday places.
 fn anchors(found: [Mention], setup: Setup) -> (Int, Int) {
-  entries_with(found, mention => mention.is_entry and mention.has_year())
-    else entries_with(found, mention => mention.has_year()) else {
-      last = found.find_last_where(mention => {
-        mention.is_entry and Context { is_undated: true }.place(mention, setup) is not none
-      }) else -1
+  written = entries_with(found, mention => mention.is_entry and mention.has_year())
+    else entries_with(found, mention => mention.has_year())
+  if written is some(ends) { return ends }
 
-      (last, last)
-    }
+  last = found.find_last_where(mention => {
+    mention.is_entry and Context { is_undated: true }.place(mention, setup) is not none
+  }) else -1
+
+  (last, last)
 }
 
 // Finds the first and last entries that have such a date. It's -1 for prose above them all.
@@ -168,11 +170,12 @@ fn carry_back(
   for at, mention in reverse found {
     if not mention.is_entry { continue }
     edit context = contexts[at]
-    context.after = if context.carries_from(:after) { after } else { none }
-    after = if context.carries_from(:after) {
-      pass_entry(after, mention, edit context, setup)
+    if context.carries_from(:after) {
+      context.after = after
+      after = pass_entry(after, mention, edit context, setup) else distant(after)
     } else {
-      none
+      context.after = none
+      after = none
     }
   }
 
@@ -188,32 +191,45 @@ fn carry_forward(
   setup: Setup,
 ) {
   var before = background, entry = first_entry, start = 0
+  var jumps = Jumps { last: background?.days }
   for run in found.chunks_by(mention => mention.is_entry) {
     if run[0].is_entry {
       for at in start..start + run.size {
         edit context = contexts[at]
         context.before = if context.carries_from(:before) { before } else { none }
-        entry = pass_entry(before, found[at], edit context, setup)
+        context.interrupted = jumps.interrupted
+        placed = pass_entry(before, found[at], edit context, setup)
+
+        // An entry that may be years earlier doesn't show how far away the next one is.
+        if placed is some(Neighbor { days, trail: some(trail), .. }) and trail.rival_years >= 0 {
+          jumps.pass_entry(found[at], days, setup.reach)
+        } else {
+          jumps.pass_unplaced(found[at], setup)
+        }
+
+        entry = placed else distant(before)
         before = if context.carries_from(:before) { entry } else { none }
       }
     } else {
       neighbor = prose_neighbor(entry, run, setup)
-      for at in start..start + run.size { contexts[at].before = neighbor }
+      for at in start..start + run.size {
+        contexts[at].before = neighbor
+        contexts[at].interrupted = jumps.left_behind()
+      }
     }
 
     start += run.size
   }
 }
 
-// Returns the neighbor of the entry beyond `entry`.
+// Returns the neighbor of the entry beyond `entry`, or none if `entry` can't be placed.
 fn pass_entry(
   previous: Neighbor?,
   entry: Mention,
   edit context: Context,
   setup: Setup,
 ) -> Neighbor? {
-  Place { days, trail, is_past_step } = context.place(entry, setup)
-    else return Neighbor { ..try previous, bond: :distant }
+  Place { days, trail, is_past_step } = try context.place(entry, setup)
   if is_past_step { context.is_past_step = true }
   if entry.role is :period(_) {
     return Neighbor { days, bond: :heading, heading: days, trail }
@@ -230,22 +246,10 @@ fn pass_entry(
   }
 
   if last.heading is some(heading) and heading.has(days.first) { next.heading = heading }
-  next.interrupted = interruption(last, entry, days, setup.reach)
   next
 }
 
-// A jump back in time, or one at a wrapped line, may be a date that's only spoken of. The doubt
-// lasts until the entries are back where they were, or one is placed in that season of another
-// year.
-fn interruption(last: Neighbor, entry: Mention, days: Span, reach: Int) -> Span? {
-  is_jump = days.last < last.days.first - reach
-    or (entry.may_be_wrapped and days.first > last.days.last + reach)
-  if is_jump { return last.interrupted else last.days_ahead(reach) }
-
-  span = try last.interrupted
-  is_settled = days.first >= span.first or span.has_time_of_year(days.first)
-  if is_settled and not entry.may_be_wrapped { none } else { span }
-}
+fn distant(neighbor: Neighbor?) -> Neighbor? { Neighbor { ..try neighbor, bond: :distant } }
 
 // A date in prose may share its year with its entry, or with any full date in the same prose.
 fn prose_neighbor(entry: Neighbor?, prose: [Mention], setup: Setup) -> Neighbor? {

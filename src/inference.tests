@@ -448,3 +448,57 @@ test "whatever deadlines an entry lists, no date after them is converted as the 
 
   if next.has_year { expect second is :paired(_, _) }
 }
+
+test "other jumps ahead carry their year on" {
+  above = each(
+    "10 Apr 2024: rain",
+    "10 Apr 2024; Rain.; ",
+    "## 10 Apr 2024; Rain.;## Second visit",
+    "## 10 Apr 2024;# Visit 2; Rain.;",
+    "# April 2024; 10 Apr;",
+  )
+  expect read_as("{above}; 3 March 2025; 11 Apr").ends_with("2025-3-3; 2025-4-11")
+}
+
+test "the doubt about a deadline lasts until a weekday or a year settles it" {
+  jump = "10 Apr 2024; Rain.; 3 March 2025"
+  expect read_as("{jump};; 4 March;; 11 Apr").ends_with("2025-3-4; several")
+  expect read_as("{jump};; Mon 4 March;; 11 Apr").ends_with("weekday; several")
+  expect read_as("{jump};; 11 Apr;; Fri 12 Apr; 13 Apr").ends_with("several; 2024-4-12; 2024-4-13")
+  (settling, year) = each(
+    ("## 4 March 2025", 2025),
+    ("; Tue 4 March", 2025),
+    ("Snow.; Fri 11 Apr", 2025),
+    ("Snow.; Thu 11 Apr", 2024),
+    ("Snow.; 11 Apr 2024", 2024),
+  )
+  expect read_as("{jump}; {settling}; Rain.; 12 Apr").ends_with("{year}-4-12")
+}
+
+test "an earlier jump that isn't settled doesn't hide a later one" {
+  earlier = each("10 Nov 2022", "10 Nov 2026")
+  expect read_as("{earlier}; Rain.; 10 Apr 2024; It expires; 3 March 2025;; 11 Apr")
+    .ends_with("several")
+  expect read_as("10 Nov 2022; Rain.; 10 Apr 2024;; 3 March 2022;; 11 Apr").ends_with("several")
+}
+
+test "a deadline may have a month alone, a weekday for its year, or the first year in the notes" {
+  expect read_as("10 Apr 2024; It expires; April 2025.;; 11 Apr").ends_with("several")
+  expect read_as("## 10 Apr 2024;- Sat 15 March;## 11 Apr").ends_with("2025-3-15; several")
+  expect read_as("## Wed 10 Apr;## 11 Apr;- 3 March 2025;## 12 Apr").ends_with("several")
+}
+
+test "flagged entries that may be in order shorten a jump ahead, but don't hide one" {
+  expect read_as("25 Dec 2023; 24/3;## 8/3; 20 Sep 2024; 19 Dec").ends_with("2024-12-19")
+  expect read_as("## 10 Apr 2024" + ";## 11 Apr".repeat(9) + ";- 15 Apr 2025;## 12 Apr")
+    .ends_with("2025-4-15; several")
+}
+
+test "a near deadline doesn't hide where a section was before a far one" {
+  expect read_as("## 10 Apr 2024;- 20 June 2024;- 3 March 2025;## 11 Apr").ends_with("several")
+}
+
+test "the doubt about a deadline goes on with the entries, beyond the reach" {
+  expect read_as("## 10 Apr 2024;- 3 March 2025;## 1 June;## 20 Aug;- 1 Nov 2025;## 28 Oct")
+    == "2024-4-10; 2025-3-3; several; several; 2025-11-1; several"
+}

@@ -1,5 +1,5 @@
 // Finds the dates in notes, and keeps what each says by itself. It doesn't choose among readings.
-part hints, named_dates, numeric_dates
+part hints, layout, named_dates, numeric_dates
 
 import ./calendar { Calendar, Date, Day, Month, Weekday, Year }
 import ./digits { Digits, is_digit }
@@ -54,6 +54,7 @@ pub data Mention {
   digits: Digits,
   is_entry: Bool,                // It dates an entry, and isn't just spoken of in one.
   may_be_wrapped: Bool = false,  // The line above broke off at a word such as "on".
+  footing: Footing = :firm,
   hints: List<Hint> = [],
 }
 
@@ -105,6 +106,7 @@ pub fn find(text: [Char], setup: Setup) -> List<Mention> {
   claim are_in_order(result, 0, text.size)
 
   var found = List<Mention>(), offset = 0, line_number = 1, previous: Line? = none
+  var layout = Layout {}
   while offset < text.size {
     rest = text[offset..]
     chars = rest[..rest.find('\n') else rest.size]
@@ -120,9 +122,12 @@ pub fn find(text: [Char], setup: Setup) -> List<Mention> {
       }
 
       if not here.is_empty() { here[0].may_be_wrapped = breaks_off(text[..offset]) }
+      footing = layout.pass_line(chars, here)
+      for edit mention in here { mention.footing = footing }
       found.append(here)
       previous = line
     } else {
+      _ = layout.pass_line(chars, [])
       previous = none
     }
 

@@ -702,3 +702,10 @@ test "a weekday brings the diary back from a deadline on a wrapped line" {
     + "Thursday 11 April [BS=2080-12-29]\nRain.\n\n12 April [BS=2080-12-30]\n"
   expect pair(notes, team()) == Paired { text: notes, notices: [] }
 }
+
+test "a jump ahead in a heading, or directly under an entry, carries its year on" {
+  notes = "10 May 2023 [BS=2080-01-27]: rain\n8 May 2024 [BS=2081-01-26]: back again\n"
+    + "9 May [BS=2081-01-27]: rain\nWe went home.\n"
+    + "## 3 March 2025 [BS=2081-11-19]\nSnow.\n## 11 April [BS=2081-12-29]\n"
+  expect pair(notes, team()) == Paired { text: notes, notices: [] }
+}

@@ -1,0 +1,92 @@
+// An entry that's far from the one before may be a date that's only spoken of, such as a birthday
+// or a deadline. This keeps track of where the entries would go on if it is.
+import ./calendar { weekday_of }
+import ./context { days_out_of_order }
+import ./mentions { Mention }
+import ./readings { Span, span_of }
+import ./setup { Setup }
+
+pub data Jumps {
+  last: Span?,  // the last entry that could be placed, or at first the prose that gives the year
+  latest: Int? = none,  // the day that the entries since then may have got to
+  opening: Int? = none,  // the day of the entry that any asides since then are in
+
+  // There's one for each jump that isn't settled, in the order of the page.
+  interrupted: List<Span> = [],
+}
+
+// An entry that's in doubt may go on from the last one, or from those before a jump ahead.
+pub fn Jumps.pass_unplaced(edit self, entry: Mention, setup: Setup) {
+  (some(last), some(latest)) = (@last, @latest) else return
+  ahead = Span { first: latest, last: latest + setup.reach }
+  @latest = last_day_within(ahead, entry, setup) else latest
+  for edit span in @interrupted {
+    if span.last < last.first and last_day_within(span, entry, setup) is some(day) {
+      span.last = max(span.last, day + setup.reach)
+    }
+  }
+}
+
+fn last_day_within(span: Span, entry: Mention, setup: Setup) -> Int? {
+  span_of(readings.within(span, entry, setup.months))?.last
+}
+
+pub fn Jumps.pass_entry(edit self, entry: Mention, days: Span, reach: Int) {
+  if @last is some(last) { @move_from(last, entry, days, reach) }
+  @last = days
+  @latest = days.last
+  if entry.footing != :aside { @opening = days.first }
+
+  // A heading such as "April 2022" starts afresh, unless it may be a deadline.
+  if entry.role is :period(_) { @interrupted = @left_behind() }
+}
+
+fn Jumps.move_from(edit self, last: Span, entry: Mention, days: Span, reach: Int) {
+  is_ahead = if entry.may_be_wrapped {
+    days.first > last.last + reach
+  } else {
+    entry.footing is :aside | :under_prose and @latest is some(day) and days.first > day + reach
+  }
+
+  var is_jump = is_ahead or days.last < last.first - reach
+
+  // The entries are back where they were, so any jumps since then were asides.
+  if @interrupted.find_where(span => span.has(days.first)) is some(at) {
+    @interrupted.truncate(at + 1)
+    is_jump = false
+  }
+
+  // A run of jumps back is one aside.
+  is_new = is_jump and (is_ahead or @interrupted.all(span => span.last < last.first))
+  @interrupted.retain(span => not settles(entry, days, span, last, is_jump))
+  if not is_new { return }
+
+  // The date above a deadline may be a nearer one.
+  left = if is_ahead and (@opening, @latest) is (some(opening), some(latest)) {
+    Span { first: min(opening, last.first), last: latest }
+  } else {
+    last
+  }
+
+  @interrupted.push_unique(Span { first: left.first - days_out_of_order, last: left.last + reach })
+}
+
+// Lists where the entries were before each jump ahead.
+pub fn Jumps.left_behind(self) -> List<Span> {
+  @interrupted.filter(span => @last is some(last) and span.last < last.first)
+}
+
+// The entry on `days`, which follows one on `last`, ends the doubt about going on in `span`.
+fn settles(entry: Mention, days: Span, span: Span, last: Span, is_jump: Bool) -> Bool {
+  goes_on = not is_jump and not entry.may_be_wrapped
+  if days.first <= span.last { return goes_on and span.has_time_of_year(days.first) }
+
+  has_caught_up = goes_on and last.first <= span.last
+  has_caught_up or confirms_year(entry, days)
+}
+
+// Where a deadline may stand, a written year may only be another deadline's.
+fn confirms_year(entry: Mention, days: Span) -> Bool {
+  if entry.has_year() { return entry.footing == :firm }
+  entry.footing is :firm | :under_prose and entry.weekday == weekday_of(days.first)
+}

@@ -1,0 +1,49 @@
+// Tells from the lines above a date whether it surely begins an entry, or may only be spoken of.
+part of mentions
+
+pub type Footing =
+  | firm
+  | aside        // It's in a day's section, or the line above broke off at a word such as "on".
+  | under_prose  // A sentence may have wrapped, or the writer leaves no lines blank.
+  | in_list      // It's a later item of a list that began directly under prose.
+
+// What the lines so far mean for the next one.
+type Layout { heading_names_day: Bool = false, next: Footing = :firm }
+
+// Returns the footing of the dates `found` on a line, and moves past it.
+fn Layout.pass_line(edit self, chars: [Char], found: [Mention]) -> Footing {
+  line = chars[chars.find_where(c => not c.is_space() and c != '\u{feff}') else chars.size..]
+  is_heading = line.first() == '#'
+  footing: Footing = if found.first()?.may_be_wrapped is some(true) {
+    :aside
+  } else if is_heading {
+    :firm
+  } else if @heading_names_day {
+    :aside
+  } else if @next == :in_list and not is_list_item(line) {
+    :firm
+  } else {
+    @next
+  }
+
+  if is_heading {
+    @heading_names_day = found.any(mention => mention.needs_counterpart())
+  }
+
+  @next = if is_heading or line.is_empty() {
+    :firm
+  } else if not found.any(mention => mention.is_entry) {
+    :under_prose
+  } else if footing != :firm and is_list_item(line) {
+    :in_list
+  } else {
+    :firm
+  }
+
+  footing
+}
+
+fn is_list_item(line: [Char]) -> Bool {
+  if line is ['-' | '*' | '+' | '•', ' ', ..] { return true }
+  line.find_where(c => not is_digit(c)) is some(end) and line[end..] is ['.' | ')', ' ', ..]
+}
