@@ -709,3 +709,13 @@ test "a jump ahead in a heading, or directly under an entry, carries its year on
     + "## 3 March 2025 [BS=2081-11-19]\nSnow.\n## 11 April [BS=2081-12-29]\n"
   expect pair(notes, team()) == Paired { text: notes, notices: [] }
 }
+
+test "a counterpart in an unknown spelling, or both wrong and misspelled, doesn't get another" {
+  (notes, due) = each(
+    ("16 July 2024 (1 Sawan)", "2081-04-01 BS"),
+    ("16 July 2024 (Sawan 1)", "2081-04-01 BS"),
+    ("We came on 1 Baisakh 2081 (14 Aprl).", "2024-04-13 AD"),
+  )
+  expect paired(notes) == notes
+  expect flags(notes) == ["what's beside it may be its counterpart, {due}; correct or reword that"]
+}
