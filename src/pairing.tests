@@ -719,3 +719,34 @@ test "a counterpart in an unknown spelling, or both wrong and misspelled, doesn'
   expect paired(notes) == notes
   expect flags(notes) == ["what's beside it may be its counterpart, {due}; correct or reword that"]
 }
+
+type Number = Int where 1 <= it <= 32
+
+test "a bracketed number and unknown word hold up a date just if either fits its counterpart" (
+  day: u16,
+  style: Style,
+  other: Number,
+  slip: u8,
+) {
+  known = team()
+  offset = Int(day) % days_in_table
+  (_, month, due) = date_parts(offset, not style.is_nepali)
+  var letters = month_name(month, not style.is_nepali).char_list()
+  letters[Int(slip) % letters.size] = 'x'
+  misspelled = Text.from_chars(letters)
+
+  date = style.date(offset)
+  for number in [due, other] {
+    for word in [misspelled, "Shraawun", "महिनाउ"] {
+      for inside in ["{number} {word}", "{word} {number}"] {
+        rest = style.in_digits(" ({inside})")
+        result = pair(date + rest, known)
+        if number == due or word == misspelled {
+          expect result.text == date + rest and result.notices is [Notice { flag: :garbled(_), .. }]
+        } else {
+          expect result == Paired { text: date + style.mark(offset) + rest, notices: [] }
+        }
+      }
+    }
+  }
+}
