@@ -24,7 +24,8 @@
 - A damaged bracket still opens with "[AD=" or "[BS=", in any case or spacing, or has lost just one character. It belongs to the last date before it, on its line or, if it begins a line, above. That date is flagged, unless the bracket still reads as its right counterpart.
 - My own counterpart may be up to seven dates along a list, as in "1 Baisakh to 3 Baisakh (13 April to 15 April)", or in a bracket up to three words after its date. The same day further on in the prose, or in the next entry, gets its own bracket.
 - In two such lists of one length, a date that has no partner is flagged.
-- A counterpart that can't be read gets its date flagged, if it has the right day and a month that's one slip from right, or all three numbers. After a bracket, a slash, an equals sign or "i.e.", less will do: about the right year with a day or month, the right "18.4", or the right "१ गते". One that's both wrong and unreadable, such as "1 Baisakh (14 Aprl)", isn't seen.
+- A counterpart that can't be read gets its date flagged, if it has the right day and a month that's one slip from right, or all three numbers. After a bracket, a slash, an equals sign or "i.e.", less will do: about the right year with a day or month, the right "18.4", or the right "१ गते".
+- A bracket such as "(1 Sawan)" is still straight after its date if emphasis, a weekday or one line break comes between. It may also hold गते, emphasis, dots, commas and hyphens.
 - Each file is read by itself. With `--write`, a file that fails doesn't stop the others, and the setup file is skipped.
 - A month has 29 to 32 days. A year that doesn't add up to 365 or 366 gets a warning, and is used.
 - A spelling that's listed for two months gives a date two readings. One that's listed for two other things is refused.

@@ -15,6 +15,40 @@ pub fn is_beside(text: [Char], found: [Mention], at: Int, due: Date, names: Name
   after = text[found[at].end..to].first_items(max_distance)
   Scrap.of(before, :before, names).may_be(due, names)
     or Scrap.of(after, :after, names).may_be(due, names)
+    or (number_and_word(after, names) is some((number, key))
+      and (number == due.day or names.resembles(key, month_of(due))))
+}
+
+fn month_of(date: Date) -> NamedMonth { NamedMonth { calendar: date.calendar, month: date.month } }
+
+// Reads "(1 Sawan)" or "(Sawan 1)" from the start of what follows a date.
+fn number_and_word(after: [Char], names: Names) -> (Int, Text)? {
+  opening = try after.find('(')
+  inside = after[opening + 1..opening + try after[opening..].find(')')]
+  if not is_end_of_date(after[..opening], names) { return none }
+
+  var parts = tokens.split(inside, names)
+  parts.retain(token => match token.kind {
+    :symbol('.' | ',' | '-' | '*' | '_') => false
+    // गते only follows a day, but "1st" may count visits.
+    :name(:day_word) => Text.from_chars(inside[token.start..token.end]).is_ascii()
+    else => true
+  })
+
+  [first, second] = parts else return none
+  (figure, word) = if first.kind == :word { (second, first) } else { (first, second) }
+  :number(number) = figure.kind else return none
+  if word.kind != :word or number.value is not 1..=32 { return none }
+  (number.value, word_key(Text.from_chars(inside[word.start..word.end])))
+}
+
+// Only the date's emphasis, its weekday or one line break comes before the bracket.
+fn is_end_of_date(gap: [Char], names: Names) -> Bool {
+  kinds = tokens.split(gap, names).map(token => token.kind)
+  gap.count(c => c == '\n') <= 1
+    and kinds.filter(kind => kind is not :symbol('*' | '_')) is []
+      | [:name(:weekday(_))]
+      | [:symbol(','), :name(:weekday(_))]
 }
 
 // The numbers and words on one side of a date, nearest first.
@@ -81,7 +115,7 @@ const surroundings = ascii_set("()[]_*.,:;")
 fn Scrap.may_be(self, due: Date, names: Names) -> Bool {
   (day, month) = (Part.number(due.day), Part.number(due.month))
   nearest = @parts.first_items(2)
-  named = NamedMonth { calendar: due.calendar, month: due.month }
+  named = month_of(due)
   if nearest.has(day) and nearest.any(part => part is :word(key) and names.resembles(key, named)) {
     return true
   }

@@ -184,7 +184,7 @@ test "an amount beside a date isn't its counterpart" {
     ("", " (6.2)"),
     ("", " (6.1 °C)"),
     ("", " | 6.1 |"),
-    ("", " (6 goats)"),
+    ("", " (7 goats)"),
     ("", " (6th visit)"),
     ("", " (camp 3, 2081 m)"),
     ("", "\n6.1"),
@@ -749,4 +749,33 @@ test "a bracketed number and unknown word hold up a date just if either fits its
       }
     }
   }
+}
+
+test "such a bracket is seen past emphasis, a weekday, a line break or गते" {
+  notes = each(
+    "**16 July 2024** (_1 Sawan_)",
+    "16 July 2024, Tuesday (1 Sawan.)",
+    "16 July 2024\r\n  (01-Sawan)",
+    "16 July 2024(सावोण १ गते)",
+  )
+  expect paired(notes) == notes and flags(notes).size == 1
+}
+
+test "a known word, another number or a bracket further on holds nothing up" {
+  rest = each(
+    " (3 goats)",
+    " (1 km)",
+    " (Day 1)",
+    " (Camp 1)",
+    " (0 Sauun)",
+    " (33 Sauun)",
+    " (1 old goat)",
+    " (1% slope)",
+    " ()",
+    " [1 goat]",
+    " sold (1 goat)",
+    "\n\n(1 goat)",
+  )
+  expect pair("16 July 2024{rest}", team("label = Camp"))
+    == Paired { text: "16 July 2024 [BS=2081-04-01]{rest}", notices: [] }
 }
