@@ -779,3 +779,16 @@ test "a known word, another number or a bracket further on holds nothing up" {
   expect pair("16 July 2024{rest}", team("label = Camp"))
     == Paired { text: "16 July 2024 [BS=2081-04-01]{rest}", notices: [] }
 }
+
+test "money isn't taken for a year" {
+  notes = """
+    ## 10 April 2024 [BS=2080-12-28]
+    We paid Rs 2000 on 12 April [BS=2080-12-30].
+    We paid npr 2080 on 13 April [BS=2081-01-01].
+    We paid $1900 on 14 April [BS=2081-01-02].
+    रु. २००० भाडा बैशाख ३ गते [AD=२०२४-०४-१५] तिरेँ।
+    The flood of 2022 began on 16 April.
+    """
+  expect paired(notes) == notes
+  expect pair(notes, team()).notices is [Notice { line: 6, .. }]
+}
