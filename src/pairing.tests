@@ -1,3 +1,4 @@
+import sim
 import time
 import ./sample { team }
 
@@ -791,4 +792,40 @@ test "money isn't taken for a year" {
     """
   expect paired(notes) == notes
   expect pair(notes, team()).notices is [Notice { line: 6, .. }]
+}
+
+// In these, @ stands for a date with no year, and ! for a price.
+const places_for_a_price: List<Text> = [
+  "We paid ! on @.",
+  "We paid !, @.",
+  "We paid ! @.",
+  "We paid !/- on @.",
+  "We paid !\n@",
+  "| ! | @ |",
+  "@ - !",
+  "@ (!)",
+  "@ (!, 3 porters)",
+  "@ (3 at !)",
+  "# Budget !\n\n@",
+  "!\n\n@",
+]
+
+type Price = Int where 1700 <= it <= 2400
+
+test "wherever a price is, the date near it gets its counterpart" (
+  amount: Price,
+  style: Style,
+  has_dot: Bool,
+  has_space: Bool,
+) {
+  known = team()
+  sign = sim.one_of(["Rs", "rs", "RS", "NPR", "Npr", "रु", "$", "US$"])
+  price = "{sign}{if has_dot { "." } else { "" }}{if has_space { " " } else { "" }}{amount}"
+  for place in places_for_a_price {
+    for date in ["1 Baisakh", "Baisakh 1"] {
+      notes = "## 10 April 2024 [BS=2080-12-28]\n"
+        + place.replace("!", style.in_digits(price)).replace("@", "{date} [AD=2024-04-13]")
+      expect pair(notes, known) == Paired { text: notes, notices: [] }
+    }
+  }
 }
