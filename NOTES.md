@@ -3,7 +3,6 @@
 ## Open questions about the spec
 - **Should a year that's only in prose go to both ends of a long diary?** It does, so under "Begun 12 April 2024", a diary that runs on to the next February can end in 2024, with no flag. Mending that would change the years of entries that are in order. A year on any entry avoids it.
 - **Should a deadline give its year to the entries above it?** It does if it's the first written year and they're in order: "## 10 April" above "- 3 May 2025: permit expires" is taken for 2025, with no flag.
-- **Should a number near a date hold it up?** It does if it may be the date's year, so "a total of 2000 seedlings came on 12 April" is flagged. Ignoring it would misdate "the flood of 2022 began on 12 April".
 - **Is the 12 in "12 to 15 April" a date?** It isn't, so only 15 April gets a bracket, with no flag. "12-15 April" is flagged.
 - **May a weekday alone give the year?** It does if no date in the file has a year, and just one year of the table fits. That trusts the weekday, and that the table covers the notes.
 - **Are figures alone in a bracket after a date its counterpart?** They're taken to be, so "6 Baisakh (19/4)" is flagged as a wrong pair. So is "6 Baisakh (1/2)", until it has a word, as in "(page 1/2)".
@@ -30,6 +29,7 @@
 - A month has 29 to 32 days. A year that doesn't add up to 365 or 366 gets a warning, and is used.
 - A spelling that's listed for two months gives a date two readings. One that's listed for two other things is refused.
 - A year is from 1800 to 2299. Other numbers from 1000 to 9999 beside a date get it flagged, unless a unit follows, as in "2400 m". A lone capital is an initial, and "am" or "pm" only makes a time of what can't be the date's year or only day.
+- A number near a date holds it up if it may be its year, so "a total of 2000 seedlings came on 12 April" is flagged. Money doesn't: a number after the whole word Rs, NPR or रु, or after $, in any case, with or without a dot or a space. That dot doesn't end the sentence. A whole date in figures after one of those is still a date, and "2000" is still the year of a line that begins "2000, 12 April", whatever is above it.
 - These are flagged too: a day that doesn't exist, a weekday that doesn't fit, a range ("12-15 April"), a number that may or may not belong to the date ("15 April 24 goats"), a year in words ("last year") or across a line break, and a possible fraction at the start of a line ("3/4 of the taps").
 - Each step back that isn't settled adds one more rival year. A weekday settles nothing between itself and the written year, and can't rule out a Nepali date that's beyond the table.
 - A step back is also settled by a day that only one of the years has ("29 February"), or by a nearby year that agrees with the one carried ("**15 March** 2024"). Figures that can be read in order make no step back, and nor does my own counterpart.

@@ -85,6 +85,7 @@ fn Scrap.of(chars: [Char], side: Side, names: Names) -> Scrap {
       } else {
         break
       }
+      :number(number) | :figures([number, _], _) if number.is_money => break
       :number(number) => scrap.parts.push(:number(number.value))
       :figures(numbers, separator) if separator != ':' => {
         var more = numbers.map(number => Part.number(number.value))

@@ -100,6 +100,9 @@ fn Notes.stretch_beside(self, date: Mention, side: Side, may_wrap: Bool) -> (Int
 }
 
 fn Line.ends_sentence(self, at: Int, side: Side) -> Bool {
+  // The dot in "Rs. 500" doesn't.
+  if @number(at + 1)?.is_money is some(true) { return false }
+
   match side {
     :before => @is_symbol(at, ".।!?;")
     // In "12 April. 2022", the dot may be a slip for a comma.
@@ -156,7 +159,7 @@ fn Line.opening_year(self, at: Int) -> WrittenYear? {
     else => return none
   }
 
-  if @is_measured(at) { return none }
+  if number.is_money or @is_measured(at) { return none }
   match (number.width, number.value) {
     (4, year) if is_likely_year(year) => :full(year)
     (3, 0..=99) if number.digits == :devanagari => :short(number.value)

@@ -172,7 +172,7 @@ fn Line.day_after(self, month: Int) -> DayPart? {
 // Reads 2081, or ०८१ as Nepali shortens it.
 fn Line.year_at(self, at: Int) -> YearPart? {
   number = try @number(at)
-  if @is_measured(at) { return none }
+  if number.is_money or @is_measured(at) { return none }
   year: WrittenYear = match (number.width, number.value) {
     (4, 1000..=9999) => :full(number.value)
     (3, 0..=99) => :short(number.value)

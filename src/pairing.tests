@@ -804,6 +804,7 @@ const places_for_a_price: List<Text> = [
   "| ! | @ |",
   "@ - !",
   "@ (!)",
+  "@ (!.25)",
   "@ (!, 3 porters)",
   "@ (3 at !)",
   "# Budget !\n\n@",
@@ -828,4 +829,16 @@ test "wherever a price is, the date near it gets its counterpart" (
       expect pair(notes, known) == Paired { text: notes, notices: [] }
     }
   }
+}
+
+test "a number that isn't straight after a currency still holds up a date" {
+  line = each(
+    "A total of 2000 seedlings came on 12 April.",
+    "Floods and fevers 2022 on 12 April.",
+    "गुरु २०७९ साल आए, बैशाख १२ गते।",
+    "We paid 50 Rs in 2022 on 12 April.",
+    "In 2022 we paid Rs. 2000 on 12 April.",
+  )
+  notes = "## 10 April 2024 [BS=2080-12-28]\n{line}"
+  expect paired(notes) == notes and flags(notes).size == 1
 }

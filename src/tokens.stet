@@ -2,7 +2,7 @@
 import ./digits { Digits, is_digit, parse_number }
 import ./names { Meaning, Names, is_word_char, word_key }
 
-pub data Number { value: Int, width: Int, digits: Digits }
+pub data Number { value: Int, width: Int, digits: Digits, is_money: Bool }
 
 pub type Kind =
   | number(Number)
@@ -95,7 +95,8 @@ fn read_figures(line: [Char], start: Int) -> Token {
 
     end = skip(line, at, is_digit)
     value = parse_number(line[at..end]) else return Token { start, end, kind: :word }
-    parts.push(Number { value, width: end - at, digits: Digits.of(line[at]) })
+    is_money = ends_with_currency(line[..at])
+    parts.push(Number { value, width: end - at, digits: Digits.of(line[at]), is_money })
     at = end + 1
     if is_separator and line.get(end) == separator and line.get(at) is some(c) and is_digit(c) {
       continue
@@ -107,6 +108,21 @@ fn read_figures(line: [Char], start: Int) -> Token {
       kind: if parts is [only] { :number(only) } else { :figures(parts, separator) },
     }
   }
+}
+
+// The text ends with $, Rs, रु or NPR, and then at most a dot, spaces and one line break.
+fn ends_with_currency(text: [Char]) -> Bool {
+  last = text.find_last_where(c => not c.is_space()) else return false
+  if text[last..].count(c => c == '\n') > 1 { return false }
+  end = if text[last] == '.' { last } else { last + 1 }
+  start = match text[..end] {
+    [.., '$'] => return true
+    [.., 'R' | 'r', 'S' | 's'] | [.., 'र', '\u{941}'] => end - 2
+    [.., 'N' | 'n', 'P' | 'p', 'R' | 'r'] => end - 3
+    else => return false
+  }
+
+  start == 0 or not is_word_char(text[start - 1])
 }
 
 // Reads the longest name that begins here, or else one word.
