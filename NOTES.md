@@ -3,12 +3,6 @@
 ## Open questions about the spec
 - **Should a year that's only in prose go to both ends of a long diary?** It does, so under "Begun 12 April 2024", a diary that runs on to the next February can end in 2024, with no flag. Mending that would change the years of entries that are in order. A year on any entry avoids it.
 - **Should a deadline give its year to the entries above it?** It does if it's the first written year and they're in order: "## 10 April" above "- 3 May 2025: permit expires" is taken for 2025, with no flag.
-- **Is the 12 in "12 to 15 April" a date?** It isn't, so only 15 April gets a bracket, with no flag. "12-15 April" is flagged.
-- **May a weekday alone give the year?** It does if no date in the file has a year, and just one year of the table fits. That trusts the weekday, and that the table covers the notes.
-- **Are figures alone in a bracket after a date its counterpart?** They're taken to be, so "6 Baisakh (19/4)" is flagged as a wrong pair. So is "6 Baisakh (1/2)", until it has a word, as in "(page 1/2)".
-- **Is "1 Baisakh, 14 April" a wrong pair?** It's taken for two days, and each gets its bracket. So is "1 Baisakh (by my watch 14 April)".
-- **Should flags go in the notes?** They go to standard error, with exit code 1, so the notes only ever gain counterparts.
-- **Whose table is right?** Published tables differ for recent years. The sample wasn't checked against an almanac, and the command has none built in.
 
 ## Rules that must always hold
 1. Nothing that I wrote is ever altered. Only the command's own brackets come and go.
@@ -17,8 +11,16 @@
 4. No date ever gains a second counterpart, however often I run the command, and even if I wrote the first one myself.
 5. When I change a date, its old counterpart is corrected, or removed if the date can't be converted any more.
 6. A crash or a full disk never leaves my notes half written.
+7. A date with a rival year that nothing settles is flagged, not converted.
+8. Entries that run in order, with no gap beyond the reach, all take their years from any one of them that has one.
 
 ## Other rules
+- The 12 in "12 to 15 April" isn't a date, so only 15 April gets a bracket, with no flag.
+- A weekday alone gives the year if no date in the file has one, and just one year of the table fits. That trusts the weekday, and that the table covers the notes.
+- Figures alone in a bracket after a date are its counterpart, so "6 Baisakh (19/4)" is flagged as a wrong pair. So is "6 Baisakh (1/2)", until it has a word, as in "(page 1/2)".
+- "1 Baisakh, 14 April" is two days, and each gets its bracket. So is "1 Baisakh (by my watch 14 April)".
+- Flags go to standard error, with exit code 1, so the notes only ever gain counterparts.
+- The command has no table built in, since published ones differ for recent years. The sample wasn't checked against an almanac.
 - A bracket of exactly the command's form counts as the command's, whoever typed it.
 - A damaged bracket still opens with "[AD=" or "[BS=", in any case or spacing, or has lost just one character. It belongs to the last date before it, on its line or, if it begins a line, above. That date is flagged, unless the bracket still reads as its right counterpart.
 - My own counterpart may be up to seven dates along a list, as in "1 Baisakh to 3 Baisakh (13 April to 15 April)", or in a bracket up to three words after its date. The same day further on in the prose, or in the next entry, gets its own bracket.
