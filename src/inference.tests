@@ -293,20 +293,21 @@ data Visit { pause: Pause, is_nepali: Bool, has_weekday: Bool }
 type Visits = List<Visit> where 2 <= it.size <= 6
 
 // Counts the rival years of the entry `at`. On the way from the entry `dated`, each long pause adds
-// one, and a weekday rules them all out. A year that has no such day isn't a rival.
+// one. The nearest are dropped if they have no such day, or have it on another weekday.
 fn rival_count(visits: [Visit], meant: [Date], dated: Int, at: Int) -> Int {
-  if at == dated or visits[at].has_weekday { return 0 }
+  if at == dated { return 0 }
   inward = (dated - at).sign()
   var count = rival_count(visits, meant, dated, at + inward)
   if visits[max(at, at + inward)].pause is :until_next_year(_) { count += 1 }
-  while count > 0 and is_missing(Date { ..meant[at], year: meant[at].year + inward * count }) {
+
+  (date, months) = (meant[at], team().months)
+  weekday = if visits[at].has_weekday { months.day_of(date).map(weekday_of) } else { none }
+  while not Reading.of(Date { ..date, year: date.year + inward * count }, months).fits(weekday) {
     count -= 1
   }
 
   count
 }
-
-fn is_missing(date: Date) -> Bool { Reading.of(date, team().months).standing == :nonexistent }
 
 test "in a diary of yearly visits, a date is read as it was meant, or flagged if it can't be told" (
   start: u8,
@@ -371,6 +372,10 @@ test "rival years carry over a gap that's only within reach in one of them" {
 
 test "a step back counts if it's more than a week in the year that keeps the order" {
   expect read_as("14 Apr 2021; 14 Feb; 29 Mangsir; Tue 5 Dec").ends_with("2023-12-5")
+}
+
+test "a weekday that fits two of the years settles nothing" {
+  expect read_as("14 Apr 2021; 10 Feb; 14 Nov; 20 Aug; 25 May; Fri 28 Feb").ends_with("several")
 }
 
 test "a weekday that fits neither year settles nothing" {
