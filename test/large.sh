@@ -40,3 +40,14 @@ awk 'BEGIN {
 sed 's/ \[[^]]*\]//g' expected > notes
 "$PROGRAM" --setup team notes > out
 cmp expected out
+
+# 200,000 entries, half of which step back. Their rival years mustn't pile up without limit.
+awk 'BEGIN {
+  print "30 April 2024 [BS=2081-01-18]"
+  for (i = 0; i < 100000; i++) print "14 April\n30 April"
+}' > expected
+code=0
+"$PROGRAM" --setup team expected > out 2> flags || code=$?
+cmp expected out
+[ "$code" = 1 ]
+[ "$(wc -l < flags)" -eq 200000 ]
