@@ -43,6 +43,12 @@ fn Layout.pass_line(edit self, chars: [Char], found: [Mention]) -> Footing {
   footing
 }
 
+fn set_footing(edit found: [Mention], footing: Footing) {
+  claim every at, mention in found { mention.end == (old found)[at].end }
+
+  for edit mention in found { mention.footing = footing }
+}
+
 fn is_list_item(line: [Char]) -> Bool {
   if line is ['-' | '*' | '+' | '•', ' ', ..] { return true }
   line.find_where(c => not is_digit(c)) is some(end) and line[end..] is ['.' | ')', ' ', ..]

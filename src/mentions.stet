@@ -123,7 +123,7 @@ pub fn find(text: [Char], setup: Setup) -> List<Mention> {
 
       if not here.is_empty() { here[0].may_be_wrapped = breaks_off(text[..offset]) }
       footing = layout.pass_line(chars, here)
-      for edit mention in here { mention.footing = footing }
+      set_footing(edit here, footing)
       found.append(here)
       previous = line
     } else {
