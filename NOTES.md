@@ -1,8 +1,7 @@
 # Notes
 
 ## Open questions about the spec
-- **Should a year that's only in prose go to both ends of a long diary?** It does, so under "Begun 12 April 2024", a diary that runs on to the next February can end in 2024, with no flag. Mending that would change the years of entries that are in order. A year on any entry avoids it.
-- **Should a deadline give its year to the entries above it?** It does if it's the first written year and they're in order: "## 10 April" above "- 3 May 2025: permit expires" is taken for 2025, with no flag.
+- **May a heading gain a bracket when its month is left off?** It does where a deadline or another line in a section gives the full heading a rival year. A short heading goes by the heading above it, so it has no such rival.
 
 ## Rules that must always hold
 1. Nothing that I wrote is ever altered. Only the command's own brackets come and go.
@@ -13,9 +12,13 @@
 6. A crash or a full disk never leaves my notes half written.
 7. A date with a rival year that nothing settles is flagged, not converted.
 8. Entries that run in order, with no gap beyond the reach, all take their years from any one of them that has one.
+9. A range is converted whole or not at all, and its bracket names exactly its first and last days.
+10. Where each heading is just a day, in order and at most 20 days apart, leaving the month off a later गते heading changes no heading's bracket.
 
 ## Other rules
-- The 12 in "12 to 15 April" isn't a date, so only 15 April gets a bracket, with no flag.
+- The 12 in "12 and 15 April", "12 - 15 April" or "Fri 12 to Mon 15 April" isn't a date, so only 15 April gets a bracket, with no flag.
+- A day with no month is converted if just one reading is within 20 days of its base, or in the month of its heading. If it's flagged, it holds up no date that names its month.
+- A year that's only in prose, and fits both ends of a long diary, gives its entries rival years.
 - A weekday alone gives the year if no date in the file has one, and just one year of the table fits. That trusts the weekday, and that the table covers the notes.
 - Figures alone in a bracket after a date are its counterpart, so "6 Baisakh (19/4)" is flagged as a wrong pair. So is "6 Baisakh (1/2)", until it has a word, as in "(page 1/2)".
 - "1 Baisakh, 14 April" is two days, and each gets its bracket. So is "1 Baisakh (by my watch 14 April)".
@@ -32,7 +35,7 @@
 - A spelling that's listed for two months gives a date two readings. One that's listed for two other things is refused.
 - A year is from 1800 to 2299. Other numbers from 1000 to 9999 beside a date get it flagged, unless a unit follows, as in "2400 m". A lone capital is an initial, and "am" or "pm" only makes a time of what can't be the date's year or only day.
 - A number near a date holds it up if it may be its year, so "a total of 2000 seedlings came on 12 April" is flagged. Money doesn't: a number after the whole word Rs, NPR or रु, or after $, in any case, with or without a dot or a space. That dot doesn't end the sentence. A whole date in figures after one of those is still a date, and "2000" is still the year of a line that begins "2000, 12 April", whatever is above it.
-- These are flagged too: a day that doesn't exist, a weekday that doesn't fit, a range ("12-15 April"), a number that may or may not belong to the date ("15 April 24 goats"), a year in words ("last year") or across a line break, and a possible fraction at the start of a line ("3/4 of the taps").
+- These are flagged too: a day that doesn't exist, a weekday that doesn't fit, days that may not be a range ("Day 3-15 April", "12/13 April"), a number that may or may not belong to the date ("15 April 24 goats"), a year in words ("last year") or across a line break, and a possible fraction at the start of a line ("3/4 of the taps").
 - Each step back that isn't settled adds one more rival year. A weekday settles nothing between itself and the written year, and can't rule out a Nepali date that's beyond the table.
 - A step back is also settled by a day that only one of the years has ("29 February"), or by a nearby year that agrees with the one carried ("**15 March** 2024"). Figures that can be read in order make no step back, and nor does my own counterpart.
 - If no entry has a year, steps back are counted from the entries whose prose has one, or else from the last that a weekday alone places.
@@ -40,4 +43,4 @@
 - A month and year alone on a line ("March 2025") may be a deadline, like a day.
 - After an entry that can't be placed in time, the next needs a year, a weekday or a later entry to go by.
 - "15/4" and "15-01-81" are only dates where they begin an entry, or have a weekday, an era or गते. "15.01.81" always needs one of those three. Elsewhere they can only be my own counterpart of a date beside them.
-- These aren't dates: a day with no month or a misspelled one, "12. April", "12 / 4 / 2024", part of a file name, a link ("[[13 April 2024]]" too), a code or a timestamp ("2024-04-13T10:00"), a count after a month ("in April 20 goats died"), and a lower-case "may" or "march" before an ordinary word in prose.
+- These aren't dates: a day with no month or a misspelled one, unless it's a short date, "12. April", "12 / 4 / 2024", part of a file name, a link ("[[13 April 2024]]" too), a code or a timestamp ("2024-04-13T10:00"), a count after a month ("in April 20 goats died"), and a lower-case "may" or "march" before an ordinary word in prose.
