@@ -25,6 +25,19 @@ pub fn Date.of(calendar: Calendar, year: Int, month: Int, day: Int) -> Date? {
   Date { calendar, year: try Year.of(year), month: try Month.of(month), day: try Day.of(day) }
 }
 
+// One day, or the first and last days of a range.
+pub data Extent { first: Date, last: Date? = none }
+
+pub spec fn Extent.is_in_one_calendar(self) -> Bool {
+  if @last is some(last) { last.calendar == @first.calendar }
+}
+
+pub Extent is Shown {
+  fn text(self) -> Text {
+    if @last is some(last) { "{@first} to {last}" } else { "{@first}" }
+  }
+}
+
 pub type Weekday = sunday | monday | tuesday | wednesday | thursday | friday | saturday
 
 // Day 0 was a Thursday.

@@ -1,23 +1,41 @@
-// A mark is a counterpart as the command writes it, such as [BS=2081-01-01] or [AD=२०२४-०४-१३].
+// A mark is a counterpart as the command writes it, such as [BS=2081-01-01] or [AD=२०२४-०४-१३], or
+// for a range of days, [BS=2080-12-30..2081-01-03].
 //
 // A mark is known by its shape alone, so it's still found after its date or the setup has changed.
 // It has no spaces, so an editor that wraps lines can't split it.
-import ./calendar { Date }
+import ./calendar { Calendar, Date, Extent }
 import ./digits { Digits, digit_value, is_digit }
 
-const mark_size = 15
+const date_size = 10
+const day_mark_size = 15
+const range_mark_size = 27
 
-type Mark = [Char; mark_size]
+fn mark_for(days: Extent, digits: Digits) -> List<Char> {
+  claim ends_in_mark(result) and mark_size(result) == result.size
+  claim result[..result.size - 1].all(c => c != ']')
+  claim if days.is_in_one_calendar() { days_shown(result) == days }
 
-fn mark_for(date: Date, digits: Digits) -> Mark {
-  claim ends_in_mark(result) and result[..mark_size - 1].all(c => c != ']')
-  claim date_shown(result) == date
+  var mark: List<Char> = if days.first.calendar == :bs {
+    ['[', 'B', 'S', '=']
+  } else {
+    ['[', 'A', 'D', '=']
+  }
+
+  mark.extend(figures_for(days.first, digits))
+  if days.last is some(last) {
+    mark.extend(['.', '.'])
+    mark.extend(figures_for(last, digits))
+  }
+
+  mark.push(']')
+  mark
+}
+
+fn figures_for(date: Date, digits: Digits) -> [Char; date_size] {
+  claim has_figures_at(result, 0) and result.all(c => c != ']')
+  claim date_shown(result, 0, date.calendar) == date
 
   [
-    '[',
-    if date.calendar == :bs { 'B' } else { 'A' },
-    if date.calendar == :bs { 'S' } else { 'D' },
-    '=',
     digits.write(date.year / 1000),
     digits.write(date.year / 100 % 10),
     digits.write(date.year / 10 % 10),
@@ -28,19 +46,26 @@ fn mark_for(date: Date, digits: Digits) -> Mark {
     '-',
     digits.write(date.day / 10),
     digits.write(date.day % 10),
-    ']',
   ]
 }
 
-// The date that a person reads in the mark at the end of `text`.
-spec fn date_shown(text: [Char]) -> Date? {
-  at = text.size - mark_size
+// The days that a person reads in the mark at the end of `text`.
+spec fn days_shown(text: [Char]) -> Extent? {
+  at = text.size - mark_size(text)
   if at < 0 { return none }
+  calendar: Calendar = if text[at + 1] == 'B' { :bs } else { :ad }
+  first = try date_shown(text, at + 4, calendar)
+  if not ends_in_range_mark(text) { return Extent { first } }
+  Extent { first, last: try date_shown(text, at + 16, calendar) }
+}
+
+spec fn date_shown(text: [Char], at: Int, calendar: Calendar) -> Date? {
+  if not (0 <= at <= text.size - date_size) { return none }
   Date.of(
-    if text[at + 1] == 'B' { :bs } else { :ad },
-    two_digits(text[at + 4], text[at + 5]) * 100 + two_digits(text[at + 6], text[at + 7]),
-    two_digits(text[at + 9], text[at + 10]),
-    two_digits(text[at + 12], text[at + 13]),
+    calendar,
+    two_digits(text[at], text[at + 1]) * 100 + two_digits(text[at + 2], text[at + 3]),
+    two_digits(text[at + 5], text[at + 6]),
+    two_digits(text[at + 8], text[at + 9]),
   )
 }
 
@@ -52,27 +77,69 @@ spec fn two_digits(tens: Char, ones: Char) -> Int {
   }
 }
 
-spec fn ends_in_mark(text: [Char]) -> Bool {
-  at = text.size - mark_size
-  at >= 0
+spec fn ends_in_mark(text: [Char]) -> Bool { ends_in_day_mark(text) or ends_in_range_mark(text) }
+
+spec fn mark_size(text: [Char]) -> Int {
+  if ends_in_range_mark(text) { range_mark_size } else { day_mark_size }
+}
+
+spec fn ends_in_day_mark(text: [Char]) -> Bool {
+  at = text.size - day_mark_size
+  has_opening_at(text, at) and has_figures_at(text, at + 4) and text[at + 14] == ']'
+}
+
+spec fn ends_in_range_mark(text: [Char]) -> Bool {
+  at = text.size - range_mark_size
+  has_opening_at(text, at)
+    and has_figures_at(text, at + 4)
+    and text[at + 14] == '.'
+    and text[at + 15] == '.'
+    and has_figures_at(text, at + 16)
+    and text[at + 26] == ']'
+}
+
+spec fn has_opening_at(text: [Char], at: Int) -> Bool {
+  0 <= at <= text.size - 4
     and text[at] == '['
     and ((text[at + 1] == 'A' and text[at + 2] == 'D')
       or (text[at + 1] == 'B' and text[at + 2] == 'S'))
     and text[at + 3] == '='
-    and two_digits(text[at + 4], text[at + 5]) >= 0
-    and two_digits(text[at + 6], text[at + 7]) >= 0
-    and text[at + 8] == '-'
-    and two_digits(text[at + 9], text[at + 10]) >= 0
-    and text[at + 11] == '-'
-    and two_digits(text[at + 12], text[at + 13]) >= 0
-    and text[at + 14] == ']'
 }
 
-fn has_mark_at_end(text: [Char]) -> Bool {
-  claim result == ends_in_mark(text)
+spec fn has_figures_at(text: [Char], at: Int) -> Bool {
+  0 <= at <= text.size - date_size
+    and two_digits(text[at], text[at + 1]) >= 0
+    and two_digits(text[at + 2], text[at + 3]) >= 0
+    and text[at + 4] == '-'
+    and two_digits(text[at + 5], text[at + 6]) >= 0
+    and text[at + 7] == '-'
+    and two_digits(text[at + 8], text[at + 9]) >= 0
+}
 
-  text.last_items(mark_size) is ['[', a, b, '=', y1, y2, y3, y4, '-', m1, m2, '-', d1, d2, ']']
-    and (a, b) is ('A', 'D') | ('B', 'S')
+// Returns where the mark at the end of `text` begins.
+fn final_mark(text: [Char]) -> Int? {
+  claim (result is not none) == ends_in_mark(text)
+  claim if result is some(start) { start == text.size - mark_size(text) }
+
+  if text.last() != ']' { return none }
+  range = text.last_items(range_mark_size)
+  if range.size == range_mark_size
+      and begins_mark(range)
+      and range[14..] is ['.', '.', ..]
+      and begins_with_figures(range[16..]) {
+    return text.size - range_mark_size
+  }
+
+  day = text.last_items(day_mark_size)
+  if day.size == day_mark_size and begins_mark(day) { text.size - day_mark_size } else { none }
+}
+
+fn begins_mark(text: [Char]) -> Bool {
+  text is ['[', 'A', 'D', '=', ..] | ['[', 'B', 'S', '=', ..] and begins_with_figures(text[4..])
+}
+
+pub fn begins_with_figures(text: [Char]) -> Bool {
+  text is [y1, y2, y3, y4, '-', m1, m2, '-', d1, d2, ..]
     and [y1, y2, y3, y4, m1, m2, d1, d2].all(is_digit)
 }
 
@@ -81,17 +148,17 @@ pub spec fn writing(text: [Char]) -> [Char] {
   last = text.last() else return []
   kept = writing(text[..text.size - 1]) + [last]
   if not ends_in_mark(kept) { return kept }
-  start = kept.size - mark_size
+  start = kept.size - mark_size(kept)
   if start > 0 and kept[start - 1] == ' ' { kept[..start - 1] } else { kept[..start] }
 }
 
 // What's shown by each mark that comes just after the first `position` characters of the writing.
-pub spec fn marks_at(text: [Char], position: Int) -> [Date?] {
+pub spec fn marks_at(text: [Char], position: Int) -> [Extent?] {
   last = text.last() else return []
   earlier = marks_at(text[..text.size - 1], position)
   kept = writing(text[..text.size - 1]) + [last]
   if ends_in_mark(kept) and writing(text).size == position {
-    earlier + [date_shown(kept)]
+    earlier + [days_shown(kept)]
   } else {
     earlier
   }
@@ -107,8 +174,7 @@ pub fn remove_marks(text: [Char]) -> List<Char> {
   var kept = List<Char>()
   for c in text {
     kept.push(c)
-    if has_mark_at_end(kept) {
-      start = kept.size - mark_size
+    if final_mark(kept) is some(start) {
       kept.truncate(if kept.get(start - 1) == ' ' { start - 1 } else { start })
     }
   }
@@ -116,12 +182,13 @@ pub fn remove_marks(text: [Char]) -> List<Char> {
   kept
 }
 
-pub data Counterpart { date: Date, digits: Digits }
+pub data Counterpart { days: Extent, digits: Digits }
+  where days.last is none or days.last?.calendar == days.first.calendar
 
 // What `marks_at` should find, once `size` characters have been given their counterparts.
-pub spec fn marks_due(counterparts: Map<Int, Counterpart>, size: Size, position: Int) -> [Date?] {
+pub spec fn marks_due(counterparts: Map<Int, Counterpart>, size: Size, position: Int) -> [Extent?] {
   if not (0 < position <= size) { return [] }
-  if counterparts.get(position - 1) is some(counterpart) { [some(counterpart.date)] } else { [] }
+  if counterparts.get(position - 1) is some(counterpart) { [some(counterpart.days)] } else { [] }
 }
 
 // Puts a space and a mark after each character whose position is a key of `counterparts`.
@@ -141,7 +208,7 @@ pub fn add_marks(text: [Char], counterparts: Map<Int, Counterpart>) -> List<Char
     proof character_is_writing(marked, c)
     marked.push(c)
     if counterparts.get(at) is some(counterpart) {
-      mark = mark_for(counterpart.date, counterpart.digits)
+      mark = mark_for(counterpart.days, counterpart.digits)
       proof mark_is_not_writing(marked, mark)
       marked.push(' ')
       marked.extend(mark)
@@ -159,17 +226,17 @@ proof fn character_is_writing(text: [Char], c: Char) {
 }
 
 proof fn mark_is_not_writing(text: [Char], mark: [Char]) {
-  require mark.size == mark_size and ends_in_mark(mark)
-  require mark[..mark_size - 1].all(c => c != ']')
+  require mark.size == mark_size(mark) and ends_in_mark(mark)
+  require mark[..mark.size - 1].all(c => c != ']')
 
   claim writing(text + [' '] + mark) == writing(text)
   claim every position: Int {
     marks_at(text + [' '] + mark, position)
       == marks_at(text, position)
-        + if position == writing(text).size { [date_shown(mark)] } else { [] }
+        + if position == writing(text).size { [days_shown(mark)] } else { [] }
   }
 
-  unclosed_text_is_writing(text, [' '] + mark[..mark_size - 1])
+  unclosed_text_is_writing(text, [' '] + mark[..mark.size - 1])
   whole = text + [' '] + mark
   kept = writing(whole[..whole.size - 1]) + [']']
   prove kept == writing(text) + [' '] + mark
