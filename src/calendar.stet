@@ -150,6 +150,33 @@ pub fn Table.counterpart(self, date: Date) -> Date? {
   @date_on(day, if date.calendar == :bs { :ad } else { :bs })
 }
 
+// `other` names exactly the day `first`, or the range from there to `last_day` of its month.
+pub spec fn Table.is_whole_pair(self, first: Date, last_day: Day?, other: Extent) -> Bool {
+  @is_pair(first, other.first) and match (last_day, other.last) {
+    (some(day), some(last)) => day > first.day and @is_pair(Date { ..first, day }, last)
+    (none, none) => true
+    else => false
+  }
+}
+
+pub spec fn Table.has_date(self, date: Date) -> Bool { @day_of(date) is some(day) and @covers(day) }
+
+pub spec fn Table.has_days(self, first: Date, last_day: Day?) -> Bool {
+  @has_date(first)
+    and if last_day is some(day) { day > first.day and @has_date(Date { ..first, day }) }
+}
+
+// Converts a day, or all of a range that goes on to `last_day` of its month.
+pub fn Table.whole_counterpart(self, first: Date, last_day: Day?) -> Extent? {
+  claim if result is some(other) { @is_whole_pair(first, last_day, other) }
+  claim (result is not none) == @has_days(first, last_day)
+
+  start = try @counterpart(first)
+  day = last_day else return Extent { first: start }
+  if day <= first.day { return none }
+  Extent { first: start, last: try @counterpart(Date { ..first, day }) }
+}
+
 // Two Bikram Sambat dates never fall on one day.
 pub proof fn days_are_not_shared(months: Table, one: Date, other: Date) {
   require one.calendar == :bs and other.calendar == :bs

@@ -1,6 +1,6 @@
 // Finds the marks that someone has edited out of shape, in text whose whole marks have been
 // removed. One of those is now the writer's text, so it stays, and its date mustn't get another.
-import ./calendar { Date }
+import ./calendar { Extent }
 import ./digits { is_digit }
 import ./garbled
 import ./mentions { Mention }
@@ -9,7 +9,7 @@ import ./verdicts { Flag }
 
 // Returns a flag if the date `found[at]` has a damaged mark or a garbled counterpart in place of
 // `due`, or is what's left of a mark.
-pub fn flag_for(text: [Char], found: [Mention], at: Int, due: Date, names: Names) -> Flag? {
+pub fn flag_for(text: [Char], found: [Mention], at: Int, due: Extent, names: Names) -> Flag? {
   mention = found[at]
   if is_in_mark(text, mention.start) { return :in_damaged_mark }
 
@@ -22,7 +22,7 @@ pub fn flag_for(text: [Char], found: [Mention], at: Int, due: Date, names: Names
     if text[place] == '\n' { line_has_ended = true }
   }
 
-  if garbled.is_beside(text, found, at, due, names) { :garbled(due) } else { none }
+  if garbled.is_beside(text, found, at, due.first, names) { :garbled(due) } else { none }
 }
 
 // A mark's opening is "[BS=", and this leaves room for stray spaces.

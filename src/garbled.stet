@@ -31,7 +31,7 @@ fn number_and_word(after: [Char], names: Names) -> (Int, Text)? {
   parts.retain(token => match token.kind {
     :symbol('.' | ',' | '-' | '*' | '_') => false
     // गते only follows a day, but "1st" may count visits.
-    :name(:day_word) => Text.from_chars(inside[token.start..token.end]).is_ascii()
+    :name(:day_word(_)) => Text.from_chars(inside[token.start..token.end]).is_ascii()
     else => true
   })
 
@@ -94,7 +94,7 @@ fn Scrap.of(chars: [Char], side: Side, names: Names) -> Scrap {
       }
       :word | :name(:months(_)) =>
         scrap.parts.push(:word(word_key(Text.from_chars(chars[token.start..token.end]))))
-      :name(:day_word) => scrap.has_day_word = true
+      :name(:day_word(_)) => scrap.has_day_word = true
       else => {}
     }
   }

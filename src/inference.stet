@@ -23,7 +23,7 @@ pub fn judge_all(found: [Mention], setup: Setup) -> List<Verdict> {
 pub spec fn is_faithful(verdict: Verdict, mention: Mention, months: Table) -> Bool {
   :paired(date, counterpart) = verdict else return true
   mention.allows(date)
-    and months.is_pair(date, counterpart)
+    and months.is_whole_pair(date, mention.last_day, counterpart)
     and months.day_of(date) is some(day)
     and (mention.weekday is none or mention.weekday == weekday_of(day))
 }
@@ -74,8 +74,7 @@ pub spec fn is_clear(mention: Mention, plausible: [Reading], months: Table) -> B
   mention.role == :day
     and plausible.filter(reading => not is_ruled_out(reading.date, mention.weekday, months))
       is [only]
-    and months.day_of(only.date) is some(day)
-    and months.covers(day)
+    and months.has_days(only.date, mention.last_day)
 }
 
 // It's on another weekday, or its month is known to be too short. Being outside the table isn't
@@ -100,7 +99,7 @@ fn judge(mention: Mention, context: Context, setup: Setup) -> Verdict {
   if plausible.is_empty() { return :flagged(:no_year) }
 
   proof fits_unless_ruled_out(plausible, mention, setup.months)
-  verdicts.decide(plausible, mention.weekday, setup.months)
+  verdicts.decide(plausible, mention.weekday, mention.last_day, setup.months)
 }
 
 proof fn fits_unless_ruled_out(plausible: [Reading], mention: Mention, months: Table) {

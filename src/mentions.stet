@@ -1,11 +1,11 @@
 // Finds the dates in notes, and keeps what each says by itself. It doesn't choose among readings.
-part hints, layout, named_dates, numeric_dates
+part hints, layout, named_dates, numeric_dates, ranges
 
-import ./calendar { Calendar, Date, Day, Month, Weekday, Year }
+import ./calendar { Calendar, Date, Day, Extent, Month, Weekday, Year }
 import ./digits { Digits, is_digit }
 import ./names { Meaning, NamedMonth, Names }
 import ./setup { Order, Setup }
-import ./tokens { Number, Token }
+import ./tokens { Number, RangeWord, Token }
 
 // A short year is its last two digits.
 pub type WrittenYear = full(Year) | short(ShortYear) | omitted
@@ -50,6 +50,7 @@ pub data Mention {
   end: Int,
   role: Role,
   shapes: List<Shape>,
+  last_day: Day? = none,  // A range's shapes and weekday are those of its first day.
   weekday: Weekday?,
   digits: Digits,
   is_entry: Bool,                // It dates an entry, and isn't just spoken of in one.
@@ -73,6 +74,28 @@ pub spec fn Mention.allows(self, date: Date) -> Bool {
   }
 }
 
+pub fn Mention.may_be(self, date: Date) -> Bool {
+  claim result == @allows(date)
+
+  @shapes.any(shape => shape.in_year(date.year) == date)
+}
+
+// A range only allows a range, and then both its days have to agree.
+pub spec fn Mention.allows_whole(self, days: Extent) -> Bool {
+  @allows(days.first)
+    and if @last_day is some(day) {
+      days.last == Date { ..days.first, day }
+    } else {
+      days.last is none
+    }
+}
+
+pub fn Mention.may_be_whole(self, days: Extent) -> Bool {
+  claim result == @allows_whole(days)
+
+  @may_be(days.first) and days.last == @last_day.map(day => Date { ..days.first, day })
+}
+
 // The tokens of a line, and some positions among them.
 type Line {
   tokens: List<Token>,
@@ -92,6 +115,7 @@ data Phrase {
   next: Int,
   role: Role,
   shapes: List<Shape> = [],
+  last_day: Day? = none,
   digits: Digits = :western,
 }
 
@@ -201,6 +225,7 @@ fn Line.mentions(edit self, line_number: Int, offset: Int) -> List<Mention> {
       end: offset + @tokens[phrase.next - 1].end,
       role: phrase.role,
       shapes: phrase.shapes,
+      last_day: phrase.last_day,
       weekday: if trailing is some(place) { @weekday(place) } else { leading },
       digits: phrase.digits,
       is_entry: @dates_entry(phrase),
@@ -234,6 +259,7 @@ fn Line.means(self, at: Int, meaning: Meaning) -> Bool {
 
 fn Line.is_word(self, at: Int) -> Bool { @token(at)?.kind is some(:word) }
 fn Line.is_month(self, at: Int) -> Bool { @token(at)?.kind is some(:name(:months(_))) }
+fn Line.is_day_word(self, at: Int) -> Bool { @token(at)?.kind is some(:name(:day_word(_))) }
 fn Line.is_numeric(self, at: Int) -> Bool { @token(at)?.kind is some(:number(_) | :figures(_, _)) }
 
 fn Line.is_symbol(self, at: Int, symbols: Str) -> Bool {
@@ -250,6 +276,11 @@ fn Line.weekday(self, at: Int) -> Weekday? {
   } else {
     none
   }
+}
+
+// Reads गते or तारिख.
+fn Line.day_calendar(self, at: Int) -> Calendar? {
+  if @token(at)?.kind is some(:name(:day_word(calendar))) { calendar } else { none }
 }
 
 fn Line.era(self, at: Int) -> Calendar? {

@@ -23,8 +23,9 @@ fn described(text: Str) -> Text {
         :unclear(doubt) => "{doubt.name}"
       }
 
+      last = if mention.last_day is some(day) { "..{day}" } else { "" }
       weekday = if mention.weekday is some(day) { " {day.name}" } else { "" }
-      "{Text.from_chars(text.char_list()[mention.start..mention.end])}: {meaning}{weekday}"
+      "{Text.from_chars(text.char_list()[mention.start..mention.end])}: {meaning}{last}{weekday}"
     })
     .join("; ")
 }
@@ -110,8 +111,8 @@ test "prose and file names aren't dates" {
 test "a date whose parts are unclear says so" {
   stray = each("3 April 15", "15 April 2nd", "April 15 24", "15 April 1430", "15 Saun 2080/81")
   expect described("Plot {stray} was wet") == "{stray}: stray_number"
-  range = each("12-15 April", "April 12–15", "April 12, 13 and 15, 2023")
-  expect described(range) == "{range}: range"
+  range = each("12/13 April", "April 12-15 and 18-20, 2023", "April 12, 13 and 15, 2023")
+  expect described("Away {range}") == "{range}: range"
 }
 
 test "a year that's given in words isn't inferred" {
@@ -190,7 +191,7 @@ test "a date is read the same whatever initial or half of the day follows it" {
   }
 }
 
-expect described("12-15 April 7 am") == "12-15 April: range"
+expect described("12-15 April 7 am") == "12-15 April: AD ?-4-12..15"
 
 test "a numbered file's name or a wiki link isn't a date" {
   expect described(each("2024-04-13_001.jpg", "IMG_001_2024-04-13_10.jpg", "[[2024-04-13]]")) == ""
@@ -231,3 +232,40 @@ test "emphasis doesn't part a date from its weekday" {
 
 expect described("**12 April**, Sat **13 April**") == described("12 April, Sat 13 April")
 expect described("Left **15/4**, Mon") == "15/4: BS ?-4-15 or AD ?-4-15 monday"
+
+test "two days that share a month are a range" {
+  days = each("12-15", "12–15", "12—15", "12 to 15", "12th-15th", "12th to the 15th")
+  range =
+    each("@ April 2024", "April @, 2024", "@ of Apr. 2024 AD", "2024 April @").replace("@", days)
+  expect described("Away from {range} on foot") == "{range}: AD 2024-4-12..15"
+}
+
+test "a Nepali range has its month anywhere" {
+  range = each(
+    "बैशाख १० गतेदेखि १५ गतेसम्म",
+    "बैशाख १० गते देखि १५ गते",
+    "बैशाख १०देखि १५सम्म",
+    "बैशाखको १० देखि १५ गतेसम्म",
+    "बैशाख महिनाको १०-१५ गते",
+    "१०-१५ गते बैशाख",
+    "१० बैशाखदेखि १५ गतेसम्म",
+  )
+  expect described("मिति {range} गयौं।") == "{range}: BS ?-1-10..15"
+}
+
+test "other numbers beside a date make no range" {
+  (text, expected) = each(
+    ("Day 3-15 April", "3-15 April: range"),
+    ("Day 3 to 15 April", "15 April: AD ?-4-15"),
+    ("12 and 15 April", "15 April: AD ?-4-15"),
+    ("12 - 15 April", "15 April: AD ?-4-15"),
+    ("B3 to 15 April", "15 April: AD ?-4-15"),
+    ("15 April 10-12 goats", "15 April: AD ?-4-15"),
+    ("15 April to 20 houses", "15 April: AD ?-4-15"),
+    ("April 15 to 20 km", "April 15: AD ?-4-15"),
+    ("28 April to 3 May", "28 April: AD ?-4-28; 3 May: AD ?-5-3"),
+    ("April 2 to 3 May", "April 2: AD ?-4-2; 3 May: AD ?-5-3"),
+    ("बैशाख २ गतेदेखि जेठ ३ गते", "बैशाख २ गतेदेखि: BS ?-1-2; जेठ ३ गते: BS ?-2-3"),
+  )
+  expect described(text) == expected
+}

@@ -1,14 +1,16 @@
 // Dates with a month's name: 15 Baisakh, April 15th, 2024, and २०८१ साल बैशाख १५ गते.
 part of mentions
 
-// A day or a year, with the tokens `first..next` that it takes up.
-data DayPart { first: Int, next: Int, number: Number }
+// A day, a range of days or a year, with the tokens `first..next` that it takes up.
+data DayPart { first: Int, next: Int, number: Number, last: Number? = none }
 data YearPart { first: Int, next: Int, year: WrittenYear }
 
 fn Line.named_date(self, month: Int, months: [NamedMonth]) -> Phrase? {
   claim if result is some(phrase) { month < phrase.next }
 
-  match (@day_before(month), @day_after(month)) {
+  match (@days_before(month, months), @days_after(month)) {
+    // "15 April 10-12" goes on to give hours or a count.
+    (some(day), some(after)) if @is_day_range(after.first) => @day_first(day, month, months)
     (some(before), some(after)) => @between_numbers(before, month, after, months)
     (some(day), none) => @day_first(day, month, months)
     (none, some(day)) => @month_first(month, day, months)
@@ -18,15 +20,15 @@ fn Line.named_date(self, month: Int, months: [NamedMonth]) -> Phrase? {
 
 fn Line.day_first(self, day: DayPart, month: Int, months: [NamedMonth]) -> Phrase? {
   is_plainly_date =
-    day.next > day.first + 1 or @weekday_before(day.first) is not none or @opens_entry(day.first)
+    @is_day_word(day.next - 1) or @weekday_before(day.first) is not none or @opens_entry(day.first)
   if @is_everyday_use(month) and @is_word(month + 1) and not is_plainly_date { return none }
-  @dated(
-    day.first,
-    month + 1,
-    day.number,
-    months,
-    @year_after(month + 1) else @year_before(day.first),
-  )
+  (days, next) = if @range_around(day, month, months) is some(range) {
+    (range, range.next)
+  } else {
+    (day, month + 1)
+  }
+
+  @dated(day.first, next, days, months, @year_after(next) else @year_before(day.first))
 }
 
 fn Line.month_first(self, month: Int, day: DayPart, months: [NamedMonth]) -> Phrase? {
@@ -41,7 +43,7 @@ fn Line.month_first(self, month: Int, day: DayPart, months: [NamedMonth]) -> Phr
     }
   }
 
-  @dated(month, day.next, day.number, months, year)
+  @dated(month, day.next, day, months, year)
 }
 
 // "Plot 3 April 15" may be April 3 or April 15, and "3 April 24 goats" may have a year or a count.
@@ -52,7 +54,9 @@ fn Line.between_numbers(
   after: DayPart,
   months: [NamedMonth],
 ) -> Phrase? {
-  if @year_after(month + 1) is not none or @is_month(after.next) {
+  if @year_after(month + 1) is not none
+      or @is_month(after.next)
+      or @range_around(before, month, months) is not none {
     @day_first(before, month, months)
   } else if @year_after(after.next) is not none {
     @month_first(month, after, months)
@@ -82,7 +86,7 @@ fn Line.dated(
   self,
   first: Int,
   next: Int,
-  day: Number,
+  day: DayPart,
   months: [NamedMonth],
   written: YearPart?,
 ) -> Phrase {
@@ -101,13 +105,15 @@ fn Line.dated(
     return unclear(from, to, :stray_number)
   }
 
-  Phrase {
-    first: from,
-    next: to,
-    role: :day,
-    shapes: shapes_of(months, part.year, day.value),
-    digits: day.digits,
-  }
+  Phrase { ..day.phrase(months, part.year), first: from, next: to }
+}
+
+// It has no shapes if no month has such a day.
+fn DayPart.phrase(self, months: [NamedMonth], year: WrittenYear) -> Phrase {
+  var phrase = Phrase { first: @first, next: @next, role: :day, digits: @number.digits }
+  if @last is some(last) { phrase.last_day = Day.of(last.value) else return phrase }
+  phrase.shapes = shapes_of(months, year, @number.value)
+  phrase
 }
 
 fn Line.is_in_other_year(self, first: Int, next: Int) -> Bool {
@@ -136,7 +142,7 @@ fn Line.day_at(self, at: Int) -> DayPart? {
   number = try @number(at)
   is_in_code = (@is_word(at - 1) and @touches(at)) or (@is_word(at + 1) and @touches(at + 1))
   if number.width > 2 or is_in_code or @is_measured(at) { return none }
-  DayPart { first: at, next: if @means(at + 1, :day_word) { at + 2 } else { at + 1 }, number }
+  DayPart { first: at, next: if @is_day_word(at + 1) { at + 2 } else { at + 1 }, number }
 }
 
 fn Line.is_measured(self, at: Int) -> Bool {
@@ -153,20 +159,27 @@ fn Line.is_hour(self, at: Int) -> Bool {
   not is_year and (follows_day or not @is_month(at - 1))
 }
 
-fn Line.day_before(self, month: Int) -> DayPart? { @day_at(@place_of_day_before(month)) }
+fn Line.days_before(self, month: Int, months: [NamedMonth]) -> DayPart? {
+  at = @place_of_day_before(month)
+  if @range_to(at) is some(range) and @suits(range.first + 1, months) { range } else { @day_at(at) }
+}
 
 fn Line.place_of_day_before(self, month: Int) -> Int {
   var at = month - 1
   if @means(at, :filler) or @joins(at) { at -= 1 }
-  if @means(at, :day_word) { at -= 1 }
+  if @is_day_word(at) { at -= 1 }
   at
 }
 
-fn Line.day_after(self, month: Int) -> DayPart? {
+fn Line.days_after(self, month: Int) -> DayPart? {
+  has_filler = @means(month + 1, :filler)
+  days = try @days_at(if has_filler or @joins(month + 1) { month + 2 } else { month + 1 })
+  has_day_word = @is_day_word(days.next - 1) or @is_day_word(days.first + 1)
+  if has_filler and not has_day_word { return none }
+
   // "बैशाखमा २० जना" is 20 people in Baisakh, but "बैशाखको २० गते" is a date.
-  if @tokens[month].form == :inflected and not @means(month + 2, :day_word) { return none }
-  if @means(month + 1, :filler) and @means(month + 3, :day_word) { return @day_at(month + 2) }
-  @day_at(if @joins(month + 1) { month + 2 } else { month + 1 })
+  is_its_day = has_day_word and days.first == month + 1
+  if @tokens[month].form == :inflected and not is_its_day { none } else { days }
 }
 
 // Reads 2081, or ०८१ as Nepali shortens it.
@@ -212,7 +225,7 @@ fn Line.shared_year(self, next: Int) -> YearPart? {
   claim if result is some(year) { year.next >= next }
 
   var at = next
-  while (@is_symbol(at, ",-–&") or @means(at, :range)) and @day_at(at + 1) is some(day) {
+  while (@is_symbol(at, ",-–&") or @means(at, :range)) and @days_at(at + 1) is some(day) {
     invariant at >= next
 
     at = day.next

@@ -8,17 +8,17 @@ pub type Meaning =
   | months(List<NamedMonth>)  // One spelling may stand for several, as Ash for Ashadh and Ashwin.
   | weekday(Weekday)
   | era(Calendar)
-  | day_word    // follows a day, as in 15th or १५ गते
-  | year_word   // follows a year, as in २०८१ साल
-  | filler      // as in "the 15th of April"
-  | within      // as in "in April"
-  | other_year  // as in "15 April last year"
-  | range       // as in "12 to 15 April"
-  | that_is     // stands between two names for one day
-  | choice      // may do that too, or stand between two days
-  | unit        // shows that a number is a measurement or a time of day
-  | half_day    // may do that too, or only say when an entry was written
-  | label       // may come before an entry's date, as in "Date: 15 April"
+  | day_word(Calendar?)  // follows a day, as in 15th or १५ गते
+  | year_word            // follows a year, as in २०८१ साल
+  | filler               // as in "the 15th of April"
+  | within               // as in "in April"
+  | other_year           // as in "15 April last year"
+  | range                // as in "12 to 15 April"
+  | that_is              // stands between two names for one day
+  | choice               // may do that too, or stand between two days
+  | unit                 // shows that a number is a measurement or a time of day
+  | half_day             // may do that too, or only say when an entry was written
+  | label                // may come before an entry's date, as in "Date: 15 April"
 
 const built_in: List<(Meaning, Text)> = [
   (:weekday(:sunday), "Sunday, Sun., Aaitabar, Aitabar, आइतबार, आइतवार, आईतबार, आईतवार"),
@@ -33,7 +33,9 @@ const built_in: List<(Meaning, Text)> = [
   (:weekday(:saturday), "Saturday, Sat., Shanibar, Sanibar, शनिबार, शनिवार"),
   (:era(:bs), "BS, B.S., वि.सं., बि.सं., विसं"),
   (:era(:ad), "AD, A.D., CE, ई.सं., सन्, इस्वी, ईस्वी"),
-  (:day_word, "st, nd, rd, th, गते, तारिख, तारिक"),
+  (:day_word(none), "st, nd, rd, th"),
+  (:day_word(some(:bs)), "गते"),
+  (:day_word(some(:ad)), "तारिख, तारिक"),
   (:year_word, "saal, साल"),
   (:filler, "of, the, महिना"),
   (:within, "in, during"),

@@ -26,7 +26,7 @@ fn Line.numeric_date(self, at: Int, parts: [Number], separator: Char) -> Phrase?
     return unclear(at, at + 1, :fraction)
   }
 
-  next = if @means(at + 1, :day_word) { at + 2 } else { at + 1 }
+  next = if @is_day_word(at + 1) { at + 2 } else { at + 1 }
   Phrase {
     first: at,
     next,
@@ -64,7 +64,7 @@ fn Line.has_cue(self, at: Int) -> Bool {
   @weekday_before(at) is not none
     or @weekday(if @is_symbol(next, ",(") { @past_emphasis(next + 1, 1) } else { next }) is not none
     or (@era(at - 1) else @era(at + 1)) is not none
-    or @means(at + 1, :day_word)
+    or @is_day_word(at + 1)
 }
 
 fn has_full_year(parts: [Number]) -> Bool {

@@ -1,6 +1,5 @@
 // Finds the pairs that the writer made, such as "1 Baisakh 2081 (13 April 2024)". Neither date gets
 // another counterpart, and they're flagged if they aren't the same day.
-import ./calendar { Date }
 import ./gaps { Link }
 import ./mentions { Mention }
 import ./verdicts { Flag, Verdict }
@@ -40,8 +39,8 @@ spec fn Dates.are_partners(self, first: Int, second: Int) -> Bool {
   0 <= first < second < @found.size
     and second - first <= 7
     and (every between in first..second { @links[between] != :apart })
-    and ((@judged[first] is :paired(_, later) and @found[second].allows(later))
-      or (@judged[second] is :paired(_, earlier) and @found[first].allows(earlier)))
+    and ((@judged[first] is :paired(_, later) and @found[second].allows_whole(later))
+      or (@judged[second] is :paired(_, earlier) and @found[first].allows_whole(earlier)))
 }
 
 // The writer says that this date and the next are one day in the two calendars.
@@ -174,13 +173,7 @@ fn Dates.mismatch(self, first: Int) -> Flag? {
 }
 
 fn is_counterpart(verdict: Verdict, beside: Mention) -> Bool {
-  verdict is :paired(_, counterpart) and may_be(beside, counterpart)
-}
-
-fn may_be(mention: Mention, date: Date) -> Bool {
-  claim result == mention.allows(date)
-
-  mention.shapes.any(shape => shape.in_year(date.year) == date)
+  verdict is :paired(_, counterpart) and beside.may_be_whole(counterpart)
 }
 
 // Gives a date's true counterpart, if what's beside it may have been meant as that.
@@ -193,7 +186,7 @@ fn correction(verdict: Verdict, beside: Mention) -> Flag? {
   :paired(date, counterpart) = verdict else return none
 
   // "18 April (18/4)" only says one date twice.
-  if beside.role == :bare_figures and may_be(beside, date) { return none }
+  if beside.role == :bare_figures and beside.may_be(date) { return none }
   may_be_counterpart =
     beside.shapes.is_empty() or beside.shapes.any(shape => shape.calendar != date.calendar)
   if not may_be_counterpart { return none }

@@ -1,6 +1,5 @@
 // Pairs the dates in one file of notes. It takes out every earlier mark and starts afresh, so a
 // mark can't go stale or be doubled, and is never taken as evidence.
-import ./calendar { Extent }
 import ./damage
 import ./gaps
 import ./inference { follows_readings, is_clear, is_faithful, is_only_reading, plausible_readings }
@@ -33,12 +32,12 @@ pub fn pair(notes: Str, setup: Setup) -> Paired {
       or any mention in dates.found { mention.role == :day and mention.end == position }
   }
 
-  // A date has one mark at most, which shows the same day as the date's only reading.
+  // A date has one mark at most, which shows the same days as the date's only reading.
   claim every at, mention in dates.found {
     marks_at(output, mention.end).size == 0
       or (marks_at(output, mention.end) is [some(shown)]
         and dates.judged[at] is :paired(date, _)
-        and is_faithful(:paired(date, shown.first), mention, setup.months)
+        and is_faithful(:paired(date, shown), mention, setup.months)
         and is_only_reading(
           date,
           mention,
@@ -113,7 +112,7 @@ spec fn Plan.deals_with(self, text: [Char], dates: Dates, at: Int, names: Names)
   if dates.judged[at] is :paired(_, due)
       and not dates.is_in_own_pair(at)
       and damage.flag_for(text, dates.found, at, due, names) is none {
-    return counterpart?.days == Extent { first: due }
+    return counterpart?.days == due
   }
 
   needs_flag = dates.begins_wrong_pair(at)
@@ -142,8 +141,8 @@ fn plan_for(text: [Char], dates: Dates, names: Names) -> Plan {
       :already_paired => {}
       :paired(_, due) if damage.flag_for(text, dates.found, at, due, names) is some(flag) =>
         plan.flag(text, mention, flag)
-      :paired(_, date) => plan.counterparts[mention.end - 1] = Counterpart {
-        days: Extent { first: date },
+      :paired(_, days) => plan.counterparts[mention.end - 1] = Counterpart {
+        days,
         digits: mention.digits,
       }
       :flagged(flag) => plan.flag(text, mention, flag)

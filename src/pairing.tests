@@ -46,7 +46,13 @@ test "a date that can't be converted is flagged and left alone" {
     ("45 April 2024", "there's no such day"),
     ("13 April", "no entry is near enough to tell the year"),
     ("Sunday 13 April 2024", "the weekday doesn't fit: 2024-04-13 AD is a Saturday"),
-    ("12-15 April 2024", "a range of days; write each date in full"),
+    ("Away 12/13 April 2024", "a range of days; write each date in full"),
+    ("15-12 April 2024", "its second day isn't later; write the month of each"),
+    ("12 to 12 April 2024", "its second day isn't later; write the month of each"),
+    ("29-31 April 2024", "there's no such day"),
+    ("29-45 April 2024", "there's no such day"),
+    ("12-15 April 2021", "outside the table"),
+    ("12-15 April 2027", "outside the table"),
   )
   expect paired(notes) == notes and flags(notes) == [message]
 }
@@ -841,4 +847,43 @@ test "a number that isn't straight after a currency still holds up a date" {
   )
   notes = "## 10 April 2024 [BS=2080-12-28]\n{line}"
   expect paired(notes) == notes and flags(notes).size == 1
+}
+
+test "a range has one counterpart, which replaces either form" {
+  (date, stale, due) = each(
+    ("12 to 15 April 2024", "2081-01-03", " [BS=2080-12-30..2081-01-03]"),
+    ("12–16 April 2024", "2080-12-30..2081-01-03", " [BS=2080-12-30..2081-01-04]"),
+    ("15 April 2024", "2080-12-30..2081-01-03", " [BS=2081-01-03]"),
+    ("15-12 April 2024", "2080-12-30..2081-01-03", ""),
+  )
+  expect paired("We walked {date} [BS={stale}].") == "We walked {date}{due}."
+}
+
+// The range from the day at `offset` to the day `last` of its month.
+fn Style.range(self, offset: Int, last: Int) -> Text {
+  (year, month, day) = date_parts(offset, @is_nepali)
+  name = month_name(month, @is_nepali)
+  @in_digits(match @layout {
+    :day_first | :figures => "{day}-{last} {name} {year}"
+    :month_first => "{name} {day} to {last}, {year}"
+    :year_first => "{year} साल {name} {day} गतेदेखि {last} गतेसम्म"
+  })
+}
+
+test "a range gets a bracket with just its first and last days, or else a flag" (
+  day: u16,
+  style: Style,
+  last: Number,
+) {
+  offset = Int(day) % days_in_table
+  (year, month, first) = date_parts(offset, style.is_nepali)
+  end = offset + last - first
+  range = style.range(offset, last)
+  result = pair(range, team())
+  if offset < end < days_in_table and date_parts(end, style.is_nepali) == (year, month, Int(last)) {
+    mark = style.mark(offset).replace("]", "..") + style.mark(end)[5..]
+    expect result == Paired { text: range + mark, notices: [] }
+  } else {
+    expect result.text == range and result.notices.size == 1
+  }
 }

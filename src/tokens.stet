@@ -15,7 +15,19 @@ pub type Kind =
 // postposition.
 pub type Form = bare | everyday | inflected
 
-pub data Token { start: Int, end: Int, kind: Kind, form: Form = :bare }
+// What a word says about a range of days that it's in or before.
+pub type RangeWord =
+  | opening  // It's followed by a date, though other labels may number something, as in "Day 3".
+  | joining  // as in "12 to 15" and १० गतेदेखि १५
+  | closing  // as in १५सम्म
+
+pub data Token { start: Int, end: Int, kind: Kind, form: Form = :bare, in_range: RangeWord? = none }
+
+fn range_word(key: Str) -> RangeWord? {
+  if key == "to" or key.ends_with("देखि") { return :joining }
+  if key is "date" | "dates" | "miti" | "मिति" | "on" | "from" { return :opening }
+  if key == "सम्म" { :closing } else { none }
+}
 
 const everyday_words: List<Text> = ["may", "march", "mar", "sun", "sat", "wed", "ad"]
 
@@ -144,6 +156,7 @@ fn read_word(line: [Char], start: Int, names: Names) -> Token {
     end = skip(line, at, is_word_char)
     word = Text.from_chars(line[at..end])
     key.add(word_key(word))
+    if at == start { token.in_range = range_word(key) }
     past_dot = if line.get(end) == '.' { end + 1 } else { end }
     if names.meaning(key) is some(meaning) and not (meaning == :unit and is_initial(word)) {
       form: Form = if everyday_words.has(word) {
@@ -159,6 +172,7 @@ fn read_word(line: [Char], start: Int, names: Names) -> Token {
         end: if names.is_abbreviation(key) { past_dot } else { end },
         kind: :name(meaning),
         form,
+        in_range: token.in_range,
       }
     }
 

@@ -1,24 +1,28 @@
 // Decides whether a date is converted or flagged, given its plausible readings.
-import ./calendar { Date, Table, Weekday, weekday_of }
+import ./calendar { Date, Day, Extent, Table, Weekday, weekday_of }
 import ./mentions { Doubt }
 import ./readings { Reading }
 
-pub type Verdict = paired(date: Date, counterpart: Date) | already_paired | flagged(Flag)
+// The `date` of a range is its first day.
+pub type Verdict = paired(date: Date, counterpart: Extent) | already_paired | flagged(Flag)
 
 pub type Flag =
   | several(List<Date>)
   | outside_table
   | no_year
   | no_such_day
+  | backward_range
   | wrong_weekday(List<Reading>)
   | unclear(Doubt)
-  | mismatch(date: Date, counterpart: Date)
+  | mismatch(date: Date, counterpart: Extent)
   | damaged_mark
   | in_damaged_mark
-  | garbled(counterpart: Date)
+  | garbled(counterpart: Extent)
 
-pub fn decide(plausible: [Reading], weekday: Weekday?, months: Table) -> Verdict {
-  claim if result is :paired(date, counterpart) { months.is_pair(date, counterpart) }
+pub fn decide(plausible: [Reading], weekday: Weekday?, last_day: Day?, months: Table) -> Verdict {
+  claim if result is :paired(date, counterpart) {
+    months.is_whole_pair(date, last_day, counterpart)
+  }
 
   // It never picks one reading when another fits too, or makes one up.
   claim if result is :paired(date, _) {
@@ -29,12 +33,18 @@ pub fn decide(plausible: [Reading], weekday: Weekday?, months: Table) -> Verdict
 
   // A date is converted if just one reading fits, and the table covers it.
   claim if plausible.filter(reading => reading.fits(weekday)) is [only] {
-    if months.day_of(only.date) is some(day) and months.covers(day) { result is :paired(_, _) }
+    if months.has_days(only.date, last_day) { result is :paired(_, _) }
   }
 
   fitting = plausible.filter(reading => reading.fits(weekday))
-  if fitting is [only] and months.counterpart(only.date) is some(counterpart) {
+  if fitting is [only] and months.whole_counterpart(only.date, last_day) is some(counterpart) {
     return :paired(only.date, counterpart)
+  }
+
+  if fitting is [only] and last_day is some(day) {
+    if day <= only.date.day { return :flagged(:backward_range) }
+    last = Reading.of(Date { ..only.date, day }, months)
+    return :flagged(if last.standing == :nonexistent { :no_such_day } else { :outside_table })
   }
 
   existing = plausible.filter(reading => reading.standing != :nonexistent)
@@ -55,9 +65,12 @@ pub fn Flag.message(self) -> Text {
     :outside_table => "outside the table"
     :no_year => "no entry is near enough to tell the year"
     :no_such_day => "there's no such day"
+    :backward_range => "its second day isn't later; write the month of each"
     :wrong_weekday(readings) =>
       "the weekday doesn't fit: " + shortened(readings.map(with_weekday), " and ")
     :unclear(doubt) => doubt.message
+    :mismatch(_, counterpart) if counterpart.last is not none =>
+      "what's beside it is another day or range: the range is {counterpart}"
     :mismatch(date, counterpart) => "the date beside it is another day: {date} is {counterpart}"
     :damaged_mark => "its counterpart is damaged; delete that to get a new one"
     :in_damaged_mark => "it's inside a damaged counterpart; delete that"
