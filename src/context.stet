@@ -66,8 +66,8 @@ fn Context.with_other_years(
   var in_order = @years_in_order(near, mention, setup)
 
   // A hint that agrees settles the year, as in "**15 March** 2024".
-  if spans.any(span => near.any(reading => span.has(reading.day))) {
-    in_order.retain(rival => spans.any(span => span.has(rival.day)))
+  if spans.any(span => near.any(reading => span.starts_for(mention).has(reading.day))) {
+    in_order.retain(rival => spans.any(span => span.starts_for(mention).has(rival.day)))
     spans.clear()
   }
 
@@ -105,16 +105,16 @@ fn Context.under_heading(self, near: [Reading], mention: Mention, setup: Setup) 
   before = @before else return near
   heading = before.heading else return near
   inside = readings.within(heading, mention, setup.months)
-  in_order = inside.filter(reading => before.bond != :distant and before.precedes(reading))
+  in_order = inside.filter(reading => before.bond != :distant and before.precedes(reading, mention))
   if near.is_empty() { return in_order }
 
-  outside = near.filter(reading => not heading.has(reading.day))
+  outside = near.filter(reading => not heading.starts_for(mention).has(reading.day))
   inside.filter(reading => near.has(reading) or has_anniversary(outside, reading))
     + outside.filter(reading => not has_anniversary(in_order, reading))
 }
 
-fn Neighbor.precedes(self, reading: Reading) -> Bool {
-  reading.day >= @days.first - days_out_of_order
+fn Neighbor.precedes(self, reading: Reading, mention: Mention) -> Bool {
+  reading.day >= @days.starts_for(mention).first - days_out_of_order
 }
 
 fn Context.near_neighbors(self, mention: Mention, setup: Setup) -> List<Reading> {
@@ -195,5 +195,9 @@ pub fn Context.place(self, mention: Mention, setup: Setup) -> Place? {
     for reading in likely { days = days.joined(reading.period(count, setup.months)) }
   }
 
-  Place { days, trail: try @trail(likely, rival_years, setup), is_past_step }
+  Place {
+    days: days.through(mention),
+    trail: try @trail(likely, rival_years, mention, setup),
+    is_past_step,
+  }
 }

@@ -244,7 +244,10 @@ fn pass_entry(
     next.trail = own
   }
 
-  if last.heading is some(heading) and heading.has(days.first) { next.heading = heading }
+  if last.heading is some(heading) and heading.starts_for(entry).has(days.first) {
+    next.heading = heading
+  }
+
   next
 }
 

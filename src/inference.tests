@@ -507,3 +507,17 @@ test "the doubt about a deadline goes on with the entries, beyond the reach" {
   expect read_as("## 10 Apr 2024;- 3 March 2025;## 1 June;## 20 Aug;- 1 Nov 2025;## 28 Oct")
     == "2024-4-10; 2025-3-3; several; several; 2025-11-1; several"
 }
+
+test "a range counts as any of its days, on either side of the written year" {
+  expect read_as("1-20 Jan 2024; 19 Apr") == "2024-1-1; 2024-4-19"
+  expect read_as("1-20 Jan 2024; 20 Apr") == "2024-1-1; no year"
+  expect read_as("1-20 Jan; 19 Apr 2024") == "2024-1-1; 2024-4-19"
+  expect read_as("20 Apr 2024; 5-25 Apr; 6 Apr") == "2024-4-20; 2024-4-5; 2024-4-6"
+  expect read_as("20 Apr; 5-25 Apr; 6 Apr 2024") == "2024-4-20; 2024-4-5; 2024-4-6"
+  expect read_as("20 Apr 2024; 5-12 Apr") == "2024-4-20; several"
+  expect read_as("# Baisakh 2081; 25 Baisakh; 12-15 Apr").ends_with("2024-4-12")
+}
+
+test "a range that's flagged for its second day doesn't hold up the next entry" {
+  expect read_as("27 Apr 2024; {each("28 to 3 May", "29-31 Apr")}; 4 May").ends_with("2024-5-4")
+}

@@ -28,7 +28,7 @@ pub fn Jumps.pass_unplaced(edit self, entry: Mention, setup: Setup) {
 }
 
 fn last_day_within(span: Span, entry: Mention, setup: Setup) -> Int? {
-  span_of(readings.within(span, entry, setup.months))?.last
+  (try span_of(readings.within(span, entry, setup.months))).through(entry).last
 }
 
 pub fn Jumps.pass_entry(edit self, entry: Mention, days: Span, reach: Int) {
@@ -51,7 +51,7 @@ fn Jumps.move_from(edit self, last: Span, entry: Mention, days: Span, reach: Int
   var is_jump = is_ahead or days.last < last.first - reach
 
   // The entries are back where they were, so any jumps since then were asides.
-  if @interrupted.find_where(span => span.has(days.first)) is some(at) {
+  if @interrupted.find_where(span => span.starts_for(entry).has(days.first)) is some(at) {
     @interrupted.truncate(at + 1)
     is_jump = false
   }

@@ -65,6 +65,15 @@ pub fn Mention.has_year(self) -> Bool {
   @role != :bare_figures and @shapes.any(shape => shape.year != :omitted)
 }
 
+// How many days an entry runs on beyond its first. It's negative if its range is backward.
+pub fn Mention.extra_days(self) -> Int {
+  if @is_entry and @last_day is some(last) and @shapes.first() is some(shape) {
+    last - shape.day
+  } else {
+    0
+  }
+}
+
 // `date` contradicts nothing that the writer wrote.
 pub spec fn Mention.allows(self, date: Date) -> Bool {
   any shape in @shapes {

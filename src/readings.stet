@@ -24,6 +24,16 @@ pub fn Span.joined(self, other: Span?) -> Span {
   Span { first: min(@first, more.first), last: max(@last, more.last) }
 }
 
+// An entry that's a range counts as any of its days. These are its days, if it starts in this span.
+pub fn Span.through(self, mention: Mention) -> Span { @stretched(mention.extra_days()) }
+
+// These are the days that it may start on, and still have a day in this span.
+pub fn Span.starts_for(self, mention: Mention) -> Span { @stretched(-mention.extra_days()) }
+
+fn Span.stretched(self, days: Int) -> Span {
+  Span { first: @first + min(days, 0), last: @last + max(days, 0) }
+}
+
 pub fn span_of(found: [Reading]) -> Span? {
   Span {
     first: (try found.min_by(reading => reading.day)).day,
@@ -89,10 +99,11 @@ pub spec fn Reading.is_of(self, mention: Mention, months: Table) -> Bool {
     }
 }
 
-// Lists the readings that fall in `span`.
-pub fn within(span: Span, mention: Mention, months: Table) -> List<Reading> {
+// Lists the readings that fall in `days`.
+pub fn within(days: Span, mention: Mention, months: Table) -> List<Reading> {
   claim every reading in result { reading.is_of(mention, months) }
 
+  span = days.starts_for(mention)
   var found = List<Reading>()
   for shape in mention.shapes {
     first_year = max(rough_year(span.first, shape.calendar, months) - 1, first_likely_year)

@@ -29,30 +29,33 @@ fn Context.drift(self) -> Int {
 }
 
 // The reading takes its year across a step back.
-fn Context.goes_back(self, reading: Reading, setup: Setup) -> Bool {
+fn Context.goes_back(self, reading: Reading, mention: Mention, setup: Setup) -> Bool {
   side = @year_from else return false
   source = @source() else return false
   trail = source.trail else return false
-  is_in_reach = source.days.widened(setup.reach + @drift()).has(reading.day)
+  is_in_reach = source.days.widened(setup.reach + @drift()).starts_for(mention).has(reading.day)
   if source.bond == :distant or not is_in_reach { return false }
 
   day = reading.years_later(trail.rival_years, setup.months).day
   match side {
-    :before => day < trail.days.first - days_out_of_order
-    :after => day > trail.days.last + days_out_of_order
+    :before => day < trail.days.starts_for(mention).first - days_out_of_order
+    :after => day > trail.days.starts_for(mention).last + days_out_of_order
   }
 }
 
 // The entry can't be read in order, and isn't within a heading's year or month.
 fn Context.steps_back(self, near: [Reading], mention: Mention, setup: Setup) -> Bool {
-  if not near.any(reading => @goes_back(reading, setup)) { return false }
+  if not near.any(reading => @goes_back(reading, mention, setup)) { return false }
   source = @source() else return false
-  if @before?.heading is some(heading) and near.any(reading => heading.has(reading.day)) {
+  if @before?.heading is some(heading)
+      and near.any(reading => heading.starts_for(mention).has(reading.day)) {
     return false
   }
 
   in_reach = readings.within(source.days.widened(setup.reach), mention, setup.months)
-  (near + in_reach).all(reading => @goes_back(reading, setup) or not reading.fits(mention.weekday))
+  (near + in_reach).all(
+    reading => @goes_back(reading, mention, setup) or not reading.fits(mention.weekday)
+  )
 }
 
 // Lists the rivals that keep the entries in order, across this step and those before it.
@@ -62,8 +65,8 @@ fn Context.years_in_order(self, near: [Reading], mention: Mention, setup: Setup)
   is_step = @steps_back(near, mention, setup)
   var rivals = List<Reading>()
   for reading in near {
-    years =
-      @inherited_years() + (if is_step and @goes_back(reading, setup) { @direction() } else { 0 })
+    years = @inherited_years()
+      + (if is_step and @goes_back(reading, mention, setup) { @direction() } else { 0 })
     if years == 0 { continue }
 
     furthest = reading.day + years * year
@@ -94,13 +97,19 @@ fn Context.take_rival_years(self, edit likely: List<Reading>) -> Int {
 }
 
 // Figures such as 4/5 go by the readings that keep the order, if they have any.
-fn Context.trail(self, take likely: List<Reading>, rival_years: Int, setup: Setup) -> Trail? {
-  if not likely.all(reading => @goes_back(reading, setup)) {
-    likely.retain(reading => not @goes_back(reading, setup))
+fn Context.trail(
+  self,
+  take likely: List<Reading>,
+  rival_years: Int,
+  mention: Mention,
+  setup: Setup,
+) -> Trail? {
+  if not likely.all(reading => @goes_back(reading, mention, setup)) {
+    likely.retain(reading => not @goes_back(reading, mention, setup))
   }
 
   for edit reading in likely { reading = reading.years_later(rival_years, setup.months) }
-  Trail { rival_years, days: try span_of(likely) }
+  Trail { rival_years, days: (try span_of(likely)).through(mention) }
 }
 
 // Nothing is carried back over a step, since the entries on its near side know their year better.
