@@ -1,5 +1,6 @@
 // Finds the pairs that the writer made, such as "1 Baisakh 2081 (13 April 2024)". Neither date gets
 // another counterpart, and they're flagged if they aren't the same day.
+import ./calendar { Extent }
 import ./gaps { Link }
 import ./mentions { Mention }
 import ./verdicts { Flag, Verdict }
@@ -40,7 +41,21 @@ spec fn Dates.are_partners(self, first: Int, second: Int) -> Bool {
     and second - first <= 7
     and (every between in first..second { @links[between] != :apart })
     and ((@judged[first] is :paired(_, later) and @found[second].allows_whole(later))
-      or (@judged[second] is :paired(_, earlier) and @found[first].allows_whole(earlier)))
+      or (@judged[second] is :paired(_, earlier) and @found[first].allows_whole(earlier))
+      or @names_both_ends(first - 1, second)
+      or @names_both_ends(first, second)
+      or @names_both_ends(second - 1, first)
+      or @names_both_ends(second, first))
+}
+
+// This date and the next are the range's days, as in "12-15 April (30 Chait to 3 Baisakh)".
+spec fn Dates.names_both_ends(self, at: Int, range: Int) -> Bool {
+  0 <= at < @found.size - 1
+    and 0 <= range < @found.size
+    and @links[at] == :loose
+    and @judged[at] is :paired(_, Extent { first, last: none })
+    and @judged[at + 1] is :paired(_, Extent { first: last, last: none })
+    and @found[range].allows_whole(Extent { first, last })
 }
 
 // The writer says that this date and the next are one day in the two calendars.
@@ -102,13 +117,24 @@ fn Dates.is_in_paired_list(self, at: Int) -> Bool {
   if not (0 <= at < @found.size) { return false }
   for last in max(at - max_partner_distance, 0)..min(at + max_partner_distance, @found.size - 1) {
     if @links[last] != :declared or in_one_calendar(@judged[last], @judged[last + 1]) { continue }
-    size = @list_size(last, -1)
-    if size > 1 and last - size < at <= last + size and size == @list_size(last + 1, 1) {
+    (start, end) = (last + 1 - @list_size(last, -1), last + 1 + @list_size(last + 1, 1))
+    if end - start > 2
+        and start <= at < end
+        and are_as_long(@found[start..=last], @found[last + 1..end]) {
       return true
     }
   }
 
   false
+}
+
+// A range in one list may be two dates in the other.
+fn are_as_long(one: [Mention], other: [Mention]) -> Bool {
+  one.size == other.size or days_named(one) == days_named(other)
+}
+
+fn days_named(dates: [Mention]) -> Int {
+  dates.size + dates.count(date => date.last_day is not none)
 }
 
 // Counts the dates in one calendar that are side by side, from `from` in the direction of `step`.
@@ -154,7 +180,25 @@ fn Dates.has_later_partner(self, at: Int) -> Bool {
 }
 
 fn Dates.is_right_pair(self, first: Int, second: Int) -> Bool {
-  is_counterpart(@judged[first], @found[second]) or is_counterpart(@judged[second], @found[first])
+  is_counterpart(@judged[first], @found[second])
+    or is_counterpart(@judged[second], @found[first])
+    or @is_end_of(first, second)
+    or @is_end_of(second, first)
+}
+
+fn Dates.is_end_of(self, at: Int, range: Int) -> Bool {
+  @spells_out(at - 1, range) or @spells_out(at, range)
+}
+
+fn Dates.spells_out(self, at: Int, range: Int) -> Bool {
+  require 0 <= range < @found.size
+
+  claim result == @names_both_ends(at, range)
+
+  @links.get(at) is some(:loose)
+    and @judged[at] is :paired(_, Extent { first, last: none })
+    and @judged.get(at + 1) is some(:paired(_, Extent { first: last, last: none }))
+    and @found[range].may_be_whole(Extent { first, last })
 }
 
 // Returns a flag if the writer says that this date and the next are one day, and they aren't.

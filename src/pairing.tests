@@ -887,3 +887,22 @@ test "a range gets a bracket with just its first and last days, or else a flag" 
     expect result.text == range and result.notices.size == 1
   }
 }
+
+test "a range in a writer's pair gains nothing, and is flagged just if a day is wrong" {
+  (layout, first, last) = each(
+    ("13-15 April 2024 (@-! Baisakh)", 1, 3),
+    ("13 to 15 April = बैशाख @ गतेदेखि ! गतेसम्म, 2081", 1, 3),
+    ("11-15 April 2024 (@ Chait to ! Baisakh)", 29, 3),
+    ("28 April to 3 May 2024 (@-! Baisakh)", 16, 21),
+  )
+  (early, late) = (each(0, 1), each(0, 1))
+  notes =
+    each("## ", "Away ") + layout.replace("@", "{first + early}").replace("!", "{last + late}")
+  expect paired(notes) == notes and flags(notes).is_empty() == (early + late == 0)
+}
+
+test "a range that only shares a day with its neighbor isn't in a pair" {
+  other = each("1 Baisakh [AD=2024-04-13]", "1-4 Baisakh [AD=2024-04-13..2024-04-16]")
+  notes = "13-15 April 2024 [BS=2081-01-01..2081-01-03], {other}"
+  expect pair(notes, team()) == Paired { text: notes, notices: [] }
+}
