@@ -3,6 +3,7 @@
 import ./calendar { Extent }
 import ./digits { is_digit }
 import ./garbled
+import ./marks
 import ./mentions { Mention }
 import ./names { Names }
 import ./verdicts { Flag }
@@ -22,13 +23,37 @@ pub fn flag_for(text: [Char], found: [Mention], at: Int, due: Extent, names: Nam
     if text[place] == '\n' { line_has_ended = true }
   }
 
-  if garbled.is_beside(text, found, at, due.first, names) { :garbled(due) } else { none }
+  if garbled.is_beside(text, found, at, due, names) { :garbled(due) } else { none }
+}
+
+// The next date on the line is a day in what's left of a range's mark.
+pub fn has_range_mark(text: [Char], found: [Mention], at: Int) -> Bool {
+  next = found.get(at + 1) else return false
+  rest = text[found[at].end..]
+  start = next.start - found[at].end
+  goes_on = text[next.end..] is ['.', second, ..] and (second == '.' or is_digit(second))
+  next.line == found[at].line
+    and ((goes_on and follows_opening(rest, start)) or follows_first_day(rest, start))
 }
 
 // A mark's opening is "[BS=", and this leaves room for stray spaces.
 const max_opening = 8
 
 fn is_in_mark(text: [Char], start: Int) -> Bool {
+  follows_opening(text, start) or follows_first_day(text, start)
+}
+
+// A range's first day and dots are "2080-12-30..", and this too leaves room for spaces.
+const max_first_day = 16
+
+fn follows_first_day(text: [Char], start: Int) -> Bool {
+  before = text[..start].last_items(max_first_day)
+  other = before.find_last_where(c => not is_digit(c) and c is not '-' | '.' | ' ') else -1
+  first_day = before[other + 1..]
+  first_day.has('.') and follows_opening(text, start - first_day.size)
+}
+
+fn follows_opening(text: [Char], start: Int) -> Bool {
   for place in reverse max(start - max_opening, 0)..start {
     if text[place] is ']' | '\n' { break }
     if starts_like_mark(text[place..]) { return true }
@@ -47,7 +72,8 @@ fn has_whole_opening(text: [Char]) -> Bool {
 
 // If the opening has lost a character, it takes all the rest to tell it from the likes of "[D=24]".
 fn has_short_opening(text: [Char]) -> Bool {
-  text is [_, _, _, y1, y2, y3, y4, '-', m1, m2, '-', d1, d2, ']', ..]
-    and [y1, y2, y3, y4, m1, m2, d1, d2].all(is_digit)
+  text.size > 13
+    and marks.begins_with_figures(text[3..])
+    and text[13..] is [']', ..] | ['.', '.', ..]
     and Text.from_chars(text[..3]) is "AD=" | "[D=" | "[A=" | "[AD" | "BS=" | "[S=" | "[B=" | "[BS"
 }

@@ -1,33 +1,65 @@
 // Finds a writer's counterpart that can't be read as a date, as in "1 Baisakh (13 Aprl)". Its form
 // doesn't tell it from a count, so this looks for the parts of the counterpart that's due.
-import ./calendar { Date }
+import ./calendar { Date, Extent }
 import ./digits { is_digit }
 import ./mentions { Mention, Side }
 import ./names { NamedMonth, Names, word_key }
-import ./tokens
+import ./tokens { Token }
 
 const max_distance = 48
 
-pub fn is_beside(text: [Char], found: [Mention], at: Int, due: Date, names: Names) -> Bool {
+pub fn is_beside(text: [Char], found: [Mention], at: Int, due: Extent, names: Names) -> Bool {
   from = found[..at].last_where(other => other.role == :day)?.end else 0
   to = found[at + 1..].first_where(other => other.role == :day)?.start else text.size
   before = text[from..found[at].start].last_items(max_distance)
   after = text[found[at].end..to].first_items(max_distance)
-  Scrap.of(before, :before, names).may_be(due, names)
-    or Scrap.of(after, :after, names).may_be(due, names)
-    or (number_and_word(after, names) is some((number, key))
-      and (number == due.day or names.resembles(key, month_of(due))))
+  is_range = due.last is not none
+  scraps = [Scrap.of(before, :before, is_range, names), Scrap.of(after, :after, is_range, names)]
+  either_day(due, day => scraps.any(scrap => scrap.may_be(day, names)))
+    or (number_and_word(after, is_range, names) is some((number, key))
+      and (number == due.first.day or either_day(due, day => names.resembles(key, month_of(day)))))
+}
+
+fn either_day(days: Extent, is_wanted: fn(Date) -> Bool) -> Bool {
+  is_wanted(days.first) or (days.last is some(last) and is_wanted(last))
+}
+
+// Beside a range, "1-3 Baisak" and "1 to 3 Baisak" are read as "1 Baisak".
+fn tokens_in(chars: [Char], is_range: Bool, names: Names) -> List<Token> {
+  all = tokens.split(chars, names)
+  if not is_range { return all }
+
+  var kept = List<Token>()
+  for token in all {
+    if token.kind is :figures([first, last], '-' | '–') and max(first.width, last.width) <= 2 {
+      kept.push(Token { ..token, kind: :number(first) })
+    } else if token.kind is :number(last) and last.width <= 2 and open_range(kept) is some(first) {
+      kept.truncate(first + 1)
+    } else {
+      kept.push(token)
+    }
+  }
+
+  kept
+}
+
+// Finds the first day, if the tokens end in "1 to", "1st-" or १ गतेदेखि.
+fn open_range(before: [Token]) -> Int? {
+  joiner = try before.last()
+  if joiner.in_range != :joining and joiner.kind is not :symbol('-' | '–' | '—') { return none }
+  at = try before[..before.size - 1].find_last_where(token => token.kind is not :name(:day_word(_)))
+  if before[at].kind is :number(day) and day.width <= 2 { at } else { none }
 }
 
 fn month_of(date: Date) -> NamedMonth { NamedMonth { calendar: date.calendar, month: date.month } }
 
 // Reads "(1 Sawan)" or "(Sawan 1)" from the start of what follows a date.
-fn number_and_word(after: [Char], names: Names) -> (Int, Text)? {
+fn number_and_word(after: [Char], is_range: Bool, names: Names) -> (Int, Text)? {
   opening = try after.find('(')
   inside = after[opening + 1..opening + try after[opening..].find(')')]
   if not is_end_of_date(after[..opening], names) { return none }
 
-  var parts = tokens.split(inside, names)
+  var parts = tokens_in(inside, is_range, names)
   parts.retain(token => match token.kind {
     :symbol('.' | ',' | '-' | '*' | '_') => false
     // गते only follows a day, but "1st" may count visits.
@@ -60,11 +92,11 @@ type Scrap {
 
 type Part = number(Int) | word(Text)
 
-fn Scrap.of(chars: [Char], side: Side, names: Names) -> Scrap {
+fn Scrap.of(chars: [Char], side: Side, is_range: Bool, names: Names) -> Scrap {
   var scrap = Scrap {}
   if not chars.any(is_digit) { return scrap }
 
-  var all = tokens.split(chars, names)
+  var all = tokens_in(chars, is_range, names)
   if side == :before { all.reverse() }
   for token in all {
     if scrap.parts.is_empty()

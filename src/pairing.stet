@@ -138,7 +138,13 @@ fn plan_for(text: [Char], dates: Dates, names: Names) -> Plan {
 
     if not mention.needs_counterpart() { continue }
     match dates.verdict(at) {
-      :already_paired => {}
+      // What's left of a range's mark isn't a wrong pair, or the counterpart of a single day.
+      :flagged(:mismatch(_, _)) if damage.has_range_mark(text, dates.found, at) =>
+        plan.flag(text, mention, :damaged_mark)
+      :already_paired => if mention.last_day is none
+          and damage.has_range_mark(text, dates.found, at) {
+        plan.flag(text, mention, :damaged_mark)
+      }
       :paired(_, due) if damage.flag_for(text, dates.found, at, due, names) is some(flag) =>
         plan.flag(text, mention, flag)
       :paired(_, days) => plan.counterparts[mention.end - 1] = Counterpart {

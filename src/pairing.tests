@@ -906,3 +906,35 @@ test "a range that only shares a day with its neighbor isn't in a pair" {
   notes = "13-15 April 2024 [BS=2081-01-01..2081-01-03], {other}"
   expect pair(notes, team()) == Paired { text: notes, notices: [] }
 }
+
+test "whichever character a range's counterpart loses, no other is added" {
+  known = team()
+  whole = "[BS=2080-12-30..2081-01-03]".char_list()
+  days = each("12-15", "12-16", "11-15", "12", "15", "20")
+  lead = "{days} April 2024" + each(" ", " was the day that we all set out ")
+  for lost in 0..whole.size {
+    notes = lead + Text.from_chars(whole[..lost]) + Text.from_chars(whole[lost + 1..])
+    result = pair(notes, known)
+    expect result.text == notes
+
+    // Like a day's, it's let be if it still reads as the right counterpart.
+    if days != "12-15" or whole[lost] is '1'..='9' | '-' { expect not result.notices.is_empty() }
+  }
+}
+
+expect flags("12-15 April 2024 [BS=2080-12-30..2081-01-]")
+  == ["its counterpart is damaged; delete that to get a new one"]
+
+test "a range whose counterpart can't be read is flagged, and gets no other" {
+  notes = each(
+    "16-18 July 2024 (1-3 Sawan)",
+    "16-18 July 2024 (Sawan 1 to 3)",
+    "16-18 July 2024 (2-4 Sauun)",
+    "16-18 July 2024 / 1st-3rd Sauun",
+    "Sauun 1-3 (16-18 July 2024)",
+    "15-18 July 2024 (31 Asr to 3 Sauun)",
+  )
+  expect paired(notes) == notes and flags(notes).size == 1
+}
+
+expect flags("16-18 July 2024 (3 days), 16-18 July (2-3 porters)").is_empty()
