@@ -1,6 +1,7 @@
 // Works out which readings of one date are plausible, given its neighbors.
 part steps
 
+import ./calendar { Date }
 import ./mentions { Hint, Mention, Side }
 import ./readings { Reading, Span, has_anniversary, span_of, span_of_table }
 import ./setup { Setup }
@@ -26,6 +27,7 @@ pub data Context {
   is_past_step: Bool = false,  // Its year came across a step back.
   is_second_date: Bool = false,  // It shares its entry with the date before it.
   interrupted: List<Span> = [],  // where the entries would go on, if a jump was only an aside
+  from_base: List<Date> = [],  // the readings of a short date, which goes by its base instead
 }
 
 // An entry may be written up this many days late, and so be out of order.
@@ -48,6 +50,7 @@ pub fn Context.plausible(self, mention: Mention, setup: Setup) -> List<Reading> 
 fn Context.near(self, mention: Mention, setup: Setup) -> List<Reading> {
   claim every reading in result { reading.is_of(mention, setup.months) }
 
+  if mention.is_short { return readings.among(@from_base, mention, setup.months) }
   @under_heading(@near_neighbors(mention, setup), mention, setup)
 }
 

@@ -6,7 +6,7 @@ import ./garbled
 import ./marks
 import ./mentions { Mention }
 import ./names { Names }
-import ./verdicts { Flag }
+import ./verdicts { Flag, Verdict }
 
 // Returns a flag if the date `found[at]` has a damaged mark or a garbled counterpart in place of
 // `due`, or is what's left of a mark.
@@ -24,6 +24,25 @@ pub fn flag_for(text: [Char], found: [Mention], at: Int, due: Extent, names: Nam
   }
 
   if garbled.is_beside(text, found, at, due, names) { :garbled(due) } else { none }
+}
+
+// Returns a flag if the date's partner is only part of what's beside it: a day of a range's mark,
+// or the १ गते of "(सावोण १ गते)".
+pub fn flag_in_pair(
+  text: [Char],
+  found: [Mention],
+  at: Int,
+  alone: Verdict,
+  names: Names,
+) -> Flag? {
+  if found[at].last_day is none and has_range_mark(text, found, at) { return :damaged_mark }
+  :paired(_, due) = alone else return none
+  next = try found.get(at + 1)
+  if next.is_short and garbled.is_in_bracket(text[found[at].end..], due, names) {
+    :garbled(due)
+  } else {
+    none
+  }
 }
 
 // The next date on the line is a day in what's left of a range's mark.

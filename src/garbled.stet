@@ -9,15 +9,30 @@ import ./tokens { Token }
 const max_distance = 48
 
 pub fn is_beside(text: [Char], found: [Mention], at: Int, due: Extent, names: Names) -> Bool {
-  from = found[..at].last_where(other => other.role == :day)?.end else 0
-  to = found[at + 1..].first_where(other => other.role == :day)?.start else text.size
+  from = found[..at].last_items(max_distance).last_where(other => is_another_date(other, due))?.end
+    else 0
+  to = found[at + 1..].first_items(max_distance)
+      .first_where(other => is_another_date(other, due))?.start
+    else text.size
   before = text[from..found[at].start].last_items(max_distance)
   after = text[found[at].end..to].first_items(max_distance)
   is_range = due.last is not none
   scraps = [Scrap.of(before, :before, is_range, names), Scrap.of(after, :after, is_range, names)]
   either_day(due, day => scraps.any(scrap => scrap.may_be(day, names)))
-    or (number_and_word(after, is_range, names) is some((number, key))
-      and (number == due.first.day or either_day(due, day => names.resembles(key, month_of(day)))))
+    or is_in_bracket(after, due, names)
+}
+
+// A short date may be all that can be read of a garbled counterpart.
+fn is_another_date(mention: Mention, due: Extent) -> Bool {
+  mention.role == :day
+    and not (mention.is_short and mention.shapes.any(shape => shape.calendar == due.first.calendar))
+}
+
+// What follows a date begins with a number and an unknown word in brackets, and either fits.
+pub fn is_in_bracket(after: [Char], due: Extent, names: Names) -> Bool {
+  (number, key) =
+    number_and_word(after.first_items(max_distance), due.last is not none, names) else return false
+  number == due.first.day or either_day(due, day => names.resembles(key, month_of(day)))
 }
 
 fn either_day(days: Extent, is_wanted: fn(Date) -> Bool) -> Bool {

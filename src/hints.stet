@@ -13,15 +13,18 @@ const max_hint_distance = 100
 fn add_hints(edit found: [Mention], text: [Char], names: Names) {
   claim every at, mention in found { mention.end == (old found)[at].end }
 
-  var last_entry_end = 0
+  // A short date may be flagged, so a title above it is a hint for the next full entry too.
+  var last_entry_end = 0, last_full_entry_end = 0
   for at in 0..found.size {
     if found[at].role == :day and not found[at].has_year() {
-      clues = clues_for(found[at], last_entry_end, Notes { text, found, names })
+      from = if found[at].is_short { last_entry_end } else { last_full_entry_end }
+      clues = clues_for(found[at], from, Notes { text, found, names })
       found[at].hints = clues.hints
       if clues.is_in_words { found[at].doubt_year(:other_year) }
     }
 
     if found[at].is_entry { last_entry_end = found[at].end }
+    if found[at].is_full_entry() { last_full_entry_end = found[at].end }
   }
 }
 

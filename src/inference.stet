@@ -1,7 +1,9 @@
 // Finds each date's neighbors, and so its verdict. An entry goes by the entries on either side. A
 // date in prose goes by its own entry, and doesn't sway the entries, since it may be a birthday.
-import ./calendar { Date, Table, Weekday, weekday_of }
-import ./context { Context, Neighbor, Place }
+part bases
+
+import ./calendar { Calendar, Date, Table, Weekday, weekday_of }
+import ./context { Context, Neighbor, Place, Trail }
 import ./jumps { Jumps }
 import ./mentions { Mention }
 import ./readings { Reading, Span }
@@ -96,7 +98,9 @@ fn judge(mention: Mention, context: Context, setup: Setup) -> Verdict {
   if mention.shapes.is_empty() { return :flagged(:no_such_day) }
 
   plausible = context.plausible(mention, setup)
-  if plausible.is_empty() { return :flagged(:no_year) }
+  if plausible.is_empty() {
+    return :flagged(if mention.is_short { :no_month } else { :no_year })
+  }
 
   proof fits_unless_ruled_out(plausible, mention, setup.months)
   verdicts.decide(plausible, mention.weekday, mention.last_day, setup.months)
@@ -120,7 +124,8 @@ fn contexts_of(found: [Mention], setup: Setup) -> List<Context> {
   for at, mention in found {
     if not mention.is_entry or first <= at <= last { continue }
     contexts[at].year_from = if at < first { :after } else { :before }
-    contexts[at].is_second_date = found.get(at - 1)?.line == mention.line
+    contexts[at].is_second_date =
+      found.get(at - 1) is some(other) and other.line == mention.line and not other.is_short
   }
 
   // The second round lets an entry that the first one settled help those before it.
@@ -155,7 +160,7 @@ fn entries_with(found: [Mention], is_wanted: fn(Mention) -> Bool) -> (Int, Int)?
 }
 
 fn entry_of(found: [Mention], at: Int) -> Int {
-  found[..=at].find_last_where(mention => mention.is_entry) else -1
+  found[..=at].find_last_where(mention => mention.is_full_entry()) else -1
 }
 
 // Gives each entry its later neighbor. Returns the neighbor of any prose above the first entry.
@@ -167,7 +172,7 @@ fn carry_back(
 ) -> Neighbor? {
   var after = background
   for at, mention in reverse found {
-    if not mention.is_entry { continue }
+    if not mention.is_full_entry() { continue }
     edit context = contexts[at]
     if context.carries_from(:after) {
       context.after = after
@@ -181,7 +186,8 @@ fn carry_back(
   after
 }
 
-// Gives each entry its earlier neighbor, and each date in prose its only one.
+// Gives each entry its earlier neighbor, each date in prose its only one, and each short date its
+// readings.
 fn carry_forward(
   edit contexts: [Context],
   background: Neighbor?,
@@ -189,36 +195,58 @@ fn carry_forward(
   found: [Mention],
   setup: Setup,
 ) {
-  var before = background, entry = first_entry, start = 0
-  var jumps = Jumps { last: background?.days }
-  for run in found.chunks_by(mention => mention.is_entry) {
-    if run[0].is_entry {
-      for at in start..start + run.size {
-        edit context = contexts[at]
-        context.before = if context.carries_from(:before) { before } else { none }
-        context.interrupted = jumps.interrupted
-        placed = pass_entry(before, found[at], edit context, setup)
-
-        // An entry that may be years earlier doesn't show how far away the next one is.
-        if placed is some(Neighbor { days, trail: some(trail), .. }) and trail.rival_years >= 0 {
-          jumps.pass_entry(found[at], days, setup.reach)
-        } else {
-          jumps.pass_unplaced(found[at], setup)
-        }
-
-        entry = placed else distant(before)
-        before = if context.carries_from(:before) { entry } else { none }
-      }
+  var before = background, entry = first_entry, prose = 0
+  var jumps = Jumps { last: background?.days }, bases = Bases {}
+  for at, mention in found {
+    contexts[at].interrupted = if mention.is_entry {
+      jumps.interrupted
     } else {
-      neighbor = prose_neighbor(entry, run, setup)
-      for at in start..start + run.size {
-        contexts[at].before = neighbor
-        contexts[at].interrupted = jumps.left_behind()
-      }
+      jumps.left_behind()
     }
 
-    start += run.size
+    if mention.is_entry {
+      contexts[at].before = if contexts[at].carries_from(:before) { before } else { none }
+    }
+
+    if mention.is_short {
+      contexts[at].from_base = bases.dates_for(at, Page { found, contexts, setup })
+    }
+
+    if not mention.is_entry { continue }
+
+    bases.pass_entry(at, found)
+    last_entry = entry
+    if mention.is_short {
+      // One that's flagged is passed over, so that it holds up no date that names its month.
+      Base { days, .. } = Page { found, contexts, setup }.base(at) else continue
+      jumps.pass_entry(mention, days, setup.reach)
+      entry = after_short_entry(before, mention, days)
+      if before is not none { before = entry }
+    } else {
+      edit context = contexts[at]
+      placed = pass_entry(before, mention, edit context, setup)
+
+      // An entry that may be years earlier doesn't show how far away the next one is.
+      if placed is some(Neighbor { days, trail: some(trail), .. }) and trail.rival_years >= 0 {
+        jumps.pass_entry(mention, days, setup.reach)
+      } else {
+        jumps.pass_unplaced(mention, setup)
+      }
+
+      entry = placed else distant(before)
+      before = if context.carries_from(:before) { entry } else { none }
+    }
+
+    place_prose(edit contexts[prose..at], last_entry, found[prose..at], setup)
+    prose = at + 1
   }
+
+  place_prose(edit contexts[prose..], entry, found[prose..], setup)
+}
+
+fn place_prose(edit contexts: [Context], entry: Neighbor?, prose: [Mention], setup: Setup) {
+  neighbor = prose_neighbor(entry, prose, setup)
+  for edit context in contexts { context.before = neighbor }
 }
 
 // Returns the neighbor of the entry beyond `entry`, or none if `entry` can't be placed.

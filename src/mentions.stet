@@ -1,5 +1,5 @@
 // Finds the dates in notes, and keeps what each says by itself. It doesn't choose among readings.
-part hints, layout, named_dates, numeric_dates, ranges
+part hints, layout, named_dates, numeric_dates, ranges, short_dates
 
 import ./calendar { Calendar, Date, Day, Extent, Month, Weekday, Year }
 import ./digits { Digits, is_digit }
@@ -55,11 +55,15 @@ pub data Mention {
   digits: Digits,
   is_entry: Bool,                // It dates an entry, and isn't just spoken of in one.
   may_be_wrapped: Bool = false,  // The line above broke off at a word such as "on".
+  is_short: Bool = false,        // It names no month.
+  is_in_heading: Bool = false,
   footing: Footing = :firm,
   hints: List<Hint> = [],
 }
 
 pub fn Mention.needs_counterpart(self) -> Bool { @role is :day | :unclear(_) }
+
+pub fn Mention.is_full_entry(self) -> Bool { @is_entry and not @is_short }
 
 pub fn Mention.has_year(self) -> Bool {
   @role != :bare_figures and @shapes.any(shape => shape.year != :omitted)
@@ -67,7 +71,7 @@ pub fn Mention.has_year(self) -> Bool {
 
 // How many days an entry runs on beyond its first. It's negative if its range is backward.
 pub fn Mention.extra_days(self) -> Int {
-  if @is_entry and @last_day is some(last) and @shapes.first() is some(shape) {
+  if @is_full_entry() and @last_day is some(last) and @shapes.first() is some(shape) {
     last - shape.day
   } else {
     0
@@ -126,6 +130,7 @@ data Phrase {
   shapes: List<Shape> = [],
   last_day: Day? = none,
   digits: Digits = :western,
+  is_short: Bool = false,
 }
 
 // Each date ends after the one before, so no two of them share the place for a counterpart.
@@ -226,7 +231,12 @@ fn Line.mentions(edit self, line_number: Int, offset: Int) -> List<Mention> {
     phrase = @with_era(core)
     if @is_in_file_name(phrase) { continue }
 
-    leading = @weekday_before(phrase.first)
+    leading = if @tokens[phrase.first].kind is :name(:weekday(day)) {
+      some(day)
+    } else {
+      @weekday_before(phrase.first)
+    }
+
     trailing = if leading is none { @weekday_after(phrase.next) } else { none }
     found.push(Mention {
       line: line_number,
@@ -238,6 +248,8 @@ fn Line.mentions(edit self, line_number: Int, offset: Int) -> List<Mention> {
       weekday: if trailing is some(place) { @weekday(place) } else { leading },
       digits: phrase.digits,
       is_entry: @dates_entry(phrase),
+      is_short: phrase.is_short,
+      is_in_heading: @is_heading(),
     })
 
     @first_date = @first_date else phrase.first
@@ -252,8 +264,8 @@ fn Line.phrase_at(self, at: Int) -> Phrase? {
 
   match (try @token(at)).kind {
     :name(:months(months)) => @named_date(at, months)
-    :figures(parts, separator) => @numeric_date(at, parts, separator)
-    :number(_) => @year_heading(at)
+    :figures(parts, separator) => @numeric_date(at, parts, separator) else @short_date(at)
+    :number(_) => @year_heading(at) else @short_date(at)
     else => none
   }
 }

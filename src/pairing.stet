@@ -138,12 +138,12 @@ fn plan_for(text: [Char], dates: Dates, names: Names) -> Plan {
 
     if not mention.needs_counterpart() { continue }
     match dates.verdict(at) {
-      // What's left of a range's mark isn't a wrong pair, or the counterpart of a single day.
+      // What's left of a range's mark isn't a wrong pair.
       :flagged(:mismatch(_, _)) if damage.has_range_mark(text, dates.found, at) =>
         plan.flag(text, mention, :damaged_mark)
-      :already_paired => if mention.last_day is none
-          and damage.has_range_mark(text, dates.found, at) {
-        plan.flag(text, mention, :damaged_mark)
+      :already_paired => if damage.flag_in_pair(text, dates.found, at, dates.judged[at], names)
+          is some(flag) {
+        plan.flag(text, mention, flag)
       }
       :paired(_, due) if damage.flag_for(text, dates.found, at, due, names) is some(flag) =>
         plan.flag(text, mention, flag)
@@ -160,7 +160,11 @@ fn plan_for(text: [Char], dates: Dates, names: Names) -> Plan {
 
 fn Plan.flag(edit self, text: [Char], mention: Mention, flag: Flag) {
   quote = Text.from_chars(text[mention.start..mention.end])
-  @notices.push(Notice { line: mention.line, quote, flag })
+  @notices.push(Notice {
+    line: mention.line,
+    quote,
+    flag: if mention.is_short { flag.for_short_date() } else { flag },
+  })
 }
 
 // Whatever marks the notes had, right, stale or doubled, the result is the same.

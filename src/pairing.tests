@@ -67,6 +67,7 @@ test "a pair that the writer made gains nothing" {
   notes = each(
     "1 Baisakh 2081 (13 April 2024)",
     "१ बैशाख [13 April 2024]",
+    "13 April 2024 (१ गते)",
     "2024-04-13/2081-01-01",
     "13 April 2024, Saturday (1 Baisakh)",
     "| 13 April 2024 | 1 Baisakh |",
@@ -562,7 +563,7 @@ test "a writer's counterpart that can't be read doesn't get another beside it" {
     "6 Baisakh 2081 (18.4)",
     "1 Baisakh 2081 (13\nApril 2024)",
     "1 Baisakh 2081, 13 April 24",
-    "13 April 2024 (१ गते)",
+    "13 April 2024 (1st)",
     "13 April 2024 [BS 2081-01-]",
   )
   expect paired(notes) == notes and not flags(notes).is_empty()
@@ -938,3 +939,93 @@ test "a range whose counterpart can't be read is flagged, and gets no other" {
 }
 
 expect flags("16-18 July 2024 (3 days), 16-18 July (2-3 porters)").is_empty()
+
+// The notes get just the brackets that they show, and `count` flags that ask for a month.
+fn expect_short(notes: Str, count: Int = 0) {
+  result = pair(notes, team())
+  expect result.text == notes and result.notices.size == count
+  expect result.notices.all(notice => notice.flag.message().contains("write the month"))
+}
+
+test "a short entry is up to 20 days after its base" {
+  expect_short("""
+    ## २०८० साल चैत २८ गते [AD=२०२४-०४-१०]
+    ## ३० गते [AD=२०२४-०४-१२], शुक्रबार
+    ## २ गते [AD=२०२४-०४-१४]
+    ## 22 गते [AD=2024-05-04]
+    ## ६ तारिख [BS=२०८१-०१-२४]
+    ## Tue 7 [BS=2081-01-25]: rain
+    ## Thursday the 9th [BS=2081-01-27]
+    Thu 16:30 tea. We leave on the 18th.
+    """)
+}
+
+test "a short date with no base, or too far from it, holds up only short ones" {
+  notes = """
+    ## ५ गते
+    ## 1 Baisakh 2081 [AD=2024-04-13]
+    ## २२ गते
+    ## २३ गते
+    ## 24 Baisakh [AD=2024-05-06]
+    ## २३ गते
+    ## २५ गते
+    Back by 20 Jeth [AD=2024-06-02].
+    ## 25 Baisakh [AD=2024-05-07]
+    """
+  expect_short(notes, 5)
+}
+
+test "a weekday's calendar has to be the nearer, and a heading goes by the last heading" {
+  notes = """
+    ## 15 June 2024 [BS=2081-03-01]
+    ## Sun 16 [BS=2081-03-02]
+    ## 3 Asar [AD=2024-06-17]
+    ## Tue 18
+    ## 5 Asar [AD=2024-06-19]
+    - 12 Asar [AD=2024-06-26]: permit expires
+    ## ६ गते [AD=२०२४-०६-२०]
+    ४ गते [AD=२०२४-०६-१८] पानी परेको थियो।
+    ## ७ गते [AD=२०२४-०६-२१]
+    - १७ गते [AD=२०२४-०७-०१]: visa expires
+    ## 8 Asar [AD=2024-06-22]
+    """
+  expect_short(notes, 1)
+}
+
+test "a range may be a base, or have no month" {
+  expect_short("""
+    ## 10 April 2024 [BS=2080-12-28]
+    ## 12-15 April [BS=2080-12-30..2081-01-03]
+    Porters were hired for April 12 to 15, 2024 [BS=2080-12-30..2081-01-03].
+    ## Tue 16 [BS=2081-01-04]
+    तालिम बैशाख १० गतेदेखि १५ गतेसम्म [AD=२०२४-०४-२२..२०२४-०४-२७] हुनेछ।
+    मेला १०-१२ गते [AD=२०२४-०४-२२..२०२४-०४-२४] लाग्छ।
+    ## 17 April [BS=2081-01-05]
+    We are away from 28 April [BS=2081-01-16] to 3 May [BS=2081-01-21].
+    """)
+  range = "12-15 April 2024 [BS=2080-12-30..2081-01-03]\n"
+  expect_short(range + each("12 तारिक [BS=2080-12-30]", "5 तारिक [BS=2081-01-23]"))
+  expect_short(range + each("11 तारिक", "6 तारिक", "५ गतेदेखि ४ गतेसम्म", "30-31 तारिख"), 1)
+}
+
+test "a weekday and a number are only a date if they stand alone at an entry's start" {
+  line = each(
+    "Tue 16 goats",
+    "Tue 16 10:30",
+    "Tue 16%",
+    "Tue 16-18",
+    "Tue 16th-18th",
+    "Back Tue 16.",
+    "| Tue | 16 |",
+    "# Hours of sun 21",
+  )
+  expect_short("15 April 2024 [BS=2081-01-03]\n{line}")
+}
+
+test "a year that's near a short date holds it up if it disagrees" {
+  entry = "## 12 Baisakh 2081 [AD=2024-04-24]\n"
+  expect_short(entry + each("२०७९ सालको बाढी १५ गते आयो।", "गत वर्ष १५ गते आयो।"), 1)
+  expect_short(entry + "## २०८१ साल १५ गते [AD=२०२४-०४-२७]")
+  titled = entry + "# 2025 field season\n## १५ गते\n## 16 Baisakh"
+  expect paired(titled) == titled
+}

@@ -12,6 +12,8 @@ pub data Span { first: Int, last: Int }
 
 pub fn Span.has(self, day: Int) -> Bool { @first <= day <= @last }
 
+pub fn Span.distance_to(self, day: Int) -> Int { max(max(@first - day, day - @last), 0) }
+
 // It has `day`, or about the same day of another year.
 pub fn Span.has_time_of_year(self, day: Int) -> Bool {
   (day - @first).floor_mod(365) <= @last - @first
@@ -116,6 +118,13 @@ pub fn within(days: Span, mention: Mention, months: Table) -> List<Reading> {
   }
 
   found
+}
+
+// Lists the readings on these dates.
+pub fn among(dates: [Date], mention: Mention, months: Table) -> List<Reading> {
+  claim every reading in result { reading.is_of(mention, months) }
+
+  dates.filter(date => mention.may_be(date)).map(date => Reading.of(date, months))
 }
 
 // Adds the other ways to take the same parts, in the same calendar: 9 March for 3 September.

@@ -10,6 +10,8 @@ pub type Flag =
   | several(List<Date>)
   | outside_table
   | no_year
+  | no_month
+  | needs_month(reason: Flag)
   | no_such_day
   | backward_range
   | wrong_weekday(List<Reading>)
@@ -59,11 +61,21 @@ pub fn decide(plausible: [Reading], weekday: Weekday?, last_day: Day?, months: T
   }
 }
 
+// Whatever keeps a short date from being read, its month would settle it or show what's wrong.
+pub fn Flag.for_short_date(self) -> Flag {
+  match self {
+    :backward_range | :mismatch(_, _) | :damaged_mark | :in_damaged_mark | :garbled(_) => self
+    else => :needs_month(self)
+  }
+}
+
 pub fn Flag.message(self) -> Text {
   match self {
     :several(dates) => "could be " + shortened(dates.map(date => date.text()), " or ")
     :outside_table => "outside the table"
     :no_year => "no entry is near enough to tell the year"
+    :no_month => "unclear which month it's in"
+    :needs_month(reason) => "{reason.message()}; write the month"
     :no_such_day => "there's no such day"
     :backward_range => "its second day isn't later; write the month of each"
     :wrong_weekday(readings) =>

@@ -1,0 +1,89 @@
+// A short date has no month, so it's read from its base, which is an entry above it.
+part of inference
+
+// How many days from its base a short date may be.
+const max_days_from_base = 20
+
+data Base { days: Span, calendar: Calendar }
+
+// The positions of the last entry that names a day, and of the last such heading.
+type Bases { entry: Int? = none, heading: Int? = none }
+
+// The dates in some notes, and what's known of each so far.
+type Page { found: [Mention], contexts: [Context], setup: read Setup }
+
+fn Bases.pass_entry(edit self, at: Int, found: [Mention]) {
+  if not found[at].needs_counterpart() { return }
+  @entry = at
+  if found[at].is_in_heading { @heading = at }
+}
+
+fn Bases.base_of(self, short: Mention) -> Int? {
+  if short.is_entry and short.is_in_heading { @heading else @entry } else { @entry }
+}
+
+// The days that a short date may be on, if its base is on `days`.
+fn window(days: Span, short: Mention) -> Span {
+  around = days.widened(max_days_from_base)
+  if short.is_entry and short.footing == :firm {
+    Span { ..around, first: days.first }
+  } else {
+    around
+  }
+}
+
+// Lists the readings of the short date `page.found[at]`.
+fn Bases.dates_for(self, at: Int, page: Page) -> List<Date> {
+  short = page.found[at]
+  base = page.base(@base_of(short) else return []) else return []
+  var plausible = readings.within(window(base.days, short), short, page.setup.months)
+  if base.is_nearer(plausible.filter(reading => reading.fits(short.weekday))) {
+    plausible.retain(reading => reading.date.calendar == base.calendar)
+  }
+
+  plausible.map(reading => reading.date)
+}
+
+// A reading in its calendar is nearer than any in the other.
+fn Base.is_nearer(self, fitting: [Reading]) -> Bool {
+  fitting.any(own => {
+    own.date.calendar == @calendar and fitting.all(other => {
+      other.date.calendar == @calendar or @days.distance_to(own.day) < @days.distance_to(other.day)
+    })
+  })
+}
+
+// Returns none if the entry is in doubt.
+fn Page.base(self, at: Int) -> Base? { Base.of(try @only_reading(at), @found[at], @setup.months) }
+
+fn Base.of(first: Reading, entry: Mention, months: Table) -> Base? {
+  last = Reading.of(Date { ..first.date, day: entry.last_day else first.date.day }, months)
+  if entry.last_day is not none and (last.day <= first.day or last.standing == :nonexistent) {
+    return none
+  }
+
+  Base { days: Span { first: first.day, last: last.day }, calendar: first.date.calendar }
+}
+
+fn Page.only_reading(self, at: Int) -> Reading? {
+  mention = @found[at]
+  [only] = @contexts[at].plausible(mention, @setup).filter(reading => reading.fits(mention.weekday))
+    else return none
+  only
+}
+
+// Returns the neighbor of the entry after a short one on `days`.
+fn after_short_entry(previous: Neighbor?, short: Mention, days: Span) -> Neighbor {
+  var next = Neighbor { days, bond: :adjacent, trail: Trail { rival_years: 0, days } }
+  last = previous else return next
+  if last.heading is some(heading) and (heading.has(days.first) or heading.has(days.last)) {
+    next.heading = heading
+  }
+
+  // It may be a deadline, and then going on from the entry before it isn't a step back.
+  if short.footing == :aside and last.trail is some(trail) and trail.rival_years == 0 {
+    next.trail = Trail { ..trail, days: days.joined(trail.days) }
+  }
+
+  next
+}
