@@ -10,10 +10,11 @@ data Base { days: Span, calendar: Calendar }
 type Bases { entry: Int? = none, heading: Int? = none }
 
 // The dates in some notes, and what's known of each so far.
-type Page { found: [Mention], contexts: [Context], setup: read Setup }
+type Page { found: [Mention], links: [Link], contexts: [Context], setup: read Setup }
 
-fn Bases.pass_entry(edit self, at: Int, found: [Mention]) {
-  if not found[at].needs_counterpart() { return }
+fn Bases.pass_entry(edit self, at: Int, found: [Mention], links: [Link]) {
+  is_second_date = at > 0 and found[at - 1].is_entry and links[at - 1] != :apart
+  if is_second_date or not found[at].needs_counterpart() { return }
   @entry = at
   if found[at].is_in_heading { @heading = at }
 }
@@ -54,7 +55,33 @@ fn Base.is_nearer(self, fitting: [Reading]) -> Bool {
 }
 
 // Returns none if the entry is in doubt.
-fn Page.base(self, at: Int) -> Base? { Base.of(try @only_reading(at), @found[at], @setup.months) }
+fn Page.base(self, at: Int) -> Base? {
+  entry = @found[at]
+  reading = try (@by_partner(at) else @only_reading(at))
+  if not reading.fits(entry.weekday) or @is_contradicted(at, reading.date) { return none }
+  Base.of(reading, entry, @setup.months)
+}
+
+// Returns the reading that's the counterpart of a date beside this one, which names its month.
+fn Page.by_partner(self, at: Int) -> Reading? {
+  for other in [at + 1, at - 1] {
+    if @links.get(min(at, other)) is none | some(:apart) or @found[other].is_short { continue }
+    reading = @only_reading(other) else continue
+    days = @setup.months.whole_counterpart(reading.date, @found[other].last_day) else continue
+    if @found[at].may_be_whole(days) { return Reading.of(days.first, @setup.months) }
+  }
+
+  none
+}
+
+// The writer says that the next date is the same day as `date`, and it can't be.
+fn Page.is_contradicted(self, at: Int, date: Date) -> Bool {
+  if @links[at] != :declared { return false }
+  counterpart = @setup.months.counterpart(date) else return false
+  next = @found[at + 1]
+  next.shapes.any(shape => shape.calendar != date.calendar)
+    and not (next.may_be(counterpart) or next.may_be(date))
+}
 
 fn Base.of(first: Reading, entry: Mention, months: Table) -> Base? {
   last = Reading.of(Date { ..first.date, day: entry.last_day else first.date.day }, months)
@@ -67,6 +94,7 @@ fn Base.of(first: Reading, entry: Mention, months: Table) -> Base? {
 
 fn Page.only_reading(self, at: Int) -> Reading? {
   mention = @found[at]
+  if mention.role == :bare_figures { return none }
   [only] = @contexts[at].plausible(mention, @setup).filter(reading => reading.fits(mention.weekday))
     else return none
   only

@@ -4,20 +4,21 @@ part bases
 
 import ./calendar { Calendar, Date, Table, Weekday, weekday_of }
 import ./context { Context, Neighbor, Place, Trail }
+import ./gaps { Link }
 import ./jumps { Jumps }
 import ./mentions { Mention }
 import ./readings { Reading, Span }
 import ./setup { Setup }
 import ./verdicts { Verdict }
 
-pub fn judge_all(found: [Mention], setup: Setup) -> List<Verdict> {
+pub fn judge_all(found: [Mention], links: [Link], setup: Setup) -> List<Verdict> {
   claim result.size == found.size
   claim every at, verdict in result { is_faithful(verdict, found[at], setup.months) }
   claim every at, verdict in result {
-    follows_readings(verdict, found[at], plausible_readings(found, at, setup), setup.months)
+    follows_readings(verdict, found[at], plausible_readings(found, links, at, setup), setup.months)
   }
 
-  contexts = contexts_of(found, setup)
+  contexts = contexts_of(found, links, setup)
   List.filled_by(found.size, at => judge(found[at], contexts[at], setup))
 }
 
@@ -31,8 +32,13 @@ pub spec fn is_faithful(verdict: Verdict, mention: Mention, months: Table) -> Bo
 }
 
 // The readings that its neighbors leave for the date `found[at]`.
-pub spec fn plausible_readings(found: [Mention], at: Size, setup: Setup) -> [Reading] {
-  if contexts_of(found, setup) returns contexts {
+pub spec fn plausible_readings(
+  found: [Mention],
+  links: [Link],
+  at: Size,
+  setup: Setup,
+) -> [Reading] {
+  if contexts_of(found, links, setup) returns contexts {
     if contexts.get(at) is some(context) and found.get(at) is some(mention) {
       return readings_in(context, mention, setup)
     }
@@ -115,7 +121,7 @@ proof fn fits_unless_ruled_out(plausible: [Reading], mention: Mention, months: T
 
 // Years are carried back from later entries, and then forward from earlier ones. Where the two
 // disagree, the entries in between have a reading in each year, and are flagged.
-fn contexts_of(found: [Mention], setup: Setup) -> List<Context> {
+fn contexts_of(found: [Mention], links: [Link], setup: Setup) -> List<Context> {
   is_undated = not found.any(mention => mention.has_year())
   has_dated_entry = found.any(mention => mention.is_entry and mention.has_year())
   background = if has_dated_entry { none } else { prose_neighbor(none, found, setup) }
@@ -131,7 +137,14 @@ fn contexts_of(found: [Mention], setup: Setup) -> List<Context> {
   // The second round lets an entry that the first one settled help those before it.
   for _ in 0..2 {
     first_entry = carry_back(edit contexts, background, found, setup)
-    carry_forward(edit contexts, background, first_entry, found, setup)
+    carry_forward(edit contexts, background, first_entry, found, links, setup)
+  }
+
+  // A short date in a writer's pair has its partner's month, and its weekday has to fit there.
+  for at, mention in found {
+    if mention.is_short and Page { found, links, contexts, setup }.by_partner(at) is some(reading) {
+      contexts[at].from_base = [reading.date]
+    }
   }
 
   contexts
@@ -193,6 +206,7 @@ fn carry_forward(
   background: Neighbor?,
   first_entry: Neighbor?,
   found: [Mention],
+  links: [Link],
   setup: Setup,
 ) {
   var before = background, entry = first_entry, prose = 0
@@ -209,16 +223,18 @@ fn carry_forward(
     }
 
     if mention.is_short {
-      contexts[at].from_base = bases.dates_for(at, Page { found, contexts, setup })
+      contexts[at].from_base = bases.dates_for(at, Page { found, links, contexts, setup })
     }
 
     if not mention.is_entry { continue }
 
-    bases.pass_entry(at, found)
+    bases.pass_entry(at, found, links)
     last_entry = entry
     if mention.is_short {
-      // One that's flagged is passed over, so that it holds up no date that names its month.
-      Base { days, .. } = Page { found, contexts, setup }.base(at) else continue
+      // One that's flagged is passed over, so that it holds up no date that names its month. So is
+      // one that shares its entry with such a date.
+      if links[at] != :apart and found[at + 1].is_full_entry() { continue }
+      Base { days, .. } = Page { found, links, contexts, setup }.base(at) else continue
       jumps.pass_entry(mention, days, setup.reach)
       entry = after_short_entry(before, mention, days)
       if before is not none { before = entry }

@@ -4,7 +4,9 @@ import ./sample { team }
 
 fn verdicts_on(notes: Str, more_setup: Str = "") -> List<Verdict> {
   known = team(more_setup)
-  judge_all(mentions.find(notes.char_list(), known), known)
+  text = notes.char_list()
+  found = mentions.find(text, known)
+  judge_all(found, gaps.links(text, found, known.names), known)
 }
 
 // How each date was read, or why it was flagged. A semicolon in `notes` ends a line.
@@ -20,6 +22,7 @@ fn summary(verdict: Verdict) -> Text {
     :flagged(:wrong_weekday(_)) => "weekday"
     :flagged(:outside_table) => "outside"
     :flagged(:no_year) => "no year"
+    :flagged(:no_month) => "no month"
     :flagged(:no_such_day) => "no day"
     :flagged(flag) => flag.message()
   }

@@ -5,16 +5,26 @@ import ./gaps { Link }
 import ./mentions { Mention }
 import ./verdicts { Flag, Verdict }
 
-// In "1 Baisakh (13 April 2024)", it's the second date that gives the entry its year.
+// In "1 Baisakh (13 April 2024)", it's the second date that gives the entry its year. In
+// "५ गते, 17 April", it gives the month.
 pub fn share_entries(edit found: [Mention], links: [Link]) {
   claim every at, mention in found {
     mention == Mention { ..(old found)[at], is_entry: mention.is_entry }
   }
 
   for at, link in links {
-    if link == :declared and found[at].is_entry and not found[at].has_year() {
+    if link != :apart and shares_entry(found[at], link, found[at + 1]) {
       found[at + 1].is_entry = true
     }
+  }
+}
+
+fn shares_entry(first: Mention, link: Link, second: Mention) -> Bool {
+  if not first.is_entry or second.is_short { return false }
+  if first.is_short {
+    second.needs_counterpart()
+  } else {
+    link == :declared and not first.has_year()
   }
 }
 

@@ -41,7 +41,7 @@ pub fn pair(notes: Str, setup: Setup) -> Paired {
         and is_only_reading(
           date,
           mention,
-          plausible_readings(dates.found, at, setup),
+          plausible_readings(dates.found, dates.links, at, setup),
           setup.months,
         ))
   }
@@ -52,7 +52,11 @@ pub fn pair(notes: Str, setup: Setup) -> Paired {
         or (dates.judged[at] is :paired(_, due)
           and damage.flag_for(text, dates.found, at, due, setup.names) is not none) {
       marks_at(output, mention.end).size == 0
-    } else if is_clear(mention, plausible_readings(dates.found, at, setup), setup.months) {
+    } else if is_clear(
+      mention,
+      plausible_readings(dates.found, dates.links, at, setup),
+      setup.months,
+    ) {
       marks_at(output, mention.end).size == 1
     }
   }
@@ -91,7 +95,7 @@ fn dates_in(text: [Char], setup: Setup) -> Dates {
       and follows_readings(
         result.judged[at],
         mention,
-        plausible_readings(result.found, at, setup),
+        plausible_readings(result.found, result.links, at, setup),
         setup.months,
       )
       and if result.links[at] == :declared { mention.needs_counterpart() }
@@ -100,7 +104,7 @@ fn dates_in(text: [Char], setup: Setup) -> Dates {
   var found = mentions.find(text, setup)
   links = gaps.links(text, found, setup.names)
   own_pairs.share_entries(edit found, links)
-  Dates { judged: inference.judge_all(found, setup), found, links }
+  Dates { judged: inference.judge_all(found, links, setup), found, links }
 }
 
 // The plan does what's due to the date `dates.found[at]`.

@@ -1029,3 +1029,29 @@ test "a year that's near a short date holds it up if it disagrees" {
   titled = entry + "# 2025 field season\n## १५ गते\n## 16 Baisakh"
   expect paired(titled) == titled
 }
+
+test "a short date may be in a writer's pair" {
+  notes = "## 13-15 April 2024 (1-3 Baisakh)\n## 15 April 2024 (३ गते)\n## 16 April 2024, ४ गते\n"
+    + "## ५ गते (17 April)\n## ६ गते [AD=२०२४-०४-१८]\n## ७ गते / 19 तारिख\n## Sat 20 (८ गते)\n"
+  expect_short(notes)
+  expect paired(notes.replace("2024,", "2024 [BS=2081-01-04],")) == notes
+  expect_short("Away " + each("13-15 April 2024 (१-३ गते)", "१६-२१ गते (28 April to 3 May 2024)"))
+}
+
+test "a wrong pair with a short date is flagged, and is no base" {
+  entry = each(
+    "15 April 2024 (४ गते)",
+    "२० गते (15 April)",
+    "15 April (३ गते, Sunday)",
+    "Sun 15 (3 Baisakh)",
+    "13-15 April (२-३ गते)",
+  )
+  notes = "## 13 April 2024 [BS=2081-01-01]\n## {entry}\n## 16 April [BS=2081-01-04]"
+  expect paired(notes) == notes and flags(notes).size == 1
+  expect flags("## 15 April 2024 (४ गते)\n## ६ गते")[1].ends_with("write the month")
+}
+
+test "a short entry takes its month from its partner, however far off its base is" {
+  entry = each("५ गते (18 May)", "| ५ गते | 18 May |", "शनिबार ५ गते = 18 May")
+  expect_short("1 Baisakh 2081 [AD=2024-04-13]\n{entry}\n६ गते [AD=२०२४-०५-१९]")
+}
