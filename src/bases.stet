@@ -42,6 +42,12 @@ fn Bases.dates_for(self, at: Int, page: Page) -> List<Date> {
     plausible.retain(reading => reading.date.calendar == base.calendar)
   }
 
+  if plausible.any(
+    reading => reading.fits(short.weekday) and short.month_clues.cast_doubt_on(reading.date)
+  ) {
+    return []
+  }
+
   plausible.map(reading => reading.date)
 }
 

@@ -12,7 +12,7 @@ type Layout { heading_names_day: Bool = false, next: Footing = :firm }
 
 // Returns the footing of the dates `found` on a line, and moves past it.
 fn Layout.pass_line(edit self, chars: [Char], found: [Mention]) -> Footing {
-  line = chars[chars.find_where(c => not c.is_space() and c != '\u{feff}') else chars.size..]
+  line = without_indent(chars)
   is_heading = line.first() == '#'
   footing: Footing = if found.first()?.may_be_wrapped is some(true) {
     :aside
@@ -47,6 +47,10 @@ fn set_footing(edit found: [Mention], footing: Footing) {
   claim every at, mention in found { mention.end == (old found)[at].end }
 
   for edit mention in found { mention.footing = footing }
+}
+
+fn without_indent(line: [Char]) -> [Char] {
+  line[line.find_where(c => not c.is_space() and c != '\u{feff}') else line.size..]
 }
 
 fn is_list_item(line: [Char]) -> Bool {

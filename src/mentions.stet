@@ -1,9 +1,9 @@
 // Finds the dates in notes, and keeps what each says by itself. It doesn't choose among readings.
-part hints, layout, named_dates, numeric_dates, ranges, short_dates
+part hints, layout, named_dates, numeric_dates, ranges, sentences, short_dates
 
 import ./calendar { Calendar, Date, Day, Extent, Month, Weekday, Year }
 import ./digits { Digits, is_digit }
-import ./names { Meaning, NamedMonth, Names }
+import ./names { Meaning, NamedMonth, Names, is_word_char, word_key }
 import ./setup { Order, Setup }
 import ./tokens { Number, RangeWord, Token }
 
@@ -30,12 +30,13 @@ pub fn Shape.in_year(self, year: Int) -> Date? {
 }
 
 // Why it's unclear which parts make up a date.
-pub table Doubt | message: Str {
-  stray_number  | "unclear which numbers are part of the date; set the others off with a colon"
-  range         | "a range of days; write each date in full"
-  fraction      | "could be a date or a fraction; put a colon after a date"
-  split_year    | "its year may be on another line; put the whole date on one"
-  other_year    | "its year is given in words; write it in figures"
+pub table Doubt    | message: Str {
+  stray_number     | "unclear which numbers are part of the date; set the others off with a colon"
+  range            | "a range of days; write each date in full"
+  fraction         | "could be a date or a fraction; put a colon after a date"
+  split_year       | "its year may be on another line; put the whole date on one"
+  other_year       | "its year is given in words; write it in figures"
+  misspelled_month | "the word before it may be a misspelled month"
 }
 
 pub type Role =
@@ -59,6 +60,7 @@ pub data Mention {
   is_in_heading: Bool = false,
   footing: Footing = :firm,
   hints: List<Hint> = [],
+  month_clues: MonthClues = MonthClues {},
 }
 
 pub fn Mention.needs_counterpart(self) -> Bool { @role is :day | :unclear(_) }
@@ -173,6 +175,7 @@ pub fn find(text: [Char], setup: Setup) -> List<Mention> {
     line_number += 1
   }
 
+  add_month_clues(edit found, text, setup.names)
   add_hints(edit found, text, setup.names)
   found
 }

@@ -108,8 +108,12 @@ pub fn Names.add(edit self, spelling: Str, meaning: Meaning) {
 
 pub fn Names.meaning(self, key: Str) -> Meaning? {
   if @meanings.get(key) is some(meaning) { return meaning }
+  try @meanings.get(try stem_of(key))
+}
+
+fn stem_of(key: Str) -> Str? {
   for postposition in postpositions {
-    if key.strip_suffix(postposition) is some(stem) { return try @meanings.get(stem) }
+    if key.strip_suffix(postposition) is some(stem) { return stem }
   }
 
   none
@@ -121,9 +125,21 @@ pub fn Names.is_abbreviation(self, key: Str) -> Bool { @abbreviations.has(key) }
 
 // `key` is a spelling of `month`, or is one slip of the pen from one.
 pub fn Names.resembles(self, key: Str, month: NamedMonth) -> Bool {
+  @resembles_where(key, other => other == month)
+}
+
+// The same for any month of `calendar`, with or without a postposition.
+pub fn Names.resembles_any(self, key: Str, calendar: Calendar) -> Bool {
+  @resembles_where(key, month => month.calendar == calendar)
+    or (stem_of(key) is some(stem) and @resembles_where(stem, month => month.calendar == calendar))
+}
+
+fn Names.resembles_where(self, key: Str, is_wanted: fn(NamedMonth) -> Bool) -> Bool {
   written = key.char_list()
   @meanings.any((spelling, meaning) => {
-    meaning is :months(months) and months.has(month) and is_one_slip(written, spelling.char_list())
+    meaning is :months(months)
+      and months.any(is_wanted)
+      and is_one_slip(written, spelling.char_list())
   })
 }
 
