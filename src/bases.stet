@@ -6,21 +6,35 @@ const max_days_from_base = 20
 
 data Base { days: Span, calendar: Calendar }
 
-// The positions of the last entry that names a day, and of the last such heading.
-type Bases { entry: Int? = none, heading: Int? = none }
+// The positions of the last entries that name a day, and a month or a year.
+data Above { day: Int? = none, period: Int? = none }
+
+type Bases { entries: Above = Above {}, headings: Above = Above {} }
 
 // The dates in some notes, and what's known of each so far.
 type Page { found: [Mention], links: [Link], contexts: [Context], setup: read Setup }
 
 fn Bases.pass_entry(edit self, at: Int, found: [Mention], links: [Link]) {
   is_second_date = at > 0 and found[at - 1].is_entry and links[at - 1] != :apart
-  if is_second_date or not found[at].needs_counterpart() { return }
-  @entry = at
-  if found[at].is_in_heading { @heading = at }
+  if is_second_date { return }
+  @entries.pass(at, found[at])
+  if found[at].is_in_heading { @headings.pass(at, found[at]) }
 }
 
-fn Bases.base_of(self, short: Mention) -> Int? {
-  if short.is_entry and short.is_in_heading { @heading else @entry } else { @entry }
+fn Above.pass(edit self, at: Int, entry: Mention) {
+  if entry.role is :period(_) { @period = at } else { @day = at }
+}
+
+fn Bases.above(self, short: Mention) -> Above {
+  if short.is_entry and short.is_in_heading and @headings.day is not none {
+    @headings
+  } else {
+    @entries
+  }
+}
+
+fn Above.nearest(self) -> Int? {
+  if (@day, @period) is (some(day), some(period)) { max(day, period) } else { @day else @period }
 }
 
 // The days that a short date may be on, if its base is on `days`.
@@ -34,21 +48,60 @@ fn window(days: Span, short: Mention) -> Span {
 }
 
 // Lists the readings of the short date `page.found[at]`.
-fn Bases.dates_for(self, at: Int, page: Page) -> List<Date> {
+fn Above.dates_for(self, at: Int, page: Page) -> List<Date> {
   short = page.found[at]
-  base = page.base(@base_of(short) else return []) else return []
-  var plausible = readings.within(window(base.days, short), short, page.setup.months)
-  if base.is_nearer(plausible.filter(reading => reading.fits(short.weekday))) {
-    plausible.retain(reading => reading.date.calendar == base.calendar)
+  base = if @day is some(entry) { page.base(entry) } else { none }
+  span = @span_for(at, base, page) else return []
+  var plausible = readings.within(span, short, page.setup.months)
+  var fitting = plausible.filter(reading => reading.fits(short.weekday))
+  if base is some(known) and known.is_nearer(fitting) {
+    fitting.retain(reading => reading.date.calendar == known.calendar)
+    plausible = copy fitting
   }
 
-  if plausible.any(
-    reading => reading.fits(short.weekday) and short.month_clues.cast_doubt_on(reading.date)
-  ) {
-    return []
+  if fitting is [only] {
+    if short.month_clues.cast_doubt_on(only.date) { return [] }
+    for days in @rival_bases(at, page) {
+      for rival in readings.within(window(days, short), short, page.setup.months) {
+        plausible.push_unique(rival)
+      }
+    }
   }
 
   plausible.map(reading => reading.date)
+}
+
+// Returns the days that the short date may be on, or none if it lacks a base that it needs.
+fn Above.span_for(self, at: Int, base: Base?, page: Page) -> Span? {
+  short = page.found[at]
+  period = if @period is some(heading) { page.period(heading) } else { none }
+  is_after_period = @nearest() == @period
+  if short.is_entry and period is some((month, 1)) and page.contexts[at].before?.heading == month {
+    if is_after_period { return month }
+    return Span { ..month, first: max(month.first, (try base).days.first) }
+  }
+
+  span = window((try base).days, short)
+  if not is_after_period { return span }
+
+  // Prose that's straight under "# 2081" has no day to go by, and an entry has to be in that year.
+  if short.is_entry { span.inside((try period).0) } else { none }
+}
+
+// If the entry above may only be a deadline or a birthday, lists where the entries were before it.
+fn Above.rival_bases(self, at: Int, page: Page) -> List<Span> {
+  above = @nearest() else return []
+  entry = page.found[above]
+  if entry.is_in_heading or entry.line == page.found[at].line { return [] }
+  page.contexts[at].interrupted
+    .filter(span => entry.has_year() or not page.contexts[above].interrupted.has(span))
+    .map(span => jumps.origin(span, page.setup.reach))
+}
+
+// Returns the days of a month or a year, and its count of months.
+fn Page.period(self, at: Int) -> (Span, Int)? {
+  :period(count) = @found[at].role else return none
+  ((try @only_reading(at)).period(count, @setup.months), count)
 }
 
 // A reading in its calendar is nearer than any in the other.

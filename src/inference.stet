@@ -223,7 +223,8 @@ fn carry_forward(
     }
 
     if mention.is_short {
-      contexts[at].from_base = bases.dates_for(at, Page { found, links, contexts, setup })
+      contexts[at].from_base =
+        bases.above(mention).dates_for(at, Page { found, links, contexts, setup })
     }
 
     if not mention.is_entry { continue }

@@ -524,3 +524,24 @@ test "a range counts as any of its days, on either side of the written year" {
 test "a range that's flagged for its second day doesn't hold up the next entry" {
   expect read_as("27 Apr 2024; {each("28 to 3 May", "29-31 Apr")}; 4 May").ends_with("2024-5-4")
 }
+
+test "a deadline or a birthday doesn't move a short date to its year" {
+  aside = each("It expires; 3 March 2025", "It expires; March 2025", "- 3 March 2022: well dug")
+  expect read_as("10 Apr 2024;{aside};; 11 तारिख").ends_with("several")
+  expect read_as("## 10 Apr 2024;{aside};## 11 तारिख;## 12 Apr").ends_with("2024-4-11; 2024-4-12")
+}
+
+test "a short date settles a jump only as a full one would" {
+  expect read_as("10 Apr 2024; Rain.; 3 March 2025;; Wed 19; 12 Apr")
+    .ends_with("2025-3-19; 2025-4-12")
+
+  // This may also be 11 Baisakh 2081.
+  expect read_as("10 Apr 2024; Rain.; 3 March 2025;; Tue 11").ends_with("several")
+  expect read_as("## 10 Apr 2024;## 12 Apr 2022;## 15 तारिख;## 16 Apr")
+    .ends_with("several; several")
+}
+
+test "a base is in doubt if it has a rival year, a wrong weekday or a backward range" {
+  base = each("15 March", "Sun 15 Apr", "15-12 Apr", "15 Nov")
+  expect read_as("10 Apr 2024; {base}; 16 तारिख").ends_with("no month")
+}

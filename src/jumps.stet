@@ -71,6 +71,11 @@ fn Jumps.move_from(edit self, last: Span, entry: Mention, days: Span, reach: Int
   @interrupted.push_unique(Span { first: left.first - days_out_of_order, last: left.last + reach })
 }
 
+// Returns the days that a jump left, given where the entries would go on from them.
+pub fn origin(interrupted: Span, reach: Int) -> Span {
+  Span { first: interrupted.first + days_out_of_order, last: interrupted.last - reach }
+}
+
 // Lists where the entries were before each jump ahead.
 pub fn Jumps.left_behind(self) -> List<Span> {
   @interrupted.filter(span => @last is some(last) and span.last < last.first)

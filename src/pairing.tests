@@ -1094,3 +1094,19 @@ test "its own month, the other calendar or another sentence holds nothing up" {
   expect_short("28 Baisakh 2081 [AD=2024-05-10]: rain\nबैठक २ गते [AD=२०२४-०५-१५] हुनेछ")
   expect_short("15 April 2024 [BS=2081-01-03]\nTue 16 [BS=2081-01-04]: we may march")
 }
+
+test "under a month's heading, a short entry is anywhere in the month that keeps the order" {
+  month = "# Asar 2081\n## २ गते [AD=२०२४-०६-१६]\n## २८ गते [AD=२०२४-०७-१२]\n"
+  expect_short(each("", "## 9 May 2024 [BS=2081-01-27]\n") + month)
+  expect_short(month + "बैठक २ गते [AD=२०२४-०७-१७] हुनेछ।\n## 13 तारिख [BS=2081-03-29]")
+  expect_short(month + "## २ गते\n## २९ गते", 2)
+  expect_short(month + "## 1 Saun [AD=2024-07-16]\n## २ गते [AD=२०२४-०७-१७]")
+  expect_short("## ५ गते\n" + month, 1)
+  expect_short("# Asar 2081\n" + each("## 15 तारिख", "## Sun 16", "## ३२ गते"), 1)
+}
+
+test "a base above a month's or a year's heading doesn't overrule it" {
+  entry = "## 28 Chait 2080 [AD=2024-04-10]\n"
+  expect_short(entry + "# 2081\n## २ गते [AD=२०२४-०४-१४]")
+  expect_short(entry + each("# 2082\n## २ गते", "# Asar 2081\nबैठक २ गते हुनेछ।"), 1)
+}

@@ -21,6 +21,10 @@ pub fn Span.has_time_of_year(self, day: Int) -> Bool {
 
 pub fn Span.widened(self, days: Int) -> Span { Span { first: @first - days, last: @last + days } }
 
+pub fn Span.inside(self, other: Span) -> Span {
+  Span { first: max(@first, other.first), last: min(@last, other.last) }
+}
+
 pub fn Span.joined(self, other: Span?) -> Span {
   more = other else return self
   Span { first: min(@first, more.first), last: max(@last, more.last) }
