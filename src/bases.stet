@@ -174,3 +174,8 @@ fn after_short_entry(previous: Neighbor?, short: Mention, days: Span) -> Neighbo
 
   next
 }
+
+// The short entry is shared with a date that names its month, as in "५ गते (17 April)".
+fn has_full_partner(at: Int, found: [Mention], links: [Link]) -> Bool {
+  found[at].is_short and links[at] != :apart and found[at + 1].is_full_entry()
+}

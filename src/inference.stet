@@ -1,12 +1,12 @@
 // Finds each date's neighbors, and so its verdict. An entry goes by the entries on either side. A
 // date in prose goes by its own entry, and doesn't sway the entries, since it may be a birthday.
-part bases
+part bases, guesses
 
 import ./calendar { Calendar, Date, Table, Weekday, weekday_of }
-import ./context { Context, Neighbor, Place, Trail }
+import ./context { Context, Neighbor, Place, Trail, days_out_of_order }
 import ./gaps { Link }
 import ./jumps { Jumps }
-import ./mentions { Mention }
+import ./mentions { Mention, Shape }
 import ./readings { Reading, Span }
 import ./setup { Setup }
 import ./verdicts { Verdict }
@@ -134,9 +134,11 @@ fn contexts_of(found: [Mention], links: [Link], setup: Setup) -> List<Context> {
       found.get(at - 1) is some(other) and other.line == mention.line and not other.is_short
   }
 
+  guesses = guess_months(found, links, setup.months)
+
   // The second round lets an entry that the first one settled help those before it.
   for _ in 0..2 {
-    first_entry = carry_back(edit contexts, background, found, setup)
+    first_entry = carry_back(edit contexts, background, found, guesses, setup)
     carry_forward(edit contexts, background, first_entry, found, links, setup)
   }
 
@@ -181,19 +183,26 @@ fn carry_back(
   edit contexts: [Context],
   background: Neighbor?,
   found: [Mention],
+  guesses: Map<Int, Mention>,
   setup: Setup,
 ) -> Neighbor? {
-  var after = background
+  var after = background, by_guesses = background
   for at, mention in reverse found {
+    if mention.is_short and by_guesses is some(next) and guesses.get(at) is some(guess) {
+      by_guesses = pass_guess(next, guess, setup)
+    }
+
     if not mention.is_full_entry() { continue }
     edit context = contexts[at]
     if context.carries_from(:after) {
-      context.after = after
+      context.after = by_guesses else after
       after = pass_entry(after, mention, edit context, setup) else distant(after)
     } else {
       context.after = none
       after = none
     }
+
+    by_guesses = after
   }
 
   after
@@ -234,7 +243,7 @@ fn carry_forward(
     if mention.is_short {
       // One that's flagged is passed over, so that it holds up no date that names its month. So is
       // one that shares its entry with such a date.
-      if links[at] != :apart and found[at + 1].is_full_entry() { continue }
+      if has_full_partner(at, found, links) { continue }
       Base { days, .. } = Page { found, links, contexts, setup }.base(at) else continue
       jumps.pass_entry(mention, days, setup.reach)
       entry = after_short_entry(before, mention, days)

@@ -545,3 +545,41 @@ test "a base is in doubt if it has a rival year, a wrong weekday or a backward r
   base = each("15 March", "Sun 15 Apr", "15-12 Apr", "15 Nov")
   expect read_as("10 Apr 2024; {base}; 16 तारिख").ends_with("no month")
 }
+
+type ShortGap = Int where 0 <= it <= 20
+data Heading { gap: ShortGap, is_nepali: Bool, is_short: Bool }
+type Headings = List<Heading> where 1 <= it.size <= 12
+type Repeats = Int where 1 <= it <= 25
+
+test "leaving the month off a later गते heading changes no heading's bracket" (
+  start: u16,
+  pattern: Headings,
+  repeats: Repeats,
+  choice: u8,
+) {
+  // Repeating one heading makes runs of short ones that outlast the reach, or a year.
+  middle = pattern.size / 2
+  headings = pattern[..middle] + List.filled(repeats, pattern[middle]) + pattern[middle..]
+  dated = Int(choice) % headings.size
+  var day = team().months.first_day() + Int(start) % 1400, full = "", short = ""
+  for at, heading in headings {
+    day += heading.gap
+    date = date_on(day, heading.is_nepali or heading.is_short)
+    named = "## {day_and_month(date)}" + if at == dated { " {date.year}\n" } else { "\n" }
+    full += named
+    short += if heading.is_short and at > 0 and at != dated { "## {date.day} गते\n" } else { named }
+  }
+
+  judged = verdicts_on(short)
+  expect judged == verdicts_on(full) and judged.all(verdict => verdict is :paired(_, _))
+}
+
+test "a year is carried both ways through a whole year of short entries" {
+  year = "; 16 गते; 1 गते".repeat(12)
+  expect read_as("1 Baisakh 2080{year}; 5 Baisakh").ends_with("2081-1-1; 2081-1-5")
+  expect read_as("1 Baisakh{year}; 5 Baisakh 2081").starts_with("2080-1-1; 2080-1-16")
+}
+
+test "a short entry that's out of order makes no step back for the entry above it" {
+  expect read_as("10 Apr; 29 तारिख; 12 Apr 2024") == "2024-4-10; 2024-4-29; 2024-4-12"
+}

@@ -66,6 +66,11 @@ pub fn Reading.of(date: Date, months: Table) -> Reading {
   Reading { date, day: estimate + date.day - 1, standing: :beyond_table }
 }
 
+// The days that an entry counts as, if this is its reading.
+pub fn Reading.days(self, entry: Mention) -> Span {
+  Span { first: @day, last: @day }.through(entry)
+}
+
 // The days of the `count` months that begin with this reading.
 pub fn Reading.period(self, count: Int, months: Table) -> Span {
   end = @date.month - 1 + count

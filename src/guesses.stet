@@ -1,0 +1,65 @@
+// A short entry can't be read until its base has a year, but that year may have to be carried back
+// through it from a later entry. Its likely month is enough for that, and hardly depends on the
+// year. A guess is never converted.
+part of inference
+
+// Months differ in length from year to year, and shift against the other calendar's.
+const guess_margin = 3
+
+// Returns the short entries as they'd be with their likely months, by position.
+fn guess_months(found: [Mention], links: [Link], months: Table) -> Map<Int, Mention> {
+  var guesses = Map<Int, Mention>(), bases = Bases {}
+  for at, entry in found {
+    if not entry.is_entry { continue }
+    above = bases.above(entry)
+    bases.pass_entry(at, found, links)
+    if not entry.is_short or entry.footing == :aside or has_full_partner(at, found, links) {
+      continue
+    }
+
+    day = above.day else continue
+    source = if has_full_partner(day, found, links) { day + 1 } else { day }
+    if above.nearest() != day or (found[source].is_short and not guesses.has(source)) { continue }
+    shapes = likely_shapes(entry, guesses.get(source) else found[source], months)
+    if not shapes.is_empty() { guesses[at] = Mention { ..entry, shapes, is_short: false } }
+  }
+
+  guesses
+}
+
+// Reads the short date as if its base were in the table's first year.
+fn likely_shapes(short: Mention, base: Mention, months: Table) -> List<Shape> {
+  first_year = Span { first: months.first_day(), last: months.first_day() + 365 }
+  in_any_year = Mention {
+    ..base,
+    shapes: base.shapes.map(shape => Shape { ..shape, year: :omitted }),
+  }
+
+  var shapes = List<Shape>()
+  for start in readings.within(first_year, in_any_year, months) {
+    days = start.days(base)
+    near = readings.within(window(days, short).widened(guess_margin), short, months)
+    Reading { date, .. } = near.min_by(
+      reading => (reading.date.calendar != start.date.calendar, days.distance_to(reading.day))
+    ) else continue
+    if short.month_clues.cast_doubt_on(date) { continue }
+    shapes.push_unique(Shape {
+      calendar: date.calendar,
+      year: :omitted,
+      month: date.month,
+      day: date.day,
+    })
+  }
+
+  shapes
+}
+
+// Returns the later neighbor of the entry above a guess, or none if the guess is out of reach. One
+// that's out of order or on another weekday is passed over.
+fn pass_guess(after: Neighbor, guess: Mention, setup: Setup) -> Neighbor? {
+  var context = Context { after, year_from: :after }
+  next = try pass_entry(after, guess, edit context, setup)
+  is_in_order = after.trail is none or next.days.first <= after.days.last + days_out_of_order
+  fits = guess.weekday is none or guess.weekday == weekday_of(next.days.first)
+  if is_in_order and fits { next } else { after }
+}
