@@ -83,6 +83,11 @@ fn Context.with_other_years(
   found
 }
 
+pub fn agrees_with_hints(reading: Reading, mention: Mention, setup: Setup) -> Bool {
+  spans = mention.hints.flat_map(hint => hinted_spans(hint, mention, setup))
+  spans.is_empty() or spans.any(span => span.starts_for(mention).has(reading.day))
+}
+
 fn hinted_spans(hint: Hint, mention: Mention, setup: Setup) -> List<Span> {
   shapes = match hint {
     :years(written, _) => mentions.new_years_days(written)

@@ -1,13 +1,15 @@
 // Finds each date's neighbors, and so its verdict. An entry goes by the entries on either side. A
 // date in prose goes by its own entry, and doesn't sway the entries, since it may be a birthday.
-part bases, guesses
+part bases, ends, guesses
 
 import ./calendar { Calendar, Date, Table, Weekday, weekday_of }
-import ./context { Context, Neighbor, Place, Trail, days_out_of_order }
+import ./context {
+  Context, Neighbor, Place, Trail, agrees_with_hints, days_out_of_order, max_rival_years,
+}
 import ./gaps { Link }
 import ./jumps { Jumps }
 import ./mentions { Mention, Shape }
-import ./readings { Reading, Span }
+import ./readings { Reading, Span, has_anniversary }
 import ./setup { Setup }
 import ./verdicts { Verdict }
 
@@ -125,7 +127,16 @@ fn contexts_of(found: [Mention], links: [Link], setup: Setup) -> List<Context> {
   is_undated = not found.any(mention => mention.has_year())
   has_dated_entry = found.any(mention => mention.is_entry and mention.has_year())
   background = if has_dated_entry { none } else { prose_neighbor(none, found, setup) }
-  (first, last) = anchors(found, setup)
+  guesses = guess_months(found, links, setup.months)
+  start = if background is some(prose) {
+    Diary { found, guesses, setup }.two_ended_start(prose.days)
+  } else {
+    none
+  }
+
+  // If the prose fits both ends, its rival years are only carried forward.
+  (opening, closing) = (start else background, if start is none { background } else { none })
+  (first, last) = if start is none { anchors(found, setup) } else { (-1, -1) }
   var contexts = List.filled(found.size, Context { is_undated })
   for at, mention in found {
     if not mention.is_entry or first <= at <= last { continue }
@@ -134,12 +145,10 @@ fn contexts_of(found: [Mention], links: [Link], setup: Setup) -> List<Context> {
       found.get(at - 1) is some(other) and other.line == mention.line and not other.is_short
   }
 
-  guesses = guess_months(found, links, setup.months)
-
   // The second round lets an entry that the first one settled help those before it.
   for _ in 0..2 {
-    first_entry = carry_back(edit contexts, background, found, guesses, setup)
-    carry_forward(edit contexts, background, first_entry, found, links, setup)
+    first_entry = carry_back(edit contexts, closing, found, guesses, setup)
+    carry_forward(edit contexts, opening, first_entry, found, links, setup)
   }
 
   // A short date in a writer's pair has its partner's month, and its weekday has to fit there.

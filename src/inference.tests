@@ -583,3 +583,25 @@ test "a year is carried both ways through a whole year of short entries" {
 test "a short entry that's out of order makes no step back for the entry above it" {
   expect read_as("10 Apr; 29 तारिख; 12 Apr 2024") == "2024-4-10; 2024-4-29; 2024-4-12"
 }
+
+const long_diary = "Permit of 1 Apr 2024; 12 Apr; 20 June; 1 Sep; 15 Nov; 10 Jan; 3 March"
+
+test "a year in prose that fits both ends of a long diary gives each entry a rival" {
+  expect read_as(long_diary) == "2024-4-1" + "; several".repeat(6)
+  expect read_as("Permit of 1 Apr 2024; 12 Apr; 20 June; 10 Jan; 3 March")
+    == "2024-4-1; several; several; no year; no year"
+  expect read_as("Permit of 1 Apr 2024;## 12 Apr;- 15 Nov: visa;## 13 Apr")
+    == "2024-4-1; 2024-4-12; no year; 2024-4-13"
+}
+
+test "a weekday, a leap day or a title settles which end the prose goes with" {
+  (entry, settling, year) = each(
+    ("1 Sep", "Sun 1 Sep", 2024),
+    ("1 Sep", "Fri 1 Sep", 2023),
+    ("3 March", "29 Feb", 2023),
+    (" 12 Apr", "# 2024 season; 12 Apr", 2024),
+  )
+  expect read_as(long_diary.replace(entry, settling))
+    == "2024-4-1; {year}-4-12; {year}-6-20; {year}-9-1; {year}-11-15; {year + 1}-1-10; {year + 1}-"
+      + if settling == "29 Feb" { "2-29" } else { "3-3" }
+}

@@ -1110,3 +1110,11 @@ test "a base above a month's or a year's heading doesn't overrule it" {
   expect_short(entry + "# 2081\n## २ गते [AD=२०२४-०४-१४]")
   expect_short(entry + each("# 2082\n## २ गते", "# Asar 2081\nबैठक २ गते हुनेछ।"), 1)
 }
+
+test "a long diary whose year is only in prose is flagged with both years" {
+  notes = "Our permit is dated 1 April 2024 [BS=2080-12-19].\n## 12 April\n## 20 June\n"
+    + "## 1 September\n## 15 November\n## 10 January\n## 3 March\n"
+  expect paired(notes) == notes and flags(notes).size == 6
+  expect flags(notes)[0] == "could be 2023-04-12 AD or 2024-04-12 AD"
+  expect flags(notes)[5] == "could be 2024-03-03 AD or 2025-03-03 AD"
+}

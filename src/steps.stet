@@ -9,7 +9,7 @@ pub data Trail {
 }
 
 // Weekdays repeat after this many years, so none could choose among more.
-const max_rival_years = 28
+pub const max_rival_years = 28
 
 fn Context.source(self) -> Neighbor? {
   if @year_from == :after { @after } else { @before }

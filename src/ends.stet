@@ -1,0 +1,108 @@
+// A year that's only in prose may go with either end of the diary. If it fits both, and the diary
+// runs for about a year between them, each entry has rival years.
+part of inference
+
+// An entry, and where it falls if the prose goes with the start of the diary. It's `is_linked` if
+// there's been no step back, and no gap beyond the reach.
+data Laid { at: Int, reading: Reading, is_linked: Bool }
+
+type Diary { found: [Mention], guesses: read Map<Int, Mention>, setup: read Setup }
+
+// Returns the first entry's earlier neighbor, if the dates in `prose` fit both ends.
+fn Diary.two_ended_start(self, prose: Span) -> Neighbor? {
+  months = @setup.months
+  near = prose.widened(@setup.reach)
+  laid = @lay_out(near)
+  (first, last) = (try laid.first(), try laid.last())
+  _ = try @years_to(near, first)
+  shift = try @years_to(near, last)
+  if shift == 0 { return none }
+
+  var earliest = min(shift, 0), latest = max(shift, 0)
+  if @settled_shift(laid, earliest, latest) is some(years) { (earliest, latest) = (years, years) }
+  entry = @found[first.at]
+  Neighbor {
+    days: first.reading.years_later(earliest, months).days(entry),
+    bond: :adjacent,
+    trail: Trail {
+      rival_years: latest - earliest,
+      days: first.reading.years_later(latest, months).days(entry),
+    },
+  }
+}
+
+fn Diary.entry(self, at: Int) -> read Mention { @guesses.get(at) else @found[at] }
+
+// Places the first entry in `start`, and each of the others in the year that follows the last.
+fn Diary.lay_out(self, start: Span) -> List<Laid> {
+  var laid = List<Laid>()
+  for at, mention in @found {
+    entry = @entry(at)
+    if not entry.is_full_entry() or entry.shapes.is_empty() or entry.footing is :aside | :in_list {
+      continue
+    }
+
+    last = laid.last() else {
+      middle = (start.first + start.last) / 2
+      all = readings.within(start, entry, @setup.months)
+      reading = all.min_by(each => (each.day - middle).abs()) else return []
+      laid.push(Laid { at, reading, is_linked: true })
+      continue
+    }
+
+    if @found[last.at].line == mention.line { continue }
+    days = last.reading.days(@entry(last.at))
+    in_order = Span {
+      first: days.first - days_out_of_order,
+      last: days.last + @setup.reach,
+    }.starts_for(entry)
+
+    from = days.first - @setup.reach
+    all = readings.within(Span { first: from, last: from + 366 }, entry, @setup.months)
+    reading =
+      all.min_by(each => (not in_order.has(each.day), days.distance_to(each.day))) else continue
+    laid.push(Laid { at, reading, is_linked: last.is_linked and in_order.has(reading.day) })
+  }
+
+  laid
+}
+
+// Returns how many years later the entry has to be to fall in `span`, if just one count will do.
+fn Diary.years_to(self, span: Span, laid: Laid) -> Int? {
+  [only] = readings.within(span, @entry(laid.at), @setup.months)
+      .filter(reading => has_anniversary([laid.reading], reading))
+    else return none
+  only.date.year - laid.reading.date.year
+}
+
+// Returns the shift in years that most of the entries call for, of those that call for any.
+fn Diary.settled_shift(self, laid: [Laid], earliest: Int, latest: Int) -> Int? {
+  if latest - earliest > max_rival_years { return none }
+  votes = laid.filter_map(entry => @only_shift(entry, earliest, latest)).sorted()
+  median = try votes.get(votes.size / 2)
+  if votes.count(vote => vote == median) * 2 > votes.size { median } else { none }
+}
+
+// A weekday, a nearby year or a day such as 29 February may fit just one of the years.
+fn Diary.only_shift(self, laid: Laid, earliest: Int, latest: Int) -> Int? {
+  // "Tue 16" may fit another year in the other calendar.
+  written = @found[laid.at]
+  is_open =
+    written.is_short and written.shapes.any(shape => shape.calendar != laid.reading.date.calendar)
+  if is_open or not laid.is_linked { return none }
+
+  entry = @entry(laid.at)
+  var fitting = List<Reading>()
+  for years in earliest..=latest {
+    reading = laid.reading.years_later(years, @setup.months)
+    if reading.fits(entry.weekday) and agrees_with_hints(reading, entry, @setup) {
+      fitting.push(reading)
+    }
+  }
+
+  if fitting is [only] and only.standing == :exact {
+    only.date.year - laid.reading.date.year
+  } else {
+    none
+  }
+}
