@@ -40,7 +40,7 @@ fn Above.nearest(self) -> Int? {
 // The days that a short date may be on, if its base is on `days`.
 fn window(days: Span, short: Mention) -> Span {
   around = days.widened(max_days_from_base)
-  if short.is_entry and short.footing == :firm {
+  if short.is_entry and (short.is_in_heading or short.footing == :firm) {
     Span { ..around, first: days.first }
   } else {
     around
@@ -168,7 +168,7 @@ fn after_short_entry(previous: Neighbor?, short: Mention, days: Span) -> Neighbo
   }
 
   // It may be a deadline, and then going on from the entry before it isn't a step back.
-  if short.footing == :aside and last.trail is some(trail) and trail.rival_years == 0 {
+  if short.is_aside() and last.trail is some(trail) and trail.rival_years == 0 {
     next.trail = Trail { ..trail, days: days.joined(trail.days) }
   }
 

@@ -38,7 +38,10 @@ fn Diary.lay_out(self, start: Span) -> List<Laid> {
   var laid = List<Laid>()
   for at, mention in @found {
     entry = @entry(at)
-    if not entry.is_full_entry() or entry.shapes.is_empty() or entry.footing is :aside | :in_list {
+    if not entry.is_full_entry()
+        or entry.shapes.is_empty()
+        or entry.is_aside()
+        or entry.footing == :in_list {
       continue
     }
 

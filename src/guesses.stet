@@ -13,9 +13,7 @@ fn guess_months(found: [Mention], links: [Link], months: Table) -> Map<Int, Ment
     if not entry.is_entry { continue }
     above = bases.above(entry)
     bases.pass_entry(at, found, links)
-    if not entry.is_short or entry.footing == :aside or has_full_partner(at, found, links) {
-      continue
-    }
+    if not entry.is_short or entry.is_aside() or has_full_partner(at, found, links) { continue }
 
     day = above.day else continue
     source = if has_full_partner(day, found, links) { day + 1 } else { day }

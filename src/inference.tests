@@ -605,3 +605,7 @@ test "a weekday, a leap day or a title settles which end the prose goes with" {
     == "2024-4-1; {year}-4-12; {year}-6-20; {year}-9-1; {year}-11-15; {year + 1}-1-10; {year + 1}-"
       + if settling == "29 Feb" { "2-29" } else { "3-3" }
 }
+
+test "a short heading doesn't look back, whatever word the line above ends in" {
+  expect read_as("## 1 Baisakh 2081; The rain goes on;## २१ गते") == "2081-1-1; 2081-1-21"
+}

@@ -7,6 +7,8 @@ pub type Footing =
   | under_prose  // A sentence may have wrapped, or the writer leaves no lines blank.
   | in_list      // It's a later item of a list that began directly under prose.
 
+pub fn Mention.is_aside(self) -> Bool { @footing == :aside and not @is_in_heading }
+
 // What the lines so far mean for the next one.
 type Layout { heading_names_day: Bool = false, next: Footing = :firm }
 
