@@ -8,32 +8,39 @@ data Laid { at: Int, reading: Reading, is_linked: Bool }
 
 type Diary { found: [Mention], guesses: read Map<Int, Mention>, setup: read Setup }
 
-// Returns the first entry's earlier neighbor, if the dates in `prose` fit both ends.
-fn Diary.two_ended_start(self, prose: Span) -> Neighbor? {
+// Returns the first entry's earlier neighbor, unless `prose` itself will do for both ends.
+fn Diary.start(self, prose: Span) -> Neighbor? {
   months = @setup.months
   near = prose.widened(@setup.reach)
   laid = @lay_out(near)
   (first, last) = (try laid.first(), try laid.last())
-  _ = try @years_to(near, first)
-  shift = try @years_to(near, last)
-  if shift == 0 { return none }
 
-  var earliest = min(shift, 0), latest = max(shift, 0)
+  // A diary that comes round to the prose's time of year again is no surer for running on past it.
+  fits_start = @years_to(near, first) is not none
+  fitting = laid.filter(entry => {
+    (entry.is_linked or (fits_start and entry.at == last.at)) and @years_to(near, entry) is not none
+  })
+
+  shifts = fitting.filter_map(entry => @years_to(near, entry))
+  var earliest = try shifts.min(), latest = try shifts.max()
+
+  // Short entries can't take a year from the prose, so it may have to be passed to their base.
+  if earliest == latest and fitting.any(entry => not @found[entry.at].is_short) { return none }
   if @settled_shift(laid, earliest, latest) is some(years) { (earliest, latest) = (years, years) }
-  entry = @found[first.at]
+  opening = @found[first.at]
   Neighbor {
-    days: first.reading.years_later(earliest, months).days(entry),
+    days: first.reading.years_later(earliest, months).days(opening),
     bond: :adjacent,
     trail: Trail {
       rival_years: latest - earliest,
-      days: first.reading.years_later(latest, months).days(entry),
+      days: first.reading.years_later(latest, months).days(opening),
     },
   }
 }
 
 fn Diary.entry(self, at: Int) -> read Mention { @guesses.get(at) else @found[at] }
 
-// Places the first entry in `start`, and each of the others in the year that follows the last.
+// Places the first entry near `start`, and each of the others in the year that follows the last.
 fn Diary.lay_out(self, start: Span) -> List<Laid> {
   var laid = List<Laid>()
   for at, mention in @found {
@@ -46,9 +53,8 @@ fn Diary.lay_out(self, start: Span) -> List<Laid> {
     }
 
     last = laid.last() else {
-      middle = (start.first + start.last) / 2
-      all = readings.within(start, entry, @setup.months)
-      reading = all.min_by(each => (each.day - middle).abs()) else return []
+      all = readings.within(start.widened(183), entry, @setup.months)
+      reading = all.min_by(each => start.distance_to(each.day)) else return []
       laid.push(Laid { at, reading, is_linked: true })
       continue
     }

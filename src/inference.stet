@@ -129,7 +129,7 @@ fn contexts_of(found: [Mention], links: [Link], setup: Setup) -> List<Context> {
   background = if has_dated_entry { none } else { prose_neighbor(none, found, setup) }
   guesses = guess_months(found, links, setup.months)
   start = if background is some(prose) {
-    Diary { found, guesses, setup }.two_ended_start(prose.days)
+    Diary { found, guesses, setup }.start(prose.days)
   } else {
     none
   }

@@ -609,3 +609,29 @@ test "a weekday, a leap day or a title settles which end the prose goes with" {
 test "a short heading doesn't look back, whatever word the line above ends in" {
   expect read_as("## 1 Baisakh 2081; The rain goes on;## २१ गते") == "2081-1-1; 2081-1-21"
 }
+
+test "whichever entry the prose's year is from, no entry of a diary gets another" (
+  start: u16,
+  entries: List<Entry>,
+  choice: u8,
+) {
+  var day = team().months.first_day() + 400 + Int(start) % 400, notes = "", meant = List<Date>()
+  for entry in entries.first_items(12) {
+    day += entry.gap
+    date = date_on(day, entry.is_nepali)
+    notes += Entry { ..entry, has_year: false }.written(date, day)
+    meant.push(date)
+  }
+
+  if meant.is_empty() { return }
+  told = meant[Int(choice) % meant.size]
+  judged = verdicts_on("Typed on {day_and_month(told)} {told.year}.\n\n{notes}")
+  for at, date in meant {
+    if judged[at + 1] is :paired(read, _) { expect read == date }
+  }
+}
+
+test "a year in prose reaches a diary where only short entries are near it" {
+  judged = read_as("Typed 1 Bhadau 2081;; 1 Baisakh" + "; 16 गते; 1 गते".repeat(8))
+  expect judged.starts_with("2081-5-1; 2081-1-1") and judged.ends_with("2081-9-1")
+}
