@@ -61,7 +61,10 @@ fn tokens_in(chars: [Char], is_range: Bool, names: Names) -> List<Token> {
 // Finds the first day, if the tokens end in "1 to", "1st-" or १ गतेदेखि.
 fn open_range(before: [Token]) -> Int? {
   joiner = try before.last()
-  if joiner.in_range != :joining and joiner.kind is not :symbol('-' | '–' | '—') { return none }
+  if joiner.in_range is not some(:to | :onward) and joiner.kind is not :symbol('-' | '–' | '—') {
+    return none
+  }
+
   at = try before[..before.size - 1].find_last_where(token => token.kind is not :name(:day_word(_)))
   if before[at].kind is :number(day) and day.width <= 2 { at } else { none }
 }

@@ -262,6 +262,9 @@ test "other numbers beside a date make no range" {
     ("B3 to 15 April", "15 April: AD ?-4-15"),
     ("15 April 10-12 goats", "15 April: AD ?-4-15"),
     ("15 April to 20 houses", "15 April: AD ?-4-15"),
+    ("बैशाख २ गतेदेखि ७ दिनसम्म", "बैशाख २ गतेदेखि: BS ?-1-2"),
+    ("बैशाख १५ देखि २० जना", "बैशाख १५: BS ?-1-15"),
+    ("बैशाख १५ गतेदेखि २० दिनसम्म", "बैशाख १५ गतेदेखि २०: stray_number"),
     ("April 15 to 20 km", "April 15: AD ?-4-15"),
     ("28 April to 3 May", "28 April: AD ?-4-28; 3 May: AD ?-5-3"),
     ("April 2 to 3 May", "April 2: AD ?-4-2; 3 May: AD ?-5-3"),
@@ -269,3 +272,7 @@ test "other numbers beside a date make no range" {
   )
   expect described(text) == expected
 }
+
+expect described("Day 3 April 12-15, 2024") == "April 12-15, 2024: AD 2024-4-12..15"
+expect described("बैशाख १० गतेदेखि १५ गतेसम्मको").ends_with("BS ?-1-10..15")
+expect described("२८ गतेदेखि जेठ २ गतेसम्म").ends_with("; जेठ २ गतेसम्म: BS ?-2-2")

@@ -10,7 +10,10 @@ fn Line.named_date(self, month: Int, months: [NamedMonth]) -> Phrase? {
 
   match (@days_before(month, months), @days_after(month)) {
     // "15 April 10-12" goes on to give hours or a count.
-    (some(day), some(after)) if @is_day_range(after.first) => @day_first(day, month, months)
+    (some(day), some(after)) if @is_day_range(after.first) and @year_after(after.next) is none =>
+      @day_first(day, month, months)
+    // "२८ गतेदेखि जेठ २" begins with a short date.
+    (some(_), some(day)) if @is_range_word(month - 1, :onward) => @month_first(month, day, months)
     (some(before), some(after)) => @between_numbers(before, month, after, months)
     (some(day), none) => @day_first(day, month, months)
     (none, some(day)) => @month_first(month, day, months)

@@ -1013,6 +1013,8 @@ test "a weekday and a number are only a date if they stand alone at an entry's s
     "Tue 16 goats",
     "Tue 16 10:30",
     "Tue 16%",
+    "Tue 16,000 seeds",
+    "Tue 16-day trek",
     "Tue 16-18",
     "Tue 16th-18th",
     "Back Tue 16.",

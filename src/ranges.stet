@@ -16,7 +16,15 @@ fn Line.range_at(self, first: Int) -> DayPart? {
 
   from = try @number(first)
   last = try @place_of_last_day(if @is_day_word(first + 1) { first + 2 } else { first + 1 })
+
+  // "१० गतेदेखि १५ दिन" is 15 days from the 10th.
+  may_be_count = @is_day_word(first + 1) or @is_range_word(last - 1, :onward)
+  if may_be_count and @is_noun(last + 1) { return none }
   @range_of(first, from, last, try @number(last))
+}
+
+fn Line.is_noun(self, at: Int) -> Bool {
+  (@is_word(at) or @means(at, :label)) and not @is_range_word(at, :closing)
 }
 
 // Reads the range whose last day is in the token `last`.
@@ -38,9 +46,9 @@ fn Line.may_open_range(self, at: Int) -> Bool {
 
 // Passes what joins the last day to the first, which ends before the token `next`.
 fn Line.place_of_last_day(self, next: Int) -> Int? {
-  if @is_range_word(next - 1, :joining) { return next }
+  if @is_range_word(next - 1, :onward) { return next }
   if @joins(next, "-‐‑‒–—") { return next + 1 }
-  if not (@means(next, :range) and @is_range_word(next, :joining)) { return none }
+  if not (@means(next, :range) and @tokens[next].in_range is some(:to | :onward)) { return none }
   if @means(next + 1, :filler) { next + 2 } else { next + 1 }
 }
 

@@ -39,14 +39,17 @@ fn Line.is_in_named_date(self, days: DayPart) -> Bool {
 
 // Returns the position of the weekday, if that and the day begin an entry.
 fn Line.opening_weekday(self, day: DayPart) -> Int? {
-  var at = day.first - 1
+  var at = @past_emphasis(day.first - 1, -1)
   if @means(at, :filler) { at -= 1 }
-  if @is_symbol(at, ",") { at -= 1 }
+  if @is_symbol(at, ",") { at = @past_emphasis(at - 1, -1) }
   if @token(at)?.kind is not some(:name(:weekday(_))) or not @opens_entry(at) { return none }
 
   // As in the heading "Hours of sun 7".
   if @tokens[at].form == :everyday and @is_word_or_figure(at - 1) { return none }
-  if @is_word_or_figure(day.next) or day.last is not none { none } else { at }
+
+  // As in "Sun 28,000" and "Sun 28-day".
+  next = if @joins(day.next, ",-") { day.next + 1 } else { day.next }
+  if @is_word_or_figure(next) or day.last is not none { none } else { at }
 }
 
 fn Line.is_word_or_figure(self, at: Int) -> Bool {

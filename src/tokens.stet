@@ -18,15 +18,17 @@ pub type Form = bare | everyday | inflected
 // What a word says about a range of days that it's in or before.
 pub type RangeWord =
   | opening  // It's followed by a date, though other labels may number something, as in "Day 3".
-  | joining  // as in "12 to 15" and १० गतेदेखि १५
+  | to
+  | onward   // देखि, alone or as a postposition
   | closing  // as in १५सम्म
 
 pub data Token { start: Int, end: Int, kind: Kind, form: Form = :bare, in_range: RangeWord? = none }
 
 fn range_word(key: Str) -> RangeWord? {
-  if key == "to" or key.ends_with("देखि") { return :joining }
+  if key == "to" { return :to }
+  if key.ends_with("देखि") { return :onward }
   if key is "date" | "dates" | "miti" | "मिति" | "on" | "from" { return :opening }
-  if key == "सम्म" { :closing } else { none }
+  if key.trim_prefix("गते").starts_with("सम्म") { :closing } else { none }
 }
 
 const everyday_words: List<Text> = ["may", "march", "mar", "sun", "sat", "wed", "ad"]
