@@ -329,6 +329,7 @@ test "whichever character a counterpart loses, no other is added" {
 const scraps = "13|4|१५|32|0|24|०८१|2024|2081|1960|9999|April|Apr.|may|बैशाख|जेठमा|Sat|BS|A.D.|th|गते"
   + "|साल|of|in|to|m|rain|last year|2081-01-01|03/04/24|15/4|13 April|1 Baisakh 2081|April 2024"
   + "|i.e.|or|English|date|was|18.04.24|[BS=2081-01-]|Aprl|AM|on|jpg|*|_|:"
+  + "|12-15|१-३|गतेदेखि|देखि|सम्म|तारिख|महिना|सावन|Day|।|..|[BS=2080-12-30..2081-01-03]"
   + "|,|.|-|/|'|(|)|[|]|=|#|\n|\n|[BS=2081-01-01]|[AD="
 
 test "any jumble of the parts of dates keeps its text, and is stable" (picks: List<(u8, Bool)>) {
@@ -1119,4 +1120,79 @@ test "a long diary whose year is only in prose is flagged with both years" {
   expect paired(notes) == notes and flags(notes).size == 6
   expect flags(notes)[0] == "could be 2023-04-12 AD or 2024-04-12 AD"
   expect flags(notes)[5] == "could be 2024-03-03 AD or 2025-03-03 AD"
+}
+
+table Marker       | word: Str | has_weekday: Bool {
+  gate             | " गते"     | false
+  tarikh           | " तारिख"  | false
+  gate_and_weekday | " गते"     | true
+  weekday          | ""        | true
+}
+
+// What comes before a short date on its line, and how many days it may look back from there.
+table Standpoint | lead: Str  | days_back: Int {
+  heading        | "## "      | 0
+  bullet         | "- "       | 20
+  prose          | "We meet " | 20
+}
+
+type DaysAway = Int where -35 <= it <= 35
+
+// Lists the readings that the ticket leaves, as days into the table and whether each is Nepali.
+fn short_readings(
+  days: [Int],
+  base: (Int, Bool),
+  meant: (Int, Bool),
+  marker: Marker,
+) -> List<(Int, Bool)> {
+  var found = List<(Int, Bool)>()
+  for day in days {
+    for is_nepali in [true, false] {
+      if marker != :weekday and is_nepali != meant.1 { continue }
+      if marker.has_weekday and (day - meant.0) % 7 != 0 { continue }
+      if date_parts(day, is_nepali).2 == date_parts(meant.0, meant.1).2 {
+        found.push((day, is_nepali))
+      }
+    }
+  }
+
+  nearest =
+    found.min_by(reading => ((reading.0 - base.0).abs(), reading.1 == base.1)) else return []
+  if nearest.1 == base.1 { found.filter(reading => reading.1 == base.1) } else { found }
+}
+
+const weekdays_of_table: List<Text> = ["Wed", "Thu", "Fri", "Sat", "Sun", "Mon", "Tue"]
+
+test "a short date is read as by trying every day" (
+  start: u16,
+  style: Style,
+  away: DaysAway,
+  is_nepali: Bool,
+  has_month_heading: Bool,
+) {
+  base = 40 + Int(start) % 2100
+  day = base + away
+  (year, month, _) = date_parts(base, true)
+  heading = if has_month_heading { "# {month_name(month, true)} {year}\n" } else { "" }
+  named = Style { ..style, layout: :day_first }
+  for marker in Marker.all {
+    for place in Standpoint.all {
+      if (marker, place) is (:weekday, :prose) { continue }
+      days = if has_month_heading and place != :prose {
+        List.filled_by(32, n => base + n).filter(later => date_parts(later, true).1 == month)
+      } else {
+        List.filled_by(place.days_back + 21, n => base - place.days_back + n)
+      }
+
+      meant = (day, if marker == :weekday { is_nepali } else { marker != :tarikh })
+      weekday = if marker.has_weekday { "{weekdays_of_table[day % 7]} " } else { "" }
+      notes = "{heading}## {named.date(base)}{named.mark(base)}\n"
+        + style.in_digits("{place.lead}{weekday}{date_parts(day, meant.1).2}{marker.word}")
+      if short_readings(days, (base, style.is_nepali), meant, marker) is [only] {
+        expect_short(notes + Style { ..style, is_nepali: only.1 }.mark(only.0))
+      } else {
+        expect_short(notes, 1)
+      }
+    }
+  }
 }

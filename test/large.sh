@@ -51,3 +51,26 @@ code=0
 cmp expected out
 [ "$code" = 1 ]
 [ "$(wc -l < flags)" -eq 200000 ]
+
+# 210,000 short entries and ranges, which take their year from the last entry.
+awk 'BEGIN {
+  print "## 16 April [BS=2081-01-04]"
+  for (i = 0; i < 70000; i++) {
+    print "## Tue 16 [BS=2081-01-04]"
+    print "## 4-5 गते [AD=2024-04-16..2024-04-17]"
+    print "## 16 तारिख [BS=2081-01-04]"
+  }
+  print "## 17 April 2024 [BS=2081-01-05]"
+}' > expected
+sed 's/ \[.*\]//' expected > notes
+"$PROGRAM" --setup team notes > out
+cmp expected out
+
+# One sentence of 100,000 short dates, each of which has to know if it names another month.
+awk 'BEGIN {
+  print "## 16 April 2024 [BS=2081-01-04]"
+  for (i = 0; i < 100000; i++) printf "meeting 5 गते [AD=2024-04-17], "
+}' > expected
+sed 's/ \[[^]]*\]//g' expected > notes
+"$PROGRAM" --setup team notes > out
+cmp expected out
