@@ -18,7 +18,8 @@ fn Bases.pass_entry(edit self, at: Int, found: [Mention], links: [Link]) {
   is_second_date = at > 0 and found[at - 1].is_entry and links[at - 1] != :apart
   if is_second_date { return }
   @entries.pass(at, found[at])
-  if found[at].is_in_heading { @headings.pass(at, found[at]) }
+  is_title = found[at].role is :period(_) and found[at].footing == :firm
+  if found[at].is_in_heading or is_title { @headings.pass(at, found[at]) }
 }
 
 fn Above.pass(edit self, at: Int, entry: Mention) {

@@ -2,10 +2,11 @@
 // removed. One of those is now the writer's text, so it stays, and its date mustn't get another.
 import ./calendar { Extent }
 import ./digits { is_digit }
+import ./gaps { Link }
 import ./garbled
 import ./marks
 import ./mentions { Mention }
-import ./names { Names }
+import ./names { Names, is_word_char }
 import ./verdicts { Flag, Verdict }
 
 // Returns a flag if the date `found[at]` has a damaged mark or a garbled counterpart in place of
@@ -33,11 +34,15 @@ pub fn flag_in_pair(
   found: [Mention],
   at: Int,
   alone: Verdict,
+  link: Link,
   names: Names,
 ) -> Flag? {
   if found[at].last_day is none and has_range_mark(text, found, at) { return :damaged_mark }
   :paired(_, due) = alone else return none
   next = try found.get(at + 1)
+
+  // The word in "(नेपाली ३ गते)" names the calendar.
+  if link == :declared and text[found[at].end..next.start].any(is_word_char) { return none }
   if next.is_short and garbled.is_in_bracket(text[found[at].end..], due, names) {
     :garbled(due)
   } else {

@@ -145,8 +145,14 @@ fn plan_for(text: [Char], dates: Dates, names: Names) -> Plan {
       // What's left of a range's mark isn't a wrong pair.
       :flagged(:mismatch(_, _)) if damage.has_range_mark(text, dates.found, at) =>
         plan.flag(text, mention, :damaged_mark)
-      :already_paired => if damage.flag_in_pair(text, dates.found, at, dates.judged[at], names)
-          is some(flag) {
+      :already_paired => if damage.flag_in_pair(
+        text,
+        dates.found,
+        at,
+        dates.judged[at],
+        dates.links[at],
+        names,
+      ) is some(flag) {
         plan.flag(text, mention, flag)
       }
       :paired(_, due) if damage.flag_for(text, dates.found, at, due, names) is some(flag) =>

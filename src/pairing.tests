@@ -1038,6 +1038,7 @@ test "a short date may be in a writer's pair" {
     + "## ५ गते (17 April)\n## ६ गते [AD=२०२४-०४-१८]\n## ७ गते / 19 तारिख\n## Sat 20 (८ गते)\n"
   expect_short(notes)
   expect paired(notes.replace("2024,", "2024 [BS=2081-01-04],")) == notes
+  expect_short("15 April 2024 (नेपाली ३ गते)")
   expect_short("Away " + each("13-15 April 2024 (१-३ गते)", "१६-२१ गते (28 April to 3 May 2024)"))
 }
 
@@ -1102,6 +1103,7 @@ test "under a month's heading, a short entry is anywhere in the month that keeps
   month = "# Asar 2081\n## २ गते [AD=२०२४-०६-१६]\n## २८ गते [AD=२०२४-०७-१२]\n"
   expect_short(each("", "## 9 May 2024 [BS=2081-01-27]\n") + month)
   expect_short(month + "बैठक २ गते [AD=२०२४-०७-१७] हुनेछ।\n## 13 तारिख [BS=2081-03-29]")
+  expect_short(month.trim_prefix("# "))
   expect_short(month + "## २ गते\n## २९ गते", 2)
   expect_short(month + "## 1 Saun [AD=2024-07-16]\n## २ गते [AD=२०२४-०७-१७]")
   expect_short("## ५ गते\n" + month, 1)
