@@ -63,7 +63,7 @@ fn Diary.lay_out(self, start: Span) -> List<Laid> {
     days = last.reading.days(@entry(last.at))
     in_order = Span {
       first: days.first - days_out_of_order,
-      last: days.last + @setup.reach,
+      last: days.last + @setup.reach + max_drift,
     }.starts_for(entry)
 
     from = days.first - @setup.reach

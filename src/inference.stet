@@ -4,7 +4,7 @@ part bases, ends, guesses
 
 import ./calendar { Calendar, Date, Table, Weekday, weekday_of }
 import ./context {
-  Context, Neighbor, Place, Trail, agrees_with_hints, days_out_of_order, max_rival_years,
+  Context, Neighbor, Place, Trail, agrees_with_hints, days_out_of_order, max_drift, max_rival_years,
 }
 import ./gaps { Link }
 import ./jumps { Jumps }

@@ -635,3 +635,8 @@ test "a year in prose reaches a diary where only short entries are near it" {
   judged = read_as("Typed 1 Bhadau 2081;; 1 Baisakh" + "; 16 गते; 1 गते".repeat(8))
   expect judged.starts_with("2081-5-1; 2081-1-1") and judged.ends_with("2081-9-1")
 }
+
+test "a gap that's beyond the reach only in a leap year doesn't hide the prose's other year" {
+  judged = read_as("Typed 8 March 2023; 6 June; 3 Sep; 1 Dec; 1 March; 8 March; 6 June; 7 June")
+  expect judged == "2023-3-8" + "; several".repeat(7)
+}

@@ -24,8 +24,10 @@ fn Context.inherited_years(self) -> Int { @source()?.trail?.rival_years else 0 }
 
 // A gap that's within reach in a rival year may be a few days longer in the year that's carried,
 // since the calendars shift against each other, and days beyond the table are estimates.
+pub const max_drift = 7
+
 fn Context.drift(self) -> Int {
-  if @inherited_years() == 0 { 0 } else { 7 }
+  if @inherited_years() == 0 { 0 } else { max_drift }
 }
 
 // The reading takes its year across a step back.
