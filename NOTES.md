@@ -1,8 +1,8 @@
 # Notes
 
 ## Open questions about the spec
-- **May a heading gain a bracket when its month is left off?** Rule 10 says not, but it does where a deadline in a section gives the full heading a rival year. Between "## 10 April 2024" and "## चैत २९ गते", "- 3 March 2025" gets the second heading flagged. "## २९ गते" goes by the heading above, as the rule for bases says, so it's converted.
-- **Should "12/13 April" be a date in figures when it begins a line?** It is, so "12/13" may get the bracket of 13 Chait, with no flag. That looks wrong, but the ticket on ranges keeps it as it was. In prose it's flagged.
+- **Should a bracket that's already in code be removed?** It is, as rule 5 says, which mends the commands that earlier runs spoiled. But the command's own output loses its brackets too, if I paste it as code.
+- **May my own counterpart be in a span?** The ticket on code doesn't say, so rule 4 decides: ``1 Baisakh 2081 (`2024-04-13`)`` gains no bracket. That takes a span with just a date and perhaps its weekday, where a counterpart may stand, that can be the same day. Any other span is passed over, and makes no wrong pair.
 
 ## Rules that must always hold
 1. Nothing that I wrote is ever altered. Only the command's own brackets come and go.
@@ -14,9 +14,15 @@
 7. A date with a rival year that nothing settles is flagged, not converted.
 8. Entries that run in order, with no gap beyond the reach, all take their years from any one of them that has one.
 9. A range is converted whole or not at all, and its bracket names exactly its first and last days.
-10. Where each heading is just a day, in order and at most 20 days apart, leaving the month off a later गते heading changes no heading's bracket.
+10. Where each heading is just a day, in order and at most 20 days apart, leaving the month off a later गते heading changes no heading's bracket. The one exception is where a deadline would get the full heading flagged: the short one may be converted, and then carries its year on.
+11. No date in code is ever given a bracket.
+12. What's inside a block never changes how a date outside it is read.
 
 ## Other rules
+- A tab isn't a space beside a block's backticks. A Windows line ending is allowed there, and so is a byte-order mark at the start of the notes.
+- A block ends a sentence. It's neither a blank line nor an entry, so a date directly under it may be a deadline.
+- A span counts as a word of prose, and doesn't end a sentence. So a date after one only begins an entry in a heading.
+- Two days with a slash straight before a month's name ("12/13 April") are flagged wherever figures could be a date, along with any day after that name. Punctuation keeps the figures a date, as in "15/4: April rains", and so does a lower-case "may" or "march" before a word.
 - The 12 in "12 and 15 April", "12 - 15 April" or "Fri 12 to Mon 15 April" isn't a date, so only 15 April gets a bracket, with no flag.
 - A range's weekday is its first day's. Its month may also stand between the days, if the second has गते or तारिख ("१० बैशाखदेखि १५ गतेसम्म").
 - These make no range: a number straight after a label other than Date, Dates, Miti, मिति, On or From, figures after a whole date ("15 April 10-12"), and a count ("२ गतेदेखि ७ दिन").
@@ -44,7 +50,7 @@
 - A spelling that's listed for two months gives a date two readings. One that's listed for two other things is refused.
 - A year is from 1800 to 2299. Other numbers from 1000 to 9999 beside a date get it flagged, unless a unit follows, as in "2400 m". A lone capital is an initial, and "am" or "pm" only makes a time of what can't be the date's year or only day.
 - A number near a date holds it up if it may be its year, so "a total of 2000 seedlings came on 12 April" is flagged. Money doesn't: a number after the whole word Rs, NPR or रु, or after $, in any case, with or without a dot or a space. That dot doesn't end the sentence. A whole date in figures after one of those is still a date, and "2000" is still the year of a line that begins "2000, 12 April", whatever is above it.
-- These are flagged too: a day that doesn't exist, a weekday that doesn't fit, days that may not be a range ("Day 3-15 April", or "12/13 April" in prose), a number that may or may not belong to the date ("15 April 24 goats"), a year in words ("last year") or across a line break, and a possible fraction at the start of a line ("3/4 of the taps").
+- These are flagged too: a day that doesn't exist, a weekday that doesn't fit, days that may not be a range ("Day 3-15 April" or "12/13 April"), a number that may or may not belong to the date ("15 April 24 goats"), a year in words ("last year") or across a line break, and a possible fraction at the start of a line ("3/4 of the taps").
 - Each step back that isn't settled adds one more rival year. A weekday settles nothing between itself and the written year, and can't rule out a Nepali date that's beyond the table.
 - A step back is also settled by a day that only one of the years has ("29 February"), or by a nearby year that agrees with the one carried ("**15 March** 2024"). Figures that can be read in order make no step back, and nor does my own counterpart.
 - If no entry has a year, steps back are counted from the entries whose prose has one, or else from the last that a weekday alone places.
