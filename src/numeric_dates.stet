@@ -10,6 +10,8 @@ fn Line.numeric_date(self, at: Int, parts: [Number], separator: Char) -> Phrase?
   // Figures without a full year could be a version, a mix or a fraction, so they need some sign.
   is_cued = @has_cue(at)
   is_expected = is_cued or @opens_entry(at)
+  if is_expected and separator == '/' and @days_of_named_month(at) is some(days) { return days }
+
   arrangements = arrange(parts)
   if not has_full_year(parts) {
     is_date = match (parts.size, separator) {
@@ -34,6 +36,14 @@ fn Line.numeric_date(self, at: Int, parts: [Number], separator: Char) -> Phrase?
     shapes: numeric_shapes(arrangements, @order),
     digits: parts[0].digits,
   }
+}
+
+// "12/13 October" isn't 13 December. It takes in any day after the month, which could otherwise get
+// a second counterpart in "15/4 बैशाख ३ गते".
+fn Line.days_of_named_month(self, at: Int) -> Phrase? {
+  month = at + 1
+  if not (@is_day_range(at) and @is_month(month)) or @is_everyday_use(month) { return none }
+  unclear(at, @days_after(month)?.next else month + 1, :range)
 }
 
 // Reads figures that `numeric_date` passed over, in case they're the counterpart of another date.

@@ -1198,3 +1198,31 @@ test "a short date is read as by trying every day" (
     }
   }
 }
+
+test "a short heading is converted where a deadline gets the full one flagged" {
+  section = "## 10 April 2024 [BS=2080-12-28]\n- 3 March 2025 [BS=2081-11-19]\n"
+  expect flags(section + "## चैत २९ गते") == ["could be 2081-12-29 BS or 2080-12-29 BS"]
+  expect_short(section + "## २९ गते [AD=२०२४-०४-११]\n## चैत ३० गते [AD=२०२४-०४-१२]")
+}
+
+test "two days with a slash before a month's name are flagged wherever they stand" {
+  days = each("12/13 October", "14/15 October", "11/12 Oct.", "९/१० कात्तिक")
+  line = each("## ", "## Jumla ", "", "- ", "Away ", "Away Fri ") + days + each("", ": rain")
+  notes = "## 11 October 2024 [BS=2081-06-25]\n{line}\n"
+    + "## 14 October 2024 [BS=2081-06-28]\n## 15/10 [BS=2081-06-29]\n"
+  expect pair(notes, team())
+    == Paired { text: notes, notices: [Notice { line: 2, quote: days, flag: :unclear(:range) }] }
+}
+
+test "a day after the month's name is flagged along with the slashed ones" {
+  notes =
+    "## 11 October 2024 [BS=2081-06-25]\n## " + each("12/10 असोज २६ गते", "12/13 October 3 goats")
+  expect paired(notes) == notes and flags(notes) == ["a range of days; write each date in full"]
+}
+
+expect paired("## 12/13 [BS=2081-08-28] October 2024") == "## 12/13 October 2024"
+
+test "figures are still a date if no month's name is straight after two days" {
+  line = each("15/4@: April rains", "15/4@ may be wet", "15/4/2024@ April rains", "15।4@ बैशाख")
+  expect_short("14 April 2024 [BS=2081-01-02]\n" + line.replace("@", " [BS=2081-01-03]"))
+}
