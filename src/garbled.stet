@@ -129,6 +129,7 @@ fn Scrap.of(chars: [Char], side: Side, is_range: Bool, names: Names) -> Scrap {
         if side == :after { _ = scrap.parts.pop() }
         break
       }
+      :code => break
       _ if scrap.parts.size >= 3 => break
       :symbol(')' | ']' | '}') => if scrap.parts.is_empty() {
         scrap.is_declared = false

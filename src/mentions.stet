@@ -2,6 +2,7 @@
 part hints, layout, named_dates, numeric_dates, ranges, sentences, short_dates
 
 import ./calendar { Calendar, Date, Day, Extent, Month, Weekday, Year }
+import ./code { hidden }
 import ./digits { Digits, is_digit }
 import ./names { Meaning, NamedMonth, Names, is_word_char, word_key }
 import ./setup { Order, Setup }

@@ -1,5 +1,6 @@
 // Pairs the dates in one file of notes. It takes out every earlier mark and starts afresh, so a
 // mark can't go stale or be doubled, and is never taken as evidence.
+import ./code
 import ./damage
 import ./gaps
 import ./inference { follows_readings, is_clear, is_faithful, is_only_reading, plausible_readings }
@@ -20,7 +21,7 @@ data Plan { counterparts: Map<Int, Counterpart> = Map(), notices: List<Notice> =
 
 pub fn pair(notes: Str, setup: Setup) -> Paired {
   spec output = result.text.char_list()
-  spec text = marks.remove_marks(notes.char_list())
+  spec text = code.hide_blocks(marks.remove_marks(notes.char_list()))
   spec dates = dates_in(text, setup)
 
   // Only marks come and go.
@@ -75,7 +76,8 @@ pub fn pair(notes: Str, setup: Setup) -> Paired {
   }
 
   own_text = marks.remove_marks(notes.char_list())
-  plan = plan_for(own_text, dates_in(own_text, setup), setup.names)
+  prose = code.hide_blocks(own_text)
+  plan = plan_for(prose, dates_in(prose, setup), setup.names)
   Paired {
     text: Text.from_chars(marks.add_marks(own_text, plan.counterparts)),
     notices: plan.notices,

@@ -330,7 +330,7 @@ const scraps = "13|4|१५|32|0|24|०८१|2024|2081|1960|9999|April|Apr.|may
   + "|साल|of|in|to|m|rain|last year|2081-01-01|03/04/24|15/4|13 April|1 Baisakh 2081|April 2024"
   + "|i.e.|or|English|date|was|18.04.24|[BS=2081-01-]|Aprl|AM|on|jpg|*|_|:"
   + "|12-15|१-३|गतेदेखि|देखि|सम्म|तारिख|महिना|सावन|Day|।|..|[BS=2080-12-30..2081-01-03]"
-  + "|,|.|-|/|'|(|)|[|]|=|#|\n|\n|[BS=2081-01-01]|[AD="
+  + "|,|.|-|/|'|(|)|[|]|=|#|\n|\n|[BS=2081-01-01]|[AD=|\n```\n"
 
 test "any jumble of the parts of dates keeps its text, and is stable" (picks: List<(u8, Bool)>) {
   choices = scraps.split('|').list()
@@ -1225,4 +1225,78 @@ expect paired("## 12/13 [BS=2081-08-28] October 2024") == "## 12/13 October 2024
 test "figures are still a date if no month's name is straight after two days" {
   line = each("15/4@: April rains", "15/4@ may be wet", "15/4/2024@ April rains", "15।4@ बैशाख")
   expect_short("14 April 2024 [BS=2081-01-02]\n" + line.replace("@", " [BS=2081-01-03]"))
+}
+
+// The notes get just the brackets that they show, and no flags.
+fn expect_settled(notes: Str) {
+  expect pair(notes, team()) == Paired { text: notes, notices: [] }
+}
+
+test "an old log in a block gets no brackets, and holds up no entry" {
+  expect_settled("""
+    ## 10 April 2024 [BS=2080-12-28]
+    The old logger held:
+    ```text
+    2021-06-01 00:00 flow 3.2
+    2023-06-01 00:10 flow 3.1
+    ```
+    Back on 20 June [BS=2081-03-06].
+
+    ## 11 April [BS=2080-12-29]
+
+    ## ३० गते [AD=२०२४-०४-१२]
+    """)
+}
+
+test "a flag below a block has its own line's number" {
+  expect pair("```\n3 March 1950\n\n```\n3 March 1960", team()).notices
+    == [Notice { line: 5, quote: "3 March 1960", flag: :outside_table }]
+}
+
+test "a block ends a sentence, and a date under it may be a deadline" {
+  block = "\n```\nflow\n```\n"
+  expect_settled("## 12 Baisakh 2081 [AD=2024-04-24]\nचैतको लग:{block}बैठक १५ गते [AD=२०२४-०४-२७]।")
+  expect flags("10 April 2024{block}3 March 2025: permit expires\n\n11 April")
+    == ["could be 2025-04-11 AD or 2024-04-11 AD"]
+}
+
+test "a block doesn't hide a garbled counterpart or a year on the line above" {
+  notes =
+    "10 April 2024 [BS=2080-12-28]\n" + each("6 Baisakh = 18.4", "12 April - 2022") + "\n```\n```"
+  expect paired(notes) == notes and flags(notes).size == 1
+}
+
+// The scraps that `picks` choose, but for any backticks.
+fn jumble(picks: [u8]) -> Text {
+  choices = scraps.split('|').list()
+  picks.map(pick => choices[Int(pick) % choices.size]).join(" ").replace("`", "")
+}
+
+// Each of these looks across the end of its line, where @ is a block.
+const places_for_a_block: List<Text> = [
+  "@",
+  "\n## 10 April 2024@## 11 April\n",
+  "\n10 April 2024@3 March 2025\n\n11 April\n",
+  "\n## 10 April 2024\nWe left on 12 April,@and on 13 April\n",
+  "\n## 10 April 2024\nIt came in 2022, on@12 April\n",
+  "\n## 12 Baisakh 2081\nबैठक १४ गते@असारमा र १५ गते\n",
+  "\n1 Baisakh 2081 (@13 April 2024)\n",
+  "\n16 July 2024@(1 Sawan)\n",
+]
+
+test "what's inside a block changes nothing outside it" (
+  above: List<u8>,
+  inside: List<u8>,
+  below: List<u8>,
+) {
+  known = team()
+  empty = "\n```\n```\n"
+  full = Text.from_chars(marks.remove_marks("\n```{jumble(inside)}\n```\n".char_list()))
+  for place in places_for_a_block {
+    notes = jumble(above) + place + jumble(below)
+    (one, other) = (pair(notes.replace("@", empty), known), pair(notes.replace("@", full), known))
+    expect other.text == one.text.replace(empty, full)
+    expect other.notices.map(notice => (notice.quote, notice.flag))
+      == one.notices.map(notice => (notice.quote, notice.flag))
+  }
 }

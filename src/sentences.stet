@@ -40,7 +40,9 @@ fn add_month_clues(edit found: [Mention], text: [Char], names: Names) {
   read_passage(edit found[first..], text[passage..], passage, names)
 }
 
-fn begins_block(line: [Char]) -> Bool { line is [] | ['#' | '|', ..] or is_list_item(line) }
+fn begins_block(line: [Char]) -> Bool {
+  line is [] | ['#' | '|', ..] or is_list_item(line) or line.first() == hidden
+}
 
 // The date begins a line, but reads as part of a sentence.
 fn is_in_sentence(date: Mention, text: [Char]) -> Bool {

@@ -1,4 +1,5 @@
-// Splits a line of notes into numbers, names, other words and symbols.
+// Splits a line of notes into numbers, names, other words, symbols and hidden code.
+import ./code { hidden }
 import ./digits { Digits, is_digit, parse_number }
 import ./names { Meaning, Names, is_word_char, word_key }
 
@@ -10,6 +11,7 @@ pub type Kind =
   | name(Meaning)
   | word
   | symbol(Char)
+  | code
 
 // How a name is written. An everyday one is also an ordinary word, and an inflected one has a
 // postposition.
@@ -57,7 +59,9 @@ pub fn split(line: [Char], names: Names) -> List<Token> {
         and are_in_order(tokens[..tokens.size - 1], last.start)
     }
 
-    token = if is_digit(first) {
+    token = if first == hidden {
+      Token { start: at, end: skip(line, at, c => c == hidden), kind: :code }
+    } else if is_digit(first) {
       read_figures(line, at)
     } else if is_word_char(first) {
       read_word(line, at, names)

@@ -9,6 +9,7 @@ fn described(text: Str) -> Text {
         :figures(_, _) => "figures"
         :name(_) => token.form.name
         :word => "word"
+        :code => "code"
         :symbol(_) => "symbol"
       }
 

@@ -1,0 +1,68 @@
+// Finds the code that's pasted into notes, and hides it from all that reads them. Hiding moves no
+// character and keeps every line break, so positions and line numbers stay those of the notes.
+
+// This stands for each character of code. The command refuses notes that have one of their own.
+pub const hidden: Char = '\u{0}'
+
+// A piece of code, with its backticks.
+pub data Stretch { start: Int, end: Int }
+
+pub fn hide_blocks(text: [Char]) -> List<Char> { hide(text, blocks_in(text)) }
+
+fn hide(take text: List<Char>, stretches: [Stretch]) -> List<Char> {
+  for stretch in stretches {
+    for at in stretch.start..stretch.end {
+      if text[at] != '\n' { text[at] = hidden }
+    }
+  }
+
+  text
+}
+
+// A line of three or more backticks, which may open a block. Only a bare one can close it.
+data Fence { line: Stretch, ticks: Int, is_bare: Bool }
+
+fn blocks_in(text: [Char]) -> List<Stretch> {
+  fences = fences_in(text)
+  var blocks = List<Stretch>(), next = 0
+
+  // No longer fence can be closed either, which saves searching the rest of the notes for each.
+  var shortest_unclosed = Int.max_value()
+  while fences.get(next) is some(opening) {
+    next += 1
+    if opening.ticks >= shortest_unclosed { continue }
+    inner = fences[next..].find_where(
+      fence => fence.is_bare and fence.ticks >= opening.ticks
+    ) else {
+      shortest_unclosed = opening.ticks
+      continue
+    }
+
+    blocks.push(Stretch { start: opening.line.start, end: fences[next + inner].line.end })
+    next += inner + 1
+  }
+
+  blocks
+}
+
+fn fences_in(text: [Char]) -> List<Fence> {
+  var fences = List<Fence>(), start = if text.first() == '\u{feff}' { 1 } else { 0 }
+  while start < text.size {
+    end = start + (text[start..].find('\n') else text.size - start)
+    if Fence.on(Stretch { start, end }, text) is some(fence) { fences.push(fence) }
+    start = end + 1
+  }
+
+  fences
+}
+
+fn Fence.on(line: Stretch, text: [Char]) -> Fence? {
+  chars = text[line.start..line.end]
+  indent = try chars.find_where(c => c != ' ')
+  ticks = leading_ticks(chars[indent..])
+  rest = chars[indent + ticks..]
+  if ticks < 3 or rest.has('`') { return none }
+  Fence { line, ticks, is_bare: rest.all(c => c is ' ' | '\r') }
+}
+
+fn leading_ticks(chars: [Char]) -> Int { chars.find_where(c => c != '`') else chars.size }

@@ -1,0 +1,53 @@
+// The notes, with an x for each character of code.
+fn crossed_out(notes: Str) -> Text {
+  Text.from_chars(hide_blocks(notes.char_list()).map(c => if c == hidden { 'x' } else { c }))
+}
+
+test "a block runs to the next bare fence that's as long" {
+  (notes, expected) = each(
+    ("a\n```sh\nb\n\n```\nc", "a\nxxxxx\nx\n\nxxx\nc"),
+    ("      ````\n```\n````a\n ````` \nb", "xxxxxxxxxx\nxxx\nxxxxx\nxxxxxxx\nb"),
+    ("```\n```\na\n```\n```", "xxx\nxxx\na\nxxx\nxxx"),
+    ("\u{feff}```\r\na\r\n```\r\nb", "\u{feff}xxxx\nxx\nxxxx\nb"),
+    ("````\na\n```\nb\n```", "````\na\nxxx\nx\nxxx"),
+  )
+  expect crossed_out(notes) == expected
+}
+
+test "unclosed backticks and indenting make no code" {
+  notes = each("", "```\na", "```\na\n```b", "``\na\n``", "a ```\nb\n```", "```a`\nb\n```", "    a")
+  expect crossed_out(notes) == notes
+}
+
+// A slow reading of the ticket's words.
+fn plainly_crossed_out(notes: Str) -> Text {
+  lines = notes.split('\n').list()
+  var shown = List<Text>()
+  while lines.get(shown.size) is some(line) {
+    size = lines_in_block(lines[shown.size..]) else {
+      shown.push(line)
+      continue
+    }
+
+    for _ in 0..size { shown.push("x".repeat(lines[shown.size].size)) }
+  }
+
+  shown.join("\n")
+}
+
+fn lines_in_block(lines: [Str]) -> Int? {
+  run = "`".repeat(lines[0].count("`"))
+  if run.size < 3 or not lines[0].trim().starts_with(run) { return none }
+  last =
+    try lines[1..].find_where(line => line.contains(run) and line.trim().chars.all(c => c == '`'))
+  last + 2
+}
+
+const scraps: List<Text> = [
+  "`", "``", "```", "\n```", "\n```\n", "\n  ````\n", "\n", "\r\n", " ", "a",
+]
+
+test "code is found as by a plain reading of the ticket" (picks: List<u8>) {
+  notes = picks.map(pick => scraps[Int(pick) % scraps.size]).join("")
+  expect crossed_out(notes) == plainly_crossed_out(notes)
+}
