@@ -4,10 +4,17 @@
 // This stands for each character of code. The command refuses notes that have one of their own.
 pub const hidden: Char = '\u{0}'
 
-// A piece of code, with its backticks.
+// The characters `start..end` of the notes.
 pub data Stretch { start: Int, end: Int }
 
 pub fn hide_blocks(text: [Char]) -> List<Char> { hide(text, blocks_in(text)) }
+
+// The blocks have to be hidden first, since their backticks make no spans. A span keeps its own,
+// so only a line of a block begins with hidden code.
+pub fn hide_spans(take text: List<Char>) -> List<Char> {
+  spans = spans_in(text)
+  hide(text, spans)
+}
 
 fn hide(take text: List<Char>, stretches: [Stretch]) -> List<Char> {
   for stretch in stretches {
@@ -63,6 +70,33 @@ fn Fence.on(line: Stretch, text: [Char]) -> Fence? {
   rest = chars[indent + ticks..]
   if ticks < 3 or rest.has('`') { return none }
   Fence { line, ticks, is_bare: rest.all(c => c is ' ' | '\r') }
+}
+
+fn spans_in(text: [Char]) -> List<Stretch> {
+  var spans = List<Stretch>(), at = 0
+  while text[at..].find('`') is some(distance) {
+    start = at + distance
+    ticks = leading_ticks(text[start..])
+    at = start + ticks
+    if end_of_span(text, at, ticks) is some(end) {
+      spans.push(Stretch { start: at, end: end - ticks })
+      at = end
+    }
+  }
+
+  spans
+}
+
+// Returns the end of the line's next run of just `ticks` backticks.
+fn end_of_span(text: [Char], from: Int, ticks: Int) -> Int? {
+  var at = from
+  while text.get(at) is some(c) and c != '\n' {
+    run = leading_ticks(text[at..])
+    if run == ticks { return at + run }
+    at += max(run, 1)
+  }
+
+  none
 }
 
 fn leading_ticks(chars: [Char]) -> Int { chars.find_where(c => c != '`') else chars.size }

@@ -1,6 +1,7 @@
 // The notes, with an x for each character of code.
 fn crossed_out(notes: Str) -> Text {
-  Text.from_chars(hide_blocks(notes.char_list()).map(c => if c == hidden { 'x' } else { c }))
+  Text.from_chars(hide_spans(hide_blocks(notes.char_list()))
+    .map(c => if c == hidden { 'x' } else { c }))
 }
 
 test "a block runs to the next bare fence that's as long" {
@@ -10,6 +11,19 @@ test "a block runs to the next bare fence that's as long" {
     ("```\n```\na\n```\n```", "xxx\nxxx\na\nxxx\nxxx"),
     ("\u{feff}```\r\na\r\n```\r\nb", "\u{feff}xxxx\nxx\nxxxx\nb"),
     ("````\na\n```\nb\n```", "````\na\nxxx\nx\nxxx"),
+  )
+  expect crossed_out(notes) == expected
+}
+
+test "a span runs to its line's next run of the same length" {
+  (notes, expected) = each(
+    ("`a` b `c`", "`x` b `x`"),
+    ("``a ` b ``` c`` d", "``xxxxxxxxxxx`` d"),
+    ("```a``` b", "```x``` b"),
+    ("`` a `b` c`", "`` a `x` c`"),
+    ("`a ``b` c``", "`xxxxx` c``"),
+    ("a`s\nb`s", "a`s\nb`s"),
+    ("```\n`a`", "```\n`x`"),
   )
   expect crossed_out(notes) == expected
 }
@@ -25,7 +39,7 @@ fn plainly_crossed_out(notes: Str) -> Text {
   var shown = List<Text>()
   while lines.get(shown.size) is some(line) {
     size = lines_in_block(lines[shown.size..]) else {
-      shown.push(line)
+      shown.push(with_spans_crossed_out(line))
       continue
     }
 
@@ -41,6 +55,21 @@ fn lines_in_block(lines: [Str]) -> Int? {
   last =
     try lines[1..].find_where(line => line.contains(run) and line.trim().chars.all(c => c == '`'))
   last + 2
+}
+
+fn with_spans_crossed_out(line: Str) -> Text {
+  var runs = line.char_list().chunks_by(c => c == '`').map(run => Text.from_chars(run))
+  var first = 0
+  while first < runs.size {
+    if runs[first].has('`') and runs[first + 1..].find(runs[first]) is some(count) {
+      for edit run in runs[first + 1..=first + count] { run = "x".repeat(run.size) }
+      first += count + 1
+    }
+
+    first += 1
+  }
+
+  runs.join("")
 }
 
 const scraps: List<Text> = [

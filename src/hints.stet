@@ -117,6 +117,7 @@ fn Line.ends_sentence(self, at: Int, side: Side) -> Bool {
 const words_within_dates: List<Text> = ["gate", "sal", "year", "on", "through", "till", "until"]
 
 fn parts_date_from_year(token: Token, chars: [Char]) -> Bool {
+  if token.kind == :code { return true }
   token.kind == :word
     and not words_within_dates.has(Text.from_chars(chars[token.start..token.end]).lower_ascii())
 }

@@ -440,5 +440,5 @@ fn Line.is_heading(self) -> Bool {
 }
 
 fn is_prose(token: Token) -> Bool {
-  token.kind is :word | :name(:within | :other_year | :range | :that_is | :choice)
+  token.kind is :word | :code | :name(:within | :other_year | :range | :that_is | :choice)
 }

@@ -21,7 +21,7 @@ data Plan { counterparts: Map<Int, Counterpart> = Map(), notices: List<Notice> =
 
 pub fn pair(notes: Str, setup: Setup) -> Paired {
   spec output = result.text.char_list()
-  spec text = code.hide_blocks(marks.remove_marks(notes.char_list()))
+  spec text = code.hide_spans(code.hide_blocks(marks.remove_marks(notes.char_list())))
   spec dates = dates_in(text, setup)
 
   // Only marks come and go.
@@ -76,7 +76,7 @@ pub fn pair(notes: Str, setup: Setup) -> Paired {
   }
 
   own_text = marks.remove_marks(notes.char_list())
-  prose = code.hide_blocks(own_text)
+  prose = code.hide_spans(code.hide_blocks(own_text))
   plan = plan_for(prose, dates_in(prose, setup), setup.names)
   Paired {
     text: Text.from_chars(marks.add_marks(own_text, plan.counterparts)),

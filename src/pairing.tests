@@ -330,7 +330,7 @@ const scraps = "13|4|१५|32|0|24|०८१|2024|2081|1960|9999|April|Apr.|may
   + "|साल|of|in|to|m|rain|last year|2081-01-01|03/04/24|15/4|13 April|1 Baisakh 2081|April 2024"
   + "|i.e.|or|English|date|was|18.04.24|[BS=2081-01-]|Aprl|AM|on|jpg|*|_|:"
   + "|12-15|१-३|गतेदेखि|देखि|सम्म|तारिख|महिना|सावन|Day|।|..|[BS=2080-12-30..2081-01-03]"
-  + "|,|.|-|/|'|(|)|[|]|=|#|\n|\n|[BS=2081-01-01]|[AD=|\n```\n"
+  + "|,|.|-|/|'|(|)|[|]|=|#|\n|\n|[BS=2081-01-01]|[AD=|\n```\n|`|``"
 
 test "any jumble of the parts of dates keeps its text, and is stable" (picks: List<(u8, Bool)>) {
   choices = scraps.split('|').list()
@@ -1299,4 +1299,95 @@ test "what's inside a block changes nothing outside it" (
     expect other.notices.map(notice => (notice.quote, notice.flag))
       == one.notices.map(notice => (notice.quote, notice.flag))
   }
+}
+
+test "a date in a span gets no bracket" {
+  expect_settled("""
+    ## 10 April 2024 [BS=2080-12-28]
+    Ran `export --since 2024-04-01` on 11 April [BS=2080-12-29], then `tag "12-15 April"` and `tag "३० गते"`.
+    बैठक ३० गते [AD=२०२४-०४-१२]।
+    """)
+}
+
+test "nothing in code is flagged, gives a year or is a heading" {
+  expect_settled("""
+    ## 1 Baisakh 2081 [AD=2024-04-13]
+    The form refuses `03/09/2024`, `3 March 1960` and `31 April 2024`.
+    Ran `report --year 2023` on 14 April [BS=2081-01-02].
+
+    ```
+    # Jeth 2081
+    ```
+
+    ## ३ गते [AD=२०२४-०४-१५]
+    """)
+}
+
+test "backticks that are never closed hide nothing, and nor does indenting" {
+  expect_settled("""
+    ## 10 April 2024 [BS=2080-12-28]
+    The porter`s pay is due on 12 April [BS=2080-12-30].
+    On 13 April [BS=2081-01-01] the cook`s is due.
+
+        Indented, we left on 14 April [BS=2081-01-02].
+
+    ```
+    never closed
+
+    ## 15 April [BS=2081-01-03]
+    Ran `export 2024-04-15` again.
+    """)
+}
+
+test "code may hold other runs of backticks" {
+  expect_settled("""
+    ## 10 April 2024 [BS=2080-12-28]
+    - The template:
+      ````
+      ```
+      3 May 2025
+      ```
+      4 May 2025
+      `````
+    Typed ``echo ` 5 May 2025`` on 11 April [BS=2080-12-29].
+    ```6 May 2025``` was typed on 12 April [BS=2080-12-30].
+    Ran `a` on 13 April [BS=2081-01-01] and then `b`.
+    We found 12 `bad` April rows.
+    ```
+    7 May 2025
+    ```
+    """)
+}
+
+test "a span begins no entry, and lends a date no part" {
+  line = each(
+    "`3 March 2022` @",
+    "## `2022-03-03` @",
+    "`# 2022`\n@",
+    "# Report `2022`\n@",
+    "`2022`\n@",
+    "@ `2022`",
+    "@ `-` 2022",
+    "@ to `15 April 2022`",
+    "Ran `in 2022, last year` on @",
+    "`Sunday` @",
+    "Sunday ` ` @",
+    "@: ran `grep [BS= notes`",
+    "@: 30 `,` Chait rows",
+    "@\nTagged `12`-`15 April`, 12 ` ` April and २८ `x` गते",
+    "@\n`ls` 3 March 2022 [BS=2078-11-19]",
+    "@\nSat 13 [BS=2081-01-01] `ls`",
+  )
+  expect_settled(
+    "## 10 April 2024 [BS=2080-12-28]\n{line}\n## 14 April [BS=2081-01-02]".replace(
+      "@",
+      "12 April [BS=2080-12-30]",
+    )
+  )
+}
+
+test "a bracket that an earlier run put in code is removed" {
+  notes = each("`export @`", "```\nexport @\n```")
+  expect paired(notes.replace("@", "2024-04-13 [BS=2081-01-01]"))
+    == notes.replace("@", "2024-04-13")
 }
