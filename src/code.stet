@@ -7,13 +7,19 @@ pub const hidden: Char = '\u{0}'
 // The characters `start..end` of the notes.
 pub data Stretch { start: Int, end: Int }
 
+// Notes whose code is hidden, and what was between the backticks of each span.
+pub data Prose { text: List<Char>, spans: List<Span> }
+pub data Span { start: Int, contents: List<Char> }
+
 pub fn hide_blocks(text: [Char]) -> List<Char> { hide(text, blocks_in(text)) }
 
 // The blocks have to be hidden first, since their backticks make no spans. A span keeps its own,
 // so only a line of a block begins with hidden code.
-pub fn hide_spans(take text: List<Char>) -> List<Char> {
-  spans = spans_in(text)
-  hide(text, spans)
+pub fn hide_spans(take text: List<Char>) -> Prose {
+  stretches = spans_in(text)
+  spans =
+    stretches.map(inside => Span { start: inside.start, contents: text[inside.start..inside.end] })
+  Prose { text: hide(text, stretches), spans }
 }
 
 fn hide(take text: List<Char>, stretches: [Stretch]) -> List<Char> {

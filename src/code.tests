@@ -1,7 +1,7 @@
 // The notes, with an x for each character of code.
 fn crossed_out(notes: Str) -> Text {
-  Text.from_chars(hide_spans(hide_blocks(notes.char_list()))
-    .map(c => if c == hidden { 'x' } else { c }))
+  prose = hide_spans(hide_blocks(notes.char_list()))
+  Text.from_chars(prose.text.map(c => if c == hidden { 'x' } else { c }))
 }
 
 test "a block runs to the next bare fence that's as long" {

@@ -29,12 +29,18 @@ fn shares_entry(first: Mention, link: Link, second: Mention) -> Bool {
 }
 
 // The dates in some notes, each with the verdict on it alone and its link to the next.
-pub data Dates { found: List<Mention>, judged: List<Verdict>, links: List<Link> }
-  where judged.size == found.size and links.size == found.size
+pub data Dates {
+  found: List<Mention>,
+  judged: List<Verdict>,
+  links: List<Link>,
+  paired_by_spans: Set<Int> = Set(),  // the ends of those that are in a right pair if spans count
+} where judged.size == found.size and links.size == found.size
 
 // The date is near its counterpart, with nothing between them that would part a pair.
 pub spec fn Dates.is_in_right_pair(self, at: Int) -> Bool {
-  @begins_right_pair(at) or @ends_right_pair(at)
+  @begins_right_pair(at)
+    or @ends_right_pair(at)
+    or (@found.get(at) is some(date) and @paired_by_spans.has(date.end))
 }
 
 pub spec fn Dates.begins_right_pair(self, first: Int) -> Bool {
@@ -109,7 +115,7 @@ pub fn Dates.verdict(self, at: Int) -> Verdict {
   }
 
   if @mismatch(at) is some(flag) { return :flagged(flag) }
-  if @has_earlier_partner(at) or @has_later_partner(at) {
+  if @has_partner(at) or @paired_by_spans.has(@found[at].end) {
     return if @judged[at] is :flagged(:wrong_weekday(_)) { @judged[at] } else { :already_paired }
   }
 
@@ -162,6 +168,10 @@ fn Dates.list_size(self, from: Int, step: Int) -> Int {
 // In "1 Baisakh to 3 Baisakh (13 April to 15 April)", each date is two places from its partner.
 // The limit keeps a long list of dates from taking quadratic time.
 const max_partner_distance = 7
+
+pub fn Dates.has_partner(self, at: Int) -> Bool {
+  @has_earlier_partner(at) or @has_later_partner(at)
+}
 
 fn Dates.has_earlier_partner(self, at: Int) -> Bool {
   require 0 <= at < @found.size

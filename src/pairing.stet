@@ -1,6 +1,6 @@
 // Pairs the dates in one file of notes. It takes out every earlier mark and starts afresh, so a
 // mark can't go stale or be doubled, and is never taken as evidence.
-import ./code
+import ./code { Prose }
 import ./damage
 import ./gaps
 import ./inference { follows_readings, is_clear, is_faithful, is_only_reading, plausible_readings }
@@ -8,6 +8,7 @@ import ./marks { Counterpart, marks_at, writing }
 import ./mentions { Mention }
 import ./names { Names }
 import ./own_pairs { Dates }
+import ./quoted
 import ./setup { Setup }
 import ./verdicts { Flag }
 
@@ -21,8 +22,9 @@ data Plan { counterparts: Map<Int, Counterpart> = Map(), notices: List<Notice> =
 
 pub fn pair(notes: Str, setup: Setup) -> Paired {
   spec output = result.text.char_list()
-  spec text = code.hide_spans(code.hide_blocks(marks.remove_marks(notes.char_list())))
-  spec dates = dates_in(text, setup)
+  spec shown_prose = code.hide_spans(code.hide_blocks(marks.remove_marks(notes.char_list())))
+  spec text = shown_prose.text
+  spec dates = dates_in(shown_prose, setup)
 
   // Only marks come and go.
   claim writing(output) == writing(notes.char_list())
@@ -77,7 +79,7 @@ pub fn pair(notes: Str, setup: Setup) -> Paired {
 
   own_text = marks.remove_marks(notes.char_list())
   prose = code.hide_spans(code.hide_blocks(own_text))
-  plan = plan_for(prose, dates_in(prose, setup), setup.names)
+  plan = plan_for(prose.text, dates_in(prose, setup), setup.names)
   Paired {
     text: Text.from_chars(marks.add_marks(own_text, plan.counterparts)),
     notices: plan.notices,
@@ -90,8 +92,8 @@ spec fn is_flagged(mention: Mention, text: [Char], notices: [Notice]) -> Bool {
   }
 }
 
-fn dates_in(text: [Char], setup: Setup) -> Dates {
-  claim mentions.are_in_order(result.found, 0, text.size)
+fn dates_in(prose: Prose, setup: Setup) -> Dates {
+  claim mentions.are_in_order(result.found, 0, prose.text.size)
   claim every at, mention in result.found {
     is_faithful(result.judged[at], mention, setup.months)
       and follows_readings(
@@ -103,10 +105,12 @@ fn dates_in(text: [Char], setup: Setup) -> Dates {
       and if result.links[at] == :declared { mention.needs_counterpart() }
   }
 
-  var found = mentions.find(text, setup)
-  links = gaps.links(text, found, setup.names)
+  var found = mentions.find(prose.text, setup)
+  links = gaps.links(prose.text, found, setup.names)
   own_pairs.share_entries(edit found, links)
-  Dates { judged: inference.judge_all(found, links, setup), found, links }
+  var dates = Dates { judged: inference.judge_all(found, links, setup), found, links }
+  dates.paired_by_spans = quoted.paired_ends(dates, prose, setup)
+  dates
 }
 
 // The plan does what's due to the date `dates.found[at]`.

@@ -1391,3 +1391,35 @@ test "a bracket that an earlier run put in code is removed" {
   expect paired(notes.replace("@", "2024-04-13 [BS=2081-01-01]"))
     == notes.replace("@", "2024-04-13")
 }
+
+test "a date whose own counterpart is in a span gains no other" {
+  expect_settled(
+    each(
+      "1 Baisakh 2081 (`2024-04-13`)",
+      "1 Baisakh 2081\n`(Sat 13 April)`",
+      "`१ गते` = 13 April 2024",
+      "| 1 Baisakh 2081 | `13/4` |",
+      "13-15 April 2024 (`1-3 Baisakh`)",
+      "1 Baisakh to 3 Baisakh 2081 (`13 April` to `15 April`)",
+      "1 Baisakh 2081 `plot 7` (13 April)",
+    )
+  )
+}
+
+test "any other span is no counterpart, and makes no wrong pair" {
+  line = each(
+    "@ (`2024-04-14`)",
+    "@ (`14 April 2023`)",
+    "`14 April 2023` = @",
+    "@ (`export --since 2024-04-13`)",
+    "@: `2024-04-13 10:30`",
+    "@: we typed `2024-04-13`",
+    "@\n`2024-04-13`",
+    "@\n```\n`(2024-04-13)`\n```",
+  )
+  expect_settled(
+    "## 10 April 2024 [BS=2080-12-28]\n" + line.replace("@", "1 Baisakh [AD=2024-04-13]")
+  )
+}
+
+expect flags("1 Baisakh (`13 April 2024`)") == ["no entry is near enough to tell the year"]
