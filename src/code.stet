@@ -11,6 +11,13 @@ pub data Stretch { start: Int, end: Int }
 pub data Prose { text: List<Char>, spans: List<Span> }
 pub data Span { start: Int, contents: List<Char> }
 
+// It may be a character of code, once that's hidden.
+pub spec fn may_be_code(c: Char) -> Bool { c == hidden or c is '`' | '\n' }
+
+pub spec fn covers(stretches: [Stretch], at: Int) -> Bool {
+  any stretch in stretches { stretch.start <= at < stretch.end }
+}
+
 pub fn hide_blocks(text: [Char]) -> List<Char> { hide(text, blocks_in(text)) }
 
 // The blocks have to be hidden first, since their backticks make no spans. A span keeps its own,
@@ -23,8 +30,26 @@ pub fn hide_spans(take text: List<Char>) -> Prose {
 }
 
 fn hide(take text: List<Char>, stretches: [Stretch]) -> List<Char> {
-  for stretch in stretches {
+  claim result.size == (old text).size
+  claim every at, c in old text {
+    result[at] == if c != '\n' and covers(stretches, at) { hidden } else { c }
+  }
+
+  for done, stretch in stretches {
+    invariant every place, c in old text {
+      text[place] == if c != '\n' and covers(stretches[..done], place) { hidden } else { c }
+    }
+
     for at in stretch.start..stretch.end {
+      invariant every place, c in old text {
+        text[place]
+          == if c != '\n' and (covers(stretches[..done], place) or stretch.start <= place < at) {
+            hidden
+          } else {
+            c
+          }
+      }
+
       if text[at] != '\n' { text[at] = hidden }
     }
   }
@@ -35,7 +60,7 @@ fn hide(take text: List<Char>, stretches: [Stretch]) -> List<Char> {
 // A line of three or more backticks, which may open a block. Only a bare one can close it.
 data Fence { line: Stretch, ticks: Int, is_bare: Bool }
 
-fn blocks_in(text: [Char]) -> List<Stretch> {
+pub fn blocks_in(text: [Char]) -> List<Stretch> {
   fences = fences_in(text)
   var blocks = List<Stretch>(), next = 0
 
@@ -78,7 +103,7 @@ fn Fence.on(line: Stretch, text: [Char]) -> Fence? {
   Fence { line, ticks, is_bare: rest.all(c => c is ' ' | '\r') }
 }
 
-fn spans_in(text: [Char]) -> List<Stretch> {
+pub fn spans_in(text: [Char]) -> List<Stretch> {
   var spans = List<Stretch>(), at = 0
   while text[at..].find('`') is some(distance) {
     start = at + distance

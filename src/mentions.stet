@@ -2,7 +2,7 @@
 part hints, layout, named_dates, numeric_dates, ranges, sentences, short_dates
 
 import ./calendar { Calendar, Date, Day, Extent, Month, Weekday, Year }
-import ./code { hidden }
+import ./code { hidden, may_be_code }
 import ./digits { Digits, is_digit }
 import ./names { Meaning, NamedMonth, Names, is_word_char, word_key }
 import ./setup { Order, Setup }
@@ -143,17 +143,28 @@ pub spec fn are_in_order(found: [Mention], from: Int, to: Int) -> Bool {
   }
 }
 
+pub spec fn end_outside_code(found: [Mention], text: [Char]) -> Bool {
+  every mention in found {
+    text.get(mention.end - 1) is some(last) and not may_be_code(last)
+  }
+}
+
 pub fn find(text: [Char], setup: Setup) -> List<Mention> {
   claim are_in_order(result, 0, text.size)
+  claim end_outside_code(result, text)
 
   var found = List<Mention>(), offset = 0, line_number = 1, previous: Line? = none
   var layout = Layout {}
   while offset < text.size {
+    invariant offset >= 0 and are_in_order(found, 0, min(offset, text.size))
+    invariant end_outside_code(found, text)
+
     rest = text[offset..]
     chars = rest[..rest.find('\n') else rest.size]
     if chars.any(is_digit) {
       var line = Line(tokens.split(chars, setup.names), setup.order)
       var here = line.mentions(line_number, offset)
+      prove end_outside_code(here, text)
       if previous is some(above) {
         if above.ends_with_date() and line.starts_with_year() {
           found[found.size - 1].doubt_year(:split_year)
@@ -220,6 +231,9 @@ fn Line.mentions(edit self, line_number: Int, offset: Int) -> List<Mention> {
   proved require tokens.are_in_order(@tokens, @end())
 
   claim are_in_order(result, offset, offset + @end())
+  claim every mention in result {
+    any token in @tokens { mention.end == offset + token.end and not token.is_code() }
+  }
 
   var found = List<Mention>()
   for at in 0..@tokens.size {
@@ -263,8 +277,13 @@ fn Line.mentions(edit self, line_number: Int, offset: Int) -> List<Mention> {
   found
 }
 
+// The token before `next` isn't code.
+spec fn Line.can_end_date(self, next: Int) -> Bool {
+  @tokens.get(next - 1) is some(last) and not last.is_code()
+}
+
 fn Line.phrase_at(self, at: Int) -> Phrase? {
-  claim if result is some(phrase) { @used <= at < phrase.next }
+  claim if result is some(phrase) { @used <= at < phrase.next and @can_end_date(phrase.next) }
 
   match (try @token(at)).kind {
     :name(:months(months)) => @named_date(at, months)
@@ -333,6 +352,7 @@ fn Line.joins(self, at: Int, symbols: Str = "-/.") -> Bool {
 // Takes in a BS or an AD on either side, and keeps the shapes that agree with it.
 fn Line.with_era(self, take phrase: Phrase) -> Phrase {
   claim result.next >= old phrase.next
+  claim if @can_end_date(old phrase.next) { @can_end_date(result.next) }
 
   if @era(phrase.first - 1) is not none {
     phrase.first -= 1

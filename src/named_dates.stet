@@ -7,6 +7,7 @@ data YearPart { first: Int, next: Int, year: WrittenYear }
 
 fn Line.named_date(self, month: Int, months: [NamedMonth]) -> Phrase? {
   claim if result is some(phrase) { month < phrase.next }
+  claim if @is_month(month) and result is some(phrase) { @can_end_date(phrase.next) }
 
   match (@days_before(month, months), @days_after(month)) {
     // "15 April 10-12" goes on to give hours or a count.
@@ -35,6 +36,10 @@ fn Line.day_first(self, day: DayPart, month: Int, months: [NamedMonth]) -> Phras
 }
 
 fn Line.month_first(self, month: Int, day: DayPart, months: [NamedMonth]) -> Phrase? {
+  claim if result is some(phrase) {
+    phrase.next >= day.next and if @can_end_date(day.next) { @can_end_date(phrase.next) }
+  }
+
   (leading, trailing) = (@year_before(month), @year_after(day.next))
   year = if @is_symbol(month - 1, ",") { trailing else leading } else { leading else trailing }
   if year is none {
@@ -94,6 +99,7 @@ fn Line.dated(
   written: YearPart?,
 ) -> Phrase {
   claim result.next >= next
+  claim result.next == next or result.next == written?.next or @can_end_date(result.next)
 
   // As in "15 Saun 2080/81", where the year is a fiscal one.
   if written is none and @token(next)?.kind is some(:figures([start, _], _)) and start.width == 4 {
@@ -199,6 +205,8 @@ fn Line.year_at(self, at: Int) -> YearPart? {
 }
 
 fn Line.year_before(self, first: Int) -> YearPart? {
+  claim if result is some(year) { @can_end_date(year.next) }
+
   var at = first - 1
   if @is_symbol(at, ",") or @joins(at) { at -= 1 }
   if @means(at, :year_word) or @era(at) is not none { at -= 1 }
@@ -206,6 +214,8 @@ fn Line.year_before(self, first: Int) -> YearPart? {
 }
 
 fn Line.year_after(self, next: Int) -> YearPart? {
+  claim if result is some(year) { year.next >= next and @can_end_date(year.next) }
+
   // Two digits are only a year in "15 April '24" and "15-Apr-24".
   if @is_symbol(next, "'’") or (@joins(next) and @joins(next - 2)) {
     if @number(next + 1) is some(number) and number.width == 2 {
@@ -213,7 +223,7 @@ fn Line.year_after(self, next: Int) -> YearPart? {
     }
   }
 
-  if @is_symbol(next, "(") and @is_symbol(next + 2, ")") {
+  if @is_symbol(next, "(") and @token(next + 2)?.kind is some(:symbol(')')) {
     return YearPart { ..try @year_at(next + 1), next: next + 3 }
   }
 
@@ -225,7 +235,7 @@ fn Line.year_after(self, next: Int) -> YearPart? {
 
 // Finds the year after more days, as in "April 12, 13 and 15, 2023".
 fn Line.shared_year(self, next: Int) -> YearPart? {
-  claim if result is some(year) { year.next >= next }
+  claim if result is some(year) { year.next >= next and @can_end_date(year.next) }
 
   var at = next
   while (@is_symbol(at, ",-–&") or @means(at, :range)) and @days_at(at + 1) is some(day) {

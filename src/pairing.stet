@@ -22,9 +22,10 @@ data Plan { counterparts: Map<Int, Counterpart> = Map(), notices: List<Notice> =
 
 pub fn pair(notes: Str, setup: Setup) -> Paired {
   spec output = result.text.char_list()
-  spec shown_prose = code.hide_spans(code.hide_blocks(marks.remove_marks(notes.char_list())))
-  spec text = shown_prose.text
-  spec dates = dates_in(shown_prose, setup)
+  spec written = marks.remove_marks(notes.char_list())
+  spec without_code = code.hide_spans(code.hide_blocks(written))
+  spec text = without_code.text
+  spec dates = dates_in(without_code, setup)
 
   // Only marks come and go.
   claim writing(output) == writing(notes.char_list())
@@ -33,6 +34,21 @@ pub fn pair(notes: Str, setup: Setup) -> Paired {
   claim every position: Int {
     marks_at(output, position).size == 0
       or any mention in dates.found { mention.role == :day and mention.end == position }
+  }
+
+  // None is in a block or a span, or among their backticks.
+  claim every at, c in written {
+    if c == '`'
+        or code.covers(code.blocks_in(written), at)
+        or code.covers(code.spans_in(code.hide_blocks(written)), at) {
+      marks_at(output, at + 1).size == 0
+    }
+  }
+
+  // The marks and flags are decided with the blocks hidden.
+  spec decided = plan_outside_blocks(code.hide_blocks(written), setup)
+  claim result.notices == decided.notices and every position: Int {
+    marks_at(output, position) == marks.marks_due(decided.counterparts, written.size, position)
   }
 
   // A date has one mark at most, which shows the same days as the date's only reading.
@@ -78,12 +94,16 @@ pub fn pair(notes: Str, setup: Setup) -> Paired {
   }
 
   own_text = marks.remove_marks(notes.char_list())
-  prose = code.hide_spans(code.hide_blocks(own_text))
-  plan = plan_for(prose.text, dates_in(prose, setup), setup.names)
+  plan = plan_outside_blocks(code.hide_blocks(own_text), setup)
   Paired {
     text: Text.from_chars(marks.add_marks(own_text, plan.counterparts)),
     notices: plan.notices,
   }
+}
+
+fn plan_outside_blocks(take text: List<Char>, setup: Setup) -> Plan {
+  prose = code.hide_spans(text)
+  plan_for(prose.text, dates_in(prose, setup), setup.names)
 }
 
 spec fn is_flagged(mention: Mention, text: [Char], notices: [Notice]) -> Bool {
@@ -94,6 +114,7 @@ spec fn is_flagged(mention: Mention, text: [Char], notices: [Notice]) -> Bool {
 
 fn dates_in(prose: Prose, setup: Setup) -> Dates {
   claim mentions.are_in_order(result.found, 0, prose.text.size)
+  claim mentions.end_outside_code(result.found, prose.text)
   claim every at, mention in result.found {
     is_faithful(result.judged[at], mention, setup.months)
       and follows_readings(
@@ -195,5 +216,19 @@ pub proof fn earlier_marks_are_ignored(notes: Str, other: Str, setup: Setup) {
 pub proof fn second_run_changes_nothing(notes: Str, setup: Setup) {
   claim if pair(notes, setup) returns first {
     if pair(first.text, setup) returns second { second == first }
+  }
+}
+
+// Notes that differ only in the characters on their blocks' lines get the same marks and flags.
+pub proof fn blocks_are_ignored(notes: Str, other: Str, setup: Setup) {
+  require code.hide_blocks(marks.remove_marks(notes.char_list()))
+    == code.hide_blocks(marks.remove_marks(other.char_list()))
+
+  claim if pair(notes, setup) returns first {
+    if pair(other, setup) returns second {
+      second.notices == first.notices and every position: Int {
+        marks_at(second.text.char_list(), position) == marks_at(first.text.char_list(), position)
+      }
+    }
   }
 }

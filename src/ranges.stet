@@ -3,7 +3,9 @@ part of mentions
 
 // Reads a range, or else one day.
 fn Line.days_at(self, at: Int) -> DayPart? {
-  claim if result is some(days) { days.first == at and at < days.next }
+  claim if result is some(days) {
+    days.first == at and at < days.next and @can_end_date(days.next)
+  }
 
   @range_at(at) else @day_at(at)
 }
@@ -72,7 +74,7 @@ fn Line.has_month_beside(self, from: Int, step: Int) -> Bool {
 
 // Reads "१० बैशाखदेखि १५ गतेसम्म". It takes गते or तारिख to tell the last day from a count.
 fn Line.range_around(self, day: DayPart, month: Int, months: [NamedMonth]) -> DayPart? {
-  claim if result is some(range) { month < range.next }
+  claim if result is some(range) { month < range.next and @can_end_date(range.next) }
 
   last = try @place_of_last_day(month + 1)
   if day.last is not none or @day_calendar(last + 1) is none { return none }

@@ -3,7 +3,7 @@
 part of mentions
 
 fn Line.short_date(self, at: Int) -> Phrase? {
-  claim if result is some(phrase) { at < phrase.next }
+  claim if result is some(phrase) { at < phrase.next and @can_end_date(phrase.next) }
 
   days = try @short_days(at)
   calendar = @day_calendar(days.next - 1) else @day_calendar(at + 1)
@@ -21,7 +21,7 @@ fn Line.short_date(self, at: Int) -> Phrase? {
 
 // In "३ गते-15 April" and "३ गते-15 तारिख", the second day is another date's.
 fn Line.short_days(self, at: Int) -> DayPart? {
-  claim if result is some(days) { at < days.next }
+  claim if result is some(days) { at < days.next and @can_end_date(days.next) }
 
   days = try @days_at(at)
   calendars = (@day_calendar(at + 1), @day_calendar(days.next - 1))

@@ -1,5 +1,5 @@
 // Splits a line of notes into numbers, names, other words, symbols and hidden code.
-import ./code { hidden }
+import ./code { hidden, may_be_code }
 import ./digits { Digits, is_digit, parse_number }
 import ./names { Meaning, Names, is_word_char, word_key }
 
@@ -42,19 +42,34 @@ pub spec fn are_in_order(tokens: [Token], size: Int) -> Bool {
   }
 }
 
+pub spec fn Token.is_code(self) -> Bool { @kind is :code | :symbol('`') }
+
+// Only a token of code ends in code.
+pub spec fn Token.shows_code(self, line: [Char]) -> Bool {
+  @is_code() or (line.get(@end - 1) is some(last) and not may_be_code(last))
+}
+
 // Figures have room for a separator and a digit after their first number.
-spec fn Token.can_be_parted(self) -> Bool {
-  if @kind is :figures([first, _], _) { 0 < first.width and @start + first.width + 1 < @end }
+spec fn Token.can_be_parted(self, line: [Char]) -> Bool {
+  if @kind is :figures([first, _], _) {
+    0 < first.width
+      and 0 <= @start
+      and @start + first.width + 1 < @end <= line.size
+      and every at in @start..@end { not may_be_code(line[at]) }
+  }
 }
 
 pub fn split(line: [Char], names: Names) -> List<Token> {
   claim are_in_order(result, line.size)
+  claim every token in result { token.shows_code(line) }
 
   var tokens = List<Token>(), at = skip(line, 0, c => c.is_space())
   while line.get(at) is some(first) {
     invariant 0 <= at <= line.size and are_in_order(tokens, at)
+    invariant line.get(at) is not some('\n')
+    invariant every token in tokens { token.shows_code(line) }
     invariant if tokens.last() is some(last) {
-      last.can_be_parted()
+      last.can_be_parted(line)
         and last.start >= 0
         and are_in_order(tokens[..tokens.size - 1], last.start)
     }
@@ -93,6 +108,8 @@ fn part_year_from_day(edit tokens: List<Token>) {
 fn skip(line: [Char], start: Int, is_skipped: fn(Char) -> Bool) -> Int {
   claim start <= result <= max(start, line.size)
   claim if line.get(start) is some(c) and is_skipped(c) { start < result }
+  claim if line.get(result) is some(c) { not is_skipped(c) }
+  claim every at in start..result { line.get(at) is some(c) and is_skipped(c) }
 
   var at = start
   while line.get(at) is some(c) and is_skipped(c) { at += 1 }
@@ -103,13 +120,17 @@ fn skip(line: [Char], start: Int, is_skipped: fn(Char) -> Bool) -> Int {
 fn read_figures(line: [Char], start: Int) -> Token {
   proved require line.get(start) is some(c) and is_digit(c)
 
-  claim result.start == start and start < result.end <= line.size and result.can_be_parted()
+  claim result.start == start and start < result.end <= line.size and result.can_be_parted(line)
+  claim result.shows_code(line)
 
   separator = line.get(skip(line, start, is_digit)) else ' '
   is_separator = separator is '-' | '–' | '/' | '.' | ':' | '।'
   var parts = List<Number>(), at = start
   loop {
     invariant if parts.first() is some(first) { 0 < first.width and start + first.width < at }
+    invariant line.get(at) is some(c)
+      and is_digit(c)
+      and every done in start..at { not may_be_code(line[done]) }
 
     end = skip(line, at, is_digit)
     value = parse_number(line[at..end]) else return Token { start, end, kind: :word }
@@ -150,6 +171,7 @@ fn read_word(line: [Char], start: Int, names: Names) -> Token {
   claim result.start == start
     and start < result.end <= line.size
     and result.kind is :word | :name(_)
+    and result.shows_code(line)
 
   var token = Token { start, end: skip(line, start, is_word_char), kind: :word }
   var key = "", at = start
@@ -158,6 +180,7 @@ fn read_word(line: [Char], start: Int, names: Names) -> Token {
       and token.start == start
       and start < token.end <= line.size
       and token.kind is :word | :name(_)
+      and token.shows_code(line)
 
     end = skip(line, at, is_word_char)
     word = Text.from_chars(line[at..end])
