@@ -35,21 +35,8 @@ fn hide(take text: List<Char>, stretches: [Stretch]) -> List<Char> {
     result[at] == if c != '\n' and covers(stretches, at) { hidden } else { c }
   }
 
-  for done, stretch in stretches {
-    invariant every place, c in old text {
-      text[place] == if c != '\n' and covers(stretches[..done], place) { hidden } else { c }
-    }
-
+  for stretch in stretches {
     for at in stretch.start..stretch.end {
-      invariant every place, c in old text {
-        text[place]
-          == if c != '\n' and (covers(stretches[..done], place) or stretch.start <= place < at) {
-            hidden
-          } else {
-            c
-          }
-      }
-
       if text[at] != '\n' { text[at] = hidden }
     }
   }

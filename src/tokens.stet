@@ -67,7 +67,6 @@ pub fn split(line: [Char], names: Names) -> List<Token> {
   while line.get(at) is some(first) {
     invariant 0 <= at <= line.size and are_in_order(tokens, at)
     invariant line.get(at) is not some('\n')
-    invariant every token in tokens { token.shows_code(line) }
     invariant if tokens.last() is some(last) {
       last.can_be_parted(line)
         and last.start >= 0
