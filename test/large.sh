@@ -74,3 +74,25 @@ awk 'BEGIN {
 sed 's/ \[[^]]*\]//g' expected > notes
 "$PROGRAM" --setup team notes > out
 cmp expected out
+
+# 100,000 entries with a span and a block, and then as many fences that are never closed.
+awk 'BEGIN {
+  print "13 April 2024 [BS=2081-01-01]"
+  for (i = 0; i < 100000; i++) {
+    print "14 April [BS=2081-01-02]: ran `export 2024-04-20`\n```\n2021-06-01 flow 3.2\n```"
+  }
+  for (i = 0; i < 100000; i++) print "```text\n15 April [BS=2081-01-03]"
+}' > expected
+sed 's/ \[.*\]//' expected > notes
+"$PROGRAM" --setup team notes > out
+cmp expected out
+
+# One line of 100,000 spans, each of which may be the counterpart of the date beside it.
+awk 'BEGIN {
+  for (i = 0; i < 50000; i++) {
+    printf "13 April 2024 (`2081-01-01`); 14 April 2024 [BS=2081-01-02] (`2081-01-09`); "
+  }
+}' > expected
+sed 's/ \[[^]]*\]//g' expected > notes
+"$PROGRAM" --setup team notes > out
+cmp expected out
