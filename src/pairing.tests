@@ -1423,3 +1423,21 @@ test "any other span is no counterpart, and makes no wrong pair" {
 }
 
 expect flags("1 Baisakh (`13 April 2024`)") == ["no entry is near enough to tell the year"]
+
+test "a bracket that the writer typed stays, with no counterpart or flag" {
+  typed = """
+    [BS=2081-01-01] New year fair.
+
+    ## 10 April 2024 [BS=2080-12-28]
+    Ran `grep -F '[BS=2081-01-01]' notes` twice.
+    The tool writes `[AD=2024-04-13]` or "[AD=२०२४-०४-१३]" after dates.
+
+    [BS=2080-12-30..2081-01-03] Porters away.
+
+    """
+  stale = "## 11 April [BS=2080-12-01]\nRan `export 2024-04-01 [BS=2080-12-19]` again.\n"
+    + "We came yesterday [BS=2080-12-28] at noon.\nWe leave on 12 April\n[BS=2080-12-01] at dawn."
+  fresh = "## 11 April [BS=2080-12-29]\nRan `export 2024-04-01` again.\n"
+    + "We came yesterday at noon.\nWe leave on 12 April [BS=2080-12-30]\n at dawn."
+  expect pair(typed + stale, team()) == Paired { text: typed + fresh, notices: [] }
+}
