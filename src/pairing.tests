@@ -1441,3 +1441,58 @@ test "a bracket that the writer typed stays, with no counterpart or flag" {
     + "We came yesterday at noon.\nWe leave on 12 April [BS=2080-12-30]\n at dawn."
   expect pair(typed + stale, team()) == Paired { text: typed + fresh, notices: [] }
 }
+
+// Places in prose for a bracket, which is !, and whether each makes it the writer's.
+const places_for_a_bracket: List<(Text, Bool)> = [
+  (" `!`", true),
+  (" `grep '!'`", true),
+  (" \"!\"", true),
+  (" “!”", true),
+  (" ‘!’", true),
+  ("\n\n!", true),
+  ("\r\n \t\r\n!", true),
+  ("\n```\n\n!\n```\n", true),
+  ("!", false),
+  (" !", false),
+  (" (!)", false),
+  ("\" !!", false),
+  ("\n!\n!", false),
+  ("\n\n !", false),
+  ("\n\n- !", false),
+  (" `grep !`", false),
+  ("\n```\n!\n```\n", false),
+]
+
+const brackets: List<Text> = [
+  "[BS=2081-01-01]", "[AD=२०२२-०४-१३]", "[BS=2080-12-30..2081-01-03]", "[AD=1960-13-45]",
+]
+
+test "wherever brackets stand, just the writer's are left, and hold up no date" (
+  picks: List<(u8, u8)>,
+) {
+  opening = sim.one_of(["", "\u{feff}", " \n"]) + sim.one_of(brackets)
+  var notes = "{opening}\n## 10 April 2024 [BS=2080-12-28]\nRain", expected = copy notes
+  for (place, form) in picks {
+    (layout, is_own) = places_for_a_bracket[Int(place) % places_for_a_bracket.size]
+    line = layout + " typed by 12 April [BS=2080-12-30] or so"
+    typed = line.replace("!", brackets[Int(form) % brackets.size])
+    notes += typed
+    expected += if is_own { typed } else { line.replace(" !", "").replace("!", "") }
+  }
+
+  expect pair(notes, team()) == Paired { text: expected, notices: [] }
+}
+
+test "a date before a writer's bracket gains no other, and is flagged just if that's wrong" (
+  day: u16,
+  style: Style,
+  is_right: Bool,
+) {
+  offset = Int(day) % (days_in_table - 1)
+  bracket = style.mark(if is_right { offset } else { offset + 1 })
+  for layout in ["@ \"!\"", "'@'!", "@ `!`", "**@** (“!”)", "@ `'!'`", "@ = `!`", "! (@)"] {
+    notes = layout.replace("@", style.date(offset)).replace("!", bracket.trim())
+    result = pair(notes, team())
+    expect result.text == notes and result.notices.size == if is_right { 0 } else { 1 }
+  }
+}
