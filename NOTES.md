@@ -1,11 +1,11 @@
 # Notes
 
 ## Open questions about the spec
-- **Should a bracket that's already in code be removed?** It is, as rule 5 says, which mends the commands that earlier runs spoiled. But the command's own output loses its brackets too, if I paste it as code.
+- **Should a bracket of mine date its entry?** The ticket only says that it stays, so it gives no other date a year. Under `## 10 April 2022`, `[BS=2081-01-01] Fair. Back on 15 April.` puts 15 April in 2022.
 - **May my own counterpart be in a span?** The ticket on code doesn't say, so rule 4 decides: ``1 Baisakh 2081 (`2024-04-13`)`` gains no bracket. That takes a span with just a date and perhaps its weekday, where a counterpart may stand, that can be the same day. Any other span is passed over, and makes no wrong pair.
 
 ## Rules that must always hold
-1. Nothing that I wrote is ever altered. Only the command's own brackets come and go.
+1. Nothing that I wrote is ever altered or removed, including a bracket that's mine. Only the command's own brackets come and go.
 2. Both dates in a pair name the same day.
 3. A date with several plausible readings, or outside the table, is flagged and not converted.
 4. No date ever gains a second counterpart, however often I run the command, and even if I wrote the first one myself.
@@ -39,7 +39,8 @@
 - "1 Baisakh, 14 April" is two days, and each gets its bracket. So is "1 Baisakh (by my watch 14 April)".
 - Flags go to standard error, with exit code 1, so the notes only ever gain counterparts.
 - The command has no table built in, since published ones differ for recent years. The sample wasn't checked against an almanac.
-- A bracket of exactly the command's form counts as the command's, whoever typed it.
+- A blank line may hold spaces or tabs, and a byte-order mark may come before a bracket that begins the notes. A line with just a bracket of the command's isn't blank.
+- A date is straight before a bracket of mine if only spaces, quote marks, backticks or emphasis come between, on one line. Across a line break, it's a pair only if it's the same day, and across a blank line it never is.
 - A damaged bracket still opens with "[AD=" or "[BS=", in any case or spacing, or has lost just one character. It belongs to the last date before it, on its line or, if it begins a line, above. That date is flagged, unless the bracket still reads as its right counterpart.
 - My own counterpart may be up to seven dates along a list, as in "1 Baisakh to 3 Baisakh (13 April to 15 April)", or in a bracket up to three words after its date. The same day further on in the prose, or in the next entry, gets its own bracket.
 - In two such lists of one length, a date that has no partner is flagged.

@@ -1,10 +1,11 @@
 // A mark is a counterpart as the command writes it, such as [BS=2081-01-01] or [AD=२०२४-०४-१३], or
 // for a range of days, [BS=2080-12-30..2081-01-03].
 //
-// A mark is known by its shape alone, so it's still found after its date or the setup has changed.
-// It has no spaces, so an editor that wraps lines can't split it.
+// A mark is known by its shape, so it's still found after its date or the setup has changed. It has
+// no spaces, so an editor that wraps lines can't split it. One that's straight after a quote mark,
+// or begins a paragraph, is the writer's own text, since the command never puts one there.
 import ./calendar { Calendar, Date, Extent }
-import ./digits { Digits, digit_value, is_digit }
+import ./digits { Digits, digit_value, is_digit, parse_number }
 
 const date_size = 10
 const day_mark_size = 15
@@ -143,21 +144,75 @@ pub fn begins_with_figures(text: [Char]) -> Bool {
     and [y1, y2, y3, y4, m1, m2, d1, d2].all(is_digit)
 }
 
-// What the writer wrote: all of `text` but its marks, and one space before each.
+pub fn is_quote(c: Char) -> Bool {
+  c is '`' | '"' | '\'' | '‘' | '’' | '‚' | '“' | '”' | '„' | '«' | '»' | '‹' | '›'
+}
+
+fn is_blank(c: Char) -> Bool { c.is_space() or c == '\u{feff}' }
+
+spec fn ends_in_blank_line(text: [Char]) -> Bool {
+  last = text.last() else return true
+  last == '\n' or (is_blank(last) and ends_in_blank_line(text[..text.size - 1]))
+}
+
+// A mark that comes after `before` is the writer's.
+spec fn is_writers_place(before: [Char]) -> Bool {
+  last = before.last() else return true
+  is_quote(last)
+    or (last == '\u{feff}' and before.size == 1)
+    or (last == '\n' and ends_in_blank_line(before[..before.size - 1]))
+}
+
+spec fn ends_in_commands_mark(text: [Char]) -> Bool {
+  ends_in_mark(text) and not is_writers_place(text[..text.size - mark_size(text)])
+}
+
+fn is_last_line_blank(text: [Char]) -> Bool {
+  claim result == ends_in_blank_line(text)
+
+  for at, c in reverse text {
+    invariant ends_in_blank_line(text) == ends_in_blank_line(text[..at])
+
+    if c == '\n' { return true }
+    if not is_blank(c) { return false }
+  }
+
+  true
+}
+
+fn has_commands_mark(text: [Char]) -> Bool {
+  claim result == ends_in_commands_mark(text)
+
+  start = final_mark(text) else return false
+  match text[..start] {
+    [] | ['\u{feff}'] => false
+    [.., '\n'] => not is_last_line_blank(text[..start - 1])
+    [.., last] => not is_quote(last)
+  }
+}
+
+// The end of `text` closes a mark of the command's. `kept` is `text` without the earlier ones,
+// which may have stood inside this one.
+spec fn closes_mark(text: [Char], kept: [Char]) -> Bool {
+  ends_in_mark(kept) and (ends_in_commands_mark(text) or ends_in_commands_mark(kept))
+}
+
+// What the writer wrote: all of `text` but the command's marks, and one space before each.
 pub spec fn writing(text: [Char]) -> [Char] {
   last = text.last() else return []
   kept = writing(text[..text.size - 1]) + [last]
-  if not ends_in_mark(kept) { return kept }
+  if not closes_mark(text, kept) { return kept }
   start = kept.size - mark_size(kept)
   if start > 0 and kept[start - 1] == ' ' { kept[..start - 1] } else { kept[..start] }
 }
 
-// What's shown by each mark that comes just after the first `position` characters of the writing.
+// What's shown by each of the command's marks that comes just after the first `position` characters
+// of the writing.
 pub spec fn marks_at(text: [Char], position: Int) -> [Extent?] {
   last = text.last() else return []
   earlier = marks_at(text[..text.size - 1], position)
   kept = writing(text[..text.size - 1]) + [last]
-  if ends_in_mark(kept) and writing(text).size == position {
+  if closes_mark(text, kept) and writing(text).size == position {
     earlier + [days_shown(kept)]
   } else {
     earlier
@@ -165,21 +220,47 @@ pub spec fn marks_at(text: [Char], position: Int) -> [Extent?] {
 }
 
 pub spec fn is_unmarked(text: [Char]) -> Bool {
-  every end in 0..=text.size { not ends_in_mark(text[..end]) }
+  every end in 0..=text.size { not ends_in_commands_mark(text[..end]) }
 }
 
 pub fn remove_marks(text: [Char]) -> List<Char> {
   claim result == writing(text) and is_unmarked(result)
 
   var kept = List<Char>()
-  for c in text {
+  for at, c in text {
     kept.push(c)
-    if final_mark(kept) is some(start) {
+    if final_mark(kept) is some(start)
+        and (has_commands_mark(text[..=at]) or has_commands_mark(kept)) {
       kept.truncate(if kept.get(start - 1) == ' ' { start - 1 } else { start })
     }
   }
 
   kept
+}
+
+// A mark that's the characters `start..end` of the notes. It has no `days` if it names no date.
+pub data Mark { start: Int, end: Int, days: Extent? }
+
+pub fn marks_in(text: [Char]) -> List<Mark> {
+  var found = List<Mark>()
+  for end in 1..=text.size {
+    start = final_mark(text[..end]) else continue
+    found.push(Mark { start, end, days: read_days(text[start..end]) })
+  }
+
+  found
+}
+
+fn read_days(mark: [Char]) -> Extent? {
+  calendar: Calendar = if mark[1] == 'B' { :bs } else { :ad }
+  first = try read_date(mark[4..], calendar)
+  if mark.size == day_mark_size { return Extent { first } }
+  Extent { first, last: try read_date(mark[16..], calendar) }
+}
+
+fn read_date(figures: [Char], calendar: Calendar) -> Date? {
+  (year, month, day) = (figures[..4], figures[5..7], figures[8..10])
+  Date.of(calendar, try parse_number(year), try parse_number(month), try parse_number(day))
 }
 
 pub data Counterpart { days: Extent, digits: Digits }

@@ -16,7 +16,11 @@ test "a mark is removed wherever editing has left it" {
   expect unmarked("a[BS=2081-01-01]b") == "ab"
   expect unmarked("a  [BS=2081-01-01]") == "a "
   expect unmarked("a\n[BS=2081-01-01] b") == "a\n b"
-  expect unmarked("[AD=2024-04-13] [BS=2081-01-01]") == ""
+  expect unmarked("[AD=2024-04-13] [BS=2081-01-01]") == "[AD=2024-04-13]"
+}
+
+test "a writer's mark stays, even if one of the command's was inside it" {
+  expect unmarked("a '[BS=2081-01-01 [AD=2024-04-13]]'") == "a '[BS=2081-01-01]'"
 }
 
 test "the writer's brackets stay" {

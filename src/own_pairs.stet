@@ -28,19 +28,26 @@ fn shares_entry(first: Mention, link: Link, second: Mention) -> Bool {
   }
 }
 
+// A pair whose other date is in a span, or is a mark of the writer's.
+pub type QuotedPair = right | wrong(Flag)
+
 // The dates in some notes, each with the verdict on it alone and its link to the next.
 pub data Dates {
   found: List<Mention>,
   judged: List<Verdict>,
   links: List<Link>,
-  paired_by_spans: Set<Int> = Set(),  // the ends of those that are in a right pair if spans count
+  quoted: Map<Int, QuotedPair> = Map(),  // by the end of the date
 } where judged.size == found.size and links.size == found.size
 
 // The date is near its counterpart, with nothing between them that would part a pair.
 pub spec fn Dates.is_in_right_pair(self, at: Int) -> Bool {
   @begins_right_pair(at)
     or @ends_right_pair(at)
-    or (@found.get(at) is some(date) and @paired_by_spans.has(date.end))
+    or (@found.get(at) is some(date) and @quoted.get(date.end) is some(:right))
+}
+
+pub spec fn Dates.is_misquoted(self, at: Int) -> Bool {
+  @found.get(at) is some(date) and @quoted.get(date.end) is some(:wrong(_))
 }
 
 pub spec fn Dates.begins_right_pair(self, first: Int) -> Bool {
@@ -91,6 +98,7 @@ pub spec fn Dates.is_in_own_pair(self, at: Int) -> Bool {
     or @begins_declared_pair(at)
     or @begins_declared_pair(at - 1)
     or @is_in_paired_list(at)
+    or @is_misquoted(at)
 }
 
 // One date converts, and the one beside it is in the other calendar, or may be.
@@ -115,7 +123,9 @@ pub fn Dates.verdict(self, at: Int) -> Verdict {
   }
 
   if @mismatch(at) is some(flag) { return :flagged(flag) }
-  if @has_partner(at) or @paired_by_spans.has(@found[at].end) {
+  quoted: read QuotedPair? = @quoted.get(@found[at].end)
+  if quoted is some(:wrong(flag)) { return :flagged(flag) }
+  if @has_partner(at) or quoted is some(:right) {
     return if @judged[at] is :flagged(:wrong_weekday(_)) { @judged[at] } else { :already_paired }
   }
 
@@ -222,7 +232,7 @@ fn Dates.spells_out(self, at: Int, range: Int) -> Bool {
 }
 
 // Returns a flag if the writer says that this date and the next are one day, and they aren't.
-fn Dates.mismatch(self, first: Int) -> Flag? {
+pub fn Dates.mismatch(self, first: Int) -> Flag? {
   require 0 <= first < @found.size
 
   claim (result is not none) == @begins_wrong_pair(first)

@@ -23,7 +23,7 @@ data Plan { counterparts: Map<Int, Counterpart> = Map(), notices: List<Notice> =
 pub fn pair(notes: Str, setup: Setup) -> Paired {
   spec output = result.text.char_list()
   spec written = marks.remove_marks(notes.char_list())
-  spec without_code = code.hide_spans(code.hide_blocks(written))
+  spec without_code = code.prose_of(code.hide_blocks(written))
   spec text = without_code.text
   spec dates = dates_in(without_code, setup)
 
@@ -90,7 +90,9 @@ pub fn pair(notes: Str, setup: Setup) -> Paired {
   }
 
   claim every at, mention in dates.found {
-    if dates.begins_wrong_pair(at) { is_flagged(mention, text, result.notices) }
+    if dates.begins_wrong_pair(at) or (mention.needs_counterpart() and dates.is_misquoted(at)) {
+      is_flagged(mention, text, result.notices)
+    }
   }
 
   own_text = marks.remove_marks(notes.char_list())
@@ -102,7 +104,7 @@ pub fn pair(notes: Str, setup: Setup) -> Paired {
 }
 
 fn plan_outside_blocks(take text: List<Char>, setup: Setup) -> Plan {
-  prose = code.hide_spans(text)
+  prose = code.prose_of(text)
   plan_for(prose.text, dates_in(prose, setup), setup.names)
 }
 
@@ -130,7 +132,7 @@ fn dates_in(prose: Prose, setup: Setup) -> Dates {
   links = gaps.links(prose.text, found, setup.names)
   own_pairs.share_entries(edit found, links)
   var dates = Dates { judged: inference.judge_all(found, links, setup), found, links }
-  dates.paired_by_spans = quoted.paired_ends(dates, prose, setup)
+  dates.quoted = quoted.pairs_in(dates, prose, setup)
   dates
 }
 
@@ -147,6 +149,7 @@ spec fn Plan.deals_with(self, text: [Char], dates: Dates, at: Int, names: Names)
   }
 
   needs_flag = dates.begins_wrong_pair(at)
+    or dates.is_misquoted(at)
     or not (dates.is_in_right_pair(at) or dates.begins_wrong_pair(at - 1))
   counterpart is none and if needs_flag { is_flagged(mention, text, @notices) }
 }

@@ -1496,3 +1496,24 @@ test "a date before a writer's bracket gains no other, and is flagged just if th
     expect result.text == notes and result.notices.size == if is_right { 0 } else { 1 }
   }
 }
+
+test "a date straight before a writer's bracket gains no other, whatever that holds" {
+  bracket = each("[AD=2024-04-13]", "[BS=2081-13-45]", "[BS=2081-01-01..2081-01-03]")
+  notes = "13 April 2024 '{bracket}'"
+  expect paired(notes) == notes and flags(notes).size == 1
+}
+
+test "a writer's bracket is only the counterpart of a date beside it, and gives none a year" {
+  expect_settled(
+    each(
+      "12-15 April 2024 \"[BS=2080-12-30..2081-01-03]\"",
+      "We left on 13 April 2024\n`[BS=2081-01-01]`",
+      "[BS=2081-01-01] 13 April 2024: fair\n14 April [BS=2081-01-02]",
+      "## 10 April 2024 [BS=2080-12-28]\n`[BS=2081-01-01]` is the form.",
+      "## 13 April 2024 [BS=2081-01-01]\n\n[BS=2081-01-01] New year fair.",
+      "13 April 2024 [BS=2081-01-01] (`grep '[BS=2081-01-01]' notes`)",
+      "On 13 April 2024 [BS=2081-01-01] it wrote \"[BS=2081-01-01]\".",
+      "10 April 2024 [BS=2080-12-28]\nIt wrote '[AD=2022-04-13]' on 12 April [BS=2080-12-30].",
+    )
+  )
+}

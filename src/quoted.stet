@@ -1,42 +1,118 @@
-// Finds the dates whose own counterpart is in a span, as in "1 Baisakh (`2024-04-13`)". It's all
-// that a span is read for, and comes after the dates are judged, so that it can't sway a reading.
-import ./code { Prose, Span }
+// Finds the dates whose own counterpart is in a span, as in "1 Baisakh (`2024-04-13`)", or is a
+// mark that the writer typed. It's all that those are read for, and comes after the dates are
+// judged, so that it can't sway a reading.
+import ./calendar { Extent, Table }
+import ./code { Prose, Span, hidden }
 import ./gaps
+import ./marks { Mark, is_quote }
 import ./mentions { Mention }
-import ./own_pairs { Dates }
+import ./own_pairs { Dates, QuotedPair }
 import ./setup { Setup }
 import ./tokens
 import ./verdicts { Verdict }
 
-// Returns the end of each date that's in a right pair, once the spans that are just a date count.
-pub fn paired_ends(dates: Dates, prose: Prose, setup: Setup) -> Set<Int> {
-  var ends = Set<Int>()
-  all = with_quoted(dates, prose, setup) else return ends
+// The result is keyed by the end of each date.
+pub fn pairs_in(dates: Dates, prose: Prose, setup: Setup) -> Map<Int, QuotedPair> {
+  var pairs = Map<Int, QuotedPair>()
+  spans = prose.spans.filter_map(span => (span, try only_date(span, setup)))
+  if spans.is_empty() and prose.own_marks.is_empty() { return pairs }
+
+  text = with_shown(prose, spans.map(((span, _)) => span))
+
+  // A mark that's further into a span is only part of a command.
+  own_marks = prose.own_marks
+    .filter(mark => text.get(mark.start - 1) != hidden)
+    .map(mark => as_date(mark, setup.months))
+  all = with_quoted(
+    dates,
+    spans.map(((_, date)) => (date, Verdict.already_paired)) + own_marks,
+    text,
+    setup,
+  )
+  quoted = Set.of(own_marks.map(((date, _)) => date.end))
   for at, date in all.found {
-    if all.has_partner(at) { ends.add(date.end) }
+    if quoted.has(date.end) { continue }
+    if all.has_partner(at) { pairs[date.end] = :right }
+    for other in [at - 1, at + 1] {
+      if all.found.get(other) is some(beside)
+          and quoted.has(beside.end)
+          and all.mismatch(min(at, other)) is some(flag) {
+        pairs[date.end] = :wrong(flag)
+      }
+    }
   }
 
-  ends
+  for mark in prose.own_marks {
+    if pair_before(mark, dates, text) is some((end, pair)) { pairs[end] = pair }
+  }
+
+  pairs
 }
 
-// Returns none if no span is just a date.
-fn with_quoted(dates: Dates, prose: Prose, setup: Setup) -> Dates? {
-  quoted = prose.spans.filter_map(span => (span, try only_date(span, setup)))
-  if quoted.is_empty() { return none }
-
+// Shows what's in these spans, and any quote marks that open the others.
+fn with_shown(prose: Prose, spans: [Span]) -> List<Char> {
   var text = copy prose.text
-  var all = List.filled_by(dates.found.size, at => (dates.found[at], dates.judged[at]))
-  for (span, date) in quoted {
+  for span in spans {
     for at, c in span.contents { text[span.start + at] = c }
-    all.push((date, :already_paired))
   }
 
+  for span in prose.spans {
+    for at, c in span.contents {
+      if not is_quote(c) { break }
+      text[span.start + at] = c
+    }
+  }
+
+  text
+}
+
+fn with_quoted(dates: Dates, quoted: [(Mention, Verdict)], text: [Char], setup: Setup) -> Dates {
+  var all = List.filled_by(dates.found.size, at => (dates.found[at], dates.judged[at]))
+  all.extend(quoted)
   all.sort_by_int(((date, _)) => date.end)
   found = all.map(((date, _)) => date)
   Dates {
     links: gaps.links(text, found, setup.names),
     found,
     judged: all.map(((_, verdict)) => verdict),
+  }
+}
+
+// A mark's range may cross into another month, so it's the verdict that gives its days.
+fn as_date(mark: Mark, months: Table) -> (Mention, Verdict) {
+  date = Mention {
+    line: 0,
+    start: mark.start,
+    end: mark.end,
+    role: :day,
+    shapes: [],
+    weekday: none,
+    digits: :western,
+    is_entry: false,
+  }
+
+  (date, converted(mark, months) else :flagged(:outside_table))
+}
+
+fn converted(mark: Mark, months: Table) -> Verdict? {
+  days = try mark.days
+  last = if days.last is some(date) { some(try months.counterpart(date)) } else { none }
+  :paired(days.first, Extent { first: try months.counterpart(days.first), last })
+}
+
+// A date straight before a mark gains no other, whatever that says. But if it ends the line above,
+// and is another day, it may have nothing to do with the mark.
+fn pair_before(mark: Mark, dates: Dates, text: [Char]) -> (Int, QuotedPair)? {
+  end = 1 + try text[..mark.start].find_last_where(
+    c => not (c.is_space() or is_quote(c) or c is '*' | '_')
+  )
+  at = dates.found.partition_point(date => date.end < end)
+  if dates.found.get(at)?.end != end { return none }
+  :paired(_, due) = dates.judged[at] else return none
+  match text[end..mark.start].count(c => c == '\n') {
+    0 | 1 if mark.days == due => (end, :right)
+    0 => (end, :wrong(:garbled(due)))
+    else => none
   }
 }
 
