@@ -1517,3 +1517,37 @@ test "a writer's bracket is only the counterpart of a date beside it, and gives 
     )
   )
 }
+
+test "a year in a date's sentence is a rival, though the sentence is long or wraps" {
+  sentence = each(
+    "In 2022 the flood\ncame on 12 April.",
+    "Last year the flood\ncame on 12 April.",
+    "Last year it came on\n12 April.",
+    "In 2022 Dr. Rai came on 12 April.",
+    "In 2022 Ward No. 4 was flooded on 12 April.",
+    "In 2022, according to the headman and the two teachers whom we met at the school that "
+      + "morning, the flood came on 12 April.",
+    "२०७९ को बाढी बैशाख १२ गते आयो।",
+    "२०७९ सालमा ठूलो बाढी\nबैशाख १२ गते आयो।",
+  )
+  notes = "## 10 April 2024 [BS=2080-12-28]\n{sentence}\n## 11 April 2024 [BS=2080-12-29]"
+  expect paired(notes) == notes and flags(notes).size == 1
+}
+
+test "a year in another sentence, item or entry is no rival" {
+  expect_settled("""
+    7 April 2024 [BS=2080-12-25] saw a tank built in 2022 by the ward
+    8 April [BS=2080-12-26] rain
+    Met the nurse who came in 2022 from Jumla
+    9 April [BS=2080-12-27]: rain
+    ## 10 April 2024 [BS=2080-12-28]
+    The well was dug in 2022.
+    We see it on 12 April [BS=2080-12-30].
+    - tap built in 2022
+    - to be checked on 13 April [BS=2081-01-01]
+
+    The school opened in 2022
+
+    We go there on 14 April [BS=2081-01-02].
+    """)
+}
