@@ -1551,3 +1551,87 @@ test "a year in another sentence, item or entry is no rival" {
     We go there on 14 April [BS=2081-01-02].
     """)
 }
+
+const parts_of_a_sentence: List<Text> = [
+  "the flood",
+  "said Dr. Rai",
+  "with Mr. and Mrs. Oli",
+  "at ward no. 4 here",
+  "for Rs. 500 each",
+  "ठूलो बाढी",
+  "like so: fast",
+  "as told on 9 April 2024 at tea",
+  "by `a. b`",
+  "with all the mud and stones that the river had brought down from the high pastures that night",
+]
+
+type Parts = List<u8> where it.size <= 8
+type Width = Int where 1 <= it <= 120
+
+// Breaks the lines at about `width` bytes. The 9 April never begins one, and the other date is
+// never alone on one, since they'd be entries.
+fn wrapped(sentence: Str, width: Int, line_break: Str) -> Text {
+  var text = "", used = 0
+  for word in sentence.words() {
+    breaks = used >= width and word is not "9" | "April" | "2024" | "came"
+    if used > 0 {
+      text += if breaks { line_break } else { " " }
+    }
+
+    used = (if breaks { 0 } else { used }) + word.size
+    text += word
+  }
+
+  text
+}
+
+test "however a sentence is wrapped, a year anywhere in it holds up its date, and no other" (
+  picks: Parts,
+  width: Width,
+  is_year_first: Bool,
+) {
+  middle = picks.map(pick => parts_of_a_sentence[Int(pick) % parts_of_a_sentence.size]).join(" ")
+  (year, agrees) = sim.one_of([
+    ("in 2022", false),
+    ("२०७९ को", false),
+    ("२०७९ सालमा", false),
+    ("last year", false),
+    ("in 2024", true),
+  ])
+  (date, mark) = sim.one_of([
+    ("12 April", " [BS=2080-12-30]"),
+    ("बैशाख १२ गते", " [AD=२०२४-०४-२४]"),
+    ("५ गते", " [AD=२०२४-०४-१७]"),
+  ])
+  (first, last) = if is_year_first { (year, "on @") } else { ("on @", year) }
+  (lead, line_break) = sim.one_of([("", "\n"), ("", "\r\n"), ("- ", "\n  ")])
+  sentence = lead + wrapped("So {first} came {middle} water {last}.", width, line_break)
+  notes = "## 10 April 2024 [BS=2080-12-28]\n{sentence}\n## 14 April [BS=2081-01-02]"
+    .replace("@", if agrees { date + mark } else { date })
+    .replace("9 April 2024", "9 April 2024 [BS=2080-12-27]")
+  result = pair(notes, team())
+  expect result.text == notes and result.notices.size == if agrees { 0 } else { 1 }
+}
+
+test "no sentence runs across what parts its lines" {
+  layout = each(
+    "!.\n?",
+    "!\n \n?",
+    "!\n```\n```\n?",
+    "## !\n?",
+    "!\n## 11 April [BS=2080-12-29] ?",
+    "| ! |\n?",
+    "!\n| ? |",
+    "!\n- ?",
+    "!\n12. ?",
+    "> !\n>\n> ?",
+    "> - !\n> - ?",
+    "!\n11 April [BS=2080-12-29]: ?",
+    "10 April [BS=2080-12-28] rain !\n11 April [BS=2080-12-29] rain ?",
+  )
+  (year, date) = (each("dug in 2022", "dug last year"), "on 12 April [BS=2080-12-30]")
+  (above, below) = each((year, date), (date, year))
+  expect_settled(
+    "## 10 April 2024 [BS=2080-12-28]\n" + layout.replace("!", above).replace("?", below)
+  )
+}
