@@ -28,7 +28,10 @@
 - These make no range: a number straight after a label other than Date, Dates, Miti, मिति, On or From, figures after a whole date ("15 April 10-12"), and a count ("२ गतेदेखि ७ दिन").
 - A range and a single day are never a right pair. A range's counterpart is garbled if one for its first day would be, as in "(1-3 Sawan)".
 - A base is in doubt if it has several readings or none, a wrong weekday, a bad second day, or a wrong counterpart of mine. Being outside the table isn't doubt.
-- A short date's sentence ends at . । ! ? or ; and not at a colon. It may wrap over lines of prose, but not into or out of a heading or a table's row, into a list item, or out of an entry's first line. A heading that's just a month ("# Jeth") counts as part of it, down to the next entry.
+- A year in a sentence that agrees with a date in prose outweighs the others, but only if the nearest on each side of the date agrees.
+- A date that begins a line, and is flagged for a year in a sentence that runs into it, holds up no later date that names its month. The word or full stop after it has to be on its line.
+- In a quotation, a line with just > is blank, and a heading, a row or an item ends a sentence as usual. A line that begins "2022. " is no list item.
+- A short date's sentence is searched for its month over lines of prose, but not into or out of a heading or a table's row, into a list item, or out of an entry's first line. A heading that's just a month ("# Jeth") counts as part of it, down to the next entry.
 - A short date is flagged if a year near it disagrees, or if it could also follow the entries before a deadline that's its base. Straight under a month's or a year's heading, one in prose has no base, and an entry has to be in that month or year.
 - A short date in a pair of mine takes its partner's month, however far off its base is. The pair's first date gives the base's calendar.
 - A short date that's first in a heading is its entry, so a date further along that heading is prose, unless the two are side by side.

@@ -69,7 +69,10 @@ fn Context.with_other_years(
   var in_order = @years_in_order(near, mention, setup)
 
   // A hint that agrees settles the year, as in "**15 March** 2024".
-  if spans.any(span => near.any(reading => span.starts_for(mention).has(reading.day))) {
+  if has_reading(spans, near, mention)
+      and mention.nearest_hints.all(
+        hint => has_reading(hinted_spans(hint, mention, setup), near, mention)
+      ) {
     in_order.retain(rival => spans.any(span => span.starts_for(mention).has(rival.day)))
     spans.clear()
   }
@@ -85,7 +88,11 @@ fn Context.with_other_years(
 
 pub fn agrees_with_hints(reading: Reading, mention: Mention, setup: Setup) -> Bool {
   spans = mention.hints.flat_map(hint => hinted_spans(hint, mention, setup))
-  spans.is_empty() or spans.any(span => span.starts_for(mention).has(reading.day))
+  spans.is_empty() or has_reading(spans, [reading], mention)
+}
+
+fn has_reading(spans: [Span], found: [Reading], mention: Mention) -> Bool {
+  spans.any(span => found.any(reading => span.starts_for(mention).has(reading.day)))
 }
 
 fn hinted_spans(hint: Hint, mention: Mention, setup: Setup) -> List<Span> {

@@ -7,19 +7,24 @@ pub type Hint =
   | years(first: WrittenYear, count: Int)
   | range_end(List<Shape>)  // as in "12 April to 15 April 2022"
 
-// How many characters of its sentence are searched on each side of a date.
+// How many characters are searched on each side of a date, apart from a sentence of prose.
 const max_hint_distance = 100
 
 fn add_hints(edit found: [Mention], text: [Char], names: Names) {
   claim every at, mention in found { mention.end == (old found)[at].end }
 
+  paragraphs = paragraphs_in(text)
+  sentences = read_sentences(Notes { text, paragraphs, found, names })
+
   // A short date may be flagged, so a title above it is a hint for the next full entry too.
   var last_entry_end = 0, last_full_entry_end = 0
   for at in 0..found.size {
-    if found[at].role == :day and not found[at].has_year() {
+    if found[at].lacks_year() {
+      found[at].is_in_sentence = sentences.has(found[at].start)
       from = if found[at].is_short { last_entry_end } else { last_full_entry_end }
-      clues = clues_for(found[at], from, Notes { text, found, names })
+      clues = clues_for(found[at], from, sentences, Notes { text, paragraphs, found, names })
       found[at].hints = clues.hints
+      found[at].nearest_hints = clues.nearest
       if clues.is_in_words { found[at].doubt_year(:other_year) }
     }
 
@@ -28,8 +33,8 @@ fn add_hints(edit found: [Mention], text: [Char], names: Names) {
   }
 }
 
-type Notes { text: [Char], found: [Mention], names: read Names }
-type Clues { hints: List<Hint> = [], is_in_words: Bool = false }
+type Notes { text: [Char], paragraphs: [Stretch], found: [Mention], names: read Names }
+type Clues { hints: List<Hint> = [], nearest: List<Hint> = [], is_in_words: Bool = false }
 pub type Side = before | after
 
 // Counts those between a date and `token`, which is in the `chars` on this side of it.
@@ -38,9 +43,15 @@ pub fn Side.line_breaks(self, token: Token, chars: [Char]) -> Int {
   passed.count(c => c == '\n')
 }
 
-fn clues_for(date: Mention, last_entry_end: Int, notes: Notes) -> Clues {
+fn clues_for(date: Mention, last_entry_end: Int, sentences: Map<Int, Told>, notes: Notes) -> Clues {
   var clues = Clues {}
-  for side in Side.all { clues.search_sentence(date, side, notes) }
+  for side in Side.all { clues.search_beside(date, side, notes) }
+  if sentences.get(date.start) is some(told) {
+    clues.nearest = clues.hints + told.nearest
+    for year in told.years { clues.hints.push_unique(year) }
+    if told.is_in_words { clues.is_in_words = true }
+  }
+
   if date.is_entry { clues.search_titles(last_entry_end, date.start, notes) }
   clues
 }
@@ -52,7 +63,7 @@ fn Notes.full_date_at(self, place: Int) -> read Mention? {
 }
 
 // Goes outward from the date, a token at a time.
-fn Clues.search_sentence(edit self, date: Mention, side: Side, notes: Notes) {
+fn Clues.search_beside(edit self, date: Mention, side: Side, notes: Notes) {
   is_in_prose = not date.is_entry or date.may_be_wrapped
   (start, end) = notes.stretch_beside(date, side, is_in_prose)
   chars = notes.text[start..end]
@@ -62,7 +73,7 @@ fn Clues.search_sentence(edit self, date: Mention, side: Side, notes: Notes) {
     at = if side == :after { step } else { line.tokens.size - 1 - step }
     token = line.tokens[at]
     if side.line_breaks(token, chars) > (if is_beside { 1 } else { 0 }) { return }
-    if line.ends_sentence(at, side) { return }
+    if line.ends_sentence(at, side, chars) { return }
 
     // A date in prose already goes by the full dates in its entry.
     if notes.full_date_at(start + token.start) is some(other) {
@@ -73,19 +84,23 @@ fn Clues.search_sentence(edit self, date: Mention, side: Side, notes: Notes) {
     if line.means(at, :other_year) { @is_in_words = true }
     if line.loose_year(at) is some(year) {
       is_count = side == :after and line.is_symbol(at - 1, "-–—.([") and line.is_word(at + 1)
-      if line.is_called_year(at) or (is_beside and not is_count) { @hints.push(year) }
+      if line.is_called_year(at, chars) or (is_beside and not is_count) { @hints.push(year) }
     }
 
     // What an entry goes on to say isn't about its own date.
     is_beside = is_beside and not parts_date_from_year(token, chars)
     if side == :after and not is_in_prose and (line.means(at, :within) or not is_beside) { return }
+
+    // The rest of its sentence has been read already.
+    if date.is_in_sentence and not is_beside { return }
   }
 }
 
 fn Notes.stretch_beside(self, date: Mention, side: Side, may_wrap: Bool) -> (Int, Int) {
+  paragraph = @paragraphs[@paragraphs.partition_point(each => each.end < date.end)]
   match side {
     :before => {
-      near = @text[..date.start].last_items(max_hint_distance)
+      near = @text[paragraph.start..date.start].last_items(max_hint_distance)
       skipped = if not may_wrap and near.find_last_where(c => c == '\n') is some(at) {
         at
       } else {
@@ -95,16 +110,16 @@ fn Notes.stretch_beside(self, date: Mention, side: Side, may_wrap: Bool) -> (Int
       (date.start - near.size + skipped, date.start)
     }
     :after => {
-      near = @text[date.end..].first_items(max_hint_distance)
+      near = @text[date.end..paragraph.end].first_items(max_hint_distance)
       size = if not may_wrap and near.find('\n') is some(at) { at } else { near.size }
       (date.end, date.end + size)
     }
   }
 }
 
-fn Line.ends_sentence(self, at: Int, side: Side) -> Bool {
+fn Line.ends_sentence(self, at: Int, side: Side, chars: [Char]) -> Bool {
   // The dot in "Rs. 500" doesn't.
-  if @number(at + 1)?.is_money is some(true) { return false }
+  if @number(at + 1)?.is_money is some(true) or @ends_abbreviation(at, chars) { return false }
 
   match side {
     :before => @is_symbol(at, ".।!?;")
@@ -112,6 +127,12 @@ fn Line.ends_sentence(self, at: Int, side: Side) -> Bool {
     :after if at == 0 and @is_symbol(at, ".") => @first_prose == 1
     :after => @is_symbol(at, ".।!?;:|")
   }
+}
+
+fn Line.ends_abbreviation(self, at: Int, chars: [Char]) -> Bool {
+  if not (@is_symbol(at, ".") and @touches(at)) { return false }
+  word = Text.from_chars(chars[@tokens[at - 1].start..@tokens[at - 1].end]).lower_ascii()
+  word is "dr" | "mr" | "mrs" or (word == "no" and @is_numeric(at + 1))
 }
 
 const words_within_dates: List<Text> = ["gate", "sal", "year", "on", "through", "till", "until"]
@@ -180,8 +201,10 @@ fn Line.has_apostrophe(self, at: Int) -> Bool {
     and not @is_symbol(at + 1, "'’")
 }
 
-fn Line.is_called_year(self, at: Int) -> Bool {
+fn Line.is_called_year(self, at: Int, chars: [Char]) -> Bool {
   @token(at - 1)?.kind is some(:name(:within | :filler | :era(_)))
     or @token(at + 1)?.kind is some(:name(:year_word | :era(_)))
     or @opening_year(at) is some(:short(_))
+    or (@token(at + 1) is some(next)
+      and is_postposition(Text.from_chars(chars[next.start..next.end])))
 }

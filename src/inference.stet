@@ -205,7 +205,7 @@ fn carry_back(
     edit context = contexts[at]
     if context.carries_from(:after) {
       context.after = by_guesses else after
-      after = pass_entry(after, mention, edit context, setup) else distant(after)
+      after = pass_entry(after, mention, edit context, setup) else past_unplaced(after, mention)
     } else {
       context.after = none
       after = none
@@ -268,7 +268,7 @@ fn carry_forward(
         jumps.pass_unplaced(mention, setup)
       }
 
-      entry = placed else distant(before)
+      entry = placed else past_unplaced(before, mention)
       before = if context.carries_from(:before) { entry } else { none }
     }
 
@@ -314,7 +314,10 @@ fn pass_entry(
   next
 }
 
-fn distant(neighbor: Neighbor?) -> Neighbor? { Neighbor { ..try neighbor, bond: :distant } }
+// A date that's held up by its sentence is only prose that wrapped, so it doesn't part the entries.
+fn past_unplaced(neighbor: Neighbor?, entry: Mention) -> Neighbor? {
+  if entry.has_year_in_sentence() { neighbor } else { Neighbor { ..try neighbor, bond: :distant } }
+}
 
 // A date in prose may share its year with its entry, or with any full date in the same prose.
 fn prose_neighbor(entry: Neighbor?, prose: [Mention], setup: Setup) -> Neighbor? {

@@ -57,5 +57,9 @@ fn without_indent(line: [Char]) -> [Char] {
 
 fn is_list_item(line: [Char]) -> Bool {
   if line is ['-' | '*' | '+' | '•', ' ', ..] { return true }
-  line.find_where(c => not is_digit(c)) is some(end) and line[end..] is ['.' | ')', ' ', ..]
+
+  // Four digits are a year that ends a wrapped sentence.
+  line.find_where(c => not is_digit(c)) is some(end)
+    and end != 4
+    and line[end..] is ['.' | ')', ' ', ..]
 }

@@ -1,10 +1,18 @@
 // Finds the dates in notes, and keeps what each says by itself. It doesn't choose among readings.
-part hints, layout, named_dates, numeric_dates, ranges, sentences, short_dates
+part hints
+part layout
+part named_dates
+part numeric_dates
+part passages
+part ranges
+part sentence_years
+part sentences
+part short_dates
 
 import ./calendar { Calendar, Date, Day, Extent, Month, Weekday, Year }
-import ./code { hidden, may_be_code }
+import ./code { Stretch, hidden, may_be_code }
 import ./digits { Digits, is_digit }
-import ./names { Meaning, NamedMonth, Names, is_word_char, word_key }
+import ./names { Meaning, NamedMonth, Names, is_postposition, is_word_char, word_key }
 import ./setup { Order, Setup }
 import ./tokens { Number, RangeWord, Token }
 
@@ -61,6 +69,8 @@ pub data Mention {
   is_in_heading: Bool = false,
   footing: Footing = :firm,
   hints: List<Hint> = [],
+  nearest_hints: List<Hint> = [],  // No hint settles its year unless all of these agree.
+  is_in_sentence: Bool = false,    // It has no year, and is in prose, though it may begin a line.
   month_clues: MonthClues = MonthClues {},
 }
 
@@ -70,6 +80,12 @@ pub fn Mention.is_full_entry(self) -> Bool { @is_entry and not @is_short }
 
 pub fn Mention.has_year(self) -> Bool {
   @role != :bare_figures and @shapes.any(shape => shape.year != :omitted)
+}
+
+fn Mention.lacks_year(self) -> Bool { @role is :day | :unclear(:other_year) and not @has_year() }
+
+pub fn Mention.has_year_in_sentence(self) -> Bool {
+  @is_in_sentence and (@role == :unclear(:other_year) or not @nearest_hints.is_empty())
 }
 
 // How many days an entry runs on beyond its first. It's negative if its range is backward.

@@ -54,6 +54,8 @@ const built_in: List<(Meaning, Text)> = [
 // Nepali joins these to the word before them, as in बैशाखमा and गतेदेखि.
 const postpositions: List<Text> = ["मा", "को", "का", "की", "देखि", "सम्म", "बाट", "तिर"]
 
+pub fn is_postposition(word: Str) -> Bool { postpositions.has(word) }
+
 // A spelling may have several words, as वि.सं. does. Its key is their keys, with a space between
 // each two, and `beginnings` has the keys that more words could make into a spelling.
 pub type Names {

@@ -1,5 +1,6 @@
 import sim
 import time
+import ./digits { is_digit }
 import ./sample { team }
 
 fn paired(notes: Str) -> Text { pair(notes, team()).text }
@@ -547,7 +548,7 @@ test "a count, or a year that's about something else, doesn't hold up a date" {
     "## Camp 2, 2050 m\n\n@",
     "We planted 2000 seedlings on @ for Rs 1900.",
     "It was dug in 2019. We saw it on @.",
-    "Back by @\nWell dug in 2019",
+    "Back by @.\nWell dug in 2019",
     "He was 5'11 on @ in plot '12'.",
   )
   expect pair("10 April 2024\n" + line.replace("@", "12 April"), team()) == Paired {
@@ -1561,19 +1562,19 @@ const parts_of_a_sentence: List<Text> = [
   "ठूलो बाढी",
   "like so: fast",
   "as told on 9 April 2024 at tea",
-  "by `a. b`",
+  "by `a.b`",
   "with all the mud and stones that the river had brought down from the high pastures that night",
 ]
 
 type Parts = List<u8> where it.size <= 8
 type Width = Int where 1 <= it <= 120
 
-// Breaks the lines at about `width` bytes. The 9 April never begins one, and the other date is
-// never alone on one, since they'd be entries.
+// Breaks the lines at about `width` bytes. No number begins one, and the date is never alone on
+// one, since those would be entries or titles.
 fn wrapped(sentence: Str, width: Int, line_break: Str) -> Text {
   var text = "", used = 0
   for word in sentence.words() {
-    breaks = used >= width and word is not "9" | "April" | "2024" | "came"
+    breaks = used >= width and word is not "April" | "came" and not word.chars.any(is_digit)
     if used > 0 {
       text += if breaks { line_break } else { " " }
     }
@@ -1606,7 +1607,7 @@ test "however a sentence is wrapped, a year anywhere in it holds up its date, an
   (first, last) = if is_year_first { (year, "on @") } else { ("on @", year) }
   (lead, line_break) = sim.one_of([("", "\n"), ("", "\r\n"), ("- ", "\n  ")])
   sentence = lead + wrapped("So {first} came {middle} water {last}.", width, line_break)
-  notes = "## 10 April 2024 [BS=2080-12-28]\n{sentence}\n## 14 April [BS=2081-01-02]"
+  notes = "## 10 April 2024 [BS=2080-12-28]\n{sentence}\n## 25 April [BS=2081-01-13]"
     .replace("@", if agrees { date + mark } else { date })
     .replace("9 April 2024", "9 April 2024 [BS=2080-12-27]")
   result = pair(notes, team())
@@ -1626,12 +1627,37 @@ test "no sentence runs across what parts its lines" {
     "!\n12. ?",
     "> !\n>\n> ?",
     "> - !\n> - ?",
-    "!\n11 April [BS=2080-12-29]: ?",
-    "10 April [BS=2080-12-28] rain !\n11 April [BS=2080-12-29] rain ?",
+    "! here\n11 April [BS=2080-12-29]: ?",
+    "10 April [BS=2080-12-28] rain ! here\n11 April [BS=2080-12-29] rain ?",
   )
-  (year, date) = (each("dug in 2022", "dug last year"), "on 12 April [BS=2080-12-30]")
+  (year, date) = (each("dug in 2022", "well dug last year"), "on 12 April [BS=2080-12-30]")
   (above, below) = each((year, date), (date, year))
   expect_settled(
     "## 10 April 2024 [BS=2080-12-28]\n" + layout.replace("!", above).replace("?", below)
   )
+}
+
+test "a year that agrees only settles a date in prose if the nearest on each side does" {
+  entry = "## 10 April 2024 [BS=2080-12-28]\n"
+  expect_settled(entry + "In 2022 it was dry,\nbut in 2024 it rained on 12 April [BS=2080-12-30].")
+  notes = entry + each(
+    "In 2022 the flood came on 12 April,\nbut in 2024 none came.",
+    "In 2024 we heard that\nin 2022 the flood came on 12 April.",
+    "# 2024 field season\nIn 2022 the flood came on\n12 April.",
+  )
+  expect paired(notes) == notes and flags(notes) == ["could be 2024-04-12 AD or 2022-04-12 AD"]
+}
+
+test "a sentence may end at a wrapped year, or at the dot of a month" {
+  sentence = each("It came on 12 April, back in\n2022. We fled.", "In 2022 it came about\n12 Apr.")
+  expect flags("## 10 April 2024\n{sentence}") == ["could be 2024-04-12 AD or 2022-04-12 AD"]
+}
+
+test "a full stop ends a sentence, straight after a date or above one" {
+  lines = each(
+    "We came on @.\nThe well was dug in 2022.",
+    "We came.\n@ saw the well dug in 2022.",
+    "In 2022 he said no. We came on @.",
+  )
+  expect_settled("10 April 2024 [BS=2080-12-28]\n" + lines.replace("@", "12 April [BS=2080-12-30]"))
 }

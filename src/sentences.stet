@@ -20,7 +20,9 @@ fn add_month_clues(edit found: [Mention], text: [Char], names: Names) {
     chars = text[start..start + (text[start..].find('\n') else text.size - start)]
     line = without_indent(chars)
     is_entry = found.get(next) is some(date) and date.is_entry and date.start < start + chars.size
-    if not may_wrap or begins_block(line) or (is_entry and not is_in_sentence(found[next], text)) {
+    if not may_wrap
+        or begins_block(line)
+        or (is_entry and not continues_sentence(found[next], text)) {
       read_passage(edit found[first..next], text[passage..start], passage, names)
       (passage, first) = (start, next)
     }
@@ -45,7 +47,7 @@ fn begins_block(line: [Char]) -> Bool {
 }
 
 // The date begins a line, but reads as part of a sentence.
-fn is_in_sentence(date: Mention, text: [Char]) -> Bool {
+fn continues_sentence(date: Mention, text: [Char]) -> Bool {
   next = text[date.end..].first_where(c => c != ' ') else ' '
   date.may_be_wrapped or (date.is_short and (is_word_char(next) or next == '।'))
 }
@@ -85,7 +87,7 @@ fn read_passage(edit dates: [Mention], chars: [Char], offset: Int, names: Names)
 // Returns the clues in the sentence that begins at the token `first`, and where the next begins.
 fn Line.read_sentence(self, first: Int, chars: [Char]) -> (MonthClues, Int) {
   var clues = MonthClues {}, at = first
-  while @tokens.get(at) is some(token) and not @ends_sentence(at, :before) {
+  while @tokens.get(at) is some(token) and not @ends_sentence(at, :before, chars) {
     // "We may go" names no month, though "3 may" does.
     is_name = token.form != :everyday or @day_at(@place_of_day_before(at)) is not none
     if is_name and token.kind is :name(:months(months)) {
