@@ -1661,3 +1661,35 @@ test "a full stop ends a sentence, straight after a date or above one" {
   )
   expect_settled("10 April 2024 [BS=2080-12-28]\n" + lines.replace("@", "12 April [BS=2080-12-30]"))
 }
+
+test "prose after an old date that begins a line is flagged with both years" {
+  notes = """
+    ## 10 April 2024 [BS=2080-12-28]
+    12 April 2022 [BS=2078-12-29] was the day of the flood. We go there on 15 April.
+    ## 11 April 2024 [BS=2080-12-29]
+    - 3 March 2022 [BS=2078-11-19]: well dug
+
+    Back on 20 April.
+    ## १ बैशाख २०८१ [AD=२०२४-०४-१३]
+    २०७९ बैशाख १२ गते [AD=२०२२-०४-२५] बाढी आएको थियो।
+    हामी ५ गते फर्कन्छौं।
+    """
+  expect paired(notes) == notes
+  expect flags(notes) == [
+    "could be 2022-04-15 AD or 2024-04-15 AD",
+    "could be 2022-04-20 AD or 2024-04-20 AD",
+    "could be 2079-01-05 BS or 2081-01-05 BS; write the month",
+  ]
+}
+
+test "a weekday settles prose after an old date, and an old heading needs none" {
+  expect_settled("""
+    ## 11 April 2024 [BS=2080-12-29]
+    - 12 April 2022 [BS=2078-12-29]: flood
+
+    We go there on Monday 15 April [BS=2081-01-03].
+    ## 20 April 2024 [BS=2081-01-08]
+    ## 12 April 2022 [BS=2078-12-29]
+    We go there on 15 April [BS=2079-01-02].
+    """)
+}
