@@ -640,3 +640,31 @@ test "a gap that's beyond the reach only in a leap year doesn't hide the prose's
   judged = read_as("Typed 8 March 2023; 6 June; 3 Sep; 1 Dec; 1 March; 8 March; 6 June; 7 June")
   expect judged == "2023-3-8" + "; several".repeat(7)
 }
+
+test "whatever old days an entry recalls, no date in the prose after them gets the wrong one" (
+  start: u16,
+  layout: Deadlines,
+  memories: FewDeadlines,
+  gap: ShortGap,
+  next: Entry,
+) {
+  day = team().months.first_day() + 1200 + Int(start) % 700
+  today = date_on(day, false)
+  var notes = "{layout.mark}{day_and_month(today)} {today.year}"
+  for at, memory in memories {
+    past = date_on(day - 91 - Int(memory.days_ahead) % 1000, memory.is_nepali)
+    notes += "{if at == 0 { layout.first } else { layout.more }}{day_and_month(past)} {past.year}."
+  }
+
+  for (ahead, is_short) in [(Int(next.gap), false), (Int(gap), true)] {
+    meant = date_on(day + ahead, next.is_nepali)
+    weekday = if next.has_weekday { "{weekday_of(day + ahead).name} " } else { "" }
+    day_word = if next.is_nepali { "गते" } else { "तारिख" }
+    date = if is_short { "{meant.day} {day_word}" } else { day_and_month(meant) }
+    for lead in [" We go on ", "\n\nWe go on ", "\nWe go on\n"] {
+      if verdicts_on("{notes}{lead}{weekday}{date}.").last() is some(:paired(read, _)) {
+        expect read == meant
+      }
+    }
+  }
+}
