@@ -59,7 +59,8 @@
 - A step back is also settled by a day that only one of the years has ("29 February"), or by a nearby year that agrees with the one carried ("**15 March** 2024"). Figures that can be read in order make no step back, and nor does my own counterpart.
 - If no entry has a year, steps back are counted from the entries whose prose has one, or else from the last that a weekday alone places.
 - A jump ahead that may be a deadline is settled by an entry that's back among the earlier ones, or by a later one with a year or a fitting weekday. Another possible deadline doesn't settle it, and nor does a later item of the same list, but a weekday with no year directly under prose does. Dates in the prose below the deadline have the rival year too.
-- A month and year alone on a line ("March 2025") may be a deadline, like a day.
+- A month and year alone on a line ("March 2025") may be a deadline or a memory, like a day.
+- The doubt about a memory ends as that about a deadline does. A line that's back among the entries before a deadline is no memory, and nor is a heading.
 - After an entry that can't be placed in time, the next needs a year, a weekday or a later entry to go by.
 - "15/4" and "15-01-81" are only dates where they begin an entry, or have a weekday, an era or गते. "15.01.81" always needs one of those three. Elsewhere they can only be my own counterpart of a date beside them.
 - These aren't dates: a day with no month or a misspelled one, unless it's a short date, गते with an unknown ending ("१५ गतेपछि"), "12. April", "12 / 4 / 2024", part of a file name, a link ("[[13 April 2024]]" too), a code or a timestamp ("2024-04-13T10:00"), a count after a month ("in April 20 goats died"), and a lower-case "may" or "march" before an ordinary word in prose.

@@ -60,13 +60,20 @@ fn Above.dates_for(self, at: Int, page: Page) -> List<Date> {
     plausible = copy fitting
   }
 
-  if fitting is [only] {
-    if short.month_clues.cast_doubt_on(only.date) { return [] }
-    for days in @rival_bases(at, page) {
-      for rival in readings.within(window(days, short), short, page.setup.months) {
-        plausible.push_unique(rival)
-      }
+  if fitting is [only] and short.month_clues.cast_doubt_on(only.date) { return [] }
+
+  var others = @before_memories(at, page)
+  if fitting.size == 1 { others.extend(@rival_bases(at, page)) }
+  for days in others {
+    for rival in readings.within(window(days, short), short, page.setup.months) {
+      plausible.push_unique(rival)
     }
+  }
+
+  // A weekday may have left just a rival.
+  if plausible.filter(reading => reading.fits(short.weekday)) is [only]
+      and short.month_clues.cast_doubt_on(only.date) {
+    return []
   }
 
   plausible.map(reading => reading.date)
@@ -97,6 +104,15 @@ fn Above.rival_bases(self, at: Int, page: Page) -> List<Span> {
   page.contexts[at].interrupted
     .filter(span => entry.has_year() or not page.contexts[above].interrupted.has(span))
     .map(span => jumps.origin(span, page.setup.reach))
+}
+
+// If the short date is in the prose after a memory, lists where the entries were before that.
+fn Above.before_memories(self, at: Int, page: Page) -> List<Span> {
+  above = @nearest() else return []
+  if not page.found[at].is_prose() { return [] }
+  page.contexts[at].before_memories.filter(days => {
+    page.found[above].has_year() or not page.contexts[above].before_memories.has(days)
+  })
 }
 
 // Returns the days of a month or a year, and its count of months.

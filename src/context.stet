@@ -27,11 +27,17 @@ pub data Context {
   is_past_step: Bool = false,  // Its year came across a step back.
   is_second_date: Bool = false,  // It shares its entry with the date before it.
   interrupted: List<Span> = [],  // where the entries would go on, if a jump was only an aside
+  before_memories: List<Span> = [],  // where the entries were, if a jump back was only a memory
   from_base: List<Date> = [],  // the readings of a short date, which goes by its base instead
 }
 
 // An entry may be written up this many days late, and so be out of order.
 pub const days_out_of_order = 7
+
+// Returns where the entries may go on from one on `days`.
+pub fn going_on(days: Span, reach: Int) -> Span {
+  Span { first: days.first - days_out_of_order, last: days.last + reach }
+}
 
 const year = 366
 
@@ -79,11 +85,19 @@ fn Context.with_other_years(
 
   var found = near + in_order
   spans.extend(@interrupted)
+  if mention.is_prose() and not mention.is_short { spans.extend(@past_memories(near, setup.reach)) }
   for span in spans {
     found = readings.with_anniversaries(found, span, mention, setup.months)
   }
 
   found
+}
+
+// Lists where a date in prose may be, if it goes by the entries before a memory. One that would
+// look back from the memory may as well look back from those.
+fn Context.past_memories(self, near: [Reading], reach: Int) -> List<Span> {
+  looks_back = @before is some(entry) and near.any(reading => reading.day < entry.days.first)
+  @before_memories.map(days => if looks_back { days.widened(reach) } else { going_on(days, reach) })
 }
 
 pub fn agrees_with_hints(reading: Reading, mention: Mention, setup: Setup) -> Bool {

@@ -236,6 +236,7 @@ fn carry_forward(
       jumps.left_behind()
     }
 
+    contexts[at].before_memories = jumps.before_memories
     if mention.is_entry {
       contexts[at].before = if contexts[at].carries_from(:before) { before } else { none }
     }

@@ -668,3 +668,34 @@ test "whatever old days an entry recalls, no date in the prose after them gets t
     }
   }
 }
+
+test "prose after a memory is flagged if it could go by either, and a weekday settles it" {
+  (prose, read) = each(
+    ("12 Apr 2022 was wet. We came on 1 Apr", "several"),
+    ("3 March 2022 was wet, and so was 9 March", "2022-3-9"),
+    ("12 Apr 2022 was wet, and so was Fri 15 Apr", "2022-4-15"),
+    ("12 Oct 2022 was wet. We go on 15 तारिख", "several"),
+    ("12 Oct 2022 was wet. We go on Mon 15 तारिख", "2024-4-15"),
+    ("12 Oct 2022 was wet. In July we go on Mon 15 तारिख", "no month"),
+    ("12 Apr 2022; 14 Apr 2022; We go on 15 Apr", "several"),
+    ("April 2022; We go on 15 Apr", "several"),
+    ("20 June 2024; 12 Apr 2022; We go on 15 Apr", "several"),
+    ("12 Apr 2022;## 1 June;## 20 Aug;- 25 Aug 2022; We go on 28 Aug", "several"),
+  )
+  expect read_as("## 10 Apr 2024;{prose}").ends_with(read)
+}
+
+test "the doubt about a memory ends when the entries go on, or a heading has a year" {
+  (entry, year) = each(("- 11 Apr 2024", 2024), ("## Thu 11 Apr", 2024), ("## 13 Apr 2022", 2022))
+  expect read_as("## 10 Apr 2024;- 12 Apr 2022;{entry}; We go on 15 Apr").ends_with("{year}-4-15")
+}
+
+test "other jumps back give the prose their year" {
+  above = each("10 Apr 2024: rain;", "10 Apr 2024; Rain.;;", "## 10 Apr 2024; It goes on;##")
+  expect read_as("{above} 12 Apr 2022; We go on 15 Apr").ends_with("2022-4-15")
+}
+
+test "coming back from a deadline isn't a memory" {
+  expect read_as("## 10 Apr 2024;- 3 March 2025;- 11 Apr 2024; We go on 15 Apr")
+    .ends_with("2024-4-15")
+}

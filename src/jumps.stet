@@ -1,7 +1,7 @@
 // An entry that's far from the one before may be a date that's only spoken of, such as a birthday
 // or a deadline. This keeps track of where the entries would go on if it is.
 import ./calendar { weekday_of }
-import ./context { days_out_of_order }
+import ./context { days_out_of_order, going_on }
 import ./mentions { Mention }
 import ./readings { Span, span_of }
 import ./setup { Setup }
@@ -13,6 +13,9 @@ pub data Jumps {
 
   // There's one for each jump that isn't settled, in the order of the page.
   interrupted: List<Span> = [],
+
+  // Where the entries were before each jump back that may be a memory, and isn't settled.
+  before_memories: List<Span> = [],
 }
 
 // An entry that's in doubt may go on from the last one, or from those before a jump ahead.
@@ -25,6 +28,12 @@ pub fn Jumps.pass_unplaced(edit self, entry: Mention, setup: Setup) {
       span.last = max(span.last, day + setup.reach)
     }
   }
+
+  for edit days in @before_memories {
+    if last_day_within(going_on(days, setup.reach), entry, setup) is some(day) {
+      days.last = max(days.last, day)
+    }
+  }
 }
 
 fn last_day_within(span: Span, entry: Mention, setup: Setup) -> Int? {
@@ -32,7 +41,11 @@ fn last_day_within(span: Span, entry: Mention, setup: Setup) -> Int? {
 }
 
 pub fn Jumps.pass_entry(edit self, entry: Mention, days: Span, reach: Int) {
-  if @last is some(last) { @move_from(last, entry, days, reach) }
+  if @last is some(last) {
+    @track_memories(last, entry, days, reach)
+    @move_from(last, entry, days, reach)
+  }
+
   @last = days
   @latest = days.last
   if entry.footing != :aside { @opening = days.first }
@@ -68,7 +81,29 @@ fn Jumps.move_from(edit self, last: Span, entry: Mention, days: Span, reach: Int
     last
   }
 
-  @interrupted.push_unique(Span { first: left.first - days_out_of_order, last: left.last + reach })
+  @interrupted.push_unique(going_on(left, reach))
+}
+
+fn Jumps.track_memories(edit self, last: Span, entry: Mention, days: Span, reach: Int) {
+  resumed =
+    @before_memories.find_where(left => going_on(left, reach).starts_for(entry).has(days.first))
+  if resumed is some(at) {
+    @before_memories.truncate(at)
+  } else if days.last < last.first - reach and @may_be_memory(entry, days) {
+    // The dates above a memory may only be spoken of too.
+    for span in @left_behind() { @before_memories.push_unique(origin(span, reach)) }
+    if @opening is some(day) { @before_memories.push_unique(Span { first: day, last: day }) }
+    @before_memories.push_unique(Span { ..last, last: @latest else last.last })
+  } else if confirms_year(entry, days) or (entry.is_in_heading and entry.has_year()) {
+    @before_memories.clear()
+  }
+}
+
+// It's where a deadline may stand, and isn't just coming back from one.
+fn Jumps.may_be_memory(self, entry: Mention, days: Span) -> Bool {
+  entry.footing is :aside | :under_prose
+    and not entry.is_in_heading
+    and not @left_behind().any(span => span.starts_for(entry).has(days.first))
 }
 
 // Returns the days that a jump left, given where the entries would go on from them.

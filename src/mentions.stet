@@ -84,6 +84,8 @@ pub fn Mention.has_year(self) -> Bool {
 
 fn Mention.lacks_year(self) -> Bool { @role is :day | :unclear(:other_year) and not @has_year() }
 
+pub fn Mention.is_prose(self) -> Bool { not @is_entry or @is_in_sentence }
+
 pub fn Mention.has_year_in_sentence(self) -> Bool {
   @is_in_sentence and (@role == :unclear(:other_year) or not @nearest_hints.is_empty())
 }
