@@ -699,3 +699,8 @@ test "coming back from a deadline isn't a memory" {
   expect read_as("## 10 Apr 2024;- 3 March 2025;- 11 Apr 2024; We go on 15 Apr")
     .ends_with("2024-4-15")
 }
+
+test "a weekday and a number in the other calendar don't put the entries a year early" {
+  expect read_as("## 13 Mangsir;## Fri 2;## 21 Mangsir 2079") == "2079-8-13; 2022-12-2; 2079-8-21"
+  expect read_as("## 29 July;## Sun 14;## 2 August 2023") == "2023-7-29; 2080-4-14; 2023-8-2"
+}
