@@ -704,3 +704,41 @@ test "a weekday and a number in the other calendar don't put the entries a year 
   expect read_as("## 13 Mangsir;## Fri 2;## 21 Mangsir 2079") == "2079-8-13; 2022-12-2; 2079-8-21"
   expect read_as("## 29 July;## Sun 14;## 2 August 2023") == "2023-7-29; 2080-4-14; 2023-8-2"
 }
+
+type HeadingForm = full | day_word | weekday | weekday_and_word
+data Stop { gap: ShortGap, is_nepali: Bool, form: HeadingForm }
+type Stops = List<Stop> where 1 <= it.size <= 8
+
+test "it makes no difference which full heading has the year" (
+  start: u16,
+  pattern: Stops,
+  repeats: Repeats,
+) {
+  middle = pattern.size / 2
+  ends = [Stop { ..pattern[0], form: :full }]
+  stops =
+    ends + pattern[..middle] + List.filled(repeats - 1, pattern[middle]) + pattern[middle..] + ends
+  var day = team().months.first_day() + Int(start) % 1400
+  var headings = List<Text>(), full = List<(Int, Date)>()
+  for at, stop in stops {
+    day += stop.gap
+    date = date_on(day, stop.is_nepali)
+    (weekday, word) = (weekday_of(day).name, if stop.is_nepali { "गते" } else { "तारिख" })
+    if stop.form == :full { full.push((at, date)) }
+    headings.push(match stop.form {
+      :full => "## {day_and_month(date)}"
+      :day_word => "## {date.day} {word}"
+      :weekday => "## {weekday} {date.day}"
+      :weekday_and_word => "## {weekday} {date.day} {word}"
+    })
+  }
+
+  var first: List<Verdict>? = none
+  for (dated, Date { year, .. }) in full {
+    var lines = copy headings
+    lines[dated] += " {year}"
+    judged = verdicts_on(lines.join("\n"))
+    for (at, meant) in full { expect judged[at] is :paired(read, _) and read == meant }
+    if first is some(expected) { expect judged == expected } else { first = judged }
+  }
+}
