@@ -17,6 +17,7 @@
 10. Where each heading is just a day, in order and at most 20 days apart, leaving the month off a later गते heading changes no heading's bracket. The one exception is where a deadline would get the full heading flagged: the short one may be converted, and then carries its year on.
 11. No date in code is ever given a bracket.
 12. What's inside a block never changes how a date outside it is read.
+13. Where headings are in order and at most 20 days apart, it makes no difference which full one has the year.
 
 ## Other rules
 - A tab isn't a space beside a block's backticks. A Windows line ending is allowed there, and so is a byte-order mark at the start of the notes.
@@ -35,7 +36,7 @@
 - A short date is flagged if a year near it disagrees, or if it could also follow the entries before a deadline that's its base. Straight under a month's or a year's heading, one in prose has no base, and an entry has to be in that month or year.
 - A short date in a pair of mine takes its partner's month, however far off its base is. The pair's first date gives the base's calendar.
 - A short date that's first in a heading is its entry, so a date further along that heading is prose, unless the two are side by side.
-- A later entry's year is carried back through short entries. A short date's weekday gives no year to notes that have none.
+- A later entry's year is carried back through short entries. It's carried either way through flagged ones, if they can be in order and at most 20 days apart, or the reach if that's less. A short date's weekday gives no year to notes that have none.
 - The rival years of a long diary whose year is only in prose are settled for all its entries by most of the weekdays, nearby years and days such as 29 February that fit just one. Beyond a step back or a gap of more than the reach, those only settle their own entry and the later ones.
 - A weekday alone gives the year if no date in the file has one, and just one year of the table fits. That trusts the weekday, and that the table covers the notes.
 - Figures alone in a bracket after a date are its counterpart, so "6 Baisakh (19/4)" is flagged as a wrong pair. So is "6 Baisakh (1/2)", until it has a word, as in "(page 1/2)".

@@ -176,16 +176,21 @@ fn Page.only_reading(self, at: Int) -> Reading? {
   only
 }
 
-// Returns the neighbor of the entry after a short one on `days`.
-fn after_short_entry(previous: Neighbor?, short: Mention, days: Span) -> Neighbor {
+// Returns the neighbor of the entry beyond a short one on `days`.
+fn beside(previous: Neighbor?, days: Span) -> Neighbor {
   var next = Neighbor { days, bond: :adjacent, trail: Trail { rival_years: 0, days } }
-  last = previous else return next
-  if last.heading is some(heading) and (heading.has(days.first) or heading.has(days.last)) {
+  if previous?.heading is some(heading) and (heading.has(days.first) or heading.has(days.last)) {
     next.heading = heading
   }
 
+  next
+}
+
+fn after_short_entry(previous: Neighbor?, short: Mention, days: Span) -> Neighbor {
+  var next = beside(previous, days)
+
   // It may be a deadline, and then going on from the entry before it isn't a step back.
-  if short.is_aside() and last.trail is some(trail) and trail.rival_years == 0 {
+  if short.is_aside() and previous?.trail is some(trail) and trail.rival_years == 0 {
     next.trail = Trail { ..trail, days: days.joined(trail.days) }
   }
 

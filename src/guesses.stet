@@ -52,12 +52,39 @@ fn likely_shapes(short: Mention, base: Mention, months: Table) -> List<Shape> {
   shapes
 }
 
-// Returns the later neighbor of the entry above a guess, or none if the guess is out of reach. One
-// that's out of order or on another weekday is passed over.
-fn pass_guess(after: Neighbor, guess: Mention, setup: Setup) -> Neighbor? {
+// Returns the later neighbor of the entry above `found[first..]`, or none if a guess is out of
+// reach.
+fn pass_guesses(
+  after: Neighbor?,
+  first: Int,
+  found: [Mention],
+  guesses: Map<Int, Mention>,
+  setup: Setup,
+) -> Neighbor? {
+  var next = try after
+  for at in reverse first..found.size {
+    if guesses.get(at) is some(guess) { next = try pass_guess(next, guess, found[at], setup) }
+  }
+
+  next
+}
+
+// A guess that's out of order or on another weekday is passed over.
+fn pass_guess(after: Neighbor, guess: Mention, written: Mention, setup: Setup) -> Neighbor? {
   var context = Context { after, year_from: :after }
   next = try pass_entry(after, guess, edit context, setup)
-  is_in_order = after.trail is none or next.days.first <= after.days.last + days_out_of_order
+  latest = after.days.last + days_out_of_order
+  is_in_order = after.trail is none or next.days.first <= latest
   fits = guess.weekday is none or guess.weekday == weekday_of(next.days.first)
-  if is_in_order and fits { next } else { after }
+
+  // "Fri 2" shows no pause of a year if the other calendar has it without one.
+  without_pause = Span {
+    first: next.days.first + 365 - max_days_from_base - guess_margin,
+    last: latest,
+  }
+
+  has_rival = without_pause.first <= latest
+    and readings.within(without_pause, written, setup.months)
+      .any(reading => reading.fits(written.weekday))
+  if is_in_order and fits and not has_rival { next } else { after }
 }

@@ -1,6 +1,6 @@
 // Finds each date's neighbors, and so its verdict. An entry goes by the entries on either side. A
 // date in prose goes by its own entry, and doesn't sway the entries, since it may be a birthday.
-part bases, ends, guesses
+part bases, ends, guesses, runs
 
 import ./calendar { Calendar, Date, Table, Weekday, weekday_of }
 import ./context {
@@ -8,7 +8,7 @@ import ./context {
 }
 import ./gaps { Link }
 import ./jumps { Jumps }
-import ./mentions { Mention, Shape }
+import ./mentions { Mention, Shape, Side }
 import ./readings { Reading, Span, has_anniversary }
 import ./setup { Setup }
 import ./verdicts { Verdict }
@@ -195,23 +195,22 @@ fn carry_back(
   guesses: Map<Int, Mention>,
   setup: Setup,
 ) -> Neighbor? {
-  var after = background, by_guesses = background
+  var after = background, next = found.size
   for at, mention in reverse found {
-    if mention.is_short and by_guesses is some(next) and guesses.get(at) is some(guess) {
-      by_guesses = pass_guess(next, guess, setup)
-    }
-
     if not mention.is_full_entry() { continue }
     edit context = contexts[at]
     if context.carries_from(:after) {
-      context.after = by_guesses else after
+      context.after = follow_run(mention, :after, found[at + 1..next], after, setup)
+          .map(days => beside(after, days))
+        else pass_guesses(after, at + 1, found[..next], guesses, setup)
+        else after
       after = pass_entry(after, mention, edit context, setup) else past_unplaced(after, mention)
     } else {
       context.after = none
       after = none
     }
 
-    by_guesses = after
+    next = at
   }
 
   after
@@ -229,6 +228,9 @@ fn carry_forward(
 ) {
   var before = background, entry = first_entry, prose = 0
   var jumps = Jumps { last: background?.days }, bases = Bases {}
+
+  // The last full entry, where the run of short ones after it begins, and whether one is flagged.
+  var last_full: Neighbor? = none, run = 0, is_held_up = false
   for at, mention in found {
     contexts[at].interrupted = if mention.is_entry {
       jumps.interrupted
@@ -237,6 +239,13 @@ fn carry_forward(
     }
 
     contexts[at].before_memories = jumps.before_memories
+    if mention.is_full_entry()
+        and before is some(last)
+        and is_held_up
+        and follow_run(mention, :before, found[run..at], last_full, setup) is some(days) {
+      before = beside(last, days)
+    }
+
     if mention.is_entry {
       contexts[at].before = if contexts[at].carries_from(:before) { before } else { none }
     }
@@ -254,7 +263,11 @@ fn carry_forward(
       // One that's flagged is passed over, so that it holds up no date that names its month. So is
       // one that shares its entry with such a date.
       if has_full_partner(at, found, links) { continue }
-      Base { days, .. } = Page { found, links, contexts, setup }.base(at) else continue
+      Base { days, .. } = Page { found, links, contexts, setup }.base(at) else {
+        is_held_up = true
+        continue
+      }
+
       jumps.pass_entry(mention, days, setup.reach)
       entry = after_short_entry(before, mention, days)
       if before is not none { before = entry }
@@ -271,6 +284,7 @@ fn carry_forward(
 
       entry = placed else past_unplaced(before, mention)
       before = if context.carries_from(:before) { entry } else { none }
+      (last_full, run, is_held_up) = (placed, at + 1, false)
     }
 
     place_prose(edit contexts[prose..at], last_entry, found[prose..at], setup)

@@ -742,3 +742,9 @@ test "it makes no difference which full heading has the year" (
     if first is some(expected) { expect judged == expected } else { first = judged }
   }
 }
+
+test "a weekday and a number only show a year's pause if neither calendar has them without it" {
+  later = each("## 15 Mangsir 2079", "## Mon 4;## 21 Mangsir 2079")
+  expect read_as("## 13 Mangsir;## Fri 2;{later}").starts_with("2079-8-13; 2022-12-2")
+  expect read_as("## 10 Apr;## Thu 11;## 15 March 2025") == "2024-4-10; 2024-4-11; 2025-3-15"
+}
