@@ -1693,3 +1693,36 @@ test "a weekday settles prose after an old date, and an old heading needs none" 
     We go there on 15 April [BS=2079-01-02].
     """)
 }
+
+test "a writer's pair may wrap, or have a time in it" {
+  expect_settled("""
+    Met on 1 Baisakh 2081,
+    13 April 2024, at noon.
+
+    BS: 2081-01-01
+    AD: 2024-04-13
+
+    Left on 1 Baisakh 2081, 7 am, i.e. 13 April 2024.
+    Logged on 1 Baisakh 2081 (`2024-04-13`).
+
+    - 2 Baisakh 2081 [AD=2024-04-14],
+    - 14 April 2024 [BS=2081-01-02]
+
+    ## 3 Baisakh 2081 [AD=2024-04-15]
+    ## 15 April 2024 [BS=2081-01-03]
+    """)
+}
+
+test "a wrong pair is flagged past a time, or with a span" {
+  notes = """
+    Left on 1 Baisakh 2081, 7 am, i.e. 14 April 2024.
+
+    २०८१ बैशाख १ गते रोज ७ तदनुसार सन् २०२४ अप्रिल १४
+
+    Logged on 1 Baisakh 2081 (`2024-04-14`).
+    Logged on 2 Baisakh 2081 = `15 April 2024`.
+    Logged on 3 Baisakh 2081 [AD=2024-04-15] (`export 2024-04-01`).
+    """
+  result = pair(notes, team())
+  expect result.text == notes and result.notices.map(notice => notice.line) == [1, 3, 5, 6]
+}
