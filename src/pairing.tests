@@ -1726,3 +1726,65 @@ test "a wrong pair is flagged past a time, or with a span" {
   result = pair(notes, team())
   expect result.text == notes and result.notices.map(notice => notice.line) == [1, 3, 5, 6]
 }
+
+// In these, @ and ! stand for two dates, and % and & for the names of their calendars.
+const wrapped_pairs: List<Text> = [
+  "Met on @,\n!, at noon.",
+  "- **@**, \r\n  !",
+  "> Met on @,\n> !",
+  "## @,\n!",
+  "%: @\n&: !",
+  "% @\n& !",
+  "Date (%): @\nDate (&): !",
+  "@ (%)\r\n! (&)",
+  "| **%** | @ |\n| **&** | ! |",
+]
+
+const parted_dates: List<Text> = [
+  "@\n!",
+  "@,\n\n!",
+  "%: @\n!",
+  "@\n&: !",
+  "- @,\n- !",
+  "## % @\n## & !",
+  "- Met on\n  @,\n- !",
+  "> - %: @\n> - &: !",
+  "@, rain,\n!",
+]
+
+const stated_pairs: List<Text> = [
+  "@, 7 am, i.e. !",
+  "@ at 7.30 p.m., that is !",
+  "@ at noon, which is\n!",
+  "@ 0700 hrs = !",
+  "@ बिहान ७ बजे अर्थात् !",
+  "@ रोज ७ तदनुसार !",
+  "@, at 7 o'clock, i.e. !",
+  "@ (`!`)",
+  "`@` = !",
+  "@, 7am, i.e. `!`",
+]
+
+test "however a pair is laid out, its dates gain nothing, and other dates each gain one" (
+  day: u16,
+  style: Style,
+  is_right: Bool,
+) {
+  known = team()
+  first = Int(day) % (days_in_table - 1)
+  second = if is_right { first } else { first + 1 }
+  other = Style { ..style, is_nepali: not style.is_nepali }
+  eras = if style.is_nepali { ("BS", "AD") } else { ("AD", "BS") }
+  for layout in wrapped_pairs + parted_dates + stated_pairs {
+    is_stated = stated_pairs.has(layout)
+    is_pair = is_stated or (is_right and wrapped_pairs.has(layout))
+    notes = layout
+      .replace("%", eras.0)
+      .replace("&", eras.1)
+      .replace("@", style.date(first) + if is_pair { "" } else { style.mark(first) })
+      .replace("!", other.date(second) + if is_pair { "" } else { other.mark(second) })
+    result = pair(notes, known)
+    expect result.text == notes
+    expect result.notices.size == if is_stated and not is_right { 1 } else { 0 }
+  }
+}
