@@ -2,7 +2,6 @@
 
 ## Open questions about the spec
 - **Should a bracket of mine date its entry?** The ticket only says that it stays, so it gives no other date a year. Under `## 10 April 2022`, `[BS=2081-01-01] Fair. Back on 15 April.` puts 15 April in 2022.
-- **May my own counterpart be in a span?** The ticket on code doesn't say, so rule 4 decides: ``1 Baisakh 2081 (`2024-04-13`)`` gains no bracket. That takes a span with just a date and perhaps its weekday, where a counterpart may stand, that can be the same day. Any other span is passed over, and makes no wrong pair.
 
 ## Rules that must always hold
 1. Nothing that I wrote is ever altered or removed, including a bracket that's mine. Only the command's own brackets come and go.
@@ -47,6 +46,8 @@
 - A date is straight before a bracket of mine if only spaces, quote marks, backticks or emphasis come between, on one line. Across a line break, it's a pair only if it's the same day, and across a blank line it never is.
 - A damaged bracket still opens with "[AD=" or "[BS=", in any case or spacing, or has lost just one character. It belongs to the last date before it, on its line or, if it begins a line, above. That date is flagged, unless the bracket still reads as its right counterpart.
 - My own counterpart may be up to seven dates along a list, as in "1 Baisakh to 3 Baisakh (13 April to 15 April)", or in a bracket up to three words after its date. The same day further on in the prose, or in the next entry, gets its own bracket.
+- Two dates on two lines are only a pair if they're the same day, unless I say more than a comma or an era does. So "BS: 2081-01-01" above "AD: 2024-04-14" gets two brackets. An indented line counts as part of a list item there.
+- A span in its date's own calendar is no counterpart, so "1 Baisakh 2081 (`2081-01-02`)" gets a bracket, as it does with no backticks.
 - In two such lists of one length, a date that has no partner is flagged.
 - A counterpart that can't be read gets its date flagged, if it has the right day and a month that's one slip from right, or all three numbers. After a bracket, a slash, an equals sign or "i.e.", less will do: about the right year with a day or month, the right "18.4", or the right "1st".
 - A bracket such as "(1 Sawan)" is still straight after its date if emphasis, a weekday or one line break comes between. It may also hold गते, emphasis, dots, commas and hyphens.

@@ -15,7 +15,7 @@ type Bases { entries: Above = Above {}, headings: Above = Above {} }
 type Page { found: [Mention], links: [Link], contexts: [Context], setup: read Setup }
 
 fn Bases.pass_entry(edit self, at: Int, found: [Mention], links: [Link]) {
-  is_second_date = at > 0 and found[at - 1].is_entry and links[at - 1] != :apart
+  is_second_date = at > 0 and found[at - 1].is_entry and links[at - 1].is_in_one_entry()
   if is_second_date { return }
   @entries.pass(at, found[at])
   is_title = found[at].role is :period(_) and found[at].footing == :firm
@@ -199,5 +199,5 @@ fn after_short_entry(previous: Neighbor?, short: Mention, days: Span) -> Neighbo
 
 // The short entry is shared with a date that names its month, as in "५ गते (17 April)".
 fn has_full_partner(at: Int, found: [Mention], links: [Link]) -> Bool {
-  found[at].is_short and links[at] != :apart and found[at + 1].is_full_entry()
+  found[at].is_short and links[at].is_in_one_entry() and found[at + 1].is_full_entry()
 }

@@ -1,4 +1,5 @@
 // Reads the text between two dates, to tell whether the writer meant them as a pair.
+import ./code { Stretch }
 import ./mentions { Mention }
 import ./names { Names, is_word_char, word_key }
 import ./tokens { Token }
@@ -7,7 +8,10 @@ import ./tokens { Token }
 pub type Link =
   | declared  // A bracket, a slash, an equals sign or "i.e." says that they're the same day.
   | loose     // They're side by side, so they're a pair if they are the same day.
+  | wrapped   // The same goes for these, but they're on two lines, so they may be two entries.
   | apart
+
+pub fn Link.is_in_one_entry(self) -> Bool { self is :declared | :loose }
 
 // Returns the link from each date to the next.
 pub fn links(text: [Char], found: [Mention], names: Names) -> List<Link> {
@@ -27,6 +31,7 @@ pub fn links(text: [Char], found: [Mention], names: Names) -> List<Link> {
     follows_pair = all.get(at - 2) is some(:declared)
     next_char = text[second.end..].first_where(c => c != ' ') else ' '
     link = link_of(text[first.end..second.start], follows_pair, next_char, names)
+    if link == :wrapped and not may_wrap(first, second, text, names) { continue }
 
     // Neither "sprouted 12/20 (13 April)" nor "13 April (20-10-10 applied)" is a wrong pair.
     may_be_amount =
@@ -51,7 +56,7 @@ fn link_of(gap: [Char], follows_pair: Bool, next_char: Char, names: Names) -> Li
   last_line = gap.find('\n') else 0
   var depth = 0, signs = 0, words_outside = 0, is_stated = false
   var is_vague = false, is_in_remark = false
-  for part in tokens.split(gap, names) {
+  for part in without_times(tokens.split(gap, names), gap) {
     match wording(part, gap) {
       :opening => depth += 1
       :closing => {
@@ -85,14 +90,86 @@ fn link_of(gap: [Char], follows_pair: Bool, next_char: Char, names: Names) -> Li
     return if line_breaks == 0 or (depth > 0 and next_char is ')' | ']' | '}') {
       :loose
     } else {
-      :apart
+      :wrapped
     }
   }
 
   // A row of signs at a line's end is a rule, or part of a heading.
   has_sign = if line_breaks == 0 { signs > 0 } else { signs == 1 }
   if depth > 0 or has_sign or is_stated { return :declared }
-  if line_breaks == 0 { :loose } else { :apart }
+  if line_breaks == 0 { :loose } else { :wrapped }
+}
+
+// The one line break between two dates follows a comma, or both name their calendars.
+fn may_wrap(first: Mention, second: Mention, text: [Char], names: Names) -> Bool {
+  (above, below) = (line_of(first, text), line_of(second, text))
+  if mentions.are_two_items(text[above.start..above.end], text[below.start..below.end]) {
+    return false
+  }
+
+  text[first.end..above.end].last_where(c => not c.is_space() and c is not '*' | '_') == ','
+    or (names_calendar(first, above, text, names) and names_calendar(second, below, text, names))
+}
+
+fn line_of(date: Mention, text: [Char]) -> Stretch {
+  Stretch {
+    start: (text[..date.start].find_last_where(c => c == '\n') else -1) + 1,
+    end: date.end + (text[date.end..].find('\n') else text.size - date.end),
+  }
+}
+
+// The name is part of the date, or is beside it with no prose in between.
+fn names_calendar(date: Mention, line: Stretch, text: [Char], names: Names) -> Bool {
+  chars = text[line.start..line.end]
+  var is_named = false
+  for part in tokens.split(chars, names) {
+    place = line.start + part.start
+    kind = wording(part, chars)
+    if kind == :calendar or part.kind is :name(:era(_)) { is_named = true }
+    if kind == :prose and place >= date.end { break }
+    if kind == :prose and place < date.start { is_named = false }
+  }
+
+  is_named
+}
+
+// रोज ७ is the seventh day of the week.
+const time_words: List<Text> = [
+  "at", "about", "around", "o", "clock", "h", "hr", "hrs", "hours", "baje", "noon", "midday",
+  "midnight", "dawn", "dusk", "morning", "afternoon", "evening", "night", "बजे", "बजेर", "बजेतिर",
+  "मिनेट", "साढे", "सवा", "पौने", "बिहान", "दिउँसो", "साँझ", "बेलुका", "राति", "रोज",
+]
+
+// Leaves out any time of day that comes just before a sign, or words such as "i.e.".
+pub fn without_times(take parts: List<Token>, chars: [Char]) -> List<Token> {
+  var times = Set<Int>(), is_before_sign = false
+  for at, part in reverse parts {
+    if is_before_sign and is_in_time(at, parts, chars) {
+      times.add(part.start)
+      continue
+    }
+
+    match wording(part, chars) {
+      :same_day | :equals | :slash | :calendar => is_before_sign = true
+      :neutral => {}
+      else => is_before_sign = false
+    }
+  }
+
+  if not times.is_empty() { parts.retain(part => not times.has(part.start)) }
+  parts
+}
+
+// A number is only part of a time if a word beside it is.
+fn is_in_time(at: Int, parts: [Token], chars: [Char]) -> Bool {
+  if parts[at].kind is not :number(_) | :figures(_, _) { return is_time_word(parts[at], chars) }
+  [at - 1, at + 1].any(beside => parts.get(beside) is some(part) and is_time_word(part, chars))
+}
+
+fn is_time_word(part: Token, gap: [Char]) -> Bool {
+  part.kind == :name(:half_day)
+    or (part.kind is :word | :name(:unit)
+      and time_words.has(word_key(Text.from_chars(gap[part.start..part.end]))))
 }
 
 // What one word or symbol says about the dates on either side.

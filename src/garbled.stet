@@ -2,6 +2,7 @@
 // doesn't tell it from a count, so this looks for the parts of the counterpart that's due.
 import ./calendar { Date, Extent }
 import ./digits { is_digit }
+import ./gaps
 import ./mentions { Mention, Side }
 import ./names { NamedMonth, Names, word_key }
 import ./tokens { Token }
@@ -114,7 +115,7 @@ fn Scrap.of(chars: [Char], side: Side, is_range: Bool, names: Names) -> Scrap {
   var scrap = Scrap {}
   if not chars.any(is_digit) { return scrap }
 
-  var all = tokens_in(chars, is_range, names)
+  var all = gaps.without_times(tokens_in(chars, is_range, names), chars)
   if side == :before { all.reverse() }
   for token in all {
     if scrap.parts.is_empty()

@@ -13,7 +13,7 @@ pub fn share_entries(edit found: [Mention], links: [Link]) {
   }
 
   for at, link in links {
-    if link != :apart and shares_entry(found[at], link, found[at + 1]) {
+    if link.is_in_one_entry() and shares_entry(found[at], link, found[at + 1]) {
       found[at + 1].is_entry = true
     }
   }
@@ -63,6 +63,7 @@ spec fn Dates.are_partners(self, first: Int, second: Int) -> Bool {
   0 <= first < second < @found.size
     and second - first <= 7
     and (every between in first..second { @links[between] != :apart })
+    and @links[first..second].count(link => link == :wrapped) <= 1
     and ((@judged[first] is :paired(_, later) and @found[second].allows_whole(later))
       or (@judged[second] is :paired(_, earlier) and @found[first].allows_whole(earlier))
       or @names_both_ends(first - 1, second)
@@ -139,7 +140,7 @@ pub fn Dates.verdict(self, at: Int) -> Verdict {
 }
 
 // The date is in one of two lists, as long as each other, that the writer says are the same days.
-fn Dates.is_in_paired_list(self, at: Int) -> Bool {
+pub fn Dates.is_in_paired_list(self, at: Int) -> Bool {
   if not (0 <= at < @found.size) { return false }
   for last in max(at - max_partner_distance, 0)..min(at + max_partner_distance, @found.size - 1) {
     if @links[last] != :declared or in_one_calendar(@judged[last], @judged[last + 1]) { continue }
@@ -169,7 +170,12 @@ fn Dates.list_size(self, from: Int, step: Int) -> Int {
     at = from + size * step
     if @links.get(min(at, at - step)) is not some(:loose) { return size }
     has_own_pair = @links.get(min(at, at + step)) is some(:declared)
-    if has_own_pair or not in_one_calendar(@judged[from], @judged[at]) { return size }
+
+    // Dates in spans aren't judged, so their calendar is taken on trust.
+    are_spans = @judged[from] == :already_paired and @judged[at] == :already_paired
+    if has_own_pair or not (are_spans or in_one_calendar(@judged[from], @judged[at])) {
+      return size
+    }
   }
 
   max_partner_distance
@@ -210,6 +216,7 @@ fn Dates.has_later_partner(self, at: Int) -> Bool {
 }
 
 fn Dates.is_right_pair(self, first: Int, second: Int) -> Bool {
+  if @links[first..second].count(link => link == :wrapped) > 1 { return false }
   is_counterpart(@judged[first], @found[second])
     or is_counterpart(@judged[second], @found[first])
     or @is_end_of(first, second)

@@ -1407,11 +1407,23 @@ test "a date whose own counterpart is in a span gains no other" {
   )
 }
 
+test "a date whose counterpart in a span is another day is flagged" {
+  line = each(
+    "1 Baisakh (`2024-04-14`)",
+    "1 Baisakh (`14 April 2023`)",
+    "`14 April 2023` = 1 Baisakh",
+    "30 Chait, 1 Baisakh, 3 Baisakh (`12 April`, `14 April`, `15 April`)",
+  )
+  notes = "## 10 April 2024 [BS=2080-12-28]\n{line}"
+  expect paired(notes) == notes
+  expect flags(notes) == ["the date beside it is another day: 2081-01-01 BS is 2024-04-13 AD"]
+}
+
 test "any other span is no counterpart, and makes no wrong pair" {
   line = each(
-    "@ (`2024-04-14`)",
-    "@ (`14 April 2023`)",
-    "`14 April 2023` = @",
+    "@ (`2081-01-01`)",
+    "@ (`2081-01-02`)",
+    "@, `2024-04-14`",
     "@ (`export --since 2024-04-13`)",
     "@: `2024-04-13 10:30`",
     "@: we typed `2024-04-13`",
@@ -1787,4 +1799,25 @@ test "however a pair is laid out, its dates gain nothing, and other dates each g
     expect result.text == notes
     expect result.notices.size == if is_stated and not is_right { 1 } else { 0 }
   }
+}
+
+test "a pair crosses just one line break, and lines that aren't one are still entries" {
+  expect_settled(
+    each(
+      "1 Baisakh to 3 Baisakh 2081,\n13 April to 15 April",
+      "13 April 2024 [BS=2081-01-01],\n14 April [BS=2081-01-02],\n1 Baisakh [AD=2024-04-13]",
+      "1 Baisakh 2081 [AD=2024-04-13],\n3 Jeth [AD=2024-05-16]\n५ गते [AD=२०२४-०५-१८]",
+      "BS 2081-01-01\nAD 2024-04-13\nBS 2081-02-03\nAD 2024-05-16\n५ गते [AD=२०२४-०५-१८]",
+    )
+  )
+}
+
+test "a counterpart that can't be read is seen past a time too" {
+  notes = each(
+    "२०८१ बैशाख १ गते रोज ७ तदनुसार सन् २०२४ एप्रील १४",
+    "1 Baisakh 2081, 7 am, i.e. 13 Aprl",
+    "13 Aprl, 7 am, i.e. 1 Baisakh 2081",
+  )
+  expect paired(notes) == notes
+  expect pair(notes, team()).notices is [Notice { flag: :garbled(_), .. }]
 }

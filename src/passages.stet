@@ -1,4 +1,4 @@
-// Finds the lines that a sentence may run across, for the sake of the years in it.
+// Finds the lines that a sentence, or a writer's pair, may run across.
 part of mentions
 
 // A paragraph ends at a blank line or a block, on either side of a heading or a table's row, and
@@ -62,6 +62,16 @@ fn dates_in(stretch: Stretch, found: [Mention]) -> [Mention] {
 
 fn count_before(place: Int, found: [Mention]) -> Int {
   found.partition_point(date => date.start < place)
+}
+
+// Each of two lines is a heading or a list item. An indented one above may be the rest of an item.
+pub fn are_two_items(above: [Char], below: [Char]) -> Bool {
+  begins_item(below) and (begins_item(above) or above is [' ' | '\t', ..])
+}
+
+fn begins_item(chars: [Char]) -> Bool {
+  line = without_quoting(chars)
+  line.first() == '#' or is_list_item(line)
 }
 
 // Skips the indent, and the > of a quotation.

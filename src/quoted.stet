@@ -3,13 +3,14 @@
 // judged, so that it can't sway a reading.
 import ./calendar { Extent, Table }
 import ./code { Prose, Span, hidden }
+import ./context { Context }
 import ./gaps
 import ./marks { Mark, is_quote }
 import ./mentions { Mention }
 import ./own_pairs { Dates, QuotedPair }
 import ./setup { Setup }
 import ./tokens
-import ./verdicts { Verdict }
+import ./verdicts { Flag, Verdict }
 
 // The result is keyed by the end of each date.
 pub fn pairs_in(dates: Dates, prose: Prose, setup: Setup) -> Map<Int, QuotedPair> {
@@ -23,22 +24,17 @@ pub fn pairs_in(dates: Dates, prose: Prose, setup: Setup) -> Map<Int, QuotedPair
   own_marks = prose.own_marks
     .filter(mark => text.get(mark.start - 1) != hidden)
     .map(mark => as_date(mark, setup.months))
-  all = with_quoted(
-    dates,
-    spans.map(((_, date)) => (date, Verdict.already_paired)) + own_marks,
-    text,
-    setup,
-  )
-  quoted = Set.of(own_marks.map(((date, _)) => date.end))
-  for at, date in all.found {
-    if quoted.has(date.end) { continue }
-    if all.has_partner(at) { pairs[date.end] = :right }
-    for other in [at - 1, at + 1] {
-      if all.found.get(other) is some(beside)
-          and quoted.has(beside.end)
-          and all.mismatch(min(at, other)) is some(flag) {
-        pairs[date.end] = :wrong(flag)
-      }
+  quoted = spans.map(((_, date)) => (date, Verdict.already_paired)) + own_marks
+  all = with_quoted(dates, quoted, text, setup)
+  quoted_ends = Set.of(quoted.map(((date, _)) => date.end))
+  for alone, date in dates.found {
+    at = all.found.partition_point(other => other.end < date.end)
+    if misquote(at, all, quoted_ends) is some(flag) {
+      pairs[date.end] = :wrong(flag)
+    } else if all.has_partner(at) {
+      pairs[date.end] = :right
+    } else if all.is_in_paired_list(at) and dates.verdict(alone) is :paired(day, due) {
+      pairs[date.end] = :wrong(:mismatch(day, due))
     }
   }
 
@@ -47,6 +43,24 @@ pub fn pairs_in(dates: Dates, prose: Prose, setup: Setup) -> Map<Int, QuotedPair
   }
 
   pairs
+}
+
+// Returns a flag if the writer says that a quoted date beside this one is the same day, and it
+// isn't.
+fn misquote(at: Int, all: Dates, quoted_ends: Set<Int>) -> Flag? {
+  for other in [at + 1, at - 1] {
+    beside = all.found.get(other) else continue
+
+    // "13 April (`2024-04-13`)" only says one date twice.
+    is_repeated = all.judged[at] is :paired(date, _) and beside.may_be(date)
+    if quoted_ends.has(beside.end)
+        and not is_repeated
+        and all.mismatch(min(at, other)) is some(flag) {
+      return flag
+    }
+  }
+
+  none
 }
 
 // Shows what's in these spans, and any quote marks that open the others.
@@ -124,5 +138,12 @@ fn only_date(span: Span, setup: Setup) -> Mention? {
   })
 
   if not is_alone or date.role != :day { return none }
-  Mention { ..date, start: span.start + date.start, end: span.start + date.end }
+
+  // A year in figures tells its calendar.
+  plausible = Context {}.plausible(date, setup)
+  shapes = date.shapes.filter(
+    shape => plausible.is_empty()
+      or plausible.any(reading => reading.date.calendar == shape.calendar)
+  )
+  Mention { ..date, shapes, start: span.start + date.start, end: span.start + date.end }
 }

@@ -87,12 +87,16 @@ sed 's/ \[.*\]//' expected > notes
 "$PROGRAM" --setup team notes > out
 cmp expected out
 
-# One line of 100,000 spans, each of which may be the counterpart of the date beside it.
+# One line of 150,000 spans, each of which may be the counterpart of the date beside it.
 awk 'BEGIN {
   for (i = 0; i < 50000; i++) {
-    printf "13 April 2024 (`2081-01-01`); 14 April 2024 [BS=2081-01-02] (`2081-01-09`); "
+    printf "13 April 2024 (`2081-01-01`); 14 April 2024 [BS=2081-01-02], `2081-01-09`; "
+    printf "15 April 2024 (`2081-01-09`); "
   }
 }' > expected
 sed 's/ \[[^]]*\]//g' expected > notes
-"$PROGRAM" --setup team notes > out
+code=0
+"$PROGRAM" --setup team notes > out 2> flags || code=$?
 cmp expected out
+[ "$code" = 1 ]
+[ "$(wc -l < flags)" -eq 50000 ]
