@@ -276,15 +276,36 @@ pub spec fn marks_due(counterparts: Map<Int, Counterpart>, size: Size, position:
 pub fn add_marks(text: [Char], counterparts: Map<Int, Counterpart>) -> List<Char> {
   proved require is_unmarked(text)
 
+  // A mark after one of these could part a writer's mark from what shows that it's theirs.
+  require counterparts.all((last, _) => not is_quote(text[last]) and not is_blank(text[last]))
+
   claim writing(result) == text
   claim every position: Int {
     marks_at(result, position) == marks_due(counterparts, text.size, position)
   }
 
   var marked = List<Char>()
+
+  // The output as far as its last mark, and how much of the text that has.
+  spec var head: [Char] = []
+  spec var from = 0
   for at, c in text {
     // Without its marks, the output so far is the text that has been read.
     invariant writing(marked) == text[..at]
+    invariant 0 <= from <= at and marked == head + text[from..at]
+    invariant if from == 0 {
+      head.size == 0
+    } else {
+      head.last() == ']' and ends_like_date(text[..from])
+    }
+
+    prove not ends_in_commands_mark(marked + [c]) by {
+      prove text[..from] + text[from..at + 1] == text[..at + 1]
+      prove head + text[from..at + 1] == marked + [c]
+      if from > 0 {
+        later_marks_keep_their_owner(text[..from], head, text[from..at + 1])
+      }
+    }
 
     proof character_is_writing(marked, c)
     marked.push(c)
@@ -293,14 +314,44 @@ pub fn add_marks(text: [Char], counterparts: Map<Int, Counterpart>) -> List<Char
       proof mark_is_not_writing(marked, mark)
       marked.push(' ')
       marked.extend(mark)
+      spec head = marked
+      spec from = at + 1
     }
   }
 
   marked
 }
 
+spec fn ends_like_date(text: [Char]) -> Bool {
+  text.last() is some(last) and not is_quote(last) and not is_blank(last)
+}
+
+// Putting a mark after `text`, to make `marked`, takes no later mark from the writer.
+proof fn later_marks_keep_their_owner(text: [Char], marked: [Char], more: [Char]) {
+  require ends_like_date(text) and marked.last() == ']' and more.size > 0
+
+  claim if ends_in_commands_mark(marked + more) { ends_in_commands_mark(text + more) }
+
+  if ends_in_mark(marked + more) {
+    start = more.size - mark_size(marked + more)
+    prove start >= 0
+    prove ends_in_mark(text + more) and mark_size(text + more) == mark_size(marked + more)
+    prove (text + more)[..text.size + start] == text + more[..start]
+    prove (marked + more)[..marked.size + start] == marked + more[..start]
+    if start > 0 { later_lines_stay_blank(text, marked, more[..start - 1]) }
+  }
+}
+
+proof fn later_lines_stay_blank(text: [Char], marked: [Char], more: [Char]) {
+  require ends_like_date(text)
+
+  claim if ends_in_blank_line(text + more) { ends_in_blank_line(marked + more) }
+
+  if more.size > 0 { later_lines_stay_blank(text, marked, more[..more.size - 1]) }
+}
+
 proof fn character_is_writing(text: [Char], c: Char) {
-  require not ends_in_mark(writing(text) + [c])
+  require not closes_mark(text + [c], writing(text) + [c])
 
   claim writing(text + [c]) == writing(text) + [c]
   claim every position: Int { marks_at(text + [c], position) == marks_at(text, position) }
@@ -331,4 +382,35 @@ proof fn unclosed_text_is_writing(text: [Char], more: [Char]) {
   claim every position: Int { marks_at(text + more, position) == marks_at(text, position) }
 
   if more.size > 0 { unclosed_text_is_writing(text, more[..more.size - 1]) }
+}
+
+// Whatever else the notes hold, a bracket that's quoted, or begins them or a paragraph, isn't lost.
+// The places are written out, so that a slip in the rule can't change this too.
+pub proof fn writers_mark_stays(before: [Char], mark: [Char], after: [Char]) {
+  require mark.size == mark_size(mark) and ends_in_mark(mark)
+  require before is [] | [.., '`' | '"' | '\'' | '‘' | '’' | '“' | '”'] | [.., '\n', '\n']
+
+  claim begins_with(writing(before + mark + after), writing(before) + mark)
+
+  place = before.last_items(if before.last() == '\n' { 2 } else { 1 })
+  unclosed_text_is_writing(before[..before.size - place.size], place)
+  prove is_writers_place(before) and is_writers_place(writing(before))
+  unclosed_text_is_writing(before, mark[..mark.size - 1])
+  prove (before + mark)[..before.size] == before
+  prove (writing(before) + mark)[..writing(before).size] == writing(before)
+  prove not closes_mark(before + mark, writing(before) + mark)
+  prove writing(before + mark) == writing(before) + mark
+  closed_writing_stays(before + mark, after)
+}
+
+spec fn begins_with(text: [Char], start: [Char]) -> Bool {
+  start.size <= text.size and text[..start.size] == start
+}
+
+proof fn closed_writing_stays(text: [Char], more: [Char]) {
+  require writing(text).last() == ']'
+
+  claim begins_with(writing(text + more), writing(text))
+
+  if more.size > 0 { closed_writing_stays(text, more[..more.size - 1]) }
 }
