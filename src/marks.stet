@@ -170,9 +170,7 @@ spec fn ends_in_commands_mark(text: [Char]) -> Bool {
 fn is_last_line_blank(text: [Char]) -> Bool {
   claim result == ends_in_blank_line(text)
 
-  for at, c in reverse text {
-    invariant ends_in_blank_line(text) == ends_in_blank_line(text[..at])
-
+  for c in reverse text {
     if c == '\n' { return true }
     if not is_blank(c) { return false }
   }
@@ -334,10 +332,6 @@ proof fn later_marks_keep_their_owner(text: [Char], marked: [Char], more: [Char]
 
   if ends_in_mark(marked + more) {
     start = more.size - mark_size(marked + more)
-    prove start >= 0
-    prove ends_in_mark(text + more) and mark_size(text + more) == mark_size(marked + more)
-    prove (text + more)[..text.size + start] == text + more[..start]
-    prove (marked + more)[..marked.size + start] == marked + more[..start]
     if start > 0 { later_lines_stay_blank(text, marked, more[..start - 1]) }
   }
 }
