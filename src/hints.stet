@@ -25,7 +25,9 @@ fn add_hints(edit found: [Mention], text: [Char], names: Names) {
       clues = clues_for(found[at], from, sentences, Notes { text, paragraphs, found, names })
       found[at].hints = clues.hints
       found[at].nearest_hints = clues.nearest
-      if clues.is_in_words { found[at].doubt_year(:other_year) }
+
+      // It keeps its shapes, since it may still be the counterpart of a date that has a year.
+      if clues.is_in_words { found[at].role = :unclear(:other_year) }
     }
 
     if found[at].is_entry { last_entry_end = found[at].end }

@@ -184,11 +184,9 @@ pub fn find(text: [Char], setup: Setup) -> List<Mention> {
       var here = line.mentions(line_number, offset)
       prove end_outside_code(here, text)
       if previous is some(above) {
-        if above.ends_with_date() and line.starts_with_year() {
-          found[found.size - 1].doubt_year(:split_year)
-        }
+        if above.ends_with_date() and line.starts_with_year() { found[found.size - 1].doubt_year() }
 
-        if above.ends_with_year() and line.first_date == 0 { here[0].doubt_year(:split_year) }
+        if above.ends_with_year() and line.first_date == 0 { here[0].doubt_year() }
       }
 
       if not here.is_empty() { here[0].may_be_wrapped = breaks_off(text[..offset]) }
@@ -224,9 +222,9 @@ fn breaks_off(lines: [Char]) -> Bool {
 }
 
 // The writer may have given a year that wasn't read, and then inferring one would overrule them.
-fn Mention.doubt_year(edit self, doubt: Doubt) {
+fn Mention.doubt_year(edit self) {
   if @role != :day or @has_year() { return }
-  @role = :unclear(doubt)
+  @role = :unclear(:split_year)
   @shapes.clear()
 }
 

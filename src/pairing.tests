@@ -1821,3 +1821,11 @@ test "a counterpart that can't be read is seen past a time too" {
   expect paired(notes) == notes
   expect pair(notes, team()).notices is [Notice { flag: :garbled(_), .. }]
 }
+
+test "a year elsewhere in its sentence doesn't undo a right pair" {
+  own = each("14 April 2023 (1 Baisakh)", "14 April 2023, १ गते", "14 April 2023,\n1 Baisakh")
+  year = each("Last year", "As in 2022,")
+  expect_settled(
+    "## 10 April 2024 [BS=2080-12-28]\n{year} we met on {own} at noon.\n## 11 April [BS=2080-12-29]"
+  )
+}

@@ -110,10 +110,11 @@ pub spec fn Reading.is_of(self, mention: Mention, months: Table) -> Bool {
     }
 }
 
-// Lists the readings that fall in `days`.
+// Lists the readings that fall in `days`. A date that's unclear has none.
 pub fn within(days: Span, mention: Mention, months: Table) -> List<Reading> {
   claim every reading in result { reading.is_of(mention, months) }
 
+  if mention.role is :unclear(_) { return [] }
   span = days.starts_for(mention)
   var found = List<Reading>()
   for shape in mention.shapes {
