@@ -1572,7 +1572,7 @@ const parts_of_a_sentence: List<Text> = [
   "at ward no. 4 here",
   "for Rs. 500 each",
   "ठूलो बाढी",
-  "like so: fast",
+  "like so, at 10:30",
   "as told on 9 April 2024 at tea",
   "by `a.b`",
   "with all the mud and stones that the river had brought down from the high pastures that night",
@@ -1828,4 +1828,10 @@ test "a year elsewhere in its sentence doesn't undo a right pair" {
   expect_settled(
     "## 10 April 2024 [BS=2080-12-28]\n{year} we met on {own} at noon.\n## 11 April [BS=2080-12-29]"
   )
+}
+
+test "a colon parts a date from a later year, but not from an earlier one" {
+  entry = "## 10 April 2024 [BS=2080-12-28]\n"
+  expect_settled(entry + "## 28 April [BS=2081-01-16] to 3 May [BS=2081-01-21]: well dug in 2019")
+  expect flags(entry + "In 2022 it went so:\nthe flood came on 12 April.").size == 1
 }

@@ -13,7 +13,7 @@ type Sentence {
   first_word: Int? = none,
   years: List<(Int, Hint)> = [],
   year_in_words: Int? = none,
-  bars: List<Int> = [],
+  dividers: List<Int> = [],
 }
 
 // The result has the dates that are in prose and have no year, by their starts.
@@ -45,7 +45,7 @@ fn read_years(edit told: Map<Int, Told>, passage: Stretch, notes: Notes) {
     }
 
     if token.kind is not :symbol(_) { sentence.first_word = sentence.first_word else place }
-    if token.kind == :symbol('|') { sentence.bars.push(place) }
+    if token.kind is :symbol(':' | '|') { sentence.dividers.push(place) }
     if line.means(at, :other_year) { sentence.year_in_words = sentence.year_in_words else place }
 
     // A date in prose already goes by the full dates in its entry.
@@ -73,8 +73,8 @@ fn Sentence.tell(self, edit told: Map<Int, Told>, end: Int, notes: Notes) {
 }
 
 fn Sentence.about(self, date: Mention, end: Int) -> Told {
-  // The later cells of a row are about other things.
-  limit = @bars.get(@bars.partition_point(place => place < date.start)) else end
+  // What a date introduces, after a colon or in the later cells of a row, is about other things.
+  limit = @dividers.get(@dividers.partition_point(place => place < date.start)) else end
   years = @years[..@years.partition_point(((place, _)) => place < limit)]
   middle = years.partition_point(((place, _)) => place < date.start)
   Told {
