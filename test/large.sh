@@ -100,3 +100,25 @@ code=0
 cmp expected out
 [ "$code" = 1 ]
 [ "$(wc -l < flags)" -eq 50000 ]
+
+# One sentence of 50,000 lines, each with a year, a date, and a pair with the writer's own bracket.
+awk 'BEGIN {
+  print "## 13 April 2024 [BS=2081-01-01]"
+  for (i = 0; i < 50000; i++) {
+    print "so in 2024 we go on 14 April [BS=2081-01-02] or else 15 April \"[BS=2081-01-03]\""
+  }
+}' > expected
+sed 's/ \[[^]]*\]//g' expected > notes
+"$PROGRAM" --setup team notes > out
+cmp expected out
+
+# 50,000 memories, each of which gets the date in its prose flagged.
+awk 'BEGIN {
+  print "## 13 April 2025 [BS=2081-12-31]"
+  for (i = 0; i < 50000; i++) print "- 14 April 2024 [BS=2081-01-02]: flood. We go on 20 April."
+}' > expected
+code=0
+"$PROGRAM" --setup team expected > out 2> flags || code=$?
+cmp expected out
+[ "$code" = 1 ]
+[ "$(wc -l < flags)" -eq 50000 ]
