@@ -45,7 +45,7 @@
 - A blank line may hold spaces or tabs, and a byte-order mark may come before a bracket that begins the notes. A line with just a bracket of the command's isn't blank.
 - A date is straight before a bracket of mine if only spaces, quote marks, backticks or emphasis come between, on one line. Across a line break, it's a pair only if it's the same day, and across a blank line it never is.
 - A damaged bracket still opens with "[AD=" or "[BS=", in any case or spacing, or has lost just one character. It belongs to the last date before it, on its line or, if it begins a line, above. That date is flagged, unless the bracket still reads as its right counterpart.
-- My own counterpart may be up to seven dates along a list, as in "1 Baisakh to 3 Baisakh (13 April to 15 April)", or in a bracket up to three words after its date. The same day further on in the prose, or in the next entry, gets its own bracket.
+- My own counterpart may be up to seven dates along a list, as in "1 Baisakh to 3 Baisakh (13 April to 15 April)", or in a bracket up to three words after its date. The same day further on in the prose, or in the next entry with no comma or calendars to join them, gets its own bracket.
 - Two dates on two lines are only a pair if they're the same day, unless I say more than a comma or an era does. So "BS: 2081-01-01" above "AD: 2024-04-14" gets two brackets. An indented line counts as part of a list item there.
 - A span in its date's own calendar is no counterpart, so "1 Baisakh 2081 (`2081-01-02`)" gets a bracket, as it does with no backticks.
 - In two such lists of one length, a date that has no partner is flagged.

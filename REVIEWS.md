@@ -1,4 +1,5 @@
 # Reviews
+These describe the program as it was on the commits that they name. README.md lists the misreadings that still stand.
 
 ## 2027-01-08, of 64eedb7
 I ran the built program with example/team.txt on about 150 handwritten notes, 92,000 drawn diaries whose true days were known, 15,000 jumbles of date parts, and 6,000 pairs of notes that differed only inside a block. I also tried `--write` through a link, on one file twice, on bad files among good ones, four times at once and while the file was growing, as well as a setup cut short, a full disk for the output, the program's own output, and files of up to 26 MB. Nothing panicked, was slow or lost a save, and no block's contents swayed a date.
