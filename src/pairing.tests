@@ -1462,6 +1462,7 @@ const places_for_a_bracket: List<(Text, Bool)> = [
   (" \"!\"", true),
   (" “!”", true),
   (" ‘!’", true),
+  (" «!»", true),
   ("\n\n!", true),
   ("\r\n \t\r\n!", true),
   ("\n```\n\n!\n```\n", true),
