@@ -1836,3 +1836,7 @@ test "a colon parts a date from a later year, but not from an earlier one" {
   expect_settled(entry + "## 28 April [BS=2081-01-16] to 3 May [BS=2081-01-21]: well dug in 2019")
   expect flags(entry + "In 2022 it went so:\nthe flood came on 12 April.").size == 1
 }
+
+test "a short entry may look back to a day that no later month has" {
+  expect_short("## 24 July 2026 [BS=2083-04-08]\n- 32 गते [AD=2026-07-16]")
+}
