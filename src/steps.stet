@@ -47,6 +47,8 @@ fn Context.goes_back(self, reading: Reading, mention: Mention, setup: Setup) -> 
 
 // The entry can't be read in order, and isn't within a heading's year or month.
 fn Context.steps_back(self, near: [Reading], mention: Mention, setup: Setup) -> Bool {
+  // How far a short date may look back is settled by its base.
+  if mention.is_short { return false }
   if not near.any(reading => @goes_back(reading, mention, setup)) { return false }
   source = @source() else return false
   if @before?.heading is some(heading)
