@@ -1,8 +1,5 @@
 # Notes
 
-## Open questions about the spec
-- **Should a bracket of mine date its entry?** The ticket only says that it stays, so it gives no other date a year. Under `## 10 April 2022`, `[BS=2081-01-01] Fair. Back on 15 April.` puts 15 April in 2022.
-
 ## Rules that must always hold
 1. Nothing that I wrote is ever altered or removed, including a bracket that's mine. Only the command's own brackets come and go.
 2. Both dates in a pair name the same day.
@@ -30,7 +27,9 @@
 - A base is in doubt if it has several readings or none, a wrong weekday, a bad second day, or a wrong counterpart of mine. Being outside the table isn't doubt.
 - A year in a sentence that agrees with a date in prose outweighs the others, but only if the nearest on each side of the date agrees.
 - A date that begins a line, and is flagged for a year in a sentence that runs into it, holds up no later date that names its month. The word or full stop after it has to be on its line.
-- In a quotation, a line with just > is blank, and a heading, a row or an item ends a sentence as usual. A line that begins "2022. " is no list item.
+- A bracket of mine doesn't date its entry.
+- When a sentence in a quotation is searched for a year, a line with just > is blank, and a heading, a row or an item ends the sentence as usual. When it's searched for a short date's month, none of those ends it.
+- A line that begins "2022. " is no list item.
 - A short date's sentence is searched for its month over lines of prose, but not into or out of a heading or a table's row, into a list item, or out of an entry's first line. A heading that's just a month ("# Jeth") counts as part of it, down to the next entry.
 - A short date is flagged if a year near it disagrees, or if it could also follow the entries before a deadline that's its base. Straight under a month's or a year's heading, one in prose has no base, and an entry has to be in that month or year.
 - A short date in a pair of mine takes its partner's month, however far off its base is. The pair's first date gives the base's calendar.
