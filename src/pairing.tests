@@ -1,13 +1,10 @@
 import sim
 import time
+import ./checks {
+  expect_flag_count, expect_flags, expect_month_flags, expect_settled, flags, paired,
+}
 import ./digits { is_digit }
 import ./sample { team }
-
-fn paired(notes: Str) -> Text { pair(notes, team()).text }
-
-fn flags(notes: Str) -> List<Text> {
-  pair(notes, team()).notices.map(notice => notice.flag.message())
-}
 
 test "a counterpart follows its date, in the same digits" {
   expect paired("\u{feff}Sat 13 April 2024, rain\r\n२०८१ साल जेठ १ गते।")
@@ -17,7 +14,7 @@ test "a counterpart follows its date, in the same digits" {
 
 test "a month with no day is neither paired nor flagged" {
   notes = each("April 2024", "April 1990")
-  expect pair(notes, team()) == Paired { text: notes, notices: [] }
+  expect_settled(notes)
 }
 
 test "a counterpart is corrected when its date changes" {
@@ -55,7 +52,7 @@ test "a date that can't be converted is flagged and left alone" {
     ("12-15 April 2021", "outside the table"),
     ("12-15 April 2027", "outside the table"),
   )
-  expect paired(notes) == notes and flags(notes) == [message]
+  expect_flags(notes, [message])
 }
 
 test "a spelling that two months share has two readings" {
@@ -79,7 +76,7 @@ test "a pair that the writer made gains nothing" {
     "13 April 2024 [BS=2081-1-1]",
     `13 April 2024 \[BS=2081-01-01\]`,
   )
-  expect pair(notes, team()) == Paired { text: notes, notices: [] }
+  expect_settled(notes)
 }
 
 test "a counterpart goes when the writer adds their own" {
@@ -89,8 +86,7 @@ test "a counterpart goes when the writer adds their own" {
 test "a writer's pair that's wrong is flagged and left alone" {
   notes =
     "1 Baisakh 2081 " + each("(14 April 2024)", "/ 13 April 2042", "[AD=2024-4-14]", "(45 April)")
-  expect paired(notes) == notes
-  expect flags(notes) == ["the date beside it is another day: 2081-01-01 BS is 2024-04-13 AD"]
+  expect_flags(notes, ["the date beside it is another day: 2081-01-01 BS is 2024-04-13 AD"])
 }
 
 test "words that say two dates are one day make them a pair, right or wrong" {
@@ -106,15 +102,13 @@ test "words that say two dates are one day make them a pair, right or wrong" {
     " (new year), i.e. ",
   )
   (right, wrong) = ("1 Baisakh 2081{words}13 April 2024", "1 Baisakh 2081{words}14 April 2024")
-  expect pair(right, team()) == Paired { text: right, notices: [] }
-  expect paired(wrong) == wrong
-  expect flags(wrong) == ["the date beside it is another day: 2081-01-01 BS is 2024-04-13 AD"]
+  expect_settled(right)
+  expect_flags(wrong, ["the date beside it is another day: 2081-01-01 BS is 2024-04-13 AD"])
 }
 
 test "a wrong pair in a Nepali sentence is flagged and left alone" {
   notes = "२०८१ बैशाख ३ गते तदनुसार 17 April 2024"
-  expect paired(notes) == notes
-  expect flags(notes) == ["the date beside it is another day: 2081-01-03 BS is 2024-04-15 AD"]
+  expect_flags(notes, ["the date beside it is another day: 2081-01-03 BS is 2024-04-15 AD"])
 }
 
 test "a date that's labeled with its calendar makes a pair, right or wrong" {
@@ -126,12 +120,12 @@ test "a date that's labeled with its calendar makes a pair, right or wrong" {
     ("\nEnglish date: ", ""),
     (" 10:30 am (the ", ")"),
   )
-  known = team(each("", "label = English"))
+  more_setup = each("", "label = English")
   right = "4 Baisakh 2081{opening}16 April 2024{closing}"
-  expect pair(right, known) == Paired { text: right, notices: [] }
+  expect_settled(right, more_setup)
 
   wrong = right.replace("16", "17")
-  result = pair(wrong, known)
+  result = pair(wrong, team(more_setup))
   expect result.text == wrong and result.notices is [Notice { flag: :mismatch(_, _), .. }]
 }
 
@@ -145,7 +139,7 @@ test "a date in a remark is a counterpart only if it's the same day" {
     (" falls on ", ""),
   )
   same = "4 Baisakh 2081{opening}16 April{closing}"
-  expect pair(same, team()) == Paired { text: same, notices: [] }
+  expect_settled(same)
   expect paired(same.replace("16", "17"))
     == "4 Baisakh 2081 [AD=2024-04-16]{opening}17 April [BS=2081-01-05]{closing}"
 }
@@ -177,13 +171,12 @@ test "a writer's counterpart may be in figures that wouldn't be a date by themse
     "We left 18/4 (6 Baisakh 2081)",
     "We left 18/4\n(6 Baisakh 2081)",
   )
-  expect pair(notes, team()) == Paired { text: notes, notices: [] }
+  expect_settled(notes)
 }
 
 test "such figures are flagged if they're another day" {
   notes = "6 Baisakh 2081 " + each("(19/4)", "= 18-04-23", "(18.05.24) was wet")
-  expect paired(notes) == notes
-  expect flags(notes) == ["the date beside it is another day: 2081-01-06 BS is 2024-04-18 AD"]
+  expect_flags(notes, ["the date beside it is another day: 2081-01-06 BS is 2024-04-18 AD"])
 }
 
 test "an amount beside a date isn't its counterpart" {
@@ -222,7 +215,7 @@ test "a date may be in two of the writer's pairs" {
     "13 April 2024, 1 Baisakh 2081 (13 April 2024)",
     "1 Baisakh 2081 = 13 April 2024 = 2081-01-01",
   )
-  expect pair(notes, team()) == Paired { text: notes, notices: [] }
+  expect_settled(notes)
 }
 
 test "a right pair doesn't hide a wrong one that shares its date" {
@@ -232,8 +225,7 @@ test "a right pair doesn't hide a wrong one that shares its date" {
     "1 Baisakh 2081 (13 April), 1 Baisakh (14 April), 2 Baisakh (14 April)",
     "1 Baisakh 2081 / 13 April / 1 Baisakh / 14 April / 2 Baisakh / 14 April",
   )
-  expect paired(notes) == notes
-  expect flags(notes) == ["the date beside it is another day: 2081-01-01 BS is 2024-04-13 AD"]
+  expect_flags(notes, ["the date beside it is another day: 2081-01-01 BS is 2024-04-13 AD"])
 }
 
 test "a list of the writer's pairs isn't taken for a wrong pair" {
@@ -242,7 +234,7 @@ test "a list of the writer's pairs isn't taken for a wrong pair" {
     "1 Baisakh 2081 (13 April) / 2 Baisakh (14 April)",
     "1 Baisakh 2081 (13 April) / 2 Baisakh [AD=2024-04-14]",
   )
-  expect pair(notes, team()) == Paired { text: notes, notices: [] }
+  expect_settled(notes)
 }
 
 test "a writer's counterpart may be further along a list of dates" {
@@ -252,7 +244,7 @@ test "a writer's counterpart may be further along a list of dates" {
     "4 Baisakh 2081 (16 April 2024, 2024-04-16)",
     "4 Baisakh 2081 (sheet 1/2, 16 April 2024)",
   )
-  expect pair(notes, team()) == Paired { text: notes, notices: [] }
+  expect_settled(notes)
 }
 
 test "two pairs whose counterparts were swapped are both flagged" {
@@ -278,22 +270,19 @@ test "a wrong counterpart doesn't give its year to the next entry" {
 
 test "a wrong weekday is flagged even in a right pair" {
   notes = "1 Baisakh 2081 (Sunday 13 April 2024)"
-  expect paired(notes) == notes
-  expect flags(notes) == ["the weekday doesn't fit: 2024-04-13 AD is a Saturday"]
+  expect_flags(notes, ["the weekday doesn't fit: 2024-04-13 AD is a Saturday"])
 }
 
 test "a damaged counterpart doesn't get another beside it" {
   notes = "13 April 2024 " + each("[BS=2081-01-]", "[BS=")
-  expect paired(notes) == notes
-  expect flags(notes) == ["its counterpart is damaged; delete that to get a new one"]
+  expect_flags(notes, ["its counterpart is damaged; delete that to get a new one"])
 }
 
 test "a damaged counterpart is found anywhere before the next date or line" {
   notes = "15 April 2024"
     + each(", Monday ", "** ", " at 10:30, with 1/2 ", " (as in May 2023) ", ", Monday\r\n  ")
     + each("[BS=2081-01-]", "[bs = 2081-01-]", `\[BS=2081-01-\]`)
-  expect paired(notes) == notes
-  expect flags(notes) == ["its counterpart is damaged; delete that to get a new one"]
+  expect_flags(notes, ["its counterpart is damaged; delete that to get a new one"])
 }
 
 test "a damaged counterpart doesn't hold up another date" {
@@ -309,11 +298,10 @@ test "a damaged counterpart doesn't hold up another date" {
 
 test "a date inside a damaged counterpart doesn't get one of its own" {
   notes = "13 April 2024 [AD=2024-4-14]"
-  expect paired(notes) == notes
-  expect flags(notes) == [
+  expect_flags(notes, [
     "its counterpart is damaged; delete that to get a new one",
     "it's inside a damaged counterpart; delete that",
-  ]
+  ])
 }
 
 test "whichever character a counterpart loses, no other is added" {
@@ -611,9 +599,9 @@ expect flags("**13 April 2024**, Sunday")
 
 test "a counterpart that's only unclear isn't called another day" {
   notes = "1 Baisakh 2081 " + each("(13 Apr 24)", "(13 April\n2024)")
-  expect paired(notes) == notes
-  expect flags(notes)
-    == ["what's beside it may be its counterpart, 2024-04-13 AD; correct or reword that"]
+  expect_flags(notes, [
+    "what's beside it may be its counterpart, 2024-04-13 AD; correct or reword that",
+  ])
 }
 
 test "a file's name or a citation isn't a garbled counterpart" {
@@ -628,11 +616,10 @@ test "a file's name or a citation isn't a garbled counterpart" {
 
 test "a wrong date in a paired list is flagged, and gets no other counterpart" {
   notes = "1 Baisakh, 2 Baisakh and 5 Baisakh 2081 (13 April, 15 April and 17 April)"
-  expect paired(notes) == notes
-  expect flags(notes) == [
+  expect_flags(notes, [
     "the date beside it is another day: 2081-01-02 BS is 2024-04-14 AD",
     "the date beside it is another day: 2024-04-15 AD is 2081-01-03 BS",
-  ]
+  ])
 }
 
 type Slips = List<Bool> where 1 <= it.size <= 7
@@ -671,14 +658,13 @@ test "dates beyond a step back lose their counterparts, and the flag names both 
 test "entries above the first written year are flagged across a step back" {
   notes = "## 10 April\n## 11 April\n## 15 March 2025 [BS=2081-12-02]\n"
     + "## 20 February [BS=2081-11-08]\n## 5 January 2025 [BS=2081-09-21]\n"
-  expect paired(notes) == notes
-  expect flags(notes) == [10, 11].map(day => "could be 2025-04-{day} AD or 2024-04-{day} AD")
+  expect_flags(notes, [10, 11].map(day => "could be 2025-04-{day} AD or 2024-04-{day} AD"))
 }
 
 test "a weekday gives next year's visit its counterparts" {
   notes = "## 10 April 2024 [BS=2080-12-28]\n## 11 April [BS=2080-12-29]\n"
     + "## Saturday 15 March [BS=2081-12-02]\n## चैत ३ गते [AD=२०२५-०३-१६]\n"
-  expect pair(notes, team()) == Paired { text: notes, notices: [] }
+  expect_settled(notes)
 }
 
 test "a writer's wrong counterpart makes no step back" {
@@ -687,8 +673,7 @@ test "a writer's wrong counterpart makes no step back" {
     "12 April 2024 [BS=2080-12-30]\n{entry}\n14 April [BS=2081-01-02]",
     "12 April [BS=2080-12-30]\n{entry}\n14 April 2024 [BS=2081-01-02]",
   )
-  expect paired(notes) == notes
-  expect flags(notes) == ["the date beside it is another day: 2081-01-01 BS is 2024-04-13 AD"]
+  expect_flags(notes, ["the date beside it is another day: 2081-01-01 BS is 2024-04-13 AD"])
 }
 
 test "a weekday on a writer's counterpart settles a step back" {
@@ -696,7 +681,7 @@ test "a weekday on a writer's counterpart settles a step back" {
     "10 April 2024 [BS=2080-12-28]\n2 Chait (Sat 15 March)\n16 March [BS=2081-12-03]",
     "9 April [BS=2080-12-27]\n28 Chait (Wed 10 April)\n15 March 2025 [BS=2081-12-02]",
   )
-  expect pair(notes, team()) == Paired { text: notes, notices: [] }
+  expect_settled(notes)
 }
 
 test "a deadline keeps its counterpart, and doesn't move the rest of the diary" {
@@ -710,14 +695,14 @@ test "a weekday brings the diary back from a deadline on a wrapped line" {
   notes = "10 April 2024 [BS=2080-12-28]\nThe warden said that the permit expires\n"
     + "3 March 2025 [BS=2081-11-19] unless we renew it.\n\n"
     + "Thursday 11 April [BS=2080-12-29]\nRain.\n\n12 April [BS=2080-12-30]\n"
-  expect pair(notes, team()) == Paired { text: notes, notices: [] }
+  expect_settled(notes)
 }
 
 test "a jump ahead in a heading, or directly under an entry, carries its year on" {
   notes = "10 May 2023 [BS=2080-01-27]: rain\n8 May 2024 [BS=2081-01-26]: back again\n"
     + "9 May [BS=2081-01-27]: rain\nWe went home.\n"
     + "## 3 March 2025 [BS=2081-11-19]\nSnow.\n## 11 April [BS=2081-12-29]\n"
-  expect pair(notes, team()) == Paired { text: notes, notices: [] }
+  expect_settled(notes)
 }
 
 test "a counterpart in an unknown spelling, or both wrong and misspelled, doesn't get another" {
@@ -726,8 +711,7 @@ test "a counterpart in an unknown spelling, or both wrong and misspelled, doesn'
     ("16 July 2024 (Sawan 1)", "2081-04-01 BS"),
     ("We came on 1 Baisakh 2081 (14 Aprl).", "2024-04-13 AD"),
   )
-  expect paired(notes) == notes
-  expect flags(notes) == ["what's beside it may be its counterpart, {due}; correct or reword that"]
+  expect_flags(notes, ["what's beside it may be its counterpart, {due}; correct or reword that"])
 }
 
 type Number = Int where 1 <= it <= 32
@@ -768,7 +752,7 @@ test "such a bracket is seen past emphasis, a weekday, a line break or गते
     "16 July 2024\r\n  (01-Sawan)",
     "16 July 2024(सावोण १ गते)",
   )
-  expect paired(notes) == notes and flags(notes).size == 1
+  expect_flag_count(notes, 1)
 }
 
 test "a known word, another number or a bracket further on holds nothing up" {
@@ -828,14 +812,13 @@ test "wherever a price is, the date near it gets its counterpart" (
   has_dot: Bool,
   has_space: Bool,
 ) {
-  known = team()
   sign = sim.one_of(["Rs", "rs", "RS", "NPR", "Npr", "रु", "$", "US$"])
   price = "{sign}{if has_dot { "." } else { "" }}{if has_space { " " } else { "" }}{amount}"
   for place in places_for_a_price {
     for date in ["1 Baisakh", "Baisakh 1"] {
       notes = "## 10 April 2024 [BS=2080-12-28]\n"
         + place.replace("!", style.in_digits(price)).replace("@", "{date} [AD=2024-04-13]")
-      expect pair(notes, known) == Paired { text: notes, notices: [] }
+      expect_settled(notes)
     }
   }
 }
@@ -849,7 +832,7 @@ test "a number that isn't straight after a currency still holds up a date" {
     "In 2022 we paid Rs. 2000 on 12 April.",
   )
   notes = "## 10 April 2024 [BS=2080-12-28]\n{line}"
-  expect paired(notes) == notes and flags(notes).size == 1
+  expect_flag_count(notes, 1)
 }
 
 test "a range has one counterpart, which replaces either form" {
@@ -907,7 +890,7 @@ test "a range in a writer's pair gains nothing, and is flagged just if a day is 
 test "a range that only shares a day with its neighbor isn't in a pair" {
   other = each("1 Baisakh [AD=2024-04-13]", "1-4 Baisakh [AD=2024-04-13..2024-04-16]")
   notes = "13-15 April 2024 [BS=2081-01-01..2081-01-03], {other}"
-  expect pair(notes, team()) == Paired { text: notes, notices: [] }
+  expect_settled(notes)
 }
 
 test "whichever character a range's counterpart loses, no other is added" {
@@ -937,20 +920,13 @@ test "a range whose counterpart can't be read is flagged, and gets no other" {
     "Sauun 1-3 (16-18 July 2024)",
     "15-18 July 2024 (31 Asr to 3 Sauun)",
   )
-  expect paired(notes) == notes and flags(notes).size == 1
+  expect_flag_count(notes, 1)
 }
 
 expect flags("16-18 July 2024 (3 days), 16-18 July (2-3 porters)").is_empty()
 
-// The notes get just the brackets that they show, and `count` flags that ask for a month.
-fn expect_short(notes: Str, count: Int = 0) {
-  result = pair(notes, team())
-  expect result.text == notes and result.notices.size == count
-  expect result.notices.all(notice => notice.flag.message().contains("write the month"))
-}
-
 test "a short entry is up to 20 days after its base" {
-  expect_short("""
+  expect_settled("""
     ## २०८० साल चैत २८ गते [AD=२०२४-०४-१०]
     ## ३० गते [AD=२०२४-०४-१२], शुक्रबार
     ## २ गते [AD=२०२४-०४-१४]
@@ -974,7 +950,7 @@ test "a short date with no base, or too far from it, holds up only short ones" {
     Back by 20 Jeth [AD=2024-06-02].
     ## 25 Baisakh [AD=2024-05-07]
     """
-  expect_short(notes, 5)
+  expect_month_flags(notes, 5)
 }
 
 test "a weekday's calendar has to be the nearer, and a heading goes by the last heading" {
@@ -991,11 +967,11 @@ test "a weekday's calendar has to be the nearer, and a heading goes by the last 
     - १७ गते [AD=२०२४-०७-०१]: visa expires
     ## 8 Asar [AD=2024-06-22]
     """
-  expect_short(notes, 1)
+  expect_month_flags(notes, 1)
 }
 
 test "a range may be a base, or have no month" {
-  expect_short("""
+  expect_settled("""
     ## 10 April 2024 [BS=2080-12-28]
     ## 12-15 April [BS=2080-12-30..2081-01-03]
     Porters were hired for April 12 to 15, 2024 [BS=2080-12-30..2081-01-03].
@@ -1006,8 +982,8 @@ test "a range may be a base, or have no month" {
     We are away from 28 April [BS=2081-01-16] to 3 May [BS=2081-01-21].
     """)
   range = "12-15 April 2024 [BS=2080-12-30..2081-01-03]\n"
-  expect_short(range + each("12 तारिक [BS=2080-12-30]", "5 तारिक [BS=2081-01-23]"))
-  expect_short(range + each("11 तारिक", "6 तारिक", "५ गतेदेखि ४ गतेसम्म", "30-31 तारिख"), 1)
+  expect_settled(range + each("12 तारिक [BS=2080-12-30]", "5 तारिक [BS=2081-01-23]"))
+  expect_month_flags(range + each("11 तारिक", "6 तारिक", "५ गतेदेखि ४ गतेसम्म", "30-31 तारिख"), 1)
 }
 
 test "a weekday and a number are only a date if they stand alone at an entry's start" {
@@ -1023,13 +999,13 @@ test "a weekday and a number are only a date if they stand alone at an entry's s
     "| Tue | 16 |",
     "# Hours of sun 21",
   )
-  expect_short("15 April 2024 [BS=2081-01-03]\n{line}")
+  expect_settled("15 April 2024 [BS=2081-01-03]\n{line}")
 }
 
 test "a year that's near a short date holds it up if it disagrees" {
   entry = "## 12 Baisakh 2081 [AD=2024-04-24]\n"
-  expect_short(entry + each("२०७९ सालको बाढी १५ गते आयो।", "गत वर्ष १५ गते आयो।"), 1)
-  expect_short(entry + "## २०८१ साल १५ गते [AD=२०२४-०४-२७]")
+  expect_month_flags(entry + each("२०७९ सालको बाढी १५ गते आयो।", "गत वर्ष १५ गते आयो।"), 1)
+  expect_settled(entry + "## २०८१ साल १५ गते [AD=२०२४-०४-२७]")
   titled = entry + "# 2025 field season\n## १५ गते\n## 16 Baisakh"
   expect paired(titled) == titled
 }
@@ -1037,10 +1013,10 @@ test "a year that's near a short date holds it up if it disagrees" {
 test "a short date may be in a writer's pair" {
   notes = "## 13-15 April 2024 (1-3 Baisakh)\n## 15 April 2024 (३ गते)\n## 16 April 2024, ४ गते\n"
     + "## ५ गते (17 April)\n## ६ गते [AD=२०२४-०४-१८]\n## ७ गते / 19 तारिख\n## Sat 20 (८ गते)\n"
-  expect_short(notes)
+  expect_settled(notes)
   expect paired(notes.replace("2024,", "2024 [BS=2081-01-04],")) == notes
-  expect_short("15 April 2024 (नेपाली ३ गते)")
-  expect_short("Away " + each("13-15 April 2024 (१-३ गते)", "१६-२१ गते (28 April to 3 May 2024)"))
+  expect_settled("15 April 2024 (नेपाली ३ गते)")
+  expect_settled("Away " + each("13-15 April 2024 (१-३ गते)", "१६-२१ गते (28 April to 3 May 2024)"))
 }
 
 test "a wrong pair with a short date is flagged, and is no base" {
@@ -1052,13 +1028,13 @@ test "a wrong pair with a short date is flagged, and is no base" {
     "13-15 April (२-३ गते)",
   )
   notes = "## 13 April 2024 [BS=2081-01-01]\n## {entry}\n## 16 April [BS=2081-01-04]"
-  expect paired(notes) == notes and flags(notes).size == 1
+  expect_flag_count(notes, 1)
   expect flags("## 15 April 2024 (४ गते)\n## ६ गते")[1].ends_with("write the month")
 }
 
 test "a short entry takes its month from its partner, however far off its base is" {
   entry = each("५ गते (18 May)", "| ५ गते | 18 May |", "शनिबार ५ गते = 18 May")
-  expect_short("1 Baisakh 2081 [AD=2024-04-13]\n{entry}\n६ गते [AD=२०२४-०५-१९]")
+  expect_settled("1 Baisakh 2081 [AD=2024-04-13]\n{entry}\n६ गते [AD=२०२४-०५-१९]")
 }
 
 test "a short date in prose may look back, and is flagged if its sentence has another month" {
@@ -1072,7 +1048,7 @@ test "a short date in prose may look back, and is flagged if its sentence has an
     अर्को बैठक असार १० गते [AD=२०२४-०६-२४] बसेपछि टोली १५ गते फर्कनेछ।
     ## 13 Baisakh 2081 [AD=2024-04-25]
     """
-  expect_short(notes, 4)
+  expect_month_flags(notes, 4)
 }
 
 test "another month is seen anywhere in the sentence, or in a heading of its own" {
@@ -1084,7 +1060,7 @@ test "another month is seen anywhere in the sentence, or in a heading of its own
     "## @: जेठको योजना",
     "# Jeth\n\n## @",
   )
-  expect_short("## 12 Baisakh 2081 [AD=2024-04-24]\n" + lines.replace("@", "१५ गते"), 1)
+  expect_month_flags("## 12 Baisakh 2081 [AD=2024-04-24]\n" + lines.replace("@", "१५ गते"), 1)
 }
 
 test "its own month, the other calendar or another sentence holds nothing up" {
@@ -1095,32 +1071,34 @@ test "its own month, the other calendar or another sentence holds nothing up" {
     "- असारमा रोपाइँ\n- बैठक @\n\nजेठमा बिदा",
     "असारमा रोपाइँ\n@: बैठक",
   )
-  expect_short("## 12 Baisakh 2081 [AD=2024-04-24]\n" + lines.replace("@", "१५ गते [AD=२०२४-०४-२७]"))
-  expect_short("28 Baisakh 2081 [AD=2024-05-10]: rain\nबैठक २ गते [AD=२०२४-०५-१५] हुनेछ")
-  expect_short("15 April 2024 [BS=2081-01-03]\nTue 16 [BS=2081-01-04]: we may march")
+  expect_settled(
+    "## 12 Baisakh 2081 [AD=2024-04-24]\n" + lines.replace("@", "१५ गते [AD=२०२४-०४-२७]")
+  )
+  expect_settled("28 Baisakh 2081 [AD=2024-05-10]: rain\nबैठक २ गते [AD=२०२४-०५-१५] हुनेछ")
+  expect_settled("15 April 2024 [BS=2081-01-03]\nTue 16 [BS=2081-01-04]: we may march")
 }
 
 test "under a month's heading, a short entry is anywhere in the month that keeps the order" {
   month = "# Asar 2081\n## २ गते [AD=२०२४-०६-१६]\n## २८ गते [AD=२०२४-०७-१२]\n"
-  expect_short(each("", "## 9 May 2024 [BS=2081-01-27]\n") + month)
-  expect_short(month + "बैठक २ गते [AD=२०२४-०७-१७] हुनेछ।\n## 13 तारिख [BS=2081-03-29]")
-  expect_short(month.trim_prefix("# "))
-  expect_short(month + "## २ गते\n## २९ गते", 2)
-  expect_short(month + "## 1 Saun [AD=2024-07-16]\n## २ गते [AD=२०२४-०७-१७]")
-  expect_short("## ५ गते\n" + month, 1)
-  expect_short("# Asar 2081\n" + each("## 15 तारिख", "## Sun 16", "## ३२ गते"), 1)
+  expect_settled(each("", "## 9 May 2024 [BS=2081-01-27]\n") + month)
+  expect_settled(month + "बैठक २ गते [AD=२०२४-०७-१७] हुनेछ।\n## 13 तारिख [BS=2081-03-29]")
+  expect_settled(month.trim_prefix("# "))
+  expect_month_flags(month + "## २ गते\n## २९ गते", 2)
+  expect_settled(month + "## 1 Saun [AD=2024-07-16]\n## २ गते [AD=२०२४-०७-१७]")
+  expect_month_flags("## ५ गते\n" + month, 1)
+  expect_month_flags("# Asar 2081\n" + each("## 15 तारिख", "## Sun 16", "## ३२ गते"), 1)
 }
 
 test "a base above a month's or a year's heading doesn't overrule it" {
   entry = "## 28 Chait 2080 [AD=2024-04-10]\n"
-  expect_short(entry + "# 2081\n## २ गते [AD=२०२४-०४-१४]")
-  expect_short(entry + each("# 2082\n## २ गते", "# Asar 2081\nबैठक २ गते हुनेछ।"), 1)
+  expect_settled(entry + "# 2081\n## २ गते [AD=२०२४-०४-१४]")
+  expect_month_flags(entry + each("# 2082\n## २ गते", "# Asar 2081\nबैठक २ गते हुनेछ।"), 1)
 }
 
 test "a long diary whose year is only in prose is flagged with both years" {
   notes = "Our permit is dated 1 April 2024 [BS=2080-12-19].\n## 12 April\n## 20 June\n"
     + "## 1 September\n## 15 November\n## 10 January\n## 3 March\n"
-  expect paired(notes) == notes and flags(notes).size == 6
+  expect_flag_count(notes, 6)
   expect flags(notes)[0] == "could be 2023-04-12 AD or 2024-04-12 AD"
   expect flags(notes)[5] == "could be 2024-03-03 AD or 2025-03-03 AD"
 }
@@ -1192,9 +1170,9 @@ test "a short date is read as by trying every day" (
       notes = "{heading}## {named.date(base)}{named.mark(base)}\n"
         + style.in_digits("{place.lead}{weekday}{date_parts(day, meant.1).2}{marker.word}")
       if short_readings(days, (base, style.is_nepali), meant, marker) is [only] {
-        expect_short(notes + Style { ..style, is_nepali: only.1 }.mark(only.0))
+        expect_settled(notes + Style { ..style, is_nepali: only.1 }.mark(only.0))
       } else {
-        expect_short(notes, 1)
+        expect_month_flags(notes, 1)
       }
     }
   }
@@ -1203,7 +1181,7 @@ test "a short date is read as by trying every day" (
 test "a short heading is converted where a deadline gets the full one flagged" {
   section = "## 10 April 2024 [BS=2080-12-28]\n- 3 March 2025 [BS=2081-11-19]\n"
   expect flags(section + "## चैत २९ गते") == ["could be 2081-12-29 BS or 2080-12-29 BS"]
-  expect_short(section + "## २९ गते [AD=२०२४-०४-११]\n## चैत ३० गते [AD=२०२४-०४-१२]")
+  expect_settled(section + "## २९ गते [AD=२०२४-०४-११]\n## चैत ३० गते [AD=२०२४-०४-१२]")
 }
 
 test "two days with a slash before a month's name are flagged wherever they stand" {
@@ -1218,19 +1196,14 @@ test "two days with a slash before a month's name are flagged wherever they stan
 test "a day after the month's name is flagged along with the slashed ones" {
   notes =
     "## 11 October 2024 [BS=2081-06-25]\n## " + each("12/10 असोज २६ गते", "12/13 October 3 goats")
-  expect paired(notes) == notes and flags(notes) == ["a range of days; write each date in full"]
+  expect_flags(notes, ["a range of days; write each date in full"])
 }
 
 expect paired("## 12/13 [BS=2081-08-28] October 2024") == "## 12/13 October 2024"
 
 test "figures are still a date if no month's name is straight after two days" {
   line = each("15/4@: April rains", "15/4@ may be wet", "15/4/2024@ April rains", "15।4@ बैशाख")
-  expect_short("14 April 2024 [BS=2081-01-02]\n" + line.replace("@", " [BS=2081-01-03]"))
-}
-
-// The notes get just the brackets that they show, and no flags.
-fn expect_settled(notes: Str) {
-  expect pair(notes, team()) == Paired { text: notes, notices: [] }
+  expect_settled("14 April 2024 [BS=2081-01-02]\n" + line.replace("@", " [BS=2081-01-03]"))
 }
 
 test "an old log in a block gets no brackets, and holds up no entry" {
@@ -1264,7 +1237,7 @@ test "a block ends a sentence, and a date under it may be a deadline" {
 test "a block doesn't hide a garbled counterpart or a year on the line above" {
   notes =
     "10 April 2024 [BS=2080-12-28]\n" + each("6 Baisakh = 18.4", "12 April - 2022") + "\n```\n```"
-  expect paired(notes) == notes and flags(notes).size == 1
+  expect_flag_count(notes, 1)
 }
 
 // The scraps that `picks` choose, but for any backticks.
@@ -1415,8 +1388,7 @@ test "a date whose counterpart in a span is another day is flagged" {
     "30 Chait, 1 Baisakh, 3 Baisakh (`12 April`, `14 April`, `15 April`)",
   )
   notes = "## 10 April 2024 [BS=2080-12-28]\n{line}"
-  expect paired(notes) == notes
-  expect flags(notes) == ["the date beside it is another day: 2081-01-01 BS is 2024-04-13 AD"]
+  expect_flags(notes, ["the date beside it is another day: 2081-01-01 BS is 2024-04-13 AD"])
 }
 
 test "any other span is no counterpart, and makes no wrong pair" {
@@ -1506,15 +1478,14 @@ test "a date before a writer's bracket gains no other, and is flagged just if th
   bracket = style.mark(if is_right { offset } else { offset + 1 })
   for layout in ["@ \"!\"", "'@'!", "@ `!`", "**@** (“!”)", "@ `'!'`", "@ = `!`", "! (@)"] {
     notes = layout.replace("@", style.date(offset)).replace("!", bracket.trim())
-    result = pair(notes, team())
-    expect result.text == notes and result.notices.size == if is_right { 0 } else { 1 }
+    expect_flag_count(notes, if is_right { 0 } else { 1 })
   }
 }
 
 test "a date straight before a writer's bracket gains no other, whatever that holds" {
   bracket = each("[AD=2024-04-13]", "[BS=2081-13-45]", "[BS=2081-01-01..2081-01-03]")
   notes = "13 April 2024 '{bracket}'"
-  expect paired(notes) == notes and flags(notes).size == 1
+  expect_flag_count(notes, 1)
 }
 
 test "a writer's bracket is only the counterpart of a date beside it, and gives none a year" {
@@ -1545,7 +1516,7 @@ test "a year in a date's sentence is a rival, though the sentence is long or wra
     "२०७९ सालमा ठूलो बाढी\nबैशाख १२ गते आयो।",
   )
   notes = "## 10 April 2024 [BS=2080-12-28]\n{sentence}\n## 11 April 2024 [BS=2080-12-29]"
-  expect paired(notes) == notes and flags(notes).size == 1
+  expect_flag_count(notes, 1)
 }
 
 test "a year in another sentence, item or entry is no rival" {
@@ -1623,8 +1594,7 @@ test "however a sentence is wrapped, a year anywhere in it holds up its date, an
   notes = "## 10 April 2024 [BS=2080-12-28]\n{sentence}\n## 25 April [BS=2081-01-13]"
     .replace("@", if agrees { date + mark } else { date })
     .replace("9 April 2024", "9 April 2024 [BS=2080-12-27]")
-  result = pair(notes, team())
-  expect result.text == notes and result.notices.size == if agrees { 0 } else { 1 }
+  expect_flag_count(notes, if agrees { 0 } else { 1 })
 }
 
 test "no sentence runs across what parts its lines" {
@@ -1658,7 +1628,7 @@ test "a year that agrees only settles a date in prose if the nearest on each sid
     "In 2024 we heard that\nin 2022 the flood came on 12 April.",
     "# 2024 field season\nIn 2022 the flood came on\n12 April.",
   )
-  expect paired(notes) == notes and flags(notes) == ["could be 2024-04-12 AD or 2022-04-12 AD"]
+  expect_flags(notes, ["could be 2024-04-12 AD or 2022-04-12 AD"])
 }
 
 test "a sentence may end at a wrapped year, or at the dot of a month" {
@@ -1687,12 +1657,11 @@ test "prose after an old date that begins a line is flagged with both years" {
     २०७९ बैशाख १२ गते [AD=२०२२-०४-२५] बाढी आएको थियो।
     हामी ५ गते फर्कन्छौं।
     """
-  expect paired(notes) == notes
-  expect flags(notes) == [
+  expect_flags(notes, [
     "could be 2022-04-15 AD or 2024-04-15 AD",
     "could be 2022-04-20 AD or 2024-04-20 AD",
     "could be 2079-01-05 BS or 2081-01-05 BS; write the month",
-  ]
+  ])
 }
 
 test "a weekday settles prose after an old date, and an old heading needs none" {
@@ -1783,7 +1752,6 @@ test "however a pair is laid out, its dates gain nothing, and other dates each g
   style: Style,
   is_right: Bool,
 ) {
-  known = team()
   first = Int(day) % (days_in_table - 1)
   second = if is_right { first } else { first + 1 }
   other = Style { ..style, is_nepali: not style.is_nepali }
@@ -1796,9 +1764,7 @@ test "however a pair is laid out, its dates gain nothing, and other dates each g
       .replace("&", eras.1)
       .replace("@", style.date(first) + if is_pair { "" } else { style.mark(first) })
       .replace("!", other.date(second) + if is_pair { "" } else { other.mark(second) })
-    result = pair(notes, known)
-    expect result.text == notes
-    expect result.notices.size == if is_stated and not is_right { 1 } else { 0 }
+    expect_flag_count(notes, if is_stated and not is_right { 1 } else { 0 })
   }
 }
 
@@ -1838,5 +1804,5 @@ test "a colon parts a date from a later year, but not from an earlier one" {
 }
 
 test "a short entry may look back to a day that no later month has" {
-  expect_short("## 24 July 2026 [BS=2083-04-08]\n- 32 गते [AD=2026-07-16]")
+  expect_settled("## 24 July 2026 [BS=2083-04-08]\n- 32 गते [AD=2026-07-16]")
 }
