@@ -1,5 +1,6 @@
+// What holds of any notes. The tests of each subject are beside the code for it.
 import sim
-import time
+import ./almanac { DateForm, DayOfMonth, Joiner, Style, date_parts, days_in_table, month_name }
 import ./checks {
   expect_flag_count, expect_flags, expect_month_flags, expect_settled, flags, paired,
 }
@@ -334,69 +335,6 @@ test "any jumble of the parts of dates keeps its text, and is stable" (picks: Li
   expect paired(once) == once
 }
 
-// The tests below work out their own calendar, from this copy of the sample's table.
-const month_lengths = [
-  [31, 31, 31, 32, 31, 31, 30, 29, 30, 29, 30, 30],
-  [31, 31, 32, 31, 31, 31, 30, 29, 30, 29, 30, 30],
-  [31, 32, 31, 32, 31, 30, 30, 30, 29, 29, 30, 30],
-  [31, 32, 31, 32, 31, 30, 30, 30, 29, 30, 29, 31],
-  [31, 31, 32, 31, 31, 31, 30, 29, 30, 29, 30, 30],
-  [31, 31, 32, 31, 31, 31, 30, 29, 30, 29, 30, 30],
-]
-
-const days_in_table = 2191
-const april_14_2021 = 18_731
-const nepali_months = "बैशाख Jeth असार Saun भदौ Asoj कात्तिक Mangsir पुस Magh फागुन Chait"
-
-// Returns the year, month and day that come `offset` days into the table.
-fn date_parts(offset: Int, is_nepali: Bool) -> (Int, Int, Int) {
-  if not is_nepali {
-    date = time.Date.from_day_number(april_14_2021 + offset)
-    return (date.year, date.month, date.day)
-  }
-
-  var left = offset
-  for year, lengths in month_lengths {
-    for month, length in lengths {
-      if left < length { return (2078 + year, month + 1, left + 1) }
-      left -= length
-    }
-  }
-
-  panic("the day is beyond the table")
-}
-
-type Layout = day_first | month_first | year_first | figures
-data Style { is_nepali: Bool, is_devanagari: Bool, layout: Layout }
-
-fn Style.in_digits(self, text: Str) -> Text {
-  devanagari = "०१२३४५६७८९".char_list()
-  Text.from_chars(text.char_list().map(c => {
-    if @is_devanagari and c.to_digit(10) is some(digit) { devanagari[digit] } else { c }
-  }))
-}
-
-fn month_name(month: Int, is_nepali: Bool) -> Text {
-  if is_nepali { nepali_months.words().list()[month - 1] } else { time.month_names[month - 1] }
-}
-
-fn Style.date(self, offset: Int) -> Text {
-  (year, month, day) = date_parts(offset, @is_nepali)
-  name = month_name(month, @is_nepali)
-  @in_digits(match @layout {
-    :day_first => "{day} {name} {year}"
-    :month_first => "{name} {day}, {year}"
-    :year_first => "{year} साल {name} {day} गते"
-    :figures => "{year}/{month}/{day}"
-  })
-}
-
-fn Style.mark(self, offset: Int) -> Text {
-  (year, month, day) = date_parts(offset, not @is_nepali)
-  era = if @is_nepali { "AD" } else { "BS" }
-  @in_digits(" [{era}={year}-{month.zero_pad(2)}-{day.zero_pad(2)}]")
-}
-
 test "every day of the table gets its counterpart" {
   style = Style { is_nepali: each(true, false), is_devanagari: false, layout: :day_first }
   known = team()
@@ -406,18 +344,8 @@ test "every day of the table gets its counterpart" {
   }
 }
 
-table Joiner | opening: Str     | closing: Str {
-  bracket    | " ("             | ")"
-  wrapped    | "\n["            | "]"
-  slash      | " / "            | ""
-  equals     | " = "            | ""
-  that_is    | ", i.e. "        | ""
-  tadanusar  | " तदनुसार "       | ""
-  label      | " 10:30 (date: " | ")"
-}
-
 // What a date already has beside it.
-type Beside = nothing | stale_mark | damaged_mark | own(Joiner, Layout, is_right: Bool)
+type Beside = nothing | stale_mark | damaged_mark | own(Joiner, DateForm, is_right: Bool)
 data Entry { day: u16, style: Style, is_in_prose: Bool, beside: Beside }
 
 test "whatever its neighbors, a full date ends up with one counterpart or a flag" (
@@ -714,12 +642,10 @@ test "a counterpart in an unknown spelling, or both wrong and misspelled, doesn'
   expect_flags(notes, ["what's beside it may be its counterpart, {due}; correct or reword that"])
 }
 
-type Number = Int where 1 <= it <= 32
-
 test "a bracketed number and unknown word hold up a date just if either fits its counterpart" (
   day: u16,
   style: Style,
-  other: Number,
+  other: DayOfMonth,
   slip: u8,
 ) {
   known = team()
@@ -845,21 +771,10 @@ test "a range has one counterpart, which replaces either form" {
   expect paired("We walked {date} [BS={stale}].") == "We walked {date}{due}."
 }
 
-// The range from the day at `offset` to the day `last` of its month.
-fn Style.range(self, offset: Int, last: Int) -> Text {
-  (year, month, day) = date_parts(offset, @is_nepali)
-  name = month_name(month, @is_nepali)
-  @in_digits(match @layout {
-    :day_first | :figures => "{day}-{last} {name} {year}"
-    :month_first => "{name} {day} to {last}, {year}"
-    :year_first => "{year} साल {name} {day} गतेदेखि {last} गतेसम्म"
-  })
-}
-
 test "a range gets a bracket with just its first and last days, or else a flag" (
   day: u16,
   style: Style,
-  last: Number,
+  last: DayOfMonth,
 ) {
   offset = Int(day) % days_in_table
   (year, month, first) = date_parts(offset, style.is_nepali)
@@ -1119,7 +1034,8 @@ table Standpoint | lead: Str  | days_back: Int {
 
 type DaysAway = Int where -35 <= it <= 35
 
-// Lists the readings that the ticket leaves, as days into the table and whether each is Nepali.
+// Lists the readings that the rules under "Short dates" in README.md leave, as days into the table
+// and whether each is Nepali.
 fn short_readings(
   days: [Int],
   base: (Int, Bool),
