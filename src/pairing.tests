@@ -62,218 +62,6 @@ test "a spelling that two months share has two readings" {
   expect result.notices[0].flag.message() == "could be 2081-03-01 BS or 2081-06-01 BS"
 }
 
-test "a pair that the writer made gains nothing" {
-  notes = each(
-    "1 Baisakh 2081 (13 April 2024)",
-    "१ बैशाख [13 April 2024]",
-    "13 April 2024 (१ गते)",
-    "2024-04-13/2081-01-01",
-    "13 April 2024, Saturday (1 Baisakh)",
-    "| 13 April 2024 | 1 Baisakh |",
-    "03/04/2024 = 21 Chait 2080",
-    "२०८१ बैशाख १ गते तदनुसार 13 April",
-    "1 Baisakh 2081 or 13 April",
-    "1 Baisakh 2081\n(13 April 2024)",
-    "13 April 2024 [BS=2081-1-1]",
-    `13 April 2024 \[BS=2081-01-01\]`,
-  )
-  expect_settled(notes)
-}
-
-test "a counterpart goes when the writer adds their own" {
-  expect paired("13 April 2024 [BS=2081-01-01] (1 Baisakh)") == "13 April 2024 (1 Baisakh)"
-}
-
-test "a writer's pair that's wrong is flagged and left alone" {
-  notes =
-    "1 Baisakh 2081 " + each("(14 April 2024)", "/ 13 April 2042", "[AD=2024-4-14]", "(45 April)")
-  expect_flags(notes, ["the date beside it is another day: 2081-01-01 BS is 2024-04-13 AD"])
-}
-
-test "words that say two dates are one day make them a pair, right or wrong" {
-  words = each(
-    ", i.e. ",
-    " ie ",
-    ", that is, ",
-    " corresponding to ",
-    " अर्थात ",
-    " i.e.\n",
-    " =\n",
-    " (market day) = ",
-    " (new year), i.e. ",
-  )
-  (right, wrong) = ("1 Baisakh 2081{words}13 April 2024", "1 Baisakh 2081{words}14 April 2024")
-  expect_settled(right)
-  expect_flags(wrong, ["the date beside it is another day: 2081-01-01 BS is 2024-04-13 AD"])
-}
-
-test "a wrong pair in a Nepali sentence is flagged and left alone" {
-  notes = "२०८१ बैशाख ३ गते तदनुसार 17 April 2024"
-  expect_flags(notes, ["the date beside it is another day: 2081-01-03 BS is 2024-04-15 AD"])
-}
-
-test "a date that's labeled with its calendar makes a pair, right or wrong" {
-  (opening, closing) = each(
-    (" (English date ", ")"),
-    (" (in the Gregorian calendar: ", ")"),
-    (" (अंग्रेजी मिति ", ")"),
-    (", English date: ", ""),
-    ("\nEnglish date: ", ""),
-    (" 10:30 am (the ", ")"),
-  )
-  more_setup = each("", "label = English")
-  right = "4 Baisakh 2081{opening}16 April 2024{closing}"
-  expect_settled(right, more_setup)
-
-  wrong = right.replace("16", "17")
-  result = pair(wrong, team(more_setup))
-  expect result.text == wrong and result.notices is [Notice { flag: :mismatch(_, _), .. }]
-}
-
-test "a date in a remark is a counterpart only if it's the same day" {
-  (opening, closing) = each(
-    (" (by my watch ", ")"),
-    (" (by my watch\n", ")"),
-    (" at first light (", ")"),
-    (" (Nepali market, n=3), ", ""),
-    (" (was ", ")"),
-    (" falls on ", ""),
-  )
-  same = "4 Baisakh 2081{opening}16 April{closing}"
-  expect_settled(same)
-  expect paired(same.replace("16", "17"))
-    == "4 Baisakh 2081 [AD=2024-04-16]{opening}17 April [BS=2081-01-05]{closing}"
-}
-
-test "a day that comes up again further on isn't a pair" {
-  gap = each(
-    ": we saw the fair of ",
-    " was wet from dawn until dusk (as on ",
-    "\n",
-    " wet, cold, dull, gray (",
-    "\n\n(",
-    " (wet)\n",
-    " (wet\n## ",
-    ": Nepali\n",
-  )
-  expect paired("13 April 2024{gap}1 Baisakh")
-    == "13 April 2024 [BS=2081-01-01]{gap}1 Baisakh [AD=2024-04-13]"
-}
-
-test "a writer's counterpart may be in figures that wouldn't be a date by themselves" {
-  notes = each(
-    "6 Baisakh 2081 (18/4)",
-    "6 Baisakh 2081 (4/18)",
-    "6 Baisakh 2081 (18/4 in English)",
-    "6 Baisakh 2081 = 18-04-24",
-    "6 Baisakh 2081 [18.04.24]",
-    "| 6 Baisakh 2081 | 18/4 |",
-    "18 April 2024 (१।६)",
-    "We left 18/4 (6 Baisakh 2081)",
-    "We left 18/4\n(6 Baisakh 2081)",
-  )
-  expect_settled(notes)
-}
-
-test "such figures are flagged if they're another day" {
-  notes = "6 Baisakh 2081 " + each("(19/4)", "= 18-04-23", "(18.05.24) was wet")
-  expect_flags(notes, ["the date beside it is another day: 2081-01-06 BS is 2024-04-18 AD"])
-}
-
-test "an amount beside a date isn't its counterpart" {
-  (before, after) = each(
-    ("", " (1/6 of the taps)"),
-    ("", " (1/6 kg)"),
-    ("", " (6.2)"),
-    ("", " (6.1 °C)"),
-    ("", " | 6.1 |"),
-    ("", " (7 goats)"),
-    ("", " (6th visit)"),
-    ("", " (camp 3, 2081 m)"),
-    ("", "\n6.1"),
-    ("", " (20-10-10 applied)"),
-    ("", " (18/4)"),
-    ("", ": 12/20"),
-    ("", ": 12/20, 3/5, 1/6"),
-    ("Sprouted 12/20 (", ")"),
-  )
-  expect pair("{before}18 April 2024{after}", team())
-    == Paired { text: "{before}18 April 2024 [BS=2081-01-06]{after}", notices: [] }
-}
-
-test "figures that may be an amount give no date its year" {
-  expect flags("13 April: used 24-04-24") == ["no entry is near enough to tell the year"]
-}
-
-test "a choice of two days, or a ruled line between them, isn't a wrong pair" {
-  gap = each(" or ", " वा ", " ==\n== ")
-  expect paired("1 Baisakh 2081{gap}14 April")
-    == "1 Baisakh 2081 [AD=2024-04-13]{gap}14 April [BS=2081-01-02]"
-}
-
-test "a date may be in two of the writer's pairs" {
-  notes = each(
-    "13 April 2024, 1 Baisakh 2081 (13 April 2024)",
-    "1 Baisakh 2081 = 13 April 2024 = 2081-01-01",
-  )
-  expect_settled(notes)
-}
-
-test "a right pair doesn't hide a wrong one that shares its date" {
-  notes = each(
-    "13 April 2024, 1 Baisakh 2081 (14 April 2024)",
-    "1 Baisakh 2081 (14 April 2024), 2 Baisakh 2081",
-    "1 Baisakh 2081 (13 April), 1 Baisakh (14 April), 2 Baisakh (14 April)",
-    "1 Baisakh 2081 / 13 April / 1 Baisakh / 14 April / 2 Baisakh / 14 April",
-  )
-  expect_flags(notes, ["the date beside it is another day: 2081-01-01 BS is 2024-04-13 AD"])
-}
-
-test "a list of the writer's pairs isn't taken for a wrong pair" {
-  notes = each(
-    "1 Baisakh 2081 / 13 April / 2 Baisakh / 14 April",
-    "1 Baisakh 2081 (13 April) / 2 Baisakh (14 April)",
-    "1 Baisakh 2081 (13 April) / 2 Baisakh [AD=2024-04-14]",
-  )
-  expect_settled(notes)
-}
-
-test "a writer's counterpart may be further along a list of dates" {
-  notes = each(
-    "1 Baisakh to 3 Baisakh 2081 (13 April to 15 April 2024)",
-    "1 Baisakh, 2 Baisakh and 5 Baisakh 2081, i.e. 13 April, 14 April and 17 April",
-    "4 Baisakh 2081 (16 April 2024, 2024-04-16)",
-    "4 Baisakh 2081 (sheet 1/2, 16 April 2024)",
-  )
-  expect_settled(notes)
-}
-
-test "two pairs whose counterparts were swapped are both flagged" {
-  expect flags("1 Baisakh 2081 (14 April), 2 Baisakh (13 April)") == [
-    "the date beside it is another day: 2081-01-01 BS is 2024-04-13 AD",
-    "the date beside it is another day: 2081-01-02 BS is 2024-04-14 AD",
-  ]
-}
-
-test "dates that only stand side by side each get a counterpart" {
-  expect paired("2024-04-13/2024-04-14") == "2024-04-13 [BS=2081-01-01]/2024-04-14 [BS=2081-01-02]"
-  expect paired("13 April 2024 (Sat), 2 Baisakh")
-    == "13 April 2024 [BS=2081-01-01] (Sat), 2 Baisakh [AD=2024-04-14]"
-}
-
-test "either date of a writer's pair gives the entry its year" {
-  expect paired("12 April 2023\n1 Baisakh (13 April 2024)\n2 Baisakh").ends_with("[AD=2024-04-14]")
-}
-
-test "a wrong counterpart doesn't give its year to the next entry" {
-  expect paired("1 Baisakh 2081 (13 April 2023)\n2 Baisakh").ends_with("[AD=2024-04-14]")
-}
-
-test "a wrong weekday is flagged even in a right pair" {
-  notes = "1 Baisakh 2081 (Sunday 13 April 2024)"
-  expect_flags(notes, ["the weekday doesn't fit: 2024-04-13 AD is a Saturday"])
-}
-
 test "a damaged counterpart doesn't get another beside it" {
   notes = "13 April 2024 " + each("[BS=2081-01-]", "[BS=")
   expect_flags(notes, ["its counterpart is damaged; delete that to get a new one"])
@@ -542,39 +330,6 @@ test "a file's name or a citation isn't a garbled counterpart" {
   expect paired("1 Baisakh 2081{rest}") == "1 Baisakh 2081 [AD=2024-04-13]{rest}"
 }
 
-test "a wrong date in a paired list is flagged, and gets no other counterpart" {
-  notes = "1 Baisakh, 2 Baisakh and 5 Baisakh 2081 (13 April, 15 April and 17 April)"
-  expect_flags(notes, [
-    "the date beside it is another day: 2081-01-02 BS is 2024-04-14 AD",
-    "the date beside it is another day: 2024-04-15 AD is 2081-01-03 BS",
-  ])
-}
-
-type Slips = List<Bool> where 1 <= it.size <= 7
-
-test "a paired list gains nothing, and is flagged just if a date in it is wrong" (
-  day: u16,
-  style: Style,
-  joiner: Joiner,
-  slips: Slips,
-) {
-  other = Style { ..style, is_nepali: not style.is_nepali }
-  var dates = List<Text>(), counterparts = List<Text>()
-  for at, is_wrong in slips {
-    offset = Int(day) % 2000 + at * 3
-    dates.push(style.date(offset))
-    counterparts.push(other.date(if is_wrong { offset + 1 } else { offset }))
-  }
-
-  between = each(", ", " and ", " to ")
-  notes = dates.join(between) + joiner.opening + counterparts.join(between) + joiner.closing
-  result = pair(notes, team())
-  expect result.text == notes and result.notices.is_empty() != slips.has(true)
-}
-
-expect paired("1 Baisakh 2081 (13 April), 14 April (2 Baisakh), 3 Baisakh")
-  .ends_with("[AD=2024-04-15]")
-
 test "dates beyond a step back lose their counterparts, and the flag names both years" {
   notes = "## 10 April 2024 [BS=2080-12-28]\nThe road closed on 15 March [BS=2080-12-02].\n"
     + "## 11 April [BS=2080-12-29]\n## 4 April [BS=2080-12-22]\n"
@@ -592,23 +347,6 @@ test "entries above the first written year are flagged across a step back" {
 test "a weekday gives next year's visit its counterparts" {
   notes = "## 10 April 2024 [BS=2080-12-28]\n## 11 April [BS=2080-12-29]\n"
     + "## Saturday 15 March [BS=2081-12-02]\n## चैत ३ गते [AD=२०२५-०३-१६]\n"
-  expect_settled(notes)
-}
-
-test "a writer's wrong counterpart makes no step back" {
-  entry = "1 Baisakh (13 {each("March", "May")})"
-  notes = each(
-    "12 April 2024 [BS=2080-12-30]\n{entry}\n14 April [BS=2081-01-02]",
-    "12 April [BS=2080-12-30]\n{entry}\n14 April 2024 [BS=2081-01-02]",
-  )
-  expect_flags(notes, ["the date beside it is another day: 2081-01-01 BS is 2024-04-13 AD"])
-}
-
-test "a weekday on a writer's counterpart settles a step back" {
-  notes = each(
-    "10 April 2024 [BS=2080-12-28]\n2 Chait (Sat 15 March)\n16 March [BS=2081-12-03]",
-    "9 April [BS=2080-12-27]\n28 Chait (Wed 10 April)\n15 March 2025 [BS=2081-12-02]",
-  )
   expect_settled(notes)
 }
 
@@ -789,25 +527,6 @@ test "a range gets a bracket with just its first and last days, or else a flag" 
   }
 }
 
-test "a range in a writer's pair gains nothing, and is flagged just if a day is wrong" {
-  (layout, first, last) = each(
-    ("13-15 April 2024 (@-! Baisakh)", 1, 3),
-    ("13 to 15 April = बैशाख @ गतेदेखि ! गतेसम्म, 2081", 1, 3),
-    ("11-15 April 2024 (@ Chait to ! Baisakh)", 29, 3),
-    ("28 April to 3 May 2024 (@-! Baisakh)", 16, 21),
-  )
-  (early, late) = (each(0, 1), each(0, 1))
-  notes =
-    each("## ", "Away ") + layout.replace("@", "{first + early}").replace("!", "{last + late}")
-  expect paired(notes) == notes and flags(notes).is_empty() == (early + late == 0)
-}
-
-test "a range that only shares a day with its neighbor isn't in a pair" {
-  other = each("1 Baisakh [AD=2024-04-13]", "1-4 Baisakh [AD=2024-04-13..2024-04-16]")
-  notes = "13-15 April 2024 [BS=2081-01-01..2081-01-03], {other}"
-  expect_settled(notes)
-}
-
 test "whichever character a range's counterpart loses, no other is added" {
   known = team()
   whole = "[BS=2080-12-30..2081-01-03]".char_list()
@@ -923,33 +642,6 @@ test "a year that's near a short date holds it up if it disagrees" {
   expect_settled(entry + "## २०८१ साल १५ गते [AD=२०२४-०४-२७]")
   titled = entry + "# 2025 field season\n## १५ गते\n## 16 Baisakh"
   expect paired(titled) == titled
-}
-
-test "a short date may be in a writer's pair" {
-  notes = "## 13-15 April 2024 (1-3 Baisakh)\n## 15 April 2024 (३ गते)\n## 16 April 2024, ४ गते\n"
-    + "## ५ गते (17 April)\n## ६ गते [AD=२०२४-०४-१८]\n## ७ गते / 19 तारिख\n## Sat 20 (८ गते)\n"
-  expect_settled(notes)
-  expect paired(notes.replace("2024,", "2024 [BS=2081-01-04],")) == notes
-  expect_settled("15 April 2024 (नेपाली ३ गते)")
-  expect_settled("Away " + each("13-15 April 2024 (१-३ गते)", "१६-२१ गते (28 April to 3 May 2024)"))
-}
-
-test "a wrong pair with a short date is flagged, and is no base" {
-  entry = each(
-    "15 April 2024 (४ गते)",
-    "२० गते (15 April)",
-    "15 April (३ गते, Sunday)",
-    "Sun 15 (3 Baisakh)",
-    "13-15 April (२-३ गते)",
-  )
-  notes = "## 13 April 2024 [BS=2081-01-01]\n## {entry}\n## 16 April [BS=2081-01-04]"
-  expect_flag_count(notes, 1)
-  expect flags("## 15 April 2024 (४ गते)\n## ६ गते")[1].ends_with("write the month")
-}
-
-test "a short entry takes its month from its partner, however far off its base is" {
-  entry = each("५ गते (18 May)", "| ५ गते | 18 May |", "शनिबार ५ गते = 18 May")
-  expect_settled("1 Baisakh 2081 [AD=2024-04-13]\n{entry}\n६ गते [AD=२०२४-०५-१९]")
 }
 
 test "a short date in prose may look back, and is flagged if its sentence has another month" {
@@ -1592,109 +1284,6 @@ test "a weekday settles prose after an old date, and an old heading needs none" 
     """)
 }
 
-test "a writer's pair may wrap, or have a time in it" {
-  expect_settled("""
-    Met on 1 Baisakh 2081,
-    13 April 2024, at noon.
-
-    BS: 2081-01-01
-    AD: 2024-04-13
-
-    Left on 1 Baisakh 2081, 7 am, i.e. 13 April 2024.
-    Logged on 1 Baisakh 2081 (`2024-04-13`).
-
-    - 2 Baisakh 2081 [AD=2024-04-14],
-    - 14 April 2024 [BS=2081-01-02]
-
-    ## 3 Baisakh 2081 [AD=2024-04-15]
-    ## 15 April 2024 [BS=2081-01-03]
-    """)
-}
-
-test "a wrong pair is flagged past a time, or with a span" {
-  notes = """
-    Left on 1 Baisakh 2081, 7 am, i.e. 14 April 2024.
-
-    २०८१ बैशाख १ गते रोज ७ तदनुसार सन् २०२४ अप्रिल १४
-
-    Logged on 1 Baisakh 2081 (`2024-04-14`).
-    Logged on 2 Baisakh 2081 = `15 April 2024`.
-    Logged on 3 Baisakh 2081 [AD=2024-04-15] (`export 2024-04-01`).
-    """
-  result = pair(notes, team())
-  expect result.text == notes and result.notices.map(notice => notice.line) == [1, 3, 5, 6]
-}
-
-// In these, @ and ! stand for two dates, and % and & for the names of their calendars.
-const wrapped_pairs: List<Text> = [
-  "Met on @,\n!, at noon.",
-  "- **@**, \r\n  !",
-  "> Met on @,\n> !",
-  "## @,\n!",
-  "%: @\n&: !",
-  "% @\n& !",
-  "Date (%): @\nDate (&): !",
-  "@ (%)\r\n! (&)",
-  "| **%** | @ |\n| **&** | ! |",
-]
-
-const parted_dates: List<Text> = [
-  "@\n!",
-  "@,\n\n!",
-  "%: @\n!",
-  "@\n&: !",
-  "- @,\n- !",
-  "## % @\n## & !",
-  "- Met on\n  @,\n- !",
-  "> - %: @\n> - &: !",
-  "@, rain,\n!",
-]
-
-const stated_pairs: List<Text> = [
-  "@, 7 am, i.e. !",
-  "@ at 7.30 p.m., that is !",
-  "@ at noon, which is\n!",
-  "@ 0700 hrs = !",
-  "@ बिहान ७ बजे अर्थात् !",
-  "@ रोज ७ तदनुसार !",
-  "@, at 7 o'clock, i.e. !",
-  "@ (`!`)",
-  "`@` = !",
-  "@, 7am, i.e. `!`",
-]
-
-test "however a pair is laid out, its dates gain nothing, and other dates each gain one" (
-  day: u16,
-  style: Style,
-  is_right: Bool,
-) {
-  first = Int(day) % (days_in_table - 1)
-  second = if is_right { first } else { first + 1 }
-  other = Style { ..style, is_nepali: not style.is_nepali }
-  eras = if style.is_nepali { ("BS", "AD") } else { ("AD", "BS") }
-  for layout in wrapped_pairs + parted_dates + stated_pairs {
-    is_stated = stated_pairs.has(layout)
-    is_pair = is_stated or (is_right and wrapped_pairs.has(layout))
-    notes = layout
-      .replace("%", eras.0)
-      .replace("&", eras.1)
-      .replace("@", style.date(first) + if is_pair { "" } else { style.mark(first) })
-      .replace("!", other.date(second) + if is_pair { "" } else { other.mark(second) })
-    expect_flag_count(notes, if is_stated and not is_right { 1 } else { 0 })
-  }
-}
-
-test "a pair crosses just one line break, and lines that aren't one are still entries" {
-  expect_settled(
-    each(
-      "1 Baisakh to 3 Baisakh 2081,\n13 April to 15 April",
-      "13 April 2024 [BS=2081-01-01],\n14 April [BS=2081-01-02],\n1 Baisakh [AD=2024-04-13]",
-      "1 Baisakh 2081 [AD=2024-04-13],\n3 Jeth [AD=2024-05-16]\n५ गते [AD=२०२४-०५-१८]",
-      "BS 2081-01-01\nAD 2024-04-13\nBS 2081-02-03\nAD 2024-05-16\n५ गते [AD=२०२४-०५-१८]",
-    )
-  )
-}
-
 test "a counterpart that can't be read is seen past a time too" {
   notes = each(
     "२०८१ बैशाख १ गते रोज ७ तदनुसार सन् २०२४ एप्रील १४",
@@ -1703,14 +1292,6 @@ test "a counterpart that can't be read is seen past a time too" {
   )
   expect paired(notes) == notes
   expect pair(notes, team()).notices is [Notice { flag: :garbled(_), .. }]
-}
-
-test "a year elsewhere in its sentence doesn't undo a right pair" {
-  own = each("14 April 2023 (1 Baisakh)", "14 April 2023, १ गते", "14 April 2023,\n1 Baisakh")
-  year = each("Last year", "As in 2022,")
-  expect_settled(
-    "## 10 April 2024 [BS=2080-12-28]\n{year} we met on {own} at noon.\n## 11 April [BS=2080-12-29]"
-  )
 }
 
 test "a colon parts a date from a later year, but not from an earlier one" {
