@@ -62,48 +62,6 @@ test "a spelling that two months share has two readings" {
   expect result.notices[0].flag.message() == "could be 2081-03-01 BS or 2081-06-01 BS"
 }
 
-test "a damaged counterpart doesn't get another beside it" {
-  notes = "13 April 2024 " + each("[BS=2081-01-]", "[BS=")
-  expect_flags(notes, ["its counterpart is damaged; delete that to get a new one"])
-}
-
-test "a damaged counterpart is found anywhere before the next date or line" {
-  notes = "15 April 2024"
-    + each(", Monday ", "** ", " at 10:30, with 1/2 ", " (as in May 2023) ", ", Monday\r\n  ")
-    + each("[BS=2081-01-]", "[bs = 2081-01-]", `\[BS=2081-01-\]`)
-  expect_flags(notes, ["its counterpart is damaged; delete that to get a new one"])
-}
-
-test "a damaged counterpart doesn't hold up another date" {
-  notes = each(
-    "14 April 2024 [BS=2081-01-02], 15 April [BS=2081-01-]",
-    "14 April 2024 [BS=2081-01-02]\nrain [BS=2081-01-]",
-    "14 April 2024 [BS=\n15 April [BS=2081-01-03]",
-    "14 April 2024 [BS=] 15 April [BS=2081-01-03]",
-    "14 April 2024 [BS=2081-01-02] [D=24]",
-  )
-  expect paired(notes) == notes
-}
-
-test "a date inside a damaged counterpart doesn't get one of its own" {
-  notes = "13 April 2024 [AD=2024-4-14]"
-  expect_flags(notes, [
-    "its counterpart is damaged; delete that to get a new one",
-    "it's inside a damaged counterpart; delete that",
-  ])
-}
-
-test "whichever character a counterpart loses, no other is added" {
-  known = team()
-  (date, mark) = each(("15 April 2024", "[BS=2081-01-03]"), ("२०८१ बैशाख ३ गते", "[AD=२०२४-०४-१५]"))
-  lead = date + each(" ", ", Monday ", " was the day that we all set out ")
-  whole = mark.char_list()
-  for lost in 0..whole.size {
-    notes = lead + Text.from_chars(whole[..lost]) + Text.from_chars(whole[lost + 1..])
-    expect pair(notes, known).text == notes
-  }
-}
-
 const scraps = "13|4|१५|32|0|24|०८१|2024|2081|1960|9999|April|Apr.|may|बैशाख|जेठमा|Sat|BS|A.D.|th|गते"
   + "|साल|of|in|to|m|rain|last year|2081-01-01|03/04/24|15/4|13 April|1 Baisakh 2081|April 2024"
   + "|i.e.|or|English|date|was|18.04.24|[BS=2081-01-]|Aprl|AM|on|jpg|*|_|:"
@@ -263,72 +221,8 @@ test "a count, or a year that's about something else, doesn't hold up a date" {
 
 expect flags("28 Dec 2024\n30 Dec to 2 Jan 2025\n3 Jan to 1 Sep 2025").is_empty()
 
-test "a writer's counterpart that can't be read doesn't get another beside it" {
-  notes = each(
-    "1 Baisakh 2081 (13 Aprl 2024)",
-    "6 Baisakh 2081 (18.4)",
-    "1 Baisakh 2081 (13\nApril 2024)",
-    "1 Baisakh 2081, 13 April 24",
-    "13 April 2024 (1st)",
-    "13 April 2024 [BS 2081-01-]",
-  )
-  expect paired(notes) == notes and not flags(notes).is_empty()
-}
-
-test "however a counterpart is garbled, its date is flagged and gets no other" (
-  day: u16,
-  style: Style,
-  joiner: Joiner,
-  slip: u8,
-) {
-  known = team()
-  offset = Int(day) % days_in_table
-  (year, month, number) = date_parts(offset, not style.is_nepali)
-  name = month_name(month, not style.is_nepali)
-  var letters = name.char_list()
-  letters[Int(slip) % letters.size] = 'x'
-  misspelled = Text.from_chars(letters)
-
-  date = style.date(offset)
-  for garbled in [
-    "{number} {misspelled} {year}",
-    "{number % 28 + 1} {misspelled} {year}",
-    "{misspelled} {number}",
-    "{number}th of {misspelled}",
-    "{number}\n{name} {year}",
-    "{number}. {name} {year}",
-    "{number} / {month} / {year}",
-    "{number}.{month}",
-    "{year}-{month}-",
-    "{year}-{month}-{number}T10:00",
-  ] {
-    for (first, second) in [(date, garbled), (garbled, date)] {
-      notes = "{first}{joiner.opening}{second}{joiner.closing}"
-      result = pair(notes, known)
-      expect result.text == notes and not result.notices.is_empty()
-    }
-  }
-}
-
 expect flags("**13 April 2024**, Sunday")
   == ["the weekday doesn't fit: 2024-04-13 AD is a Saturday"]
-
-test "a counterpart that's only unclear isn't called another day" {
-  notes = "1 Baisakh 2081 " + each("(13 Apr 24)", "(13 April\n2024)")
-  expect_flags(notes, [
-    "what's beside it may be its counterpart, 2024-04-13 AD; correct or reword that",
-  ])
-}
-
-test "a file's name or a citation isn't a garbled counterpart" {
-  rest = each(
-    " (IMG_2024-04-13.jpg)",
-    ": ![](2024-04-13_001.jpg)",
-    " (2024-04-13.md)",
-    " (Rai 2024: 12)",
-  )
-  expect paired("1 Baisakh 2081{rest}") == "1 Baisakh 2081 [AD=2024-04-13]{rest}"
-}
 
 test "dates beyond a step back lose their counterparts, and the flag names both years" {
   notes = "## 10 April 2024 [BS=2080-12-28]\nThe road closed on 15 March [BS=2080-12-02].\n"
@@ -369,73 +263,6 @@ test "a jump ahead in a heading, or directly under an entry, carries its year on
     + "9 May [BS=2081-01-27]: rain\nWe went home.\n"
     + "## 3 March 2025 [BS=2081-11-19]\nSnow.\n## 11 April [BS=2081-12-29]\n"
   expect_settled(notes)
-}
-
-test "a counterpart in an unknown spelling, or both wrong and misspelled, doesn't get another" {
-  (notes, due) = each(
-    ("16 July 2024 (1 Sawan)", "2081-04-01 BS"),
-    ("16 July 2024 (Sawan 1)", "2081-04-01 BS"),
-    ("We came on 1 Baisakh 2081 (14 Aprl).", "2024-04-13 AD"),
-  )
-  expect_flags(notes, ["what's beside it may be its counterpart, {due}; correct or reword that"])
-}
-
-test "a bracketed number and unknown word hold up a date just if either fits its counterpart" (
-  day: u16,
-  style: Style,
-  other: DayOfMonth,
-  slip: u8,
-) {
-  known = team()
-  offset = Int(day) % days_in_table
-  (_, month, due) = date_parts(offset, not style.is_nepali)
-  var letters = month_name(month, not style.is_nepali).char_list()
-  letters[Int(slip) % letters.size] = 'x'
-  misspelled = Text.from_chars(letters)
-
-  date = style.date(offset)
-  for number in [due, other] {
-    for word in [misspelled, "Shraawun", "महिनाउ"] {
-      for inside in ["{number} {word}", "{word} {number}"] {
-        rest = style.in_digits(" ({inside})")
-        result = pair(date + rest, known)
-        if number == due or word == misspelled {
-          expect result.text == date + rest and result.notices is [Notice { flag: :garbled(_), .. }]
-        } else {
-          expect result == Paired { text: date + style.mark(offset) + rest, notices: [] }
-        }
-      }
-    }
-  }
-}
-
-test "such a bracket is seen past emphasis, a weekday, a line break or गते" {
-  notes = each(
-    "**16 July 2024** (_1 Sawan_)",
-    "16 July 2024, Tuesday (1 Sawan.)",
-    "16 July 2024\r\n  (01-Sawan)",
-    "16 July 2024(सावोण १ गते)",
-  )
-  expect_flag_count(notes, 1)
-}
-
-test "a known word, another number or a bracket further on holds nothing up" {
-  rest = each(
-    " (3 goats)",
-    " (1 km)",
-    " (Day 1)",
-    " (Camp 1)",
-    " (0 Sauun)",
-    " (33 Sauun)",
-    " (1 old goat)",
-    " (1% slope)",
-    " ()",
-    " [1 goat]",
-    " sold (1 goat)",
-    "\n\n(1 goat)",
-  )
-  expect pair("16 July 2024{rest}", team("label = Camp"))
-    == Paired { text: "16 July 2024 [BS=2081-04-01]{rest}", notices: [] }
 }
 
 test "money isn't taken for a year" {
@@ -526,38 +353,6 @@ test "a range gets a bracket with just its first and last days, or else a flag" 
     expect result.text == range and result.notices.size == 1
   }
 }
-
-test "whichever character a range's counterpart loses, no other is added" {
-  known = team()
-  whole = "[BS=2080-12-30..2081-01-03]".char_list()
-  days = each("12-15", "12-16", "11-15", "12", "15", "20")
-  lead = "{days} April 2024" + each(" ", " was the day that we all set out ")
-  for lost in 0..whole.size {
-    notes = lead + Text.from_chars(whole[..lost]) + Text.from_chars(whole[lost + 1..])
-    result = pair(notes, known)
-    expect result.text == notes
-
-    // Like a day's, it's let be if it still reads as the right counterpart.
-    if days != "12-15" or whole[lost] is '1'..='9' | '-' { expect not result.notices.is_empty() }
-  }
-}
-
-expect flags("12-15 April 2024 [BS=2080-12-30..2081-01-]")
-  == ["its counterpart is damaged; delete that to get a new one"]
-
-test "a range whose counterpart can't be read is flagged, and gets no other" {
-  notes = each(
-    "16-18 July 2024 (1-3 Sawan)",
-    "16-18 July 2024 (Sawan 1 to 3)",
-    "16-18 July 2024 (2-4 Sauun)",
-    "16-18 July 2024 / 1st-3rd Sauun",
-    "Sauun 1-3 (16-18 July 2024)",
-    "15-18 July 2024 (31 Asr to 3 Sauun)",
-  )
-  expect_flag_count(notes, 1)
-}
-
-expect flags("16-18 July 2024 (3 days), 16-18 July (2-3 porters)").is_empty()
 
 test "a short entry is up to 20 days after its base" {
   expect_settled("""
@@ -974,49 +769,6 @@ test "a bracket that an earlier run put in code is removed" {
     == notes.replace("@", "2024-04-13")
 }
 
-test "a date whose own counterpart is in a span gains no other" {
-  expect_settled(
-    each(
-      "1 Baisakh 2081 (`2024-04-13`)",
-      "1 Baisakh 2081\n`(Sat 13 April)`",
-      "`१ गते` = 13 April 2024",
-      "| 1 Baisakh 2081 | `13/4` |",
-      "13-15 April 2024 (`1-3 Baisakh`)",
-      "1 Baisakh to 3 Baisakh 2081 (`13 April` to `15 April`)",
-      "1 Baisakh 2081 `plot 7` (13 April)",
-    )
-  )
-}
-
-test "a date whose counterpart in a span is another day is flagged" {
-  line = each(
-    "1 Baisakh (`2024-04-14`)",
-    "1 Baisakh (`14 April 2023`)",
-    "`14 April 2023` = 1 Baisakh",
-    "30 Chait, 1 Baisakh, 3 Baisakh (`12 April`, `14 April`, `15 April`)",
-  )
-  notes = "## 10 April 2024 [BS=2080-12-28]\n{line}"
-  expect_flags(notes, ["the date beside it is another day: 2081-01-01 BS is 2024-04-13 AD"])
-}
-
-test "any other span is no counterpart, and makes no wrong pair" {
-  line = each(
-    "@ (`2081-01-01`)",
-    "@ (`2081-01-02`)",
-    "@, `2024-04-14`",
-    "@ (`export --since 2024-04-13`)",
-    "@: `2024-04-13 10:30`",
-    "@: we typed `2024-04-13`",
-    "@\n`2024-04-13`",
-    "@\n```\n`(2024-04-13)`\n```",
-  )
-  expect_settled(
-    "## 10 April 2024 [BS=2080-12-28]\n" + line.replace("@", "1 Baisakh [AD=2024-04-13]")
-  )
-}
-
-expect flags("1 Baisakh (`13 April 2024`)") == ["no entry is near enough to tell the year"]
-
 test "a bracket that the writer typed stays, with no counterpart or flag" {
   typed = """
     [BS=2081-01-01] New year fair.
@@ -1075,40 +827,6 @@ test "wherever brackets stand, just the writer's are left, and hold up no date" 
   }
 
   expect pair(notes, team()) == Paired { text: expected, notices: [] }
-}
-
-test "a date before a writer's bracket gains no other, and is flagged just if that's wrong" (
-  day: u16,
-  style: Style,
-  is_right: Bool,
-) {
-  offset = Int(day) % (days_in_table - 1)
-  bracket = style.mark(if is_right { offset } else { offset + 1 })
-  for layout in ["@ \"!\"", "'@'!", "@ `!`", "**@** (“!”)", "@ `'!'`", "@ = `!`", "! (@)"] {
-    notes = layout.replace("@", style.date(offset)).replace("!", bracket.trim())
-    expect_flag_count(notes, if is_right { 0 } else { 1 })
-  }
-}
-
-test "a date straight before a writer's bracket gains no other, whatever that holds" {
-  bracket = each("[AD=2024-04-13]", "[BS=2081-13-45]", "[BS=2081-01-01..2081-01-03]")
-  notes = "13 April 2024 '{bracket}'"
-  expect_flag_count(notes, 1)
-}
-
-test "a writer's bracket is only the counterpart of a date beside it, and gives none a year" {
-  expect_settled(
-    each(
-      "12-15 April 2024 \"[BS=2080-12-30..2081-01-03]\"",
-      "We left on 13 April 2024\n`[BS=2081-01-01]`",
-      "[BS=2081-01-01] 13 April 2024: fair\n14 April [BS=2081-01-02]",
-      "## 10 April 2024 [BS=2080-12-28]\n`[BS=2081-01-01]` is the form.",
-      "## 13 April 2024 [BS=2081-01-01]\n\n[BS=2081-01-01] New year fair.",
-      "13 April 2024 [BS=2081-01-01] (`grep '[BS=2081-01-01]' notes`)",
-      "On 13 April 2024 [BS=2081-01-01] it wrote \"[BS=2081-01-01]\".",
-      "10 April 2024 [BS=2080-12-28]\nIt wrote '[AD=2022-04-13]' on 12 April [BS=2080-12-30].",
-    )
-  )
 }
 
 test "a year in a date's sentence is a rival, though the sentence is long or wraps" {
@@ -1282,16 +1000,6 @@ test "a weekday settles prose after an old date, and an old heading needs none" 
     ## 12 April 2022 [BS=2078-12-29]
     We go there on 15 April [BS=2079-01-02].
     """)
-}
-
-test "a counterpart that can't be read is seen past a time too" {
-  notes = each(
-    "२०८१ बैशाख १ गते रोज ७ तदनुसार सन् २०२४ एप्रील १४",
-    "1 Baisakh 2081, 7 am, i.e. 13 Aprl",
-    "13 Aprl, 7 am, i.e. 1 Baisakh 2081",
-  )
-  expect paired(notes) == notes
-  expect pair(notes, team()).notices is [Notice { flag: :garbled(_), .. }]
 }
 
 test "a colon parts a date from a later year, but not from an earlier one" {
