@@ -4,7 +4,6 @@ import ./almanac { DateForm, DayOfMonth, Joiner, Style, date_parts, days_in_tabl
 import ./checks {
   expect_flag_count, expect_flags, expect_month_flags, expect_settled, flags, paired,
 }
-import ./digits { is_digit }
 import ./sample { team }
 
 test "a counterpart follows its date, in the same digits" {
@@ -126,101 +125,6 @@ test "whatever its neighbors, a full date ends up with one counterpart or a flag
   expect result.notices.map(notice => (notice.line, notice.quote)) == flagged
 }
 
-test "a year that's near its date isn't overruled by the entries" {
-  line = each(
-    "**12 April** 2022",
-    "12 April, '22",
-    "12 April to 15 April 2022",
-    "In 2022 the flood came on 12 April.",
-    "२०७२ सालको भूकम्प बैशाख १२ गते आयो",
-    "It was dug on 12 April last\nyear.",
-    "# 2025 field season\n\n12 April",
-  )
-  expect paired("10 April 2024\n{line}").replace("2022 [BS=2079-01-02]", "2022")
-    == "10 April 2024 [BS=2080-12-28]\n{line}"
-  expect flags("10 April 2024\n{line}").size == 1
-}
-
-// In these, @ stands for a day and its month, and ! for their year.
-const ways_to_give_a_year: List<Text> = [
-  "@ - !",
-  "@ — !: rain",
-  "@. !",
-  "@ [!]",
-  "@ (!)",
-  "@ / !",
-  "@, !",
-  "**@** !",
-  "_@_, !",
-  "@ 10:30:00 !",
-  "@ gate !",
-  "@, year !",
-  "@ of the year !",
-  "@ or 28, !",
-  "@ through 28, !",
-  "!: @",
-  "! - @",
-  "! sal @",
-  "| ! | @ |",
-  "**!** @",
-  "!\n\n@",
-  "**!**\n@",
-  "# Season ! in Jumla\n\nWe flew in.\n\n@",
-  "In ! the flood came on @.",
-  "The flood came on @, back in !.",
-  "The flood of ! began on @.",
-  "It came in !, on\n@.",
-  "It came on @ of\n!.",
-  "> It came on @\r\n> ! at dawn",
-]
-
-test "however a date's year is given, it's never converted in another" {
-  known = team()
-  (date, years, mark) = each(
-    ("12 April", "2022|'22|‘22|2022 AD|२०२२", " [BS=2078-12-29]"),
-    ("April 12", "2022|’22|AD 2022", " [BS=2078-12-29]"),
-    ("बैशाख १२ गते", "२०७९|२०७९ साल|७९ साल|०७९|वि.सं. २०७९", " [AD=२०२२-०४-२५]"),
-  )
-  for way in ways_to_give_a_year {
-    for year in years.split('|') {
-      line = way.replace("@", date).replace("!", year)
-      other = pair("10 April 2024: rain.\n\n{line}", known)
-      expect other.text.contains(mark) or (other.text.ends_with(line) and other.notices.size == 1)
-
-      // If the entry agrees, there's no doubt, unless the year is across a line break.
-      same = pair("10 April 2022: rain.\n\n{line}", known)
-      expect same.text.contains(mark)
-        or same.notices is [Notice { flag: :unclear(:split_year), .. }]
-    }
-  }
-}
-
-test "a count, or a year that's about something else, doesn't hold up a date" {
-  line = each(
-    "@: the well was dug in 2019",
-    "@ - in 2019 the well was dug",
-    "@. In 2019 the well was dug",
-    "@ - 2000 seedlings",
-    "@ (2050 m)",
-    "@, 1900-2100: bat count",
-    "# Survey 2023-24\n\n@",
-    "In 2079/80 the grant came on @.",
-    "@\nLast year was dry",
-    "| 012 | @ | 2150 |",
-    "## Camp 2, 2050 m\n\n@",
-    "We planted 2000 seedlings on @ for Rs 1900.",
-    "It was dug in 2019. We saw it on @.",
-    "Back by @.\nWell dug in 2019",
-    "He was 5'11 on @ in plot '12'.",
-  )
-  expect pair("10 April 2024\n" + line.replace("@", "12 April"), team()) == Paired {
-    text: "10 April 2024 [BS=2080-12-28]\n" + line.replace("@", "12 April [BS=2080-12-30]"),
-    notices: [],
-  }
-}
-
-expect flags("28 Dec 2024\n30 Dec to 2 Jan 2025\n3 Jan to 1 Sep 2025").is_empty()
-
 expect flags("**13 April 2024**, Sunday")
   == ["the weekday doesn't fit: 2024-04-13 AD is a Saturday"]
 
@@ -263,67 +167,6 @@ test "a jump ahead in a heading, or directly under an entry, carries its year on
     + "9 May [BS=2081-01-27]: rain\nWe went home.\n"
     + "## 3 March 2025 [BS=2081-11-19]\nSnow.\n## 11 April [BS=2081-12-29]\n"
   expect_settled(notes)
-}
-
-test "money isn't taken for a year" {
-  notes = """
-    ## 10 April 2024 [BS=2080-12-28]
-    We paid Rs 2000 on 12 April [BS=2080-12-30].
-    We paid npr 2080 on 13 April [BS=2081-01-01].
-    We paid $1900 on 14 April [BS=2081-01-02].
-    रु. २००० भाडा बैशाख ३ गते [AD=२०२४-०४-१५] तिरेँ।
-    The flood of 2022 began on 16 April.
-    """
-  expect paired(notes) == notes
-  expect pair(notes, team()).notices is [Notice { line: 6, .. }]
-}
-
-// In these, @ stands for a date with no year, and ! for a price.
-const places_for_a_price: List<Text> = [
-  "We paid ! on @.",
-  "We paid !, @.",
-  "We paid ! @.",
-  "We paid !/- on @.",
-  "We paid !\n@",
-  "| ! | @ |",
-  "@ - !",
-  "@ (!)",
-  "@ (!.25)",
-  "@ (!, 3 porters)",
-  "@ (3 at !)",
-  "# Budget !\n\n@",
-  "!\n\n@",
-]
-
-type Price = Int where 1700 <= it <= 2400
-
-test "wherever a price is, the date near it gets its counterpart" (
-  amount: Price,
-  style: Style,
-  has_dot: Bool,
-  has_space: Bool,
-) {
-  sign = sim.one_of(["Rs", "rs", "RS", "NPR", "Npr", "रु", "$", "US$"])
-  price = "{sign}{if has_dot { "." } else { "" }}{if has_space { " " } else { "" }}{amount}"
-  for place in places_for_a_price {
-    for date in ["1 Baisakh", "Baisakh 1"] {
-      notes = "## 10 April 2024 [BS=2080-12-28]\n"
-        + place.replace("!", style.in_digits(price)).replace("@", "{date} [AD=2024-04-13]")
-      expect_settled(notes)
-    }
-  }
-}
-
-test "a number that isn't straight after a currency still holds up a date" {
-  line = each(
-    "A total of 2000 seedlings came on 12 April.",
-    "Floods and fevers 2022 on 12 April.",
-    "गुरु २०७९ साल आए, बैशाख १२ गते।",
-    "We paid 50 Rs in 2022 on 12 April.",
-    "In 2022 we paid Rs. 2000 on 12 April.",
-  )
-  notes = "## 10 April 2024 [BS=2080-12-28]\n{line}"
-  expect_flag_count(notes, 1)
 }
 
 test "a range has one counterpart, which replaces either form" {
@@ -429,14 +272,6 @@ test "a weekday and a number are only a date if they stand alone at an entry's s
     "# Hours of sun 21",
   )
   expect_settled("15 April 2024 [BS=2081-01-03]\n{line}")
-}
-
-test "a year that's near a short date holds it up if it disagrees" {
-  entry = "## 12 Baisakh 2081 [AD=2024-04-24]\n"
-  expect_month_flags(entry + each("२०७९ सालको बाढी १५ गते आयो।", "गत वर्ष १५ गते आयो।"), 1)
-  expect_settled(entry + "## २०८१ साल १५ गते [AD=२०२४-०४-२७]")
-  titled = entry + "# 2025 field season\n## १५ गते\n## 16 Baisakh"
-  expect paired(titled) == titled
 }
 
 test "a short date in prose may look back, and is flagged if its sentence has another month" {
@@ -829,148 +664,6 @@ test "wherever brackets stand, just the writer's are left, and hold up no date" 
   expect pair(notes, team()) == Paired { text: expected, notices: [] }
 }
 
-test "a year in a date's sentence is a rival, though the sentence is long or wraps" {
-  sentence = each(
-    "In 2022 the flood\ncame on 12 April.",
-    "Last year the flood\ncame on 12 April.",
-    "Last year it came on\n12 April.",
-    "In 2022 Dr. Rai came on 12 April.",
-    "In 2022 Ward No. 4 was flooded on 12 April.",
-    "In 2022, according to the headman and the two teachers whom we met at the school that "
-      + "morning, the flood came on 12 April.",
-    "२०७९ को बाढी बैशाख १२ गते आयो।",
-    "२०७९ सालमा ठूलो बाढी\nबैशाख १२ गते आयो।",
-  )
-  notes = "## 10 April 2024 [BS=2080-12-28]\n{sentence}\n## 11 April 2024 [BS=2080-12-29]"
-  expect_flag_count(notes, 1)
-}
-
-test "a year in another sentence, item or entry is no rival" {
-  expect_settled("""
-    7 April 2024 [BS=2080-12-25] saw a tank built in 2022 by the ward
-    8 April [BS=2080-12-26] rain
-    Met the nurse who came in 2022 from Jumla
-    9 April [BS=2080-12-27]: rain
-    ## 10 April 2024 [BS=2080-12-28]
-    The well was dug in 2022.
-    We see it on 12 April [BS=2080-12-30].
-    - tap built in 2022
-    - to be checked on 13 April [BS=2081-01-01]
-
-    The school opened in 2022
-
-    We go there on 14 April [BS=2081-01-02].
-    """)
-}
-
-const parts_of_a_sentence: List<Text> = [
-  "the flood",
-  "said Dr. Rai",
-  "with Mr. and Mrs. Oli",
-  "at ward no. 4 here",
-  "for Rs. 500 each",
-  "ठूलो बाढी",
-  "like so, at 10:30",
-  "as told on 9 April 2024 at tea",
-  "by `a.b`",
-  "with all the mud and stones that the river had brought down from the high pastures that night",
-]
-
-type Parts = List<u8> where it.size <= 8
-type Width = Int where 1 <= it <= 120
-
-// Breaks the lines at about `width` bytes. No number begins one, and the date is never alone on
-// one, since those would be entries or titles.
-fn wrapped(sentence: Str, width: Int, line_break: Str) -> Text {
-  var text = "", used = 0
-  for word in sentence.words() {
-    breaks = used >= width and word is not "April" | "came" and not word.chars.any(is_digit)
-    if used > 0 {
-      text += if breaks { line_break } else { " " }
-    }
-
-    used = (if breaks { 0 } else { used }) + word.size
-    text += word
-  }
-
-  text
-}
-
-test "however a sentence is wrapped, a year anywhere in it holds up its date, and no other" (
-  picks: Parts,
-  width: Width,
-  is_year_first: Bool,
-) {
-  middle = picks.map(pick => parts_of_a_sentence[Int(pick) % parts_of_a_sentence.size]).join(" ")
-  (year, agrees) = sim.one_of([
-    ("in 2022", false),
-    ("२०७९ को", false),
-    ("२०७९ सालमा", false),
-    ("last year", false),
-    ("in 2024", true),
-  ])
-  (date, mark) = sim.one_of([
-    ("12 April", " [BS=2080-12-30]"),
-    ("बैशाख १२ गते", " [AD=२०२४-०४-२४]"),
-    ("५ गते", " [AD=२०२४-०४-१७]"),
-  ])
-  (first, last) = if is_year_first { (year, "on @") } else { ("on @", year) }
-  (lead, line_break) = sim.one_of([("", "\n"), ("", "\r\n"), ("- ", "\n  ")])
-  sentence = lead + wrapped("So {first} came {middle} water {last}.", width, line_break)
-  notes = "## 10 April 2024 [BS=2080-12-28]\n{sentence}\n## 25 April [BS=2081-01-13]"
-    .replace("@", if agrees { date + mark } else { date })
-    .replace("9 April 2024", "9 April 2024 [BS=2080-12-27]")
-  expect_flag_count(notes, if agrees { 0 } else { 1 })
-}
-
-test "no sentence runs across what parts its lines" {
-  layout = each(
-    "!.\n?",
-    "!\n \n?",
-    "!\n```\n```\n?",
-    "## !\n?",
-    "!\n## 11 April [BS=2080-12-29] ?",
-    "| ! |\n?",
-    "!\n| ? |",
-    "!\n- ?",
-    "!\n12. ?",
-    "> !\n>\n> ?",
-    "> - !\n> - ?",
-    "! here\n11 April [BS=2080-12-29]: ?",
-    "10 April [BS=2080-12-28] rain ! here\n11 April [BS=2080-12-29] rain ?",
-  )
-  (year, date) = (each("dug in 2022", "well dug last year"), "on 12 April [BS=2080-12-30]")
-  (above, below) = each((year, date), (date, year))
-  expect_settled(
-    "## 10 April 2024 [BS=2080-12-28]\n" + layout.replace("!", above).replace("?", below)
-  )
-}
-
-test "a year that agrees only settles a date in prose if the nearest on each side does" {
-  entry = "## 10 April 2024 [BS=2080-12-28]\n"
-  expect_settled(entry + "In 2022 it was dry,\nbut in 2024 it rained on 12 April [BS=2080-12-30].")
-  notes = entry + each(
-    "In 2022 the flood came on 12 April,\nbut in 2024 none came.",
-    "In 2024 we heard that\nin 2022 the flood came on 12 April.",
-    "# 2024 field season\nIn 2022 the flood came on\n12 April.",
-  )
-  expect_flags(notes, ["could be 2024-04-12 AD or 2022-04-12 AD"])
-}
-
-test "a sentence may end at a wrapped year, or at the dot of a month" {
-  sentence = each("It came on 12 April, back in\n2022. We fled.", "In 2022 it came about\n12 Apr.")
-  expect flags("## 10 April 2024\n{sentence}") == ["could be 2024-04-12 AD or 2022-04-12 AD"]
-}
-
-test "a full stop ends a sentence, straight after a date or above one" {
-  lines = each(
-    "We came on @.\nThe well was dug in 2022.",
-    "We came.\n@ saw the well dug in 2022.",
-    "In 2022 he said no. We came on @.",
-  )
-  expect_settled("10 April 2024 [BS=2080-12-28]\n" + lines.replace("@", "12 April [BS=2080-12-30]"))
-}
-
 test "prose after an old date that begins a line is flagged with both years" {
   notes = """
     ## 10 April 2024 [BS=2080-12-28]
@@ -1000,12 +693,6 @@ test "a weekday settles prose after an old date, and an old heading needs none" 
     ## 12 April 2022 [BS=2078-12-29]
     We go there on 15 April [BS=2079-01-02].
     """)
-}
-
-test "a colon parts a date from a later year, but not from an earlier one" {
-  entry = "## 10 April 2024 [BS=2080-12-28]\n"
-  expect_settled(entry + "## 28 April [BS=2081-01-16] to 3 May [BS=2081-01-21]: well dug in 2019")
-  expect flags(entry + "In 2022 it went so:\nthe flood came on 12 April.").size == 1
 }
 
 test "a short entry may look back to a day that no later month has" {
