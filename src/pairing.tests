@@ -1,9 +1,7 @@
 // What holds of any notes. The tests of each subject are beside the code for it.
 import sim
-import ./almanac { DateForm, DayOfMonth, Joiner, Style, date_parts, days_in_table, month_name }
-import ./checks {
-  expect_flag_count, expect_flags, expect_month_flags, expect_settled, flags, paired,
-}
+import ./almanac { DateForm, Joiner, Style, days_in_table }
+import ./checks { expect_flag_count, expect_flags, expect_settled, flags, paired }
 import ./sample { team }
 
 test "a counterpart follows its date, in the same digits" {
@@ -169,279 +167,12 @@ test "a jump ahead in a heading, or directly under an entry, carries its year on
   expect_settled(notes)
 }
 
-test "a range has one counterpart, which replaces either form" {
-  (date, stale, due) = each(
-    ("12 to 15 April 2024", "2081-01-03", " [BS=2080-12-30..2081-01-03]"),
-    ("12–16 April 2024", "2080-12-30..2081-01-03", " [BS=2080-12-30..2081-01-04]"),
-    ("15 April 2024", "2080-12-30..2081-01-03", " [BS=2081-01-03]"),
-    ("15-12 April 2024", "2080-12-30..2081-01-03", ""),
-  )
-  expect paired("We walked {date} [BS={stale}].") == "We walked {date}{due}."
-}
-
-test "a range gets a bracket with just its first and last days, or else a flag" (
-  day: u16,
-  style: Style,
-  last: DayOfMonth,
-) {
-  offset = Int(day) % days_in_table
-  (year, month, first) = date_parts(offset, style.is_nepali)
-  end = offset + last - first
-  range = style.range(offset, last)
-  result = pair(range, team())
-  if offset < end < days_in_table and date_parts(end, style.is_nepali) == (year, month, Int(last)) {
-    mark = style.mark(offset).replace("]", "..") + style.mark(end)[5..]
-    expect result == Paired { text: range + mark, notices: [] }
-  } else {
-    expect result.text == range and result.notices.size == 1
-  }
-}
-
-test "a short entry is up to 20 days after its base" {
-  expect_settled("""
-    ## २०८० साल चैत २८ गते [AD=२०२४-०४-१०]
-    ## ३० गते [AD=२०२४-०४-१२], शुक्रबार
-    ## २ गते [AD=२०२४-०४-१४]
-    ## 22 गते [AD=2024-05-04]
-    ## ६ तारिख [BS=२०८१-०१-२४]
-    ## Tue 7 [BS=2081-01-25]: rain
-    ## Thursday the 9th [BS=2081-01-27]
-    Thu 16:30 tea. We leave on the 18th.
-    """)
-}
-
-test "a short date with no base, or too far from it, holds up only short ones" {
-  notes = """
-    ## ५ गते
-    ## 1 Baisakh 2081 [AD=2024-04-13]
-    ## २२ गते
-    ## २३ गते
-    ## 24 Baisakh [AD=2024-05-06]
-    ## २३ गते
-    ## २५ गते
-    Back by 20 Jeth [AD=2024-06-02].
-    ## 25 Baisakh [AD=2024-05-07]
-    """
-  expect_month_flags(notes, 5)
-}
-
-test "a weekday's calendar has to be the nearer, and a heading goes by the last heading" {
-  notes = """
-    ## 15 June 2024 [BS=2081-03-01]
-    ## Sun 16 [BS=2081-03-02]
-    ## 3 Asar [AD=2024-06-17]
-    ## Tue 18
-    ## 5 Asar [AD=2024-06-19]
-    - 12 Asar [AD=2024-06-26]: permit expires
-    ## ६ गते [AD=२०२४-०६-२०]
-    ४ गते [AD=२०२४-०६-१८] पानी परेको थियो।
-    ## ७ गते [AD=२०२४-०६-२१]
-    - १७ गते [AD=२०२४-०७-०१]: visa expires
-    ## 8 Asar [AD=2024-06-22]
-    """
-  expect_month_flags(notes, 1)
-}
-
-test "a range may be a base, or have no month" {
-  expect_settled("""
-    ## 10 April 2024 [BS=2080-12-28]
-    ## 12-15 April [BS=2080-12-30..2081-01-03]
-    Porters were hired for April 12 to 15, 2024 [BS=2080-12-30..2081-01-03].
-    ## Tue 16 [BS=2081-01-04]
-    तालिम बैशाख १० गतेदेखि १५ गतेसम्म [AD=२०२४-०४-२२..२०२४-०४-२७] हुनेछ।
-    मेला १०-१२ गते [AD=२०२४-०४-२२..२०२४-०४-२४] लाग्छ।
-    ## 17 April [BS=2081-01-05]
-    We are away from 28 April [BS=2081-01-16] to 3 May [BS=2081-01-21].
-    """)
-  range = "12-15 April 2024 [BS=2080-12-30..2081-01-03]\n"
-  expect_settled(range + each("12 तारिक [BS=2080-12-30]", "5 तारिक [BS=2081-01-23]"))
-  expect_month_flags(range + each("11 तारिक", "6 तारिक", "५ गतेदेखि ४ गतेसम्म", "30-31 तारिख"), 1)
-}
-
-test "a weekday and a number are only a date if they stand alone at an entry's start" {
-  line = each(
-    "Tue 16 goats",
-    "Tue 16 10:30",
-    "Tue 16%",
-    "Tue 16,000 seeds",
-    "Tue 16-day trek",
-    "Tue 16-18",
-    "Tue 16th-18th",
-    "Back Tue 16.",
-    "| Tue | 16 |",
-    "# Hours of sun 21",
-  )
-  expect_settled("15 April 2024 [BS=2081-01-03]\n{line}")
-}
-
-test "a short date in prose may look back, and is flagged if its sentence has another month" {
-  notes = """
-    ## 12 Baisakh 2081 [AD=2024-04-24]
-    बैठक १५ गते [AD=२०२४-०४-२७] हुनेछ।
-    हामी ५ गते [AD=२०२४-०४-१७] आयौँ।
-    मेला २८ गते हुनेछ।
-    तालिम अर्को महिनाको १५ गते हुनेछ।
-    भेला सावन १४ गते हुनेछ।
-    अर्को बैठक असार १० गते [AD=२०२४-०६-२४] बसेपछि टोली १५ गते फर्कनेछ।
-    ## 13 Baisakh 2081 [AD=2024-04-25]
-    """
-  expect_month_flags(notes, 4)
-}
-
-test "another month is seen anywhere in the sentence, or in a heading of its own" {
-  lines = each(
-    "तालिम अर्को महिनाको\n@ हुनेछ।",
-    "तालिम @ हुनेछ, दुई\r\nमहिनापछि।",
-    "भेला **सावनको**\n@ हुनेछ।",
-    "In Asar " + "and so on ".repeat(20) + "we meet @.",
-    "## @: जेठको योजना",
-    "# Jeth\n\n## @",
-  )
-  expect_month_flags("## 12 Baisakh 2081 [AD=2024-04-24]\n" + lines.replace("@", "१५ गते"), 1)
-}
-
-test "its own month, the other calendar or another sentence holds nothing up" {
-  lines = each(
-    "बैशाखको मेला @ हुनेछ।",
-    "The rains of June come up on @.",
-    "असारमा रोपाइँ छ। बैठक @ हुनेछ। अर्को महिना बिदा छ।",
-    "- असारमा रोपाइँ\n- बैठक @\n\nजेठमा बिदा",
-    "असारमा रोपाइँ\n@: बैठक",
-  )
-  expect_settled(
-    "## 12 Baisakh 2081 [AD=2024-04-24]\n" + lines.replace("@", "१५ गते [AD=२०२४-०४-२७]")
-  )
-  expect_settled("28 Baisakh 2081 [AD=2024-05-10]: rain\nबैठक २ गते [AD=२०२४-०५-१५] हुनेछ")
-  expect_settled("15 April 2024 [BS=2081-01-03]\nTue 16 [BS=2081-01-04]: we may march")
-}
-
-test "under a month's heading, a short entry is anywhere in the month that keeps the order" {
-  month = "# Asar 2081\n## २ गते [AD=२०२४-०६-१६]\n## २८ गते [AD=२०२४-०७-१२]\n"
-  expect_settled(each("", "## 9 May 2024 [BS=2081-01-27]\n") + month)
-  expect_settled(month + "बैठक २ गते [AD=२०२४-०७-१७] हुनेछ।\n## 13 तारिख [BS=2081-03-29]")
-  expect_settled(month.trim_prefix("# "))
-  expect_month_flags(month + "## २ गते\n## २९ गते", 2)
-  expect_settled(month + "## 1 Saun [AD=2024-07-16]\n## २ गते [AD=२०२४-०७-१७]")
-  expect_month_flags("## ५ गते\n" + month, 1)
-  expect_month_flags("# Asar 2081\n" + each("## 15 तारिख", "## Sun 16", "## ३२ गते"), 1)
-}
-
-test "a base above a month's or a year's heading doesn't overrule it" {
-  entry = "## 28 Chait 2080 [AD=2024-04-10]\n"
-  expect_settled(entry + "# 2081\n## २ गते [AD=२०२४-०४-१४]")
-  expect_month_flags(entry + each("# 2082\n## २ गते", "# Asar 2081\nबैठक २ गते हुनेछ।"), 1)
-}
-
 test "a long diary whose year is only in prose is flagged with both years" {
   notes = "Our permit is dated 1 April 2024 [BS=2080-12-19].\n## 12 April\n## 20 June\n"
     + "## 1 September\n## 15 November\n## 10 January\n## 3 March\n"
   expect_flag_count(notes, 6)
   expect flags(notes)[0] == "could be 2023-04-12 AD or 2024-04-12 AD"
   expect flags(notes)[5] == "could be 2024-03-03 AD or 2025-03-03 AD"
-}
-
-table Marker       | word: Str | has_weekday: Bool {
-  gate             | " गते"     | false
-  tarikh           | " तारिख"  | false
-  gate_and_weekday | " गते"     | true
-  weekday          | ""        | true
-}
-
-// What comes before a short date on its line, and how many days it may look back from there.
-table Standpoint | lead: Str  | days_back: Int {
-  heading        | "## "      | 0
-  bullet         | "- "       | 20
-  prose          | "We meet " | 20
-}
-
-type DaysAway = Int where -35 <= it <= 35
-
-// Lists the readings that the rules under "Short dates" in README.md leave, as days into the table
-// and whether each is Nepali.
-fn short_readings(
-  days: [Int],
-  base: (Int, Bool),
-  meant: (Int, Bool),
-  marker: Marker,
-) -> List<(Int, Bool)> {
-  var found = List<(Int, Bool)>()
-  for day in days {
-    for is_nepali in [true, false] {
-      if marker != :weekday and is_nepali != meant.1 { continue }
-      if marker.has_weekday and (day - meant.0) % 7 != 0 { continue }
-      if date_parts(day, is_nepali).2 == date_parts(meant.0, meant.1).2 {
-        found.push((day, is_nepali))
-      }
-    }
-  }
-
-  nearest =
-    found.min_by(reading => ((reading.0 - base.0).abs(), reading.1 == base.1)) else return []
-  if nearest.1 == base.1 { found.filter(reading => reading.1 == base.1) } else { found }
-}
-
-const weekdays_of_table: List<Text> = ["Wed", "Thu", "Fri", "Sat", "Sun", "Mon", "Tue"]
-
-test "a short date is read as by trying every day" (
-  start: u16,
-  style: Style,
-  away: DaysAway,
-  is_nepali: Bool,
-  has_month_heading: Bool,
-) {
-  base = 40 + Int(start) % 2100
-  day = base + away
-  (year, month, _) = date_parts(base, true)
-  heading = if has_month_heading { "# {month_name(month, true)} {year}\n" } else { "" }
-  named = Style { ..style, layout: :day_first }
-  for marker in Marker.all {
-    for place in Standpoint.all {
-      if (marker, place) is (:weekday, :prose) { continue }
-      days = if has_month_heading and place != :prose {
-        List.filled_by(32, n => base + n).filter(later => date_parts(later, true).1 == month)
-      } else {
-        List.filled_by(place.days_back + 21, n => base - place.days_back + n)
-      }
-
-      meant = (day, if marker == :weekday { is_nepali } else { marker != :tarikh })
-      weekday = if marker.has_weekday { "{weekdays_of_table[day % 7]} " } else { "" }
-      notes = "{heading}## {named.date(base)}{named.mark(base)}\n"
-        + style.in_digits("{place.lead}{weekday}{date_parts(day, meant.1).2}{marker.word}")
-      if short_readings(days, (base, style.is_nepali), meant, marker) is [only] {
-        expect_settled(notes + Style { ..style, is_nepali: only.1 }.mark(only.0))
-      } else {
-        expect_month_flags(notes, 1)
-      }
-    }
-  }
-}
-
-test "a short heading is converted where a deadline gets the full one flagged" {
-  section = "## 10 April 2024 [BS=2080-12-28]\n- 3 March 2025 [BS=2081-11-19]\n"
-  expect flags(section + "## चैत २९ गते") == ["could be 2081-12-29 BS or 2080-12-29 BS"]
-  expect_settled(section + "## २९ गते [AD=२०२४-०४-११]\n## चैत ३० गते [AD=२०२४-०४-१२]")
-}
-
-test "two days with a slash before a month's name are flagged wherever they stand" {
-  days = each("12/13 October", "14/15 October", "11/12 Oct.", "९/१० कात्तिक")
-  line = each("## ", "## Jumla ", "", "- ", "Away ", "Away Fri ") + days + each("", ": rain")
-  notes = "## 11 October 2024 [BS=2081-06-25]\n{line}\n"
-    + "## 14 October 2024 [BS=2081-06-28]\n## 15/10 [BS=2081-06-29]\n"
-  expect pair(notes, team())
-    == Paired { text: notes, notices: [Notice { line: 2, quote: days, flag: :unclear(:range) }] }
-}
-
-test "a day after the month's name is flagged along with the slashed ones" {
-  notes =
-    "## 11 October 2024 [BS=2081-06-25]\n## " + each("12/10 असोज २६ गते", "12/13 October 3 goats")
-  expect_flags(notes, ["a range of days; write each date in full"])
-}
-
-expect paired("## 12/13 [BS=2081-08-28] October 2024") == "## 12/13 October 2024"
-
-test "figures are still a date if no month's name is straight after two days" {
-  line = each("15/4@: April rains", "15/4@ may be wet", "15/4/2024@ April rains", "15।4@ बैशाख")
-  expect_settled("14 April 2024 [BS=2081-01-02]\n" + line.replace("@", " [BS=2081-01-03]"))
 }
 
 test "an old log in a block gets no brackets, and holds up no entry" {
@@ -693,8 +424,4 @@ test "a weekday settles prose after an old date, and an old heading needs none" 
     ## 12 April 2022 [BS=2078-12-29]
     We go there on 15 April [BS=2079-01-02].
     """)
-}
-
-test "a short entry may look back to a day that no later month has" {
-  expect_settled("## 24 July 2026 [BS=2083-04-08]\n- 32 गते [AD=2026-07-16]")
 }
