@@ -33,7 +33,7 @@ test "unclosed backticks and indenting make no code" {
   expect crossed_out(notes) == notes
 }
 
-// A slow reading of the ticket's words.
+// A slow reading of the rules under "Pasted code" in README.md.
 fn plainly_crossed_out(notes: Str) -> Text {
   lines = notes.split('\n').list()
   var shown = List<Text>()
@@ -76,7 +76,7 @@ const scraps: List<Text> = [
   "`", "``", "```", "\n```", "\n```\n", "\n  ````\n", "\n", "\r\n", " ", "a",
 ]
 
-test "code is found as by a plain reading of the ticket" (picks: List<u8>) {
+test "code is found as by a plain reading of its rules" (picks: List<u8>) {
   notes = picks.map(pick => scraps[Int(pick) % scraps.size]).join("")
   expect crossed_out(notes) == plainly_crossed_out(notes)
 }

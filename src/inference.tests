@@ -421,31 +421,41 @@ test "however many steps back there are, no entry beyond them is converted" {
   expect judged[1..].all(verdict => verdict is :flagged(_))
 }
 
-// How an entry begins, what comes before its first deadline, and what comes before any others.
-table Deadlines         | mark: Str    | first: Str               | more: Str {
+// An aside is a deadline or a memory. The columns are how its entry begins, what comes before the
+// first aside, and what comes before any others.
+table AsideLayout       | mark: Str    | first: Str               | more: Str {
   bullets_in_section    | "## "        | "\n- "                   | "\n- "
   paragraphs_in_section | "\u{feff}# " | "\r\n\r\n"               | "\r\n\r\n"
   list_under_prose      | ""           | "\nDeadlines:\n* "       | "\n* "
   wrapped_prose         | ""           | "\nThe permit expires\n" | "\nand visa 2 expires\n"
 }
 
-data Deadline { days_ahead: u16, is_nepali: Bool }
-type FewDeadlines = List<Deadline> where 1 <= it.size <= 4
+data Aside { distance: u16, is_nepali: Bool }
+type FewAsides = List<Aside> where 1 <= it.size <= 4
+
+// It's always beyond the sample's reach.
+fn Aside.days_from_entry(self) -> Int { 91 + Int(@distance) % 1000 }
+
+// Writes an entry on `day` that goes on to speak of these dates.
+fn AsideLayout.entry(self, day: Int, asides: [Date]) -> Text {
+  today = date_on(day, false)
+  var notes = "{@mark}{day_and_month(today)} {today.year}"
+  for at, date in asides {
+    notes += "{if at == 0 { @first } else { @more }}{day_and_month(date)} {date.year}."
+  }
+
+  notes
+}
 
 test "whatever deadlines an entry lists, no date after them is converted as the wrong one" (
   start: u16,
-  layout: Deadlines,
-  deadlines: FewDeadlines,
+  layout: AsideLayout,
+  deadlines: FewAsides,
   next: Entry,
 ) {
   day = team().months.first_day() + Int(start) % 700
-  today = date_on(day, false)
-  var notes = "{layout.mark}{day_and_month(today)} {today.year}"
-  for at, deadline in deadlines {
-    due = date_on(day + 91 + Int(deadline.days_ahead) % 1000, deadline.is_nepali)
-    notes += "{if at == 0 { layout.first } else { layout.more }}{day_and_month(due)} {due.year}."
-  }
-
+  due = deadlines.map(deadline => date_on(day + deadline.days_from_entry(), deadline.is_nepali))
+  var notes = layout.entry(day, due)
   meant = date_on(day + next.gap, next.is_nepali)
   notes += "\nWe leave on {day_and_month(meant)}.\n\n"
     + "{layout.mark}{next.written(meant, day + next.gap)}{layout.mark}{day_and_month(meant)}"
@@ -643,19 +653,14 @@ test "a gap that's beyond the reach only in a leap year doesn't hide the prose's
 
 test "whatever old days an entry recalls, no date in the prose after them gets the wrong one" (
   start: u16,
-  layout: Deadlines,
-  memories: FewDeadlines,
+  layout: AsideLayout,
+  memories: FewAsides,
   gap: ShortGap,
   next: Entry,
 ) {
   day = team().months.first_day() + 1200 + Int(start) % 700
-  today = date_on(day, false)
-  var notes = "{layout.mark}{day_and_month(today)} {today.year}"
-  for at, memory in memories {
-    past = date_on(day - 91 - Int(memory.days_ahead) % 1000, memory.is_nepali)
-    notes += "{if at == 0 { layout.first } else { layout.more }}{day_and_month(past)} {past.year}."
-  }
-
+  past = memories.map(memory => date_on(day - memory.days_from_entry(), memory.is_nepali))
+  notes = layout.entry(day, past)
   for (ahead, is_short) in [(Int(next.gap), false), (Int(gap), true)] {
     meant = date_on(day + ahead, next.is_nepali)
     weekday = if next.has_weekday { "{weekday_of(day + ahead).name} " } else { "" }
