@@ -2,6 +2,26 @@
 # Runs the built program, $PROGRAM, on far more notes than a team writes.
 set -eu
 
+# Takes the command's brackets out of the file `expected`, to make the file `notes`.
+strip_brackets() {
+  sed 's/ \[[^]]*\]//g' expected > notes
+}
+
+# Checks that the program prints `expected` for the file $1, with $2 flags and their exit code.
+expect_output() {
+  code=0
+  "$PROGRAM" --setup team "$1" > out 2> flags || code=$?
+  cmp expected out
+  [ "$(wc -l < flags)" -eq "$2" ]
+  [ "$code" -eq "$(($2 > 0))" ]
+}
+
+# Checks that the program puts back just the brackets of `expected`, with no flags.
+expect_settled() {
+  strip_brackets
+  expect_output notes 0
+}
+
 cat > team <<END
 year 2081 = 31 32 31 32 31 30 30 30 29 30 29 31
 match 2081-01-01 BS = 2024-04-13 AD
@@ -15,7 +35,7 @@ awk 'BEGIN {
     printf "%d April%s [BS=2081-01-%02d]: counted 14 goats\n", 13 + day, i ? "" : " 2024", 1 + day
   }
 }' > expected
-sed 's/ \[.*\]//' expected > notes
+strip_brackets
 for run in first second; do
   "$PROGRAM" --setup team --write notes
   cmp expected notes
@@ -28,29 +48,21 @@ awk 'BEGIN { for (i = 0; i < 1000000; i++) printf "1.2 "; print "13 April 2024" 
 
 # One line of 100,000 dates, each of which looks along it for a partner and a damaged bracket.
 awk 'BEGIN { for (i = 0; i < 100000; i++) printf "13 April 2024 [BS=2081-01-01]; 12/20; " }' > expected
-sed 's/ \[[^]]*\]//g' expected > notes
-"$PROGRAM" --setup team notes > out
-cmp expected out
+expect_settled
 
 # One line of 100,000 dates, each of which looks along it for a year.
 awk 'BEGIN {
   printf "13 April 2024 [BS=2081-01-01]"
   for (i = 0; i < 100000; i++) printf ", 14 April [BS=2081-01-02]"
 }' > expected
-sed 's/ \[[^]]*\]//g' expected > notes
-"$PROGRAM" --setup team notes > out
-cmp expected out
+expect_settled
 
 # 200,000 entries, half of which step back. Their rival years mustn't pile up without limit.
 awk 'BEGIN {
   print "30 April 2024 [BS=2081-01-18]"
   for (i = 0; i < 100000; i++) print "14 April\n30 April"
 }' > expected
-code=0
-"$PROGRAM" --setup team expected > out 2> flags || code=$?
-cmp expected out
-[ "$code" = 1 ]
-[ "$(wc -l < flags)" -eq 200000 ]
+expect_output expected 200000
 
 # 210,000 short entries and ranges, which take their year from the last entry.
 awk 'BEGIN {
@@ -62,18 +74,14 @@ awk 'BEGIN {
   }
   print "## 17 April 2024 [BS=2081-01-05]"
 }' > expected
-sed 's/ \[.*\]//' expected > notes
-"$PROGRAM" --setup team notes > out
-cmp expected out
+expect_settled
 
 # One sentence of 100,000 short dates, each of which has to know if it names another month.
 awk 'BEGIN {
   print "## 16 April 2024 [BS=2081-01-04]"
   for (i = 0; i < 100000; i++) printf "meeting 5 गते [AD=2024-04-17], "
 }' > expected
-sed 's/ \[[^]]*\]//g' expected > notes
-"$PROGRAM" --setup team notes > out
-cmp expected out
+expect_settled
 
 # 100,000 entries with a span and a block, and then as many fences that are never closed.
 awk 'BEGIN {
@@ -83,9 +91,7 @@ awk 'BEGIN {
   }
   for (i = 0; i < 100000; i++) print "```text\n15 April [BS=2081-01-03]"
 }' > expected
-sed 's/ \[.*\]//' expected > notes
-"$PROGRAM" --setup team notes > out
-cmp expected out
+expect_settled
 
 # One line of 150,000 spans, each of which may be the counterpart of the date beside it.
 awk 'BEGIN {
@@ -94,12 +100,8 @@ awk 'BEGIN {
     printf "15 April 2024 (`2081-01-09`); "
   }
 }' > expected
-sed 's/ \[[^]]*\]//g' expected > notes
-code=0
-"$PROGRAM" --setup team notes > out 2> flags || code=$?
-cmp expected out
-[ "$code" = 1 ]
-[ "$(wc -l < flags)" -eq 50000 ]
+strip_brackets
+expect_output expected 50000
 
 # One sentence of 50,000 lines, each with a year, a date, and a pair with the writer's own bracket.
 awk 'BEGIN {
@@ -108,17 +110,11 @@ awk 'BEGIN {
     print "so in 2024 we go on 14 April [BS=2081-01-02] or else 15 April \"[BS=2081-01-03]\""
   }
 }' > expected
-sed 's/ \[[^]]*\]//g' expected > notes
-"$PROGRAM" --setup team notes > out
-cmp expected out
+expect_settled
 
 # 50,000 memories, each of which gets the date in its prose flagged.
 awk 'BEGIN {
   print "## 13 April 2025 [BS=2081-12-31]"
   for (i = 0; i < 50000; i++) print "- 14 April 2024 [BS=2081-01-02]: flood. We go on 20 April."
 }' > expected
-code=0
-"$PROGRAM" --setup team expected > out 2> flags || code=$?
-cmp expected out
-[ "$code" = 1 ]
-[ "$(wc -l < flags)" -eq 50000 ]
+expect_output expected 50000
