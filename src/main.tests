@@ -48,6 +48,13 @@ test "input that can't be used is refused" with scenarios {
   })
 }
 
+test "a reach of more than 180 days is refused" with scenarios {
+  with_tool(() => {
+    write_file("team", "reach = 181\n" + setup_file.utf8_lossy())
+    expect run_command("-s team notes") == refusal("team:1: the reach is from 1 to 180 days")
+  })
+}
+
 test "a warning about the table doesn't stop the work" with scenarios {
   with_tool(() => {
     write_file("team", setup_file.utf8_lossy().replace("2078 = 31", "2078 = 30"))

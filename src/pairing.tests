@@ -52,6 +52,47 @@ test "a date that can't be converted is flagged and left alone" {
   expect_flags(notes, [message])
 }
 
+test "each flag in some notes is for its own date, and the other dates are paired" {
+  notes = """
+    We left on Sunday 13 April 2024.
+    Pay is due on 32 Baisakh 2081.
+    He was born on 3 March 1960.
+    The permit ends on 03/09/2024.
+    We came on 15 April 2024 [BS=2081-01-].
+    See IMG_2024-04-13.jpg, sent on 16 April 2024 [BS=2081-01-04].
+    """
+  expect_flags(notes, [
+    "the weekday doesn't fit: 2024-04-13 AD is a Saturday",
+    "there's no such day",
+    "outside the table",
+    "could be 2024-09-03 BS or 2024-03-09 BS or 2024-09-03 AD or 2024-03-09 AD",
+    "its counterpart is damaged; delete that to get a new one",
+  ])
+}
+
+test "the setup's optional lines work together" {
+  notes = """
+    Camp 3: 03/04/2024 [BS=2080-12-21]
+
+    Camp 4: Sani 1 Baisakh [AD=2024-04-13]
+
+    Camp 5: 1 August [BS=2081-04-17]
+    The permit ends on 2081-05-01 VS [AD=2024-08-17].
+    """
+  expect_settled(
+    notes,
+    "order = day-first\nreach = 120\nlabel = Camp\nweekday saturday = Sani\nera bs = VS",
+  )
+}
+
+test "a weekday gives notes with no year their counterparts" {
+  expect_settled("""
+    ## 30 Chait [AD=2024-04-12]
+    ## शनिबार १ बैशाख [AD=२०२४-०४-१३]
+    ## 14 April [BS=2081-01-02]
+    """)
+}
+
 test "a spelling that two months share has two readings" {
   result = pair("1 Ash 2081", team("bs 3 = Ash\nbs 6 = Ash"))
   expect result.text == "1 Ash 2081"

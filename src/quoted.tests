@@ -78,3 +78,27 @@ test "a writer's bracket is only the counterpart of a date beside it, and gives 
     )
   )
 }
+
+test "two dates in spans may be the counterparts of two under an entry" {
+  notes = """
+    ## 10 April 2024 [BS=2080-12-28]
+    Away 1 Baisakh to 3 Baisakh 2081 (`13 April` to `15 April`).
+
+    Visits: 30 Chait, 1 Baisakh, 3 Baisakh (`12 April`, `14 April`, `15 April`).
+    """
+  expect_flags(notes, ["the date beside it is another day: 2081-01-01 BS is 2024-04-13 AD"])
+}
+
+test "a writer's bracket doesn't date its entry" {
+  notes = """
+    ## 10 April 2022 [BS=2078-12-27]
+
+    [BS=2081-01-01] Fair. Back on 15 April [BS=2079-01-02].
+
+    ## 13 April 2024 "[BS=2081-01-01]"
+    ## 14 April 2024 "[BS=2081-01-01]"
+    """
+  expect_flags(notes, [
+    "what's beside it may be its counterpart, 2081-01-02 BS; correct or reword that",
+  ])
+}
