@@ -4,7 +4,7 @@ part of inference
 // How many days from its base a short date may be.
 const max_days_from_base = 20
 
-data Base { days: Span, calendar: Calendar }
+data Base { days: DaySpan, calendar: Calendar }
 
 // The positions of the last entries that name a day, and a month or a year.
 data Above { day: Int? = none, period: Int? = none }
@@ -39,10 +39,10 @@ fn Above.nearest(self) -> Int? {
 }
 
 // The days that a short date may be on, if its base is on `days`.
-fn window(days: Span, short: Mention) -> Span {
+fn window(days: DaySpan, short: Mention) -> DaySpan {
   around = days.widened(max_days_from_base)
   if short.is_entry and (short.is_in_heading or short.footing == :firm) {
-    Span { ..around, first: days.first }
+    DaySpan { ..around, first: days.first }
   } else {
     around
   }
@@ -80,13 +80,13 @@ fn Above.dates_for(self, at: Int, page: Page) -> List<Date> {
 }
 
 // Returns the days that the short date may be on, or none if it lacks a base that it needs.
-fn Above.span_for(self, at: Int, base: Base?, page: Page) -> Span? {
+fn Above.span_for(self, at: Int, base: Base?, page: Page) -> DaySpan? {
   short = page.found[at]
   period = if @period is some(heading) { page.period(heading) } else { none }
   is_after_period = @nearest() == @period
   if short.is_entry and period is some((month, 1)) and page.contexts[at].before?.heading == month {
     if is_after_period { return month }
-    return Span { ..month, first: max(month.first, (try base).days.first) }
+    return DaySpan { ..month, first: max(month.first, (try base).days.first) }
   }
 
   span = window((try base).days, short)
@@ -97,7 +97,7 @@ fn Above.span_for(self, at: Int, base: Base?, page: Page) -> Span? {
 }
 
 // If the entry above may only be a deadline or a birthday, lists where the entries were before it.
-fn Above.rival_bases(self, at: Int, page: Page) -> List<Span> {
+fn Above.rival_bases(self, at: Int, page: Page) -> List<DaySpan> {
   above = @nearest() else return []
   entry = page.found[above]
   if entry.is_in_heading or entry.line == page.found[at].line { return [] }
@@ -107,7 +107,7 @@ fn Above.rival_bases(self, at: Int, page: Page) -> List<Span> {
 }
 
 // If the short date is in the prose after a memory, lists where the entries were before that.
-fn Above.before_memories(self, at: Int, page: Page) -> List<Span> {
+fn Above.before_memories(self, at: Int, page: Page) -> List<DaySpan> {
   above = @nearest() else return []
   if not page.found[at].is_prose() { return [] }
   page.contexts[at].before_memories.filter(days => {
@@ -116,7 +116,7 @@ fn Above.before_memories(self, at: Int, page: Page) -> List<Span> {
 }
 
 // Returns the days of a month or a year, and its count of months.
-fn Page.period(self, at: Int) -> (Span, Int)? {
+fn Page.period(self, at: Int) -> (DaySpan, Int)? {
   :period(count) = @found[at].role else return none
   ((try @only_reading(at)).period(count, @setup.months), count)
 }
@@ -165,7 +165,7 @@ fn Base.of(first: Reading, entry: Mention, months: Table) -> Base? {
     return none
   }
 
-  Base { days: Span { first: first.day, last: last.day }, calendar: first.date.calendar }
+  Base { days: DaySpan { first: first.day, last: last.day }, calendar: first.date.calendar }
 }
 
 fn Page.only_reading(self, at: Int) -> Reading? {
@@ -177,7 +177,7 @@ fn Page.only_reading(self, at: Int) -> Reading? {
 }
 
 // Returns the neighbor of the entry beyond a short one on `days`.
-fn beside(previous: Neighbor?, days: Span) -> Neighbor {
+fn beside(previous: Neighbor?, days: DaySpan) -> Neighbor {
   var next = Neighbor { days, bond: :adjacent, trail: Trail { rival_years: 0, days } }
   if previous?.heading is some(heading) and (heading.has(days.first) or heading.has(days.last)) {
     next.heading = heading
@@ -186,7 +186,7 @@ fn beside(previous: Neighbor?, days: Span) -> Neighbor {
   next
 }
 
-fn after_short_entry(previous: Neighbor?, short: Mention, days: Span) -> Neighbor {
+fn after_short_entry(previous: Neighbor?, short: Mention, days: DaySpan) -> Neighbor {
   var next = beside(previous, days)
 
   // It may be a deadline, and then going on from the entry before it isn't a step back.

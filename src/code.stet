@@ -9,8 +9,8 @@ pub const hidden: Char = '\u{0}'
 pub data Stretch { start: Int, end: Int }
 
 // Notes whose code is hidden, what was between the backticks of each span, and the writer's marks.
-pub data Prose { text: List<Char>, spans: List<Span>, own_marks: List<Mark> = [] }
-pub data Span { start: Int, contents: List<Char> }
+pub data Prose { text: List<Char>, spans: List<CodeSpan>, own_marks: List<Mark> = [] }
+pub data CodeSpan { start: Int, contents: List<Char> }
 
 // It may be a character of code, once that's hidden.
 pub spec fn may_be_code(c: Char) -> Bool { c == hidden or c is '`' | '\n' }
@@ -25,8 +25,11 @@ pub fn hide_blocks(text: [Char]) -> List<Char> { hide(text, blocks_in(text)) }
 // so only a line of a block begins with hidden code.
 pub fn hide_spans(take text: List<Char>) -> Prose {
   stretches = spans_in(text)
-  spans =
-    stretches.map(inside => Span { start: inside.start, contents: text[inside.start..inside.end] })
+  spans = stretches.map(inside => CodeSpan {
+    start: inside.start,
+    contents: text[inside.start..inside.end],
+  })
+
   Prose { text: hide(text, stretches), spans }
 }
 

@@ -3,15 +3,15 @@ part steps
 
 import ./calendar { Date }
 import ./mentions { Hint, Mention, Side }
-import ./readings { Reading, Span, has_anniversary, span_of, span_of_table }
+import ./readings { Reading, DaySpan, has_anniversary, span_of, span_of_table }
 import ./setup { Setup }
 
 // The nearest entry on one side that could be placed in time.
 pub data Neighbor {
-  days: Span,
+  days: DaySpan,
   bond: Bond,
-  heading: Span? = none,  // the period that it's under, until an entry falls outside that
-  trail: Trail? = none,   // This is none if the year only comes from prose.
+  heading: DaySpan? = none,  // the period that it's under, until an entry falls outside that
+  trail: Trail? = none,      // This is none if the year only comes from prose.
 }
 
 pub type Bond =
@@ -26,8 +26,8 @@ pub data Context {
   year_from: Side? = none,  // where the written years are, if they're all on one side of this entry
   is_past_step: Bool = false,  // Its year came across a step back.
   is_second_date: Bool = false,  // It shares its entry with the date before it.
-  interrupted: List<Span> = [],  // where the entries would go on, if a jump was only an aside
-  before_memories: List<Span> = [],  // where the entries were, if a jump back was only a memory
+  interrupted: List<DaySpan> = [],  // where the entries would go on, if a jump was only an aside
+  before_memories: List<DaySpan> = [],  // where the entries were, if a jump back was only a memory
   from_base: List<Date> = [],  // the readings of a short date, which goes by its base instead
 }
 
@@ -35,8 +35,8 @@ pub data Context {
 pub const days_out_of_order = 7
 
 // Returns where the entries may go on from one on `days`.
-pub fn going_on(days: Span, reach: Int) -> Span {
-  Span { first: days.first - days_out_of_order, last: days.last + reach }
+pub fn going_on(days: DaySpan, reach: Int) -> DaySpan {
+  DaySpan { first: days.first - days_out_of_order, last: days.last + reach }
 }
 
 const year = 366
@@ -45,7 +45,7 @@ const year = 366
 // the table by less than this is still a rival to one that's in it.
 const table_margin = 20 * year
 
-const all_time = Span { first: -20_000 * year, last: 20_000 * year }
+const all_time = DaySpan { first: -20_000 * year, last: 20_000 * year }
 
 pub fn Context.plausible(self, mention: Mention, setup: Setup) -> List<Reading> {
   claim every reading in result { reading.is_of(mention, setup.months) }
@@ -95,7 +95,7 @@ fn Context.with_other_years(
 
 // Lists where a date in prose may be, if it goes by the entries before a memory. One that would
 // look back from the memory may as well look back from those.
-fn Context.past_memories(self, near: [Reading], reach: Int) -> List<Span> {
+fn Context.past_memories(self, near: [Reading], reach: Int) -> List<DaySpan> {
   looks_back = @before is some(entry) and near.any(reading => reading.day < entry.days.first)
   @before_memories.map(days => if looks_back { days.widened(reach) } else { going_on(days, reach) })
 }
@@ -105,11 +105,11 @@ pub fn agrees_with_hints(reading: Reading, mention: Mention, setup: Setup) -> Bo
   spans.is_empty() or has_reading(spans, [reading], mention)
 }
 
-fn has_reading(spans: [Span], found: [Reading], mention: Mention) -> Bool {
+fn has_reading(spans: [DaySpan], found: [Reading], mention: Mention) -> Bool {
   spans.any(span => found.any(reading => span.starts_for(mention).has(reading.day)))
 }
 
-fn hinted_spans(hint: Hint, mention: Mention, setup: Setup) -> List<Span> {
+fn hinted_spans(hint: Hint, mention: Mention, setup: Setup) -> List<DaySpan> {
   shapes = match hint {
     :years(written, _) => mentions.new_years_days(written)
     :range_end(end) => end
@@ -118,7 +118,7 @@ fn hinted_spans(hint: Hint, mention: Mention, setup: Setup) -> List<Span> {
   Context {}.near_neighbors(Mention { ..mention, shapes, hints: [] }, setup)
     .map(reading => match hint {
       :years(_, count) => reading.period(12 * count, setup.months)
-      :range_end(_) => Span {
+      :range_end(_) => DaySpan {
         first: reading.day + setup.reach - year,
         last: reading.day + setup.reach,
       }
@@ -167,8 +167,8 @@ fn Context.near_neighbors(self, mention: Mention, setup: Setup) -> List<Reading>
 }
 
 // Lists where the date may be, likeliest first. It takes more evidence to look further away.
-fn Context.spans_to_search(self, mention: Mention, setup: Setup) -> List<Span> {
-  var spans = List<Span>()
+fn Context.spans_to_search(self, mention: Mention, setup: Setup) -> List<DaySpan> {
+  var spans = List<DaySpan>()
   if @around() is some(span) {
     if @is_close() { spans.push(span.widened(setup.reach + @drift())) }
     if mention.has_year() or mention.weekday is not none { spans.push(span.widened(year)) }
@@ -183,7 +183,7 @@ fn Context.spans_to_search(self, mention: Mention, setup: Setup) -> List<Span> {
 }
 
 // The days that the order of the entries leaves for this one.
-fn Context.between(self) -> Span? {
+fn Context.between(self) -> DaySpan? {
   before = try @before
   if before.bond == :heading { return before.days }
   after = try @after
@@ -191,7 +191,7 @@ fn Context.between(self) -> Span? {
   before.days.joined(after.days).widened(days_out_of_order)
 }
 
-fn Context.around(self) -> Span? {
+fn Context.around(self) -> DaySpan? {
   if @before is some(before) { before.days.joined(@after?.days) } else { @after?.days }
 }
 
@@ -204,7 +204,7 @@ fn Context.is_close(self) -> Bool {
   }
 }
 
-pub data Place { days: Span, trail: Trail, is_past_step: Bool }
+pub data Place { days: DaySpan, trail: Trail, is_past_step: Bool }
 
 // Returns the days that the date may be on, if they're few enough to place its neighbors by. A date
 // that's flagged may do that too, as when it's outside the table, has the wrong weekday, or has

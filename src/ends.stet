@@ -9,7 +9,7 @@ data Laid { at: Int, reading: Reading, is_linked: Bool }
 type Diary { found: [Mention], guesses: read Map<Int, Mention>, setup: read Setup }
 
 // Returns the first entry's earlier neighbor, unless `prose` itself will do for both ends.
-fn Diary.start(self, prose: Span) -> Neighbor? {
+fn Diary.start(self, prose: DaySpan) -> Neighbor? {
   months = @setup.months
   near = prose.widened(@setup.reach)
   laid = @lay_out(near)
@@ -41,7 +41,7 @@ fn Diary.start(self, prose: Span) -> Neighbor? {
 fn Diary.entry(self, at: Int) -> read Mention { @guesses.get(at) else @found[at] }
 
 // Places the first entry near `start`, and each of the others in the year that follows the last.
-fn Diary.lay_out(self, start: Span) -> List<Laid> {
+fn Diary.lay_out(self, start: DaySpan) -> List<Laid> {
   var laid = List<Laid>()
   for at, mention in @found {
     entry = @entry(at)
@@ -61,13 +61,13 @@ fn Diary.lay_out(self, start: Span) -> List<Laid> {
 
     if @found[last.at].line == mention.line { continue }
     days = last.reading.days(@entry(last.at))
-    in_order = Span {
+    in_order = DaySpan {
       first: days.first - days_out_of_order,
       last: days.last + @setup.reach + max_drift,
     }.starts_for(entry)
 
     from = days.first - @setup.reach
-    all = readings.within(Span { first: from, last: from + 366 }, entry, @setup.months)
+    all = readings.within(DaySpan { first: from, last: from + 366 }, entry, @setup.months)
     reading =
       all.min_by(each => (not in_order.has(each.day), days.distance_to(each.day))) else continue
     laid.push(Laid { at, reading, is_linked: last.is_linked and in_order.has(reading.day) })
@@ -77,7 +77,7 @@ fn Diary.lay_out(self, start: Span) -> List<Laid> {
 }
 
 // Returns how many years later the entry has to be to fall in `span`, if just one count will do.
-fn Diary.years_to(self, span: Span, laid: Laid) -> Int? {
+fn Diary.years_to(self, span: DaySpan, laid: Laid) -> Int? {
   [only] = readings.within(span, @entry(laid.at), @setup.months)
       .filter(reading => has_anniversary([laid.reading], reading))
     else return none

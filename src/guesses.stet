@@ -27,7 +27,7 @@ fn guess_months(found: [Mention], links: [Link], months: Table) -> Map<Int, Ment
 
 // Reads the short date as if its base were in the table's first year.
 fn likely_shapes(short: Mention, base: Mention, months: Table) -> List<Shape> {
-  first_year = Span { first: months.first_day(), last: months.first_day() + 365 }
+  first_year = DaySpan { first: months.first_day(), last: months.first_day() + 365 }
   in_any_year = Mention {
     ..base,
     shapes: base.shapes.map(shape => Shape { ..shape, year: :omitted }),
@@ -78,7 +78,7 @@ fn pass_guess(after: Neighbor, guess: Mention, written: Mention, setup: Setup) -
   fits = guess.weekday is none or guess.weekday == weekday_of(next.days.first)
 
   // "Fri 2" shows no pause of a year if the other calendar has it without one.
-  without_pause = Span {
+  without_pause = DaySpan {
     first: next.days.first + 365 - max_days_from_base - guess_margin,
     last: latest,
   }

@@ -9,7 +9,7 @@ import ./context {
 import ./gaps { Link }
 import ./jumps { Jumps }
 import ./mentions { Mention, Shape, Side }
-import ./readings { Reading, Span, has_anniversary }
+import ./readings { Reading, DaySpan, has_anniversary }
 import ./setup { Setup }
 import ./verdicts { Verdict }
 

@@ -3,25 +3,25 @@
 import ./calendar { weekday_of }
 import ./context { days_out_of_order, going_on }
 import ./mentions { Mention }
-import ./readings { Span, span_of }
+import ./readings { DaySpan, span_of }
 import ./setup { Setup }
 
 pub data Jumps {
-  last: Span?,  // the last entry that could be placed, or at first the prose that gives the year
+  last: DaySpan?,  // the last entry that could be placed, or at first the prose that gives the year
   latest: Int? = none,  // the day that the entries since then may have got to
   opening: Int? = none,  // the day of the entry that any asides since then are in
 
   // There's one for each jump that isn't settled, in the order of the page.
-  interrupted: List<Span> = [],
+  interrupted: List<DaySpan> = [],
 
   // Where the entries were before each jump back that may be a memory, and isn't settled.
-  before_memories: List<Span> = [],
+  before_memories: List<DaySpan> = [],
 }
 
 // An entry that's in doubt may go on from the last one, or from those before a jump ahead.
 pub fn Jumps.pass_unplaced(edit self, entry: Mention, setup: Setup) {
   (some(last), some(latest)) = (@last, @latest) else return
-  ahead = Span { first: latest, last: latest + setup.reach }
+  ahead = DaySpan { first: latest, last: latest + setup.reach }
   @latest = last_day_within(ahead, entry, setup) else latest
   for edit span in @interrupted {
     if span.last < last.first and last_day_within(span, entry, setup) is some(day) {
@@ -36,11 +36,11 @@ pub fn Jumps.pass_unplaced(edit self, entry: Mention, setup: Setup) {
   }
 }
 
-fn last_day_within(span: Span, entry: Mention, setup: Setup) -> Int? {
+fn last_day_within(span: DaySpan, entry: Mention, setup: Setup) -> Int? {
   (try span_of(readings.within(span, entry, setup.months))).through(entry).last
 }
 
-pub fn Jumps.pass_entry(edit self, entry: Mention, days: Span, reach: Int) {
+pub fn Jumps.pass_entry(edit self, entry: Mention, days: DaySpan, reach: Int) {
   if @last is some(last) {
     @track_memories(last, entry, days, reach)
     @move_from(last, entry, days, reach)
@@ -54,7 +54,7 @@ pub fn Jumps.pass_entry(edit self, entry: Mention, days: Span, reach: Int) {
   if entry.role is :period(_) { @interrupted = @left_behind() }
 }
 
-fn Jumps.move_from(edit self, last: Span, entry: Mention, days: Span, reach: Int) {
+fn Jumps.move_from(edit self, last: DaySpan, entry: Mention, days: DaySpan, reach: Int) {
   is_ahead = if entry.may_be_wrapped {
     days.first > last.last + reach
   } else {
@@ -76,7 +76,7 @@ fn Jumps.move_from(edit self, last: Span, entry: Mention, days: Span, reach: Int
 
   // The date above a deadline may be a nearer one.
   left = if is_ahead and (@opening, @latest) is (some(opening), some(latest)) {
-    Span { first: min(opening, last.first), last: latest }
+    DaySpan { first: min(opening, last.first), last: latest }
   } else {
     last
   }
@@ -84,7 +84,7 @@ fn Jumps.move_from(edit self, last: Span, entry: Mention, days: Span, reach: Int
   @interrupted.push_unique(going_on(left, reach))
 }
 
-fn Jumps.track_memories(edit self, last: Span, entry: Mention, days: Span, reach: Int) {
+fn Jumps.track_memories(edit self, last: DaySpan, entry: Mention, days: DaySpan, reach: Int) {
   resumed =
     @before_memories.find_where(left => going_on(left, reach).starts_for(entry).has(days.first))
   if resumed is some(at) {
@@ -92,32 +92,35 @@ fn Jumps.track_memories(edit self, last: Span, entry: Mention, days: Span, reach
   } else if days.last < last.first - reach and @may_be_memory(entry, days) {
     // The dates above a memory may only be spoken of too.
     for span in @left_behind() { @before_memories.push_unique(origin(span, reach)) }
-    if @opening is some(day) { @before_memories.push_unique(Span { first: day, last: day }) }
-    @before_memories.push_unique(Span { ..last, last: @latest else last.last })
+    if @opening is some(day) {
+      @before_memories.push_unique(DaySpan { first: day, last: day })
+    }
+
+    @before_memories.push_unique(DaySpan { ..last, last: @latest else last.last })
   } else if confirms_year(entry, days) or (entry.is_in_heading and entry.has_year()) {
     @before_memories.clear()
   }
 }
 
 // It's where a deadline may stand, and isn't just coming back from one.
-fn Jumps.may_be_memory(self, entry: Mention, days: Span) -> Bool {
+fn Jumps.may_be_memory(self, entry: Mention, days: DaySpan) -> Bool {
   entry.footing is :aside | :under_prose
     and not entry.is_in_heading
     and not @left_behind().any(span => span.starts_for(entry).has(days.first))
 }
 
 // Returns the days that a jump left, given where the entries would go on from them.
-pub fn origin(interrupted: Span, reach: Int) -> Span {
-  Span { first: interrupted.first + days_out_of_order, last: interrupted.last - reach }
+pub fn origin(interrupted: DaySpan, reach: Int) -> DaySpan {
+  DaySpan { first: interrupted.first + days_out_of_order, last: interrupted.last - reach }
 }
 
 // Lists where the entries were before each jump ahead.
-pub fn Jumps.left_behind(self) -> List<Span> {
+pub fn Jumps.left_behind(self) -> List<DaySpan> {
   @interrupted.filter(span => @last is some(last) and span.last < last.first)
 }
 
 // The entry on `days`, which follows one on `last`, ends the doubt about going on in `span`.
-fn settles(entry: Mention, days: Span, span: Span, last: Span, is_jump: Bool) -> Bool {
+fn settles(entry: Mention, days: DaySpan, span: DaySpan, last: DaySpan, is_jump: Bool) -> Bool {
   goes_on = not is_jump and not entry.may_be_wrapped
   if days.first <= span.last { return goes_on and span.has_time_of_year(days.first) }
 
@@ -126,7 +129,7 @@ fn settles(entry: Mention, days: Span, span: Span, last: Span, is_jump: Bool) ->
 }
 
 // Where a deadline may stand, a written year may only be another deadline's.
-fn confirms_year(entry: Mention, days: Span) -> Bool {
+fn confirms_year(entry: Mention, days: DaySpan) -> Bool {
   if entry.has_year() { return entry.footing == :firm }
   entry.footing is :firm | :under_prose and entry.weekday == weekday_of(days.first)
 }

@@ -2,7 +2,7 @@
 // mark that the writer typed. It's all that those are read for, and comes after the dates are
 // judged, so that it can't sway a reading.
 import ./calendar { Extent, Table }
-import ./code { Prose, Span, hidden }
+import ./code { Prose, CodeSpan, hidden }
 import ./context { Context }
 import ./gaps
 import ./marks { Mark, is_quote }
@@ -64,7 +64,7 @@ fn misquote(at: Int, all: Dates, quoted_ends: Set<Int>) -> Flag? {
 }
 
 // Shows what's in these spans, and any quote marks that open the others.
-fn with_shown(prose: Prose, spans: [Span]) -> List<Char> {
+fn with_shown(prose: Prose, spans: [CodeSpan]) -> List<Char> {
   var text = copy prose.text
   for span in spans {
     for at, c in span.contents { text[span.start + at] = c }
@@ -131,7 +131,7 @@ fn pair_before(mark: Mark, dates: Dates, text: [Char]) -> (Int, QuotedPair)? {
 }
 
 // Reads a span that holds one date, and besides that only its weekday and symbols.
-fn only_date(span: Span, setup: Setup) -> Mention? {
+fn only_date(span: CodeSpan, setup: Setup) -> Mention? {
   [date] = mentions.find(span.contents, setup) else return none
   is_alone = tokens.split(span.contents, setup.names).all(token => {
     date.start <= token.start < date.end or token.kind is :symbol(_) | :name(:weekday(_))

@@ -8,47 +8,49 @@ pub data Reading { date: Date, day: Int, standing: Standing }
 pub type Standing = exact | beyond_table | nonexistent
 
 // The days from `first` to `last`, including both.
-pub data Span { first: Int, last: Int }
+pub data DaySpan { first: Int, last: Int }
 
-pub fn Span.has(self, day: Int) -> Bool { @first <= day <= @last }
+pub fn DaySpan.has(self, day: Int) -> Bool { @first <= day <= @last }
 
-pub fn Span.distance_to(self, day: Int) -> Int { max(max(@first - day, day - @last), 0) }
+pub fn DaySpan.distance_to(self, day: Int) -> Int { max(max(@first - day, day - @last), 0) }
 
 // It has `day`, or about the same day of another year.
-pub fn Span.has_time_of_year(self, day: Int) -> Bool {
+pub fn DaySpan.has_time_of_year(self, day: Int) -> Bool {
   (day - @first).floor_mod(365) <= @last - @first
 }
 
-pub fn Span.widened(self, days: Int) -> Span { Span { first: @first - days, last: @last + days } }
-
-pub fn Span.inside(self, other: Span) -> Span {
-  Span { first: max(@first, other.first), last: min(@last, other.last) }
+pub fn DaySpan.widened(self, days: Int) -> DaySpan {
+  DaySpan { first: @first - days, last: @last + days }
 }
 
-pub fn Span.joined(self, other: Span?) -> Span {
+pub fn DaySpan.inside(self, other: DaySpan) -> DaySpan {
+  DaySpan { first: max(@first, other.first), last: min(@last, other.last) }
+}
+
+pub fn DaySpan.joined(self, other: DaySpan?) -> DaySpan {
   more = other else return self
-  Span { first: min(@first, more.first), last: max(@last, more.last) }
+  DaySpan { first: min(@first, more.first), last: max(@last, more.last) }
 }
 
 // An entry that's a range counts as any of its days. These are its days, if it starts in this span.
-pub fn Span.through(self, mention: Mention) -> Span { @stretched(mention.extra_days()) }
+pub fn DaySpan.through(self, mention: Mention) -> DaySpan { @stretched(mention.extra_days()) }
 
 // These are the days that it may start on, and still have a day in this span.
-pub fn Span.starts_for(self, mention: Mention) -> Span { @stretched(-mention.extra_days()) }
+pub fn DaySpan.starts_for(self, mention: Mention) -> DaySpan { @stretched(-mention.extra_days()) }
 
-fn Span.stretched(self, days: Int) -> Span {
-  Span { first: @first + min(days, 0), last: @last + max(days, 0) }
+fn DaySpan.stretched(self, days: Int) -> DaySpan {
+  DaySpan { first: @first + min(days, 0), last: @last + max(days, 0) }
 }
 
-pub fn span_of(found: [Reading]) -> Span? {
-  Span {
+pub fn span_of(found: [Reading]) -> DaySpan? {
+  DaySpan {
     first: (try found.min_by(reading => reading.day)).day,
     last: (try found.max_by(reading => reading.day)).day,
   }
 }
 
-pub fn span_of_table(months: Table) -> Span {
-  Span { first: months.first_day(), last: months.last_day() }
+pub fn span_of_table(months: Table) -> DaySpan {
+  DaySpan { first: months.first_day(), last: months.last_day() }
 }
 
 // The average month is 30.438 days, in both calendars.
@@ -67,15 +69,15 @@ pub fn Reading.of(date: Date, months: Table) -> Reading {
 }
 
 // The days that an entry counts as, if this is its reading.
-pub fn Reading.days(self, entry: Mention) -> Span {
-  Span { first: @day, last: @day }.through(entry)
+pub fn Reading.days(self, entry: Mention) -> DaySpan {
+  DaySpan { first: @day, last: @day }.through(entry)
 }
 
 // The days of the `count` months that begin with this reading.
-pub fn Reading.period(self, count: Int, months: Table) -> Span {
+pub fn Reading.period(self, count: Int, months: Table) -> DaySpan {
   end = @date.month - 1 + count
   next = Date { ..@date, year: @date.year + end / 12, month: end % 12 + 1 }
-  Span { first: @day, last: Reading.of(next, months).day - 1 }
+  DaySpan { first: @day, last: Reading.of(next, months).day - 1 }
 }
 
 pub fn Reading.years_later(self, count: Int, months: Table) -> Reading {
@@ -111,7 +113,7 @@ pub spec fn Reading.is_of(self, mention: Mention, months: Table) -> Bool {
 }
 
 // Lists the readings that fall in `days`. A date that's unclear has none.
-pub fn within(days: Span, mention: Mention, months: Table) -> List<Reading> {
+pub fn within(days: DaySpan, mention: Mention, months: Table) -> List<Reading> {
   claim every reading in result { reading.is_of(mention, months) }
 
   if mention.role is :unclear(_) { return [] }
@@ -161,7 +163,7 @@ pub fn with_rivals(found: [Reading], mention: Mention, months: Table) -> List<Re
 // Adds the readings in `span` that differ from one of those found only in their year.
 pub fn with_anniversaries(
   found: [Reading],
-  span: Span,
+  span: DaySpan,
   mention: Mention,
   months: Table,
 ) -> List<Reading> {

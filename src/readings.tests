@@ -20,7 +20,7 @@ test "a reading is found on its own day, in any year" {
   shape = Shape { calendar: each(Calendar.all), year: :omitted, month, day }
   for year in 1800..=2299 {
     reading = Reading.of(Date { calendar: shape.calendar, year, month, day }, months)
-    span = Span { first: reading.day, last: reading.day }
+    span = DaySpan { first: reading.day, last: reading.day }
     expect within(span, mention_of([shape]), months) == [reading]
   }
 }
@@ -34,7 +34,7 @@ test "the readings in a span are those found by trying every year" (
 ) {
   months = team().months
   first = months.first_day() + start
-  span = Span { first, last: first + length }
+  span = DaySpan { first, last: first + length }
   var expected = List<Reading>()
   for shape in shapes {
     for year in 1800..=2299 {

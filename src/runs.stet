@@ -11,19 +11,19 @@ fn follow_run(
   run: [Mention],
   source: Neighbor?,
   setup: Setup,
-) -> Span? {
+) -> DaySpan? {
   some(Neighbor { days, bond: :adjacent, trail: some(Trail { rival_years: 0, .. }), .. }) =
     source else return none
   if entry.has_year() or not run.any(is_in_run) { return none }
 
-  var possible: List<Span> = [days]
+  var possible: List<DaySpan> = [days]
   for step in 0..run.size {
     short = run[if side == :before { step } else { run.size - 1 - step }]
     if is_in_run(short) { possible = days_beside(short, side, possible, setup) }
   }
 
   if days_beside(entry, side, possible, setup).is_empty() { return none }
-  Span {
+  DaySpan {
     first: try possible.map(span => span.first).min(),
     last: try possible.map(span => span.last).max(),
   }
@@ -32,14 +32,14 @@ fn follow_run(
 fn is_in_run(mention: Mention) -> Bool { mention.is_entry and not mention.is_aside() }
 
 // Lists the days that `entry` may be on, if the entry on this `side` of it is on one of `others`.
-fn days_beside(entry: Mention, side: Side, others: [Span], setup: Setup) -> List<Span> {
+fn days_beside(entry: Mention, side: Side, others: [DaySpan], setup: Setup) -> List<DaySpan> {
   gap = min(max_days_from_base, setup.reach)
   whole = Mention { ..entry, is_short: false }  // A range counts as any of its days.
-  var found = List<Span>()
+  var found = List<DaySpan>()
   for other in others {
     near = match side {
-      :before => Span { ..other, last: other.last + gap }
-      :after => Span { ..other, first: other.first - gap }
+      :before => DaySpan { ..other, last: other.last + gap }
+      :after => DaySpan { ..other, first: other.first - gap }
     }
 
     for reading in readings.within(near, whole, setup.months) {

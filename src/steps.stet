@@ -5,7 +5,7 @@ part of context
 // What the order of the entries says about one of them.
 pub data Trail {
   rival_years: Int,  // It may be up to this many years later, or earlier if that's negative.
-  days: Span,  // where it is if the entries are in order, and so in the furthest of those years
+  days: DaySpan,  // where it is if the entries are in order, and so in the furthest of those years
 }
 
 // Weekdays repeat after this many years, so none could choose among more.
@@ -74,7 +74,7 @@ fn Context.years_in_order(self, near: [Reading], mention: Mention, setup: Setup)
     if years == 0 { continue }
 
     furthest = reading.day + years * year
-    span = Span { first: min(reading.day, furthest), last: max(reading.day, furthest) }
+    span = DaySpan { first: min(reading.day, furthest), last: max(reading.day, furthest) }
     for rival in readings.within(span.widened(year / 2), mention, setup.months) {
       if has_anniversary([reading], rival) and not near.has(rival) { rivals.push(rival) }
     }
