@@ -109,7 +109,7 @@ fn Above.rival_bases(self, at: Int, page: Page) -> List<DaySpan> {
 // If the short date is in the prose after a memory, lists where the entries were before that.
 fn Above.before_memories(self, at: Int, page: Page) -> List<DaySpan> {
   above = @nearest() else return []
-  if not page.found[at].is_prose() { return [] }
+  if not page.found[at].is_in_prose() { return [] }
   page.contexts[at].before_memories.filter(days => {
     page.found[above].has_year() or not page.contexts[above].before_memories.has(days)
   })

@@ -85,7 +85,10 @@ fn Context.with_other_years(
 
   var found = near + in_order
   spans.extend(@interrupted)
-  if mention.is_prose() and not mention.is_short { spans.extend(@past_memories(near, setup.reach)) }
+  if mention.is_in_prose() and not mention.is_short {
+    spans.extend(@past_memories(near, setup.reach))
+  }
+
   for span in spans {
     found = readings.with_anniversaries(found, span, mention, setup.months)
   }

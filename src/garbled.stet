@@ -124,7 +124,10 @@ fn Scrap.of(chars: [Char], side: Side, is_range: Bool, names: Names) -> Scrap {
     }
 
     if side.line_breaks(token, chars) > (if scrap.is_declared { 2 } else { 0 }) { break }
-    if token.kind is not :name(_) | :symbol(_) and is_in_file_name(token.start, chars) { break }
+    if token.kind is not :name(_) | :symbol(_) and looks_like_file_name(token.start, chars) {
+      break
+    }
+
     match token.kind {
       :name(:unit) | :symbol('%' | '°') => {
         if side == :after { _ = scrap.parts.pop() }
@@ -155,7 +158,7 @@ fn Scrap.of(chars: [Char], side: Side, is_range: Bool, names: Names) -> Scrap {
 }
 
 // A photo is often named for its entry's day.
-fn is_in_file_name(at: Int, chars: [Char]) -> Bool {
+fn looks_like_file_name(at: Int, chars: [Char]) -> Bool {
   start = (chars[..at].find_last_where(c => c.is_space()) else -1) + 1
   run = chars[start..]
   name =

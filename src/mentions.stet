@@ -84,7 +84,7 @@ pub fn Mention.has_year(self) -> Bool {
 
 fn Mention.lacks_year(self) -> Bool { @role is :day | :unclear(:other_year) and not @has_year() }
 
-pub fn Mention.is_prose(self) -> Bool { not @is_entry or @is_in_sentence }
+pub fn Mention.is_in_prose(self) -> Bool { not @is_entry or @is_in_sentence }
 
 pub fn Mention.has_year_in_sentence(self) -> Bool {
   @is_in_sentence and (@role == :unclear(:other_year) or not @nearest_hints.is_empty())
@@ -140,7 +140,7 @@ type Line {
 }
 
 fn Line.new(take all: List<Token>, order: Order?) -> Line {
-  Line { first_prose: all.find_where(is_prose) else all.size, tokens: all, order }
+  Line { first_prose: all.find_where(is_prose_token) else all.size, tokens: all, order }
 }
 
 // A date that's made of the tokens `first..next`.
@@ -263,7 +263,7 @@ fn Line.mentions(edit self, line_number: Int, offset: Int) -> List<Mention> {
     }
 
     phrase = @with_era(core)
-    if @is_in_file_name(phrase) { continue }
+    if @would_break_name(phrase) { continue }
 
     leading = if @tokens[phrase.first].kind is :name(:weekday(day)) {
       some(day)
@@ -387,7 +387,7 @@ fn Line.with_era(self, take phrase: Phrase) -> Phrase {
 }
 
 // A counterpart would break a file name, a link or a sample's code, such as IMG_13Apr2024.jpg.
-fn Line.is_in_file_name(self, phrase: Phrase) -> Bool {
+fn Line.would_break_name(self, phrase: Phrase) -> Bool {
   (first, next) = (phrase.first, phrase.next)
   if [first - 2, first - 1].all(at => @is_symbol(at, "[")) and @is_symbol(next, "]#|") {
     return true
@@ -463,7 +463,7 @@ fn Line.dates_entry(self, phrase: Phrase) -> Bool {
   if not @opens_entry(phrase.first) or phrase.role == :unclear(:fraction) { return false }
 
   // "March 2022 was dry" is prose.
-  phrase.role is not :period(_) or @is_heading() or not @tokens[phrase.next..].any(is_prose)
+  phrase.role is not :period(_) or @is_heading() or not @tokens[phrase.next..].any(is_prose_token)
 }
 
 // An entry's date is the first on its line. The line is a heading, or has no prose before the date.
@@ -475,6 +475,6 @@ fn Line.is_heading(self) -> Bool {
   @is_symbol(if @is_symbol(0, "\u{feff}") { 1 } else { 0 }, "#")
 }
 
-fn is_prose(token: Token) -> Bool {
+fn is_prose_token(token: Token) -> Bool {
   token.kind is :word | :code | :name(:within | :other_year | :range | :that_is | :choice)
 }

@@ -7,13 +7,13 @@ fn paragraphs_in(text: [Char]) -> List<Stretch> {
   var paragraphs = List<Stretch>(), may_wrap = false
   for stretch in lines_in(text, Stretch { start: 0, end: text.size }) {
     line = without_quoting(text[stretch.start..stretch.end])
-    if may_wrap and not begins_block(line) {
+    if may_wrap and not begins_paragraph(line) {
       paragraphs[paragraphs.size - 1].end = stretch.end
     } else {
       paragraphs.push(stretch)
     }
 
-    may_wrap = is_list_item(line) or not begins_block(line)
+    may_wrap = is_list_item(line) or not begins_paragraph(line)
   }
 
   paragraphs
@@ -23,7 +23,7 @@ fn paragraphs_in(text: [Char]) -> List<Stretch> {
 fn passages_in(paragraph: Stretch, text: [Char], found: [Mention]) -> List<Stretch> {
   var passages = List<Stretch>(), is_under_date = false
   for line in lines_in(text, paragraph) {
-    entry: read Mention? = dates_in(line, found).first_where(date => date.is_entry)
+    entry: read Mention? = mentions_in(line, found).first_where(date => date.is_entry)
     is_new = entry is some(date) and (is_under_date or not is_before_word_or_stop(date, text))
     if is_new or passages.is_empty() {
       passages.push(line)
@@ -56,7 +56,7 @@ fn lines_in(text: [Char], stretch: Stretch) -> List<Stretch> {
   lines
 }
 
-fn dates_in(stretch: Stretch, found: [Mention]) -> [Mention] {
+fn mentions_in(stretch: Stretch, found: [Mention]) -> [Mention] {
   found[count_before(stretch.start, found)..count_before(stretch.end, found)]
 }
 

@@ -20,7 +20,7 @@ type Sentence {
 fn read_sentences(notes: Notes) -> Map<Int, Told> {
   var told = Map<Int, Told>()
   for paragraph in notes.paragraphs {
-    if not dates_in(paragraph, notes.found).any(date => date.lacks_year()) { continue }
+    if not mentions_in(paragraph, notes.found).any(date => date.lacks_year()) { continue }
     for passage in passages_in(paragraph, notes.text, notes.found) {
       read_years(edit told, passage, notes)
     }
@@ -30,7 +30,7 @@ fn read_sentences(notes: Notes) -> Map<Int, Told> {
 }
 
 fn read_years(edit told: Map<Int, Told>, passage: Stretch, notes: Notes) {
-  if not dates_in(passage, notes.found).any(date => notes.is_spoken_of(date, passage.start)) {
+  if not mentions_in(passage, notes.found).any(date => notes.is_spoken_of(date, passage.start)) {
     return
   }
 
@@ -67,7 +67,7 @@ fn Notes.is_spoken_of(self, date: Mention, start: Int) -> Bool {
 
 fn Sentence.tell(self, edit told: Map<Int, Told>, end: Int, notes: Notes) {
   start = @first_word else return
-  for date in dates_in(Stretch { start, end }, notes.found) {
+  for date in mentions_in(Stretch { start, end }, notes.found) {
     if notes.is_spoken_of(date, start) { told[date.start] = @about(date, end) }
   }
 }

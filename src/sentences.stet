@@ -21,7 +21,7 @@ fn add_month_clues(edit found: [Mention], text: [Char], names: Names) {
     line = without_indent(chars)
     is_entry = found.get(next) is some(date) and date.is_entry and date.start < start + chars.size
     if not may_wrap
-        or begins_block(line)
+        or begins_paragraph(line)
         or (is_entry and not continues_sentence(found[next], text)) {
       read_passage(edit found[first..next], text[passage..start], passage, names)
       (passage, first) = (start, next)
@@ -42,7 +42,7 @@ fn add_month_clues(edit found: [Mention], text: [Char], names: Names) {
   read_passage(edit found[first..], text[passage..], passage, names)
 }
 
-fn begins_block(line: [Char]) -> Bool {
+fn begins_paragraph(line: [Char]) -> Bool {
   line is [] | ['#' | '|', ..] or is_list_item(line) or line.first() == hidden
 }
 
