@@ -168,8 +168,7 @@ fn is_in_time(at: Int, parts: [Token], chars: [Char]) -> Bool {
 
 fn is_time_word(part: Token, gap: [Char]) -> Bool {
   part.kind == :name(:half_day)
-    or (part.kind is :word | :name(:unit)
-      and time_words.has(word_key(Text.from_chars(gap[part.start..part.end]))))
+    or (part.kind is :word | :name(:unit) and time_words.has(part.key_in(gap)))
 }
 
 // What one word or symbol says about the dates on either side.
@@ -202,7 +201,7 @@ fn wording(part: Token, gap: [Char]) -> Wording {
     :name(:that_is) => :same_day
     :name(:weekday(_) | :era(_) | :choice | :filler | :within | :unit | :half_day) => :neutral
     :word | :name(:label) => {
-      key = word_key(Text.from_chars(gap[part.start..part.end]))
+      key = part.key_in(gap)
       if calendar_words.has(key) { return :calendar }
       if vague_words.has(key) { return :vague }
       if key == "calendar" or part.kind != :word { :neutral } else { :prose }

@@ -82,7 +82,7 @@ fn number_and_word(after: [Char], is_range: Bool, names: Names) -> (Int, Text)? 
   parts.retain(token => match token.kind {
     :symbol('.' | ',' | '-' | '*' | '_') => false
     // गते only follows a day, but "1st" may count visits.
-    :name(:day_word(_)) => Text.from_chars(inside[token.start..token.end]).is_ascii()
+    :name(:day_word(_)) => token.text_in(inside).is_ascii()
     else => true
   })
 
@@ -90,7 +90,7 @@ fn number_and_word(after: [Char], is_range: Bool, names: Names) -> (Int, Text)? 
   (figure, word) = if first.kind == :word { (second, first) } else { (first, second) }
   :number(number) = figure.kind else return none
   if word.kind != :word or number.value is not 1..=32 { return none }
-  (number.value, word_key(Text.from_chars(inside[word.start..word.end])))
+  (number.value, word.key_in(inside))
 }
 
 // Only the date's emphasis, its weekday or one line break comes before the bracket.
@@ -147,8 +147,7 @@ fn Scrap.of(chars: [Char], side: Side, is_range: Bool, names: Names) -> Scrap {
         if side == :before { more.reverse() }
         scrap.parts.append(more)
       }
-      :word | :name(:months(_)) =>
-        scrap.parts.push(:word(word_key(Text.from_chars(chars[token.start..token.end]))))
+      :word | :name(:months(_)) => scrap.parts.push(:word(token.key_in(chars)))
       :name(:day_word(_)) => scrap.has_day_word = true
       else => {}
     }

@@ -133,7 +133,7 @@ fn Line.ends_sentence(self, at: Int, side: Side, chars: [Char]) -> Bool {
 
 fn Line.ends_abbreviation(self, at: Int, chars: [Char]) -> Bool {
   if not (@is_symbol(at, ".") and @touches(at)) { return false }
-  word = Text.from_chars(chars[@tokens[at - 1].start..@tokens[at - 1].end]).lower_ascii()
+  word = @tokens[at - 1].text_in(chars).lower_ascii()
   word is "dr" | "mr" | "mrs" or (word == "no" and @is_numeric(at + 1))
 }
 
@@ -141,8 +141,7 @@ const words_within_dates: List<Text> = ["gate", "sal", "year", "on", "through", 
 
 fn parts_date_from_year(token: Token, chars: [Char]) -> Bool {
   if token.kind == :code { return true }
-  token.kind == :word
-    and not words_within_dates.has(Text.from_chars(chars[token.start..token.end]).lower_ascii())
+  token.kind == :word and not words_within_dates.has(token.text_in(chars).lower_ascii())
 }
 
 // Looks through the whole lines in `from..to` for a heading with a year, or a year by itself.
@@ -207,6 +206,5 @@ fn Line.is_called_year(self, at: Int, chars: [Char]) -> Bool {
   @token(at - 1)?.kind is some(:name(:within | :filler | :era(_)))
     or @token(at + 1)?.kind is some(:name(:year_word | :era(_)))
     or @opening_year(at) is some(:short(_))
-    or (@token(at + 1) is some(next)
-      and is_postposition(Text.from_chars(chars[next.start..next.end])))
+    or (@token(at + 1) is some(next) and is_postposition(next.text_in(chars)))
 }

@@ -95,7 +95,7 @@ fn Line.read_sentence(self, first: Int, chars: [Char]) -> (MonthClues, Int) {
     }
 
     // It may have any ending, as in महिनाभित्र.
-    if chars[token.start..token.end] is ['म', 'ह', '\u{93f}' | '\u{940}', 'न', '\u{93e}', ..] {
+    if token.chars_in(chars) is ['म', 'ह', '\u{93f}' | '\u{940}', 'न', '\u{93e}', ..] {
       clues.has_month_word = true
     }
 
@@ -108,6 +108,5 @@ fn Line.read_sentence(self, first: Int, chars: [Char]) -> (MonthClues, Int) {
 fn ends_in_misspelled_month(before: [Token], chars: [Char], names: Names) -> Bool {
   word =
     before.last_where(token => token.kind is not :symbol('*' | '_' | '-' | ',')) else return false
-  word.kind == :word
-    and names.resembles_any(word_key(Text.from_chars(chars[word.start..word.end])), :bs)
+  word.kind == :word and names.resembles_any(word.key_in(chars), :bs)
 }

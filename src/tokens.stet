@@ -26,6 +26,11 @@ pub type RangeWord =
 
 pub data Token { start: Int, end: Int, kind: Kind, form: Form = :bare, in_range: RangeWord? = none }
 
+// `line` is the characters that the token was split from.
+pub fn Token.chars_in(self, line: [Char]) -> [Char] { line[@start..@end] }
+pub fn Token.text_in(self, line: [Char]) -> Text { Text.from_chars(@chars_in(line)) }
+pub fn Token.key_in(self, line: [Char]) -> Text { word_key(@text_in(line)) }
+
 fn range_word(key: Str) -> RangeWord? {
   if key == "to" { return :to }
   if key.ends_with("देखि") { return :onward }
