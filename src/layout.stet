@@ -63,3 +63,16 @@ fn is_list_item(line: [Char]) -> Bool {
     and end != 4
     and line[end..] is ['.' | ')', ' ', ..]
 }
+
+const words_before_dates: List<Text> = [
+  "on", "of", "by", "to", "from", "for", "since", "until", "till", "before", "after", "the", "and",
+  "is", "was", "due", "dated",
+]
+
+// The last of these whole lines ends in a word that a date may follow.
+fn breaks_off(lines: [Char]) -> Bool {
+  last = lines.find_last_where(c => not c.is_space()) else return false
+  if lines[last..].count(c => c == '\n') > 1 { return false }
+  first = (lines[..last].find_last_where(c => c.is_space()) else -1) + 1
+  words_before_dates.has(Text.from_chars(lines[first..=last]).lower_ascii())
+}
