@@ -1,12 +1,10 @@
 // Finds the code that's pasted into notes, and hides it from all that reads them. Hiding moves no
 // character and keeps every line break, so positions and line numbers stay those of the notes.
 import ./marks { Mark }
+import ./stretches { Stretch, lines_in }
 
 // This stands for each character of code. The command refuses notes that have one of their own.
 pub const hidden: Char = '\u{0}'
-
-// The characters `start..end` of the notes.
-pub data Stretch { start: Int, end: Int }
 
 // Notes whose code is hidden, what was between the backticks of each span, and the writer's marks.
 pub data Prose { text: List<Char>, spans: List<CodeSpan>, own_marks: List<Mark> = [] }
@@ -96,14 +94,8 @@ pub fn blocks_in(text: [Char]) -> List<Stretch> {
 }
 
 fn fences_in(text: [Char]) -> List<Fence> {
-  var fences = List<Fence>(), start = if text.first() == '\u{feff}' { 1 } else { 0 }
-  while start < text.size {
-    end = start + (text[start..].find('\n') else text.size - start)
-    if Fence.on(Stretch { start, end }, text) is some(fence) { fences.push(fence) }
-    start = end + 1
-  }
-
-  fences
+  start = if text.first() == '\u{feff}' { 1 } else { 0 }
+  lines_in(Stretch { start, end: text.size }, text).filter_map(line => Fence.on(line, text))
 }
 
 fn Fence.on(line: Stretch, text: [Char]) -> Fence? {

@@ -1,7 +1,7 @@
 // Reads the text between two dates, to tell whether the writer meant them as a pair.
-import ./code { Stretch }
 import ./mentions { Mention }
 import ./names { Names, is_word_char, word_key }
+import ./stretches { Stretch, line_around }
 import ./tokens { Token }
 
 // How a date is joined to the next one.
@@ -102,20 +102,13 @@ fn link_of(gap: [Char], follows_pair: Bool, next_char: Char, names: Names) -> Li
 
 // The one line break between two dates follows a comma, or both name their calendars.
 fn may_wrap(first: Mention, second: Mention, text: [Char], names: Names) -> Bool {
-  (above, below) = (line_of(first, text), line_of(second, text))
+  (above, below) = (line_around(first.start, text), line_around(second.start, text))
   if mentions.are_two_items(text[above.start..above.end], text[below.start..below.end]) {
     return false
   }
 
   text[first.end..above.end].last_where(c => not c.is_space() and c is not '*' | '_') == ','
     or (names_calendar(first, above, text, names) and names_calendar(second, below, text, names))
-}
-
-fn line_of(date: Mention, text: [Char]) -> Stretch {
-  Stretch {
-    start: (text[..date.start].find_last_where(c => c == '\n') else -1) + 1,
-    end: date.end + (text[date.end..].find('\n') else text.size - date.end),
-  }
 }
 
 // The name is part of the date, or is beside it with no prose in between.

@@ -146,25 +146,25 @@ fn parts_date_from_year(token: Token, chars: [Char]) -> Bool {
 
 // Looks through the whole lines in `from..to` for a heading with a year, or a year by itself.
 fn Clues.search_titles(edit self, from: Int, to: Int, notes: Notes) {
-  var start = from
-  while start < to and notes.text[start..to].find('\n') is some(size) {
-    chars = notes.text[start..start + size]
-    if (start > from or from == 0) and chars.any(is_digit) {
-      line = Line(tokens.split(chars, notes.names), none)
-      is_title = line.is_heading()
-        or line.tokens.count(token => token.kind is not :symbol(_) | :name(:era(_) | :year_word))
-          == 1
-      for at, token in line.tokens {
-        if is_title
-            and line.loose_year(at) is some(year)
-            and notes.full_date_at(start + token.start) is none {
-          @hints.push_unique(year)
-        }
+  for stretch in lines_in(Stretch { start: from, end: to }, notes.text) {
+    chars = notes.text[stretch.start..stretch.end]
+    is_whole = (stretch.start > from or from == 0) and stretch.end < to
+    if not is_whole or not chars.any(is_digit) { continue }
+
+    line = Line(tokens.split(chars, notes.names), none)
+    if not line.is_title() { continue }
+    for at, token in line.tokens {
+      if line.loose_year(at) is some(year)
+          and notes.full_date_at(stretch.start + token.start) is none {
+        @hints.push_unique(year)
       }
     }
-
-    start += size + 1
   }
+}
+
+fn Line.is_title(self) -> Bool {
+  @is_heading()
+    or @tokens.count(token => token.kind is not :symbol(_) | :name(:era(_) | :year_word)) == 1
 }
 
 // Reads 2022, 2080/81, '22, ७९ साल or ०७९.

@@ -15,10 +15,11 @@ part short_dates
 part weekdays
 
 import ./calendar { Calendar, Date, Day, Extent, Month, Weekday, Year }
-import ./code { Stretch, hidden, may_be_code }
+import ./code { hidden, may_be_code }
 import ./digits { Digits, is_digit }
 import ./names { Meaning, NamedMonth, Names, is_postposition, is_word_char, word_key }
 import ./setup { Order, Setup }
+import ./stretches { Stretch, lines_in, lines_of }
 import ./tokens { Number, RangeWord, Token }
 
 // A short year is its last two digits.

@@ -5,7 +5,7 @@ part of mentions
 // before a list item. Each line is in just one.
 fn paragraphs_in(text: [Char]) -> List<Stretch> {
   var paragraphs = List<Stretch>(), may_wrap = false
-  for stretch in lines_in(text, Stretch { start: 0, end: text.size }) {
+  for stretch in lines_of(text) {
     line = without_quoting(text[stretch.start..stretch.end])
     if may_wrap and not begins_paragraph(line) {
       paragraphs[paragraphs.size - 1].end = stretch.end
@@ -22,7 +22,7 @@ fn paragraphs_in(text: [Char]) -> List<Stretch> {
 // Parts a paragraph before each line that begins with a date, unless a sentence may run into it.
 fn passages_in(paragraph: Stretch, text: [Char], found: [Mention]) -> List<Stretch> {
   var passages = List<Stretch>(), is_under_date = false
-  for line in lines_in(text, paragraph) {
+  for line in lines_in(paragraph, text) {
     entry: read Mention? = mentions_in(line, found).first_where(date => date.is_entry)
     is_new = entry is some(date) and (is_under_date or not is_before_word_or_stop(date, text))
     if is_new or passages.is_empty() {
@@ -43,17 +43,6 @@ fn is_before_word_or_stop(date: Mention, text: [Char]) -> Bool {
 
   // The dot of "12 Apr." may be the full stop too.
   is_word_char(next) or next is '.' | '।' | '`' or (next == '\n' and text[date.end - 1] == '.')
-}
-
-fn lines_in(text: [Char], stretch: Stretch) -> List<Stretch> {
-  var lines = List<Stretch>(), start = stretch.start
-  while start < stretch.end {
-    end = start + (text[start..stretch.end].find('\n') else stretch.end - start)
-    lines.push(Stretch { start, end })
-    start = end + 1
-  }
-
-  lines
 }
 
 fn mentions_in(stretch: Stretch, found: [Mention]) -> [Mention] {

@@ -18,17 +18,16 @@ pub fn find(text: [Char], setup: Setup) -> List<Mention> {
   claim are_in_order(result, 0, text.size)
   claim end_outside_code(result, text)
 
-  var found = List<Mention>(), offset = 0, line_number = 1, previous: Line? = none
-  var layout = Layout {}
-  while offset < text.size {
-    invariant offset >= 0 and are_in_order(found, 0, min(offset, text.size))
+  lines = lines_of(text)
+  var found = List<Mention>(), previous: Line? = none, layout = Layout {}
+  for index, stretch in lines {
+    invariant are_in_order(found, 0, if index == 0 { 0 } else { lines[index - 1].end })
     invariant end_outside_code(found, text)
 
-    rest = text[offset..]
-    chars = rest[..rest.find('\n') else rest.size]
+    chars = text[stretch.start..stretch.end]
     if chars.any(is_digit) {
       var line = Line(tokens.split(chars, setup.names), setup.order)
-      var here = line.mentions(line_number, offset)
+      var here = line.mentions(index + 1, stretch.start)
       prove end_outside_code(here, text)
       if previous is some(above) {
         if above.ends_with_date() and line.starts_with_year() { found[found.size - 1].doubt_year() }
@@ -36,7 +35,7 @@ pub fn find(text: [Char], setup: Setup) -> List<Mention> {
         if above.ends_with_year() and line.first_date == 0 { here[0].doubt_year() }
       }
 
-      if not here.is_empty() { here[0].may_be_wrapped = breaks_off(text[..offset]) }
+      if not here.is_empty() { here[0].may_be_wrapped = breaks_off(text[..stretch.start]) }
       footing = layout.pass_line(chars, here)
       set_footing(edit here, footing)
       found.append(here)
@@ -45,9 +44,6 @@ pub fn find(text: [Char], setup: Setup) -> List<Mention> {
       _ = layout.pass_line(chars, [])
       previous = none
     }
-
-    offset += chars.size + 1
-    line_number += 1
   }
 
   add_month_clues(edit found, text, setup.names)

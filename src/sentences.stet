@@ -14,12 +14,12 @@ fn add_month_clues(edit found: [Mention], text: [Char], names: Names) {
   claim every at, mention in found { mention.end == (old found)[at].end }
 
   if not found.any(mention => mention.is_short) { return }
-  var passage = 0, start = 0, first = 0, next = 0, may_wrap = false
+  var passage = 0, first = 0, next = 0, may_wrap = false
   var title = List<NamedMonth>()
-  while start < text.size {
-    chars = text[start..start + (text[start..].find('\n') else text.size - start)]
-    line = without_indent(chars)
-    is_entry = found.get(next) is some(date) and date.is_entry and date.start < start + chars.size
+  for stretch in lines_of(text) {
+    Stretch { start, end } = stretch
+    line = without_indent(text[start..end])
+    is_entry = found.get(next) is some(date) and date.is_entry and date.start < end
     if not may_wrap
         or begins_paragraph(line)
         or (is_entry and not continues_sentence(found[next], text)) {
@@ -28,11 +28,10 @@ fn add_month_clues(edit found: [Mention], text: [Char], names: Names) {
     }
 
     may_wrap = not is_entry and line is not [] | ['#' | '|', ..]
-    start += chars.size + 1
 
     // A heading such as "# Jeth" speaks for the dates below it, as far as the next entry.
     if line.first() == '#' and only_month(line, names) is some(months) { title = months }
-    while next < found.size and found[next].start < start {
+    while next < found.size and found[next].start < end {
       if found[next].is_short { found[next].month_clues.named = title }
       if found[next].is_entry { title.clear() }
       next += 1

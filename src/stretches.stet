@@ -1,0 +1,43 @@
+// Places in the notes, and the lines that they're on. A line leaves out the '\n' that ends it.
+
+// The characters `start..end` of the notes.
+pub data Stretch { start: Int, end: Int }
+
+pub fn lines_of(text: [Char]) -> List<Stretch> {
+  lines_in(Stretch { start: 0, end: text.size }, text)
+}
+
+// The first and last lines are cut off at the ends of `stretch`.
+pub fn lines_in(stretch: Stretch, text: [Char]) -> List<Stretch> {
+  claim every line in result { stretch.start <= line.start <= line.end <= stretch.end }
+  claim every i in 1..result.size { result[i].start == result[i - 1].end + 1 }
+
+  var lines = List<Stretch>(), start = stretch.start
+  while start < stretch.end {
+    invariant stretch.start <= start and if lines.last() is some(last) { start == last.end + 1 }
+
+    end = end_of_line(start, text[..stretch.end])
+    lines.push(Stretch { start, end })
+    start = end + 1
+  }
+
+  lines
+}
+
+pub fn line_around(place: Int, text: [Char]) -> Stretch {
+  Stretch {
+    start: (text[..place].find_last_where(c => c == '\n') else -1) + 1,
+    end: end_of_line(place, text),
+  }
+}
+
+fn end_of_line(place: Int, text: [Char]) -> Int {
+  place + (text[place..].find('\n') else text.size - place)
+}
+
+test "lines are parted at each line break, and one at the end begins no other" {
+  text = each("ab\n\nc", "ab\n\nc\n").char_list()
+  expect lines_of(text).map(line => (line.start, line.end)) == [(0, 2), (3, 3), (4, 5)]
+  expect lines_in(Stretch { start: 1, end: 3 }, text) == [Stretch { start: 1, end: 2 }]
+  expect line_around(each(4, 5), text) == Stretch { start: 4, end: 5 }
+}
