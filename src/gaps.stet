@@ -1,6 +1,6 @@
 // Reads the text between two dates, to tell whether the writer meant them as a pair.
 import ./mentions { Mention }
-import ./names { Names, is_word_char, word_key }
+import ./names { Names, is_word_char }
 import ./stretches { Stretch, line_around }
 import ./tokens { Token }
 

@@ -4,7 +4,7 @@ import ./calendar { Date, Extent }
 import ./digits { is_digit }
 import ./gaps
 import ./mentions { Mention, Side }
-import ./names { NamedMonth, Names, word_key }
+import ./names { NamedMonth, Names }
 import ./tokens { Token }
 
 const max_distance = 48

@@ -4,20 +4,20 @@ part file_names
 part hints
 part layout
 part line_tokens
+part month_clues
 part named_dates
 part numeric_dates
 part passages
 part ranges
 part search
 part sentence_years
-part sentences
 part short_dates
 part weekdays
 
 import ./calendar { Calendar, Date, Day, Extent, Month, Weekday, Year }
 import ./code { hidden, may_be_code }
 import ./digits { Digits, is_digit }
-import ./names { Meaning, NamedMonth, Names, is_postposition, is_word_char, word_key }
+import ./names { Meaning, NamedMonth, Names, is_postposition, is_word_char }
 import ./setup { Order, Setup }
 import ./stretches { Stretch, lines_in, lines_of }
 import ./tokens { Number, RangeWord, Token }
