@@ -36,7 +36,14 @@ fn add_hints(edit found: [Mention], text: [Char], names: Names) {
 }
 
 type Notes { text: [Char], paragraphs: [Stretch], found: [Mention], names: read Names }
-type Clues { hints: List<Hint> = [], nearest: List<Hint> = [], is_in_words: Bool = false }
+
+// What the words around a date say about its year.
+type YearClues {
+  hints: List<Hint> = [],
+  nearest: List<Hint> = [],   // No hint settles the year unless all of these agree.
+  is_in_words: Bool = false,  // as in "last year"
+}
+
 pub type Side = before | after
 
 // Counts those between a date and `token`, which is in the `chars` on this side of it.
@@ -45,17 +52,24 @@ pub fn Side.line_breaks(self, token: Token, chars: [Char]) -> Int {
   passed.count(c => c == '\n')
 }
 
-fn clues_for(date: Mention, last_entry_end: Int, sentences: Map<Int, Told>, notes: Notes) -> Clues {
-  var clues = Clues {}
+fn clues_for(
+  date: Mention,
+  last_entry_end: Int,
+  sentences: Map<Int, YearClues>,
+  notes: Notes,
+) -> YearClues {
+  var clues = YearClues {}
   for side in Side.all { clues.search_beside(date, side, notes) }
-  if sentences.get(date.start) is some(told) {
-    clues.nearest = clues.hints + told.nearest
-    for year in told.years { clues.hints.push_unique(year) }
-    if told.is_in_words { clues.is_in_words = true }
-  }
-
+  if sentences.get(date.start) is some(sentence) { clues.add_sentence(sentence) }
   if date.is_entry { clues.search_titles(last_entry_end, date.start, notes) }
   clues
+}
+
+// The hints so far are those beside the date, so they count among the nearest.
+fn YearClues.add_sentence(edit self, sentence: YearClues) {
+  @nearest = @hints + sentence.nearest
+  for year in sentence.hints { @hints.push_unique(year) }
+  if sentence.is_in_words { @is_in_words = true }
 }
 
 // Returns the date that `place` is in, if it has a year of its own.
@@ -65,7 +79,7 @@ fn Notes.full_date_at(self, place: Int) -> read Mention? {
 }
 
 // Goes outward from the date, a token at a time.
-fn Clues.search_beside(edit self, date: Mention, side: Side, notes: Notes) {
+fn YearClues.search_beside(edit self, date: Mention, side: Side, notes: Notes) {
   is_in_prose = not date.is_entry or date.may_be_wrapped
   (start, end) = notes.stretch_beside(date, side, is_in_prose)
   chars = notes.text[start..end]
@@ -145,7 +159,7 @@ fn parts_date_from_year(token: Token, chars: [Char]) -> Bool {
 }
 
 // Looks through the whole lines in `from..to` for a heading with a year, or a year by itself.
-fn Clues.search_titles(edit self, from: Int, to: Int, notes: Notes) {
+fn YearClues.search_titles(edit self, from: Int, to: Int, notes: Notes) {
   for stretch in lines_in(Stretch { start: from, end: to }, notes.text) {
     chars = notes.text[stretch.start..stretch.end]
     is_whole = (stretch.start > from or from == 0) and stretch.end < to

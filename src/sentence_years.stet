@@ -5,9 +5,6 @@ part of mentions
 // so a few will do, and a long sentence doesn't take quadratic time.
 const max_years_on_each_side = 8
 
-// What a date's sentence says about its year.
-data Told { nearest: List<Hint>, years: List<Hint>, is_in_words: Bool }
-
 // Some things in a sentence, and their places in the notes.
 type Sentence {
   first_word: Int? = none,
@@ -17,19 +14,19 @@ type Sentence {
 }
 
 // The result has the dates that are in prose and have no year, by their starts.
-fn read_sentences(notes: Notes) -> Map<Int, Told> {
-  var told = Map<Int, Told>()
+fn read_sentences(notes: Notes) -> Map<Int, YearClues> {
+  var clues = Map<Int, YearClues>()
   for paragraph in notes.paragraphs {
     if not mentions_in(paragraph, notes.found).any(date => date.lacks_year()) { continue }
     for passage in passages_in(paragraph, notes.text, notes.found) {
-      read_years(edit told, passage, notes)
+      read_years(edit clues, passage, notes)
     }
   }
 
-  told
+  clues
 }
 
-fn read_years(edit told: Map<Int, Told>, passage: Stretch, notes: Notes) {
+fn read_years(edit clues: Map<Int, YearClues>, passage: Stretch, notes: Notes) {
   if not mentions_in(passage, notes.found).any(date => notes.is_spoken_of(date, passage.start)) {
     return
   }
@@ -40,7 +37,7 @@ fn read_years(edit told: Map<Int, Told>, passage: Stretch, notes: Notes) {
   for at, token in line.tokens {
     place = passage.start + token.start
     if line.ends_sentence(at, :before, chars) {
-      sentence.tell(edit told, place, notes)
+      sentence.tell(edit clues, place, notes)
       sentence = Sentence {}
     }
 
@@ -56,7 +53,7 @@ fn read_years(edit told: Map<Int, Told>, passage: Stretch, notes: Notes) {
     }
   }
 
-  sentence.tell(edit told, passage.end, notes)
+  sentence.tell(edit clues, passage.end, notes)
 }
 
 // The date has no year, and is prose if its sentence begins at `start`.
@@ -65,21 +62,21 @@ fn Notes.is_spoken_of(self, date: Mention, start: Int) -> Bool {
     and (not date.is_entry or @text[start..date.start].find_last_where(c => c == '\n') is not none)
 }
 
-fn Sentence.tell(self, edit told: Map<Int, Told>, end: Int, notes: Notes) {
+fn Sentence.tell(self, edit clues: Map<Int, YearClues>, end: Int, notes: Notes) {
   start = @first_word else return
   for date in mentions_in(Stretch { start, end }, notes.found) {
-    if notes.is_spoken_of(date, start) { told[date.start] = @about(date, end) }
+    if notes.is_spoken_of(date, start) { clues[date.start] = @about(date, end) }
   }
 }
 
-fn Sentence.about(self, date: Mention, end: Int) -> Told {
+fn Sentence.about(self, date: Mention, end: Int) -> YearClues {
   // What a date introduces, after a colon or in the later cells of a row, is about other things.
   limit = @dividers.get(@dividers.partition_point(place => place < date.start)) else end
   years = @years[..@years.partition_point(((place, _)) => place < limit)]
   middle = years.partition_point(((place, _)) => place < date.start)
-  Told {
+  YearClues {
     nearest: years_around(middle, 1, years),
-    years: years_around(middle, max_years_on_each_side, years),
+    hints: years_around(middle, max_years_on_each_side, years),
     is_in_words: @year_in_words is some(place) and place < limit,
   }
 }
