@@ -7,14 +7,11 @@ pub type Hint =
   | years(first: WrittenYear, count: Int)
   | range_end(List<Shape>)  // as in "12 April to 15 April 2022"
 
-// How many characters are searched on each side of a date, apart from a sentence of prose.
-const max_hint_distance = 100
-
 fn add_hints(edit found: [Mention], text: [Char], names: Names) {
   claim every at, mention in found { mention.end == (old found)[at].end }
 
-  paragraphs = paragraphs_in(text)
-  sentences = read_sentences(Notes { text, paragraphs, found, names })
+  paragraphs = paragraphs_in(text, :year)
+  sentences = years_in_sentences(Notes { text, paragraphs, found, names })
 
   // A short date may be flagged, so a title above it is a hint for the next full entry too.
   var last_entry_end = 0, last_full_entry_end = 0
@@ -80,19 +77,18 @@ fn Notes.full_date_at(self, place: Int) -> read Mention? {
 
 // Goes outward from the date, a token at a time.
 fn YearClues.search_beside(edit self, date: Mention, side: Side, notes: Notes) {
-  is_in_prose = not date.is_entry or date.may_be_wrapped
-  (start, end) = notes.stretch_beside(date, side, is_in_prose)
-  chars = notes.text[start..end]
-  line = Line(tokens.split(chars, notes.names), none)
+  paragraph = notes.paragraphs[notes.paragraphs.partition_point(each => each.end < date.end)]
+  near = Excerpt(stretch_beside(date, side, paragraph, notes.text), notes.text, notes.names)
+  Excerpt { line, chars, .. } = near
   var is_beside = true
   for step in 0..line.tokens.size {
     at = if side == :after { step } else { line.tokens.size - 1 - step }
     token = line.tokens[at]
     if side.line_breaks(token, chars) > (if is_beside { 1 } else { 0 }) { return }
-    if line.ends_sentence(at, side, chars) { return }
+    if near.ends_search_beside(at, side) { return }
 
     // A date in prose already goes by the full dates in its entry.
-    if notes.full_date_at(start + token.start) is some(other) {
+    if notes.full_date_at(near.place(at)) is some(other) {
       if date.is_entry and side == :after { @hints.push(:range_end(other.shapes)) }
       return
     }
@@ -105,50 +101,12 @@ fn YearClues.search_beside(edit self, date: Mention, side: Side, notes: Notes) {
 
     // What an entry goes on to say isn't about its own date.
     is_beside = is_beside and not parts_date_from_year(token, chars)
-    if side == :after and not is_in_prose and (line.means(at, :within) or not is_beside) { return }
+    follows_entry = side == :after and not date.may_be_mid_sentence()
+    if follows_entry and (line.means(at, :within) or not is_beside) { return }
 
     // The rest of its sentence has been read already.
     if date.is_in_sentence and not is_beside { return }
   }
-}
-
-fn Notes.stretch_beside(self, date: Mention, side: Side, may_wrap: Bool) -> (Int, Int) {
-  paragraph = @paragraphs[@paragraphs.partition_point(each => each.end < date.end)]
-  match side {
-    :before => {
-      near = @text[paragraph.start..date.start].last_items(max_hint_distance)
-      skipped = if not may_wrap and near.find_last_where(c => c == '\n') is some(at) {
-        at
-      } else {
-        0
-      }
-
-      (date.start - near.size + skipped, date.start)
-    }
-    :after => {
-      near = @text[date.end..paragraph.end].first_items(max_hint_distance)
-      size = if not may_wrap and near.find('\n') is some(at) { at } else { near.size }
-      (date.end, date.end + size)
-    }
-  }
-}
-
-fn Line.ends_sentence(self, at: Int, side: Side, chars: [Char]) -> Bool {
-  // The dot in "Rs. 500" doesn't.
-  if @number(at + 1)?.is_money is some(true) or @ends_abbreviation(at, chars) { return false }
-
-  match side {
-    :before => @is_symbol(at, ".।!?;")
-    // In "12 April. 2022", the dot may be a slip for a comma.
-    :after if at == 0 and @is_symbol(at, ".") => @first_prose == 1
-    :after => @is_symbol(at, ".।!?;:|")
-  }
-}
-
-fn Line.ends_abbreviation(self, at: Int, chars: [Char]) -> Bool {
-  if not (@is_symbol(at, ".") and @touches(at)) { return false }
-  word = @tokens[at - 1].text_in(chars).lower_ascii()
-  word is "dr" | "mr" | "mrs" or (word == "no" and @is_numeric(at + 1))
 }
 
 const words_within_dates: List<Text> = ["gate", "sal", "year", "on", "through", "till", "until"]

@@ -64,6 +64,23 @@ fn is_list_item(line: [Char]) -> Bool {
     and line[end..] is ['.' | ')', ' ', ..]
 }
 
+// Skips the indent, and the > of a quotation.
+fn without_quoting(line: [Char]) -> [Char] {
+  var rest = without_indent(line)
+  while rest.first() == '>' { rest = without_indent(rest[1..]) }
+  rest
+}
+
+// Each of two lines is a heading or a list item. An indented one above may be the rest of an item.
+pub fn are_two_items(above: [Char], below: [Char]) -> Bool {
+  begins_item(below) and (begins_item(above) or above is [' ' | '\t', ..])
+}
+
+fn begins_item(chars: [Char]) -> Bool {
+  line = without_quoting(chars)
+  line.first() == '#' or is_list_item(line)
+}
+
 const words_before_dates: List<Text> = [
   "on", "of", "by", "to", "from", "for", "since", "until", "till", "before", "after", "the", "and",
   "is", "was", "due", "dated",

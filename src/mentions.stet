@@ -7,10 +7,10 @@ part line_tokens
 part month_clues
 part named_dates
 part numeric_dates
-part passages
 part ranges
 part search
 part sentence_years
+part sentences
 part short_dates
 part weekdays
 
@@ -134,4 +134,17 @@ pub fn Mention.may_be_whole(self, days: Extent) -> Bool {
   claim result == @allows_whole(days)
 
   @may_be(days.first) and days.last == @last_day.map(day => Date { ..days.first, day })
+}
+
+// Returns the dates that start in `stretch`.
+fn mentions_in(stretch: Stretch, found: [Mention]) -> [Mention] {
+  (first, next) = positions_in(stretch, found)
+  found[first..next]
+}
+
+fn positions_in(stretch: Stretch, found: [Mention]) -> (Int, Int) {
+  (
+    found.partition_point(date => date.start < stretch.start),
+    found.partition_point(date => date.start < stretch.end),
+  )
 }
