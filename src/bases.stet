@@ -101,9 +101,9 @@ fn Above.rival_bases(self, at: Int, page: Page) -> List<DaySpan> {
   above = @nearest() else return []
   entry = page.found[above]
   if entry.is_in_heading or entry.line == page.found[at].line { return [] }
-  page.contexts[at].interrupted
-    .filter(span => entry.has_year() or not page.contexts[above].interrupted.has(span))
-    .map(span => jumps.origin(span, page.setup.reach))
+  page.contexts[at].before_jumps.filter(
+    days => entry.has_year() or not page.contexts[above].before_jumps.has(days)
+  )
 }
 
 // If the short date is in the prose after a memory, lists where the entries were before that.

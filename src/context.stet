@@ -26,7 +26,7 @@ pub data Context {
   year_from: Side? = none,  // where the written years are, if they're all on one side of this entry
   is_past_step: Bool = false,  // Its year came across a step back.
   is_second_date: Bool = false,  // It shares its entry with the date before it.
-  interrupted: List<DaySpan> = [],  // where the entries would go on, if a jump was only an aside
+  before_jumps: List<DaySpan> = [],  // where the entries were, if a jump was only an aside
   before_memories: List<DaySpan> = [],  // where the entries were, if a jump back was only a memory
   from_base: List<Date> = [],  // the readings of a short date, which goes by its base instead
 }
@@ -84,7 +84,7 @@ fn Context.with_other_years(
   }
 
   var found = near + in_order
-  spans.extend(@interrupted)
+  for left in @before_jumps { spans.push(going_on(left, setup.reach)) }
   if mention.is_in_prose() and not mention.is_short {
     spans.extend(@past_memories(near, setup.reach))
   }

@@ -232,10 +232,10 @@ fn carry_forward(
   // The last full entry, where the run of short ones after it begins, and whether one is flagged.
   var last_full: Neighbor? = none, run = 0, is_held_up = false
   for at, mention in found {
-    contexts[at].interrupted = if mention.is_entry {
-      jumps.interrupted
+    contexts[at].before_jumps = if mention.is_entry {
+      jumps.before_jumps
     } else {
-      jumps.left_behind()
+      jumps.left_behind(setup.reach)
     }
 
     contexts[at].before_memories = jumps.before_memories

@@ -1,7 +1,8 @@
 // An entry that's far from the one before may be a date that's only spoken of, such as a birthday
-// or a deadline. This keeps track of where the entries would go on if it is.
+// or a deadline. This keeps the days that the entries were on before each such jump, which are the
+// days that it `left`.
 import ./calendar { weekday_of }
-import ./context { days_out_of_order, going_on }
+import ./context { going_on }
 import ./mentions { Mention }
 import ./readings { DaySpan, span_of }
 import ./setup { Setup }
@@ -11,10 +12,12 @@ pub data Jumps {
   latest: Int? = none,  // the day that the entries since then may have got to
   opening: Int? = none,  // the day of the entry that any asides since then are in
 
-  // There's one for each jump that isn't settled, in the order of the page.
-  interrupted: List<DaySpan> = [],
+  // The days left by each jump that isn't settled, ahead or back, in the order of the page. They
+  // give rival years to the later entries, and after a jump ahead, to the prose too.
+  before_jumps: List<DaySpan> = [],
 
-  // Where the entries were before each jump back that may be a memory, and isn't settled.
+  // The same for each jump back that may be a memory. These give rival years only to the prose,
+  // and are settled by other rules, so they have their own list.
   before_memories: List<DaySpan> = [],
 }
 
@@ -23,16 +26,17 @@ pub fn Jumps.pass_unplaced(edit self, entry: Mention, setup: Setup) {
   (some(last), some(latest)) = (@last, @latest) else return
   ahead = DaySpan { first: latest, last: latest + setup.reach }
   @latest = last_day_within(ahead, entry, setup) else latest
-  for edit span in @interrupted {
-    if span.last < last.first and last_day_within(span, entry, setup) is some(day) {
-      span.last = max(span.last, day + setup.reach)
-    }
+  for edit left in @before_jumps {
+    if is_beyond_reach(last, left, setup.reach) { extend_to_entry(edit left, entry, setup) }
   }
 
-  for edit days in @before_memories {
-    if last_day_within(going_on(days, setup.reach), entry, setup) is some(day) {
-      days.last = max(days.last, day)
-    }
+  for edit left in @before_memories { extend_to_entry(edit left, entry, setup) }
+}
+
+// Takes in the entry's day, if it may go on from the days that a jump left.
+fn extend_to_entry(edit left: DaySpan, entry: Mention, setup: Setup) {
+  if last_day_within(going_on(left, setup.reach), entry, setup) is some(day) {
+    left.last = max(left.last, day)
   }
 }
 
@@ -51,12 +55,12 @@ pub fn Jumps.pass_entry(edit self, entry: Mention, days: DaySpan, reach: Int) {
   if entry.footing != :aside { @opening = days.first }
 
   // A heading such as "April 2022" starts afresh, unless it may be a deadline.
-  if entry.role is :period(_) { @interrupted = @left_behind() }
+  if entry.role is :period(_) { @before_jumps = @left_behind(reach) }
 }
 
 fn Jumps.move_from(edit self, last: DaySpan, entry: Mention, days: DaySpan, reach: Int) {
   is_ahead = if entry.may_be_wrapped {
-    days.first > last.last + reach
+    is_beyond_reach(days, last, reach)
   } else {
     entry.footing is :aside | :under_prose and @latest is some(day) and days.first > day + reach
   }
@@ -64,14 +68,14 @@ fn Jumps.move_from(edit self, last: DaySpan, entry: Mention, days: DaySpan, reac
   var is_jump = is_ahead or days.last < last.first - reach
 
   // The entries are back where they were, so any jumps since then were asides.
-  if @interrupted.find_where(span => span.starts_for(entry).has(days.first)) is some(at) {
-    @interrupted.truncate(at + 1)
+  if @before_jumps.find_where(left => resumes(left, entry, days, reach)) is some(at) {
+    @before_jumps.truncate(at + 1)
     is_jump = false
   }
 
   // A run of jumps back is one aside.
-  is_new = is_jump and (is_ahead or @interrupted.all(span => span.last < last.first))
-  @interrupted.retain(span => not settles(entry, days, span, last, is_jump))
+  is_new = is_jump and (is_ahead or @before_jumps.all(left => is_beyond_reach(last, left, reach)))
+  @before_jumps.retain(left => not settles(entry, days, going_on(left, reach), last, is_jump))
   if not is_new { return }
 
   // The date above a deadline may be a nearer one.
@@ -81,17 +85,15 @@ fn Jumps.move_from(edit self, last: DaySpan, entry: Mention, days: DaySpan, reac
     last
   }
 
-  @interrupted.push_unique(going_on(left, reach))
+  @before_jumps.push_unique(left)
 }
 
 fn Jumps.track_memories(edit self, last: DaySpan, entry: Mention, days: DaySpan, reach: Int) {
-  resumed =
-    @before_memories.find_where(left => going_on(left, reach).starts_for(entry).has(days.first))
-  if resumed is some(at) {
+  if @before_memories.find_where(left => resumes(left, entry, days, reach)) is some(at) {
     @before_memories.truncate(at)
-  } else if days.last < last.first - reach and @may_be_memory(entry, days) {
+  } else if days.last < last.first - reach and @may_be_memory(entry, days, reach) {
     // The dates above a memory may only be spoken of too.
-    for span in @left_behind() { @before_memories.push_unique(origin(span, reach)) }
+    for left in @left_behind(reach) { @before_memories.push_unique(left) }
     if @opening is some(day) {
       @before_memories.push_unique(DaySpan { first: day, last: day })
     }
@@ -103,20 +105,24 @@ fn Jumps.track_memories(edit self, last: DaySpan, entry: Mention, days: DaySpan,
 }
 
 // It's where a deadline may stand, and isn't just coming back from one.
-fn Jumps.may_be_memory(self, entry: Mention, days: DaySpan) -> Bool {
+fn Jumps.may_be_memory(self, entry: Mention, days: DaySpan, reach: Int) -> Bool {
   entry.footing is :aside | :under_prose
     and not entry.is_in_heading
-    and not @left_behind().any(span => span.starts_for(entry).has(days.first))
-}
-
-// Returns the days that a jump left, given where the entries would go on from them.
-pub fn origin(interrupted: DaySpan, reach: Int) -> DaySpan {
-  DaySpan { first: interrupted.first + days_out_of_order, last: interrupted.last - reach }
+    and not @left_behind(reach).any(left => resumes(left, entry, days, reach))
 }
 
 // Lists where the entries were before each jump ahead.
-pub fn Jumps.left_behind(self) -> List<DaySpan> {
-  @interrupted.filter(span => @last is some(last) and span.last < last.first)
+pub fn Jumps.left_behind(self, reach: Int) -> List<DaySpan> {
+  @before_jumps.filter(left => @last is some(last) and is_beyond_reach(last, left, reach))
+}
+
+fn is_beyond_reach(later: DaySpan, earlier: DaySpan, reach: Int) -> Bool {
+  later.first > earlier.last + reach
+}
+
+// The entry on `days` may go on from the days that a jump left.
+fn resumes(left: DaySpan, entry: Mention, days: DaySpan, reach: Int) -> Bool {
+  going_on(left, reach).starts_for(entry).has(days.first)
 }
 
 // The entry on `days`, which follows one on `last`, ends the doubt about going on in `span`.
