@@ -176,8 +176,8 @@ fn Page.only_reading(self, at: Int) -> Reading? {
   only
 }
 
-// Returns the neighbor of the entry beyond a short one on `days`.
-fn beside(previous: Neighbor?, days: DaySpan) -> Neighbor {
+// Makes a neighbor with no rival years. It stays under the previous one's heading if it's in that.
+fn neighbor_on(days: DaySpan, previous: Neighbor?) -> Neighbor {
   var next = Neighbor { days, bond: :adjacent, trail: Trail { rival_years: 0, days } }
   if previous?.heading is some(heading) and (heading.has(days.first) or heading.has(days.last)) {
     next.heading = heading
@@ -186,8 +186,9 @@ fn beside(previous: Neighbor?, days: DaySpan) -> Neighbor {
   next
 }
 
+// Returns the neighbor of the entry beyond a short one on `days`.
 fn after_short_entry(previous: Neighbor?, short: Mention, days: DaySpan) -> Neighbor {
-  var next = beside(previous, days)
+  var next = neighbor_on(days, previous)
 
   // It may be a deadline, and then going on from the entry before it isn't a step back.
   if short.is_aside() and previous?.trail is some(trail) and trail.rival_years == 0 {

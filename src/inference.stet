@@ -1,6 +1,6 @@
 // Finds each date's neighbors, and so its verdict. An entry goes by the entries on either side. A
 // date in prose goes by its own entry, and doesn't sway the entries, since it may be a birthday.
-part bases, ends, guesses, runs
+part bases, carrying, ends, guesses, runs
 
 import ./calendar { Calendar, Date, Table, Weekday, weekday_of }
 import ./context {
@@ -185,165 +185,4 @@ fn entries_with(found: [Mention], is_wanted: fn(Mention) -> Bool) -> (Int, Int)?
 
 fn entry_of(found: [Mention], at: Int) -> Int {
   found[..=at].find_last_where(mention => mention.is_full_entry()) else -1
-}
-
-// Gives each entry its later neighbor. Returns the neighbor of any prose above the first entry.
-fn carry_back(
-  edit contexts: [Context],
-  background: Neighbor?,
-  found: [Mention],
-  guesses: Map<Int, Mention>,
-  setup: Setup,
-) -> Neighbor? {
-  var after = background, next = found.size
-  for at, mention in reverse found {
-    if not mention.is_full_entry() { continue }
-    edit context = contexts[at]
-    if context.carries_from(:after) {
-      context.after = follow_run(mention, :after, found[at + 1..next], after, setup)
-          .map(days => beside(after, days))
-        else pass_guesses(after, at + 1, found[..next], guesses, setup)
-        else after
-      after = pass_entry(after, mention, edit context, setup) else past_unplaced(after, mention)
-    } else {
-      context.after = none
-      after = none
-    }
-
-    next = at
-  }
-
-  after
-}
-
-// Gives each entry its earlier neighbor, each date in prose its only one, and each short date its
-// readings.
-fn carry_forward(
-  edit contexts: [Context],
-  background: Neighbor?,
-  first_entry: Neighbor?,
-  found: [Mention],
-  links: [Link],
-  setup: Setup,
-) {
-  var before = background, entry = first_entry, prose = 0
-  var jumps = Jumps { last: background?.days }, bases = Bases {}
-
-  // The last full entry, where the run of short ones after it begins, and whether one is flagged.
-  var last_full: Neighbor? = none, run = 0, is_held_up = false
-  for at, mention in found {
-    contexts[at].before_jumps = if mention.is_entry {
-      jumps.before_jumps
-    } else {
-      jumps.left_behind(setup.reach)
-    }
-
-    contexts[at].before_memories = jumps.before_memories
-    if mention.is_full_entry()
-        and before is some(last)
-        and is_held_up
-        and follow_run(mention, :before, found[run..at], last_full, setup) is some(days) {
-      before = beside(last, days)
-    }
-
-    if mention.is_entry {
-      contexts[at].before = if contexts[at].carries_from(:before) { before } else { none }
-    }
-
-    if mention.is_short {
-      contexts[at].from_base =
-        bases.above(mention).dates_for(at, Page { found, links, contexts, setup })
-    }
-
-    if not mention.is_entry { continue }
-
-    bases.pass_entry(at, found, links)
-    last_entry = entry
-    if mention.is_short {
-      // One that's flagged is passed over, so that it holds up no date that names its month. So is
-      // one that shares its entry with such a date.
-      if has_full_partner(at, found, links) { continue }
-      Base { days, .. } = Page { found, links, contexts, setup }.base(at) else {
-        is_held_up = true
-        continue
-      }
-
-      jumps.pass_entry(mention, days, setup.reach)
-      entry = after_short_entry(before, mention, days)
-      if before is not none { before = entry }
-    } else {
-      edit context = contexts[at]
-      placed = pass_entry(before, mention, edit context, setup)
-
-      // An entry that may be years earlier doesn't show how far away the next one is.
-      if placed is some(Neighbor { days, trail: some(trail), .. }) and trail.rival_years >= 0 {
-        jumps.pass_entry(mention, days, setup.reach)
-      } else {
-        jumps.pass_unplaced(mention, setup)
-      }
-
-      entry = placed else past_unplaced(before, mention)
-      before = if context.carries_from(:before) { entry } else { none }
-      (last_full, run, is_held_up) = (placed, at + 1, false)
-    }
-
-    place_prose(edit contexts[prose..at], last_entry, found[prose..at], setup)
-    prose = at + 1
-  }
-
-  place_prose(edit contexts[prose..], entry, found[prose..], setup)
-}
-
-fn place_prose(edit contexts: [Context], entry: Neighbor?, prose: [Mention], setup: Setup) {
-  neighbor = prose_neighbor(entry, prose, setup)
-  for edit context in contexts { context.before = neighbor }
-}
-
-// Returns the neighbor of the entry beyond `entry`, or none if `entry` can't be placed.
-fn pass_entry(
-  previous: Neighbor?,
-  entry: Mention,
-  edit context: Context,
-  setup: Setup,
-) -> Neighbor? {
-  Place { days, trail, is_past_step } = try context.place(entry, setup)
-  if is_past_step { context.is_past_step = true }
-  if entry.role is :period(_) {
-    return Neighbor { days, bond: :heading, heading: days, trail }
-  }
-
-  var next = Neighbor { days, bond: :adjacent, trail }
-  last = previous else return next
-
-  // A writer's own counterpart may settle a step back, but a wrong one doesn't make one.
-  if context.is_second_date
-      and last.trail is some(own)
-      and own.rival_years.abs() <= trail.rival_years.abs() {
-    next.trail = own
-  }
-
-  if last.heading is some(heading) and heading.starts_for(entry).has(days.first) {
-    next.heading = heading
-  }
-
-  next
-}
-
-// A date that's held up by its sentence is only prose that wrapped, so it doesn't part the entries.
-fn past_unplaced(neighbor: Neighbor?, entry: Mention) -> Neighbor? {
-  if entry.has_year_in_sentence() { neighbor } else { Neighbor { ..try neighbor, bond: :distant } }
-}
-
-// A date in prose may share its year with its entry, or with any full date in the same prose.
-fn prose_neighbor(entry: Neighbor?, prose: [Mention], setup: Setup) -> Neighbor? {
-  var days = entry?.days
-  for mention in prose {
-    if Context {}.place(mention, setup) is some(place) { days = place.days.joined(days) }
-  }
-
-  Neighbor {
-    days: try days,
-    bond: if entry?.bond is some(:distant) { :distant } else { :adjacent },
-    trail: entry?.trail,
-  }
 }
