@@ -12,6 +12,10 @@ pub type Month = Int where 1 <= it <= 12
 pub type Day = Int where 1 <= it <= 32
 pub type MonthLength = Int where 29 <= it <= 32
 
+// In either calendar, a date comes round again after one of these counts of days.
+pub const days_in_short_year = 365
+pub const days_in_long_year = 366
+
 // A date as someone may write it. Its month may be too short for its day.
 pub data Date { calendar: Calendar, year: Year, month: Month, day: Day }
 

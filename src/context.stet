@@ -1,7 +1,7 @@
 // Works out which readings of one date are plausible, given its neighbors.
 part steps
 
-import ./calendar { Date }
+import ./calendar { Date, days_in_long_year }
 import ./mentions { Hint, Mention, Side }
 import ./readings { Reading, DaySpan, has_anniversary, span_of, span_of_table }
 import ./setup { Setup }
@@ -39,13 +39,11 @@ pub fn going_on(days: DaySpan, reach: Int) -> DaySpan {
   DaySpan { first: days.first - days_out_of_order, last: days.last + reach }
 }
 
-const year = 366
-
 // One year number names times that are 57 years apart in the two calendars. A reading that misses
 // the table by less than this is still a rival to one that's in it.
-const table_margin = 20 * year
+const table_margin = 20 * days_in_long_year
 
-const all_time = DaySpan { first: -20_000 * year, last: 20_000 * year }
+const all_time = DaySpan { first: -20_000 * days_in_long_year, last: 20_000 * days_in_long_year }
 
 pub fn Context.plausible(self, mention: Mention, setup: Setup) -> List<Reading> {
   claim every reading in result { reading.is_of(mention, setup.months) }
@@ -122,7 +120,7 @@ fn hinted_spans(hint: Hint, mention: Mention, setup: Setup) -> List<DaySpan> {
     .map(reading => match hint {
       :years(_, count) => reading.period(12 * count, setup.months)
       :range_end(_) => DaySpan {
-        first: reading.day + setup.reach - year,
+        first: reading.day + setup.reach - days_in_long_year,
         last: reading.day + setup.reach,
       }
     })
@@ -174,7 +172,9 @@ fn Context.spans_to_search(self, mention: Mention, setup: Setup) -> List<DaySpan
   var spans = List<DaySpan>()
   if @around() is some(span) {
     if @is_close() { spans.push(span.widened(setup.reach + @drift())) }
-    if mention.has_year() or mention.weekday is not none { spans.push(span.widened(year)) }
+    if mention.has_year() or mention.weekday is not none {
+      spans.push(span.widened(days_in_long_year))
+    }
   }
 
   if mention.has_year() {

@@ -53,7 +53,8 @@ fn Diary.lay_out(self, start: DaySpan) -> List<Laid> {
     }
 
     last = laid.last() else {
-      all = readings.within(start.widened(183), entry, @setup.months)
+      // Whatever its time of year, the entry has a reading within half a year of `start`.
+      all = readings.within(start.widened(days_in_long_year / 2), entry, @setup.months)
       reading = all.min_by(each => start.distance_to(each.day)) else return []
       laid.push(Laid { at, reading, is_linked: true })
       continue
@@ -66,8 +67,10 @@ fn Diary.lay_out(self, start: DaySpan) -> List<Laid> {
       last: days.last + @setup.reach + max_drift,
     }.starts_for(entry)
 
+    // It may step back as far as the reach. A whole year from there has every day and month.
     from = days.first - @setup.reach
-    all = readings.within(DaySpan { first: from, last: from + 366 }, entry, @setup.months)
+    whole_year = DaySpan { first: from, last: from + days_in_long_year }
+    all = readings.within(whole_year, entry, @setup.months)
     reading =
       all.min_by(each => (not in_order.has(each.day), days.distance_to(each.day))) else continue
     laid.push(Laid { at, reading, is_linked: last.is_linked and in_order.has(reading.day) })

@@ -27,7 +27,12 @@ fn guess_months(found: [Mention], links: [Link], months: Table) -> Map<Int, Ment
 
 // Reads the short date as if its base were in the table's first year.
 fn likely_shapes(short: Mention, base: Mention, months: Table) -> List<Shape> {
-  first_year = DaySpan { first: months.first_day(), last: months.first_day() + 365 }
+  // This is a long year's worth of days, so that the base is in it at any time of year.
+  first_year = DaySpan {
+    first: months.first_day(),
+    last: months.first_day() + days_in_long_year - 1,
+  }
+
   in_any_year = Mention {
     ..base,
     shapes: base.shapes.map(shape => Shape { ..shape, year: :omitted }),
@@ -77,9 +82,10 @@ fn pass_guess(after: Neighbor, guess: Mention, written: Mention, setup: Setup) -
   is_in_order = after.trail is none or next.days.first <= latest
   fits = guess.weekday is none or guess.weekday == weekday_of(next.days.first)
 
-  // "Fri 2" shows no pause of a year if the other calendar has it without one.
+  // "Fri 2" shows no pause of a year if the other calendar has it without one. With no pause,
+  // it would be a year after its guess, less the days by which two readings from one base differ.
   without_pause = DaySpan {
-    first: next.days.first + 365 - max_days_from_base - guess_margin,
+    first: next.days.first + days_in_short_year - max_days_from_base - guess_margin,
     last: latest,
   }
 

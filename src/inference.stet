@@ -2,7 +2,9 @@
 // date in prose goes by its own entry, and doesn't sway the entries, since it may be a birthday.
 part bases, carrying, ends, guesses, runs
 
-import ./calendar { Calendar, Date, Table, Weekday, weekday_of }
+import ./calendar {
+  Calendar, Date, Table, Weekday, days_in_long_year, days_in_short_year, weekday_of,
+}
 import ./context {
   Context, Neighbor, Place, Trail, agrees_with_hints, days_out_of_order, max_drift, max_rival_years,
 }

@@ -1,5 +1,5 @@
 // A reading is a whole date that a mention may stand for.
-import ./calendar { Calendar, Date, Table, Weekday, months_since, weekday_of }
+import ./calendar { Calendar, Date, Table, Weekday, days_in_short_year, months_since, weekday_of }
 import ./mentions { Mention, Shape, first_likely_year, last_likely_year }
 
 // Dates outside the table, and even ones like 31 April, are readings too, with an estimated `day`.
@@ -16,7 +16,7 @@ pub fn DaySpan.distance_to(self, day: Int) -> Int { max(max(@first - day, day - 
 
 // It has `day`, or about the same day of another year.
 pub fn DaySpan.has_time_of_year(self, day: Int) -> Bool {
-  (day - @first).floor_mod(365) <= @last - @first
+  (day - @first).floor_mod(days_in_short_year) <= @last - @first
 }
 
 pub fn DaySpan.widened(self, days: Int) -> DaySpan {

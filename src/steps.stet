@@ -73,9 +73,9 @@ fn Context.years_in_order(self, near: [Reading], mention: Mention, setup: Setup)
       + (if is_step and @goes_back(reading, mention, setup) { @direction() } else { 0 })
     if years == 0 { continue }
 
-    furthest = reading.day + years * year
+    furthest = reading.day + years * days_in_long_year
     span = DaySpan { first: min(reading.day, furthest), last: max(reading.day, furthest) }
-    for rival in readings.within(span.widened(year / 2), mention, setup.months) {
+    for rival in readings.within(span.widened(days_in_long_year / 2), mention, setup.months) {
       if has_anniversary([reading], rival) and not near.has(rival) { rivals.push(rival) }
     }
   }
