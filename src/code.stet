@@ -1,13 +1,11 @@
 // Finds the code that's pasted into notes, and hides it from all that reads them. Hiding moves no
 // character and keeps every line break, so positions and line numbers stay those of the notes.
-import ./marks { Mark }
 import ./stretches { Stretch, lines_in }
 
 // This stands for each character of code. The command refuses notes that have one of their own.
 pub const hidden: Char = '\u{0}'
 
-// Notes whose code is hidden, what was between the backticks of each span, and the writer's marks.
-pub data Prose { text: List<Char>, spans: List<CodeSpan>, own_marks: List<Mark> = [] }
+// What's between the backticks of a span, and where that starts in the notes.
 pub data CodeSpan { start: Int, contents: List<Char> }
 
 // It may be a character of code, once that's hidden.
@@ -21,35 +19,14 @@ pub fn hide_blocks(text: [Char]) -> List<Char> { hide(text, blocks_in(text)) }
 
 // The blocks have to be hidden first, since their backticks make no spans. A span keeps its own,
 // so only a line of a block begins with hidden code.
-pub fn hide_spans(take text: List<Char>) -> Prose {
+pub fn hide_spans(take text: List<Char>) -> (List<Char>, List<CodeSpan>) {
   stretches = spans_in(text)
   spans = stretches.map(inside => CodeSpan {
     start: inside.start,
     contents: text[inside.start..inside.end],
   })
 
-  Prose { text: hide(text, stretches), spans }
-}
-
-// Hides the spans, and empties the writer's own marks, so that they aren't read as dates or as
-// prose.
-pub fn prose_of(take text: List<Char>) -> Prose {
-  own_marks = marks.marks_in(text)
-  var prose = hide_spans(text)
-  empty_marks(edit prose.text, own_marks)
-  Prose { ..prose, own_marks }
-}
-
-fn empty_marks(edit text: [Char], own_marks: [Mark]) {
-  claim every at, c in old text {
-    if may_be_code(c) { text[at] == c }
-  }
-
-  for mark in own_marks {
-    for at in mark.start + 1..mark.end - 1 {
-      if text[at] != hidden and text[at] is not '`' | '\n' { text[at] = ' ' }
-    }
-  }
+  (hide(text, stretches), spans)
 }
 
 fn hide(take text: List<Char>, stretches: [Stretch]) -> List<Char> {

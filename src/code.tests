@@ -1,7 +1,7 @@
 // The notes, with an x for each character of code.
 fn crossed_out(notes: Str) -> Text {
-  prose = hide_spans(hide_blocks(notes.char_list()))
-  Text.from_chars(prose.text.map(c => if c == hidden { 'x' } else { c }))
+  (text, _) = hide_spans(hide_blocks(notes.char_list()))
+  Text.from_chars(text.map(c => if c == hidden { 'x' } else { c }))
 }
 
 test "a block runs to the next bare fence that's as long" {

@@ -1,6 +1,6 @@
 // Pairs the dates in one file of notes. It takes out every earlier mark and starts afresh, so a
 // mark can't go stale or be doubled, and is never taken as evidence.
-import ./code { Prose }
+import ./code
 import ./damage
 import ./gaps
 import ./inference { follows_readings, is_clear, is_faithful, is_only_reading, plausible_readings }
@@ -8,6 +8,7 @@ import ./marks { Counterpart, marks_at, writing }
 import ./mentions { Mention }
 import ./names { Names }
 import ./own_pairs { Dates }
+import ./prose { Prose }
 import ./quoted
 import ./setup { Setup }
 import ./verdicts { Flag }
@@ -23,7 +24,7 @@ data Plan { counterparts: Map<Int, Counterpart> = Map(), notices: List<Notice> =
 pub fn pair(notes: Str, setup: Setup) -> Paired {
   spec output = result.text.char_list()
   spec written = marks.remove_marks(notes.char_list())
-  spec without_code = code.prose_of(code.hide_blocks(written))
+  spec without_code = Prose.of(code.hide_blocks(written))
   spec text = without_code.text
   spec dates = dates_in(without_code, setup)
 
@@ -104,7 +105,7 @@ pub fn pair(notes: Str, setup: Setup) -> Paired {
 }
 
 fn plan_outside_blocks(take text: List<Char>, setup: Setup) -> Plan {
-  prose = code.prose_of(text)
+  prose = Prose.of(text)
   plan_for(prose.text, dates_in(prose, setup), setup.names)
 }
 

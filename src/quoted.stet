@@ -2,12 +2,13 @@
 // mark that the writer typed. It's all that those are read for, and comes after the dates are
 // judged, so that it can't sway a reading.
 import ./calendar { Extent, Table }
-import ./code { Prose, CodeSpan, hidden }
+import ./code { CodeSpan, hidden }
 import ./context { Context }
 import ./gaps
 import ./marks { Mark, is_quote }
 import ./mentions { Mention }
 import ./own_pairs { Dates, QuotedPair }
+import ./prose { Prose }
 import ./setup { Setup }
 import ./tokens
 import ./verdicts { Flag, Verdict }
