@@ -67,7 +67,7 @@ pub spec fn follows_readings(
     :paired(date, _) =>
       mention.role is :day | :period(_) and is_only_reading(date, mention, plausible, months)
     :flagged(_) => not is_clear(mention, plausible, months)
-    :already_paired => false
+    :already_paired | :unjudged => false
   }
 }
 

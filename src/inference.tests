@@ -18,6 +18,7 @@ fn summary(verdict: Verdict) -> Text {
   match verdict {
     :paired(date, _) => "{date.year}-{date.month}-{date.day}"
     :already_paired => "already paired"
+    :unjudged => "unjudged"
     :flagged(:several(_)) => "several"
     :flagged(:wrong_weekday(_)) => "weekday"
     :flagged(:outside_table) => "outside"

@@ -67,9 +67,9 @@ pub data Mention {
   role: Role,
   shapes: List<Shape>,
   last_day: Day? = none,  // A range's shapes and weekday are those of its first day.
-  weekday: Weekday?,
-  digits: Digits,
-  is_entry: Bool,                // It dates an entry, and isn't just spoken of in one.
+  weekday: Weekday? = none,
+  digits: Digits = :western,
+  is_entry: Bool = false,        // It dates an entry, and isn't just spoken of in one.
   may_be_wrapped: Bool = false,  // The line above broke off at a word such as "on".
   is_short: Bool = false,        // It names no month.
   is_in_heading: Bool = false,

@@ -170,12 +170,7 @@ fn Dates.list_size(self, from: Int, step: Int) -> Int {
     at = from + size * step
     if @links.get(min(at, at - step)) is not some(:loose) { return size }
     has_own_pair = @links.get(min(at, at + step)) is some(:declared)
-
-    // Dates in spans aren't judged, so their calendar is taken on trust.
-    are_spans = @judged[from] == :already_paired and @judged[at] == :already_paired
-    if has_own_pair or not (are_spans or in_one_calendar(@judged[from], @judged[at])) {
-      return size
-    }
+    if has_own_pair or not may_share_list(@judged[from], @judged[at]) { return size }
   }
 
   max_partner_distance
@@ -276,4 +271,9 @@ fn correction(verdict: Verdict, beside: Mention) -> Flag? {
 
 fn in_one_calendar(one: Verdict, other: Verdict) -> Bool {
   one is :paired(first, _) and other is :paired(second, _) and first.calendar == second.calendar
+}
+
+// If neither date was judged, it's taken on trust that they're in one calendar.
+fn may_share_list(one: Verdict, other: Verdict) -> Bool {
+  in_one_calendar(one, other) or (one is :unjudged and other is :unjudged)
 }

@@ -157,7 +157,7 @@ spec fn Plan.deals_with(self, text: [Char], dates: Dates, at: Int, names: Names)
 
 fn plan_for(text: [Char], dates: Dates, names: Names) -> Plan {
   proved require mentions.are_in_order(dates.found, 0, text.size)
-  proved require every verdict in dates.judged { verdict != :already_paired }
+  proved require every verdict in dates.judged { verdict is :paired(_, _) | :flagged(_) }
 
   claim every at in 0..dates.found.size { result.deals_with(text, dates, at, names) }
   claim every last, _ in result.counterparts {
@@ -193,6 +193,7 @@ fn plan_for(text: [Char], dates: Dates, names: Names) -> Plan {
         digits: mention.digits,
       }
       :flagged(flag) => plan.flag(text, mention, flag)
+      :unjudged => panic("every date outside code is judged")
     }
   }
 

@@ -10,24 +10,62 @@ import ./mentions { Mention }
 import ./own_pairs { Dates, QuotedPair }
 import ./prose { Prose }
 import ./setup { Setup }
+import ./stretches { Stretch, line_number, lines_of }
 import ./tokens
 import ./verdicts { Flag, Verdict }
 
+// A date in a span or a mark, which is listed among the others so that the same rules pair it.
+data Quoted { date: Mention, verdict: Verdict }
+
 // The result is keyed by the end of each date.
 pub fn pairs_in(dates: Dates, prose: Prose, setup: Setup) -> Map<Int, QuotedPair> {
-  var pairs = Map<Int, QuotedPair>()
   spans = prose.spans.filter_map(span => (span, try only_date(span, setup)))
-  if spans.is_empty() and prose.own_marks.is_empty() { return pairs }
+  if spans.is_empty() and prose.own_marks.is_empty() { return Map() }
 
   text = with_shown(prose, spans.map(((span, _)) => span))
+  lines = lines_of(text)
+  var quoted = spans.map(((span, date)) => Quoted.in_span(date, span, lines))
+  for mark in prose.own_marks {
+    // A mark that's further into a span is only part of a command.
+    if text.get(mark.start - 1) != hidden { quoted.push(Quoted.of_mark(mark, lines, setup.months)) }
+  }
 
-  // A mark that's further into a span is only part of a command.
-  own_marks = prose.own_marks
-    .filter(mark => text.get(mark.start - 1) != hidden)
-    .map(mark => as_date(mark, setup.months))
-  quoted = spans.map(((_, date)) => (date, Verdict.already_paired)) + own_marks
+  var pairs = pairs_with(quoted, dates, text, setup)
+  for mark in prose.own_marks {
+    if pair_before(mark, dates, text) is some((end, pair)) { pairs[end] = pair }
+  }
+
+  pairs
+}
+
+// `date` was found in the span's contents alone, so this moves it to its place in the notes.
+fn Quoted.in_span(date: Mention, span: CodeSpan, lines: [Stretch]) -> Quoted {
+  (start, end) = (span.start + date.start, span.start + date.end)
+  Quoted {
+    date: Mention { ..date, line: line_number(start, lines), start, end },
+    verdict: :unjudged,
+  }
+}
+
+// A mark's range may cross into another month, which no shape can, so its verdict gives its days.
+fn Quoted.of_mark(mark: Mark, lines: [Stretch], months: Table) -> Quoted {
+  Mark { start, end, .. } = mark
+  Quoted {
+    date: Mention { line: line_number(start, lines), start, end, role: :day, shapes: [] },
+    verdict: converted(mark, months) else :flagged(:outside_table),
+  }
+}
+
+fn converted(mark: Mark, months: Table) -> Verdict? {
+  days = try mark.days
+  last = if days.last is some(date) { some(try months.counterpart(date)) } else { none }
+  :paired(days.first, Extent { first: try months.counterpart(days.first), last })
+}
+
+fn pairs_with(quoted: [Quoted], dates: Dates, text: [Char], setup: Setup) -> Map<Int, QuotedPair> {
   all = with_quoted(dates, quoted, text, setup)
-  quoted_ends = Set.of(quoted.map(((date, _)) => date.end))
+  quoted_ends = Set.of(quoted.map(each => each.date.end))
+  var pairs = Map<Int, QuotedPair>()
   for alone, date in dates.found {
     at = all.found.partition_point(other => other.end < date.end)
     if misquote(at, all, quoted_ends) is some(flag) {
@@ -37,10 +75,6 @@ pub fn pairs_in(dates: Dates, prose: Prose, setup: Setup) -> Map<Int, QuotedPair
     } else if all.is_in_paired_list(at) and dates.verdict(alone) is :paired(day, due) {
       pairs[date.end] = :wrong(:mismatch(day, due))
     }
-  }
-
-  for mark in prose.own_marks {
-    if pair_before(mark, dates, text) is some((end, pair)) { pairs[end] = pair }
   }
 
   pairs
@@ -81,9 +115,9 @@ fn with_shown(prose: Prose, spans: [CodeSpan]) -> List<Char> {
   text
 }
 
-fn with_quoted(dates: Dates, quoted: [(Mention, Verdict)], text: [Char], setup: Setup) -> Dates {
+fn with_quoted(dates: Dates, quoted: [Quoted], text: [Char], setup: Setup) -> Dates {
   var all = List.filled_by(dates.found.size, at => (dates.found[at], dates.judged[at]))
-  all.extend(quoted)
+  for each in quoted { all.push((each.date, each.verdict)) }
   all.sort_by_int(((date, _)) => date.end)
   found = all.map(((date, _)) => date)
   Dates {
@@ -91,28 +125,6 @@ fn with_quoted(dates: Dates, quoted: [(Mention, Verdict)], text: [Char], setup: 
     found,
     judged: all.map(((_, verdict)) => verdict),
   }
-}
-
-// A mark's range may cross into another month, so it's the verdict that gives its days.
-fn as_date(mark: Mark, months: Table) -> (Mention, Verdict) {
-  date = Mention {
-    line: 0,
-    start: mark.start,
-    end: mark.end,
-    role: :day,
-    shapes: [],
-    weekday: none,
-    digits: :western,
-    is_entry: false,
-  }
-
-  (date, converted(mark, months) else :flagged(:outside_table))
-}
-
-fn converted(mark: Mark, months: Table) -> Verdict? {
-  days = try mark.days
-  last = if days.last is some(date) { some(try months.counterpart(date)) } else { none }
-  :paired(days.first, Extent { first: try months.counterpart(days.first), last })
 }
 
 // A date straight before a mark gains no other, whatever that says. But if it ends the line above,
@@ -146,5 +158,5 @@ fn only_date(span: CodeSpan, setup: Setup) -> Mention? {
     shape => plausible.is_empty()
       or plausible.any(reading => reading.date.calendar == shape.calendar)
   )
-  Mention { ..date, shapes, start: span.start + date.start, end: span.start + date.end }
+  Mention { ..date, shapes }
 }

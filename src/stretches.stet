@@ -31,6 +31,11 @@ pub fn line_around(place: Int, text: [Char]) -> Stretch {
   }
 }
 
+// Counts from 1. `lines` is all those of the notes.
+pub fn line_number(place: Int, lines: [Stretch]) -> Int {
+  lines.partition_point(line => line.start <= place)
+}
+
 fn end_of_line(place: Int, text: [Char]) -> Int {
   place + (text[place..].find('\n') else text.size - place)
 }
@@ -39,5 +44,6 @@ test "lines are parted at each line break, and one at the end begins no other" {
   text = each("ab\n\nc", "ab\n\nc\n").char_list()
   expect lines_of(text).map(line => (line.start, line.end)) == [(0, 2), (3, 3), (4, 5)]
   expect lines_in(Stretch { start: 1, end: 3 }, text) == [Stretch { start: 1, end: 2 }]
+  expect [0, 2, 3, 4].map(place => line_number(place, lines_of(text))) == [1, 1, 2, 3]
   expect line_around(each(4, 5), text) == Stretch { start: 4, end: 5 }
 }

@@ -3,8 +3,11 @@ import ./calendar { Date, Day, Extent, Table, Weekday, weekday_of }
 import ./mentions { Doubt }
 import ./readings { Reading }
 
-// The `date` of a range is its first day.
-pub type Verdict = paired(date: Date, counterpart: Extent) | already_paired | flagged(Flag)
+pub type Verdict =
+  | paired(date: Date, counterpart: Extent)  // The `date` of a range is its first day.
+  | flagged(Flag)
+  | already_paired  // The writer gave it a counterpart.
+  | unjudged        // It's in a span, so none of its readings was chosen.
 
 pub type Flag =
   | several(List<Date>)
