@@ -23,7 +23,7 @@ pub fn pairs_in(dates: Dates, prose: Prose, setup: Setup) -> Map<Int, QuotedPair
   if spans.is_empty() and prose.own_marks.is_empty() { return Map() }
 
   text = with_shown(prose, spans.map(((span, _)) => span))
-  lines = lines_of(text)
+  lines = lines_of(text).list()
   var quoted = spans.map(((span, date)) => Quoted.in_span(date, span, lines))
   for mark in prose.own_marks {
     // A mark that's further into a span is only part of a command.

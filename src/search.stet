@@ -18,16 +18,18 @@ pub fn find(text: [Char], setup: Setup) -> List<Mention> {
   claim are_in_order(result, 0, text.size)
   claim end_outside_code(result, text)
 
-  lines = lines_of(text)
+  var lines = lines_of(text), line_number = 0
   var found = List<Mention>(), previous: Line? = none, layout = Layout {}
-  for index, stretch in lines {
-    invariant are_in_order(found, 0, if index == 0 { 0 } else { lines[index - 1].end })
+  while lines.next() is some(stretch) {
+    invariant lines.start >= 0 and lines.end == text.size
+    invariant are_in_order(found, 0, min(lines.start, text.size))
     invariant end_outside_code(found, text)
 
+    line_number += 1
     chars = text[stretch.start..stretch.end]
     if chars.any(is_digit) {
       var line = Line(tokens.split(chars, setup.names), setup.order)
-      var here = line.mentions(index + 1, stretch.start)
+      var here = line.mentions(line_number, stretch.start)
       prove end_outside_code(here, text)
       if previous is some(above) {
         if above.ends_with_date() and line.starts_with_year() { found[found.size - 1].doubt_year() }

@@ -53,16 +53,13 @@ fn continues_sentence(date: Mention, text: [Char]) -> Bool {
 }
 
 // A paragraph ends on either side of a line that stands alone, and before a list item. Each line
-// is in just one.
+// that isn't blank is in just one.
 fn paragraphs_in(text: [Char], sought: Sought) -> List<Stretch> {
   var paragraphs = List<Stretch>(), may_wrap = false
   for stretch in lines_of(text) {
     line = sought.content(text[stretch.start..stretch.end])
-    add_line(
-      edit paragraphs,
-      stretch,
-      may_wrap and not stands_alone(line) and not is_list_item(line),
-    )
+    is_wrapped = may_wrap and not stands_alone(line) and not is_list_item(line)
+    if not line.is_empty() { add_line(edit paragraphs, stretch, is_wrapped) }
     may_wrap = not stands_alone(line)
   }
 

@@ -3,25 +3,30 @@
 // The characters `start..end` of the notes.
 pub data Stretch { start: Int, end: Int }
 
-pub fn lines_of(text: [Char]) -> List<Stretch> {
-  lines_in(Stretch { start: 0, end: text.size }, text)
-}
+// Goes through the lines in `start..end`. Several passes read every line, so it makes no list.
+pub type Lines { text: [Char], pub readonly start: Int, pub readonly end: Int }
+
+pub fn lines_of(text: [Char]) -> Lines { Lines { text, start: 0, end: text.size } }
 
 // The first and last lines are cut off at the ends of `stretch`.
-pub fn lines_in(stretch: Stretch, text: [Char]) -> List<Stretch> {
-  claim every line in result { stretch.start <= line.start <= line.end <= stretch.end }
-  claim every i in 1..result.size { result[i].start == result[i - 1].end + 1 }
+pub fn lines_in(stretch: Stretch, text: [Char]) -> Lines {
+  Lines { text, start: stretch.start, end: stretch.end }
+}
 
-  var lines = List<Stretch>(), start = stretch.start
-  while start < stretch.end {
-    invariant stretch.start <= start and if lines.last() is some(last) { start == last.end + 1 }
+pub Lines is Iterator {
+  fn next(edit self) -> Stretch? {
+    claim @end == old @end
+    claim if result is some(line) {
+      line.start == old @start and line.start <= line.end <= @end and @start == line.end + 1
+    } else {
+      @start == old @start
+    }
 
-    end = end_of_line(start, text[..stretch.end])
-    lines.push(Stretch { start, end })
-    start = end + 1
+    if @start >= @end { return none }
+    line = Stretch { start: @start, end: end_of_line(@start, @text[..@end]) }
+    @start = line.end + 1
+    line
   }
-
-  lines
 }
 
 pub fn line_around(place: Int, text: [Char]) -> Stretch {
@@ -43,7 +48,7 @@ fn end_of_line(place: Int, text: [Char]) -> Int {
 test "lines are parted at each line break, and one at the end begins no other" {
   text = each("ab\n\nc", "ab\n\nc\n").char_list()
   expect lines_of(text).map(line => (line.start, line.end)) == [(0, 2), (3, 3), (4, 5)]
-  expect lines_in(Stretch { start: 1, end: 3 }, text) == [Stretch { start: 1, end: 2 }]
-  expect [0, 2, 3, 4].map(place => line_number(place, lines_of(text))) == [1, 1, 2, 3]
+  expect lines_in(Stretch { start: 1, end: 3 }, text).list() == [Stretch { start: 1, end: 2 }]
+  expect [0, 2, 3, 4].map(place => line_number(place, lines_of(text).list())) == [1, 1, 2, 3]
   expect line_around(each(4, 5), text) == Stretch { start: 4, end: 5 }
 }
