@@ -148,3 +148,9 @@ fn positions_in(stretch: Stretch, found: [Mention]) -> (Int, Int) {
     found.partition_point(date => date.start < stretch.end),
   )
 }
+
+// Finds the first date after `stretch`, going on from the position `first`. On a pass through all
+// the notes, that's quicker than searching afresh for each stretch.
+fn position_after(stretch: Stretch, first: Int, found: [Mention]) -> Int {
+  first + (found[first..].find_where(date => date.start >= stretch.end) else found.size - first)
+}

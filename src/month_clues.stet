@@ -14,9 +14,11 @@ fn add_month_clues(edit found: [Mention], text: [Char], names: Names) {
 
   if not has_short_date(found) { return }
   add_heading_months(edit found, text, names)
+  var first = 0
   for paragraph in paragraphs_in(text, :month) {
-    (first, next) = positions_in(paragraph, found)
+    next = position_after(paragraph, first, found)
     add_paragraph_months(edit found[first..next], paragraph, text, names)
+    first = next
   }
 }
 

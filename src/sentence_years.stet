@@ -15,9 +15,10 @@ type SentenceYears {
 
 // The result has the dates that are in prose and have no year, by their starts.
 fn years_in_sentences(notes: Notes) -> Map<Int, YearClues> {
-  var clues = Map<Int, YearClues>()
+  var clues = Map<Int, YearClues>(), first = 0
   for paragraph in notes.paragraphs {
-    dates = mentions_in(paragraph, notes.found)
+    dates = notes.found[first..position_after(paragraph, first, notes.found)]
+    first += dates.size
     if not dates.any(date => date.lacks_year()) { continue }
     for passage in passages_in(paragraph, notes.text, dates, :year) {
       add_passage_years(edit clues, passage, mentions_in(passage, dates), notes)
