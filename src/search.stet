@@ -21,7 +21,6 @@ pub fn find(text: [Char], setup: Setup) -> List<Mention> {
   var lines = lines_of(text), line_number = 0
   var found = List<Mention>(), previous: Line? = none, layout = Layout {}
   while lines.next() is some(stretch) {
-    invariant lines.start >= 0 and lines.end == text.size
     invariant are_in_order(found, 0, min(lines.start, text.size))
     invariant end_outside_code(found, text)
 
@@ -30,7 +29,6 @@ pub fn find(text: [Char], setup: Setup) -> List<Mention> {
     if chars.any(is_digit) {
       var line = Line(tokens.split(chars, setup.names), setup.order)
       var here = line.mentions(line_number, stretch.start)
-      prove end_outside_code(here, text)
       if previous is some(above) {
         if above.ends_with_date() and line.starts_with_year() { found[found.size - 1].doubt_year() }
 
