@@ -38,6 +38,19 @@ test "a flagged date is reported, and the rest are paired" with scenarios {
   })
 }
 
+const readme: [u8] = embed "../README.md"
+const sample_notes: [u8] = embed "../example/notes.md"
+
+test "README.md shows what's printed for the sample notes" with scenarios {
+  with_tool(() => {
+    write_file("notes.md", sample_notes)
+    result = run_command("--setup team notes.md")
+    shown = readme.utf8_lossy().replace("\n    ", "\n").replace("example/", "")
+    expect result.exit_code == 1
+    expect shown.contains(":\n\n{result.stdout}\n") and shown.contains(":\n\n{result.stderr}\n")
+  })
+}
+
 test "input that can't be used is refused" with scenarios {
   with_tool(() => {
     expect run_command("-s team missing") == refusal("missing: no such file or folder")
